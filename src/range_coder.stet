@@ -2,7 +2,7 @@
 // so a bit that's easy to guess takes a small fraction of a bit in the output.
 
 // What every part of the decoder fails with when its bytes can't have come from the encoder.
-pub type Damaged {}
+pub data Damaged {}
 
 // The chance of a 0, out of 65,536. It's never certain, so that either bit can be coded.
 type Chance = u16 where 32 <= it <= 65_504
