@@ -24,6 +24,8 @@ pub type Odds { of_zero: Chance = 32_768, seen: Seen = 0 }
 
 pub fn Odds.new() -> Odds { Odds {} }
 
+pub inline fn Odds.expects_one(self) -> Bool { @of_zero < 32_768 }
+
 inline fn Odds.learn(edit self, bit: Bool) {
   rate = Int(learning_rates[@seen])
   if bit {
