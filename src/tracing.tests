@@ -1,0 +1,62 @@
+import ./borders
+import ./pixel { Rgba }
+
+// At a tolerance of 2, `rose` can stand in for `red` or `pink`, but they can't for each other.
+// `dusky` is in red's region, but has the color of rose.
+table Paint | mark: Char | level: u8 | owner: u32 {
+  paper     | '.'        | 255       | 0
+  red       | 'r'        | 100       | 1
+  rose      | 'o'        | 102       | 2
+  pink      | 'p'        | 104       | 3
+  dusky     | 'd'        | 102       | 1
+  inked     | '#'        | 0         | nobody
+}
+
+const fills: List<Fill> = Paint.all[..4].map(paint => Fill.flat([paint.level; 3]))
+
+fn targets_of(paints: [Paint]) -> List<Target> {
+  ink = paints.map(paint => Rgba { color: [0, 0, 0], alpha: if paint is :inked { 255 } else { 0 } })
+  target.targets(paints.map(paint => [paint.level; 3]), ink, 2)
+}
+
+fn trace_paints(paints: [Paint], width: Int) -> List<Corridor> {
+  owners = paints.map(paint => paint.owner)
+  corridors(targets_of(paints), owners, fills, width)
+}
+
+fn trace_rows(rows: [Str]) -> List<(Int, Int, List<(Int, Int)>)> {
+  paints = rows.join("").char_list().filter_map(mark => Paint.all.filter(p => p.mark == mark).pop())
+  trace_paints(paints, rows[0].size)
+    .map(corridor => (corridor.fill, corridor.top, corridor.gaps.map(gap => (gap.first, gap.last))))
+}
+
+test "a border is free under ink, and pinned where it shows" {
+  expect trace_rows(["..###rrr", "...##rrr", "....rrrr"]) == [(1, 0, [(2, 5), (3, 5), (4, 4)])]
+}
+
+test "ink inside one color needs no border" {
+  expect trace_rows(["rr##rr", "r####r"]) == [(1, 0, [(0, 0), (0, 0)])]
+}
+
+test "a border is free where both fills pass" {
+  expect trace_rows(["rroopp"]) == [(1, 0, [(0, 0)]), (3, 0, [(2, 4)])]
+  expect trace_rows(["..oopp"]) == [(2, 0, [(2, 2)])]
+}
+
+test "a fill that can cover the one before it takes over its border" {
+  expect trace_rows([".#ddpp"]) == [(3, 0, [(1, 2)])]
+}
+
+type Width = Int where 1 <= it <= 6
+
+test "the simplified borders give every pixel a fill that passes" (all: List<Paint>, width: Width) {
+  paints = all[..all.size / width * width]
+  targets = targets_of(paints)
+  simplified = trace_paints(paints, width).map(corridor => borders.simplify(corridor))
+  for run in borders.runs(simplified, width, paints.size / width) {
+    for x in run.span.left..run.span.right {
+      window = targets[Int(run.span.y) * width + x].window
+      expect window.admits(fills[run.fill].color_at(0, 0))
+    }
+  }
+}
