@@ -92,6 +92,10 @@ pub data Span { y: u16, left: u16, right: u16 }
 
 pub fn Span.size(self) -> Int { Int(@right) - @left }
 
+// Where the span starts and ends among a strip's pixels.
+pub fn Span.start(self, width: Int) -> Int { @y * width + @left }
+pub fn Span.end(self, width: Int) -> Int { @y * width + @right }
+
 pub data Run { span: Span, fill: Int }
 
 // Cuts the whole strip into runs, in reading order.

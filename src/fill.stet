@@ -50,7 +50,7 @@ pub inline fn Shape.position(self, x: u16, y: u16) -> Int {
   }
 }
 
-inline fn Ramp.color_at(self, position: Int) -> Rgb {
+pub inline fn Ramp.color_at(self, position: Int) -> Rgb {
   // This counts gaps between stops, in 4,096ths.
   along = ((position - @start * unit) * @scale) >> 22
   gap = (along >> 12).clamp(0, @stops.size - 2)
