@@ -21,6 +21,10 @@ pub fn Flooder.new(targets: [Target], width: Int) -> Flooder {
 
 pub inline fn Flooder.is_open(self, at: Int) -> Bool { @marks[at] != closed }
 
+pub fn Flooder.is_all_open(self, span: Span) -> Bool {
+  not @marks[span.start(@width)..span.end(@width)].has(closed)
+}
+
 pub fn Flooder.close(edit self, span: Span) {
   @marks[span.start(@width)..span.end(@width)].fill(closed)
 }

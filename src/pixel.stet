@@ -74,6 +74,37 @@ pub inline fn Window.admits(self, color: Rgb) -> Bool {
     & (color[2] <= @high[2])
 }
 
+// The colors that both windows admit, which may be none.
+pub inline fn Window.overlap(self, other: Window) -> Window {
+  claim every color: Rgb {
+    result.admits(color) == (@admits(color) and other.admits(color))
+  }
+
+  Window {
+    low: [max(@low[0], other.low[0]), max(@low[1], other.low[1]), max(@low[2], other.low[2])],
+    high: [
+      min(@high[0], other.high[0]),
+      min(@high[1], other.high[1]),
+      min(@high[2], other.high[2]),
+    ],
+  }
+}
+
+pub fn Window.nearest(self, color: Rgb) -> Rgb? {
+  claim match result {
+    some(near) => @admits(near)
+    none => every other: Rgb { not @admits(other) }
+  }
+
+  near = [
+    min(max(color[0], @low[0]), @high[0]),
+    min(max(color[1], @low[1]), @high[1]),
+    min(max(color[2], @low[2]), @high[2]),
+  ]
+
+  if @admits(near) { near } else { none }
+}
+
 // Whether two colors are within the tolerance of each other once this ink is on top.
 pub inline fn looks_alike(first: Rgb, second: Rgb, ink: Rgba, tolerance: u8) -> Bool {
   claim result == every channel in 0..3 {
