@@ -58,3 +58,51 @@ test "a strip that's all under solid ink has nothing to store" {
   decoded = round_trip(40, 40, 0, ragged, (_, _) => 255)
   expect decoded.drawing.borders.is_empty() and decoded.patch_count == 0
 }
+
+fn between(from: Rgb, to: Rgb, share: F64) -> Rgb {
+  level = List.filled_by(3, channel => {
+    exact = F64(from[channel]) + (F64(to[channel]) - F64(from[channel])) * share
+    u8(exact.round().to_int() else panic("a level is finite"))
+  })
+
+  [level[0], level[1], level[2]]
+}
+
+// The one fill that the whole strip is drawn with.
+fn Decoded.only_fill(self) -> Fill {
+  first = @drawing.borders[0].fill
+  expect @drawing.borders.all(border => border.fill == first) and @patch_count == 0
+  @drawing.fills[first]
+}
+
+test "a straight gradient at any angle is one fill with two stops" (degrees: u16) {
+  angle = F64(degrees).to_radians()
+  decoded = round_trip(64, 48, 2, (x, y) => {
+    between(red, blue, 0.5 + (F64(x - 32) * angle.cos() + F64(y - 24) * angle.sin()) / 100.0)
+  }, no_ink)
+
+  expect decoded.only_fill() is :graded(:down(_) | :across(_), ramp) and ramp.stops.size == 2
+}
+
+type Near = Int where -20 <= it <= 70
+
+test "a glow is one fill with two stops, wherever its center is" (center_x: Near, center_y: Near) {
+  decoded = round_trip(64, 48, 2, (x, y) => {
+    between(red, blue, F64(x - center_x).hypot(F64(y - center_y)) / 120.0)
+  }, no_ink)
+
+  expect decoded.only_fill() is :graded(:round(_, _), ramp) and ramp.stops.size == 2
+}
+
+test "a soft glow gets more stops, and lines across it don't split it" {
+  decoded = round_trip(
+    96,
+    96,
+    2,
+    (x, y) => {
+      between(blue, red, (-F64((x - 40) * (x - 40) + (y - 50) * (y - 50)) / 1500.0).exp())
+    },
+    (x, y) => if x % 30 < 3 or y % 40 < 3 { 255 } else { 0 },
+  )
+  expect decoded.only_fill() is :graded(:round(_, _), ramp) and ramp.stops.size > 2
+}

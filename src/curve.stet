@@ -70,16 +70,19 @@ pub inline fn Curve.slope(self, position: F64) -> Triple {
   plus([0.0; 3], 1.0 / @spacing, plus(@corners[gap + 1], -1.0, @corners[gap]))
 }
 
-// The weighted mean of the squared residuals.
+// The weighted mean of the squared residuals, plus a share of the worst, since a tolerance is a
+// limit on the worst.
 pub fn Curve.error(self, points: [Point]) -> F64 {
-  var total = 0.0, weight = 0.0
+  var total = 0.0, weight = 0.0, worst = 0.0
   for point in points {
     residual = @residual(point)
-    total += point.weight * dot(residual, residual)
+    squared = point.weight * dot(residual, residual)
+    total += squared
+    worst = max(worst, squared)
     weight += point.weight
   }
 
-  total / weight
+  total / weight + worst / 4.0
 }
 
 // The a and b for which the first value is most nearly a times the second plus b times the third,
