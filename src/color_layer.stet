@@ -4,7 +4,8 @@
 // and isn't stored. The rest is range coded: the borders, and then the patches.
 import cursor
 import leb128
-import ./borders { Border, Run }
+import ./borders { Border, Run, Span }
+import ./choice
 import ./fill { Fill }
 import ./patches
 import ./pixel { Rgb }
@@ -12,6 +13,11 @@ import ./range_coder { Damaged, Decoder, Encoder }
 import ./regions
 import ./target { Target }
 import ./tracing
+
+const paper = Fill.flat(pixel.paper)
+
+// How many of a strip's latest fills are tested on each new region, besides paper.
+const max_reused = 64
 
 pub data Drawing { fills: List<Fill>, borders: List<Border> }
 
@@ -29,10 +35,49 @@ pub fn encode(targets: [Target], width: Int, tolerance: u8) -> List<u8> {
   bytes + out.finish()
 }
 
+// Moving the borders changes which pixels a region has, so its fill is only chosen after that.
 fn draw(targets: [Target], width: Int) -> Drawing {
   survey = regions.find(targets, width)
   corridors = tracing.corridors(targets, survey.owners, survey.fills, width)
-  Drawing { fills: survey.fills, borders: corridors.map(corridor => borders.simplify(corridor)) }
+  var lines = corridors.map(corridor => borders.simplify(corridor))
+  spans = owned_spans(survey, borders.runs(lines, width, targets.size / width), width)
+
+  var fills: List<Fill> = [paper], chosen = Map.of_pairs([(0, 0)])
+  for edit border in lines {
+    found = border.fill
+    border.fill = chosen.get_or_insert_by(found, () => {
+      region = choice.Region { spans: spans[found], targets, width }
+      add_fill(edit fills, region, survey.fills[found])
+    })
+  }
+
+  Drawing { fills, borders: lines }
+}
+
+// For each of the survey's fills, the pixels that it paints and that no patch is meant to cover.
+fn owned_spans(survey: regions.Survey, runs: [Run], width: Int) -> List<List<Span>> {
+  var spans = List.filled(survey.fills.size, List<Span>())
+  for Run { span, fill: index } in runs {
+    owners = survey.owners[span.y * width..]
+    var x = span.left
+    while x < span.right {
+      left = x
+      while x < span.right and owners[x] != tracing.nobody { x += 1 }
+      if x > left { spans[index].push(Span { y: span.y, left, right: x }) } else { x += 1 }
+    }
+  }
+
+  spans
+}
+
+// Returns the index of the region's fill, which may be one that's there already.
+fn add_fill(edit fills: List<Fill>, region: choice.Region, grown: Fill) -> Int {
+  first_recent = max(fills.size - max_reused, 0)
+  best = choice.choose(region, grown, [paper] + copy fills[first_recent..])
+  if best == paper { return 0 }
+  if fills[first_recent..].find(best) is some(offset) { return first_recent + offset }
+  fills.push(best)
+  fills.size - 1
 }
 
 fn Drawing.paint(self, width: Int, rows: Int) -> List<Rgb> {
@@ -59,7 +104,7 @@ pub fn decode(bytes: [u8], width: Int, rows: Int, tolerance: u8) -> Decoded fail
 }
 
 fn parse_fills(edit input: cursor.Cursor) -> List<Fill> {
-  var fills: List<Fill> = [:flat(pixel.paper)]
+  var fills: List<Fill> = [paper]
   for _ in 0..input.varint_size() { fills.push(fill.parse(edit input)) }
   fills
 }

@@ -106,3 +106,10 @@ test "a soft glow gets more stops, and lines across it don't split it" {
   )
   expect decoded.only_fill() is :graded(:round(_, _), ramp) and ramp.stops.size > 2
 }
+
+test "regions of one color share a fill, and white ones need none" {
+  stripes = [red, pixel.paper, blue, red]
+  decoded = round_trip(80, 20, 2, (x, _) => stripes[x / 20], no_ink)
+  expect decoded.drawing.fills == [paper, :flat(red), :flat(blue)]
+  expect decoded.drawing.borders.map(border => border.fill) == [1, 0, 2, 1]
+}

@@ -73,11 +73,13 @@ fn to_rgb(color: Triple) -> Rgb { [to_level(color[0]), to_level(color[1]), to_le
 
 fn to_level(level: F64) -> u8 { u8((level + 0.5).to_int_clamped(0, 255)) }
 
+pub fn typical_color(samples: [Sample]) -> Rgb { to_rgb(mean_color(samples)) }
+
 // The color nearest to the samples' mean that they all admit, if there is one.
 pub fn flat(samples: [Sample]) -> Rgb? {
   var shared = pixel.any_color
   for sample in samples { shared = shared.overlap(sample.window) }
-  shared.nearest(to_rgb(mean_color(samples)))
+  shared.nearest(typical_color(samples))
 }
 
 // The counts of stops that are tried for a ramp.
