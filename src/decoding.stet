@@ -10,15 +10,29 @@ pub table Layer | layout: netpbm.Layout {
   ink           | :rgb_alpha
 }
 
-pub fn write(edit episode: Episode, layer: Layer, add: fn([u8]) fails io.Error) {
+// Writes the rows from `top` up to but not including `bottom`. The strips above them are skipped
+// without being decoded, and those below them needn't have arrived yet.
+pub fn write(
+  edit episode: Episode,
+  layer: Layer,
+  top: Int,
+  bottom: Int,
+  add: fn([u8]) fails io.Error,
+) {
+  require 0 <= top < bottom <= episode.header.height
+
   header = episode.header
-  add(netpbm.Header { width: header.width, height: header.height, layout: layer.layout }.text())
-  for number in 0..header.strip_count() {
+  add(netpbm.Header { width: header.width, height: bottom - top, layout: layer.layout }.text())
+  row_size = header.width * layer.layout.channels
+  for number in top / header.strip_rows..bottom.ceil_div(header.strip_rows) {
+    format = header.format_of(number)
     coded = episode.read_strip(number)
-    add(draw(coded, header.format_of(number), layer) catch _ { fail episode.damaged(number) })
+    pixels = draw(coded, format, layer) catch _ { fail episode.damaged(number) }
+    strip_top = number * header.strip_rows
+    add(pixels[max(top - strip_top, 0) * row_size..min(bottom - strip_top, format.rows) * row_size])
   }
 
-  episode.finish()
+  if bottom == header.height { episode.finish() }
 }
 
 fn draw(coded: Coded, format: Format, layer: Layer) -> List<u8> {

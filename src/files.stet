@@ -66,8 +66,15 @@ pub fn Episode.damaged(self, number: Int) -> BadInput { @refusal("strip {number}
 
 fn Episode.cut_short(self) -> BadInput { @refusal("strip {@next} is cut short") }
 
+// Skips to the strip, which can't be one that has been passed.
 pub fn Episode.read_strip(edit self, number: Int) -> Coded {
-  require number == @next, number < @header.strip_count()
+  require @next <= number < @header.strip_count()
+
+  while @next < number {
+    end = @reader.position() + @next_frame_size()
+    if not @reader.seek(end) { fail @cut_short() }
+    @next += 1
+  }
 
   size = @next_frame_size()
   if @reader.fill(size) < size { fail @cut_short() }

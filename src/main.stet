@@ -4,6 +4,7 @@ import system
 import ./decoding { Layer }
 import ./encoding
 import ./files { BadInput }
+import ./netpbm { Height }
 import ./strip { Rows }
 
 // Stores a comic's colors as flat and graded regions beneath its ink.
@@ -22,6 +23,8 @@ data Encode {
 data Decode {
   out: cli.FileOrDash,   // where to write the picture
   layer: Layer = :page,  // what to draw
+  from: u32 = 0,         // the first row to draw, where the top one is 0
+  rows: Height?,         // how many rows to draw, or fewer if the episode ends first
 }
 
 Options is cli.Cli { command as "COMMAND" }
@@ -46,7 +49,15 @@ fn encode(colors_file: cli.FileOrDash, ink_file: cli.FileOrDash, options: Encode
 fn decode(file: cli.FileOrDash, options: Decode) {
   refuse_overwrite(file, options.out)
   var episode = files.open_episode(file.path())
-  io.save_or_print(options.out.path(), add => decoding.write(edit episode, options.layer, add))
+  (top, height) = (Int(options.from), episode.header.height)
+  if top >= height {
+    fail BadRequest { reason: "--from is past the last row, which is {height - 1}" }
+  }
+
+  bottom = min(top + (options.rows else height), height)
+  io.save_or_print(options.out.path(), add => {
+    decoding.write(edit episode, options.layer, top, bottom, add)
+  })
 }
 
 fn refuse_overwrite(input: cli.FileOrDash, output: cli.FileOrDash) {

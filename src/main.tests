@@ -2,6 +2,7 @@
 import server/scenarios {
   CommandResult, check_all_or_nothing, check_concurrent, read_file_bytes, run_command, write_file,
 }
+import ./container
 
 // A picture 2 wide and 5 tall, whose ink is clear, half and solid in turn.
 const colors_header = "P6\n2 5\n255\n"
@@ -113,5 +114,40 @@ test "a reader sees the old episode or the new one while it's being replaced" wi
   with_layers(() => {
     expect run_command("encode colors ink -o coded -t 9") == CommandResult {}
     check_concurrent(encode_it, "decode coded -o page")
+  })
+}
+
+fn expect_rows(file: Str, top: Int, rows: Int) {
+  expect run_command("decode {file} -o view --from {top} --rows {rows}") == CommandResult {}
+  bottom = min(top + rows, 5)
+  expect contents("view")
+    == concat(["P6\n2 {bottom - top}\n255\n", page_pixels()[6 * top..6 * bottom]])
+}
+
+test "any rows can be drawn by themselves" with scenarios {
+  with_layers(() => {
+    expect run_command(encode_it) == CommandResult {}
+    for top in 0..5 {
+      for rows in 1..=6 { expect_rows("coded", top, rows) }
+    }
+
+    expect run_command("decode coded -o view --from 5")
+      == refusal(2, "--from is past the last row, which is 4")
+    expect run_command("decode coded -o view --rows 0").exit_code == 2
+  })
+}
+
+test "a strip can be drawn when the one above is damaged, and the one below hasn't arrived"
+    with scenarios {
+  with_layers(() => {
+    expect run_command(encode_it) == CommandResult {}
+    var coded = contents("coded")
+    coded[container.header_size + container.frame_head_size] ^= 1
+    write_file("partial", coded[..coded.size - 1])
+    expect_rows("partial", 2, 2)
+    expect run_command("decode partial -o view --from 1 --rows 2")
+      == refusal(1, "partial: strip 0 is damaged")
+    expect run_command("decode partial -o view --from 3 --rows 2")
+      == refusal(1, "partial: strip 2 is cut short")
   })
 }
