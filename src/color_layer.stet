@@ -80,7 +80,7 @@ fn add_fill(edit fills: List<Fill>, region: choice.Region, grown: Fill) -> Int {
   fills.size - 1
 }
 
-fn Drawing.paint(self, width: Int, rows: Int) -> List<Rgb> {
+pub fn Drawing.paint(self, width: Int, rows: Int) -> List<Rgb> {
   var canvas = List.filled(width * rows, pixel.paper)
   for Run { span, fill: index } in borders.runs(@borders, width, rows) {
     @fills[index].paint(edit canvas[span.start(width)..span.end(width)], span.left, span.y)

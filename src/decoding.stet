@@ -2,12 +2,14 @@
 import io
 import ./files { Episode }
 import ./netpbm
+import ./report
 import ./strip { Coded, Format }
 
 pub table Layer | layout: netpbm.Layout {
   page          | :rgb
   colors        | :rgb
   ink           | :rgb_alpha
+  regions       | :rgb
 }
 
 // Writes the rows from `top` up to but not including `bottom`. The strips above them are skipped
@@ -40,5 +42,7 @@ fn draw(coded: Coded, format: Format, layer: Layer) -> List<u8> {
     :page => netpbm.from_rgb(strip.decode_page(coded, format))
     :colors => netpbm.from_rgb(strip.decode_colors(coded.colors, format).pixels)
     :ink => netpbm.from_rgba(strip.decode_ink(coded.ink, format))
+    :regions =>
+      netpbm.from_rgb(report.region_map(strip.decode_colors(coded.colors, format), format))
   }
 }

@@ -5,6 +5,7 @@ import ./decoding { Layer }
 import ./encoding
 import ./files { BadInput }
 import ./netpbm { Height }
+import ./report
 import ./strip { Rows }
 
 // Stores a comic's colors as flat and graded regions beneath its ink.
@@ -12,7 +13,8 @@ data Options { command: Command }
 
 type Command =
   | encode(colors: cli.FileOrDash, ink: cli.FileOrDash, Encode)  // code two Netpbm layers
-  | decode(file: cli.FileOrDash, Decode)                         // draw an episode as Netpbm
+  | decode(file: cli.FileOrDash, Decode)  // draw an episode as Netpbm
+  | info(file: cli.FileOrDash)  // check an episode, and count what's in it
 
 data Encode {
   out: cli.FileOrDash,     // where to write the coded episode
@@ -60,6 +62,11 @@ fn decode(file: cli.FileOrDash, options: Decode) {
   })
 }
 
+fn info(file: cli.FileOrDash) {
+  var episode = files.open_episode(file.path())
+  io.write_stdout(report.summary(edit episode))
+}
+
 fn refuse_overwrite(input: cli.FileOrDash, output: cli.FileOrDash) {
   if input.path() is some(from) and output.path() is some(to) and io.is_same_file(from, to) {
     fail BadRequest { reason: "--out would overwrite an input" }
@@ -70,10 +77,11 @@ fn run(command: Command) {
   match command {
     :encode(colors, ink, options) => encode(colors, ink, options)
     :decode(file, options) => decode(file, options)
+    :info(file) => info(file)
   }
 }
 
-fn report(exit_code: u8, message: Str) -> u8 {
+fn complain(exit_code: u8, message: Str) -> u8 {
   io.report(exit_code, "comicfill: {system.unquoted_line(message)}")
 }
 
@@ -81,9 +89,9 @@ fn main() -> u8 {
   options = cli.read<Options>("comicfill") catch e { return cli.report(e) }
   run(options.command) catch failure {
     return match failure {
-      BadInput(bad) => report(1, "{bad.file}: {bad.reason}")
-      BadRequest(bad) => report(2, bad.reason)
-      io.Error(e) => report(3, e.unquoted())
+      BadInput(bad) => complain(1, "{bad.file}: {bad.reason}")
+      BadRequest(bad) => complain(2, bad.reason)
+      io.Error(e) => complain(3, e.unquoted())
     }
   }
 

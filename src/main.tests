@@ -151,3 +151,46 @@ test "a strip can be drawn when the one above is damaged, and the one below hasn
       == refusal(1, "partial: strip 2 is cut short")
   })
 }
+
+// Four bands of 16 rows, with no ink: a flat, a gradient, a glow, and paper with one black dot.
+fn banded_level(x: Int, y: Int) -> u8 {
+  match y / 16 {
+    0 => 10
+    1 => u8(60 + 2 * x)
+    2 => u8(140 + (9 * ((x - 16) * (x - 16) + (y - 40) * (y - 40))).isqrt())
+    else => if (x, y) == (3, 60) { 0 } else { 255 }
+  }
+}
+
+test "info and the region map show each kind of fill" with scenarios {
+  with_layers(() => {
+    write_file("colors", concat([
+      "P5 32 64 255\n",
+      List.filled_by(32 * 64, i => banded_level(i % 32, i / 32)),
+    ]))
+    write_file("ink", concat([
+      "P7 WIDTH 32 HEIGHT 64 DEPTH 2 MAXVAL 255 ENDHDR\n",
+      List.filled(2 * 32 * 64, u8(0)),
+    ]))
+    expect run_command("encode colors ink -o coded") == CommandResult {}
+    lines = run_command("info coded").stdout
+    expect lines.starts_with("""
+      size: 32x64
+      tolerance: 2
+      strips: 1
+      flat fills: 1
+      straight gradients: 1
+      round glows: 1
+      borders: 3
+      border steps: 3
+      patches: 1
+      """)
+    sizes = lines.lines()[9..].filter_map(line => (try line.cut_last(' ').1).to_int())
+    expect sizes.sum() == contents("coded").size - container.header_size - container.frame_head_size
+
+    expect run_command("decode coded -o map --layer regions") == CommandResult {}
+    map = netpbm.to_rgb(contents("map").last_items(3 * 32 * 64), :rgb)
+    expect [0, 16, 32, 48, 60].map(y => map[32 * y + 3])
+      == [[182, 182, 182], [85, 124, 182], [165, 135, 59], [255, 255, 255], [220, 30, 90]]
+  })
+}
