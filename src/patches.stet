@@ -9,6 +9,9 @@ import ./target { Target }
 
 const tile_size = 8
 
+// Neighbors that change by more than this are taken to have an edge through them.
+const edge_levels = 48
+
 // Mends `canvas` so that every target admits it, and writes how.
 pub fn write(edit out: Encoder, edit canvas: [Rgb], targets: [Target], width: Int, tolerance: u8) {
   var model = Model(width, canvas.size)
@@ -135,7 +138,7 @@ type Model {
   replaced: List<Bool>,
   has_patch: [Odds; 8] = [Odds(); 8],
   is_replaced: [Odds; 64] = [Odds(); 64],
-  corrections: List<NumberOdds> = List.filled(3 * 3 * 10, NumberOdds()),
+  corrections: List<NumberOdds> = List.filled(10 * 3 * 5, NumberOdds()),
 }
 
 fn Model.new(width: Int, pixels: Int) -> Model {
@@ -172,18 +175,35 @@ inline fn Model.neighbors(self, canvas: [Rgb], width: Int, at: Int, x: Int) -> N
       + 4 * Int(@replaced[up])
       + 2 * Int(@replaced[up_left])
       + Int(@replaced[up_right]),
-    guess: [
-      median_guess(canvas[left][0], canvas[up][0], canvas[up_left][0]),
-      median_guess(canvas[left][1], canvas[up][1], canvas[up_left][1]),
-      median_guess(canvas[left][2], canvas[up][2], canvas[up_left][2]),
-    ],
+    guess: if change > edge_levels {
+      median_guess(canvas[left], canvas[up], canvas[up_left])
+    } else {
+      smooth_guess(canvas[left], canvas[up], canvas[up_left], canvas[up_right])
+    },
     roughness: u64(change).bit_width(),
   }
 }
 
 // The predictor of JPEG-LS, which follows an edge that runs across or down.
-inline fn median_guess(left: u8, up: u8, up_left: u8) -> u8 {
-  u8((Int(left) + up - up_left).clamp(min(left, up), max(left, up)))
+inline fn median_guess(left: Rgb, up: Rgb, up_left: Rgb) -> Rgb {
+  var guess = left
+  for c in 0..3 {
+    guess[c] =
+      u8((Int(left[c]) + up[c] - up_left[c]).clamp(min(left[c], up[c]), max(left[c], up[c])))
+  }
+
+  guess
+}
+
+// This follows any slope, and averages out some of the grain and the error in its neighbors.
+inline fn smooth_guess(left: Rgb, up: Rgb, up_left: Rgb, up_right: Rgb) -> Rgb {
+  var guess = left
+  for c in 0..3 {
+    quarters = 2 * Int(left[c]) + 2 * Int(up[c]) + up_right[c] - up_left[c]
+    guess[c] = u8(((quarters + 2) >> 2).clamp(0, 255))
+  }
+
+  guess
 }
 
 // Builds a color a channel at a time, green first. `code` writes or reads the steps for one
@@ -195,13 +215,11 @@ inline fn Model.correct<E>(
   step: Int,
   code: fn(edit NumberOdds, Int, u8) -> Int fails E,
 ) -> Rgb {
-  var color = around.guess, last_steps = 0, last_change = 0
+  var color = around.guess, last_steps = 0
   for channel in [1, 0, 2] {
-    guess = u8((around.guess[channel] + last_change).clamp(0, 255))
-    context = (3 * around.roughness + channel) * 3 + min(last_steps.abs(), 2)
-    last_steps = code(edit @corrections[context], channel, guess)
-    color[channel] = stepped(guess, last_steps, step)
-    last_change = Int(color[channel]) - around.guess[channel]
+    context = (3 * around.roughness + channel) * 5 + last_steps.clamp(-2, 2) + 2
+    last_steps = code(edit @corrections[context], channel, color[channel])
+    color[channel] = stepped(color[channel], last_steps, step)
   }
 
   color
