@@ -113,3 +113,11 @@ test "regions of one color share a fill, and white ones need none" {
   expect decoded.drawing.fills == [paper, :flat(red), :flat(blue)]
   expect decoded.drawing.borders.map(border => border.fill) == [1, 0, 2, 1]
 }
+
+test "brushwork is patched, and not cut into ragged bands" {
+  decoded = round_trip(64, 64, 2, (x, y) => {
+    between(red, blue, 0.5 + 0.15 * (F64(x) / 5.0 + 2.0 * (F64(y) / 7.0).sin()).sin())
+  }, no_ink)
+
+  expect decoded.drawing.fills == [paper] and decoded.patch_count == 64
+}

@@ -11,7 +11,15 @@ import ./tracing
 const cell_size = 4
 
 // A smaller region costs more in borders than it would as patches.
-const min_area = 96
+const min_area = 32
+
+// And it needs this many more pixels for each loose end.
+const loose_end_area = 6
+
+const max_speck = 3
+
+// Neighbors that differ by more than this many levels have an edge between them.
+const edge_levels = 16
 
 const max_rounds = 16
 
@@ -35,7 +43,7 @@ pub fn find(targets: [Target], width: Int) -> Survey {
       })
 
       region = grow(edit flooder, cell, targets, width) else continue
-      if region.area < min_area {
+      if not is_worth_keeping(region, targets, width) {
         for span in region.spans { is_tried[span.start(width)..span.end(width)].fill(true) }
         continue
       }
@@ -50,6 +58,35 @@ pub fn find(targets: [Target], width: Int) -> Survey {
   }
 
   Survey { fills, owners }
+}
+
+// In a painted effect, a fill passes for a ragged band that follows the brush's contours. Its rows
+// have loose ends, which stop at neither ink nor an edge, and those are costly to draw.
+fn is_worth_keeping(region: Region, targets: [Target], width: Int) -> Bool {
+  var spans = copy region.spans, loose_ends = 0
+  spans.sort_by_int(span => span.start(width))
+  for index, span in spans {
+    (start, end) = (span.start(width), span.end(width))
+    if span.left > 0 and not (index > 0 and is_speck_between(spans[index - 1], span)) {
+      loose_ends += Int(is_smooth(targets[start], targets[start - 1]))
+    }
+
+    if span.right < width
+        and not (spans.get(index + 1) is some(next) and is_speck_between(span, next)) {
+      loose_ends += Int(is_smooth(targets[end - 1], targets[end]))
+    }
+  }
+
+  region.area >= min_area + loose_end_area * loose_ends
+}
+
+// A speck of grain gets a patch, and needs no border around it.
+fn is_speck_between(first: Span, second: Span) -> Bool {
+  first.y == second.y and second.left - first.right <= max_speck
+}
+
+fn is_smooth(inside: Target, outside: Target) -> Bool {
+  outside.window != pixel.any_color and pixel.distance(inside.color, outside.color) <= edge_levels
 }
 
 // A fill that's fitted to part of a gradient passes a little way beyond that part. So fitting and
