@@ -121,3 +121,8 @@ test "brushwork is patched, and not cut into ragged bands" {
 
   expect decoded.drawing.fills == [paper] and decoded.patch_count == 64
 }
+
+test "strands that are narrower than a cell are one region" {
+  decoded = round_trip(40, 40, 2, (_, _) => red, (x, _) => if x % 4 == 0 { 255 } else { 0 })
+  expect decoded.only_fill() == :flat(red)
+}

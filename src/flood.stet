@@ -7,7 +7,7 @@ import ./target { Target }
 // A flood jumps over this many closed pixels, so that a line doesn't cut a region in two.
 const max_hop = 12
 
-// The mark of a pixel that needs no region, because any color will do or it has one already.
+// The mark of a pixel that needs no region, because any color will do or it's been dealt with.
 const closed: u32 = 0xffff_ffff
 
 // Each flood marks its pixels with a higher number than the last, so that nothing has to be
@@ -19,10 +19,24 @@ pub fn Flooder.new(targets: [Target], width: Int) -> Flooder {
   Flooder { targets, width, rows: targets.size / width, marks }
 }
 
-pub inline fn Flooder.is_open(self, at: Int) -> Bool { @marks[at] != closed }
+// The open pixels of a rectangle.
+pub fn Flooder.open_spans(self, left: Int, top: Int, right: Int, bottom: Int) -> List<Span> {
+  var spans = List<Span>()
+  for y in top..bottom {
+    marks = @marks[y * @width..]
+    var x = left
+    while x < right {
+      start = x
+      while x < right and marks[x] != closed { x += 1 }
+      if x > start {
+        spans.push(Span { y: u16(y), left: u16(start), right: u16(x) })
+      } else {
+        x += 1
+      }
+    }
+  }
 
-pub fn Flooder.is_all_open(self, span: Span) -> Bool {
-  not @marks[span.start(@width)..span.end(@width)].has(closed)
+  spans
 }
 
 pub fn Flooder.close(edit self, span: Span) {

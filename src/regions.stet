@@ -32,24 +32,16 @@ pub fn find(targets: [Target], width: Int) -> Survey {
   rows = targets.size / width
   var flooder = Flooder(targets, width)
   var fills: List<Fill> = [:flat(pixel.paper)], owners = List.filled(targets.size, tracing.nobody)
-
-  // The pixels of a region that was too small aren't worth starting from again.
-  var is_tried = List.filled(targets.size, false)
   for top in 0..rows by cell_size {
     for left in 0..width by cell_size {
-      if not flooder.is_open(top * width + left) or is_tried[top * width + left] { continue }
-      cell = List.filled_by(min(cell_size, rows - top), row => {
-        Span { y: u16(top + row), left: u16(left), right: u16(min(left + cell_size, width)) }
-      })
-
+      cell = flooder.open_spans(left, top, min(left + cell_size, width), min(top + cell_size, rows))
+      if 2 * area_of(cell) < cell_size * cell_size { continue }
       region = grow(edit flooder, cell, targets, width) else continue
-      if not is_worth_keeping(region, targets, width) {
-        for span in region.spans { is_tried[span.start(width)..span.end(width)].fill(true) }
-        continue
-      }
 
+      // Even a region that's left to the patches is closed, so that it's never flooded again.
+      for span in region.spans { flooder.close(span) }
+      if not is_worth_keeping(region, targets, width) { continue }
       for span in region.spans {
-        flooder.close(span)
         owners[span.start(width)..span.end(width)].fill(u32(fills.size))
       }
 
@@ -92,7 +84,6 @@ fn is_smooth(inside: Target, outside: Target) -> Bool {
 // A fill that's fitted to part of a gradient passes a little way beyond that part. So fitting and
 // flooding take turns, until the region stops growing.
 fn grow(edit flooder: Flooder, cell: [Span], targets: [Target], width: Int) -> Region? {
-  if not cell.all(span => flooder.is_all_open(span)) { return none }
   var region = flooded(edit flooder, try first_fill(fit.samples(cell, targets, width)), cell)
   for _ in 0..max_rounds {
     if region.area == 0 { break }
@@ -134,5 +125,7 @@ fn larger(edit flooder: Flooder, region: Region, samples: [Sample]) -> Region? {
 
 fn flooded(edit flooder: Flooder, fill: Fill, starts: [Span]) -> Region {
   spans = flooder.flood(fill, starts)
-  Region { fill, area: spans.sum(span => span.size()), spans }
+  Region { fill, area: area_of(spans), spans }
 }
+
+fn area_of(spans: [Span]) -> Int { spans.sum(span => span.size()) }
