@@ -86,7 +86,6 @@ fn is_smooth(inside: Target, outside: Target) -> Bool {
 fn grow(edit flooder: Flooder, cell: [Span], targets: [Target], width: Int) -> Region? {
   var region = flooded(edit flooder, try first_fill(fit.samples(cell, targets, width)), cell)
   for _ in 0..max_rounds {
-    if region.area == 0 { break }
     samples = fit.samples_along(region.fill, region.spans, targets, width)
     region = larger(edit flooder, region, samples) else break
   }

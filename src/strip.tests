@@ -1,3 +1,6 @@
+import random
+import ./borders
+
 type Narrow = Int where 1 <= it <= 12
 data Spot { color: Rgb, ink: Rgba }
 
@@ -38,4 +41,94 @@ test "the check refuses a level too far, and a missing pixel" {
   expect looks_alike([[12, 8, 10], [99, 99, 99]], colors, ink, 2)
   expect not looks_alike([[10, 10, 13], [10, 10, 10]], colors, ink, 2)
   expect not looks_alike([[10, 10, 10]], colors, ink, 2)
+}
+
+// A scene is discs of paint, each with an outline, laid one over another.
+type Paint = flat | straight | glow | grain
+type Spread = Int where 0 <= it <= 40
+data Disc { x: Spread, y: Spread, radius: Spread, paint: Paint, from: Rgb, to: Rgb, line: Rgba }
+type Discs = List<Disc> where it.size <= 5
+type Tolerance = u8 where it <= 6
+
+fn scene(discs: [Disc], format: Format) -> (List<Rgb>, List<Rgba>) {
+  size = format.width * format.rows
+  var colors = List.filled(size, pixel.paper), rng = random.new(1)
+  var ink = List.filled(size, Rgba { color: [0, 0, 0], alpha: 0 })
+  for disc in discs {
+    for at in 0..size {
+      (dx, dy) = (at % format.width - disc.x, at / format.width - disc.y)
+      distance = (dx * dx + dy * dy).isqrt()
+      if distance > disc.radius + 9 { continue }
+      share = match disc.paint {
+        :flat => 0
+        :straight => 128 + dx + dy
+        :glow => (9 * (dx * dx + dy * dy)).isqrt()
+        :grain => rng.below(16)
+      }
+
+      colors[at] = pixel.composite(disc.from, Rgba { color: disc.to, alpha: u8(share) })
+      ink[at] = match distance - disc.radius {
+        7 => disc.line
+        8 | 9 => Rgba { ..disc.line, alpha: 255 }
+        else => Rgba { color: [0, 0, 0], alpha: 0 }
+      }
+    }
+  }
+
+  (colors, ink)
+}
+
+test "a scene is faithful, whatever is hidden in it" (
+  discs: Discs,
+  tolerance: Tolerance,
+  scribble: Rgb,
+) {
+  format = Format { width: 37, rows: 30, tolerance }
+  (colors, ink) = scene(discs, format)
+  coded = expect_faithful(colors, ink, format)
+  scribbled =
+    List.filled_by(ink.size, at => if ink[at].alpha == 255 { scribble } else { colors[at] })
+  expect encode(scribbled, ink, format) == coded
+}
+
+test "no gradient is stored where a flat color would do" (discs: Discs, tolerance: Tolerance) {
+  format = Format { width: 37, rows: 30, tolerance }
+  (colors, ink) = scene(discs, format)
+  drawing = decode_colors(encode(colors, ink, format).colors, format).drawing
+  painted = drawing.paint(format.width, format.rows)
+  runs = borders.runs(drawing.borders, format.width, format.rows)
+  for index, fill in drawing.fills {
+    if fill is :flat(_) { continue }
+    var served = List<Int>()
+    for run in runs.filter(run => run.fill == index) {
+      for at in run.span.start(format.width)..run.span.end(format.width) {
+        if pixel.looks_alike(painted[at], colors[at], ink[at], tolerance) { served.push(at) }
+      }
+    }
+
+    has_level = List.filled_by(3, channel => List.filled_by(256, level => u8(level)).any(level => {
+      served.all(at => {
+        error =
+          plain_level(level, ink[at], channel) - plain_level(colors[at][channel], ink[at], channel)
+        error.abs() <= F64(tolerance)
+      })
+    }))
+
+    expect has_level.has(false)
+  }
+}
+
+// A file's checksums stop accidents, but not a file that someone has made to do harm.
+test "damaged bytes are decoded or refused, and never crash" (discs: Discs, seed: u32) {
+  format = Format { width: 24, rows: 20, tolerance: 1 }
+  (colors, ink) = scene(discs, format)
+  coded = encode(colors, ink, format)
+  var rng = random.new(seed)
+  for _ in 0..20 {
+    var damaged = copy coded
+    edit bytes = if rng.below(4) == 0 { damaged.ink } else { damaged.colors }
+    at = rng.below(bytes.size)
+    bytes[at] = u8(rng.below(256))
+    expect (decode_page(damaged, format).size catch Damaged {} { colors.size }) == colors.size
+  }
 }
