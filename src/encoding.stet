@@ -9,6 +9,9 @@ import ./strip { Format, Rows }
 // Strips are coded on all cores, in batches of about this many pixels. That bounds the memory.
 const batch_pixels = 4_000_000
 
+// A tiny strip takes more memory than its pixels do, so the strips are counted too.
+const max_batch_strips = 1024
+
 data RawStrip { colors: List<u8>, ink: List<u8>, format: Format }
 
 pub fn header_for(colors: Picture, ink: Picture, strip_rows: Rows, tolerance: u8) -> Header {
@@ -33,7 +36,7 @@ pub fn write(
 ) {
   add(header.bytes())
   (color_layout, ink_layout) = (colors.header.layout, ink.header.layout)
-  batch_size = batch_pixels.ceil_div(header.width * header.strip_rows)
+  batch_size = min(batch_pixels.ceil_div(header.width * header.strip_rows), max_batch_strips)
   for first in 0..header.strip_count() by batch_size {
     var batch = List<RawStrip>()
     for number in first..min(first + batch_size, header.strip_count()) {
