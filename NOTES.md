@@ -13,3 +13,15 @@
 5. A reader can show any part of the episode from just the strips that it's in, and a taller episode needs no more memory.
 6. A damaged file is refused. It never shows wrong colors or crashes the reader.
 7. A run that fails leaves my files as they were, and no run overwrites its own input.
+
+## Other rules
+- Ink is laid over color by straight alpha on the stored levels, with no gamma, and rounded to the nearest level. The tolerance holds for a reader that does the same.
+- Only ink with an alpha of 255 hides a color. Beneath it, `--layer colors` shows whatever was cheapest. Beneath partly clear ink, it may be further off than the tolerance, as long as the page isn't.
+- A color layer with transparency is flattened onto white paper.
+- The ink always comes back as an RGB_ALPHA PAM, with even the colors of its clear pixels kept.
+- A fill's cost is the bytes that it adds to the file. White paper and the strip's last 64 fills are tried for each region too, and are free.
+- A gradient or a glow has 2, 3, 5, 9 or 17 evenly spaced stops. No region crosses from one strip to the next.
+- An area under 32 pixels, or one with the ragged outline of brushwork, isn't a region. Patches cover it.
+- Data after a picture's last row, or after an episode's last strip, is refused.
+- `decode` checks only the strips that it draws, and `info` checks them all.
+- Output to `-` is written as it's made, so a run that fails may have printed the strips before the failure.
