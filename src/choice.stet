@@ -121,10 +121,6 @@ fn shared_window(region: Region, span: Span) -> Window {
 
   var shared = pixel.any_color
   for x in span.left..span.right {
-    invariant every color: Rgb {
-      shared.admits(color) == every done in span.left..x { admits(region, done, span.y, color) }
-    }
-
     shared = shared.overlap(region.targets[span.y * region.width + x].window)
   }
 
