@@ -1,0 +1,130 @@
+// Finds a strip's regions. Each starts as a small cell that one fill passes for, and takes in all
+// the connected pixels that the fill passes for too. What's left over is painted effects.
+import ./borders { Span }
+import ../fill { Fill }
+import ./fit { Sample }
+import ./flood { Flooder }
+import ../pixel
+import ./target { Target }
+import ./tracing
+
+const cell_size = 4
+
+// A smaller region costs more in borders than it would as patches.
+const min_area = 32
+
+// And it needs this many more pixels for each loose end.
+const loose_end_area = 6
+
+const max_speck = 3
+
+// Neighbors that differ by more than this many levels have an edge between them.
+const edge_levels = 16
+
+const max_rounds = 16
+
+// `owners` has an index into `fills` for each pixel, or `tracing.nobody`. The first fill is paper.
+pub data Survey { fills: List<Fill>, owners: List<u32> }
+
+data Region { fill: Fill, spans: List<Span>, area: Int }
+
+pub fn find(targets: [Target], width: Int) -> Survey {
+  rows = targets.size / width
+  var flooder = Flooder(targets, width)
+  var fills: List<Fill> = [:flat(pixel.paper)], owners = List.filled(targets.size, tracing.nobody)
+  for top in 0..rows by cell_size {
+    for left in 0..width by cell_size {
+      cell = flooder.open_spans(left, top, min(left + cell_size, width), min(top + cell_size, rows))
+      if 2 * area_of(cell) < cell_size * cell_size { continue }
+      region = grow(edit flooder, cell, targets, width) else continue
+
+      // Even a region that's left to the patches is closed, so that it's never flooded again.
+      for span in region.spans { flooder.close(span) }
+      if not is_worth_keeping(region, targets, width) { continue }
+      for span in region.spans {
+        owners[span.start(width)..span.end(width)].fill(u32(fills.size))
+      }
+
+      fills.push(region.fill)
+    }
+  }
+
+  Survey { fills, owners }
+}
+
+// In a painted effect, a fill passes for a ragged band that follows the brush's contours. Its rows
+// have loose ends, which stop at neither ink nor an edge, and those are costly to draw.
+fn is_worth_keeping(region: Region, targets: [Target], width: Int) -> Bool {
+  var spans = copy region.spans, loose_ends = 0
+  spans.sort_by_int(span => span.start(width))
+  for index, span in spans {
+    (start, end) = (span.start(width), span.end(width))
+    if span.left > 0 and not (index > 0 and is_speck_between(spans[index - 1], span)) {
+      loose_ends += Int(is_smooth(targets[start], targets[start - 1]))
+    }
+
+    if span.right < width
+        and not (spans.get(index + 1) is some(next) and is_speck_between(span, next)) {
+      loose_ends += Int(is_smooth(targets[end - 1], targets[end]))
+    }
+  }
+
+  region.area >= min_area + loose_end_area * loose_ends
+}
+
+// A speck of grain gets a patch, and needs no border around it.
+fn is_speck_between(first: Span, second: Span) -> Bool {
+  first.y == second.y and second.left - first.right <= max_speck
+}
+
+fn is_smooth(inside: Target, outside: Target) -> Bool {
+  outside.window != pixel.any_color and pixel.distance(inside.color, outside.color) <= edge_levels
+}
+
+// A fill that's fitted to part of a gradient passes a little way beyond that part. So fitting and
+// flooding take turns, until the region stops growing.
+fn grow(edit flooder: Flooder, cell: [Span], targets: [Target], width: Int) -> Region? {
+  var region = flooded(edit flooder, try first_fill(fit.samples(cell, targets, width)), cell)
+  for _ in 0..max_rounds {
+    samples = fit.samples_along(region.fill, region.spans, targets, width)
+    region = larger(edit flooder, region, samples) else break
+  }
+
+  region
+}
+
+fn first_fill(samples: [Sample]) -> Fill? {
+  if fit.flat(samples) is some(color) { return :flat(color) }
+  (fill, _) = try fit.graded(samples, try (try fit.shading(samples)).straight(), 2)
+  if samples.all(sample => sample.admits(fill)) { fill } else { none }
+}
+
+// Tries the closest guess first, and the others if that one gets nowhere.
+fn larger(edit flooder: Flooder, region: Region, samples: [Sample]) -> Region? {
+  shading = try fit.shading(samples)
+  round = if region.fill is :graded(shape, _) and shape is :round(_, _) {
+    shading.refined(shape)
+  } else {
+    shading.round()
+  }
+
+  var guesses = [shading.straight(), round].filter_map(shape => fit.best_graded(samples, try shape))
+  guesses.sort_by(guess => guess.1)
+  for (fill, _) in guesses {
+    if 4 * samples.count(sample => not sample.admits(fill)) > samples.size { continue }
+    grown = flooded(edit flooder, fill, region.spans)
+
+    // A costlier fill has to win a pixel for each byte that it adds.
+    added_bytes = fill.bytes().size - region.fill.bytes().size
+    if grown.area - region.area >= max(added_bytes, 1) { return grown }
+  }
+
+  none
+}
+
+fn flooded(edit flooder: Flooder, fill: Fill, starts: [Span]) -> Region {
+  spans = flooder.flood(fill, starts)
+  Region { fill, area: area_of(spans), spans }
+}
+
+fn area_of(spans: [Span]) -> Int { spans.sum(span => span.size()) }
