@@ -1,7 +1,8 @@
-// Decodes an episode into a picture, one strip at a time.
+// Decodes an episode into a picture, a few strips at a time.
 import io
-import ./files { Episode }
+import ./files { BadInput, Episode }
 import ./netpbm
+import ./pipeline
 import ./report
 import ./strip { Coded, Format }
 
@@ -12,29 +13,51 @@ pub table Layer | layout: netpbm.Layout {
   regions       | :rgb
 }
 
-// Writes the rows from `top` up to but not including `bottom`. The strips above them are skipped
-// without being decoded, and those below them needn't have arrived yet.
-pub fn write(
-  edit episode: Episode,
-  layer: Layer,
-  top: Int,
-  bottom: Int,
-  add: fn([u8]) fails io.Error,
-) {
-  require 0 <= top < bottom <= episode.header.height
+// The strips from `number` up to but not including `end` have yet to be read.
+type Scroll { episode: Episode, number: Int, end: Int, reaches_bottom: Bool }
 
-  header = episode.header
-  add(netpbm.Header { width: header.width, height: bottom - top, layout: layer.layout }.text())
-  row_size = header.width * layer.layout.channels
-  for number in top / header.strip_rows..bottom.ceil_div(header.strip_rows) {
-    format = header.format_of(number)
-    coded = episode.read_strip(number)
-    pixels = draw(coded, format, layer) catch _ { fail episode.damaged(number) }
-    strip_top = number * header.strip_rows
-    add(pixels[max(top - strip_top, 0) * row_size..min(bottom - strip_top, format.rows) * row_size])
+Scroll is pipeline.Strips {
+  fn next(edit self) -> (Int, Coded)? fails BadInput | io.Error {
+    if @number == @end {
+      if @reaches_bottom { @episode.finish() }
+      return none
+    }
+
+    @number += 1
+    (@number - 1, @episode.read_strip(@number - 1))
   }
 
-  if bottom == header.height { episode.finish() }
+  fn is_ready(self) -> Bool { @episode.is_ready() }
+}
+
+locked port Desk = pipeline.Desk<Scroll, (Int, Coded)>
+
+// Writes the rows from `top` up to but not including `bottom`. The strips above them are skipped
+// without being decoded, and those below them needn't have arrived yet.
+pub fn write(take episode: Episode, layer: Layer, top: Int, bottom: Int, out: Path?) {
+  require 0 <= top < bottom <= episode.header.height
+
+  (header, name) = (episode.header, copy episode.name())
+  head = netpbm.Header { width: header.width, height: bottom - top, layout: layer.layout }.text()
+  row_size = header.width * layer.layout.channels
+  scroll = Scroll {
+    episode,
+    number: top / header.strip_rows,
+    end: bottom.ceil_div(header.strip_rows),
+    reaches_bottom: bottom == header.height,
+  }
+
+  plan = pipeline.Plan { header, jobs_per_core: 2 }
+  with Desk = pipeline.Desk<Scroll, (Int, Coded)>.new(scroll) {
+    pipeline.write(Desk, plan, out, head, (take strip_read, edit bytes) => {
+      (number, coded) = strip_read
+      format = header.format_of(number)
+      drawn = draw(coded, format, layer) catch _ { fail files.damaged(name, number) }
+      strip_top = number * header.strip_rows
+      (first, end) = (max(top - strip_top, 0), min(bottom - strip_top, format.rows))
+      bytes.extend(drawn[first * row_size..end * row_size])
+    })
+  }
 }
 
 fn draw(coded: Coded, format: Format, layer: Layer) -> List<u8> {

@@ -1,18 +1,10 @@
 // Encodes a whole episode, a few strips at a time.
 import io
-import parallel
 import ./container { Header }
-import ./files { Picture }
+import ./files { BadInput, Picture, Piece }
 import ./netpbm
-import ./strip { Format, Rows }
-
-// Strips are coded on all cores, in batches of about this many pixels. That bounds the memory.
-const batch_pixels = 4_000_000
-
-// A tiny strip takes more memory than its pixels do, so the strips are counted too.
-const max_batch_strips = 1024
-
-data RawStrip { colors: List<u8>, ink: List<u8>, format: Format }
+import ./pipeline
+import ./strip { Rows }
 
 pub fn header_for(colors: Picture, ink: Picture, strip_rows: Rows, tolerance: u8) -> Header {
   (width, height) = (colors.header.width, colors.header.height)
@@ -28,34 +20,55 @@ pub fn header_for(colors: Picture, ink: Picture, strip_rows: Rows, tolerance: u8
   Header { width, height, strip_rows, tolerance }
 }
 
-pub fn write(
-  header: Header,
-  edit colors: Picture,
-  edit ink: Picture,
-  add: fn([u8]) fails io.Error,
-) {
-  add(header.bytes())
-  (color_layout, ink_layout) = (colors.header.layout, ink.header.layout)
-  batch_size = min(batch_pixels.ceil_div(header.width * header.strip_rows), max_batch_strips)
-  for first in 0..header.strip_count() by batch_size {
-    var batch = List<RawStrip>()
-    for number in first..min(first + batch_size, header.strip_count()) {
-      format = header.format_of(number)
-      rows = format.rows
-      batch.push(RawStrip { colors: colors.read_rows(rows), ink: ink.read_rows(rows), format })
+// The two layers, which have been read as far as strip `number`.
+type Layers { header: Header, colors: Picture, ink: Picture, number: Int = 0 }
+
+data RawStrip { number: Int, colors: Piece, ink: Piece }
+
+Layers is pipeline.Strips {
+  fn next(edit self) -> RawStrip? fails BadInput | io.Error {
+    if @number == @header.strip_count() {
+      @colors.finish()
+      @ink.finish()
+      return none
     }
 
-    strips = parallel.map(batch, raw => {
-      strip.encode(
-        netpbm.to_rgb(raw.colors, color_layout),
-        netpbm.to_rgba(raw.ink, ink_layout),
-        raw.format,
-      )
-    })
-
-    for offset, coded in strips { add(container.frame(header, u32(first + offset), coded)) }
+    (number, rows) = (@number, @header.format_of(@number).rows)
+    @number += 1
+    RawStrip { number, colors: @colors.next_rows(rows), ink: @ink.next_rows(rows) }
   }
 
-  colors.finish()
-  ink.finish()
+  fn is_ready(self) -> Bool { true }
+}
+
+locked port Desk = pipeline.Desk<Layers, RawStrip>
+
+// The files are those that the pictures were opened from.
+pub fn write(
+  header: Header,
+  take colors: Picture,
+  color_file: io.File?,
+  take ink: Picture,
+  ink_file: io.File?,
+  out: Path?,
+) {
+  // Some strips take ten times as long as others, so the cores need room to get ahead. That costs
+  // little, unless the strips have to be held while they wait.
+  plan = pipeline.Plan {
+    header,
+    jobs_per_core: if colors.can_seek and ink.can_seek { 8 } else { 2 },
+  }
+
+  (color_layout, ink_layout) = (colors.header.layout, ink.header.layout)
+  with Desk = pipeline.Desk<Layers, RawStrip>.new(Layers { header, colors, ink }) {
+    pipeline.write(Desk, plan, out, header.bytes(), (take raw, edit bytes) => {
+      coded = strip.encode(
+        netpbm.to_rgb((take raw.colors).load(color_file), color_layout),
+        netpbm.to_rgba((take raw.ink).load(ink_file), ink_layout),
+        header.format_of(raw.number),
+      )
+
+      bytes.extend(container.frame(header, u32(raw.number), coded))
+    })
+  }
 }

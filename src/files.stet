@@ -7,10 +7,35 @@ import ./strip { Coded }
 // A file that can be read, but doesn't hold what it should.
 pub data BadInput { file: Text, reason: Text }
 
-pub type Picture { reader: io.Reader, pub readonly header: netpbm.Header }
+pub type Picture {
+  reader: io.Reader,
+  pub readonly header: netpbm.Header,
+  pub readonly can_seek: Bool,
+}
 
-pub fn open_picture(path: Path?) -> Picture {
-  var reader = io.reader_or_stdin(path), wanted = 16
+// A piece of a picture that's smaller than this isn't worth a read of its own.
+const min_stored_size = 32_768
+
+// Some of a picture's bytes. Those in a plain file are left for the core that needs them to read.
+pub type Piece = held(List<u8>) | stored(at: Int, size: Int)
+
+// `file` is the one that the picture was opened from.
+pub fn Piece.load(take self, file: io.File?) -> List<u8> {
+  match take self {
+    :held(bytes) => bytes
+    :stored(at, size) => {
+      source = file else panic("only a file's pieces are left in it")
+      source.read_exact(at, size) else fail source.error(:busy)
+    }
+  }
+}
+
+// Returns none for standard input.
+pub fn open_source(path: Path?) -> io.File? { io.open(try path) }
+
+// Reads standard input if there's no file.
+pub fn open_picture(file: io.File?) -> Picture {
+  var reader = if file is some(source) { source.reader() } else { io.stdin() }, wanted = 16
   loop {
     has_ended = reader.fill(wanted) < wanted
     (header, size) = netpbm.parse_header(reader.buffered()) catch problem {
@@ -20,14 +45,20 @@ pub fn open_picture(path: Path?) -> Picture {
     }
 
     reader.skip(size)
-    return Picture { reader, header }
+    return Picture { reader, header, can_seek: file is not none and reader.size() is not none }
   }
 }
 
 pub fn Picture.refusal(self, reason: Str) -> BadInput { bad_input(@reader, reason) }
 
-pub fn Picture.read_rows(edit self, rows: Int) -> List<u8> {
+pub fn Picture.next_rows(edit self, rows: Int) -> Piece {
   size = rows * @header.width * @header.layout.channels
+  if @can_seek and size >= min_stored_size {
+    at = @reader.position()
+    if not @reader.seek(at + size) { fail @refusal(netpbm.Problem.cut_short.message) }
+    return :stored(at, size)
+  }
+
   var bytes = List<u8>()
   bytes.reserve(size)
   while bytes.size < size {
@@ -37,7 +68,7 @@ pub fn Picture.read_rows(edit self, rows: Int) -> List<u8> {
     @reader.skip(count)
   }
 
-  bytes
+  :held(bytes)
 }
 
 // Rows that the header doesn't count would otherwise be lost without a word.
@@ -62,7 +93,13 @@ pub fn open_episode(path: Path?) -> Episode {
 
 pub fn Episode.refusal(self, reason: Str) -> BadInput { bad_input(@reader, reason) }
 
-pub fn Episode.damaged(self, number: Int) -> BadInput { @refusal("strip {number} is damaged") }
+pub fn Episode.name(self) -> Str { @reader.name }
+
+pub fn damaged(file: Str, number: Int) -> BadInput {
+  BadInput { file, reason: "strip {number} is damaged" }
+}
+
+pub fn Episode.damaged(self, number: Int) -> BadInput { damaged(@name(), number) }
 
 fn Episode.cut_short(self) -> BadInput { @refusal("strip {@next} is cut short") }
 
@@ -83,6 +120,13 @@ pub fn Episode.read_strip(edit self, number: Int) -> Coded {
   @reader.skip(size)
   @next += 1
   coded
+}
+
+// Whether the next strip can be read without waiting for it to arrive.
+pub fn Episode.is_ready(self) -> Bool {
+  if @reader.size() is not none { return true }
+  bytes = @reader.buffered()
+  bytes.size >= container.frame_head_size and bytes.size >= container.frame_size(bytes)
 }
 
 // The size may be damaged, so it's compared with the file's before any memory is set aside for it.

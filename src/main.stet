@@ -43,23 +43,24 @@ fn encode(colors_file: cli.FileOrDash, ink_file: cli.FileOrDash, options: Encode
 
   refuse_overwrite(colors_file, options.out)
   refuse_overwrite(ink_file, options.out)
-  var colors = files.open_picture(colors_file.path()), ink = files.open_picture(ink_file.path())
+  color_source = files.open_source(colors_file.path())
+  colors = files.open_picture(color_source)
+  ink_source = files.open_source(ink_file.path())
+  ink = files.open_picture(ink_source)
   header = encoding.header_for(colors, ink, options.strip_rows, options.tolerance)
-  io.save_or_print(options.out.path(), add => encoding.write(header, edit colors, edit ink, add))
+  encoding.write(header, colors, color_source, ink, ink_source, options.out.path())
 }
 
 fn decode(file: cli.FileOrDash, options: Decode) {
   refuse_overwrite(file, options.out)
-  var episode = files.open_episode(file.path())
+  episode = files.open_episode(file.path())
   (top, height) = (Int(options.from), episode.header.height)
   if top >= height {
     fail BadRequest { reason: "--from is past the last row, which is {height - 1}" }
   }
 
   bottom = min(top + (options.rows else height), height)
-  io.save_or_print(options.out.path(), add => {
-    decoding.write(edit episode, options.layer, top, bottom, add)
-  })
+  decoding.write(episode, options.layer, top, bottom, options.out.path())
 }
 
 fn info(file: cli.FileOrDash) {

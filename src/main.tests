@@ -194,3 +194,45 @@ test "info and the region map show each kind of fill" with scenarios {
       == [[182, 182, 182], [85, 124, 182], [165, 135, 59], [255, 255, 255], [220, 30, 90]]
   })
 }
+
+// With a row to a strip, this is enough for several jobs, which different threads work on.
+const tall_rows = 1100
+const tall_colors: List<u8> = List.filled_by(3 * tall_rows, i => u8(i % 251))
+
+fn encode_tall() {
+  write_file("colors", concat(["P6\n1 {tall_rows}\n255\n", tall_colors]))
+  write_file("ink", concat([
+    "P7 WIDTH 1 HEIGHT {tall_rows} DEPTH 2 MAXVAL 255 ENDHDR\n",
+    List.filled(2 * tall_rows, u8(0)),
+  ]))
+  expect run_command("encode colors ink -o coded -t 0 --strip-rows 1") == CommandResult {}
+}
+
+test "strips that are coded at the same time come out in order" with scenarios {
+  with_layers(() => {
+    encode_tall()
+    expect run_command("decode coded -o page") == CommandResult {}
+    expect contents("page") == contents("colors")
+    expect run_command("decode - -o piped", input: contents("coded")) == CommandResult {}
+    expect contents("piped") == contents("colors")
+  })
+}
+
+test "of several bad strips, the first is the one that's reported" with scenarios {
+  with_layers(() => {
+    encode_tall()
+    coded = contents("coded")
+    header = container.parse_header(coded)
+    var at = container.header_size, bad = copy coded[..at]
+    for number in 0..tall_rows - 1 {
+      frame = coded[at..at + container.frame_size(coded[at..])]
+      empty = container.frame(header, u32(number), strip.Coded { colors: [], ink: [] })
+      bad.extend(if number is 300 | 900 { empty[..] } else { frame })
+      at += frame.size
+    }
+
+    write_file("bad", bad)
+    expect run_command("decode bad -o out") == refusal(1, "bad: strip 300 is damaged")
+    expect read_file_bytes("out") is none
+  })
+}
