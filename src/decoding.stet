@@ -52,20 +52,26 @@ pub fn write(take episode: Episode, layer: Layer, top: Int, bottom: Int, out: Pa
     pipeline.write(Desk, plan, out, head, (take strip_read, edit bytes) => {
       (number, coded) = strip_read
       format = header.format_of(number)
-      drawn = draw(coded, format, layer) catch _ { fail files.damaged(name, number) }
+      start = bytes.size
+      draw(edit bytes, coded, format, layer) catch _ { fail files.damaged(name, number) }
       strip_top = number * header.strip_rows
-      (first, end) = (max(top - strip_top, 0), min(bottom - strip_top, format.rows))
-      bytes.extend(drawn[first * row_size..end * row_size])
+      bytes.truncate(start + (bottom - strip_top) * row_size)
+      if top > strip_top {
+        bytes.remove_range(start, start + (top - strip_top) * row_size)
+      }
     })
   }
 }
 
-fn draw(coded: Coded, format: Format, layer: Layer) -> List<u8> {
+fn draw(edit out: List<u8>, coded: Coded, format: Format, layer: Layer) {
   match layer {
-    :page => netpbm.from_rgb(strip.decode_page(coded, format))
-    :colors => netpbm.from_rgb(strip.decode_colors(coded.colors, format).pixels)
-    :ink => netpbm.from_rgba(strip.decode_ink(coded.ink, format))
-    :regions =>
-      netpbm.from_rgb(report.region_map(strip.decode_colors(coded.colors, format), format))
+    :page => strip.add_page(edit out, coded, format)
+    :colors => out.extend(netpbm.from_rgb(strip.decode_colors(coded.colors, format).pixels))
+    :ink => out.extend(strip.decode_ink(coded.ink, format))
+    :regions => {
+      out.extend(
+        netpbm.from_rgb(report.region_map(strip.decode_colors(coded.colors, format), format))
+      )
+    }
   }
 }

@@ -3,87 +3,185 @@
 // Most of a row of line art is the same as the row above, so each row is cut into chunks, and one
 // bit says whether a chunk repeats the one above it. In the others, each pixel's alpha is guessed
 // from its neighbors, and its color is usually that of the last pixel.
-import ./pixel { Rgb, Rgba }
+import hint
+import masks
+import ./netpbm { Width }
+import ./pixel
 import ./range_coder { Damaged, Decoder, Encoder, NumberOdds, Odds }
 
 const chunk_size = 16
-const clear = Rgba { color: [0, 0, 0], alpha: 0 }
 
-pub fn encode(ink: [Rgba], width: Int) -> List<u8> {
+// `ink` has four bytes for each pixel: red, green, blue and alpha.
+pub fn encode(ink: [u8], width: Width) -> List<u8> {
   var out = Encoder(), model = Model(width)
-  blank_row = List.filled(width, clear)
-  for start in 0..ink.size by width {
-    row = ink[start..start + width]
-    above = if start == 0 { blank_row[..] } else { ink[start - width..start] }
-    for left in 0..width by chunk_size {
-      right = min(left + chunk_size, width)
-      repeats = row[left..right] == above[left..right]
-      out.bit(edit model.repeats[model.chunk_context(left)], repeats)
-      model.note_chunk(left, repeats)
-      if repeats { continue }
-
-      for x in left..right {
-        model.write_alpha(edit out, neighbors(above, row, x), row[x].alpha)
-        model.write_color(edit out, above[x].color, row[x])
-      }
-    }
+  (row_size, blank_row) = (4 * width, List.filled(4 * width, u8(0)))
+  for start in 0..ink.size by row_size {
+    above = if start == 0 { blank_row[..] } else { ink[start - row_size..start] }
+    out = write_row(out, edit model, above, ink[start..start + row_size])
   }
 
   out.finish()
 }
 
-pub fn decode(bytes: [u8], width: Int, rows: Int) -> List<Rgba> fails Damaged {
-  var input = Decoder(bytes), model = Model(width)
+// The coder is taken and returned, so that it stays in registers.
+simd fn write_row(take coder: Encoder, edit model: Model, above: [u8], row: [u8]) -> Encoder {
+  require above.size == row.size
 
-  // Each row starts as a copy of the one above, so a chunk that repeats needs no work.
-  var ink = List<Rgba>(), above = List.filled(width, clear), row = List.filled(width, clear)
-  ink.reserve(width * rows)
-  for _ in 0..rows {
-    for left in 0..width by chunk_size {
-      repeats = input.bit(edit model.repeats[model.chunk_context(left)])
-      model.note_chunk(left, repeats)
-      if repeats { continue }
-
-      for x in left..min(left + chunk_size, width) {
-        alpha = model.read_alpha(edit input, neighbors(above, row, x))
-        row[x] = Rgba { color: model.read_color(edit input, above[x].color, alpha), alpha }
-      }
+  var out = coder, context = model.first_context()
+  width = row.size / 4
+  for left in 0..width by chunk_size {
+    right = min(left + chunk_size, width)
+    context = model.next_context(context, left)
+    if is_same_chunk(row[4 * left..4 * right], above[4 * left..4 * right]) {
+      out.bit(edit model.repeats[context], true)
+      context = model.note_chunk(context, left, true)
+      continue
     }
 
-    ink.extend(row)
-    above[..].copy_from(row)
+    out.bit(edit model.repeats[context], false)
+    context = model.note_chunk(context, left, false)
+    var around = Neighbors(above, left, if left > 0 { row[4 * left - 1] } else { above[3] })
+    for x in left..right {
+      (color, alpha) = (color_at(row, x), row[4 * x + 3])
+      around.look_ahead(above, x)
+      if alpha == 0 {
+        out.bit(edit model.is_clear[around.shape()], true)
+        model.colors[0].write(edit out, above, x, color)
+      } else {
+        out.bit(edit model.is_clear[around.shape()], false)
+        out.bit(edit model.is_solid[around.shape()], alpha == pixel.solid)
+        if alpha != pixel.solid {
+          out.signed(edit model.alpha_error[around.roughness()], alpha - around.guess())
+        }
+
+        model.colors[1].write(edit out, above, x, color)
+      }
+
+      around.advance(alpha)
+    }
   }
 
-  input.finish()
+  out
+}
+
+inline fn is_same_chunk(first: [u8], second: [u8]) -> Bool {
+  require first.size == second.size
+
+  if first.size != 4 * chunk_size { return first == second }
+  masks.bitmask_x64(k => first[k] != second[k]) == 0
+}
+
+// Decodes a row at a time. Each row starts as the one above, so a chunk that repeats needs no work.
+pub type Reader { input: Decoder, model: Model, pub readonly row: List<u8> }
+
+pub fn Reader.new(bytes: [u8], width: Width) -> Reader fails Damaged {
+  Reader { input: Decoder(bytes), model: Model(width), row: List.filled(4 * width, u8(0)) }
+}
+
+pub fn Reader.advance(edit self) fails Damaged { @input = read_row(@input, edit @model, edit @row) }
+
+pub fn Reader.finish(self) fails Damaged { @input.finish() }
+
+simd fn read_row(coder: Decoder, edit model: Model, edit row: [u8]) -> Decoder fails Damaged {
+  var input = coder, context = model.first_context()
+
+  // The alpha that was above the last pixel, if the last chunk has overwritten it.
+  var up_left: u8? = none
+  width = row.size / 4
+  for left in 0..width by chunk_size {
+    context = model.next_context(context, left)
+    if input.bit(edit model.repeats[context]) {
+      context = model.note_chunk(context, left, true)
+      up_left = none
+      continue
+    }
+
+    context = model.note_chunk(context, left, false)
+    var around = Neighbors(row, left, row[max(4 * left - 1, 3)])
+    if up_left is some(alpha) { around.up_left = alpha }
+    for x in left..min(left + chunk_size, width) {
+      around.look_ahead(row, x)
+      if input.bit(edit model.is_clear[around.shape()]) {
+        row.store_le32(4 * x, model.colors[0].read(edit input, row, x))
+        around.advance(0)
+        continue
+      }
+
+      alpha = if input.bit(edit model.is_solid[around.shape()]) {
+        pixel.solid
+      } else {
+        error = input.signed(edit model.alpha_error[around.roughness()])
+        u8.of(around.guess() + error) else fail Damaged {}
+      }
+
+      // A damaged strip can reach an alpha of 0 this way too.
+      color = model.colors[Int(alpha > 0)].read(edit input, row, x)
+      row.store_le32(4 * x, color | (u32(alpha) << 24))
+      around.advance(alpha)
+    }
+
+    up_left = around.up_left
+  }
+
+  input
+}
+
+pub fn decode(bytes: [u8], width: Width, rows: Int) -> List<u8> fails Damaged {
+  var reader = Reader(bytes, width), ink = List<u8>()
+  for _ in 0..rows {
+    reader.advance()
+    ink.extend(reader.row)
+  }
+
+  reader.finish()
   ink
 }
 
-// What the four pixels that are already known say about a pixel's alpha.
-data Neighbors {
-  shape: u8,  // two bits for each: clear, faint, dark or solid
-  guess: Int,
-  roughness: Int,  // from 0 to 10
+// Red is the lowest byte.
+inline fn color_at(row: [u8], x: Int) -> u32 { row.load_le32(4 * x) & 0xff_ffff }
+
+// The alphas of the four pixels that are already known. One that's outside the strip is stood in
+// for by the one above.
+data Neighbors { left: u8, up_left: u8, up: u8, up_right: u8 = 0 }
+
+inline fn Neighbors.new(above: [u8], x: Int, left: u8) -> Neighbors {
+  Neighbors { left, up_left: above[max(4 * x - 1, 3)], up: above[4 * x + 3] }
 }
 
-inline fn neighbors(above: [Rgba], row: [Rgba], x: Int) -> Neighbors {
-  up = Int(above[x].alpha)
-  left = if x > 0 { Int(row[x - 1].alpha) } else { up }
-  up_left = if x > 0 { Int(above[x - 1].alpha) } else { up }
-  up_right = if x + 1 < above.size { Int(above[x + 1].alpha) } else { up }
-  change = (left - up_left).abs() + (up - up_left).abs() + (up - up_right).abs()
-  Neighbors {
-    shape: u8(64 * grade(left) + 16 * grade(up) + 4 * grade(up_left) + grade(up_right)),
-    guess: (left + up - up_left).clamp(1, 254),
-    roughness: u64(change).bit_width(),
-  }
+inline fn Neighbors.look_ahead(edit self, above: [u8], x: Int) {
+  @up_right = above.get(4 * x + 7) else @up
 }
 
-inline fn grade(alpha: Int) -> Int { Int(alpha > 0) + Int(alpha > 127) + Int(alpha == 255) }
+inline fn Neighbors.advance(edit self, alpha: u8) {
+  (@left, @up_left, @up) = (alpha, @up, @up_right)
+}
+
+// An alpha is clear, faint, dark or solid.
+type Grade = u8 where it <= 3
+const grades: [Grade; 256] = grade_table()
+
+fn grade_table() -> [Grade; 256] {
+  var all: [Grade; 256] = [0; 256]
+  for alpha in 1..256 { all[alpha] = u8(1 + Int(alpha > 127) + Int(alpha == 255)) }
+  all
+}
+
+inline fn Neighbors.shape(self) -> Int {
+  64 * Int(grades[@left]) + 16 * Int(grades[@up]) + 4 * Int(grades[@up_left]) + grades[@up_right]
+}
+
+inline fn Neighbors.guess(self) -> Int { (Int(@left) + @up - @up_left).clamp(1, 254) }
+
+// From 0 to 10.
+inline fn Neighbors.roughness(self) -> Int {
+  (left, up) = (Int(@left), Int(@up))
+  u64((left - @up_left).abs() + (up - @up_left).abs() + (up - @up_right).abs()).bit_width()
+}
 
 // All that the encoder and the decoder have both learned so far.
 type Model {
   repeats: [Odds; 8] = [Odds(); 8],
-  repeated: List<Bool>,  // the latest answer in each column of chunks, with a spare at each end
+  repeated: List<Bool>,  // the latest answer in each column of chunks, and a spare
   is_clear: [Odds; 256] = [Odds(); 256],
   is_solid: [Odds; 256] = [Odds(); 256],
   alpha_error: [NumberOdds; 11] = [NumberOdds(); 11],
@@ -91,76 +189,86 @@ type Model {
 }
 
 type ColorModel {
-  last: Rgb = [0, 0, 0],
+  last: u32 = 0,
   has_changed: Bool = false,
   is_last: [Odds; 2] = [Odds(); 2],
   is_above: Odds = Odds(),
   changes: [NumberOdds; 3] = [NumberOdds(); 3],
 }
 
-fn Model.new(width: Int) -> Model {
-  Model { repeated: List.filled(width.ceil_div(chunk_size) + 2, true) }
+fn Model.new(width: Width) -> Model {
+  Model { repeated: List.filled(width.ceil_div(chunk_size) + 1, true) }
 }
 
-// The chunks to the left, above, and above to the right.
-inline fn Model.chunk_context(self, left: Int) -> Int {
-  column = left / chunk_size
-  4 * Int(@repeated[column]) + 2 * Int(@repeated[column + 1]) + Int(@repeated[column + 2])
+// A bit each for the chunks to the left, above, and above to the right.
+type Context = Int where 0 <= it < 8
+
+inline fn Model.first_context(self) -> Context { 2 + Int(@repeated[0]) }
+
+inline fn Model.next_context(self, context: Context, left: Int) -> Context {
+  2 * (context & 3) + Int(@repeated[left / chunk_size + 1])
 }
 
-inline fn Model.note_chunk(edit self, left: Int, repeats: Bool) {
-  @repeated[left / chunk_size + 1] = repeats
+inline fn Model.note_chunk(edit self, context: Context, left: Int, repeats: Bool) -> Context {
+  @repeated[left / chunk_size] = repeats
+  2 * Int(repeats) + (context & 1)
 }
 
-inline fn Model.write_alpha(edit self, edit out: Encoder, around: Neighbors, alpha: u8) {
-  out.bit(edit @is_clear[around.shape], alpha == 0)
-  if alpha == 0 { return }
-  out.bit(edit @is_solid[around.shape], alpha == pixel.solid)
-  if alpha == pixel.solid { return }
-  out.signed(edit @alpha_error[around.roughness], alpha - around.guess)
-}
-
-inline fn Model.read_alpha(edit self, edit input: Decoder, around: Neighbors) -> u8 {
-  if input.bit(edit @is_clear[around.shape]) { return 0 }
-  if input.bit(edit @is_solid[around.shape]) { return pixel.solid }
-  u8.of(around.guess + input.signed(edit @alpha_error[around.roughness])) else fail Damaged {}
+inline fn ColorModel.write(edit self, edit out: Encoder, above: [u8], x: Int, color: u32) {
+  if color == @last {
+    out.bit(edit @is_last[Int(@has_changed)], true)
+    @has_changed = false
+  } else {
+    hint.cold_path()
+    out = @write_change(replace(edit out, Encoder()), color_at(above, x), color)
+  }
 }
 
 // A new color is coded by how each channel changed, less the change in the channel before it.
-inline fn Model.write_color(edit self, edit out: Encoder, above: Rgb, ink: Rgba) {
-  edit known = @colors[Int(ink.alpha > 0)]
-  is_last = ink.color == known.last
-  out.bit(edit known.is_last[Int(known.has_changed)], is_last)
-  known.has_changed = not is_last
-  if is_last { return }
-
-  out.bit(edit known.is_above, ink.color == above)
-  if ink.color != above {
+fn ColorModel.write_change(edit self, take coder: Encoder, above: u32, color: u32) -> Encoder {
+  hint.no_inline()
+  var out = coder
+  out.bit(edit @is_last[Int(@has_changed)], false)
+  out.bit(edit @is_above, color == above)
+  if color != above {
     var previous = 0
     for channel in 0..3 {
-      change = Int(ink.color[channel]) - known.last[channel]
-      out.signed(edit known.changes[channel], change - previous)
+      change = Int(color.le_bytes()[channel]) - @last.le_bytes()[channel]
+      out.signed(edit @changes[channel], change - previous)
       previous = change
     }
   }
 
-  known.last = ink.color
+  (@last, @has_changed) = (color, true)
+  out
 }
 
-inline fn Model.read_color(edit self, edit input: Decoder, above: Rgb, alpha: u8) -> Rgb {
-  edit known = @colors[Int(alpha > 0)]
-  known.has_changed = not input.bit(edit known.is_last[Int(known.has_changed)])
-  if not known.has_changed { return known.last }
-
-  if input.bit(edit known.is_above) {
-    known.last = above
+inline fn ColorModel.read(edit self, edit input: Decoder, above: [u8], x: Int) -> u32 {
+  if input.bit(edit @is_last[Int(@has_changed)]) {
+    @has_changed = false
   } else {
-    var change = 0
-    for channel in 0..3 {
-      change += input.signed(edit known.changes[channel])
-      known.last[channel] = u8.of(known.last[channel] + change) else fail Damaged {}
-    }
+    hint.cold_path()
+    input = @read_change(input, color_at(above, x))
   }
 
-  known.last
+  @last
+}
+
+fn ColorModel.read_change(edit self, coder: Decoder, above: u32) -> Decoder fails Damaged {
+  hint.no_inline()
+  var input = coder
+  @has_changed = true
+  if input.bit(edit @is_above) {
+    @last = above
+    return input
+  }
+
+  var levels = @last.le_bytes(), change = 0
+  for channel in 0..3 {
+    change += input.signed(edit @changes[channel])
+    levels[channel] = u8.of(levels[channel] + change) else fail Damaged {}
+  }
+
+  @last = levels.load_le32(0)
+  input
 }

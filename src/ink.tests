@@ -1,30 +1,41 @@
 import random
+import ./pixel { Rgba }
+import ./plain/ink as plain
 
-type Width = Int where 1 <= it <= 40
+type Narrow = Int where 1 <= it <= 40
 
-test "any ink reads back exactly" (pixels: List<Rgba>, width: Width) {
-  rows = pixels.size / width
-  ink = pixels[..rows * width]
-  expect decode(encode(ink, width), width, rows) == ink
+const clear = Rgba { color: [0, 0, 0], alpha: 0 }
+
+fn expect_exact(ink: [Rgba], width: Narrow) {
+  bytes = netpbm.from_rgba(ink)
+  coded = encode(bytes, width)
+  expect decode(coded, width, ink.size / width) == bytes
+  expect coded == plain.encode(ink, width)
+}
+
+test "any ink reads back exactly" (pixels: List<Rgba>, width: Narrow) {
+  expect_exact(pixels[..pixels.size / width * width], width)
 }
 
 // Generated pixels seldom repeat, so this draws from a few, and mostly copies the row above.
-test "ink with repeats reads back exactly" (pens: [Rgba; 4], width: Width, seed: u32) {
+test "ink with repeats reads back exactly" (pens: [Rgba; 4], width: Narrow, seed: u32) {
   var rng = random.new(seed), ink = List<Rgba>()
   for at in 0..12 * width {
     ink.push(if at >= width and rng.below(20) > 0 { ink[at - width] } else { pens[rng.below(4)] })
   }
 
-  expect decode(encode(ink, width), width, 12) == ink
+  expect_exact(ink, width)
 }
 
 test "an empty strip and a ruled one take a few bytes" {
-  expect encode(List.filled(800 * 64, clear), 800).size < 10
+  expect encode(List.filled(4 * 800 * 64, u8(0)), 800).size < 10
   ruled =
     List.filled_by(800 * 64, at => Rgba { ..clear, alpha: if at % 800 < 3 { 255 } else { 0 } })
-  expect encode(ruled, 800).size < 20
+  expect encode(netpbm.from_rgba(ruled), 800).size < 20
 }
 
-test "any bytes are decoded or refused" (bytes: List<u8>, width: Width) {
-  expect (decode(bytes, width, 3).size catch Damaged {} { 3 * width }) == 3 * width
+test "any bytes are decoded or refused" (bytes: List<u8>, width: Narrow) {
+  expect (decode(bytes, width, 3).size catch Damaged {} { 12 * width }) == 12 * width
+  expect (decode(bytes, width, 3) catch _ { [] })
+    == (netpbm.from_rgba(plain.decode(bytes, width, 3)) catch _ { [] })
 }

@@ -14,7 +14,7 @@ pub inline fn blend(under: u8, over: u8, alpha: u8) -> u8 {
   claim if alpha == 0 { result == under }
   claim if alpha == solid { result == over }
 
-  u8((Int(over) * alpha + Int(under) * (255 - alpha) + 127) / 255)
+  u8((u16(over) * alpha + u16(under) * (255 - alpha) + 127) / 255)
 }
 
 pub inline fn composite(under: Rgb, ink: Rgba) -> Rgb {

@@ -1,41 +1,59 @@
 // An adaptive binary range coder. Each bit is coded with `Odds` that learn from the bits before it,
 // so a bit that's easy to guess takes a small fraction of a bit in the output.
+import hint
 
 // What every part of the decoder fails with when its bytes can't have come from the encoder.
 pub data Damaged {}
 
-// The chance of a 0, out of 65,536. It's never certain, so that either bit can be coded.
-type Chance = u16 where 32 <= it <= 65_504
-
 const memory = 90
 
 // Every strip starts with nothing learned, so the first bits count for a lot. After `memory` bits,
-// each counts the same, and old ones fade.
-const learning_rates: [u16; memory + 1] = rates()
+// each counts the same, and old ones fade. `count` is what a bit adds to the odds' `packed`.
+data Lesson { rate: u32, count: u32 }
 
-fn rates() -> [u16; memory + 1] {
-  var all = [u16(0); memory + 1]
-  for seen in 0..=memory { all[seen] = u16(131_072 / (2 * seen + 4)) }
+const lessons: [Lesson; 256] = lesson_table()
+
+fn lesson_table() -> [Lesson; 256] {
+  var all = [Lesson { rate: 0, count: 0 }; 256]
+  for seen in 0..=memory {
+    all[seen] = Lesson { rate: u32(131_072 / (2 * seen + 4)), count: u32(Int(seen < memory) << 16) }
+  }
+
   all
 }
 
-type Seen = u8 where it <= memory
-pub type Odds { of_zero: Chance = 32_768, seen: Seen = 0 }
+// The low 16 bits are the chance of a 0, out of 65,536. It stays from 32 to 65,504, so that either
+// bit can be coded. The next 8 count the bits that have been seen, up to `memory`.
+pub type Odds { packed: u32 = 32_768 }
 
 pub fn Odds.new() -> Odds { Odds {} }
 
-pub inline fn Odds.expects_one(self) -> Bool { @of_zero < 32_768 }
+inline fn Odds.of_zero(self) -> u32 { @packed & 0xffff }
 
-inline fn Odds.learn(edit self, bit: Bool) {
-  rate = Int(learning_rates[@seen])
-  if bit {
-    @of_zero -= u16(((Int(@of_zero) - 32) * rate) >> 16)
-  } else {
-    @of_zero += u16(((65_504 - Int(@of_zero)) * rate) >> 16)
-  }
+pub inline fn Odds.expects_one(self) -> Bool { @of_zero() < 32_768 }
 
-  if @seen < memory { @seen += 1 }
+inline fn Odds.lesson(self) -> Lesson { lessons[(@packed >> 16) & 0xff] }
+
+inline fn Odds.learn_one(edit self) {
+  lesson = @lesson()
+  @packed = @packed +% lesson.count -% (((@of_zero() -% 32) *% lesson.rate) >> 16)
 }
+
+inline fn Odds.learn_zero(edit self) {
+  lesson = @lesson()
+  @packed = @packed +% lesson.count +% (((65_504 -% @of_zero()) *% lesson.rate) >> 16)
+}
+
+// Does either, for a bit that's too hard to guess to branch on. `ones` is -1 for a 1, and 0 for
+// a 0.
+inline fn Odds.learn(edit self, ones: Ones) {
+  lesson = @lesson()
+  goal = 65_504 + ones * 65_472
+  change = ((goal - @of_zero()) * lesson.rate - ones * 65_535) >> 16
+  @packed = @packed +% lesson.count +% u32.wrap(change)
+}
+
+type Ones = Int where -1 <= it <= 0
 
 const max_width = 32
 
@@ -54,29 +72,43 @@ pub fn NumberOdds.new() -> NumberOdds {
 // A byte is shifted out whenever the range gets smaller than this.
 const min_range: u32 = 1 << 24
 
-pub type Encoder { bytes: List<u8> = [], low: u32 = 0, range: u32 = 0xffff_ffff }
+pub type Encoder { bytes: List<u8> = [], low: u64 = 0, range: u32 = 0xffff_ffff }
 
 pub fn Encoder.new() -> Encoder { Encoder {} }
 
+// For a bit that the caller branches on anyway.
 pub inline fn Encoder.bit(edit self, edit odds: Odds, bit: Bool) {
-  @narrow((@range >> 16) * odds.of_zero, bit)
-  odds.learn(bit)
+  split = (@range >> 16) * odds.of_zero()
+  if bit {
+    @narrow(split, -1)
+    odds.learn_one()
+  } else {
+    @narrow(split, 0)
+    odds.learn_zero()
+  }
 }
 
-inline fn Encoder.narrow(edit self, split: u32, bit: Bool) {
-  if bit {
-    @low = @low +% split
-    if @low < split { carry(edit @bytes) }
-    @range -= split
-  } else {
-    @range = split
-  }
+inline fn Encoder.code(edit self, edit odds: Odds, ones: Ones) {
+  @narrow((@range >> 16) * odds.of_zero(), ones)
+  odds.learn(ones)
+}
 
+inline fn Encoder.narrow(edit self, split: u32, ones: Ones) {
+  mask = u32.wrap(ones)
+  @low += split & mask
+  @range = split ^ ((split ^ (@range - split)) & mask)
   while @range < min_range {
-    @bytes.push(u8(@low >> 24))
-    @low = @low <<% 8
+    hint.cold_path()
+    shift_out(edit @bytes, @low)
+    @low = (@low & 0xff_ffff) << 8
     @range <<= 8
   }
+}
+
+// `low` overflows at most once between bytes, so its carry can wait until here.
+inline fn shift_out(edit bytes: List<u8>, low: u64) {
+  if low >> 32 != 0 { carry(edit bytes) }
+  bytes.push(u8.wrap(low >> 24))
 }
 
 fn carry(edit bytes: [u8]) {
@@ -86,28 +118,31 @@ fn carry(edit bytes: [u8]) {
   }
 }
 
-pub fn Encoder.number(edit self, edit odds: NumberOdds, number: Int) {
+pub inline fn Encoder.number(edit self, edit odds: NumberOdds, number: Int) {
   require 0 <= number < 1 << max_width
 
   code = number + 1
   width = u64(code).bit_width() - 1
   for shorter in 0..width { @bit(edit odds.wider[shorter], true) }
   @bit(edit odds.wider[width], false)
-  for place in reverse 0..width {
-    bit = (code >> place) & 1 == 1
-    so_far = code >> (place + 1)
-    if so_far < 4 { @bit(edit odds.leading[width][so_far], bit) } else { @narrow(@range >> 1, bit) }
-  }
+  if width == 0 { return }
+
+  @code(edit odds.leading[width][1], -((code >> (width - 1)) & 1))
+  if width == 1 { return }
+
+  @code(edit odds.leading[width][2 + ((code >> (width - 1)) & 1)], -((code >> (width - 2)) & 1))
+  for place in reverse 0..width - 2 { @narrow(@range >> 1, -((code >> place) & 1)) }
 }
 
-pub fn Encoder.signed(edit self, edit odds: NumberOdds, number: Int) {
+pub inline fn Encoder.signed(edit self, edit odds: NumberOdds, number: Int) {
   @number(edit odds, number.abs())
-  if number != 0 { @bit(edit odds.sign, number < 0) }
+  if number != 0 { @code(edit odds.sign, number >> 63) }
 }
 
 pub fn Encoder.finish(take self) -> List<u8> {
   var bytes = take @bytes
-  bytes.put_be32(@low)
+  if @low >> 32 != 0 { carry(edit bytes) }
+  bytes.put_be32(u32.wrap(@low))
   bytes
 }
 
@@ -120,49 +155,68 @@ pub fn Decoder.new(bytes: [u8]) -> Decoder {
   Decoder { bytes, at: 4, offset, range: 0xffff_ffff }
 }
 
+// For a bit that the caller branches on.
 pub inline fn Decoder.bit(edit self, edit odds: Odds) -> Bool {
-  bit = @narrow((@range >> 16) * odds.of_zero)
-  odds.learn(bit)
-  bit
-}
-
-inline fn Decoder.narrow(edit self, split: u32) -> Bool {
-  bit = @offset >= split
-  if bit {
+  split = (@range >> 16) * odds.of_zero()
+  if @offset >= split {
     @offset -= split
     @range -= split
+    odds.learn_one()
+    @refill()
+    true
   } else {
     @range = split
+    odds.learn_zero()
+    @refill()
+    false
   }
+}
 
+inline fn Decoder.code(edit self, edit odds: Odds) -> Ones {
+  ones = @narrow((@range >> 16) * odds.of_zero())
+  odds.learn(ones)
+  ones
+}
+
+inline fn Decoder.narrow(edit self, split: u32) -> Ones {
+  ones = (Int(split) - 1 - @offset) >> 63
+  mask = u32.wrap(ones)
+  @offset -= split & mask
+  @range = split ^ ((split ^ (@range - split)) & mask)
+  @refill()
+  ones
+}
+
+inline fn Decoder.refill(edit self) {
   while @range < min_range {
+    hint.cold_path()
     @offset = (@offset << 8) | u32(@bytes.get(@at) else fail Damaged {})
     @range <<= 8
     @at += 1
   }
-
-  bit
 }
 
-pub fn Decoder.number(edit self, edit odds: NumberOdds) -> Int {
+pub inline fn Decoder.number(edit self, edit odds: NumberOdds) -> Int {
   var width = 0
   while @bit(edit odds.wider[width]) {
     if width == max_width { fail Damaged {} }
     width += 1
   }
 
-  var code = 1
-  for _ in 0..width {
-    bit = if code < 4 { @bit(edit odds.leading[width][code]) } else { @narrow(@range >> 1) }
-    code = 2 * code + Int(bit)
-  }
+  if width == 0 { return 0 }
+  var code = 2 - @code(edit odds.leading[width][1])
+  if width == 1 { return code - 1 }
 
+  code = 2 * code - @code(edit odds.leading[width][code])
+  for _ in 2..width { code = 2 * code - @narrow(@range >> 1) }
   code - 1
 }
 
-pub fn Decoder.signed(edit self, edit odds: NumberOdds) -> Int {
+pub inline fn Decoder.signed(edit self, edit odds: NumberOdds) -> Int {
   size = @number(edit odds)
-  if size != 0 and @bit(edit odds.sign) { -size } else { size }
+  if size == 0 { return 0 }
+  ones = @code(edit odds.sign)
+  (size ^ ones) - ones
 }
 
 pub fn Decoder.finish(self) {

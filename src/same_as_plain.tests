@@ -7,7 +7,7 @@ import ./strip { Coded, Format }
 
 fn expect_same(colors: [u8], ink: [u8], format: Format) -> Coded {
   (color_pixels, ink_pixels) = (netpbm.to_rgb(colors, :rgb), netpbm.to_rgba(ink, :rgb_alpha))
-  coded = strip.encode(color_pixels, ink_pixels, format)
+  coded = strip.encode(color_pixels, ink, format)
   expect coded == plain.encode(color_pixels, ink_pixels, format)
   expect_same_page(coded, format)
   coded
@@ -15,7 +15,7 @@ fn expect_same(colors: [u8], ink: [u8], format: Format) -> Coded {
 
 // Both draw the same page, or both refuse it.
 fn expect_same_page(coded: Coded, format: Format) {
-  page = netpbm.from_rgb(strip.decode_page(coded, format)) catch _ { [] }
+  page = strip.decode_page(coded, format) catch _ { [] }
   expect page == (netpbm.from_rgb(plain.decode_page(coded, format)) catch _ { [] })
 }
 

@@ -10,14 +10,18 @@ fn plain_level(under: u8, ink: Rgba, channel: Int) -> F64 {
   (F64(ink.color[channel]) * cover + F64(under) * (1.0 - cover)).round()
 }
 
+fn encode_pixels(colors: [Rgb], ink: [Rgba], format: Format) -> Coded {
+  encode(colors, netpbm.from_rgba(ink), format)
+}
+
 fn expect_faithful(colors: [Rgb], ink: [Rgba], format: Format) -> Coded {
-  coded = encode(colors, ink, format)
-  expect decode_ink(coded.ink, format) == ink
-  page = decode_page(coded, format)
-  expect page.size == colors.size
+  coded = encode_pixels(colors, ink, format)
+  expect decode_ink(coded.ink, format) == netpbm.from_rgba(ink)
+  shown = netpbm.to_rgb(decode_page(coded, format), :rgb)
+  expect shown.size == colors.size
 
   var worst = 0.0
-  for at, seen in page {
+  for at, seen in shown {
     for channel in 0..3 {
       error = F64(seen[channel]) - plain_level(colors[at][channel], ink[at], channel)
       worst = max(worst, error.abs())
@@ -88,13 +92,13 @@ test "a scene is faithful, whatever is hidden in it" (
   coded = expect_faithful(colors, ink, format)
   scribbled =
     List.filled_by(ink.size, at => if ink[at].alpha == 255 { scribble } else { colors[at] })
-  expect encode(scribbled, ink, format) == coded
+  expect encode_pixels(scribbled, ink, format) == coded
 }
 
 test "no gradient is stored where a flat color would do" (discs: Discs, tolerance: Tolerance) {
   format = Format { width: 37, rows: 30, tolerance }
   (colors, ink) = scene(discs, format)
-  drawing = decode_colors(encode(colors, ink, format).colors, format).drawing
+  drawing = decode_colors(encode_pixels(colors, ink, format).colors, format).drawing
   painted = drawing.paint(format.width, format.rows)
   runs = borders.runs(drawing.borders, format.width, format.rows)
   for index, fill in drawing.fills {
@@ -122,13 +126,14 @@ test "no gradient is stored where a flat color would do" (discs: Discs, toleranc
 test "damaged bytes are decoded or refused, and never crash" (discs: Discs, seed: u32) {
   format = Format { width: 24, rows: 20, tolerance: 1 }
   (colors, ink) = scene(discs, format)
-  coded = encode(colors, ink, format)
+  coded = encode_pixels(colors, ink, format)
   var rng = random.new(seed)
   for _ in 0..20 {
     var damaged = copy coded
     edit bytes = if rng.below(4) == 0 { damaged.ink } else { damaged.colors }
     at = rng.below(bytes.size)
     bytes[at] = u8(rng.below(256))
-    expect (decode_page(damaged, format).size catch Damaged {} { colors.size }) == colors.size
+    expect (decode_page(damaged, format).size catch Damaged {} { 3 * colors.size })
+      == 3 * colors.size
   }
 }

@@ -1,0 +1,15 @@
+import random
+import ./netpbm
+
+test "a row is inked as each of its pixels would be" (width: u8, inked_in_256: u8, seed: u32) {
+  var rng = random.new(seed)
+  ink = List.filled_by(4 * Int(width), at => {
+    if at % 4 == 3 and rng.below(256) >= inked_in_256 { 0 } else { u8(rng.below(256)) }
+  })
+
+  var colors = List.filled_by(3 * Int(width), _ => u8(rng.below(256)))
+  (under, over) = (netpbm.to_rgb(colors, :rgb), netpbm.to_rgba(ink, :rgb_alpha))
+  lay_ink(edit colors, ink)
+  expect netpbm.to_rgb(colors, :rgb)
+    == List.filled_by(width, x => pixel.composite(under[x], over[x]))
+}
