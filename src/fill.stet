@@ -24,13 +24,16 @@ pub type Length = Int where 1 <= it <= max_place
 pub const max_stops = 17
 pub type Stops = List<Rgb> where 2 <= it.size <= max_stops
 
+// Gaps between stops for each pixel, times 2^24, which saves a division a pixel.
+pub type Scale = u32 where it <= 1 << 28
+
 // Colors that are evenly spaced over `length` pixels from `start`, and blended between. Past either
 // end, the nearest blend carries on until it reaches 0 or 255.
 pub type Ramp {
   pub readonly start: Place,
   pub readonly length: Length,
   pub readonly stops: Stops,
-  scale: u32,  // gaps between stops for each pixel, times 2^24, which saves a division a pixel
+  pub readonly scale: Scale,
 }
 
 pub fn Ramp.new(start: Place, length: Length, take stops: Stops) -> Ramp {
