@@ -1,6 +1,8 @@
 // Pixels in blocks of 64 side by side, which is how vectors work on them. A mask has a bit for each
 // pixel of a block, and the leftmost is bit 0.
 
+import masks
+
 pub const lanes = 64
 pub const block_bytes = 3 * lanes
 
@@ -40,3 +42,22 @@ pub inline fn distances(first: Planes, second: Planes) -> [u8; lanes] {
 
   largest
 }
+
+// The block that has column `x`, and the column's lane in it.
+pub inline fn block_of(x: Int) -> Int { x >> 6 }
+pub inline fn lane_of(x: Int) -> masks.Lane64 { x & (lanes - 1) }
+
+pub const all_lanes: u64 = u64.max_value()
+
+// The lanes from that of column `x` to the end of its block.
+pub inline fn lanes_from(x: Int) -> u64 { all_lanes <<% lane_of(x) }
+
+// The lanes from the start of its block up to and including that of column `x`.
+pub inline fn lanes_through(x: Int) -> u64 { all_lanes >> (lanes - 1 - lane_of(x)) }
+
+// The lanes of a block that are in the columns from `left` up to `right`, which it overlaps.
+pub inline fn lanes_between(block: Int, left: Int, right: Int) -> u64 {
+  lanes_from(max(left, block * lanes)) & lanes_through(min(right, (block + 1) * lanes) - 1)
+}
+
+pub inline fn has_lane(mask: u64, x: Int) -> Bool { (mask >> lane_of(x)) & 1 == 1 }

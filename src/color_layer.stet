@@ -5,13 +5,16 @@
 import cursor
 import leb128
 import ./borders { Border, Run, Span }
+import ./canvas { Canvas }
 import ./choice
 import ./fill { Fill }
-import ./patches
+import ./netpbm { Width }
+import ./patches { Patcher }
 import ./pixel { Rgb }
 import ./range_coder { Damaged, Decoder, Encoder }
 import ./regions
 import ./target { Target }
+import ./targets { Targets }
 import ./tracing
 
 const paper = Fill.flat(pixel.paper)
@@ -21,17 +24,17 @@ const max_reused = 64
 
 pub data Drawing { fills: List<Fill>, borders: List<Border> }
 
-pub fn encode(targets: [Target], width: Int, tolerance: u8) -> List<u8> {
-  rows = targets.size / width
-  drawing = draw(targets, width)
+pub fn encode(targets: Targets, listed: [Target], tolerance: u8) -> List<u8> {
+  drawing = draw(listed, targets.width)
 
   var bytes = List<u8>()
   leb128.put(edit bytes, u64(drawing.fills.size - 1))
   for each in drawing.fills[1..] { bytes.extend(each.bytes()) }
 
-  var out = Encoder(), canvas = drawing.paint(width, rows)
-  borders.write(edit out, drawing.borders, rows)
-  patches.write(edit out, edit canvas, targets, width, tolerance)
+  var out = Encoder(), band = drawing.canvas(targets.width, targets.rows)
+  var patcher = Patcher(targets.width, tolerance)
+  borders.write(edit out, drawing.borders, targets.rows)
+  while band.advance() { patcher.write(edit out, edit band, targets) }
   bytes + out.finish()
 }
 
@@ -80,27 +83,62 @@ fn add_fill(edit fills: List<Fill>, region: choice.Region, grown: Fill) -> Int {
   fills.size - 1
 }
 
-pub fn Drawing.paint(self, width: Int, rows: Int) -> List<Rgb> {
-  var canvas = List.filled(width * rows, pixel.paper)
-  for Run { span, fill: index } in borders.runs(@borders, width, rows) {
-    @fills[index].paint(edit canvas[span.start(width)..span.end(width)], span.left, span.y)
-  }
-
-  canvas
+fn Drawing.canvas(self, width: Width, rows: u16) -> Canvas {
+  Canvas(@fills, borders.runs(@borders, width, rows), width, rows)
 }
 
-pub data Decoded { pixels: List<Rgb>, drawing: Drawing, patch_count: Int }
+// The fills alone, without their patches.
+pub fn Drawing.paint(self, width: Width, rows: u16) -> List<Rgb> {
+  var band = @canvas(width, rows), bytes = List<u8>()
+  while band.advance() {
+    for y in band.top..band.bottom { bytes.extend(band.row(y)) }
+  }
 
-pub fn decode(bytes: [u8], width: Int, rows: Int, tolerance: u8) -> Decoded fails Damaged {
+  netpbm.to_rgb(bytes, :rgb)
+}
+
+// Decodes a band of rows at a time.
+pub type Reader {
+  pub readonly drawing: Drawing,
+  pub readonly band: Canvas,
+  pub readonly patch_count: Int = 0,
+  input: Decoder,
+  patcher: Patcher,
+}
+
+pub fn Reader.new(bytes: [u8], width: Width, rows: u16, tolerance: u8) -> Reader fails Damaged {
   var head = cursor.new(bytes)
   fills = parse_fills(edit head) catch _ { fail Damaged {} }
 
   var input = Decoder(head.rest)
   drawing = Drawing { borders: borders.read(edit input, width, rows, fills.size), fills }
-  var pixels = drawing.paint(width, rows)
-  patch_count = patches.read(edit input, edit pixels, width, tolerance)
-  input.finish()
-  Decoded { pixels, drawing, patch_count }
+  Reader { band: drawing.canvas(width, rows), drawing, input, patcher: Patcher(width, tolerance) }
+}
+
+// Moves on to the next band, or returns false if the strip has ended where it should.
+pub fn Reader.advance(edit self) -> Bool fails Damaged {
+  if not @band.advance() {
+    @input.finish()
+    return false
+  }
+
+  @patch_count += @patcher.read(edit @input, edit @band)
+  true
+}
+
+pub data Decoded { pixels: List<Rgb>, drawing: Drawing, patch_count: Int }
+
+pub fn decode(bytes: [u8], width: Width, rows: u16, tolerance: u8) -> Decoded fails Damaged {
+  var reader = Reader(bytes, width, rows, tolerance), pixels = List<u8>()
+  while reader.advance() {
+    for y in reader.band.top..reader.band.bottom { pixels.extend(reader.band.row(y)) }
+  }
+
+  Decoded {
+    pixels: netpbm.to_rgb(pixels, :rgb),
+    drawing: reader.drawing,
+    patch_count: reader.patch_count,
+  }
 }
 
 fn parse_fills(edit input: cursor.Cursor) -> List<Fill> {

@@ -18,8 +18,12 @@ fn round_trip(
     alpha: alpha_at(at % width, at / width),
   })
 
-  bytes = encode(target.targets(colors, ink, tolerance), width, tolerance)
-  decoded = decode(bytes, width, rows, tolerance)
+  bytes = encode(
+    targets.of_pixels(colors, ink, width, tolerance),
+    target.targets(colors, ink, tolerance),
+    tolerance,
+  )
+  decoded = decode(bytes, width, u16(rows), tolerance)
   expect decoded.pixels.size == colors.size
   for at, seen in decoded.pixels {
     expect pixel.looks_alike(seen, colors[at], ink[at], tolerance)

@@ -66,7 +66,7 @@ pub fn write(take episode: Episode, layer: Layer, top: Int, bottom: Int, out: Pa
 fn draw(edit out: List<u8>, coded: Coded, format: Format, layer: Layer) {
   match layer {
     :page => strip.add_page(edit out, coded, format)
-    :colors => out.extend(netpbm.from_rgb(strip.decode_colors(coded.colors, format).pixels))
+    :colors => strip.add_colors(edit out, coded.colors, format)
     :ink => out.extend(strip.decode_ink(coded.ink, format))
     :regions => {
       out.extend(

@@ -63,7 +63,7 @@ pub fn write(
   with Desk = pipeline.Desk<Layers, RawStrip>.new(Layers { header, colors, ink }) {
     pipeline.write(Desk, plan, out, header.bytes(), (take raw, edit bytes) => {
       coded = strip.encode(
-        netpbm.to_rgb((take raw.colors).load(color_file), color_layout),
+        netpbm.as_rgb((take raw.colors).load(color_file), color_layout),
         netpbm.as_rgb_alpha((take raw.ink).load(ink_file), ink_layout),
         header.format_of(raw.number),
       )

@@ -73,16 +73,6 @@ pub inline fn Fill.color_at(self, x: u16, y: u16) -> Rgb {
   }
 }
 
-// Paints part of row `y`, where `pixels` starts at column `left`.
-pub fn Fill.paint(self, edit pixels: [Rgb], left: Int, y: u16) {
-  match self {
-    :flat(color) => pixels.fill(color)
-    :graded(shape, ramp) => for offset, edit color in pixels {
-      color = ramp.color_at(shape.position(u16(left + offset), y))
-    }
-  }
-}
-
 // A fill starts with a byte that's 0 if it's flat, and is then followed by its color. Otherwise
 // that byte is 4 times the count of stops, plus 1, 2 or 3 for the shape. Then come the shape's
 // numbers and the ramp's start and length, as zigzag LEB128, and the stops.

@@ -109,6 +109,10 @@ pub fn Header.text(self) -> Text {
     + "TUPLTYPE {@layout.tuple_type}\nENDHDR\n"
 }
 
+pub fn as_rgb(take bytes: List<u8>, layout: Layout) -> List<u8> {
+  if layout is :rgb { bytes } else { from_rgb(to_rgb(bytes, layout)) }
+}
+
 pub fn as_rgb_alpha(take bytes: List<u8>, layout: Layout) -> List<u8> {
   if layout is :rgb_alpha { bytes } else { from_rgba(to_rgba(bytes, layout)) }
 }

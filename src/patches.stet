@@ -3,107 +3,264 @@
 // The strip is cut into tiles of 8 by 8, and a bit says whether each has a patch. In those that do,
 // a bit says whether each pixel is replaced. A new color is guessed from the pixels to its left and
 // above, and corrected in steps that are as large as the tolerance allows.
+import masks
+import cpu/simd512
+import ./blocks { block_bytes, lanes }
+import ./canvas { Canvas }
+import ./netpbm { Width }
 import ./pixel { Rgb }
 import ./range_coder { Damaged, Decoder, Encoder, NumberOdds, Odds }
-import ./target { Target }
+import ./targets { Targets }
 
-const tile_size = 8
+const tile_size = canvas.band_rows
+const tiles_in_block = lanes / tile_size
 
 // Neighbors that change by more than this are taken to have an edge through them.
 const edge_levels = 48
 
-// Mends `canvas` so that every target admits it, and writes how.
-pub fn write(edit out: Encoder, edit canvas: [Rgb], targets: [Target], width: Int, tolerance: u8) {
-  var model = Model(width, canvas.size)
-  step = step_size(tolerance)
-  for top in 0..canvas.size by width * tile_size {
-    bottom = min(top + width * tile_size, canvas.size)
-    needed = tiles_with_misses(canvas[top..bottom], targets[top..bottom], width)
-    for column, is_needed in needed {
-      out.bit(edit model.has_patch[model.tile_context(column)], is_needed)
-      model.tiles[column + 1] = is_needed
-    }
+// And fills that differ by more than this have an edge between them.
+const fill_edge_levels = 8
 
-    for_each_patch_pixel(needed, top, bottom, width, (at, x) => {
-      around = model.neighbors(canvas, width, at, x)
-      window = targets[at].window
+// Writes or reads a strip's patches, a band of tiles at a time.
+pub type Patcher { step: Step, tiles: Tiles, model: Model = Model {} }
 
-      // Amid patched pixels it's cheaper to take a good guess than to go back to the fill.
-      is_replaced = not window.admits(canvas[at])
-        or (model.is_replaced[around.shape].expects_one() and window.admits(around.guess))
-      out.bit(edit model.is_replaced[around.shape], is_replaced)
-      if is_replaced {
-        model.replaced[at] = true
-        canvas[at] = model.correct(around, step, (edit odds, channel, guess) => {
-          steps = steps_into(window.low[channel], window.high[channel], guess, step)
-          out.signed(edit odds, steps)
-          steps
-        })
-      }
-    })
+pub fn Patcher.new(width: Width, tolerance: u8) -> Patcher {
+  padded = width.round_up(lanes)
+  Patcher {
+    step: step_size(tolerance),
+    tiles: Tiles {
+      count: width.ceil_div(tile_size),
+      patched: List.filled(padded / tile_size + 1, 0),
+      replaced_above: List.filled(padded + 2, 0),
+      replaced: List.filled(padded + 2, 0),
+    },
   }
 }
 
-// Lays the patches over `canvas`, and returns how many there were.
-pub fn read(edit input: Decoder, edit canvas: [Rgb], width: Int, tolerance: u8) -> Int
-    fails Damaged {
-  var model = Model(width, canvas.size), count = 0
-  step = step_size(tolerance)
-  for top in 0..canvas.size by width * tile_size {
-    for column in 0..width.ceil_div(tile_size) {
-      model.tiles[column + 1] = input.bit(edit model.has_patch[model.tile_context(column)])
-    }
+// Mends the canvas's band so that every target admits it, and writes how.
+pub fn Patcher.write(edit self, edit out: Encoder, edit band: Canvas, targets: Targets) {
+  misses = missed_columns(band, targets)
+  count = @tiles.mark_band(edit @model, (edit odds, column) => {
+    is_needed =
+      (misses[column / tiles_in_block] >> (column % tiles_in_block * tile_size)) & 0xff != 0
+    out.bit(edit odds, is_needed)
+    is_needed
+  })
 
-    patched = copy model.tiles[1..model.tiles.size - 1]
-    count += patched.count(has_patch => has_patch)
-    for_each_patch_pixel(
-      patched,
-      top,
-      min(top + width * tile_size, canvas.size),
-      width,
-      (at, x) => {
-        around = model.neighbors(canvas, width, at, x)
-        if input.bit(edit model.is_replaced[around.shape]) {
-          model.replaced[at] = true
-          canvas[at] = model.correct(around, step, (edit odds, _, _) => input.signed(edit odds))
-        }
-      },
-    )
+  if count == 0 { return }
+  for y in band.top..band.bottom {
+    band.edit_row(y, (above, edit row) => @write_row(edit out, above, edit row, targets, y))
+  }
+}
+
+// For each block across the band, the columns that have a pixel that isn't admitted.
+simd fn missed_columns(band: Canvas, targets: Targets) -> List<u64> {
+  simd512.enable()
+  var misses = List.filled(targets.blocks_across, u64(0))
+  for y in band.top..band.bottom {
+    row = band.padded_row(y)
+    for block, edit missed in misses {
+      painted = blocks.split(row.chunk(block, block_bytes))
+      missed |= ~targets.admitted(u16(block), y, painted)
+    }
+  }
+
+  misses[misses.size - 1] &= blocks.lanes_through(targets.width - 1)
+  misses
+}
+
+simd fn Patcher.write_row(
+  edit self,
+  edit out: Encoder,
+  above: [u8],
+  edit row: [u8],
+  targets: Targets,
+  y: u16,
+) {
+  simd512.enable()
+  step = @step
+  @tiles.visit_row(
+    above,
+    edit row,
+    targets.width,
+    y,
+    (block, painted) => targets.admitted(block, y, painted),
+    (x, is_admitted, shape, neighbors) => {
+      edit odds = @model.is_replaced[shape]
+      if is_admitted and not odds.expects_one() {
+        out.bit(edit odds, false)
+        return none
+      }
+
+      // Amid patched pixels it's cheaper to take a good guess than to go back to the fill.
+      (guess, window) = (neighbors.guess(), targets.window(x, y))
+      is_replaced = not is_admitted or window.admits(guess.color)
+      out.bit(edit odds, is_replaced)
+      if not is_replaced { return none }
+      some(@model.correct(guess, step, (edit steps_odds, channel, level) => {
+        steps = steps_into(window.low[channel], window.high[channel], level, step)
+        out.signed(edit steps_odds, steps)
+        steps
+      }))
+    },
+  )
+}
+
+// Lays the patches over the canvas's band, and returns how many there were.
+pub fn Patcher.read(edit self, edit input: Decoder, edit band: Canvas) -> Int fails Damaged {
+  count = @tiles.mark_band(edit @model, (edit odds, _) => input.bit(edit odds))
+  if count == 0 { return 0 }
+  width = band.width
+  for y in band.top..band.bottom {
+    band.edit_row(y, (above, edit row) => @read_row(edit input, above, edit row, width, y))
   }
 
   count
 }
 
-fn tiles_with_misses(band: [Rgb], targets: [Target], width: Int) -> List<Bool> {
-  var has_miss = List.filled(width.ceil_div(tile_size), false)
-  for start in 0..band.size by width {
-    wanted = targets[start..start + width]
-    for x, color in band[start..start + width] {
-      if not wanted[x].window.admits(color) { has_miss[x / tile_size] = true }
-    }
-  }
-
-  has_miss
+simd fn Patcher.read_row(
+  edit self,
+  edit input: Decoder,
+  above: [u8],
+  edit row: [u8],
+  width: Width,
+  y: u16,
+) fails Damaged {
+  simd512.enable()
+  step = @step
+  @tiles.visit_row(
+    above,
+    edit row,
+    width,
+    y,
+    (_, _) => 0,
+    (_, _, shape, neighbors) => {
+      if not input.bit(edit @model.is_replaced[shape]) { return none }
+      some(@model.correct(neighbors.guess(), step, (edit odds, _, _) => input.signed(edit odds)))
+    },
+  )
 }
 
-// Visits a band of tiles in reading order, with each pixel's index and column.
-inline fn for_each_patch_pixel<E>(
-  has_patch: [Bool],
-  top: Int,
-  bottom: Int,
-  width: Int,
-  visit: fn(Int, Int) fails E,
+type Flag = u8 where it <= 1
+
+// Where the patches are. Each list is padded to whole blocks, and has a spare after that.
+type Tiles {
+  count: Size,
+  patched: List<u8>,  // the latest answer in each column of tiles
+
+  // Which pixels were replaced in the last row and in this one. These start with a spare too.
+  replaced_above: List<Flag>,
+  replaced: List<Flag>,
+}
+
+// Starts a band, and returns how many patches it has. `code` writes or reads whether a tile has
+// one.
+inline fn Tiles.mark_band<E>(
+  edit self,
+  edit model: Model,
+  code: fn(edit Odds, Int) -> Bool fails E,
+) -> Int {
+  var count = 0, left = 0
+  for column in 0..@count {
+    // The tiles to the left, above, and above to the right.
+    context = 4 * left + 2 * Int(@patched[column]) + @patched[column + 1]
+    left = Int(code(edit model.has_patch[context], column))
+    @patched[column] = u8(left)
+    count += left
+  }
+
+  if count == 0 {
+    @replaced.fill(0)
+  } else if model.corrections.is_empty() {
+    model.corrections = List.filled(10 * 3 * 5, NumberOdds())
+  }
+
+  count
+}
+
+// Which of four known neighbors were replaced, and whether the fills have an edge at a pixel.
+type Shape = Int where 0 <= it < 64
+
+// Visits a row's pixels that are in a patch, and replaces those that `visit` returns a color for.
+// `mark` makes a mask from each block's colors, and `visit` gets the pixel's bit of that.
+// Both rows start with a spare pixel.
+inline fn Tiles.visit_row<E>(
+  edit self,
+  above: [u8],
+  edit row: [u8],
+  width: Width,
+  y: u16,
+  mark: fn(u16, blocks.Planes) -> u64,
+  visit: fn(u16, Bool, Shape, Neighbors) -> Rgb? fails E,
 ) {
-  for start in top..bottom by width {
-    for column, is_patched in has_patch {
-      if not is_patched { continue }
-      for x in column * tile_size..min((column + 1) * tile_size, width) { visit(start + x, x) }
+  swap(edit @replaced_above, edit @replaced)
+  @replaced.fill(0)
+  (@replaced_above[0], @replaced_above[width + 1]) = (@replaced_above[1], @replaced_above[width])
+
+  // A neighbor that's outside the strip is stood in for by one that's inside.
+  @replaced[0] = @replaced_above[0]
+  for c in 0..3 {
+    row[c] = if y == 0 { row[3 + c] } else { above[c] }
+  }
+
+  for block in 0..width.ceil_div(lanes) {
+    var patched = @patched.load_le64(block * tiles_in_block)
+    if patched == 0 { continue }
+
+    left = block * lanes
+    edit here = row[3 * left..3 * left + block_bytes + 6]
+    edit replaced = @replaced[left..left + lanes + 1]
+    up = above[3 * left..3 * left + block_bytes + 6]
+    painted = blocks.split(here[3..block_bytes + 3])
+    marks = mark(u16(block), painted)
+    shapes = shapes_of(painted, here, up, @replaced_above[left..left + lanes + 2])
+    while patched != 0 {
+      first = masks.first_set_bit(patched)
+      patched = masks.clear_first_set_bit(patched)
+      for k in first..min(min(first + tile_size, lanes), width - left) {
+        var shape = Int(shapes[k]) + 8 * Int(replaced[k])
+        var neighbors = Neighbors { left: here[3 * k..3 * k + 3], above: up[3 * k..3 * k + 9] }
+        var stand_ins = [u8(0); 9]
+        if y == 0 {
+          for i in 0..9 { stand_ins[i] = here[3 * k + i % 3] }
+          neighbors.above = stand_ins
+          is_after_edge = pixel.distance(rgb(here, k), rgb(here, k + 1)) > fill_edge_levels
+          shape = (shape & 32) + 16 * Int(is_after_edge) + 15 * Int(replaced[k])
+        }
+
+        color = visit(u16(left + k), blocks.has_lane(marks, k), shape, neighbors) else continue
+        for c in 0..3 { here[3 * k + 3 + c] = color[c] }
+        replaced[k + 1] = 1
+      }
     }
   }
 }
+
+inline fn rgb(bytes: [u8], x: Int) -> Rgb { [bytes[3 * x], bytes[3 * x + 1], bytes[3 * x + 2]] }
+
+// All of each pixel's shape but whether the one to its left was replaced, which isn't known yet.
+inline fn shapes_of(painted: blocks.Planes, here: [u8], up: [u8], replaced: [Flag]) -> [u8; lanes] {
+  require here.size == block_bytes + 6, up.size == here.size, replaced.size == lanes + 2
+
+  // A soft edge between two fills usually needs patching.
+  to_next = blocks.distances(painted, blocks.split(here[6..]))
+  to_above = blocks.distances(painted, blocks.split(up[3..block_bytes + 3]))
+  var shapes = [u8(0); lanes]
+  for k in 0..lanes {
+    shapes[k] = (if to_next[k] > fill_edge_levels { u8(32) } else { 0 })
+      + (if to_above[k] > fill_edge_levels { u8(16) } else { 0 })
+      + 4 * replaced[k + 1]
+      + 2 * replaced[k]
+      + replaced[k + 2]
+  }
+
+  shapes
+}
+
+type Step = Int where 1 <= it <= 511
 
 // No window is narrower than this, except where it's cut off at 0 or 255.
-fn step_size(tolerance: u8) -> Int { 2 * Int(tolerance) + 1 }
+fn step_size(tolerance: u8) -> Step { 2 * Int(tolerance) + 1 }
 
 inline fn stepped(guess: u8, steps: Int, step: Int) -> u8 {
   u8((guess + steps * step).clamp(0, 255))
@@ -117,68 +274,37 @@ inline fn steps_into(low: u8, high: u8, guess: u8, step: Int) -> Int {
   }
 
   if guess < low {
-    (Int(low) - guess + step - 1) / step
+    Int(u32(Int(low) - guess + step - 1) / u32(step))
   } else if guess > high {
-    -((Int(guess) - high + step - 1) / step)
+    -Int(u32(Int(guess) - high + step - 1) / u32(step))
   } else {
     0
   }
 }
 
-data Neighbors {
-  // which of four known neighbors were replaced, and whether the fills have an edge here
-  shape: Int,
-  guess: Rgb,
+// All that the encoder and the decoder have both learned so far.
+type Model {
+  has_patch: [Odds; 8] = [Odds(); 8],
+  is_replaced: [Odds; 64] = [Odds(); 64],
+  corrections: List<NumberOdds> = [],  // until the strip's first patch
+}
+
+// The pixel to the left, and the three above.
+data Neighbors { left: [u8], above: [u8] }
+
+data Guess {
+  color: Rgb,
   roughness: Int,  // from 0 to 9
 }
 
-// All that the encoder and the decoder have both learned so far.
-type Model {
-  tiles: List<Bool>,  // the latest answer in each column of tiles, with a spare at each end
-  replaced: List<Bool>,
-  has_patch: [Odds; 8] = [Odds(); 8],
-  is_replaced: [Odds; 64] = [Odds(); 64],
-  corrections: List<NumberOdds> = List.filled(10 * 3 * 5, NumberOdds()),
-}
-
-fn Model.new(width: Int, pixels: Int) -> Model {
-  Model {
-    tiles: List.filled(width.ceil_div(tile_size) + 2, false),
-    replaced: List.filled(pixels, false),
-  }
-}
-
-// The tiles to the left, above, and above to the right.
-fn Model.tile_context(self, column: Int) -> Int {
-  4 * Int(@tiles[column]) + 2 * Int(@tiles[column + 1]) + Int(@tiles[column + 2])
-}
-
-// A neighbor that's outside the strip is stood in for by one that's inside.
-inline fn Model.neighbors(self, canvas: [Rgb], width: Int, at: Int, x: Int) -> Neighbors {
-  has_up = at >= width
-  has_right = x + 1 < width
-  up = if has_up { at - width } else if x > 0 { at - 1 } else { at }
-  left = if x > 0 { at - 1 } else { up }
-  up_left = if has_up and x > 0 { up - 1 } else { up }
-  up_right = if has_up and has_right { up + 1 } else { up }
-
-  // A soft edge between two fills usually needs patching.
-  here = canvas[at]
-  is_before_edge = has_right and pixel.distance(here, canvas[at + 1]) > 8
-  is_after_edge = pixel.distance(here, canvas[up]) > 8
-  change =
-    pixel.distance(canvas[left], canvas[up_left]) + pixel.distance(canvas[up], canvas[up_left])
-  Neighbors {
-    shape: 32 * Int(is_before_edge)
-      + 16 * Int(is_after_edge)
-      + 8 * Int(@replaced[left])
-      + 4 * Int(@replaced[up])
-      + 2 * Int(@replaced[up_left])
-      + Int(@replaced[up_right]),
-    guess: if change > edge_levels {
-      median_guess(canvas[left], canvas[up], canvas[up_left])
+inline fn Neighbors.guess(self) -> Guess {
+  (left, up_left, up, up_right) = (rgb(@left, 0), rgb(@above, 0), rgb(@above, 1), rgb(@above, 2))
+  change = pixel.distance(left, up_left) + pixel.distance(up, up_left)
+  Guess {
+    color: if change > edge_levels {
+      median_guess(left, up, up_left)
     } else {
-      smooth_guess(canvas[left], canvas[up], canvas[up_left], canvas[up_right])
+      smooth_guess(left, up, up_left, up_right)
     },
     roughness: u64(change).bit_width(),
   }
@@ -211,16 +337,17 @@ inline fn smooth_guess(left: Rgb, up: Rgb, up_left: Rgb, up_right: Rgb) -> Rgb {
 // last's.
 inline fn Model.correct<E>(
   edit self,
-  around: Neighbors,
-  step: Int,
+  guess: Guess,
+  step: Step,
   code: fn(edit NumberOdds, Int, u8) -> Int fails E,
 ) -> Rgb {
-  var color = around.guess, last_steps = 0
-  for channel in [1, 0, 2] {
-    context = (3 * around.roughness + channel) * 5 + last_steps.clamp(-2, 2) + 2
-    last_steps = code(edit @corrections[context], channel, color[channel])
-    color[channel] = stepped(color[channel], last_steps, step)
-  }
-
-  color
+  edit odds = @corrections[15 * guess.roughness..][..15]
+  green = code(edit odds[5 + 2], 1, guess.color[1])
+  red = code(edit odds[green.clamp(-2, 2) + 2], 0, guess.color[0])
+  blue = code(edit odds[10 + red.clamp(-2, 2) + 2], 2, guess.color[2])
+  [
+    stepped(guess.color[0], red, step),
+    stepped(guess.color[1], green, step),
+    stepped(guess.color[2], blue, step),
+  ]
 }

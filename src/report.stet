@@ -51,7 +51,7 @@ pub fn summary(edit episode: Episode) -> Text {
 // that patches changed. Paper stays white.
 pub fn region_map(decoded: Decoded, format: Format) -> List<Rgb> {
   drawing = decoded.drawing
-  var map = drawing.paint(format.width, format.rows)
+  var map = drawing.paint(format.width, u16(format.rows))
   for Run { span, fill: index } in borders.runs(drawing.borders, format.width, format.rows) {
     shading = pixel.Rgba { color: [0, 0, 0], alpha: u8(index * 29 % 90) }
     tint = if index == 0 {

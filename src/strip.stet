@@ -5,7 +5,8 @@ import ./netpbm { Width }
 import ./page
 import ./pixel { Rgb, Rgba }
 import ./range_coder { Damaged }
-import ./target { Target }
+import ./target
+import ./targets { Targets }
 
 // The tallest and widest strip of noise still has a size that fits its 32-bit field in the file.
 pub type Rows = Int where 1 <= it <= 1024
@@ -13,9 +14,9 @@ pub type Rows = Int where 1 <= it <= 1024
 pub data Format { width: Width, rows: Rows, tolerance: u8 }
 pub data Coded { colors: List<u8>, ink: List<u8> }
 
-// `ink` has four bytes for each pixel: red, green, blue and alpha.
-pub fn encode(colors: [Rgb], ink: [u8], format: Format) -> Coded {
-  require colors.size == format.width * format.rows, ink.size == 4 * colors.size
+// `colors` has three bytes for each pixel: red, green and blue. `ink` has a fourth for its alpha.
+pub fn encode(take colors: List<u8>, ink: [u8], format: Format) -> Coded {
+  require colors.size == 3 * format.width * format.rows, 3 * ink.size == 4 * colors.size
 
   // The ink is preserved exactly.
   tested claim decode_ink(result.ink, format) == ink
@@ -23,30 +24,41 @@ pub fn encode(colors: [Rgb], ink: [u8], format: Format) -> Coded {
   // With the ink on top, every pixel is within the tolerance.
   tested claim looks_alike(
     decode_colors(result.colors, format).pixels,
-    colors,
+    netpbm.to_rgb(colors, :rgb),
     netpbm.to_rgba(ink, :rgb_alpha),
     format.tolerance,
   )
 
-  paints = netpbm.to_rgba(ink, :rgb_alpha)
-  coded = propose(target.targets(colors, paints, format.tolerance), ink, format)
-
-  // The search is too clever to trust with an artist's work, so its bytes are read back.
-  is_exact = decodes_to_ink(coded.ink, ink, format) catch _ { panic("a strip's ink didn't decode") }
-  seen = decode_colors(coded.colors, format) catch _ { panic("a strip's colors didn't decode") }
-  if not is_exact { panic("a strip's ink was changed") }
-  if not looks_alike(seen.pixels, colors, paints, format.tolerance) {
-    panic("a strip's colors were out of tolerance")
-  }
-
-  coded
+  encode_visible(Targets(colors, ink, format.width, format.tolerance), ink, format)
 }
 
-fn propose(targets: [Target], ink: [u8], format: Format) -> Coded {
-  Coded {
-    colors: color_layer.encode(targets, format.width, format.tolerance),
-    ink: ink_layer.encode(ink, format.width),
+// The search is too clever to trust with an artist's work, so its bytes are read back.
+fn encode_visible(targets: Targets, ink: [u8], format: Format) -> Coded {
+  ink_bytes = ink_layer.encode(ink, format.width)
+  is_exact = decodes_to_ink(ink_bytes, ink, format) catch _ { panic("a strip's ink didn't decode") }
+  if not is_exact { panic("a strip's ink was changed") }
+
+  visible = netpbm.to_rgb(targets.colors[..3 * format.width * format.rows], :rgb)
+  listed = target.targets(visible, netpbm.to_rgba(ink, :rgb_alpha), format.tolerance)
+  color_bytes = color_layer.encode(targets, listed, format.tolerance)
+  is_close = decodes_to_colors(color_bytes, targets.colors, ink, format) catch _ {
+    panic("a strip's colors didn't decode")
   }
+
+  if not is_close { panic("a strip's colors were out of tolerance") }
+  Coded { colors: color_bytes, ink: ink_bytes }
+}
+
+fn decodes_to_colors(bytes: [u8], colors: [u8], ink: [u8], format: Format) -> Bool fails Damaged {
+  var reader = color_reader(bytes, format)
+  while reader.advance() {
+    for y in reader.band.top..reader.band.bottom {
+      (wanted, over) = (colors.chunk(y, 3 * format.width), ink.chunk(y, 4 * format.width))
+      if not page.looks_alike(reader.band.row(y), wanted, over, format.tolerance) { return false }
+    }
+  }
+
+  true
 }
 
 fn decodes_to_ink(bytes: [u8], ink: [u8], format: Format) -> Bool fails Damaged {
@@ -60,54 +72,42 @@ fn decodes_to_ink(bytes: [u8], ink: [u8], format: Format) -> Bool fails Damaged 
   true
 }
 
-// Colors that are wholly hidden by opaque ink make no difference to a strip's bytes.
-pub proof fn hidden_colors_change_nothing(first: [Rgb], second: [Rgb], ink: [u8], format: Format) {
-  require ink.size == 4 * format.width * format.rows
-  require target.differ_only_under_solid_ink(first, second, netpbm.to_rgba(ink, :rgb_alpha))
-
-  claim if encode(first, ink, format) returns one and encode(second, ink, format) returns other {
-    one == other
-  }
-
-  target.hidden_colors_leave_no_trace(
-    first,
-    second,
-    netpbm.to_rgba(ink, :rgb_alpha),
-    format.tolerance,
-  )
+spec fn looks_alike(seen: [Rgb], colors: [Rgb], ink: [Rgba], tolerance: u8) -> Bool {
+  seen.size == colors.size
+    and every at in 0..colors.size { pixel.looks_alike(seen[at], colors[at], ink[at], tolerance) }
 }
 
-fn looks_alike(seen: [Rgb], colors: [Rgb], ink: [Rgba], tolerance: u8) -> Bool {
-  require ink.size == colors.size
-  claim result
-    == (seen.size == colors.size and every at in 0..colors.size {
-      pixel.looks_alike(seen[at], colors[at], ink[at], tolerance)
-    })
-
-  if seen.size != colors.size { return false }
-  for at, color in colors {
-    if not pixel.looks_alike(seen[at], color, ink[at], tolerance) { return false }
-  }
-
-  true
+fn color_reader(bytes: [u8], format: Format) -> color_layer.Reader fails Damaged {
+  color_layer.Reader(bytes, format.width, u16(format.rows), format.tolerance)
 }
 
 pub fn decode_colors(bytes: [u8], format: Format) -> color_layer.Decoded fails Damaged {
-  color_layer.decode(bytes, format.width, format.rows, format.tolerance)
+  color_layer.decode(bytes, format.width, u16(format.rows), format.tolerance)
 }
 
 pub fn decode_ink(bytes: [u8], format: Format) -> List<u8> fails Damaged {
   ink_layer.decode(bytes, format.width, format.rows)
 }
 
+// Adds the colors alone, with three bytes for each pixel.
+pub fn add_colors(edit out: List<u8>, bytes: [u8], format: Format) fails Damaged {
+  var colors = color_reader(bytes, format)
+  while colors.advance() {
+    for y in colors.band.top..colors.band.bottom { out.extend(colors.band.row(y)) }
+  }
+}
+
 // Adds the finished page, which is the ink over the colors, with three bytes for each pixel.
 pub fn add_page(edit out: List<u8>, coded: Coded, format: Format) fails Damaged {
-  start = out.size
-  out.extend(netpbm.from_rgb(decode_colors(coded.colors, format).pixels))
-  var ink = ink_layer.Reader(coded.ink, format.width)
-  for y in 0..format.rows {
-    ink.advance()
-    page.lay_ink(edit out[start..].chunk(y, 3 * format.width), ink.row)
+  var colors = color_reader(coded.colors, format), ink = ink_layer.Reader(coded.ink, format.width)
+  out.reserve(3 * format.width * format.rows)
+  while colors.advance() {
+    for y in colors.band.top..colors.band.bottom {
+      start = out.size
+      out.extend(colors.band.row(y))
+      ink.advance()
+      page.lay_ink(edit out[start..], ink.row)
+    }
   }
 
   ink.finish()

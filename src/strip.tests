@@ -11,7 +11,7 @@ fn plain_level(under: u8, ink: Rgba, channel: Int) -> F64 {
 }
 
 fn encode_pixels(colors: [Rgb], ink: [Rgba], format: Format) -> Coded {
-  encode(colors, netpbm.from_rgba(ink), format)
+  encode(netpbm.from_rgb(colors), netpbm.from_rgba(ink), format)
 }
 
 fn expect_faithful(colors: [Rgb], ink: [Rgba], format: Format) -> Coded {
@@ -39,12 +39,17 @@ test "any pixels come back within tolerance" (all: List<Spot>, width: Narrow, to
   _ = expect_faithful(spots.map(spot => spot.color), spots.map(spot => spot.ink), format)
 }
 
-test "the check refuses a level too far, and a missing pixel" {
-  ink = [Rgba { color: [0, 0, 0], alpha: 0 }, Rgba { color: [0, 0, 0], alpha: 255 }]
-  colors: [Rgb; 2] = [[10, 10, 10], [10, 10, 10]]
-  expect looks_alike([[12, 8, 10], [99, 99, 99]], colors, ink, 2)
-  expect not looks_alike([[10, 10, 13], [10, 10, 10]], colors, ink, 2)
-  expect not looks_alike([[10, 10, 10]], colors, ink, 2)
+test "the check refuses a level too far, and missing pixels" {
+  format = Format { width: 2, rows: 1, tolerance: 2 }
+  ink: [u8; 8] = [0, 0, 0, 0, 0, 0, 0, 255]
+  coded = encode([10, 10, 10, 10, 10, 10], ink, format)
+  [red, green, blue] = decode_colors(coded.colors, format).pixels[0]
+  expect decodes_to_colors(coded.colors, [red + 2, green - 2, blue, 99, 99, 99], ink, format)
+  expect not decodes_to_colors(coded.colors, [red, green, blue + 3, 10, 10, 10], ink, format)
+  expect decodes_to_colors(coded.colors[1..], [10; 6], ink, format) fails Damaged {}
+
+  expect decodes_to_ink(coded.ink, ink, format)
+  expect not decodes_to_ink(coded.ink, [0, 0, 1, 0, 0, 0, 0, 255], format)
 }
 
 // A scene is discs of paint, each with an outline, laid one over another.
@@ -99,7 +104,7 @@ test "no gradient is stored where a flat color would do" (discs: Discs, toleranc
   format = Format { width: 37, rows: 30, tolerance }
   (colors, ink) = scene(discs, format)
   drawing = decode_colors(encode_pixels(colors, ink, format).colors, format).drawing
-  painted = drawing.paint(format.width, format.rows)
+  painted = drawing.paint(format.width, u16(format.rows))
   runs = borders.runs(drawing.borders, format.width, format.rows)
   for index, fill in drawing.fills {
     if fill is :flat(_) { continue }

@@ -83,7 +83,9 @@ fn add_fill(edit fills: List<Fill>, region: choice.Region, grown: Fill) -> Int {
 pub fn Drawing.paint(self, width: Int, rows: Int) -> List<Rgb> {
   var canvas = List.filled(width * rows, pixel.paper)
   for Run { span, fill: index } in borders.runs(@borders, width, rows) {
-    @fills[index].paint(edit canvas[span.start(width)..span.end(width)], span.left, span.y)
+    for x in span.left..span.right {
+      canvas[span.y * width + x] = @fills[index].color_at(x, span.y)
+    }
   }
 
   canvas
