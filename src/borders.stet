@@ -1,5 +1,6 @@
 // Where each fill goes. A border is a line that runs down the strip in straight steps, with a fill
 // on its right. Each row starts as paper, and changes to a border's fill where it meets one.
+import ./blocks
 import ./range_coder { Damaged, Decoder, Encoder, NumberOdds, Odds }
 
 pub data Step { across: Int, down: Int } where down >= 1
@@ -88,13 +89,17 @@ fn longest_step(x: Int, gaps: [Gap]) -> Step {
 }
 
 // The pixels of row `y` from `left` up to but not including `right`.
-pub data Span { y: u16, left: u16, right: u16 }
+pub data Span { y: u16, left: u16, right: u16 } where left < right
 
 pub fn Span.size(self) -> Int { Int(@right) - @left }
 
 // Where the span starts and ends among a strip's pixels.
 pub fn Span.start(self, width: Int) -> Int { @y * width + @left }
 pub fn Span.end(self, width: Int) -> Int { @y * width + @right }
+
+// The blocks that have its first and last pixels.
+pub inline fn Span.first_block(self) -> u16 { @left / blocks.lanes }
+pub inline fn Span.last_block(self) -> u16 { (@right - 1) / blocks.lanes }
 
 pub data Run { span: Span, fill: Int }
 

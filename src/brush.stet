@@ -6,7 +6,7 @@ import ./blocks { Planes, block_bytes, lanes }
 import ./fill { Fill, Ramp, Shape, unit }
 import ./pixel { Rgb }
 
-pub type Brush = flat(Rgb) | graded(Gradient)
+pub type Brush = flat(Rgb) | graded(Box<Gradient>)
 
 // A ramp counts the gaps between its stops in 4,096ths, and that count is called `along` here. Most
 // ramps are gentle enough that, from the start of the nearest gap, it fits a 16-bit lane.
@@ -61,7 +61,7 @@ pub simd fn Brush.new(fill: Fill) -> Brush {
     step.abs() * lanes
   }
 
-  :graded(Gradient {
+  :graded(Box.of(Gradient {
     shape,
     start: ramp.start,
     scale: ramp.scale,
@@ -71,7 +71,7 @@ pub simd fn Brush.new(fill: Fill) -> Brush {
     reach: (spread >> 22) + 2,
     whole_steps,
     part_steps,
-  })
+  }))
 }
 
 // The block that starts at column `left`. Its lanes may go past the last column that a u16 holds.

@@ -1,12 +1,16 @@
 // Gives a region its final fill: the cheapest that passes, of all those that are tested.
+import cpu/simd512
+import ./blocks { lanes, lanes_between }
 import ./borders { Span }
+import ./brush { Brush }
 import ./fill { Fill }
-import ./fit
+import ./fit { Fitter }
 import ./pixel { Rgb, Window }
-import ./target { Target }
+import ./samples { Samples }
+import ./targets { Targets }
 
 // The pixels that a region's fill has to pass for. None of them is hidden.
-pub data Region { spans: [Span], targets: [Target], width: Int }
+pub data Region { spans: [Span], targets: read Targets }
 
 // `cost` is the bytes that the fill would add to the file.
 data Candidate { fill: Fill, cost: Int }
@@ -14,18 +18,19 @@ data Candidate { fill: Fill, cost: Int }
 // `grown` is the fill that the region was found with, and `stored` are some that the strip has
 // already, which are free to use again.
 pub fn choose(region: Region, grown: Fill, stored: [Fill]) -> Fill {
-  var candidates = stored.map(fill => Candidate { fill, cost: 0 })
-  for fill in fresh_fills(region, grown) {
-    candidates.push(Candidate { fill, cost: fill.bytes().size })
-  }
+  if stored.first_where(fill => test_fill(region, fill)) is some(free) { return free }
 
+  // With the cheapest first, none after one that passes has to be tested.
+  var candidates =
+    fresh_fills(region, grown).map(fill => Candidate { fill, cost: fill.bytes().size })
+  candidates.sort_by(candidate => candidate.cost)
   best =
     cheapest_passing(region, candidates) else panic("a region passes the fill that it grew with")
   candidates[best].fill
 }
 
 fn cheapest_passing(region: Region, candidates: [Candidate]) -> Int? {
-  claim match result {
+  tested claim match result {
     some(best) => 0 <= best < candidates.size
       and passes(region, candidates[best].fill)
       and every other in candidates {
@@ -49,43 +54,55 @@ spec fn passes(region: Region, fill: Fill) -> Bool {
   }
 }
 
-spec fn admits(region: Region, x: Int, y: Int, color: Rgb) -> Bool {
-  region.targets.get(y * region.width + x) is some(target) and target.window.admits(color)
+spec fn admits(region: Region, x: u16, y: u16, color: Rgb) -> Bool {
+  region.targets.window(x, y).admits(color)
 }
 
-fn test_fill(region: Region, fill: Fill) -> Bool {
-  claim result == passes(region, fill)
+simd fn test_fill(region: Region, fill: Fill) -> Bool {
+  tested claim result == passes(region, fill)
 
+  // Most fills fail at once, and aren't worth making a brush for.
+  simd512.enable()
+  if region.spans.first() is some(span) and not region.targets.admits(fill, span.left, span.y) {
+    return false
+  }
+
+  brush = Brush(fill)
   for span in region.spans {
-    for x in span.left..span.right {
-      window = region.targets[span.y * region.width + x].window
-      if not window.admits(fill.color_at(x, span.y)) { return false }
+    var refusals: u64 = 0
+    for block in span.first_block()..=span.last_block() {
+      admitted = region.targets.admitted(block, span.y, brush.colors(block * lanes, span.y))
+      refusals |= ~admitted & lanes_between(block, span.left, span.right)
     }
+
+    if refusals != 0 { return false }
   }
 
   true
 }
 
 // A flat fill if any will do, since nothing new is cheaper. Otherwise each shape with each count of
-// stops, and last the fill that's known to pass.
+// stops that could beat the fill that's known to pass, and last that one.
 fn fresh_fills(region: Region, grown: Fill) -> List<Fill> {
-  samples = fit.samples_along(grown, region.spans, region.targets, region.width)
-  if flat_color(region, fit.typical_color(samples)) is some(color) { return [:flat(color)] }
+  var sampled = Samples(region.targets)
+  sampled.spread_along(grown, region.spans)
+  if flat_color(region, sampled.typical_color()) is some(color) { return [:flat(color)] }
 
-  var shapes = List<fill.Shape>(), fills = List<Fill>()
+  var fitter = Fitter(), shapes = List<fill.Shape>(), fills = List<Fill>()
   if grown is :graded(shape, _) { shapes.push(shape) }
-  if fit.shading(samples) is some(shading) {
-    for guess in [shading.straight(), shading.round()] {
+  if fitter.load(sampled) {
+    for guess in [fitter.straight(), fitter.round()] {
       if guess is some(shape) { shapes.push_unique(shape) }
     }
   }
 
   for stop_count in fit.stop_counts {
+    if fill.least_bytes(stop_count) > grown.bytes().size { break }
     for shape in shapes {
-      (guess, _) = fit.graded(samples, shape, stop_count) else continue
+      guess = fitter.graded(shape, stop_count) else continue
 
       // The samples are a quick way to rule most of these out.
-      if samples.all(sample => sample.admits(guess)) { fills.push(guess) }
+      if sampled.admit(guess) { fills.push(guess) }
     }
   }
 
@@ -94,34 +111,43 @@ fn fresh_fills(region: Region, grown: Fill) -> List<Fill> {
 
 // The flat color nearest to `typical` that passes. This tests every color at once.
 fn flat_color(region: Region, typical: Rgb) -> Rgb? {
-  claim match result {
+  tested claim match result {
     some(color) => passes(region, :flat(color))
     none => every color: Rgb { not passes(region, :flat(color)) }
   }
 
   var shared = pixel.any_color
-  for index, span in region.spans {
-    invariant every color: Rgb {
-      shared.admits(color) == every done in region.spans[..index] {
-        every x in done.left..done.right { admits(region, x, done.y, color) }
-      }
-    }
-
-    shared = shared.overlap(shared_window(region, span))
+  for spans in region.spans.chunks(32) {
+    shared = shared.overlap(shared_window(region.targets, spans))
     if shared.nearest(typical) is none { return none }
   }
 
   shared.nearest(typical)
 }
 
-fn shared_window(region: Region, span: Span) -> Window {
-  claim every color: Rgb {
-    result.admits(color) == every x in span.left..span.right { admits(region, x, span.y, color) }
+// The colors that all of the pixels admit.
+simd fn shared_window(targets: Targets, spans: [Span]) -> Window {
+  simd512.enable()
+  var lows = [[u8(0); lanes]; 3], highs = [[u8(255); lanes]; 3]
+  for span in spans {
+    for block in span.first_block()..=span.last_block() {
+      (low, high) = targets.block_windows(block, span.y)
+      inside = lanes_between(block, span.left, span.right)
+      for c in 0..3 {
+        for k in 0..lanes {
+          is_inside = (inside >> k) & 1 == 1
+          lows[c][k] = if is_inside { max(lows[c][k], low[c][k]) } else { lows[c][k] }
+          highs[c][k] = if is_inside { min(highs[c][k], high[c][k]) } else { highs[c][k] }
+        }
+      }
+    }
   }
 
   var shared = pixel.any_color
-  for x in span.left..span.right {
-    shared = shared.overlap(region.targets[span.y * region.width + x].window)
+  for c in 0..3 {
+    var low: u8 = 0, high: u8 = 255
+    for k in 0..lanes { (low, high) = (max(low, lows[c][k]), min(high, highs[c][k])) }
+    (shared.low[c], shared.high[c]) = (low, high)
   }
 
   shared

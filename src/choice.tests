@@ -4,13 +4,13 @@ import ./pixel { Rgba }
 const size = 32
 const all_rows: List<Span> = List.filled_by(size, y => Span { y: u16(y), left: 0, right: size })
 
-fn grays(level_at: fn(Int, Int) -> Int) -> List<Target> {
+fn grays(level_at: fn(Int, Int) -> Int) -> Targets {
   colors = List.filled_by(size * size, at => [u8(level_at(at % size, at / size)); 3])
-  target.targets(colors, colors.map(_ => Rgba { color: [0, 0, 0], alpha: 0 }), 2)
+  targets.of_pixels(colors, colors.map(_ => Rgba { color: [0, 0, 0], alpha: 0 }), size, 2)
 }
 
-fn chosen(targets: [Target], grown: Fill, stored: [Fill]) -> Fill {
-  region = Region { spans: all_rows, targets, width: size }
+fn chosen(targets: Targets, grown: Fill, stored: [Fill]) -> Fill {
+  region = Region { spans: all_rows, targets }
   expect test_fill(region, grown)
   best = choose(region, grown, stored)
   expect test_fill(region, best)

@@ -13,7 +13,6 @@ import ./patches { Patcher }
 import ./pixel { Rgb }
 import ./range_coder { Damaged, Decoder, Encoder }
 import ./regions
-import ./target { Target }
 import ./targets { Targets }
 import ./tracing
 
@@ -24,8 +23,8 @@ const max_reused = 64
 
 pub data Drawing { fills: List<Fill>, borders: List<Border> }
 
-pub fn encode(targets: Targets, listed: [Target], tolerance: u8) -> List<u8> {
-  drawing = draw(listed, targets.width)
+pub fn encode(targets: Targets, tolerance: u8) -> List<u8> {
+  drawing = draw(targets)
 
   var bytes = List<u8>()
   leb128.put(edit bytes, u64(drawing.fills.size - 1))
@@ -39,17 +38,17 @@ pub fn encode(targets: Targets, listed: [Target], tolerance: u8) -> List<u8> {
 }
 
 // Moving the borders changes which pixels a region has, so its fill is only chosen after that.
-fn draw(targets: [Target], width: Int) -> Drawing {
-  survey = regions.find(targets, width)
-  corridors = tracing.corridors(targets, survey.owners, survey.fills, width)
+fn draw(targets: Targets) -> Drawing {
+  survey = regions.find(targets)
+  corridors = tracing.corridors(targets, survey.owned, survey.fills)
   var lines = corridors.map(corridor => borders.simplify(corridor))
-  spans = owned_spans(survey, borders.runs(lines, width, targets.size / width), width)
+  spans = owned_spans(survey, borders.runs(lines, targets.width, targets.rows))
 
   var fills: List<Fill> = [paper], chosen = Map.of_pairs([(0, 0)])
   for edit border in lines {
     found = border.fill
     border.fill = chosen.get_or_insert_by(found, () => {
-      region = choice.Region { spans: spans[found], targets, width }
+      region = choice.Region { spans: spans[found], targets }
       add_fill(edit fills, region, survey.fills[found])
     })
   }
@@ -58,15 +57,23 @@ fn draw(targets: [Target], width: Int) -> Drawing {
 }
 
 // For each of the survey's fills, the pixels that it paints and that no patch is meant to cover.
-fn owned_spans(survey: regions.Survey, runs: [Run], width: Int) -> List<List<Span>> {
-  var spans = List.filled(survey.fills.size, List<Span>())
-  for Run { span, fill: index } in runs {
-    owners = survey.owners[span.y * width..]
-    var x = span.left
-    while x < span.right {
-      left = x
-      while x < span.right and owners[x] != tracing.nobody { x += 1 }
-      if x > left { spans[index].push(Span { y: span.y, left, right: x }) } else { x += 1 }
+fn owned_spans(survey: regions.Survey, runs: [Run]) -> List<List<Span>> {
+  var spans = List.filled(survey.fills.size, List<Span>()), next = 0
+  for Run { span: painted, fill: index } in runs {
+    edit found = spans[index]
+    first = found.size
+    while survey.owned.get(next) is some(Run { span: owned, .. })
+        and owned.y == painted.y
+        and owned.left < painted.right {
+      (left, right) = (max(owned.left, painted.left), min(owned.right, painted.right))
+      if found.size > first and found[found.size - 1].right == left {
+        found[found.size - 1].right = right
+      } else {
+        found.push(Span { y: painted.y, left, right })
+      }
+
+      if owned.right > painted.right { break }
+      next += 1
     }
   }
 

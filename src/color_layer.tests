@@ -18,11 +18,7 @@ fn round_trip(
     alpha: alpha_at(at % width, at / width),
   })
 
-  bytes = encode(
-    targets.of_pixels(colors, ink, width, tolerance),
-    target.targets(colors, ink, tolerance),
-    tolerance,
-  )
+  bytes = encode(targets.of_pixels(colors, ink, width, tolerance), tolerance)
   decoded = decode(bytes, width, u16(rows), tolerance)
   expect decoded.pixels.size == colors.size
   for at, seen in decoded.pixels {

@@ -1,99 +1,176 @@
 // Least squares for a broken line with evenly spaced corners, on three values at once.
+//
+// Every sum is taken in the order of the points. Another order would round differently, and now and
+// then that would change a fill.
+import cpu/simd512
 
-pub type Triple = [F64; 3]
+// The fourth is only there to fill a vector.
+pub type Values = [F64; 4]
 
-pub data Point { position: F64, weight: F64, value: Triple }
+// The lists that have a lane for each point are worked on this many at a time.
+pub const group = 8
+pub const capacity = 25 * group
+pub type Count = Int where 0 <= it <= capacity - 2
 
-pub type Curve { start: F64, spacing: F64, pub readonly corners: List<Triple> }
+const max_corners = 17
+pub type Corners = Int where 2 <= it <= max_corners
+type Gap = u8 where it <= max_corners - 2
+
+// The caller fills in the first three, and then calls `place`. The rest of the last group of
+// positions has to repeat some of those before it.
+pub type Points {
+  pub count: Count = 0,
+  pub positions: [F64; capacity] = [0.0; capacity],
+  pub weights: [F64; capacity] = [0.0; capacity],
+  corners: Corners = 2,
+  spacing: F64 = 1.0,
+
+  // The gap between corners that each point is in or nearest to, and how far along that it is.
+  pub readonly gaps: [Gap; capacity] = [0; capacity],
+  shares: [F64; capacity] = [0.0; capacity],
+
+  // How hard each point pulls on the corners before and after it.
+  nears: [F64; capacity] = [0.0; capacity],
+  fars: [F64; capacity] = [0.0; capacity],
+}
+
+pub fn Points.new() -> Points { Points {} }
+
+pub type Curve = [Values; max_corners]
+
+// The lowest and highest positions.
+pub simd fn Points.extent(self) -> (F64, F64) {
+  simd512.enable()
+  var lows = [@positions[0]; group], highs = [@positions[0]; group]
+  for at in 0..@count by group {
+    for k in 0..group {
+      position = @positions[at + k]
+      lows[k] = if position < lows[k] { position } else { lows[k] }
+      highs[k] = if position > highs[k] { position } else { highs[k] }
+    }
+  }
+
+  var low = lows[0], high = highs[0]
+  for k in 1..group {
+    low = if lows[k] < low { lows[k] } else { low }
+    high = if highs[k] > high { highs[k] } else { high }
+  }
+
+  (low, high)
+}
+
+// Lays out the corners from `start` to `end`, for the fits that follow.
+pub simd fn Points.place(edit self, start: F64, end: F64, corners: Corners) {
+  require start < end
+
+  simd512.enable()
+  (@corners, @spacing) = (corners, (end - start) / F64(corners - 1))
+  for at in 0..@count by group {
+    for k in 0..group {
+      along = (@positions[at + k] - start) / @spacing
+      gap = along.to_int_clamped(0, corners - 2)
+      share = along - F64(gap)
+      (@gaps[at + k], @shares[at + k]) = (u8(gap), share)
+      (@nears[at + k], @fars[at + k]) = (@weights[at + k] * (1.0 - share), @weights[at + k] * share)
+    }
+  }
+}
 
 // A slight pull between neighboring corners, which settles a corner that has no points near it.
 const stiffness = 1e-6
 
-// The curve with `count` corners, from `start` to `end`, that's nearest to the points.
-pub fn fit(points: [Point], start: F64, end: F64, count: Int) -> Curve {
-  require count >= 2, start < end
-
-  var curve = Curve {
-    start,
-    spacing: (end - start) / F64(count - 1),
-    corners: List.filled(count, [0.0; 3]),
-  }
+// The curve that's nearest to the points, which have these values.
+pub simd fn Points.fit(self, values: [Values; capacity]) -> Curve {
+  var curve = [[0.0; 4]; max_corners]
 
   // A point pulls on just the two corners beside it, so the equations are tridiagonal.
-  var diagonal = List.filled(count, 2.0 * stiffness), beside = List.filled(count, -stiffness)
+  var diagonal = [2.0 * stiffness; max_corners], beside = [-stiffness; max_corners]
   diagonal[0] = stiffness
-  diagonal[count - 1] = stiffness
-  for point in points {
-    (gap, share) = curve.locate(point.position)
-    (near, far) = (point.weight * (1.0 - share), point.weight * share)
-    diagonal[gap] += near * (1.0 - share)
-    diagonal[gap + 1] += far * share
-    beside[gap] += near * share
-    curve.corners[gap] = plus(curve.corners[gap], near, point.value)
-    curve.corners[gap + 1] = plus(curve.corners[gap + 1], far, point.value)
+  diagonal[@corners - 1] = stiffness
+  if @corners == 2 {
+    // With the gap known, the sums stay in registers.
+    for i in 0..@count {
+      @pull(i, 0, values[i], edit diagonal, edit beside, edit curve)
+    }
+  } else {
+    for i in 0..@count {
+      @pull(i, @gaps[i], values[i], edit diagonal, edit beside, edit curve)
+    }
   }
 
-  solve_tridiagonal(edit diagonal, beside, edit curve.corners)
+  // The Thomas algorithm. `curve` starts as the right-hand sides, and ends as the solution.
+  for row in 1..@corners {
+    factor = beside[row - 1] / diagonal[row - 1]
+    diagonal[row] -= factor * beside[row - 1]
+    curve[row] = plus(curve[row], -factor, curve[row - 1])
+  }
+
+  var next = [0.0; 4]
+  for row in reverse 0..@corners {
+    next = plus([0.0; 4], 1.0 / diagonal[row], plus(curve[row], -beside[row], next))
+    curve[row] = next
+  }
+
   curve
 }
 
-// The Thomas algorithm. `values` starts as the right-hand sides, and ends as the solution.
-fn solve_tridiagonal(edit diagonal: [F64], beside: [F64], edit values: [Triple]) {
-  for row in 1..values.size {
-    factor = beside[row - 1] / diagonal[row - 1]
-    diagonal[row] -= factor * beside[row - 1]
-    values[row] = plus(values[row], -factor, values[row - 1])
+inline fn Points.pull(
+  self,
+  i: Int,
+  gap: Gap,
+  value: Values,
+  edit diagonal: [F64; max_corners],
+  edit beside: [F64; max_corners],
+  edit curve: Curve,
+) {
+  (share, near, far) = (@shares[i], @nears[i], @fars[i])
+  diagonal[gap] += near * (1.0 - share)
+  diagonal[gap + 1] += far * share
+  beside[gap] += near * share
+  curve[gap] = plus(curve[gap], near, value)
+  curve[gap + 1] = plus(curve[gap + 1], far, value)
+}
+
+// How far a point's values are above the curve.
+inline fn Points.residual(self, i: Int, value: Values, curve: Curve) -> Values {
+  (gap, share) = (@gaps[i], @shares[i])
+  plus(plus(value, share - 1.0, curve[gap]), -share, curve[gap + 1])
+}
+
+// The slope of the curve's first value in each gap.
+pub fn Points.slopes(self, curve: Curve) -> [F64; max_corners - 1] {
+  var slopes = [0.0; max_corners - 1]
+  for gap in 0..@corners - 1 {
+    slopes[gap] = 0.0 + (1.0 / @spacing) * (curve[gap + 1][0] - curve[gap][0])
   }
 
-  var next = [0.0; 3]
-  for row in reverse 0..values.size {
-    next = plus([0.0; 3], 1.0 / diagonal[row], plus(values[row], -beside[row], next))
-    values[row] = next
-  }
-}
-
-// The gap between corners that a position is in or nearest to, and how far along that it is.
-inline fn Curve.locate(self, position: F64) -> (Int, F64) {
-  along = (position - @start) / @spacing
-  gap = along.to_int_clamped(0, @corners.size - 2)
-  (gap, along - F64(gap))
-}
-
-// How far the point's values are above the curve.
-pub inline fn Curve.residual(self, point: Point) -> Triple {
-  (gap, share) = @locate(point.position)
-  plus(plus(point.value, share - 1.0, @corners[gap]), -share, @corners[gap + 1])
-}
-
-pub inline fn Curve.slope(self, position: F64) -> Triple {
-  (gap, _) = @locate(position)
-  plus([0.0; 3], 1.0 / @spacing, plus(@corners[gap + 1], -1.0, @corners[gap]))
+  slopes
 }
 
 // The weighted mean of the squared residuals, plus a share of the worst, since a tolerance is a
 // limit on the worst.
-pub fn Curve.error(self, points: [Point]) -> F64 {
+pub simd fn Points.error(self, values: [Values; capacity], curve: Curve) -> F64 {
   var total = 0.0, weight = 0.0, worst = 0.0
-  for point in points {
-    residual = @residual(point)
-    squared = point.weight * dot(residual, residual)
+  for i in 0..@count {
+    residual = @residual(i, values[i], curve)
+    squared = @weights[i] * dot(residual, residual)
     total += squared
-    worst = max(worst, squared)
-    weight += point.weight
+    worst = if squared > worst { squared } else { worst }
+    weight += @weights[i]
   }
 
   total / weight + worst / 4.0
 }
 
 // The a and b for which the first value is most nearly a times the second plus b times the third,
-// plus some curve with `count` corners.
-pub fn regress(points: [Point], start: F64, end: F64, count: Int) -> (F64, F64) {
-  curve = fit(points, start, end, count)
-  var by_second = [0.0; 3], by_third = [0.0; 3]
-  for point in points {
-    residual = curve.residual(point)
-    by_second = plus(by_second, point.weight * residual[1], residual)
-    by_third = plus(by_third, point.weight * residual[2], residual)
+// plus some curve.
+pub simd fn Points.regress(self, values: [Values; capacity]) -> (F64, F64) {
+  curve = @fit(values)
+  var by_second = [0.0; 4], by_third = [0.0; 4]
+  for i in 0..@count {
+    residual = @residual(i, values[i], curve)
+    by_second = plus(by_second, @weights[i] * residual[1], residual)
+    by_third = plus(by_third, @weights[i] * residual[2], residual)
   }
 
   // The small ridge gives 0 for a value that never varies.
@@ -106,10 +183,12 @@ pub fn regress(points: [Point], start: F64, end: F64, count: Int) -> (F64, F64) 
   )
 }
 
-pub inline fn plus(base: Triple, times: F64, added: Triple) -> Triple {
-  [base[0] + times * added[0], base[1] + times * added[1], base[2] + times * added[2]]
+pub inline fn plus(base: Values, times: F64, added: Values) -> Values {
+  var sum = [0.0; 4]
+  for k in 0..4 { sum[k] = base[k] + times * added[k] }
+  sum
 }
 
-pub inline fn dot(first: Triple, second: Triple) -> F64 {
+pub inline fn dot(first: Values, second: Values) -> F64 {
   first[0] * second[0] + first[1] * second[1] + first[2] * second[2]
 }

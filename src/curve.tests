@@ -1,29 +1,42 @@
-fn points(value_at: fn(F64) -> Triple) -> List<Point> {
-  List.filled_by(21, i => Point { position: F64(i), weight: 1.0, value: value_at(F64(i)) })
+// Points at 0 to 20, with corners from 0 to `end`.
+fn placed(end: F64, corners: Corners) -> Points {
+  var points = Points { count: 21, weights: [1.0; capacity] }
+  for i in 0..points.count { points.positions[i] = F64(i) }
+  expect points.extent() == (0.0, 20.0)
+  points.place(0.0, end, corners)
+  points
+}
+
+fn values(value_at: fn(F64) -> Values) -> [Values; capacity] {
+  var all = [[0.0; 4]; capacity]
+  for i, edit value in all { value = value_at(F64(i)) }
+  all
 }
 
 fn is_near(first: F64, second: F64) -> Bool { (first - second).abs() < 0.001 }
 
 test "a broken line is found exactly" {
-  tent = points(at => [(at - 10.0).abs(), 7.0, 2.0 * at])
-  curve = fit(tent, 0.0, 20.0, 3)
-  expect is_near(curve.error(tent), 0.0) and fit(tent, 0.0, 20.0, 2).error(tent) > 9.0
-  expect is_near(curve.corners[1][0], 0.0) and is_near(curve.corners[2][2], 40.0)
-  expect is_near(curve.slope(3.0)[0], -1.0) and is_near(curve.slope(99.0)[0], 1.0)
+  tent = values(at => [(at - 10.0).abs(), 7.0, 2.0 * at, 0.0])
+  (points, coarse) = (placed(20.0, 3), placed(20.0, 2))
+  curve = points.fit(tent)
+  expect is_near(points.error(tent, curve), 0.0) and coarse.error(tent, coarse.fit(tent)) > 9.0
+  expect is_near(curve[1][0], 0.0) and is_near(curve[2][2], 40.0)
+  expect is_near(points.slopes(curve)[0], -1.0) and is_near(points.slopes(curve)[1], 1.0)
 }
 
 test "corners with no points near them follow their neighbors" {
-  curve = fit(points(_ => [5.0; 3]), 0.0, 100.0, 9)
-  expect curve.corners.all(corner => is_near(corner[0], 5.0))
+  curve = placed(100.0, 9).fit(values(_ => [5.0; 4]))
+  expect curve[..9].all(corner => is_near(corner[0], 5.0))
 }
 
 test "regression sees past the curve" {
-  (a, b) = regress(
-    points(at => [(at - 10.0).abs() + 3.0 * at.sin() - 2.0 * at.cos(), at.sin(), at.cos()]),
+  points = placed(20.0, 3)
+  (a, b) = points.regress(values(at => [
+    (at - 10.0).abs() + 3.0 * at.sin() - 2.0 * at.cos(),
+    at.sin(),
+    at.cos(),
     0.0,
-    20.0,
-    3,
-  )
+  ]))
   expect is_near(a, 3.0) and is_near(b, -2.0)
-  expect regress(points(at => [at.sin(), 0.0, 0.0]), 0.0, 20.0, 3) == (0.0, 0.0)
+  expect points.regress(values(at => [at.sin(), 0.0, 0.0, 0.0])) == (0.0, 0.0)
 }

@@ -94,6 +94,9 @@ pub fn Fill.bytes(self) -> List<u8> {
   out
 }
 
+// No graded fill with this many stops takes fewer bytes.
+pub fn least_bytes(stop_count: Int) -> Int { 4 + 3 * stop_count }
+
 pub fn parse(edit input: Cursor) -> Fill fails Damaged | cursor.Error {
   first = input.u8()
   if first == 0 { return :flat(parse_color(edit input)) }

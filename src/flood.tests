@@ -5,10 +5,10 @@ fn flooded(rows: [Str]) -> Text {
   marks = rows.join("")
   colors = marks.bytes.map(mark => [if mark == 'x' { u8(0) } else { 255 }; 3])
   ink = marks.bytes.map(mark => Rgba { color: [0, 0, 0], alpha: if mark == '#' { 255 } else { 0 } })
-  targets = target.targets(colors, ink, 2)
   width = rows[0].size
+  wanted = targets.of_pixels(colors, ink, width, 2)
 
-  var flooder = Flooder(targets, width), reached = copy marks.bytes
+  var flooder = Flooder(wanted), reached = copy marks.bytes
   for span in flooder.flood(:flat([1, 1, 1]), [Span { y: 0, left: 0, right: 1 }]) {
     for at in span.start(width)..span.end(width) {
       expect reached[at] == 'x'

@@ -1,12 +1,14 @@
 // Finds a strip's regions. Each starts as a small cell that one fill passes for, and takes in all
 // the connected pixels that the fill passes for too. What's left over is painted effects.
-import ./borders { Span }
+import masks
+import ./blocks { lanes }
+import ./borders { Run, Span }
 import ./fill { Fill }
-import ./fit { Sample }
+import ./fit { Fitter }
 import ./flood { Flooder }
 import ./pixel
-import ./target { Target }
-import ./tracing
+import ./samples { Samples }
+import ./targets { Targets }
 
 const cell_size = 4
 
@@ -23,49 +25,90 @@ const edge_levels = 16
 
 const max_rounds = 16
 
-// `owners` has an index into `fills` for each pixel, or `tracing.nobody`. The first fill is paper.
-pub data Survey { fills: List<Fill>, owners: List<u32> }
+// `owned` has the pixels that are in a region, in reading order. The first fill is paper.
+pub data Survey { fills: List<Fill>, owned: List<Run> }
 
 data Region { fill: Fill, spans: List<Span>, area: Int }
 
-pub fn find(targets: [Target], width: Int) -> Survey {
-  rows = targets.size / width
-  var flooder = Flooder(targets, width)
-  var fills: List<Fill> = [:flat(pixel.paper)], owners = List.filled(targets.size, tracing.nobody)
-  for top in 0..rows by cell_size {
-    for left in 0..width by cell_size {
-      cell = flooder.open_spans(left, top, min(left + cell_size, width), min(top + cell_size, rows))
-      if 2 * area_of(cell) < cell_size * cell_size { continue }
-      region = grow(edit flooder, cell, targets, width) else continue
+type Finder { flooder: Flooder, sampled: Samples, fitter: Fitter = Fitter() }
 
-      // Even a region that's left to the patches is closed, so that it's never flooded again.
-      for span in region.spans { flooder.close(span) }
-      if not is_worth_keeping(region, targets, width) { continue }
-      for span in region.spans {
-        owners[span.start(width)..span.end(width)].fill(u32(fills.size))
+pub fn find(targets: Targets) -> Survey {
+  var finder = Finder { flooder: Flooder(targets), sampled: Samples(targets) }
+  var survey = Survey { fills: [:flat(pixel.paper)], owned: [] }, cell = List<Span>()
+  for top in 0..Int(targets.rows) by cell_size {
+    bottom = min(top + cell_size, targets.rows)
+    for block in 0..Int(targets.blocks_across) {
+      var unvisited = blocks.all_lanes
+      while finder.next_cell(block, u16(top), u16(bottom), edit unvisited, edit cell) {
+        region = finder.grow(cell, targets) else continue
+
+        // Even a region that's left to the patches is closed, so that it's never flooded again.
+        for span in region.spans { finder.flooder.close(span) }
+        if not is_worth_keeping(region, targets) { continue }
+        for span in region.spans { survey.owned.push(Run { span, fill: survey.fills.size }) }
+        survey.fills.push(region.fill)
       }
-
-      fills.push(region.fill)
     }
   }
 
-  Survey { fills, owners }
+  survey.owned.sort_by_int(run => run.span.start(targets.width))
+  survey
+}
+
+// Finds the next of a block's cells that's at least half open, and puts its open pixels in `cell`.
+inline fn Finder.next_cell(
+  self,
+  block: Int,
+  top: u16,
+  bottom: u16,
+  edit unvisited: u64,
+  edit cell: List<Span>,
+) -> Bool {
+  var open = [u64(0); cell_size]
+  for y in top..bottom { open[y - top] = @flooder.open_lanes(block, y) }
+  loop {
+    candidates = (open[0] | open[1] | open[2] | open[3]) & unvisited
+    if candidates == 0 { return false }
+    columns = u64(0b1111) << (masks.first_set_bit(candidates) / cell_size * cell_size)
+    unvisited &= ~columns
+    if 2 * open.sum(row => (row & columns).count_ones()) < cell_size * cell_size { continue }
+
+    cell.clear()
+    for y in top..bottom {
+      var left_over = open[y - top] & columns
+      while left_over != 0 {
+        first = masks.first_set_bit(left_over)
+        size = (~(left_over >> first)).trailing_zeros()
+        cell.push(Span {
+          y,
+          left: u16(block * lanes + first),
+          right: u16(block * lanes + first + size),
+        })
+
+        left_over &= ~blocks.lanes_through(first + size - 1)
+      }
+    }
+
+    return true
+  }
 }
 
 // In a painted effect, a fill passes for a ragged band that follows the brush's contours. Its rows
 // have loose ends, which stop at neither ink nor an edge, and those are costly to draw.
-fn is_worth_keeping(region: Region, targets: [Target], width: Int) -> Bool {
+fn is_worth_keeping(region: Region, targets: Targets) -> Bool {
+  if region.area < min_area { return false }
+  if region.area >= min_area + loose_end_area * 2 * region.spans.size { return true }
+
   var spans = copy region.spans, loose_ends = 0
-  spans.sort_by_int(span => span.start(width))
+  spans.sort_by_int(span => span.start(targets.width))
   for index, span in spans {
-    (start, end) = (span.start(width), span.end(width))
     if span.left > 0 and not (index > 0 and is_speck_between(spans[index - 1], span)) {
-      loose_ends += Int(is_smooth(targets[start], targets[start - 1]))
+      loose_ends += Int(is_smooth(targets, span.left, span.left - 1, span.y))
     }
 
-    if span.right < width
+    if span.right < targets.width
         and not (spans.get(index + 1) is some(next) and is_speck_between(span, next)) {
-      loose_ends += Int(is_smooth(targets[end - 1], targets[end]))
+      loose_ends += Int(is_smooth(targets, span.right - 1, span.right, span.y))
     }
   }
 
@@ -77,42 +120,79 @@ fn is_speck_between(first: Span, second: Span) -> Bool {
   first.y == second.y and second.left - first.right <= max_speck
 }
 
-fn is_smooth(inside: Target, outside: Target) -> Bool {
-  outside.window != pixel.any_color and pixel.distance(inside.color, outside.color) <= edge_levels
+fn is_smooth(targets: Targets, inside: u16, outside: u16, y: u16) -> Bool {
+  targets.is_choosy(outside, y)
+    and pixel.distance(targets.color(inside, y), targets.color(outside, y)) <= edge_levels
 }
 
 // A fill that's fitted to part of a gradient passes a little way beyond that part. So fitting and
 // flooding take turns, until the region stops growing.
-fn grow(edit flooder: Flooder, cell: [Span], targets: [Target], width: Int) -> Region? {
-  var region = flooded(edit flooder, try first_fill(fit.samples(cell, targets, width)), cell)
-  for _ in 0..max_rounds {
-    samples = fit.samples_along(region.fill, region.spans, targets, width)
-    region = larger(edit flooder, region, samples) else break
-  }
-
+fn Finder.grow(edit self, cell: [Span], targets: Targets) -> Region? {
+  if is_bent(cell, targets) { return none }
+  var region = @flooded(try @first_fill(cell), cell)
+  for _ in 0..max_rounds { region = @larger(region) else break }
   region
 }
 
-fn first_fill(samples: [Sample]) -> Fill? {
-  if fit.flat(samples) is some(color) { return :flat(color) }
-  (fill, _) = try fit.graded(samples, try (try fit.shading(samples)).straight(), 2)
-  if samples.all(sample => sample.admits(fill)) { fill } else { none }
+// A cell's windows, in rows of this many, with a border of windows that admit anything.
+const grid_width = 8
+const grid_lanes = cell_size * grid_width
+
+// Whether no flat color or straight gradient with two stops can pass for the cell, as none can for
+// most of a painted effect. Of three evenly spaced pixels, such a fill gives the middle one the
+// mean of the others to within a level, unless one of those has stopped at 0 or 255.
+simd fn is_bent(cell: [Span], targets: Targets) -> Bool {
+  var lows = [[i16(0); 2 * grid_lanes]; 3], highs = [[i16(255); 2 * grid_lanes]; 3]
+  for span in cell {
+    for x in span.left..span.right {
+      (window, at) =
+        (targets.window(x, span.y), (span.y % cell_size + 2) * grid_width + x % cell_size)
+      for c in 0..3 {
+        (lows[c][at], highs[c][at]) = (window.low[c], window.high[c])
+      }
+    }
+  }
+
+  var bends = [i16(0); grid_lanes]
+  for c in 0..3 {
+    for step in [1, grid_width - 1, grid_width, grid_width + 1] {
+      for k in 0..grid_lanes {
+        at = k + 2 * grid_width
+        (low, high) = (lows[c][at - step], highs[c][at - step])
+        (other_low, other_high) = (lows[c][at + step], highs[c][at + step])
+        is_peak = (max(high, other_high) < 255) & (2 *% lows[c][at] > high +% other_high +% 2)
+        is_dip = (min(low, other_low) > 0) & (2 *% highs[c][at] < low +% other_low -% 2)
+        bends[k] |= if is_peak | is_dip { 1 } else { 0 }
+      }
+    }
+  }
+
+  masks.bitmask_x32(k => bends[k] != 0) != 0
+}
+
+fn Finder.first_fill(edit self, cell: [Span]) -> Fill? {
+  @sampled.spread(cell)
+  if @sampled.flat() is some(color) { return :flat(color) }
+  if not @fitter.load(@sampled) { return none }
+  fill = try @fitter.graded(try @fitter.straight(), 2)
+  if @sampled.admit(fill) { fill } else { none }
 }
 
 // Tries the closest guess first, and the others if that one gets nowhere.
-fn larger(edit flooder: Flooder, region: Region, samples: [Sample]) -> Region? {
-  shading = try fit.shading(samples)
+fn Finder.larger(edit self, region: Region) -> Region? {
+  @sampled.spread_along(region.fill, region.spans)
+  if @sampled.has_one_color() or not @fitter.load(@sampled) { return none }
   round = if region.fill is :graded(shape, _) and shape is :round(_, _) {
-    shading.refined(shape)
+    @fitter.refined(shape)
   } else {
-    shading.round()
+    @fitter.round()
   }
 
-  var guesses = [shading.straight(), round].filter_map(shape => fit.best_graded(samples, try shape))
+  var guesses = [@fitter.straight(), round].filter_map(shape => @fitter.best_graded(try shape))
   guesses.sort_by(guess => guess.1)
   for (fill, _) in guesses {
-    if 4 * samples.count(sample => not sample.admits(fill)) > samples.size { continue }
-    grown = flooded(edit flooder, fill, region.spans)
+    if not @sampled.admit(fill, @sampled.count / 4) { continue }
+    grown = @flooded(fill, region.spans)
 
     // A costlier fill has to win a pixel for each byte that it adds.
     added_bytes = fill.bytes().size - region.fill.bytes().size
@@ -122,9 +202,7 @@ fn larger(edit flooder: Flooder, region: Region, samples: [Sample]) -> Region? {
   none
 }
 
-fn flooded(edit flooder: Flooder, fill: Fill, starts: [Span]) -> Region {
-  spans = flooder.flood(fill, starts)
-  Region { fill, area: area_of(spans), spans }
+fn Finder.flooded(edit self, fill: Fill, starts: [Span]) -> Region {
+  spans = @flooder.flood(fill, starts)
+  Region { fill, area: spans.sum(span => span.size()), spans }
 }
-
-fn area_of(spans: [Span]) -> Int { spans.sum(span => span.size()) }

@@ -5,7 +5,6 @@ import ./netpbm { Width }
 import ./page
 import ./pixel { Rgb, Rgba }
 import ./range_coder { Damaged }
-import ./target
 import ./targets { Targets }
 
 // The tallest and widest strip of noise still has a size that fits its 32-bit field in the file.
@@ -38,9 +37,7 @@ fn encode_visible(targets: Targets, ink: [u8], format: Format) -> Coded {
   is_exact = decodes_to_ink(ink_bytes, ink, format) catch _ { panic("a strip's ink didn't decode") }
   if not is_exact { panic("a strip's ink was changed") }
 
-  visible = netpbm.to_rgb(targets.colors[..3 * format.width * format.rows], :rgb)
-  listed = target.targets(visible, netpbm.to_rgba(ink, :rgb_alpha), format.tolerance)
-  color_bytes = color_layer.encode(targets, listed, format.tolerance)
+  color_bytes = color_layer.encode(targets, format.tolerance)
   is_close = decodes_to_colors(color_bytes, targets.colors, ink, format) catch _ {
     panic("a strip's colors didn't decode")
   }

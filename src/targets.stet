@@ -5,6 +5,7 @@ import masks
 import cpu/simd512
 import ./blocks { Planes, all_lanes, block_bytes, block_of, lane_of, lanes }
 import ./brush { Brush }
+import ./fill { Fill }
 import ./netpbm { Width }
 import ./pixel { Rgb, Rgba, Window }
 
@@ -181,6 +182,10 @@ pub inline fn Targets.window(self, x: u16, y: u16) -> Window {
   }
 
   window
+}
+
+pub inline fn Targets.admits(self, fill: Fill, x: u16, y: u16) -> Bool {
+  @window(x, y).admits(fill.color_at(x, y))
 }
 
 // How much of the color shows, from 0 to 255.

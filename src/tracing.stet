@@ -1,32 +1,34 @@
 // Finds how much room each border has. A border is free to cross any pixel that doesn't mind which
 // of the two fills it gets: one under solid ink, one that a patch will cover, or one where both
 // fills are within tolerance.
-import ./borders { Corridor, Gap }
+import ./blocks { lanes, lanes_between }
+import ./borders { Corridor, Gap, Run, Span }
+import ./brush { Brush }
 import ./fill { Fill }
-import ./target { Target }
-
-// The owner of a pixel that's in no region. Every other pixel's owner is a fill that it admits.
-pub const nobody: u32 = 0xffff_ffff
+import ./targets { Targets }
 
 // A border that would have to jump further than this is cheaper to start again.
 const max_jump = 40
 
 // Any borders through these corridors give each owned pixel a fill that it admits. They're in order
-// of their tops, and no two overlap.
-pub fn corridors(targets: [Target], owners: [u32], fills: [Fill], width: Int) -> List<Corridor> {
-  var all = List<Corridor>(), above = List<OpenEnd>()
-  for y in 0..targets.size / width {
-    (start, end) = (y * width, (y + 1) * width)
-    row = Row { y: u16(y), targets: targets[start..end], owners: owners[start..end] }
-    var here = List<OpenEnd>()
-    for crossing in row.crossings(fills) {
+// of their tops, and no two overlap. `owned` is in reading order, and each run admits its fill.
+pub fn corridors(targets: Targets, owned: [Run], fills: [Fill]) -> List<Corridor> {
+  palette = Palette { targets, fills, brushes: fills.map(fill => Brush(fill)) }
+  var all = List<Corridor>(), above = List<OpenEnd>(), here = List<OpenEnd>()
+  var crossings = List<Crossing>(), end = 0
+  for y in 0..targets.rows {
+    start = end
+    while end < owned.size and owned[end].span.y == y { end += 1 }
+    palette.find_crossings(owned[start..end], edit crossings)
+    here.clear()
+    for crossing in crossings {
       corridor = take_nearest(edit above, crossing) else all.size
       if corridor == all.size { all.push(Corridor { fill: crossing.fill, top: y, gaps: [] }) }
       all[corridor].gaps.push(crossing.gap)
       here.push(OpenEnd { crossing, corridor, is_taken: false })
     }
 
-    above = here
+    swap(edit above, edit here)
   }
 
   all
@@ -57,32 +59,57 @@ fn take_nearest(edit ends: [OpenEnd], crossing: Crossing) -> Int? {
   end.corridor
 }
 
-type Row { y: u16, targets: [Target], owners: [u32] }
+type Palette { targets: read Targets, fills: [Fill], brushes: List<Brush> }
 
 // Keeps each fill for as long as it will do, so that the row changes fills as seldom as it can.
-fn Row.crossings(self, fills: [Fill]) -> List<Crossing> {
-  var found = List<Crossing>(), current = 0
-  for x, owner in @owners {
-    if @accepts(x, current, fills) { continue }
-    current = owner
+fn Palette.find_crossings(self, row: [Run], edit found: List<Crossing>) {
+  var current = 0
+  found.clear()
+  for index, run in row {
+    if run.fill == current { continue }
+    var last = @first_refusal(current, run.span) else continue
+    current = run.fill
 
-    // The new fill may reach back so far that it makes the one before it needless.
-    var first = x, last = x
-    while first > 0 and @accepts(first - 1, current, fills) {
-      first -= 1
-      if found.last() is some(previous) and previous.gap.last == first {
-        _ = found.pop()
-        last = first
+    var first = 0
+    for earlier in reverse row[..index] {
+      if earlier.fill != current and @last_refusal(current, earlier.span) is some(x) {
+        first = x + 1
+        break
       }
+    }
+
+    // The new fill may reach back so far that it makes the ones before it needless.
+    while found.last() is some(previous) and previous.gap.last >= first {
+      last = previous.gap.last
+      _ = found.pop()
     }
 
     found.push(Crossing { fill: current, gap: Gap { first, last } })
   }
-
-  found
 }
 
-inline fn Row.accepts(self, x: Int, fill: Int, fills: [Fill]) -> Bool {
-  owner = @owners[x]
-  owner == fill or owner == nobody or @targets[x].window.admits(fills[fill].color_at(u16(x), @y))
+// The first column of the span that doesn't admit the fill. It's usually the first of all.
+inline fn Palette.first_refusal(self, fill: Int, span: Span) -> Int? {
+  if not @targets.admits(@fills[fill], span.left, span.y) { return span.left }
+  for block in span.first_block()..=span.last_block() {
+    refusals = @refusals(fill, span, block)
+    if refusals != 0 { return Int(block) * lanes + refusals.trailing_zeros() }
+  }
+
+  none
+}
+
+inline fn Palette.last_refusal(self, fill: Int, span: Span) -> Int? {
+  if not @targets.admits(@fills[fill], span.right - 1, span.y) { return span.right - 1 }
+  for block in reverse span.first_block()..=span.last_block() {
+    refusals = @refusals(fill, span, block)
+    if refusals != 0 { return Int(block) * lanes + refusals.bit_width() - 1 }
+  }
+
+  none
+}
+
+inline fn Palette.refusals(self, fill: Int, span: Span, block: u16) -> u64 {
+  ~@targets.admitted_from(@brushes[fill], block, span.y)
+    & lanes_between(block, span.left, span.right)
 }
