@@ -5,7 +5,7 @@ import ./borders { Span }
 import ./brush { Brush }
 import ./fill { Fill }
 import ./fit { Fitter }
-import ./pixel { Rgb, Window }
+import ./pixel { Rgb }
 import ./samples { Samples }
 import ./targets { Targets }
 
@@ -63,7 +63,8 @@ simd fn test_fill(region: Region, fill: Fill) -> Bool {
 
   // Most fills fail at once, and aren't worth making a brush for.
   simd512.enable()
-  if region.spans.first() is some(span) and not region.targets.admits(fill, span.left, span.y) {
+  if region.spans.first() is some(Span { y, left, .. })
+      and not region.targets.admits(fill.color_at(left, y), left, y) {
     return false
   }
 
@@ -71,8 +72,13 @@ simd fn test_fill(region: Region, fill: Fill) -> Bool {
   for span in region.spans {
     var refusals: u64 = 0
     for block in span.first_block()..=span.last_block() {
-      admitted = region.targets.admitted(block, span.y, brush.colors(block * lanes, span.y))
-      refusals |= ~admitted & lanes_between(block, span.left, span.right)
+      inside = lanes_between(block, span.left, span.right)
+      refusals |= region.targets.refusals(
+        block,
+        span.y,
+        inside,
+        brush.colors(block * lanes, span.y),
+      )
     }
 
     if refusals != 0 { return false }
@@ -118,37 +124,9 @@ fn flat_color(region: Region, typical: Rgb) -> Rgb? {
 
   var shared = pixel.any_color
   for spans in region.spans.chunks(32) {
-    shared = shared.overlap(shared_window(region.targets, spans))
+    shared = shared.overlap(region.targets.shared_window(spans))
     if shared.nearest(typical) is none { return none }
   }
 
   shared.nearest(typical)
-}
-
-// The colors that all of the pixels admit.
-simd fn shared_window(targets: Targets, spans: [Span]) -> Window {
-  simd512.enable()
-  var lows = [[u8(0); lanes]; 3], highs = [[u8(255); lanes]; 3]
-  for span in spans {
-    for block in span.first_block()..=span.last_block() {
-      (low, high) = targets.block_windows(block, span.y)
-      inside = lanes_between(block, span.left, span.right)
-      for c in 0..3 {
-        for k in 0..lanes {
-          is_inside = (inside >> k) & 1 == 1
-          lows[c][k] = if is_inside { max(lows[c][k], low[c][k]) } else { lows[c][k] }
-          highs[c][k] = if is_inside { min(highs[c][k], high[c][k]) } else { highs[c][k] }
-        }
-      }
-    }
-  }
-
-  var shared = pixel.any_color
-  for c in 0..3 {
-    var low: u8 = 0, high: u8 = 255
-    for k in 0..lanes { (low, high) = (max(low, lows[c][k]), min(high, highs[c][k])) }
-    (shared.low[c], shared.high[c]) = (low, high)
-  }
-
-  shared
 }

@@ -49,7 +49,7 @@ pub fn write(take episode: Episode, layer: Layer, top: Int, bottom: Int, out: Pa
 
   plan = pipeline.Plan { header, jobs_per_core: 2 }
   with Desk = pipeline.Desk<Scroll, (Int, Coded)>.new(scroll) {
-    pipeline.write(Desk, plan, out, head, (take strip_read, edit bytes) => {
+    pipeline.write(Desk, plan, out, head, (), (take strip_read, edit _, edit bytes) => {
       (number, coded) = strip_read
       format = header.format_of(number)
       start = bytes.size

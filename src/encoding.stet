@@ -41,6 +41,9 @@ Layers is pipeline.Strips {
   fn is_ready(self) -> Bool { true }
 }
 
+// Each thread reads all of its strips into the same lists.
+data Buffers { colors: List<u8> = [], ink: List<u8> = [] }
+
 locked port Desk = pipeline.Desk<Layers, RawStrip>
 
 // The files are those that the pictures were opened from.
@@ -61,14 +64,20 @@ pub fn write(
 
   (color_layout, ink_layout) = (colors.header.layout, ink.header.layout)
   with Desk = pipeline.Desk<Layers, RawStrip>.new(Layers { header, colors, ink }) {
-    pipeline.write(Desk, plan, out, header.bytes(), (take raw, edit bytes) => {
-      coded = strip.encode(
-        netpbm.as_rgb((take raw.colors).load(color_file), color_layout),
-        netpbm.as_rgb_alpha((take raw.ink).load(ink_file), ink_layout),
-        header.format_of(raw.number),
-      )
-
-      bytes.extend(container.frame(header, u32(raw.number), coded))
-    })
+    pipeline.write(
+      Desk,
+      plan,
+      out,
+      header.bytes(),
+      Buffers {},
+      (take raw, edit buffers, edit bytes) => {
+        (take raw.colors).load(color_file, edit buffers.colors)
+        (take raw.ink).load(ink_file, edit buffers.ink)
+        netpbm.make_rgb(edit buffers.colors, color_layout)
+        netpbm.make_rgb_alpha(edit buffers.ink, ink_layout)
+        coded = strip.encode(edit buffers.colors, buffers.ink, header.format_of(raw.number))
+        bytes.extend(container.frame(header, u32(raw.number), coded))
+      },
+    )
   }
 }

@@ -19,13 +19,15 @@ const min_stored_size = 32_768
 // Some of a picture's bytes. Those in a plain file are left for the core that needs them to read.
 pub type Piece = held(List<u8>) | stored(at: Int, size: Int)
 
-// `file` is the one that the picture was opened from.
-pub fn Piece.load(take self, file: io.File?) -> List<u8> {
+// Puts the bytes in `buffer`. `file` is the one that the picture was opened from.
+pub fn Piece.load(take self, file: io.File?, edit buffer: List<u8>) {
   match take self {
-    :held(bytes) => bytes
+    :held(bytes) => buffer = bytes
     :stored(at, size) => {
       source = file else panic("only a file's pieces are left in it")
-      source.read_exact(at, size) else fail source.error(:busy)
+      buffer.truncate(size)
+      buffer.grow_to(size, 0)
+      if source.read_at(at, edit buffer) < size { fail source.error(:busy) }
     }
   }
 }

@@ -26,9 +26,10 @@ pub type Flooder {
 pub fn Flooder.new(targets: read Targets) -> Flooder {
   stride = targets.blocks_across + 2
   var all = List<Block>()
-  for row in targets.choosy.chunks(targets.blocks_across) {
+  all.reserve(Int(stride) * targets.rows)
+  for y in 0..targets.rows {
     all.push(Block {})
-    for open in row { all.push(Block { open }) }
+    for block in 0..targets.blocks_across { all.push(Block { open: targets.choosy(block, y) }) }
     all.push(Block {})
   }
 
@@ -52,7 +53,7 @@ inline fn Flooder.free_lanes(edit self, brush: Brush, block: Int, y: u16) -> u64
     known.free = if known.open == 0 {
       0
     } else {
-      known.open & @targets.admitted_from(brush, u16(block), y)
+      known.open & ~@targets.refusals_of(brush, u16(block), y, known.open)
     }
   }
 

@@ -109,12 +109,12 @@ pub fn Header.text(self) -> Text {
     + "TUPLTYPE {@layout.tuple_type}\nENDHDR\n"
 }
 
-pub fn as_rgb(take bytes: List<u8>, layout: Layout) -> List<u8> {
-  if layout is :rgb { bytes } else { from_rgb(to_rgb(bytes, layout)) }
+pub fn make_rgb(edit bytes: List<u8>, layout: Layout) {
+  if layout is not :rgb { bytes = from_rgb(to_rgb(bytes, layout)) }
 }
 
-pub fn as_rgb_alpha(take bytes: List<u8>, layout: Layout) -> List<u8> {
-  if layout is :rgb_alpha { bytes } else { from_rgba(to_rgba(bytes, layout)) }
+pub fn make_rgb_alpha(edit bytes: List<u8>, layout: Layout) {
+  if layout is not :rgb_alpha { bytes = from_rgba(to_rgba(bytes, layout)) }
 }
 
 pub fn to_rgba(bytes: [u8], layout: Layout) -> List<Rgba> {

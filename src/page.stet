@@ -1,6 +1,7 @@
 // The finished page, a row at a time. Colors have three bytes for each pixel, and ink has four.
 import masks
 import cpu/simd512
+import ./blocks { Planes }
 import ./pixel
 
 const lanes = 32
@@ -38,45 +39,28 @@ pub simd fn lay_ink(edit colors: [u8], ink: [u8]) {
   }
 }
 
-// Whether two rows of colors are within the tolerance of each other once the ink is on top.
-pub simd fn looks_alike(first: [u8], second: [u8], ink: [u8], tolerance: u8) -> Bool {
-  require first.size == second.size, 4 * first.size == 3 * ink.size
+// Whether a block of colors is within the tolerance of the one that's wanted, once the ink is on
+// top. `ink` has just the pixels that count.
+pub inline fn looks_alike(seen: Planes, wanted: Planes, ink: [u8], tolerance: u8) -> Bool {
+  require 4 <= ink.size <= 4 * blocks.lanes
 
-  simd512.enable()
-  width = ink.size / 4
-  for block in 0..width / lanes {
-    (one, other) = (first.chunk(block, 3 * lanes), second.chunk(block, 3 * lanes))
-    over = ink.chunk(block, 4 * lanes)
+  // Ink can only bring two colors closer together.
+  distances = blocks.distances(seen, wanted)
+  far = masks.bitmask_x64(k => distances[k] > tolerance) & blocks.lanes_through(ink.size / 4 - 1)
+  if far == 0 { return true }
 
-    // Ink can only bring two colors closer together.
-    var worst: u8 = 0
-    for k in 0..3 * lanes { worst = max(worst, difference(one[k], other[k])) }
-    if worst <= tolerance { continue }
-
-    var gaps = [u8(0); lanes]
-    for c in 0..3 {
-      for k in 0..lanes {
-        (pen, alpha) = (over[4 * k + c], over[4 * k + 3])
-        gap = difference(
-          pixel.blend(one[3 * k + c], pen, alpha),
-          pixel.blend(other[3 * k + c], pen, alpha),
-        )
-        gaps[k] = max(gaps[k], gap)
-      }
-    }
-
-    if masks.bitmask_x32(k => gaps[k] > tolerance) != 0 { return false }
-  }
-
-  for at in width / lanes * lanes * 3..first.size {
-    (pen, alpha) = (ink[at / 3 * 4 + at % 3], ink[at / 3 * 4 + 3])
-    if difference(pixel.blend(first[at], pen, alpha), pixel.blend(second[at], pen, alpha))
-        > tolerance {
-      return false
+  var padded = [u8(0); 4 * blocks.lanes]
+  is_short = ink.size < padded.size
+  if is_short { padded[..ink.size].copy_from(ink) }
+  over = if is_short { padded[..] } else { ink[..padded.size] }
+  var shown = [[u8(0); blocks.lanes]; 3], meant = [[u8(0); blocks.lanes]; 3]
+  for c in 0..3 {
+    for k in 0..blocks.lanes {
+      shown[c][k] = pixel.blend(seen[c][k], over[4 * k + c], over[4 * k + 3])
+      meant[c][k] = pixel.blend(wanted[c][k], over[4 * k + c], over[4 * k + 3])
     }
   }
 
-  true
+  errors = blocks.distances(shown, meant)
+  masks.bitmask_x64(k => errors[k] > tolerance) & far == 0
 }
-
-inline fn difference(first: u8, second: u8) -> u8 { max(first, second) - min(first, second) }

@@ -14,10 +14,16 @@ test "a row is inked as each of its pixels would be" (width: u8, inked_in_256: u
     == List.filled_by(width, x => pixel.composite(under[x], over[x]))
 }
 
-test "rows look alike only if each of their pixels does" (width: u8, tolerance: u8, seed: u32) {
+type Lanes = Int where 1 <= it <= 64
+
+test "blocks look alike only if each of their pixels does" (
+  width: Lanes,
+  tolerance: u8,
+  seed: u32,
+) {
   var rng = random.new(seed)
   ink = List.filled_by(4 * Int(width), _ => u8((rng.below(512) - 128).clamp(0, 255)))
-  first = List.filled_by(3 * Int(width), _ => u8(rng.below(256)))
+  first = List.filled_by(blocks.block_bytes, _ => u8(rng.below(256)))
   var second = copy first
   for edit level in second {
     if rng.below(first.size) < 2 {
@@ -28,5 +34,6 @@ test "rows look alike only if each of their pixels does" (width: u8, tolerance: 
   (one, other) = (netpbm.to_rgb(first, :rgb), netpbm.to_rgb(second, :rgb))
   over = netpbm.to_rgba(ink, :rgb_alpha)
   alike = List.filled_by(width, x => pixel.looks_alike(one[x], other[x], over[x], tolerance))
-  expect looks_alike(first, second, ink, tolerance) == not alike.has(false)
+  expect looks_alike(blocks.split(first), blocks.split(second), ink, tolerance)
+    == not alike.has(false)
 }

@@ -61,11 +61,10 @@ simd fn missed_columns(band: Canvas, targets: Targets) -> List<u64> {
     row = band.padded_row(y)
     for block, edit missed in misses {
       painted = blocks.split(row.chunk(block, block_bytes))
-      missed |= ~targets.admitted(u16(block), y, painted)
+      missed |= targets.refusals(u16(block), y, ~missed, painted)
     }
   }
 
-  misses[misses.size - 1] &= blocks.lanes_through(targets.width - 1)
   misses
 }
 
@@ -84,7 +83,7 @@ simd fn Patcher.write_row(
     edit row,
     targets.width,
     y,
-    (block, painted) => targets.admitted(block, y, painted),
+    (block, painted) => ~targets.refusals(block, y, blocks.all_lanes, painted),
     (x, is_admitted, shape, neighbors) => {
       edit odds = @model.is_replaced[shape]
       if is_admitted and not odds.expects_one() {

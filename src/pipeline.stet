@@ -61,13 +61,15 @@ pub trait Strips {
 locked port Crew = cores.Crew<Bool>
 
 // Saves or prints `head`, and then the bytes that `work` adds for each of the source's strips. If
-// several strips fail, it fails as the first of them did.
-pub inline fn write<Source: Strips + Owned>(
+// several strips fail, it fails as the first of them did. Each thread has its own copy of
+// `scratch`.
+pub inline fn write<Source: Strips + Owned, Scratch: Copy + Owned>(
   desk: port Desk<Source, Source.Strip>,
   plan: Plan,
   out: Path?,
   head: [u8],
-  work: concurrent fn(take Source.Strip, edit List<u8>) fails BadInput | io.Error,
+  scratch: Scratch,
+  work: concurrent fn(take Source.Strip, edit Scratch, edit List<u8>) fails BadInput | io.Error,
 ) {
   with Crew = cores.Crew<Bool>.new() {
     cores.with_threads(
@@ -75,25 +77,29 @@ pub inline fn write<Source: Strips + Owned>(
       () => {
         io.save_or_print(out, add => {
           add(head)
-          lead(desk, plan, work, add)
+          lead(desk, plan, scratch, work, add)
         })
       },
-      _ => while queue.pop<Job<Source.Strip>>(request => desk.job(request)) is :ok(job) {
-        _ = queue.put(request => desk.result(request), (job.place, run(job, work)))
+      _ => {
+        var own = copy scratch
+        while queue.pop<Job<Source.Strip>>(request => desk.job(request)) is :ok(job) {
+          _ = queue.put(request => desk.result(request), (job.place, run(job, edit own, work)))
+        }
       },
     )
   }
 }
 
-inline fn lead<Source: Strips + Owned>(
+inline fn lead<Source: Strips + Owned, Scratch: Copy + Owned>(
   desk: port Desk<Source, Source.Strip>,
   plan: Plan,
-  work: fn(take Source.Strip, edit List<u8>) fails BadInput | io.Error,
+  take scratch: Scratch,
+  work: fn(take Source.Strip, edit Scratch, edit List<u8>) fails BadInput | io.Error,
   add: fn([u8]) fails io.Error,
 ) {
   var source = desk.take_source() else panic("there's one lead")
   var finished = Map<Int, Outcome>(), spares = List<List<u8>>()
-  var started = 0, written = 0, workers = 0, has_ended = false
+  var started = 0, written = 0, workers = 0, has_ended = false, own = scratch
   core_count = cores.count()
   while not has_ended or written < started {
     has_room = started - written < plan.jobs_per_core * core_count
@@ -104,7 +110,7 @@ inline fn lead<Source: Strips + Owned>(
       // A lone job isn't worth a thread, and the system may refuse one.
       if ending is none and workers < core_count and Crew.start(true) { workers += 1 }
       if workers == 0 {
-        finished.put(started, run(job, work))
+        finished.put(started, run(job, edit own, work))
       } else {
         _ = queue.put(request => desk.job(request), job)
       }
@@ -154,14 +160,15 @@ fn next_strips<Source: Strips>(
   (strips, none)
 }
 
-inline fn run<Strip: Owned>(
+inline fn run<Strip: Owned, Scratch: Owned>(
   take job: Job<Strip>,
-  work: fn(take Strip, edit List<u8>) fails BadInput | io.Error,
+  edit scratch: Scratch,
+  work: fn(take Strip, edit Scratch, edit List<u8>) fails BadInput | io.Error,
 ) -> Outcome {
   var bytes = take job.bytes
   bytes.clear()
   for strip in take job.strips {
-    work(strip, edit bytes) catch failure {
+    work(strip, edit scratch, edit bytes) catch failure {
       return match failure {
         BadInput(bad) => :refused(bad)
         io.Error(e) => :unreadable(e)

@@ -102,7 +102,7 @@ pub fn Samples.flat(self) -> Rgb? {
 pub fn Samples.admit(self, fill: Fill, spare: Int = 0) -> Bool {
   var misses = 0
   for i in 0..@count {
-    misses += Int(not @targets.admits(fill, @xs[i], @ys[i]))
+    misses += Int(not @targets.admits(fill.color_at(@xs[i], @ys[i]), @xs[i], @ys[i]))
     if misses > spare { return false }
   }
 

@@ -1,4 +1,6 @@
 // One strip of an episode, with both of its layers. This is where the coder's promises are kept.
+import cpu/simd512
+import ./blocks
 import ./color_layer
 import ./ink as ink_layer
 import ./netpbm { Width }
@@ -14,7 +16,8 @@ pub data Format { width: Width, rows: Rows, tolerance: u8 }
 pub data Coded { colors: List<u8>, ink: List<u8> }
 
 // `colors` has three bytes for each pixel: red, green and blue. `ink` has a fourth for its alpha.
-pub fn encode(take colors: List<u8>, ink: [u8], format: Format) -> Coded {
+// The colors are used up, and their list is left for the next strip to be read into.
+pub fn encode(edit colors: List<u8>, ink: [u8], format: Format) -> Coded {
   require colors.size == 3 * format.width * format.rows, 3 * ink.size == 4 * colors.size
 
   // The ink is preserved exactly.
@@ -23,12 +26,15 @@ pub fn encode(take colors: List<u8>, ink: [u8], format: Format) -> Coded {
   // With the ink on top, every pixel is within the tolerance.
   tested claim looks_alike(
     decode_colors(result.colors, format).pixels,
-    netpbm.to_rgb(colors, :rgb),
+    netpbm.to_rgb(old colors, :rgb),
     netpbm.to_rgba(ink, :rgb_alpha),
     format.tolerance,
   )
 
-  encode_visible(Targets(colors, ink, format.width, format.tolerance), ink, format)
+  targets = Targets(replace(edit colors, []), ink, format.width, format.tolerance)
+  coded = encode_visible(targets, ink, format)
+  colors = targets.into_buffer()
+  coded
 }
 
 // The search is too clever to trust with an artist's work, so its bytes are read back.
@@ -38,7 +44,7 @@ fn encode_visible(targets: Targets, ink: [u8], format: Format) -> Coded {
   if not is_exact { panic("a strip's ink was changed") }
 
   color_bytes = color_layer.encode(targets, format.tolerance)
-  is_close = decodes_to_colors(color_bytes, targets.colors, ink, format) catch _ {
+  is_close = decodes_to_colors(color_bytes, targets, ink, format) catch _ {
     panic("a strip's colors didn't decode")
   }
 
@@ -46,12 +52,21 @@ fn encode_visible(targets: Targets, ink: [u8], format: Format) -> Coded {
   Coded { colors: color_bytes, ink: ink_bytes }
 }
 
-fn decodes_to_colors(bytes: [u8], colors: [u8], ink: [u8], format: Format) -> Bool fails Damaged {
+// This uses the targets' colors, but not their windows.
+simd fn decodes_to_colors(bytes: [u8], targets: Targets, ink: [u8], format: Format) -> Bool
+    fails Damaged {
+  simd512.enable()
   var reader = color_reader(bytes, format)
   while reader.advance() {
     for y in reader.band.top..reader.band.bottom {
-      (wanted, over) = (colors.chunk(y, 3 * format.width), ink.chunk(y, 4 * format.width))
-      if not page.looks_alike(reader.band.row(y), wanted, over, format.tolerance) { return false }
+      (row, ink_row) = (reader.band.padded_row(y), ink.chunk(y, 4 * format.width))
+      for block in 0..targets.blocks_across {
+        seen = blocks.split(row.chunk(block, blocks.block_bytes))
+        over = ink_row.chunk_up_to(block, 4 * blocks.lanes)
+        if not page.looks_alike(seen, targets.block_colors(block, y), over, format.tolerance) {
+          return false
+        }
+      }
     }
   }
 

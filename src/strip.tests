@@ -11,7 +11,8 @@ fn plain_level(under: u8, ink: Rgba, channel: Int) -> F64 {
 }
 
 fn encode_pixels(colors: [Rgb], ink: [Rgba], format: Format) -> Coded {
-  encode(netpbm.from_rgb(colors), netpbm.from_rgba(ink), format)
+  var bytes = netpbm.from_rgb(colors)
+  encode(edit bytes, netpbm.from_rgba(ink), format)
 }
 
 fn expect_faithful(colors: [Rgb], ink: [Rgba], format: Format) -> Coded {
@@ -42,11 +43,13 @@ test "any pixels come back within tolerance" (all: List<Spot>, width: Narrow, to
 test "the check refuses a level too far, and missing pixels" {
   format = Format { width: 2, rows: 1, tolerance: 2 }
   ink: [u8; 8] = [0, 0, 0, 0, 0, 0, 0, 255]
-  coded = encode([10, 10, 10, 10, 10, 10], ink, format)
+  coded = encode_pixels([[10; 3]; 2], netpbm.to_rgba(ink, :rgb_alpha), format)
   [red, green, blue] = decode_colors(coded.colors, format).pixels[0]
-  expect decodes_to_colors(coded.colors, [red + 2, green - 2, blue, 99, 99, 99], ink, format)
-  expect not decodes_to_colors(coded.colors, [red, green, blue + 3, 10, 10, 10], ink, format)
-  expect decodes_to_colors(coded.colors[1..], [10; 6], ink, format) fails Damaged {}
+  near = Targets([red + 2, green - 2, blue, 99, 99, 99], ink, 2, 2)
+  far = Targets([red, green, blue + 3, 10, 10, 10], ink, 2, 2)
+  expect decodes_to_colors(coded.colors, near, ink, format)
+  expect not decodes_to_colors(coded.colors, far, ink, format)
+  expect decodes_to_colors(coded.colors[1..], near, ink, format) fails Damaged {}
 
   expect decodes_to_ink(coded.ink, ink, format)
   expect not decodes_to_ink(coded.ink, [0, 0, 1, 0, 0, 0, 0, 255], format)

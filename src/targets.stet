@@ -3,71 +3,70 @@
 // how they're kept out of every choice that it makes.
 import masks
 import cpu/simd512
-import ./blocks { Planes, all_lanes, block_bytes, block_of, lane_of, lanes }
+import ./blocks { Planes, block_bytes, has_lane, lane_of, lanes }
+import ./borders { Span }
 import ./brush { Brush }
-import ./fill { Fill }
 import ./netpbm { Width }
 import ./pixel { Rgb, Rgba, Window }
 
-// How far a block's windows reach below and above its colors, and the alpha of its ink.
-data Slack { below: Planes, above: Planes, alpha: [u8; lanes] }
+// Most windows are just the tolerance on each side of the color. The exceptions are the pixels that
+// admit every color, and so aren't `choosy`, and the `soft` ones, which are under partly clear ink.
+// Those are listed from left to right, starting at `first_soft`.
+data Block { choosy: u64, soft: u64, first_soft: u32 }
+
+data Soft { window: Window, clarity: u8 }
 
 pub type Targets {
   pub readonly width: Width,
   pub readonly rows: u16,
   pub readonly blocks_across: u16,
-
-  // Three bytes for each pixel, and a spare block, so that the last one can be loaded whole.
-  pub readonly colors: List<u8>,
-
-  // For each block, the pixels that don't admit every color.
-  pub readonly choosy: List<u64>,
-
-  // For each block, an index into `slacks`. The blocks that have no ink share the first.
-  slack_indexes: List<u32>,
-  slacks: List<Slack>,
+  tolerance: u8,
+  planes: List<u8>,  // each block's red, green and blue in turn
+  blocks: List<Block>,
+  softs: List<Soft>,
 }
 
-// `colors` has three bytes for each pixel, and `ink` has four.
+// `colors` has three bytes for each pixel, and `ink` has four. The colors are rearranged in the
+// list that they came in.
 pub simd fn Targets.new(take colors: List<u8>, ink: [u8], width: Width, tolerance: u8) -> Targets {
   require 4 * colors.size == 3 * ink.size, ink.size % (4 * width) == 0
 
   simd512.enable()
   (rows, blocks_across) = (ink.size / (4 * width), width.ceil_div(lanes))
-  bare = Slack { below: [[tolerance; lanes]; 3], above: [[tolerance; lanes]; 3], alpha: [0; lanes] }
-  var visible = colors, slacks: List<Slack> = [bare], last_block = [u8(0); 4 * lanes]
-  var choosy = List<u64>(), slack_indexes = List<u32>()
-  visible.grow_by(block_bytes, 0)
-  for y in 0..rows {
-    for left in 0..width by lanes {
-      at = y * width + left
-      inside = blocks.lanes_through(min(left + lanes, width) - 1)
+  var all = List.filled(rows * blocks_across, Block { choosy: 0, soft: 0, first_soft: 0 })
+  var planes = colors, softs = List<Soft>(), last_block = [u8(0); 4 * lanes]
+  planes.grow_to(all.size * block_bytes, 0)
+
+  // Rows are padded to whole blocks, so working from the end overwrites nothing that's still
+  // needed.
+  for y in reverse 0..rows {
+    for block in reverse 0..blocks_across {
+      (at, index) = (y * width + block * lanes, y * blocks_across + block)
+      inside = blocks.lanes_between(block, 0, width)
       is_last = 4 * (at + lanes) > ink.size
       if is_last { last_block[..ink.size - 4 * at].copy_from(ink[4 * at..]) }
       over = if is_last { last_block[..] } else { ink[4 * at..4 * (at + lanes)] }
-      edit under = visible[3 * at..3 * at + block_bytes]
+      under = planes[3 * at..3 * at + block_bytes]
 
       var alpha = [u8(0); lanes]
       for k in 0..lanes { alpha[k] = over[4 * k + 3] }
-      inked = masks.bitmask_x64(k => alpha[k] != 0) & inside
-      var easy = if tolerance < 128 { u64(0) } else { easy_lanes(blocks.split(under), bare) }
-      if inked == 0 {
-        slack_indexes.push(0)
-      } else {
-        slack_indexes.push(u32(slacks.size))
-        hidden = masks.bitmask_x64(k => alpha[k] == pixel.solid) & inside
-        var reach = [u8(0); lanes]
-        for k in 0..lanes {
-          reach[k] = if alpha[k] == pixel.solid { 255 } else { tolerance }
-        }
-
-        slacks.push(Slack { below: [reach; 3], above: [reach; 3], alpha })
-        easy |= hidden
-          | widen(edit slacks[slacks.size - 1], under, over, inked & ~hidden, tolerance)
-        black_out(edit under, hidden)
+      clear = masks.bitmask_x64(k => alpha[k] == 0) & inside
+      visible = masks.bitmask_x64(k => alpha[k] != pixel.solid) & inside
+      var split = blocks.split(under), choosy = clear
+      if tolerance >= 128 {
+        choosy &= ~(near(split, 0, tolerance) & near(split, 255, tolerance))
       }
 
-      choosy.push(inside & ~easy)
+      first_soft = u32(softs.size)
+      soft = add_softs(edit softs, under, over, visible & ~clear, tolerance)
+      all[index] = Block { choosy: choosy | soft, soft, first_soft }
+
+      edit stored = planes.chunk(index, block_bytes)
+      for c in 0..3 {
+        for k in 0..lanes {
+          stored[c * lanes + k] = if (visible >> k) & 1 == 1 { split[c][k] } else { 0 }
+        }
+      }
     }
   }
 
@@ -75,127 +74,168 @@ pub simd fn Targets.new(take colors: List<u8>, ink: [u8], width: Width, toleranc
     width,
     rows: u16(rows),
     blocks_across: u16(blocks_across),
-    colors: visible,
-    choosy,
-    slack_indexes,
-    slacks,
+    tolerance,
+    planes,
+    blocks: all,
+    softs,
   }
 }
 
-// The pixels that admit every color.
-inline fn easy_lanes(colors: Planes, slack: Slack) -> u64 {
-  admitted_by(colors, slack, [[0; lanes]; 3]) & admitted_by(colors, slack, [[255; lanes]; 3])
+// Gives back the list that the colors came in, to be used again.
+pub fn Targets.into_buffer(take self) -> List<u8> { take @planes }
+
+inline fn near(colors: Planes, gray: u8, tolerance: u8) -> u64 {
+  within(colors, [[gray; lanes]; 3], tolerance)
 }
 
-// Widens the windows under partly clear ink, and returns those that now admit every color.
-inline fn widen(edit slack: Slack, under: [u8], over: [u8], soft: u64, tolerance: u8) -> u64 {
+inline fn within(first: Planes, second: Planes, tolerance: u8) -> u64 {
+  distances = blocks.distances(first, second)
+  masks.bitmask_x64(k => distances[k] <= tolerance)
+}
+
+// Lists those of the lanes that don't admit every color, and returns them.
+inline fn add_softs(
+  edit softs: List<Soft>,
+  under: [u8],
+  over: [u8],
+  inked: u64,
+  tolerance: u8,
+) -> u64 {
   require under.size == block_bytes, over.size == 4 * lanes
 
-  var easy: u64 = 0, left = soft
+  var listed = inked, left = inked
   while left != 0 {
     k = masks.first_set_bit(left)
     left = masks.clear_first_set_bit(left)
-    var is_easy = true
-    for c in 0..3 {
-      level = under[3 * k + c]
-      (low, high) = pixel.allowed_levels(level, over[4 * k + c], over[4 * k + 3], tolerance)
-      (slack.below[c][k], slack.above[c][k]) = (level - low, high - level)
-      is_easy = is_easy & (low == 0) & (high == 255)
-    }
-
-    easy |= u64(Int(is_easy)) << k
-  }
-
-  easy
-}
-
-inline fn black_out(edit colors: [u8], hidden: u64) {
-  require colors.size == block_bytes
-
-  var planes = blocks.split(colors)
-  for c in 0..3 {
-    for k in 0..lanes {
-      planes[c][k] = if (hidden >> k) & 1 == 1 { 0 } else { planes[c][k] }
+    ink = Rgba { color: [over[4 * k], over[4 * k + 1], over[4 * k + 2]], alpha: over[4 * k + 3] }
+    window = Window.of([under[3 * k], under[3 * k + 1], under[3 * k + 2]], ink, tolerance)
+    if window == pixel.any_color {
+      listed &= ~(u64(1) << k)
+    } else {
+      softs.push(Soft { window, clarity: 255 - ink.alpha })
     }
   }
 
-  blocks.join(planes, edit colors)
+  listed
 }
 
-inline fn admitted_by(colors: Planes, slack: Slack, tried: Planes) -> u64 {
-  var excess = [u8(0); lanes]
-  for c in 0..3 {
-    for k in 0..lanes {
-      excess[k] |= colors[c][k].saturating_sub(tried[c][k]).saturating_sub(slack.below[c][k])
-        | tried[c][k].saturating_sub(colors[c][k]).saturating_sub(slack.above[c][k])
-    }
-  }
+inline fn Targets.index(self, block: u16, y: u16) -> Size { Int(y) * @blocks_across + block }
 
-  masks.bitmask_x64(k => excess[k] == 0)
+inline fn Targets.soft(self, block: Block, x: Int) -> Soft {
+  @softs[block.first_soft + (block.soft & ~blocks.lanes_from(x)).count_ones()]
 }
 
-inline fn Targets.slack(self, block: Int, y: u16) -> read Slack {
-  @slacks[@slack_indexes[Int(y) * @blocks_across + block]]
-}
+// The block's pixels that don't admit every color.
+pub inline fn Targets.choosy(self, block: u16, y: u16) -> u64 { @blocks[@index(block, y)].choosy }
 
 pub inline fn Targets.block_colors(self, block: u16, y: u16) -> Planes {
-  start = 3 * (y * @width + Int(block) * lanes)
-  blocks.split(@colors[start..start + block_bytes])
-}
-
-// The block's pixels that admit these colors. Lanes past the end of the row mean nothing.
-pub inline fn Targets.admitted(self, block: u16, y: u16, tried: Planes) -> u64 {
-  admitted_by(@block_colors(block, y), @slack(block, y), tried)
-}
-
-pub simd fn Targets.admitted_from(self, brush: Brush, block: u16, y: u16) -> u64 {
-  simd512.enable()
-  @admitted(block, y, brush.colors(block * lanes, y))
-}
-
-// The lowest and highest colors that the block's pixels admit.
-pub inline fn Targets.block_windows(self, block: u16, y: u16) -> (Planes, Planes) {
-  (colors, slack) = (@block_colors(block, y), @slack(block, y))
-  var low = [[u8(0); lanes]; 3], high = [[u8(0); lanes]; 3]
+  stored = @planes.chunk(@index(block, y), block_bytes)
+  var planes = [[u8(0); lanes]; 3]
   for c in 0..3 {
-    for k in 0..lanes {
-      low[c][k] = colors[c][k].saturating_sub(slack.below[c][k])
-      high[c][k] = colors[c][k].saturating_add(slack.above[c][k])
+    for k in 0..lanes { planes[c][k] = stored[c * lanes + k] }
+  }
+
+  planes
+}
+
+// Those of the `wanted` pixels of a block that don't admit the colors that are tried.
+pub inline fn Targets.refusals(self, block: u16, y: u16, wanted: u64, tried: Planes) -> u64 {
+  // Ink only widens a window, so a soft pixel needs a closer look only if it fails this.
+  known = @blocks[@index(block, y)]
+  var refused = wanted & known.choosy & ~within(@block_colors(block, y), tried, @tolerance)
+  var doubtful = refused & known.soft
+  if doubtful == 0 { return refused }
+
+  var levels = [u8(0); block_bytes]
+  for c in 0..3 {
+    for k in 0..lanes { levels[c * lanes + k] = tried[c][k] }
+  }
+
+  while doubtful != 0 {
+    k = masks.first_set_bit(doubtful)
+    doubtful = masks.clear_first_set_bit(doubtful)
+    is_admitted =
+      @soft(known, k).window.admits([levels[k], levels[lanes + k], levels[2 * lanes + k]])
+    refused ^= u64(Int(is_admitted)) << k
+  }
+
+  refused
+}
+
+pub simd fn Targets.refusals_of(self, brush: Brush, block: u16, y: u16, wanted: u64) -> u64 {
+  simd512.enable()
+  @refusals(block, y, wanted, brush.colors(block * lanes, y))
+}
+
+// The colors that all of the spans' pixels admit.
+pub simd fn Targets.shared_window(self, spans: [Span]) -> Window {
+  simd512.enable()
+  var lightest = [[u8(0); lanes]; 3], darkest = [[u8(255); lanes]; 3], shared = pixel.any_color
+  for span in spans {
+    for block in span.first_block()..=span.last_block() {
+      (known, colors) = (@blocks[@index(block, span.y)], @block_colors(block, span.y))
+      inside = blocks.lanes_between(block, span.left, span.right)
+      clear = inside & known.choosy & ~known.soft
+      for c in 0..3 {
+        for k in 0..lanes {
+          is_clear = (clear >> k) & 1 == 1
+          lightest[c][k] = if is_clear { max(lightest[c][k], colors[c][k]) } else { lightest[c][k] }
+          darkest[c][k] = if is_clear { min(darkest[c][k], colors[c][k]) } else { darkest[c][k] }
+        }
+      }
+
+      var soft = inside & known.soft
+      while soft != 0 {
+        shared = shared.overlap(@soft(known, masks.first_set_bit(soft)).window)
+        soft = masks.clear_first_set_bit(soft)
+      }
     }
   }
 
-  (low, high)
+  var of_clear = pixel.any_color
+  for c in 0..3 {
+    var most: u8 = 0, least: u8 = 255
+    for k in 0..lanes {
+      (most, least) = (max(most, lightest[c][k]), min(least, darkest[c][k]))
+    }
+
+    of_clear.low[c] = most.saturating_sub(@tolerance)
+    of_clear.high[c] = least.saturating_add(@tolerance)
+  }
+
+  shared.overlap(of_clear)
 }
 
 pub inline fn Targets.color(self, x: u16, y: u16) -> Rgb {
-  bytes = @colors[3 * (y * @width + x)..][..3]
-  [bytes[0], bytes[1], bytes[2]]
+  (stored, k) = (@planes.chunk(@index(x / lanes, y), block_bytes), lane_of(x))
+  [stored[k], stored[lanes + k], stored[2 * lanes + k]]
 }
 
 pub inline fn Targets.window(self, x: u16, y: u16) -> Window {
-  (color, k) = (@color(x, y), lane_of(x))
-  slack = @slack(block_of(x), y)
+  known = @blocks[@index(x / lanes, y)]
+  if not has_lane(known.choosy, x) { return pixel.any_color }
+  if has_lane(known.soft, x) { return @soft(known, x).window }
+  color = @color(x, y)
   var window = Window { low: color, high: color }
   for c in 0..3 {
-    window.low[c] = color[c].saturating_sub(slack.below[c][k])
-    window.high[c] = color[c].saturating_add(slack.above[c][k])
+    window.low[c] = color[c].saturating_sub(@tolerance)
+    window.high[c] = color[c].saturating_add(@tolerance)
   }
 
   window
 }
 
-pub inline fn Targets.admits(self, fill: Fill, x: u16, y: u16) -> Bool {
-  @window(x, y).admits(fill.color_at(x, y))
+pub inline fn Targets.admits(self, color: Rgb, x: u16, y: u16) -> Bool {
+  pixel.distance(color, @color(x, y)) <= @tolerance or @window(x, y).admits(color)
 }
 
-// How much of the color shows, from 0 to 255.
+// How much of a choosy pixel's color shows, from 1 to 255.
 pub inline fn Targets.clarity(self, x: u16, y: u16) -> u8 {
-  255 - @slack(block_of(x), y).alpha[lane_of(x)]
+  known = @blocks[@index(x / lanes, y)]
+  if has_lane(known.soft, x) { @soft(known, x).clarity } else { 255 }
 }
 
-pub inline fn Targets.is_choosy(self, x: u16, y: u16) -> Bool {
-  blocks.has_lane(@choosy[Int(y) * @blocks_across + block_of(x)], x)
-}
+pub inline fn Targets.is_choosy(self, x: u16, y: u16) -> Bool { has_lane(@choosy(x / lanes, y), x) }
 
 // For a picture that's given a pixel at a time.
 pub fn of_pixels(colors: [Rgb], ink: [Rgba], width: Width, tolerance: u8) -> Targets {

@@ -21,10 +21,18 @@ test "every pixel has the plain coder's target" (
   tried = colors[0]
   for at, expected in plain.targets(colors, ink, tolerance) {
     (x, y) = (u16(at % width), u16(at / width))
-    expect targets.color(x, y) == expected.color and targets.clarity(x, y) == expected.clarity
+    expect targets.color(x, y) == expected.color
     expect targets.window(x, y) == expected.window
     expect targets.is_choosy(x, y) == (expected.window != pixel.any_color)
-    admitted = targets.admitted_from(Brush.flat(tried), x / lanes, y)
-    expect blocks.has_lane(admitted, x) == expected.window.admits(tried)
+    if targets.is_choosy(x, y) { expect targets.clarity(x, y) == expected.clarity }
+    refusals = targets.refusals_of(Brush.flat(tried), x / lanes, y, blocks.all_lanes)
+    expect has_lane(refusals, x) != expected.window.admits(tried)
+    expect targets.admits(tried, x, y) == expected.window.admits(tried)
   }
+
+  left = rng.below(width)
+  span = Span { y: 1, left: u16(left), right: u16(left + 1 + rng.below(width - left)) }
+  var shared = pixel.any_color
+  for x in span.left..span.right { shared = shared.overlap(targets.window(x, span.y)) }
+  expect targets.shared_window([span]) == shared
 }

@@ -90,7 +90,7 @@ fn Palette.find_crossings(self, row: [Run], edit found: List<Crossing>) {
 
 // The first column of the span that doesn't admit the fill. It's usually the first of all.
 inline fn Palette.first_refusal(self, fill: Int, span: Span) -> Int? {
-  if not @targets.admits(@fills[fill], span.left, span.y) { return span.left }
+  if not @admits(fill, span.left, span.y) { return span.left }
   for block in span.first_block()..=span.last_block() {
     refusals = @refusals(fill, span, block)
     if refusals != 0 { return Int(block) * lanes + refusals.trailing_zeros() }
@@ -100,7 +100,7 @@ inline fn Palette.first_refusal(self, fill: Int, span: Span) -> Int? {
 }
 
 inline fn Palette.last_refusal(self, fill: Int, span: Span) -> Int? {
-  if not @targets.admits(@fills[fill], span.right - 1, span.y) { return span.right - 1 }
+  if not @admits(fill, span.right - 1, span.y) { return span.right - 1 }
   for block in reverse span.first_block()..=span.last_block() {
     refusals = @refusals(fill, span, block)
     if refusals != 0 { return Int(block) * lanes + refusals.bit_width() - 1 }
@@ -110,6 +110,9 @@ inline fn Palette.last_refusal(self, fill: Int, span: Span) -> Int? {
 }
 
 inline fn Palette.refusals(self, fill: Int, span: Span, block: u16) -> u64 {
-  ~@targets.admitted_from(@brushes[fill], block, span.y)
-    & lanes_between(block, span.left, span.right)
+  @targets.refusals_of(@brushes[fill], block, span.y, lanes_between(block, span.left, span.right))
+}
+
+inline fn Palette.admits(self, fill: Int, x: u16, y: u16) -> Bool {
+  @targets.admits(@fills[fill].color_at(x, y), x, y)
 }
