@@ -1,6 +1,8 @@
 // Finds the connected pixels that a fill passes for, a span at a time. The order of the spans
 // decides which pixels are sampled, and so it shows in the file.
-import ./blocks { all_lanes, block_of, lane_of, lanes, lanes_between, lanes_from }
+import hint
+import cpu/simd512
+import ./blocks { all_lanes, block_of, has_lane, lane_of, lanes, lanes_from, lanes_through }
 import ./borders { Span }
 import ./brush { Brush }
 import ./fill { Fill }
@@ -9,198 +11,257 @@ import ./targets { Targets }
 // A flood jumps over this many closed pixels, so that a line doesn't cut a region in two.
 const max_hop = 12
 
-// A pixel is closed if it needs no region, because any color will do or it's been dealt with.
-// Those that are `free` are open, admit the fill and haven't been reached yet. That's worked out
-// when a flood first comes to the block, which it then stamps with its number.
-data Block { open: u64 = 0, free: u64 = 0, stamp: Int = 0 }
+// A pixel is closed if it needs no region, because any color will do or it's been dealt with. It's
+// free if it's open, admits the fill and hasn't been reached yet. Until a flood has tested a block,
+// all of its open pixels count as free.
+data Block { open: u64, free: u64 }
 
-// Each row has a closed block before it and after it.
+// Walls surround the strip, so that a flood stops there with no test of its own.
+const wall = Block { open: all_lanes, free: 0 }
+const wall_rows = 2
+
+// Pixels are numbered in reading order, along with the walls. The widest and tallest strip fits.
+type Place = Int where 0 <= it < 1 << 28
+
 pub type Flooder {
   targets: read Targets,
-  stride: u16,
+  row_shift: RowShift,
   blocks: List<Block>,
-  floods: Int = 0,
+  is_tested: List<Bool>,
+  tested: List<u32> = [],
   probes: List<Probe> = [],
 }
 
+// A row takes up this power of two of places.
+type RowShift = Int where 6 <= it <= 17
+
 pub fn Flooder.new(targets: read Targets) -> Flooder {
-  stride = targets.blocks_across + 2
-  var all = List<Block>()
-  all.reserve(Int(stride) * targets.rows)
+  row_shift = (Int(targets.blocks_across) * lanes).bit_width()
+  count = block_of((Int(targets.rows) + 2 * wall_rows) << row_shift)
+  var flooder = Flooder {
+    targets,
+    row_shift,
+    blocks: List.filled(count, wall),
+    is_tested: List.filled(count, false),
+  }
+
   for y in 0..targets.rows {
-    all.push(Block {})
-    for block in 0..targets.blocks_across { all.push(Block { open: targets.choosy(block, y) }) }
-    all.push(Block {})
-  }
-
-  Flooder { targets, stride, blocks: all }
-}
-
-inline fn Flooder.index(self, block: Int, y: u16) -> Int { Int(y) * @stride + block + 1 }
-
-pub inline fn Flooder.open_lanes(self, block: Int, y: u16) -> u64 { @blocks[@index(block, y)].open }
-
-pub fn Flooder.close(edit self, span: Span) {
-  for block in span.first_block()..=span.last_block() {
-    @blocks[@index(block, span.y)].open &= ~lanes_between(block, span.left, span.right)
-  }
-}
-
-inline fn Flooder.free_lanes(edit self, brush: Brush, block: Int, y: u16) -> u64 {
-  edit known = @blocks[@index(block, y)]
-  if known.stamp != @floods {
-    known.stamp = @floods
-    known.free = if known.open == 0 {
-      0
-    } else {
-      known.open & ~@targets.refusals_of(brush, u16(block), y, known.open)
+    for block in 0..targets.blocks_across {
+      (open, index) = (targets.choosy(block, y), flooder.index(block, y))
+      flooder.blocks[index] = Block { open, free: open }
     }
   }
 
-  known.free
+  flooder
 }
 
-// Pixels to look at, which were reached by going up (-1) or down (1) over `hops` closed rows.
-data Probe { y: u16, left: u16, right: u16, heading: i8, hops: u8 }
+inline fn Flooder.place(self, x: u16, y: u16) -> Place { ((Int(y) + wall_rows) << @row_shift) + x }
+inline fn Flooder.index(self, block: u16, y: u16) -> Int { block_of(@place(0, y)) + block }
+inline fn Flooder.x_of(self, place: Int) -> u16 { u16(place & ((1 << @row_shift) - 1)) }
+inline fn Flooder.y_of(self, place: Int) -> u16 { u16((place >> @row_shift) - wall_rows) }
+
+pub inline fn Flooder.open_lanes(self, block: u16, y: u16) -> u64 { @blocks[@index(block, y)].open }
+
+pub fn Flooder.close(edit self, span: Span) {
+  for block in span.first_block()..=span.last_block() {
+    edit known = @blocks[@index(block, span.y)]
+    known.open &= ~blocks.lanes_between(block, span.left, span.right)
+    known.free = known.open
+  }
+}
+
+// Tests the block first, unless none of the `wanted` pixels can be free.
+inline fn Flooder.free_lanes(edit self, brush: Brush, index: Int, wanted: u64) -> u64 {
+  if (@blocks[index].free & wanted != 0) & (not @is_tested[index]) { @test_block(brush, index) }
+
+  @blocks[index].free
+}
+
+simd fn Flooder.test_block(edit self, brush: Brush, index: Int) {
+  hint.no_inline()
+  simd512.enable()
+  (left, y) = (@x_of(index * lanes), @y_of(index * lanes))
+  edit known = @blocks[index]
+  known.free &= ~@targets.refusals(left / lanes, y, known.free, brush.colors(left, y))
+  @is_tested[index] = true
+  @tested.push(u32(index))
+}
+
+// Places to look at, which were reached over `hops` closed rows. `heading` leads to the next row.
+data Probe { left: u32, right: u32, heading: i32, hops: u32 }
 
 // Returns the open pixels that admit the fill, and can be reached through such pixels from
 // `starts`.
 pub simd fn Flooder.flood(edit self, fill: Fill, starts: [Span]) -> List<Span> {
   brush = Brush(fill)
-  @floods += 1
   var found = List<Span>()
   found.reserve(2 * starts.size)
   for start in reverse starts {
-    var probe = Probe {
-      y: start.y,
-      left: start.left,
-      right: start.right,
-      heading: 1,
-      hops: max_hop,
+    (left, right) = (@place(start.left, start.y), @place(start.right, start.y))
+    if block_of(left) == block_of(right - 1)
+        and @blocks[block_of(left)].free & lanes_from(left) & lanes_through(right - 1) == 0 {
+      continue
     }
 
+    var probe = Probe { left: u32(left), right: u32(right), heading: 0, hops: max_hop }
     loop {
       @explore(brush, probe, edit found)
       probe = @probes.pop() else break
     }
   }
 
+  for index in @tested {
+    @blocks[index].free = @blocks[index].open
+    @is_tested[index] = false
+  }
+
+  @tested.clear()
   found
 }
 
 // Takes each span that the probe touches, and hops over each of its closed stretches.
 inline fn Flooder.explore(edit self, brush: Brush, probe: Probe, edit found: List<Span>) {
-  (y, right) = (probe.y, Int(probe.right))
   hoppable = if probe.hops < max_hop { all_lanes } else { 0 }
-  var x = Int(probe.left)
-  while x < right {
-    block = block_of(x)
-    (wanted, open) = (lanes_between(block, x, right), @open_lanes(block, y))
-    free = if open & wanted == 0 { 0 } else { @free_lanes(brush, block, y) }
-    stops = (free | (~open & hoppable)) & wanted
-    if stops == 0 {
-      x = (block + 1) * lanes
-      continue
+  var at = Int(probe.left)
+  while at < probe.right {
+    var index = block_of(at)
+    var stops = @blocks[index].stops(hoppable) & lanes_from(at)
+    while (stops == 0) & ((index + 1) * lanes < probe.right) {
+      index += 1
+      stops = @blocks[index].stops(hoppable)
     }
 
-    left = block * lanes + stops.trailing_zeros()
-    if blocks.has_lane(free, left) {
-      span = @take_span(brush, left, y)
-      found.push(span)
-      @probe_around(brush, span)
-      x = span.right
+    at = index * lanes + stops.trailing_zeros()
+    if at >= probe.right { return }
+    if not has_lane(@blocks[index].open, at) {
+      end = @next_open(at, probe.right)
+      @hop(brush, Probe { ..probe, left: u32(at), right: u32(end) })
+      at = end
+    } else if @is_tested[index] {
+      at = @take_span(brush, at, edit found)
     } else {
-      x = @next_open(left, right, y)
-      @hop(brush, Probe { ..probe, left: u16(left), right: u16(x) })
+      @test_block(brush, index)
     }
   }
 }
 
-// The first open column from `left` on, or `right` if there's none before that.
-inline fn Flooder.next_open(self, left: Int, right: Int, y: u16) -> Int {
-  var block = block_of(left)
-  var open = @open_lanes(block, y) & lanes_from(left)
-  while open == 0 and (block + 1) * lanes < right {
-    block += 1
-    open = @open_lanes(block, y)
+inline fn Block.stops(self, hoppable: u64) -> u64 { @free | (~@open & hoppable) }
+
+// The first open place from `left` on, or `right` if there's none before that.
+inline fn Flooder.next_open(self, left: Int, right: Int) -> Int {
+  var index = block_of(left)
+  var open = @blocks[index].open & lanes_from(left)
+  while open == 0 and (index + 1) * lanes < right {
+    index += 1
+    open = @blocks[index].open
   }
 
-  min(block * lanes + open.trailing_zeros(), right)
+  min(index * lanes + open.trailing_zeros(), right)
 }
 
-// Takes all the free pixels on either side of the one at `x`, as far as they go.
-inline fn Flooder.take_span(edit self, brush: Brush, x: Int, y: u16) -> Span {
-  home = block_of(x)
-  blocked = ~@blocks[@index(home, y)].free
-  var last = home, after = blocked & lanes_from(x), first = home, before = blocked & ~lanes_from(x)
-
-  // The lanes from the first that's blocked after `x`, and up to the last that's blocked before it.
-  @blocks[@index(home, y)].free &= from_lowest(after) | through_highest(before)
+// Takes the free pixels on both sides of the one at `at`, probes around them, and returns where
+// they end. A pixel that isn't free never becomes so, and so a probe with nothing to find is left
+// out.
+inline fn Flooder.take_span(edit self, brush: Brush, at: Int, edit found: List<Span>) -> Int {
+  (home, down) = (block_of(at), 1 << @row_shift)
+  blocked = ~@blocks[home].free
+  var last = home, after = blocked & lanes_from(at)
+  var first = home, before = blocked & ~lanes_from(at)
+  var near = @take_lanes(home, below_lowest(after) & above_highest(before))
   while after == 0 {
     last += 1
-    after = ~@free_lanes(brush, last, y)
-    @blocks[@index(last, y)].free &= from_lowest(after)
+    after = ~@free_lanes(brush, last, 1)
+    near = near.with(@take_lanes(last, below_lowest(after)))
   }
 
   while before == 0 {
     first -= 1
-    before = ~@free_lanes(brush, first, y)
-    @blocks[@index(first, y)].free &= through_highest(before)
+    before = ~@free_lanes(brush, first, 1 << 63)
+    near = near.with(@take_lanes(first, above_highest(before)))
   }
 
   left = (first + 1) * lanes - before.leading_zeros()
-  Span { y, left: u16(left), right: u16(last * lanes + after.trailing_zeros()) }
+  right = last * lanes + after.trailing_zeros()
+  found.push(Span { y: @y_of(left), left: @x_of(left), right: @x_of(right) })
+  if near.above != 0 { @probe_row(left, right, -down) }
+  if not has_lane(@blocks[first].open, left - 1) { @hop_left(brush, left) }
+  if near.below != 0 { @probe_row(left, right, down) }
+  if not has_lane(@blocks[last].open, right) { @hop_right(brush, right) }
+  right
 }
 
-inline fn from_lowest(mask: u64) -> u64 { mask | (0 -% mask) }
+// The lanes beside some pixels that a probe would stop at.
+data Stops { above: u64, below: u64 }
 
-inline fn through_highest(mask: u64) -> u64 {
-  if mask == 0 { 0 } else { all_lanes >> mask.leading_zeros() }
+inline fn Stops.with(self, other: Stops) -> Stops {
+  Stops { above: @above | other.above, below: @below | other.below }
 }
 
-// A pixel that isn't free never becomes so, and so a probe that has none to find is left out.
-inline fn Flooder.probe_around(edit self, brush: Brush, span: Span) {
-  Span { y, left, right } = span
-  if y > 0 {
-    @probes.push(Probe { y: y - 1, left, right, heading: -1, hops: 0 })
-  }
-
-  // These have the 64 pixels on each side, with the nearest at the top and at the bottom.
-  (first, last) = (Int(span.first_block()), Int(span.last_block()))
-  (first_lane, last_lane) = (lane_of(left), lane_of(right - 1))
-  before =
-    (@open_lanes(first, y) <<% 1 <<% (63 - first_lane)) | (@open_lanes(first - 1, y) >> first_lane)
-  after = (@open_lanes(last, y) >> 1 >> last_lane) | (@open_lanes(last + 1, y) <<% (63 - last_lane))
-  if 1 <= before.leading_zeros() <= max_hop { @land(brush, left - 1 - before.leading_zeros(), y) }
-  if y + 1 < @targets.rows {
-    @probes.push(Probe { y: y + 1, left, right, heading: 1, hops: 0 })
-  }
-
-  if 1 <= after.trailing_zeros() <= max_hop { @land(brush, right + after.trailing_zeros(), y) }
-}
-
-inline fn Flooder.land(edit self, brush: Brush, x: Int, y: u16) {
-  if blocks.has_lane(@free_lanes(brush, block_of(x), y), x) {
-    @probes.push(Probe { y, left: u16(x), right: u16(x + 1), heading: 1, hops: max_hop })
+inline fn Flooder.take_lanes(edit self, index: Int, taken: u64) -> Stops {
+  down = block_of(1 << @row_shift)
+  @blocks[index].free &= ~taken
+  Stops {
+    above: @blocks[index - down].stops(all_lanes) & taken,
+    below: @blocks[index + down].stops(all_lanes) & taken,
   }
 }
 
-// Carries a probe of closed pixels on to the next row, if any of them leads to a free one.
+// The lanes before the first that's in the mask, or after the last.
+inline fn below_lowest(mask: u64) -> u64 { ~mask & (mask -% 1) }
+
+inline fn above_highest(mask: u64) -> u64 {
+  if mask == 0 { all_lanes } else { ~(all_lanes >> mask.leading_zeros()) }
+}
+
+inline fn Flooder.probe_row(edit self, left: Int, right: Int, heading: Int) {
+  @probes.push(Probe {
+    left: u32(left + heading),
+    right: u32(right + heading),
+    heading: i32(heading),
+    hops: 0,
+  })
+}
+
+inline fn Flooder.hop_left(edit self, brush: Brush, left: Int) {
+  (index, lane) = (block_of(left - 1), lane_of(left - 1))
+  open = (@blocks[index].open <<% (63 - lane)) | (@blocks[index - 1].open >> 1 >> lane)
+  if open.leading_zeros() <= max_hop { @land(brush, left - 1 - open.leading_zeros()) }
+}
+
+inline fn Flooder.hop_right(edit self, brush: Brush, right: Int) {
+  (index, lane) = (block_of(right), lane_of(right))
+  open = (@blocks[index].open >> lane) | (@blocks[index + 1].open <<% 1 <<% (63 - lane))
+  if open.trailing_zeros() <= max_hop { @land(brush, right + open.trailing_zeros()) }
+}
+
+inline fn Flooder.land(edit self, brush: Brush, at: Int) {
+  if has_lane(@free_lanes(brush, block_of(at), u64(1) << lane_of(at)), at) {
+    @probes.push(Probe { left: u32(at), right: u32(at + 1), heading: 0, hops: max_hop })
+  }
+}
+
+// Carries a probe of closed pixels on. If they're all in one block, as they usually are, it skips
+// the rows that are closed too, and is dropped unless it leads to a free pixel.
 inline fn Flooder.hop(edit self, brush: Brush, probe: Probe) {
-  room = if probe.heading < 0 { Int(probe.y) } else { @targets.rows - 1 - Int(probe.y) }
-  for block in block_of(probe.left)..=block_of(probe.right - 1) {
-    var hopping = lanes_between(block, probe.left, probe.right)
-    for step in 1..=min(max_hop - Int(probe.hops), room) {
-      y = u16(probe.y + step * probe.heading)
-      landed = @open_lanes(block, y) & hopping
-      if landed == 0 { continue }
-      if landed & @free_lanes(brush, block, y) != 0 {
-        @probes.push(Probe { ..probe, y: u16(Int(probe.y) + probe.heading), hops: probe.hops + 1 })
-        return
-      }
-
-      hopping &= ~landed
-      if hopping == 0 { break }
+  var skipped = 0
+  if block_of(probe.left) == block_of(probe.right - 1) {
+    all = lanes_from(probe.left) & lanes_through(probe.right - 1)
+    var index = block_of(probe.left), hopping = all, hops = Int(probe.hops)
+    loop {
+      index += block_of(probe.heading)
+      hops += 1
+      if @free_lanes(brush, index, hopping) & hopping != 0 { break }
+      hopping &= ~@blocks[index].open
+      if (hopping == 0) | (hops == max_hop) { return }
+      skipped += Int(hopping == all)
     }
   }
+
+  jump = (skipped + 1) * probe.heading
+  @probes.push(Probe {
+    left: u32(probe.left + jump),
+    right: u32(probe.right + jump),
+    heading: probe.heading,
+    hops: u32(probe.hops + skipped + 1),
+  })
 }

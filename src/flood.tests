@@ -1,4 +1,8 @@
+import random
 import ./pixel { Rgba }
+import ./plain/borders as plain_borders
+import ./plain/flood as plain
+import ./plain/target as plain_target
 
 // Floods black from the top left corner. In the rows, x is black, . is white and # is solid ink.
 fn flooded(rows: [Str]) -> Text {
@@ -28,4 +32,31 @@ test "a flood hops over a line in any direction, but not over a slab of ink" {
   expect flooded(["x.x", "x.#", "x#x"]) == "O.O O.# O#O"
   expect flooded(["x" + "#".repeat(max_hop) + "x"]).ends_with("O")
   expect flooded(["x" + "#".repeat(max_hop + 1) + "x"]).ends_with("x")
+}
+
+type Across = Int where 1 <= it <= 200
+
+test "a flood finds the plain one's spans, in its order" (width: Across, seed: u64) {
+  var rng = random.new(seed), kinds = List<Int>()
+  (rows, steadiness) = (1 + rng.below(30), 1 << rng.below(7))
+  for at in 0..width * rows {
+    source = if rng.below(2) == 0 { at - 1 } else { at - width }
+    kinds.push(if source >= 0 and rng.below(steadiness) > 0 { kinds[source] } else { rng.below(4) })
+  }
+
+  colors = kinds.map(kind => [if kind == 0 { u8(255) } else { 0 }; 3])
+  ink = kinds.map(kind => Rgba { color: [0, 0, 0], alpha: if kind == 1 { 255 } else { 0 } })
+  (wanted, listed) =
+    (targets.of_pixels(colors, ink, width, 2), plain_target.targets(colors, ink, 2))
+  var flooder = Flooder(wanted), plain_flooder = plain.Flooder(listed, width)
+  for level in [u8(255), 0, 0] {
+    (left, y) = (u16(rng.below(width)), u16(rng.below(rows)))
+    right = u16(left + 1 + rng.below(width - left))
+    spans = flooder.flood(:flat([level; 3]), [Span { y, left, right }])
+    plain_spans = plain_flooder.flood(:flat([level; 3]), [plain_borders.Span { y, left, right }])
+    expect spans.map(span => (span.y, span.left, span.right))
+      == plain_spans.map(span => (span.y, span.left, span.right))
+    for span in spans { flooder.close(span) }
+    for span in plain_spans { plain_flooder.close(span) }
+  }
 }

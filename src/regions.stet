@@ -65,7 +65,7 @@ inline fn Finder.next_cell(
   edit cell: List<Span>,
 ) -> Bool {
   var open = [u64(0); cell_size]
-  for y in top..bottom { open[y - top] = @flooder.open_lanes(block, y) }
+  for y in top..bottom { open[y - top] = @flooder.open_lanes(u16(block), y) }
   loop {
     candidates = (open[0] | open[1] | open[2] | open[3]) & unvisited
     if candidates == 0 { return false }
