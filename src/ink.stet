@@ -27,21 +27,44 @@ pub fn encode(ink: [u8], width: Width) -> List<u8> {
 simd fn write_row(take coder: Encoder, edit model: Model, above: [u8], row: [u8]) -> Encoder {
   require above.size == row.size
 
-  var out = coder, context = model.first_context()
-  width = row.size / 4
-  for left in 0..width by chunk_size {
-    right = min(left + chunk_size, width)
-    context = model.next_context(context, left)
-    if is_same_chunk(row[4 * left..4 * right], above[4 * left..4 * right]) {
-      out.bit(edit model.repeats[context], true)
-      context = model.note_chunk(context, left, true)
-      continue
+  var out = coder, context = model.first_context(), column = 0
+  (width, columns) = (row.size / 4, model.repeated.size - 1)
+  while column < columns {
+    if context == amid_repeats {
+      first = column
+      column += out.ones(edit model.repeats[0b111], none, k => {
+        first + k < columns
+          and model.repeated[first + k + 1]
+          and is_same_chunk(row, above, first + k)
+      })
+
+      if column == columns { break }
     }
 
-    out.bit(edit model.repeats[context], false)
-    context = model.note_chunk(context, left, false)
+    context = model.next_context(context, column)
+    repeats = is_same_chunk(row, above, column)
+    out.bit(edit model.repeats[context], repeats)
+    context = model.note_chunk(context, column, repeats)
+    left = column * chunk_size
+    column += 1
+    if repeats { continue }
+
+    right = min(left + chunk_size, width)
     var around = Neighbors(above, left, if left > 0 { row[4 * left - 1] } else { above[3] })
-    for x in left..right {
+    var x = left
+    bare = clear_above(above, left, around.up_left)
+    while x < right {
+      if model.is_amid_clear(around, bare >> (x - left)) {
+        (start, most) = (x, (~(bare >> (x - left))).trailing_zeros())
+        (last, settled) = (model.colors[0].last, model.colors[0].is_last[0])
+        x += out.ones(
+          edit model.is_clear[0],
+          settled,
+          k => k < most and row.load_le32(4 * (start + k)) == last,
+        )
+        if x == right { break }
+      }
+
       (color, alpha) = (color_at(row, x), row[4 * x + 3])
       around.look_ahead(above, x)
       if alpha == 0 {
@@ -58,17 +81,19 @@ simd fn write_row(take coder: Encoder, edit model: Model, above: [u8], row: [u8]
       }
 
       around.advance(alpha)
+      x += 1
     }
   }
 
   out
 }
 
-inline fn is_same_chunk(first: [u8], second: [u8]) -> Bool {
-  require first.size == second.size
+inline fn is_same_chunk(row: [u8], above: [u8], column: Int) -> Bool {
+  require row.size == above.size
 
-  if first.size != 4 * chunk_size { return first == second }
-  masks.bitmask_x64(k => first[k] != second[k]) == 0
+  start = 4 * chunk_size * column
+  if start + 4 * chunk_size > row.size { return row[start..] == above[start..] }
+  masks.bitmask_x64(k => row[start + k] != above[start + k]) == 0
 }
 
 // Decodes a row at a time. Each row starts as the one above, so a chunk that repeats needs no work.
@@ -83,27 +108,53 @@ pub fn Reader.advance(edit self) fails Damaged { @input = read_row(@input, edit 
 pub fn Reader.finish(self) fails Damaged { @input.finish() }
 
 simd fn read_row(coder: Decoder, edit model: Model, edit row: [u8]) -> Decoder fails Damaged {
-  var input = coder, context = model.first_context()
+  var input = coder, context = model.first_context(), column = 0
+  (width, columns) = (row.size / 4, model.repeated.size - 1)
 
   // The alpha that was above the last pixel, if the last chunk has overwritten it.
   var up_left: u8? = none
-  width = row.size / 4
-  for left in 0..width by chunk_size {
-    context = model.next_context(context, left)
-    if input.bit(edit model.repeats[context]) {
-      context = model.note_chunk(context, left, true)
+  while column < columns {
+    if context == amid_repeats {
+      first = column
+      column += input.ones(
+        edit model.repeats[0b111],
+        none,
+        k => first + k < columns and model.repeated[first + k + 1],
+      )
+      if column == columns { break }
+    }
+
+    context = model.next_context(context, column)
+    repeats = input.bit(edit model.repeats[context])
+    context = model.note_chunk(context, column, repeats)
+    left = column * chunk_size
+    column += 1
+    if repeats {
       up_left = none
       continue
     }
 
-    context = model.note_chunk(context, left, false)
-    var around = Neighbors(row, left, row[max(4 * left - 1, 3)])
+    right = min(left + chunk_size, width)
+    var around = Neighbors(row, left, row[max(4 * left - 1, 3)]), x = left
     if up_left is some(alpha) { around.up_left = alpha }
-    for x in left..min(left + chunk_size, width) {
+    bare = clear_above(row, left, around.up_left)
+    while x < right {
+      if model.is_amid_clear(around, bare >> (x - left)) {
+        (start, most) = (x, (~(bare >> (x - left))).trailing_zeros())
+        (last, settled) = (model.colors[0].last, model.colors[0].is_last[0])
+        x += input.ones(edit model.is_clear[0], settled, k => {
+          if k < most { row.store_le32(4 * (start + k), last) }
+          k < most
+        })
+
+        if x == right { break }
+      }
+
       around.look_ahead(row, x)
       if input.bit(edit model.is_clear[around.shape()]) {
         row.store_le32(4 * x, model.colors[0].read(edit input, row, x))
         around.advance(0)
+        x += 1
         continue
       }
 
@@ -118,6 +169,7 @@ simd fn read_row(coder: Decoder, edit model: Model, edit row: [u8]) -> Decoder f
       color = model.colors[Int(alpha > 0)].read(edit input, row, x)
       row.store_le32(4 * x, color | (u32(alpha) << 24))
       around.advance(alpha)
+      x += 1
     }
 
     up_left = around.up_left
@@ -135,6 +187,16 @@ pub fn decode(bytes: [u8], width: Width, rows: Int) -> List<u8> fails Damaged {
 
   reader.finish()
   ink
+}
+
+// The pixels of a chunk whose three neighbors above are all clear, or none if the chunk is short.
+inline fn clear_above(above: [u8], left: Int, up_left: u8) -> u32 {
+  if 4 * (left + chunk_size) > above.size { return 0 }
+  chunk = above[4 * left..4 * (left + chunk_size)]
+  inked = u32(masks.bitmask_x16(k => chunk.load_le32(4 * k) >= 1 << 24))
+  is_next_inked = (above.get(4 * (left + chunk_size) + 3) else 0) != 0
+  beside = u32(Int(up_left != 0)) | (u32(Int(is_next_inked)) << (chunk_size - 1))
+  ~(inked | (inked << 1) | (inked >> 1) | beside) & 0xffff
 }
 
 // Red is the lowest byte.
@@ -200,17 +262,26 @@ fn Model.new(width: Width) -> Model {
   Model { repeated: List.filled(width.ceil_div(chunk_size) + 1, true) }
 }
 
-// A bit each for the chunks to the left, above, and above to the right.
+// Half of the pixels that are coded are clear, amid clear neighbors, and of the last color. Each of
+// those takes two 1s, so a run of them has a loop of its own. `bare` starts at this pixel.
+inline fn Model.is_amid_clear(self, around: Neighbors, bare: u32) -> Bool {
+  (around.left == 0) & (bare & 1 == 1) & (not @colors[0].has_changed)
+}
+
+// A bit each for whether the chunks to the left, above, and above to the right repeated. Between
+// chunks, it has just the first two for the next one.
 type Context = Int where 0 <= it < 8
+
+const amid_repeats: Context = 0b11
 
 inline fn Model.first_context(self) -> Context { 2 + Int(@repeated[0]) }
 
-inline fn Model.next_context(self, context: Context, left: Int) -> Context {
-  2 * (context & 3) + Int(@repeated[left / chunk_size + 1])
+inline fn Model.next_context(self, context: Context, column: Int) -> Context {
+  2 * (context & 3) + Int(@repeated[column + 1])
 }
 
-inline fn Model.note_chunk(edit self, context: Context, left: Int, repeats: Bool) -> Context {
-  @repeated[left / chunk_size] = repeats
+inline fn Model.note_chunk(edit self, context: Context, column: Int, repeats: Bool) -> Context {
+  @repeated[column] = repeats
   2 * Int(repeats) + (context & 1)
 }
 

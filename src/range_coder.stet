@@ -53,6 +53,52 @@ inline fn Odds.learn(edit self, ones: Ones) {
   @packed = @packed +% lesson.count +% u32.wrap(change)
 }
 
+// Once odds have seen `memory` bits, they learn at this rate.
+const last_rate: u32 = 131_072 / (2 * memory + 4)
+
+inline fn Odds.is_mature(self) -> Bool { @packed >> 16 == memory }
+
+inline fn Odds.learn_mature_one(edit self) {
+  @packed = @packed -% (((@of_zero() -% 32) *% last_rate) >> 16)
+}
+
+// Whether they're so sure of a 1 that another would teach them nothing.
+pub inline fn Odds.is_settled(self) -> Bool {
+  @is_mature() & ((@of_zero() -% 32) *% last_rate < 1 << 16)
+}
+
+// What's left of a range after a 1.
+inline fn Odds.after_one(self, range: u32) -> u32 { range -% (range >> 16) * @of_zero() }
+
+// Codes a run of 1s with the odds in a register, and returns its length. Each is followed by
+// another with the `settled` odds, if there are any. The run goes on while `is_next` allows it, and
+// the range stays at least `least`.
+inline fn run_of_ones(
+  edit range: u32,
+  least: u32,
+  edit odds: Odds,
+  settled: Odds?,
+  is_next: fn(Int) -> Bool,
+) -> Int {
+  if not odds.is_mature() or (settled is some(second) and not second.is_settled()) { return 0 }
+  var first = odds, left = range, count = 0
+  loop {
+    rest = if settled is some(second) {
+      second.after_one(first.after_one(left))
+    } else {
+      first.after_one(left)
+    }
+
+    if rest < least or not is_next(count) { break }
+    left = rest
+    first.learn_mature_one()
+    count += 1
+  }
+
+  (odds, range) = (first, left)
+  count
+}
+
 type Ones = Int where -1 <= it <= 0
 
 const max_width = 32
@@ -86,6 +132,19 @@ pub inline fn Encoder.bit(edit self, edit odds: Odds, bit: Bool) {
     @narrow(split, 0)
     odds.learn_zero()
   }
+}
+
+// Writes some or all of a run, as `run_of_ones` describes. The caller has to write any that's left.
+pub inline fn Encoder.ones(
+  edit self,
+  edit odds: Odds,
+  settled: Odds?,
+  is_next: fn(Int) -> Bool,
+) -> Int {
+  before = @range
+  count = run_of_ones(edit @range, min_range, edit odds, settled, is_next)
+  @low += before - @range
+  count
 }
 
 inline fn Encoder.code(edit self, edit odds: Odds, ones: Ones) {
@@ -170,6 +229,22 @@ pub inline fn Decoder.bit(edit self, edit odds: Odds) -> Bool {
     @refill()
     false
   }
+}
+
+// Reads some or all of a run, as `run_of_ones` describes. `is_next` is asked only if the bits are
+// 1s.
+pub inline fn Decoder.ones(
+  edit self,
+  edit odds: Odds,
+  settled: Odds?,
+  is_next: fn(Int) -> Bool,
+) -> Int {
+  // A 1 takes as much from the offset as from the range, so the bits are 1s while this much is
+  // left.
+  headroom = @range - @offset
+  count = run_of_ones(edit @range, max(headroom, min_range), edit odds, settled, is_next)
+  @offset = @range - headroom
+  count
 }
 
 inline fn Decoder.code(edit self, edit odds: Odds) -> Ones {
