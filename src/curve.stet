@@ -26,7 +26,7 @@ pub type Points {
   spacing: F64 = 1.0,
 
   // The gap between corners that each point is in or nearest to, and how far along that it is.
-  pub readonly gaps: [Gap; capacity] = [0; capacity],
+  gaps: [Gap; capacity] = [0; capacity],
   shares: [F64; capacity] = [0.0; capacity],
 
   // How hard each point pulls on the corners before and after it.
@@ -79,72 +79,101 @@ pub simd fn Points.place(edit self, start: F64, end: F64, corners: Corners) {
 // A slight pull between neighboring corners, which settles a corner that has no points near it.
 const stiffness = 1e-6
 
-// The curve that's nearest to the points, which have these values.
-pub simd fn Points.fit(self, values: [Values; capacity]) -> Curve {
-  var curve = [[0.0; 4]; max_corners]
+// A point pulls on just the two corners beside it, so the equations are tridiagonal. Their
+// left-hand sides don't depend on the points' values.
+data Equations { diagonal: [F64; max_corners], beside: [F64; max_corners] }
 
-  // A point pulls on just the two corners beside it, so the equations are tridiagonal.
-  var diagonal = [2.0 * stiffness; max_corners], beside = [-stiffness; max_corners]
+inline fn Equations.new(corners: Corners) -> Equations {
+  var diagonal = [2.0 * stiffness; max_corners]
   diagonal[0] = stiffness
-  diagonal[@corners - 1] = stiffness
-  if @corners == 2 {
-    // With the gap known, the sums stay in registers.
-    for i in 0..@count {
-      @pull(i, 0, values[i], edit diagonal, edit beside, edit curve)
-    }
-  } else {
-    for i in 0..@count {
-      @pull(i, @gaps[i], values[i], edit diagonal, edit beside, edit curve)
-    }
-  }
+  diagonal[corners - 1] = stiffness
+  Equations { diagonal, beside: [-stiffness; max_corners] }
+}
 
-  // The Thomas algorithm. `curve` starts as the right-hand sides, and ends as the solution.
-  for row in 1..@corners {
-    factor = beside[row - 1] / diagonal[row - 1]
-    diagonal[row] -= factor * beside[row - 1]
+inline fn Points.weigh(self, i: Int, gap: Gap, edit equations: Equations) {
+  (share, near, far) = (@shares[i], @nears[i], @fars[i])
+  equations.diagonal[gap] += near * (1.0 - share)
+  equations.diagonal[gap + 1] += far * share
+  equations.beside[gap] += near * share
+}
+
+inline fn Points.pull(self, i: Int, gap: Gap, value: Values, edit curve: Curve) {
+  curve[gap] = plus(curve[gap], @nears[i], value)
+  curve[gap + 1] = plus(curve[gap + 1], @fars[i], value)
+}
+
+// The Thomas algorithm. `curve` starts as the right-hand sides, and ends as the solution.
+inline fn Equations.solve(self, corners: Corners, edit curve: Curve) {
+  var diagonal = copy @diagonal
+  for row in 1..corners {
+    factor = @beside[row - 1] / diagonal[row - 1]
+    diagonal[row] -= factor * @beside[row - 1]
     curve[row] = plus(curve[row], -factor, curve[row - 1])
   }
 
   var next = [0.0; 4]
-  for row in reverse 0..@corners {
-    next = plus([0.0; 4], 1.0 / diagonal[row], plus(curve[row], -beside[row], next))
+  for row in reverse 0..corners {
+    next = plus([0.0; 4], 1.0 / diagonal[row], plus(curve[row], -@beside[row], next))
     curve[row] = next
   }
+}
 
+// The curve that's nearest to the points, which have these values.
+pub simd fn Points.fit(self, values: [Values; capacity]) -> Curve {
+  var equations = Equations(@corners), curve = [[0.0; 4]; max_corners]
+  if @corners == 2 {
+    // With the gap known, the sums stay in registers.
+    for i in 0..@count {
+      @weigh(i, 0, edit equations)
+      @pull(i, 0, values[i], edit curve)
+    }
+  } else {
+    for i in 0..@count {
+      @weigh(i, @gaps[i], edit equations)
+      @pull(i, @gaps[i], values[i], edit curve)
+    }
+  }
+
+  equations.solve(@corners, edit curve)
   curve
 }
 
-inline fn Points.pull(
-  self,
-  i: Int,
-  gap: Gap,
-  value: Values,
-  edit diagonal: [F64; max_corners],
-  edit beside: [F64; max_corners],
-  edit curve: Curve,
-) {
-  (share, near, far) = (@shares[i], @nears[i], @fars[i])
-  diagonal[gap] += near * (1.0 - share)
-  diagonal[gap + 1] += far * share
-  beside[gap] += near * share
-  curve[gap] = plus(curve[gap], near, value)
-  curve[gap + 1] = plus(curve[gap + 1], far, value)
+// A step of the Gauss-Newton method, for positions that depend on two numbers. Each point's values
+// are a level, and how fast its position moves with each number. Returns how far to change the
+// numbers so that a curve fits the levels better.
+pub simd fn Points.step(self, edit values: [Values; capacity]) -> (F64, F64) {
+  var equations = Equations(@corners), sums = [0.0; max_corners]
+  for i in 0..@count {
+    gap = @gaps[i]
+    @weigh(i, gap, edit equations)
+    sums[gap] += @nears[i] * values[i][0]
+    sums[gap + 1] += @fars[i] * values[i][0]
+  }
+
+  var profile = [[0.0; 4]; max_corners], factors = [[0.0; 4]; max_corners]
+  for row in 0..@corners { profile[row] = [sums[row]; 4] }
+  equations.solve(@corners, edit profile)
+  for gap in 0..@corners - 1 {
+    slope = 0.0 + (1.0 / @spacing) * (profile[gap + 1][0] - profile[gap][0])
+    factors[gap] = [1.0, slope, slope, 0.0]
+  }
+
+  // The values become how each level would change with each of the two numbers.
+  var curve = [[0.0; 4]; max_corners]
+  for i in 0..@count {
+    gap = @gaps[i]
+    for k in 0..4 { values[i][k] *= factors[gap][k] }
+    @pull(i, gap, values[i], edit curve)
+  }
+
+  equations.solve(@corners, edit curve)
+  @regress_around(values, curve)
 }
 
 // How far a point's values are above the curve.
 inline fn Points.residual(self, i: Int, value: Values, curve: Curve) -> Values {
   (gap, share) = (@gaps[i], @shares[i])
   plus(plus(value, share - 1.0, curve[gap]), -share, curve[gap + 1])
-}
-
-// The slope of the curve's first value in each gap.
-pub fn Points.slopes(self, curve: Curve) -> [F64; max_corners - 1] {
-  var slopes = [0.0; max_corners - 1]
-  for gap in 0..@corners - 1 {
-    slopes[gap] = 0.0 + (1.0 / @spacing) * (curve[gap + 1][0] - curve[gap][0])
-  }
-
-  slopes
 }
 
 // The weighted mean of the squared residuals, plus a share of the worst, since a tolerance is a
@@ -165,7 +194,10 @@ pub simd fn Points.error(self, values: [Values; capacity], curve: Curve) -> F64 
 // The a and b for which the first value is most nearly a times the second plus b times the third,
 // plus some curve.
 pub simd fn Points.regress(self, values: [Values; capacity]) -> (F64, F64) {
-  curve = @fit(values)
+  @regress_around(values, @fit(values))
+}
+
+inline fn Points.regress_around(self, values: [Values; capacity], curve: Curve) -> (F64, F64) {
   var by_second = [0.0; 4], by_third = [0.0; 4]
   for i in 0..@count {
     residual = @residual(i, values[i], curve)

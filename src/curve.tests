@@ -21,7 +21,6 @@ test "a broken line is found exactly" {
   curve = points.fit(tent)
   expect is_near(points.error(tent, curve), 0.0) and coarse.error(tent, coarse.fit(tent)) > 9.0
   expect is_near(curve[1][0], 0.0) and is_near(curve[2][2], 40.0)
-  expect is_near(points.slopes(curve)[0], -1.0) and is_near(points.slopes(curve)[1], 1.0)
 }
 
 test "corners with no points near them follow their neighbors" {
@@ -39,4 +38,19 @@ test "regression sees past the curve" {
   ]))
   expect is_near(a, 3.0) and is_near(b, -2.0)
   expect points.regress(values(at => [at.sin(), 0.0, 0.0, 0.0])) == (0.0, 0.0)
+}
+
+test "a step finds how far the positions are off, on either slope" {
+  var moved = values(at => {
+    [
+      (at + 0.0005 * at.sin() - 10.0).abs() + 0.0005 * (at - 10.0).sign() * 2.0 * at.cos(),
+      at.sin(),
+      at.cos(),
+      0.0,
+    ]
+  })
+
+  moved[10] = [0.0; 4]
+  (a, b) = placed(20.0, 3).step(edit moved)
+  expect is_near(1000.0 * a, 0.5) and is_near(1000.0 * b, 1.0)
 }

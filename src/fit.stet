@@ -169,19 +169,17 @@ simd fn Fitter.nudged(edit self, shape: Shape) -> Shape? {
   (low, high) = @project(shape)
   if low == high { return none }
   @points.place(low, high, (@points.count / 20).clamp(2, 9))
-  for i in 0..@points.count { @values[i] = [@shades[i], 0.0, 0.0, 0.0] }
-  slopes = @points.slopes(@points.fit(@values))
-
-  // This says how each shade would change with each of the shape's numbers.
   for at in 0..@points.count by group {
     (firsts, seconds) = @sensitivities(shape, at)
     for k in 0..group {
-      slope = slopes[@points.gaps[at + k]]
-      @values[at + k] = [@shades[at + k], slope * firsts[k], slope * seconds[k], 0.0]
+      @values[at + k][0] = @shades[at + k]
+      @values[at + k][1] = firsts[k]
+      @values[at + k][2] = seconds[k]
+      @values[at + k][3] = 0.0
     }
   }
 
-  (first, second) = @points.regress(@values)
+  (first, second) = @points.step(edit @values)
   match shape {
     :down(old_lean) => heading(F64(old_lean) / F64(unit) + first, 1.0)
     :across(old_lean) => heading(1.0, F64(old_lean) / F64(unit) + first)

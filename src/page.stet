@@ -44,7 +44,7 @@ pub simd fn lay_ink(edit colors: [u8], ink: [u8]) {
 pub inline fn looks_alike(seen: Planes, wanted: Planes, ink: [u8], tolerance: u8) -> Bool {
   require 4 <= ink.size <= 4 * blocks.lanes
 
-  // Ink can only bring two colors closer together.
+  // Ink can only bring two colors closer together, and solid ink makes them the same.
   distances = blocks.distances(seen, wanted)
   far = masks.bitmask_x64(k => distances[k] > tolerance) & blocks.lanes_through(ink.size / 4 - 1)
   if far == 0 { return true }
@@ -53,6 +53,8 @@ pub inline fn looks_alike(seen: Planes, wanted: Planes, ink: [u8], tolerance: u8
   is_short = ink.size < padded.size
   if is_short { padded[..ink.size].copy_from(ink) }
   over = if is_short { padded[..] } else { ink[..padded.size] }
+  if masks.bitmask_x64(k => over[4 * k + 3] != pixel.solid) & far == 0 { return true }
+
   var shown = [[u8(0); blocks.lanes]; 3], meant = [[u8(0); blocks.lanes]; 3]
   for c in 0..3 {
     for k in 0..blocks.lanes {

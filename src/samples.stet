@@ -22,18 +22,22 @@ pub fn Samples.new(targets: read Targets) -> Samples { Samples { targets } }
 // Spreads up to `max_spread` evenly over the spans, none of whose pixels may be hidden.
 pub fn Samples.spread(edit self, spans: [Span]) {
   stride = max(spans.sum(span => span.size()).ceil_div(max_spread), 1)
-  var passed = 0, next = 0
-  @count = 0
+  var passed = 0, next = 0, count = 0
   for span in spans {
     while next < passed + span.size() {
-      @add(u16(span.left + next - passed), span.y)
+      (@xs[count], @ys[count]) = (u16(span.left + next - passed), span.y)
+      count += 1
 
       // Stepping by the golden ratio within each stride keeps the samples from lining up.
-      next = @count * stride + (@count * 40_503 % 65_536) * stride / 65_536
+      next = count * stride + ((((count * 40_503) & 0xffff) * stride) >> 16)
     }
 
     passed += span.size()
   }
+
+  // With no branches between them, the loads that miss the cache overlap.
+  @count = 0
+  for i in 0..count { @add(@xs[i], @ys[i]) }
 }
 
 // Samples for fitting a region's fill again. An even spread would miss the core of a glow and the
@@ -42,17 +46,37 @@ pub fn Samples.spread_along(edit self, fill: Fill, spans: [Span]) {
   @spread(spans)
   :graded(shape, _) = fill else return
 
-  var first = (Int.max_value(), u16(0), u16(0)), last = (Int.min_value(), u16(0), u16(0))
-  for span in spans {
-    middle = if shape is :round(center_x, _) { center_x / 2 } else { Int(span.left) }
-    for x in [span.left, span.right - 1, u16(middle.clamp(span.left, span.right - 1))] {
-      position = shape.position(x, span.y)
-      if position < first.0 { first = (position, x, span.y) }
-      if position > last.0 { last = (position, x, span.y) }
+  var first = End { position: Int.max_value() }, last = End { position: Int.min_value() }
+  if shape is :round(center_x, center_y) {
+    // Only a pixel that's nearer or further than any so far is worth a square root.
+    var nearest = Int.max_value(), furthest = -1
+    for span in spans {
+      dy = 2 * Int(span.y) - center_y
+      for x in [span.left, span.right - 1, u16((center_x / 2).clamp(span.left, span.right - 1))] {
+        dx = 2 * Int(x) - center_x
+        squared = dx * dx + dy * dy
+        if nearest <= squared <= furthest { continue }
+        (nearest, furthest) = (min(nearest, squared), max(furthest, squared))
+        stretch(edit first, edit last, End { position: shape.position(x, span.y), x, y: span.y })
+      }
+    }
+  } else {
+    (across, down) = (shape.position(1, 0), shape.position(0, 1))
+    for span in spans {
+      for x in [span.left, span.right - 1] {
+        stretch(edit first, edit last, End { position: across * x + down * span.y, x, y: span.y })
+      }
     }
   }
 
-  for (_, x, y) in [first, last] { @add(x, y) }
+  for end in [first, last] { @add(end.x, end.y) }
+}
+
+data End { position: Int, x: u16 = 0, y: u16 = 0 }
+
+inline fn stretch(edit first: End, edit last: End, other: End) {
+  if other.position < first.position { first = other }
+  if other.position > last.position { last = other }
 }
 
 // A color counts for less the more that ink covers it.
@@ -102,8 +126,13 @@ pub fn Samples.flat(self) -> Rgb? {
 pub fn Samples.admit(self, fill: Fill, spare: Int = 0) -> Bool {
   var misses = 0
   for i in 0..@count {
-    misses += Int(not @targets.admits(fill.color_at(@xs[i], @ys[i]), @xs[i], @ys[i]))
-    if misses > spare { return false }
+    (x, y) = (@xs[i], @ys[i])
+    if not @targets.admits(fill.color_at(x, y), x, y) {
+      misses += 1
+      if misses > spare { return false }
+    } else if misses + @count - i - 1 <= spare {
+      break
+    }
   }
 
   true
