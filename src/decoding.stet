@@ -4,7 +4,7 @@ import ./files { BadInput, Episode }
 import ./netpbm
 import ./pipeline
 import ./report
-import ./strip { Coded, Format }
+import ./strip { Coded, Format, View }
 
 pub table Layer | layout: netpbm.Layout {
   page          | :rgb
@@ -52,26 +52,22 @@ pub fn write(take episode: Episode, layer: Layer, top: Int, bottom: Int, out: Pa
     pipeline.write(Desk, plan, out, head, (), (take strip_read, edit _, edit bytes) => {
       (number, coded) = strip_read
       format = header.format_of(number)
-      start = bytes.size
-      draw(edit bytes, coded, format, layer) catch _ { fail files.damaged(name, number) }
       strip_top = number * header.strip_rows
-      bytes.truncate(start + (bottom - strip_top) * row_size)
-      if top > strip_top {
-        bytes.remove_range(start, start + (top - strip_top) * row_size)
-      }
+      view = View { top: max(top - strip_top, 0), bottom: min(bottom - strip_top, format.rows) }
+      bytes.reserve(format.rows * row_size)
+      draw(edit bytes, coded, format, layer, view) catch _ { fail files.damaged(name, number) }
     })
   }
 }
 
-fn draw(edit out: List<u8>, coded: Coded, format: Format, layer: Layer) {
+fn draw(edit out: List<u8>, coded: Coded, format: Format, layer: Layer, view: View) {
   match layer {
-    :page => strip.add_page(edit out, coded, format)
-    :colors => strip.add_colors(edit out, coded.colors, format)
-    :ink => out.extend(strip.decode_ink(coded.ink, format))
+    :page => strip.add_page(edit out, coded, format, view)
+    :colors => strip.add_colors(edit out, coded.colors, format, view)
+    :ink => strip.add_ink(edit out, coded.ink, format, view)
     :regions => {
-      out.extend(
-        netpbm.from_rgb(report.region_map(strip.decode_colors(coded.colors, format), format))
-      )
+      map = report.region_map(strip.decode_colors(coded.colors, format), format)
+      out.extend(netpbm.from_rgb(map[view.top * format.width..view.bottom * format.width]))
     }
   }
 }

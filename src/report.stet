@@ -29,12 +29,11 @@ pub fn summary(edit episode: Episode) -> Text {
   for number in 0..header.strip_count() {
     format = header.format_of(number)
     coded = episode.read_strip(number)
-    decoded = strip.decode_colors(coded.colors, format) catch _ { fail episode.damaged(number) }
-    _ = strip.decode_ink(coded.ink, format) catch _ { fail episode.damaged(number) }
-    for fill in decoded.drawing.fills[1..] { fills[Int(kind_of(fill))] += 1 }
-    border_count += decoded.drawing.borders.size
-    steps += decoded.drawing.borders.sum(border => border.steps.size)
-    patches += decoded.patch_count
+    (drawing, patch_count) = strip.inspect(coded, format) catch _ { fail episode.damaged(number) }
+    for fill in drawing.fills[1..] { fills[Int(kind_of(fill))] += 1 }
+    border_count += drawing.borders.size
+    steps += drawing.borders.sum(border => border.steps.size)
+    patches += patch_count
     color_bytes += coded.colors.size
     ink_bytes += coded.ink.size
   }

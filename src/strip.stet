@@ -101,23 +101,42 @@ pub fn decode_ink(bytes: [u8], format: Format) -> List<u8> fails Damaged {
   ink_layer.decode(bytes, format.width, format.rows)
 }
 
+// The rows of a strip that are wanted, from `top` up to but not including `bottom`. The others are
+// still decoded, so that a strip is refused wherever it's damaged.
+pub data View { top: Int, bottom: Int }
+
+fn View.has(self, y: Int) -> Bool { @top <= y < @bottom }
+
 // Adds the colors alone, with three bytes for each pixel.
-pub fn add_colors(edit out: List<u8>, bytes: [u8], format: Format) fails Damaged {
+pub fn add_colors(edit out: List<u8>, bytes: [u8], format: Format, view: View) fails Damaged {
   var colors = color_reader(bytes, format)
   while colors.advance() {
-    for y in colors.band.top..colors.band.bottom { out.extend(colors.band.row(y)) }
+    for y in colors.band.top..colors.band.bottom {
+      if view.has(y) { out.extend(colors.band.row(y)) }
+    }
   }
 }
 
+// Adds the ink alone, with four bytes for each pixel.
+pub fn add_ink(edit out: List<u8>, bytes: [u8], format: Format, view: View) fails Damaged {
+  var ink = ink_layer.Reader(bytes, format.width)
+  for y in 0..format.rows {
+    ink.advance()
+    if view.has(y) { out.extend(ink.row) }
+  }
+
+  ink.finish()
+}
+
 // Adds the finished page, which is the ink over the colors, with three bytes for each pixel.
-pub fn add_page(edit out: List<u8>, coded: Coded, format: Format) fails Damaged {
+pub fn add_page(edit out: List<u8>, coded: Coded, format: Format, view: View) fails Damaged {
   var colors = color_reader(coded.colors, format), ink = ink_layer.Reader(coded.ink, format.width)
-  out.reserve(3 * format.width * format.rows)
   while colors.advance() {
     for y in colors.band.top..colors.band.bottom {
+      ink.advance()
+      if not view.has(y) { continue }
       start = out.size
       out.extend(colors.band.row(y))
-      ink.advance()
       page.lay_ink(edit out[start..], ink.row)
     }
   }
@@ -125,8 +144,16 @@ pub fn add_page(edit out: List<u8>, coded: Coded, format: Format) fails Damaged 
   ink.finish()
 }
 
+// Decodes both layers without keeping their pixels. Returns the drawing and the number of patches.
+pub fn inspect(coded: Coded, format: Format) -> (color_layer.Drawing, Int) fails Damaged {
+  var colors = color_reader(coded.colors, format), no_rows = List<u8>()
+  while colors.advance() {}
+  add_ink(edit no_rows, coded.ink, format, View { top: 0, bottom: 0 })
+  (colors.drawing, colors.patch_count)
+}
+
 pub fn decode_page(coded: Coded, format: Format) -> List<u8> fails Damaged {
   var pixels = List<u8>()
-  add_page(edit pixels, coded, format)
+  add_page(edit pixels, coded, format, View { top: 0, bottom: format.rows })
   pixels
 }
