@@ -19,15 +19,22 @@ inline fn Step.across_after(self, rows: Int) -> Int {
   (2 * @across * rows + @down).floor_div(2 * @down)
 }
 
-// The column where the border crosses each of its rows.
-pub fn Border.columns(self) -> List<Int> {
-  var columns: List<Int> = [@x]
+// Visits each of the border's rows, with the column where it crosses.
+inline fn Border.each_crossing(self, visit: fn(Int, Int)) {
+  var y = @top, x = @x
+  visit(y, x)
   for step in @steps {
-    from = columns[columns.size - 1]
-    for rows in 1..=step.down { columns.push(from + step.across_after(rows)) }
+    // This keeps the quotient and the remainder of `across_after`, with one division for the step.
+    (whole, part) = (step.across.floor_div(step.down), 2 * step.across.floor_mod(step.down))
+    var remainder = step.down
+    for _ in 0..step.down {
+      remainder += part
+      carry = Int(remainder >= 2 * step.down)
+      remainder -= carry * 2 * step.down
+      (y, x) = (y + 1, x + whole + carry)
+      visit(y, x)
+    }
   }
-
-  columns
 }
 
 // Draws a border through the corridor, with few steps.
@@ -101,27 +108,60 @@ pub fn Span.end(self, width: Int) -> Int { @y * width + @right }
 pub inline fn Span.first_block(self) -> u16 { @left / blocks.lanes }
 pub inline fn Span.last_block(self) -> u16 { (@right - 1) / blocks.lanes }
 
-pub data Run { span: Span, fill: Int }
+pub data Run { span: Span, fill: u32 }
+
+// Sorts by row, and then by column. Items that are in the same place stay in order.
+pub inline fn in_reading_order<T: Plain>(
+  items: [T],
+  rows: Int,
+  place: fn(T) -> (u16, u16),
+) -> List<T> {
+  // Each row's count becomes where it starts, and then where it ends.
+  var bounds = List.filled(rows + 1, 0), sorted = copy items
+  for item in items { bounds[place(item).0 + 1] += 1 }
+  for y in 1..rows { bounds[y] += bounds[y - 1] }
+  for item in items {
+    edit next = bounds[place(item).0]
+    sorted[next] = item
+    next += 1
+  }
+
+  var start = 0
+  for end in bounds[..rows] {
+    sorted[start..end].sort_by(item => place(item).1)
+    start = end
+  }
+
+  sorted
+}
+
+data Crossing { y: u16, x: u16, fill: u32 }
 
 // Cuts the whole strip into runs, in reading order.
 pub fn runs(borders: [Border], width: Int, rows: Int) -> List<Run> {
-  var crossings = List.filled(rows, List<(Int, Int)>())
+  var crossings = List<Crossing>()
+  crossings.reserve(rows + borders.sum(border => 1 + border.steps.sum(step => step.down)))
   for border in borders {
-    for row, x in border.columns() { crossings[border.top + row].push((x, border.fill)) }
+    border.each_crossing((y, x) => crossings.push(Crossing {
+      y: u16(y),
+      x: u16(x),
+      fill: u32(border.fill),
+    }))
   }
 
-  var all = List<Run>()
-  for y, edit row in crossings {
-    row.push((width, 0))
-    row.sort_by(crossing => crossing.0)
-    var left = 0, fill = 0
-    for (x, next_fill) in row {
-      if x > left {
-        all.push(Run { span: Span { y: u16(y), left: u16(left), right: u16(x) }, fill })
-      }
+  // Each row ends by changing back to paper.
+  for y in 0..rows {
+    crossings.push(Crossing { y: u16(y), x: u16(width), fill: 0 })
+  }
 
-      (left, fill) = (x, next_fill)
+  var all = List<Run>(), left: u16 = 0, fill: u32 = 0
+  all.reserve(crossings.size)
+  for next in in_reading_order(crossings, rows, crossing => (crossing.y, crossing.x)) {
+    if next.x > left {
+      all.push(Run { span: Span { y: next.y, left, right: next.x }, fill })
     }
+
+    (left, fill) = (if next.x == width { 0 } else { next.x }, next.fill)
   }
 
   all

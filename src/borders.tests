@@ -22,6 +22,22 @@ fn write_and_read(borders: [Border], width: Int, rows: Int, fill_count: Int) -> 
   found
 }
 
+// The column where the border crosses each of its rows.
+fn Border.columns(self) -> List<Int> {
+  var columns = List<Int>()
+  @each_crossing((_, x) => columns.push(x))
+  columns
+}
+
+type Across = Int where -70 <= it <= 70
+type Down = Int where 1 <= it <= 70
+
+test "a step crosses each row at the nearest pixel" (across: Across, down: Down) {
+  step = Step { across, down }
+  expect Border { fill: 1, top: 0, x: 0, steps: [step] }.columns()
+    == List.filled_by(down + 1, rows => step.across_after(rows))
+}
+
 test "a simplified border stays inside its corridor" (moves: List<(Drift, Room)>) {
   corridor = wandering(0, moves)
   columns = simplify(corridor).columns()
@@ -43,7 +59,8 @@ test "borders read back" (first: List<(Drift, Room)>, second: List<(Drift, Room)
 test "runs start as paper, and change at each border" {
   slanted = Border { fill: 1, top: 0, x: 0, steps: [Step { across: 3, down: 2 }] }
   dot = Border { fill: 2, top: 1, x: 1, steps: [] }
-  expect runs([slanted, dot], 5, 4).map(run => (Int(run.span.y), Int(run.span.right), run.fill))
+  expect runs([slanted, dot], 5, 4)
+      .map(run => (Int(run.span.y), Int(run.span.right), Int(run.fill)))
     == [(0, 5, 1), (1, 1, 0), (1, 2, 2), (1, 5, 1), (2, 3, 0), (2, 5, 1), (3, 5, 0)]
 }
 

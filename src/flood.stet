@@ -95,7 +95,7 @@ data Probe { left: u32, right: u32, heading: i32, hops: u32 }
 pub simd fn Flooder.flood(edit self, fill: Fill, starts: [Span]) -> List<Span> {
   brush = Brush(fill)
   var found = List<Span>()
-  found.reserve(2 * starts.size)
+  found.reserve(starts.size + starts.size / 4 + 64)
   for start in reverse starts {
     (left, right) = (@place(start.left, start.y), @place(start.right, start.y))
     if block_of(left) == block_of(right - 1)

@@ -12,7 +12,7 @@ data Spot { color: Rgb, ink: Rgba, fill: Rgb }
 fn canvas_of(fills: [Rgb], width: Width) -> Canvas {
   runs = List.filled_by(fills.size, at => Run {
     span: Span { y: u16(at / width), left: u16(at % width), right: u16(at % width + 1) },
-    fill: at,
+    fill: u32(at),
   })
 
   Canvas(fills.map(color => Fill.flat(color)), runs, width, u16(fills.size / width))

@@ -45,13 +45,17 @@ pub fn find(targets: Targets) -> Survey {
         // Even a region that's left to the patches is closed, so that it's never flooded again.
         for span in region.spans { finder.flooder.close(span) }
         if not is_worth_keeping(region, targets) { continue }
-        for span in region.spans { survey.owned.push(Run { span, fill: survey.fills.size }) }
+        for span in region.spans {
+          survey.owned.push(Run { span, fill: u32(survey.fills.size) })
+        }
+
         survey.fills.push(region.fill)
       }
     }
   }
 
-  survey.owned.sort_by_int(run => run.span.start(targets.width))
+  survey.owned =
+    borders.in_reading_order(survey.owned, targets.rows, run => (run.span.y, run.span.left))
   survey
 }
 

@@ -52,7 +52,7 @@ pub fn region_map(decoded: Decoded, format: Format) -> List<Rgb> {
   drawing = decoded.drawing
   var map = drawing.paint(format.width, u16(format.rows))
   for Run { span, fill: index } in borders.runs(drawing.borders, format.width, format.rows) {
-    shading = pixel.Rgba { color: [0, 0, 0], alpha: u8(index * 29 % 90) }
+    shading = pixel.Rgba { color: [0, 0, 0], alpha: u8(Int(index) * 29 % 90) }
     tint = if index == 0 {
       pixel.paper
     } else {

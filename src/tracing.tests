@@ -2,7 +2,7 @@ import ./pixel { Rgba }
 
 // At a tolerance of 2, `rose` can stand in for `red` or `pink`, but they can't for each other.
 // `dusky` is in red's region, but has the color of rose.
-table Paint | mark: Char | level: u8 | owner: Int? {
+table Paint | mark: Char | level: u8 | owner: u32? {
   paper     | '.'        | 255       | 0
   red       | 'r'        | 100       | 1
   rose      | 'o'        | 102       | 2
