@@ -28,9 +28,16 @@ pub type Flooder {
   row_shift: RowShift,
   blocks: List<Block>,
   is_tested: List<Bool>,
-  tested: List<u32> = [],
+  tested: List<Refusals> = [],
   probes: List<Probe> = [],
 }
+
+// The open pixels of a block that didn't admit a fill.
+pub type Refusals { index: u32, lanes: u64 }
+
+// `rim` has every open pixel that's a step or a hop from the spans and isn't in them, and some
+// more.
+pub data Flood { spans: List<Span>, rim: List<Refusals> }
 
 // A row takes up this power of two of places.
 type RowShift = Int where 6 <= it <= 17
@@ -82,9 +89,10 @@ simd fn Flooder.test_block(edit self, brush: Brush, index: Int) {
   simd512.enable()
   (left, y) = (@x_of(index * lanes), @y_of(index * lanes))
   edit known = @blocks[index]
-  known.free &= ~@targets.refusals(left / lanes, y, known.free, brush.colors(left, y))
+  refused = @targets.refusals(left / lanes, y, known.free, brush.colors(left, y))
+  known.free &= ~refused
   @is_tested[index] = true
-  @tested.push(u32(index))
+  @tested.push(Refusals { index: u32(index), lanes: refused })
 }
 
 // Places to look at, which were reached over `hops` closed rows. `heading` leads to the next row.
@@ -92,7 +100,7 @@ data Probe { left: u32, right: u32, heading: i32, hops: u32 }
 
 // Returns the open pixels that admit the fill, and can be reached through such pixels from
 // `starts`.
-pub simd fn Flooder.flood(edit self, fill: Fill, starts: [Span]) -> List<Span> {
+pub simd fn Flooder.flood(edit self, fill: Fill, starts: [Span]) -> Flood {
   brush = Brush(fill)
   var found = List<Span>()
   found.reserve(starts.size + starts.size / 4 + 64)
@@ -110,13 +118,23 @@ pub simd fn Flooder.flood(edit self, fill: Fill, starts: [Span]) -> List<Span> {
     }
   }
 
-  for index in @tested {
+  for Refusals { index, .. } in @tested {
     @blocks[index].free = @blocks[index].open
     @is_tested[index] = false
   }
 
+  rim = @tested.filter(refusals => refusals.lanes != 0)
   @tested.clear()
-  found
+  Flood { spans: found, rim }
+}
+
+// If this is false, a flood with the fill from an earlier one's spans would find no other pixels.
+pub fn Flooder.crosses(self, fill: Fill, rim: [Refusals]) -> Bool {
+  brush = Brush(fill)
+  rim.any(earlier => {
+    (left, y) = (@x_of(Int(earlier.index) * lanes), @y_of(Int(earlier.index) * lanes))
+    @targets.refusals_of(brush, left / lanes, y, earlier.lanes) != earlier.lanes
+  })
 }
 
 // Takes each span that the probe touches, and hops over each of its closed stretches.

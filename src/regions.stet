@@ -28,7 +28,7 @@ const max_rounds = 16
 // `owned` has the pixels that are in a region, in reading order. The first fill is paper.
 pub data Survey { fills: List<Fill>, owned: List<Run> }
 
-data Region { fill: Fill, spans: List<Span>, area: Int }
+data Region { fill: Fill, spans: List<Span>, rim: List<flood.Refusals>, area: Int }
 
 type Finder { flooder: Flooder, sampled: Samples, fitter: Fitter = Fitter() }
 
@@ -196,6 +196,7 @@ fn Finder.larger(edit self, region: Region) -> Region? {
   guesses.sort_by(guess => guess.1)
   for (fill, _) in guesses {
     if not @sampled.admit(fill, @sampled.count / 4) { continue }
+    if not @flooder.crosses(fill, region.rim) { continue }
     grown = @flooded(fill, region.spans)
 
     // A costlier fill has to win a pixel for each byte that it adds.
@@ -207,6 +208,6 @@ fn Finder.larger(edit self, region: Region) -> Region? {
 }
 
 fn Finder.flooded(edit self, fill: Fill, starts: [Span]) -> Region {
-  spans = @flooder.flood(fill, starts)
-  Region { fill, area: spans.sum(span => span.size()), spans }
+  flood.Flood { spans, rim } = @flooder.flood(fill, starts)
+  Region { fill, area: spans.sum(span => span.size()), spans, rim }
 }
