@@ -30,13 +30,13 @@ pub fn choose(region: Region, grown: Fill, stored: [Fill]) -> Fill {
 }
 
 fn cheapest_passing(region: Region, candidates: [Candidate]) -> Int? {
-  tested claim match result {
+  claim match result {
     some(best) => 0 <= best < candidates.size
-      and passes(region, candidates[best].fill)
+      and test_fill(region, candidates[best].fill)
       and every other in candidates {
-        if passes(region, other.fill) { candidates[best].cost <= other.cost }
+        if test_fill(region, other.fill) { candidates[best].cost <= other.cost }
       }
-    none => every other in candidates { not passes(region, other.fill) }
+    none => every other in candidates { not test_fill(region, other.fill) }
   }
 
   var best: Int? = none
@@ -50,12 +50,14 @@ fn cheapest_passing(region: Region, candidates: [Candidate]) -> Int? {
 
 spec fn passes(region: Region, fill: Fill) -> Bool {
   every span in region.spans {
-    every x in span.left..span.right { admits(region, x, span.y, fill.color_at(x, span.y)) }
+    every x in span.left..span.right { region.targets.admits(fill.color_at(x, span.y), x, span.y) }
   }
 }
 
-spec fn admits(region: Region, x: u16, y: u16, color: Rgb) -> Bool {
-  region.targets.window(x, y).admits(color)
+spec fn is_in_every_window(region: Region, color: Rgb) -> Bool {
+  every span in region.spans {
+    every x in span.left..span.right { region.targets.window(x, span.y).admits(color) }
+  }
 }
 
 simd fn test_fill(region: Region, fill: Fill) -> Bool {
@@ -118,8 +120,8 @@ fn fresh_fills(region: Region, grown: Fill) -> List<Fill> {
 // The flat color nearest to `typical` that passes. This tests every color at once.
 fn flat_color(region: Region, typical: Rgb) -> Rgb? {
   tested claim match result {
-    some(color) => passes(region, :flat(color))
-    none => every color: Rgb { not passes(region, :flat(color)) }
+    some(color) => is_in_every_window(region, color)
+    none => every color: Rgb { not is_in_every_window(region, color) }
   }
 
   var shared = pixel.any_color

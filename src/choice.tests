@@ -51,3 +51,21 @@ test "one pixel that no sample lands on can rule a fill out" (x: u8, y: u8) {
 
   expect chosen(targets, :flat([102; 3]), [:flat([100; 3])]) == :flat([102; 3])
 }
+
+type Level = Int where 0 <= it <= 5
+type Patch = Int where 0 <= it < size
+
+test "a flat color is found exactly when one passes" (
+  first: Level,
+  second: Level,
+  x: Patch,
+  y: Patch,
+) {
+  targets =
+    grays((across, down) => if (across, down) == (x, y) { 100 + second } else { 105 - first })
+  region = Region { spans: all_rows, targets }
+  expect (flat_color(region, [0; 3]) is not none)
+    == List
+      .filled_by(20, level => Fill.flat([u8(95 + level); 3]))
+      .any(fill => test_fill(region, fill))
+}

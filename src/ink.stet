@@ -189,6 +189,25 @@ pub fn decode(bytes: [u8], width: Width, rows: Int) -> List<u8> fails Damaged {
   ink
 }
 
+// Whether `decode` would return this ink. It keeps only a row in memory.
+pub fn decodes_to(bytes: [u8], width: Width, rows: Size, ink: [u8]) -> Bool fails Damaged {
+  claim if succeeds and result { decode(bytes, width, rows) == ink }
+
+  var reader = Reader(bytes, width), at: Size = 0
+  for y in 0..rows {
+    invariant at <= ink.size
+    invariant identical(reader, decode.given(bytes, width, rows).after(y).reader)
+    invariant ink[..at] == decode.given(bytes, width, rows).after(y).ink
+
+    reader.advance()
+    if not ink[at..].starts_with(reader.row) { return false }
+    at += reader.row.size
+  }
+
+  reader.finish()
+  at == ink.size
+}
+
 // The pixels of a chunk whose three neighbors above are all clear, or none if the chunk is short.
 inline fn clear_above(above: [u8], left: Int, up_left: u8) -> u32 {
   if 4 * (left + chunk_size) > above.size { return 0 }

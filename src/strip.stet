@@ -21,7 +21,7 @@ pub fn encode(edit colors: List<u8>, ink: [u8], format: Format) -> Coded {
   require colors.size == 3 * format.width * format.rows, 3 * ink.size == 4 * colors.size
 
   // The ink is preserved exactly.
-  tested claim decode_ink(result.ink, format) == ink
+  claim decode_ink(result.ink, format) == ink
 
   // With the ink on top, every pixel is within the tolerance.
   tested claim looks_alike(
@@ -39,8 +39,14 @@ pub fn encode(edit colors: List<u8>, ink: [u8], format: Format) -> Coded {
 
 // The search is too clever to trust with an artist's work, so its bytes are read back.
 fn encode_visible(targets: Targets, ink: [u8], format: Format) -> Coded {
+  require ink.size == 4 * format.width * format.rows
+  claim decode_ink(result.ink, format) == ink
+
   ink_bytes = ink_layer.encode(ink, format.width)
-  is_exact = decodes_to_ink(ink_bytes, ink, format) catch _ { panic("a strip's ink didn't decode") }
+  is_exact = ink_layer.decodes_to(ink_bytes, format.width, format.rows, ink) catch _ {
+    panic("a strip's ink didn't decode")
+  }
+
   if not is_exact { panic("a strip's ink was changed") }
 
   color_bytes = color_layer.encode(targets, format.tolerance)
@@ -70,17 +76,6 @@ simd fn decodes_to_colors(bytes: [u8], targets: Targets, ink: [u8], format: Form
     }
   }
 
-  true
-}
-
-fn decodes_to_ink(bytes: [u8], ink: [u8], format: Format) -> Bool fails Damaged {
-  var reader = ink_layer.Reader(bytes, format.width)
-  for y in 0..format.rows {
-    reader.advance()
-    if reader.row != ink.chunk(y, 4 * format.width) { return false }
-  }
-
-  reader.finish()
   true
 }
 

@@ -51,8 +51,8 @@ test "the check refuses a level too far, and missing pixels" {
   expect not decodes_to_colors(coded.colors, far, ink, format)
   expect decodes_to_colors(coded.colors[1..], near, ink, format) fails Damaged {}
 
-  expect decodes_to_ink(coded.ink, ink, format)
-  expect not decodes_to_ink(coded.ink, [0, 0, 1, 0, 0, 0, 0, 255], format)
+  expect ink_layer.decodes_to(coded.ink, 2, 1, ink)
+  expect not ink_layer.decodes_to(coded.ink, 2, 1, [0, 0, 1, 0, 0, 0, 0, 255])
 }
 
 // A scene is discs of paint, each with an outline, laid one over another.

@@ -174,8 +174,8 @@ pub simd fn Targets.shared_window(self, spans: [Span]) -> Window {
   for span in spans {
     for block in span.first_block()..=span.last_block() {
       (known, colors) = (@blocks[@index(block, span.y)], @block_colors(block, span.y))
-      inside = blocks.lanes_between(block, span.left, span.right)
-      clear = inside & known.choosy & ~known.soft
+      inside = blocks.lanes_between(block, span.left, span.right) & known.choosy
+      clear = inside & ~known.soft
       for c in 0..3 {
         for k in 0..lanes {
           is_clear = (clear >> k) & 1 == 1
@@ -225,6 +225,7 @@ pub inline fn Targets.window(self, x: u16, y: u16) -> Window {
   window
 }
 
+// The same as asking the window, which is seldom needed.
 pub inline fn Targets.admits(self, color: Rgb, x: u16, y: u16) -> Bool {
   pixel.distance(color, @color(x, y)) <= @tolerance or @window(x, y).admits(color)
 }

@@ -36,3 +36,14 @@ test "every pixel has the plain coder's target" (
   for x in span.left..span.right { shared = shared.overlap(targets.window(x, span.y)) }
   expect targets.shared_window([span]) == shared
 }
+
+test "colors under solid ink leave no trace" (width: Narrow, tolerance: u8, seed: u32) {
+  var rng = random.new(seed)
+  colors = List.filled_by(3 * width, _ => arrays.map([0; 3], _ => u8(rng.below(256))))
+  ink = colors.map(_ => Rgba { color: [9; 3], alpha: [u8(0), 100, 255][rng.below(3)] })
+  scribbled = List.filled_by(colors.size, at => {
+    if ink[at].alpha == 255 { [u8(rng.below(256)); 3] } else { colors[at] }
+  })
+
+  expect of_pixels(scribbled, ink, width, tolerance) == of_pixels(colors, ink, width, tolerance)
+}
