@@ -1,5 +1,4 @@
 // Draws a made-up panel of a webcomic, with the gutter above it.
-import arrays
 import math { tau }
 import random { Rng }
 
@@ -87,7 +86,13 @@ fn Canvas.graded_paint(edit self) -> Paint {
 }
 
 fn mix(first: Color, last: Color, share: F64) -> Color {
-  arrays.map([0, 1, 2], c => first[c] + (last[c] - first[c]) * share.clamp(0.0, 1.0))
+  var mixed = first
+  for c, edit level in mixed { level += (last[c] - level) * share.clamp(0.0, 1.0) }
+  mixed
+}
+
+fn lightened(color: Color, levels: F64) -> Color {
+  [color[0] + levels, color[1] + levels, color[2] + levels]
 }
 
 fn Canvas.color_of(edit self, paint: Paint, x: F64, y: F64) -> Color {
@@ -104,7 +109,7 @@ fn Canvas.color_of(edit self, paint: Paint, x: F64, y: F64) -> Color {
   }
 
   dither = if blend.is_dithered { @between(-1.0, 1.0) } else { 0.0 }
-  arrays.map(mix(blend.first, blend.last, share), level => level + dither)
+  lightened(mix(blend.first, blend.last, share), dither)
 }
 
 fn whole(number: F64) -> Int { number.round().to_int() else panic("a coordinate is finite") }
@@ -212,7 +217,7 @@ fn Canvas.grain(edit self) {
   for (y, left, right) in @spans(@outline(@any_point(), F64(@width) * 0.5)) {
     for x in left..right {
       noise = strength * (@rng.float() - @rng.float())
-      @colors[y * @width + x] = arrays.map(@colors[y * @width + x], level => level + noise)
+      @colors[y * @width + x] = lightened(@colors[y * @width + x], noise)
     }
   }
 }

@@ -1,6 +1,5 @@
 // Works out a fill's colors for a block of pixels at once. They're exactly those of
 // `Fill.color_at`.
-import hint
 import cpu/simd512
 import ./blocks { Planes, block_bytes, lanes }
 import ./fill { Fill, Ramp, Shape, unit }
@@ -186,7 +185,6 @@ const max_along = 1 << 21
 
 // For a steep ramp, or a block that's far from it. A double is exact as far as `max_along`.
 simd fn Gradient.wide_colors(self, left: u16, y: u16) -> Planes {
-  hint.no_inline()
   simd512.enable()
   var positions = [0.0; lanes]
   if @shape is :round(center_x, center_y) {

@@ -1,4 +1,3 @@
-import arrays
 import random
 import ./fill { Length, Place, Stops, max_place }
 
@@ -40,7 +39,9 @@ test "a brush paints the colors in and around a ramp" (seed: u64) {
     start = shape.position(x, y) / unit - (rng.below(2 * length) - length) * (1 + rng.below(10))
     contrast = 1 << rng.below(9)
     stops = List.filled_by(2 + rng.below(1 << rng.below(5)), _ => {
-      arrays.map([0; 3], _ => u8(128 - contrast / 2 + rng.below(contrast)))
+      var stop = [u8(0); 3]
+      for edit level in stop { level = u8(128 - contrast / 2 + rng.below(contrast)) }
+      stop
     })
 
     expect_same_colors(:graded(shape, Ramp(start, length, stops)), x, y)

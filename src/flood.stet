@@ -1,6 +1,5 @@
 // Finds the connected pixels that a fill passes for, a span at a time. The order of the spans
 // decides which pixels are sampled, and so it shows in the file.
-import hint
 import cpu/simd512
 import ./blocks { all_lanes, block_of, has_lane, lane_of, lanes, lanes_from, lanes_through }
 import ./borders { Span }
@@ -85,7 +84,6 @@ inline fn Flooder.free_lanes(edit self, brush: Brush, index: Int, wanted: u64) -
 }
 
 simd fn Flooder.test_block(edit self, brush: Brush, index: Int) {
-  hint.no_inline()
   simd512.enable()
   (left, y) = (@x_of(index * lanes), @y_of(index * lanes))
   edit known = @blocks[index]

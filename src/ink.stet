@@ -3,7 +3,6 @@
 // Most of a row of line art is the same as the row above, so each row is cut into chunks, and one
 // bit says whether a chunk repeats the one above it. In the others, each pixel's alpha is guessed
 // from its neighbors, and its color is usually that of the last pixel.
-import hint
 import masks
 import ./netpbm { Width }
 import ./pixel
@@ -309,14 +308,12 @@ inline fn ColorModel.write(edit self, edit out: Encoder, above: [u8], x: Int, co
     out.bit(edit @is_last[Int(@has_changed)], true)
     @has_changed = false
   } else {
-    hint.cold_path()
     out = @write_change(replace(edit out, Encoder()), color_at(above, x), color)
   }
 }
 
 // A new color is coded by how each channel changed, less the change in the channel before it.
 fn ColorModel.write_change(edit self, take coder: Encoder, above: u32, color: u32) -> Encoder {
-  hint.no_inline()
   var out = coder
   out.bit(edit @is_last[Int(@has_changed)], false)
   out.bit(edit @is_above, color == above)
@@ -337,7 +334,6 @@ inline fn ColorModel.read(edit self, edit input: Decoder, above: [u8], x: Int) -
   if input.bit(edit @is_last[Int(@has_changed)]) {
     @has_changed = false
   } else {
-    hint.cold_path()
     input = @read_change(input, color_at(above, x))
   }
 
@@ -345,7 +341,6 @@ inline fn ColorModel.read(edit self, edit input: Decoder, above: [u8], x: Int) -
 }
 
 fn ColorModel.read_change(edit self, coder: Decoder, above: u32) -> Decoder fails Damaged {
-  hint.no_inline()
   var input = coder
   @has_changed = true
   if input.bit(edit @is_above) {

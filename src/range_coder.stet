@@ -1,6 +1,5 @@
 // An adaptive binary range coder. Each bit is coded with `Odds` that learn from the bits before it,
 // so a bit that's easy to guess takes a small fraction of a bit in the output.
-import hint
 
 // What every part of the decoder fails with when its bytes can't have come from the encoder.
 pub data Damaged {}
@@ -157,7 +156,6 @@ inline fn Encoder.narrow(edit self, split: u32, ones: Ones) {
   @low += split & mask
   @range = split ^ ((split ^ (@range - split)) & mask)
   while @range < min_range {
-    hint.cold_path()
     shift_out(edit @bytes, @low)
     @low = (@low & 0xff_ffff) << 8
     @range <<= 8
@@ -264,7 +262,6 @@ inline fn Decoder.narrow(edit self, split: u32) -> Ones {
 
 inline fn Decoder.refill(edit self) {
   while @range < min_range {
-    hint.cold_path()
     @offset = (@offset << 8) | u32(@bytes.get(@at) else fail Damaged {})
     @range <<= 8
     @at += 1

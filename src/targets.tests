@@ -1,8 +1,11 @@
-import arrays
 import random
 import ./plain/target as plain
 
 type Narrow = Int where 1 <= it <= 140
+
+fn any_color(edit rng: random.Rng) -> Rgb {
+  [u8(rng.below(256)), u8(rng.below(256)), u8(rng.below(256))]
+}
 
 test "every pixel has the plain coder's target" (
   width: Narrow,
@@ -11,7 +14,7 @@ test "every pixel has the plain coder's target" (
   seed: u32,
 ) {
   var rng = random.new(seed)
-  colors = List.filled_by(3 * width, _ => arrays.map([0; 3], _ => u8(rng.below(256))))
+  colors = List.filled_by(3 * width, _ => any_color(edit rng))
   ink = colors.map(_ => Rgba {
     color: [u8(rng.below(256)); 3],
     alpha: if rng.below(512) < inked { u8(min(rng.below(300), 255)) } else { 0 },
@@ -39,7 +42,7 @@ test "every pixel has the plain coder's target" (
 
 test "colors under solid ink leave no trace" (width: Narrow, tolerance: u8, seed: u32) {
   var rng = random.new(seed)
-  colors = List.filled_by(3 * width, _ => arrays.map([0; 3], _ => u8(rng.below(256))))
+  colors = List.filled_by(3 * width, _ => any_color(edit rng))
   ink = colors.map(_ => Rgba { color: [9; 3], alpha: [u8(0), 100, 255][rng.below(3)] })
   scribbled = List.filled_by(colors.size, at => {
     if ink[at].alpha == 255 { [u8(rng.below(256)); 3] } else { colors[at] }
