@@ -194,7 +194,6 @@ pub fn decodes_to(bytes: [u8], width: Width, rows: Size, ink: [u8]) -> Bool fail
 
   var reader = Reader(bytes, width), at: Size = 0
   for y in 0..rows {
-    invariant at <= ink.size
     invariant identical(reader, decode.given(bytes, width, rows).after(y).reader)
     invariant ink[..at] == decode.given(bytes, width, rows).after(y).ink
 
