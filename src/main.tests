@@ -74,6 +74,38 @@ test "layers that don't fit together are refused, and nothing is written" with s
   })
 }
 
+// Each of its two strips is large enough to be left in the file, in both layers.
+const large_colors: List<u8> = concat(["P6\n128 180\n255\n", List.filled(3 * 128 * 180, u8(200))])
+
+const large_ink: List<u8> =
+  concat(["P7 WIDTH 128 HEIGHT 180 DEPTH 4 MAXVAL 255 ENDHDR\n", List.filled(4 * 128 * 180, u8(0))])
+
+const encode_large = "encode colors ink -o coded --strip-rows 90"
+
+test "a large picture is refused if it's cut short or runs on" with scenarios {
+  with_layers(() => {
+    write_file("colors", large_colors)
+    write_file("ink", large_ink)
+    for layer in ["colors", "ink"] {
+      whole = contents(layer)
+      for missing in [1, 5000, whole.size / 2 + 5000] {
+        write_file(layer, whole[..whole.size - missing])
+        expect run_command(encode_large) == refusal(1, "{layer}: the picture is cut short")
+      }
+
+      write_file(layer, concat([whole, "x"]))
+      expect run_command(encode_large)
+        == refusal(1, "{layer}: there's more data after the picture's last row")
+      write_file(layer, whole)
+    }
+
+    expect read_file_bytes("coded") is none
+    expect run_command(encode_large) == CommandResult {}
+    expect run_command("decode coded -o page") == CommandResult {}
+    expect contents("page") == large_colors
+  })
+}
+
 test "an input is never overwritten" with scenarios {
   with_layers(() => {
     expect run_command(encode_it) == CommandResult {}
