@@ -1,0 +1,64 @@
+#!/usr/bin/env python3
+"""A strip that has come down a pipe is drawn at once, by the built program, $PROGRAM."""
+import os
+import select
+import struct
+import subprocess
+
+PROGRAM = os.environ["PROGRAM"]
+HEADER_SIZE, FRAME_HEAD_SIZE, STRIPS = 17, 12, 4
+
+# This only ends a test that has failed. One that passes never waits for it.
+PATIENCE = 30
+
+
+def encode(width, strip_rows):
+    """Returns the file's header and frames, and the picture's header and strips."""
+    height = STRIPS * strip_rows
+    head = b"P6\n%d %d\n255\n" % (width, height)
+    strips = [bytes([number, 100, 200]) * (width * strip_rows) for number in range(STRIPS)]
+    with open("ink.pam", "wb") as file:
+        file.write(b"P7 WIDTH %d HEIGHT %d DEPTH 2 MAXVAL 255 ENDHDR\n" % (width, height))
+        file.write(bytes(2 * width * height))
+    coded = subprocess.run(
+        [PROGRAM, *f"encode - ink.pam -t 0 --strip-rows {strip_rows} -o -".split()],
+        input=head + b"".join(strips), stdout=subprocess.PIPE, check=True).stdout
+
+    at, frames = HEADER_SIZE, []
+    while at < len(coded):
+        size = FRAME_HEAD_SIZE + sum(struct.unpack_from("<II", coded, at))
+        frames.append(coded[at:at + size])
+        at += size
+    return coded[:HEADER_SIZE], frames, head, strips
+
+
+def expect_output(pipe, expected, what):
+    seen = b""
+    while len(seen) < len(expected):
+        assert select.select([pipe], [], [], PATIENCE)[0], f"{what}: got {len(seen)} of {len(expected)} bytes"
+        piece = pipe.read(len(expected) - len(seen))
+        assert piece, f"{what}: the output ended"
+        seen += piece
+    assert seen == expected, what
+
+
+# A large strip is a job by itself. Small ones share a job, and are smaller than any buffer.
+for width, strip_rows in [(800, 256), (800, 30), (3, 2)]:
+    header, frames, head, strips = encode(width, strip_rows)
+
+    # With each strip comes none of the next, or part of its head, or all of it but a byte.
+    for ahead in [0, 5, -1]:
+        coded, sent = header + b"".join(frames), 0
+        with subprocess.Popen([PROGRAM, "decode", "-", "-o", "-"], bufsize=0,
+                              stdin=subprocess.PIPE, stdout=subprocess.PIPE) as decoder:
+            for number in range(STRIPS):
+                end = len(header + b"".join(frames[:number + 1]))
+                if number + 1 < STRIPS:
+                    end += ahead % len(frames[number + 1])
+                decoder.stdin.write(coded[sent:end])
+                sent = end
+                expected = (head if number == 0 else b"") + strips[number]
+                expect_output(decoder.stdout, expected, f"strip {number} of {width}x{strip_rows}")
+            decoder.stdin.close()
+            assert decoder.stdout.read() == b""
+        assert decoder.returncode == 0
