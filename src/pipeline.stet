@@ -102,6 +102,9 @@ inline fn lead<Source: Strips + Owned, Scratch: Copy + Owned>(
   var started = 0, written = 0, workers = 0, has_ended = false, own = scratch
   core_count = cores.count()
   while not has_ended or written < started {
+    // However tall the episode is, only this many jobs are held. The source's ending counts as one.
+    invariant started - written <= max(plan.jobs_per_core * core_count, 1) + Int(has_ended)
+
     has_room = started - written < plan.jobs_per_core * core_count
     if not has_ended and (started == written or (has_room and source.is_ready())) {
       (strips, ending) = next_strips(edit source, plan.header)
