@@ -2,6 +2,7 @@
 // pixel of a block, and the leftmost is bit 0.
 
 import masks
+import ./pixel { Rgb }
 
 pub const lanes = 64
 pub const block_bytes = 3 * lanes
@@ -9,8 +10,15 @@ pub const block_bytes = 3 * lanes
 // A block's red, green and blue.
 pub type Planes = [[u8; lanes]; 3]
 
+pub spec fn color_in(planes: Planes, k: Int) -> Rgb {
+  require 0 <= k < lanes
+
+  [planes[0][k], planes[1][k], planes[2][k]]
+}
+
 pub inline fn split(bytes: [u8]) -> Planes {
   require bytes.size == block_bytes
+  claim every k in 0..lanes { color_in(result, k) == pixel.rgb_at(bytes, k) }
 
   var planes = [[u8(0); lanes]; 3]
   for c in 0..3 {
@@ -32,6 +40,10 @@ pub inline fn join(planes: Planes, edit bytes: [u8]) {
 
 // For each pixel, the largest difference in any channel.
 pub inline fn distances(first: Planes, second: Planes) -> [u8; lanes] {
+  claim every k in 0..lanes {
+    result[k] == pixel.distance(color_in(first, k), color_in(second, k))
+  }
+
   var largest = [u8(0); lanes]
   for c in 0..3 {
     for k in 0..lanes {
@@ -50,13 +62,25 @@ pub inline fn lane_of(x: Int) -> masks.Lane64 { x & (lanes - 1) }
 pub const all_lanes: u64 = u64.max_value()
 
 // The lanes from that of column `x` to the end of its block.
-pub inline fn lanes_from(x: Int) -> u64 { all_lanes <<% lane_of(x) }
+pub inline fn lanes_from(x: Int) -> u64 {
+  claim every k in 0..lanes { has_bit(result, k) == (k >= lane_of(x)) }
+
+  all_lanes <<% lane_of(x)
+}
 
 // The lanes from the start of its block up to and including that of column `x`.
-pub inline fn lanes_through(x: Int) -> u64 { all_lanes >> (lanes - 1 - lane_of(x)) }
+pub inline fn lanes_through(x: Int) -> u64 {
+  claim every k in 0..lanes { has_bit(result, k) == (k <= lane_of(x)) }
+
+  all_lanes >> (lanes - 1 - lane_of(x))
+}
 
 // The lanes of a block that are in the columns from `left` up to `right`, which it overlaps.
 pub inline fn lanes_between(block: Int, left: Int, right: Int) -> u64 {
+  claim if block >= 0 and left < (block + 1) * lanes and block * lanes < right {
+    every k in 0..lanes { has_bit(result, k) == (left <= block * lanes + k < right) }
+  }
+
   lanes_from(max(left, block * lanes)) & lanes_through(min(right, (block + 1) * lanes) - 1)
 }
 

@@ -121,3 +121,37 @@ pub inline fn distance(first: Rgb, second: Rgb) -> Int {
   blue = (Int(first[2]) - second[2]).abs()
   max(red, max(green, blue))
 }
+
+// Ink can only bring two colors closer together.
+pub proof fn near_colors_look_alike(first: Rgb, second: Rgb, ink: Rgba, tolerance: u8) {
+  claim if distance(first, second) <= tolerance { looks_alike(first, second, ink, tolerance) }
+
+  prove every c in 0..3 {
+    (
+      Int(blend(first[c], ink.color[c], ink.alpha)) - blend(second[c], ink.color[c], ink.alpha)
+    ).abs() <= (Int(first[c]) - second[c]).abs()
+  } by {
+    blend_narrows(first[c], second[c], ink.color[c], ink.alpha)
+  }
+}
+
+proof fn blend_narrows(first: u8, second: u8, over: u8, alpha: u8) {
+  claim (Int(blend(first, over, alpha)) - blend(second, over, alpha)).abs()
+    <= (Int(first) - second).abs()
+}
+
+// A pixel of a picture that has three bytes for each, or four.
+pub spec fn rgb_at(bytes: [u8], at: Int) -> Rgb {
+  [byte_at(bytes, 3 * at), byte_at(bytes, 3 * at + 1), byte_at(bytes, 3 * at + 2)]
+}
+
+pub spec fn rgba_at(bytes: [u8], at: Int) -> Rgba {
+  Rgba {
+    color: [byte_at(bytes, 4 * at), byte_at(bytes, 4 * at + 1), byte_at(bytes, 4 * at + 2)],
+    alpha: byte_at(bytes, 4 * at + 3),
+  }
+}
+
+pub spec fn byte_at(bytes: [u8], at: Int) -> u8 {
+  if 0 <= at < bytes.size { bytes[at] } else { 0 }
+}
