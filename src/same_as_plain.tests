@@ -7,8 +7,7 @@ import ./strip { Coded, Format }
 
 fn expect_same(colors: [u8], ink: [u8], format: Format) -> Coded {
   (color_pixels, ink_pixels) = (netpbm.to_rgb(colors, :rgb), netpbm.to_rgba(ink, :rgb_alpha))
-  var buffer = copy colors
-  coded = strip.encode(edit buffer, ink, format)
+  coded = strip.encode_copy(copy colors, ink, format)
   expect coded == plain.encode(color_pixels, ink_pixels, format)
   expect_same_page(coded, format)
   coded

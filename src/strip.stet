@@ -8,6 +8,7 @@ import ./page
 import ./pixel { Rgb, Rgba }
 import ./range_coder { Damaged }
 import ./targets { Targets }
+import ./visible
 
 // The tallest and widest strip of noise still has a size that fits its 32-bit field in the file.
 pub type Rows = Int where 1 <= it <= 1024
@@ -23,6 +24,10 @@ pub fn encode(edit colors: List<u8>, ink: [u8], format: Format) -> Coded {
   // The ink is preserved exactly.
   claim decode_ink(result.ink, format) == ink
 
+  // The bytes depend on the colors only by way of the targets.
+  claim result
+    == encode_visible(Targets(old colors, ink, format.width, format.tolerance), ink, format)
+
   // With the ink on top, every pixel is within the tolerance.
   tested claim looks_alike(
     decode_colors(result.colors, format).pixels,
@@ -35,6 +40,33 @@ pub fn encode(edit colors: List<u8>, ink: [u8], format: Format) -> Coded {
   coded = encode_visible(targets, ink, format)
   colors = targets.into_buffer()
   coded
+}
+
+// `encode` for a caller that keeps its colors, as a claim has to.
+pub fn encode_copy(colors: List<u8>, ink: [u8], format: Format) -> Coded {
+  claim result == encode_visible(Targets(colors, ink, format.width, format.tolerance), ink, format)
+
+  var buffer = copy colors
+  encode(edit buffer, ink, format)
+}
+
+// Colors that are wholly hidden by opaque ink make no difference to a strip's bytes.
+pub proof fn hidden_colors_change_nothing(
+  first: List<u8>,
+  second: List<u8>,
+  ink: [u8],
+  format: Format,
+) {
+  require first.size == 3 * format.width * format.rows, second.size == first.size
+  require ink.size == 4 * format.width * format.rows
+  require visible.differ_only_under_solid_ink(first, second, ink)
+  claim if encode_copy(first, ink, format) returns one
+      and encode_copy(second, ink, format) returns other {
+    one == other
+  }
+
+  visible.hidden_colors_leave_no_trace(first, second, ink, format.width, u16(format.rows))
+  division_is_unique(ink.size, 4 * format.width, format.rows, 0)
 }
 
 // The search is too clever to trust with an artist's work, so its bytes are read back.

@@ -11,8 +11,7 @@ fn plain_level(under: u8, ink: Rgba, channel: Int) -> F64 {
 }
 
 fn encode_pixels(colors: [Rgb], ink: [Rgba], format: Format) -> Coded {
-  var bytes = netpbm.from_rgb(colors)
-  encode(edit bytes, netpbm.from_rgba(ink), format)
+  encode_copy(netpbm.from_rgb(colors), netpbm.from_rgba(ink), format)
 }
 
 fn expect_faithful(colors: [Rgb], ink: [Rgba], format: Format) -> Coded {

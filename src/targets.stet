@@ -1,6 +1,5 @@
 // What the encoder aims for: at each pixel, a color and the window of colors that may stand in for
-// it. The search is given only this, and the colors under solid ink are blacked out here, which is
-// how they're kept out of every choice that it makes.
+// it. The search is given only this, and never the artist's color layer.
 import masks
 import cpu/simd512
 import ./blocks { Planes, block_bytes, has_lane, lane_of, lanes }
@@ -8,6 +7,7 @@ import ./borders { Span }
 import ./brush { Brush }
 import ./netpbm { Width }
 import ./pixel { Rgb, Rgba, Window }
+import ./visible
 
 // Most windows are just the tolerance on each side of the color. The exceptions are the pixels that
 // admit every color, and so aren't `choosy`, and the `soft` ones, which are under partly clear ink.
@@ -26,59 +26,70 @@ pub type Targets {
   softs: List<Soft>,
 }
 
-// `colors` has three bytes for each pixel, and `ink` has four. The colors are rearranged in the
-// list that they came in.
-pub simd fn Targets.new(take colors: List<u8>, ink: [u8], width: Width, tolerance: u8) -> Targets {
+// `colors` has three bytes for each pixel, and `ink` has four.
+pub fn Targets.new(take colors: List<u8>, ink: [u8], width: Width, tolerance: u8) -> Targets {
   require 4 * colors.size == 3 * ink.size, ink.size % (4 * width) == 0
 
+  rows = u16(ink.size / (4 * width))
+  of_planes(visible.planes(colors, ink, width, rows), ink, width, rows, tolerance)
+}
+
+simd fn of_planes(
+  take planes: List<u8>,
+  ink: [u8],
+  width: Width,
+  rows: u16,
+  tolerance: u8,
+) -> Targets {
   simd512.enable()
-  (rows, blocks_across) = (ink.size / (4 * width), width.ceil_div(lanes))
-  var all = List.filled(rows * blocks_across, Block { choosy: 0, soft: 0, first_soft: 0 })
-  var planes = colors, softs = List<Soft>(), last_block = [u8(0); 4 * lanes]
-  planes.grow_to(all.size * block_bytes, 0)
-
-  // Rows are padded to whole blocks, so working from the end overwrites nothing that's still
-  // needed.
-  for y in reverse 0..rows {
-    for block in reverse 0..blocks_across {
-      (at, index) = (y * width + block * lanes, y * blocks_across + block)
-      inside = blocks.lanes_between(block, 0, width)
-      is_last = 4 * (at + lanes) > ink.size
-      if is_last { last_block[..ink.size - 4 * at].copy_from(ink[4 * at..]) }
-      over = if is_last { last_block[..] } else { ink[4 * at..4 * (at + lanes)] }
-      under = planes[3 * at..3 * at + block_bytes]
-
-      var alpha = [u8(0); lanes]
-      for k in 0..lanes { alpha[k] = over[4 * k + 3] }
-      clear = masks.bitmask_x64(k => alpha[k] == 0) & inside
-      visible = masks.bitmask_x64(k => alpha[k] != pixel.solid) & inside
-      var split = blocks.split(under), choosy = clear
-      if tolerance >= 128 {
-        choosy &= ~(near(split, 0, tolerance) & near(split, 255, tolerance))
-      }
-
-      first_soft = u32(softs.size)
-      soft = add_softs(edit softs, under, over, visible & ~clear, tolerance)
-      all[index] = Block { choosy: choosy | soft, soft, first_soft }
-
-      edit stored = planes.chunk(index, block_bytes)
-      for c in 0..3 {
-        for k in 0..lanes {
-          stored[c * lanes + k] = if (visible >> k) & 1 == 1 { split[c][k] } else { 0 }
-        }
-      }
+  blocks_across = width.ceil_div(lanes)
+  var all = List<Block>(), softs = List<Soft>()
+  all.reserve(rows * blocks_across)
+  for y in 0..rows {
+    for block in 0..blocks_across {
+      under = planes.chunk(y * blocks_across + block, block_bytes)
+      over = visible.block_ink(ink, y * width + block * lanes)
+      all.push(describe(under, over, blocks.lanes_between(block, 0, width), tolerance, edit softs))
     }
   }
 
-  Targets {
-    width,
-    rows: u16(rows),
-    blocks_across: u16(blocks_across),
-    tolerance,
-    planes,
-    blocks: all,
-    softs,
+  Targets { width, rows, blocks_across: u16(blocks_across), tolerance, planes, blocks: all, softs }
+}
+
+// `inside` has the lanes that aren't padding.
+inline fn describe(
+  under: [u8],
+  over: [u8],
+  inside: u64,
+  tolerance: u8,
+  edit softs: List<Soft>,
+) -> Block {
+  require under.size == block_bytes, over.size == 4 * lanes
+
+  var alpha = [u8(0); lanes]
+  for k in 0..lanes { alpha[k] = over[4 * k + 3] }
+  clear = masks.bitmask_x64(k => alpha[k] == 0) & inside
+  shown = masks.bitmask_x64(k => alpha[k] != pixel.solid) & inside
+  var choosy = clear
+  if tolerance >= 128 {
+    colors = load(under)
+    choosy &= ~(near(colors, 0, tolerance) & near(colors, 255, tolerance))
   }
+
+  first_soft = u32(softs.size)
+  soft = add_softs(edit softs, under, over, shown & ~clear, tolerance)
+  Block { choosy: choosy | soft, soft, first_soft }
+}
+
+inline fn load(stored: [u8]) -> Planes {
+  require stored.size == block_bytes
+
+  var planes = [[u8(0); lanes]; 3]
+  for c in 0..3 {
+    for k in 0..lanes { planes[c][k] = stored[c * lanes + k] }
+  }
+
+  planes
 }
 
 // Gives back the list that the colors came in, to be used again.
@@ -108,7 +119,7 @@ inline fn add_softs(
     k = masks.first_set_bit(left)
     left = masks.clear_first_set_bit(left)
     ink = Rgba { color: [over[4 * k], over[4 * k + 1], over[4 * k + 2]], alpha: over[4 * k + 3] }
-    window = Window.of([under[3 * k], under[3 * k + 1], under[3 * k + 2]], ink, tolerance)
+    window = Window.of([under[k], under[lanes + k], under[2 * lanes + k]], ink, tolerance)
     if window == pixel.any_color {
       listed &= ~(u64(1) << k)
     } else {
@@ -129,13 +140,7 @@ inline fn Targets.soft(self, block: Block, x: Int) -> Soft {
 pub inline fn Targets.choosy(self, block: u16, y: u16) -> u64 { @blocks[@index(block, y)].choosy }
 
 pub inline fn Targets.block_colors(self, block: u16, y: u16) -> Planes {
-  stored = @planes.chunk(@index(block, y), block_bytes)
-  var planes = [[u8(0); lanes]; 3]
-  for c in 0..3 {
-    for k in 0..lanes { planes[c][k] = stored[c * lanes + k] }
-  }
-
-  planes
+  load(@planes.chunk(@index(block, y), block_bytes))
 }
 
 // Those of the `wanted` pixels of a block that don't admit the colors that are tried.

@@ -1,0 +1,184 @@
+// The colors that can be seen, in blocks. Those under solid ink are blacked out here, before the
+// encoder looks at any, which is how they're kept out of every choice that it makes.
+import masks
+import cpu/simd512
+import ./blocks { block_bytes, lanes }
+import ./netpbm { Width }
+import ./pixel { Rgb, Rgba, byte_at, rgb_at, rgba_at }
+
+// Each row is padded to whole blocks, and each block has its red, green and blue in turn. `colors`
+// has three bytes for each pixel, and `ink` has four. The colors are rearranged in the list that
+// they came in.
+pub simd fn planes(take colors: List<u8>, ink: [u8], width: Width, rows: u16) -> List<u8> {
+  require colors.size == 3 * width * rows, ink.size == 4 * width * rows
+  claim result.size == block_bytes * (rows * width.ceil_div(lanes))
+  claim every index in 0..rows * width.ceil_div(lanes) {
+    has_block(result, colors, ink, width, index)
+  }
+
+  simd512.enable()
+  blocks_across = width.ceil_div(lanes)
+  spec count = rows * blocks_across
+  spec original = colors
+  var all = colors
+  proof mul_monotonic(width, lanes * blocks_across, rows)
+  all.grow_to(rows * blocks_across * block_bytes, 0)
+
+  // Working from the end overwrites nothing that's still needed.
+  for y in reverse 0..rows {
+    invariant is_done_from(all, original, ink, width, count, y * blocks_across)
+
+    for block in reverse 0..blocks_across {
+      invariant is_done_from(all, original, ink, width, count, y * blocks_across + block)
+
+      (at, index) = (y * width + block * lanes, y * blocks_across + block)
+      proof block_place(block, y, width, rows)
+      over = block_ink(ink, at)
+      shown = masks.bitmask_x64(k => over[4 * k + 3] != pixel.solid)
+        & blocks.lanes_between(block, 0, width)
+      split = blocks.split(all[3 * at..3 * at + block_bytes])
+      prove every k in 0..lanes {
+        color_in_lane(original, ink, width, index, k)
+          == if has_bit(shown, k) { blocks.color_in(split, k) } else { [0, 0, 0] }
+      }
+
+      spec before = all
+      store(split, shown, edit all.chunk(index, block_bytes))
+      prove has_block(all, original, ink, width, index)
+      prove every later in index + 1..count { has_block(all, original, ink, width, later) } by {
+        prove has_block(before, original, ink, width, later)
+        prove every k in 0..lanes {
+          stored_color(all, later, k) == stored_color(before, later, k)
+        }
+      }
+    }
+  }
+
+  all
+}
+
+inline fn store(colors: blocks.Planes, shown: u64, edit stored: [u8]) {
+  require stored.size == block_bytes
+  claim every k in 0..lanes {
+    stored_color(stored, 0, k)
+      == if has_bit(shown, k) { blocks.color_in(colors, k) } else { [0, 0, 0] }
+  }
+
+  for c in 0..3 {
+    for k in 0..lanes {
+      stored[c * lanes + k] = if (shown >> k) & 1 == 1 { colors[c][k] } else { 0 }
+    }
+  }
+}
+
+// A block of ink, from pixel `at` on. If the strip ends first, the rest is clear.
+pub inline fn block_ink(ink: [u8], at: Size) -> [u8; 4 * lanes] {
+  require 4 * at <= ink.size
+  claim every k in 0..lanes { rgba_at(result, k) == rgba_at(ink, at + k) }
+
+  var block = [u8(0); 4 * lanes]
+  if 4 * (at + lanes) <= ink.size {
+    block[..].copy_from(ink[4 * at..4 * (at + lanes)])
+  } else {
+    block[..ink.size - 4 * at].copy_from(ink[4 * at..])
+  }
+
+  prove every i in 0..4 * lanes { block[i] == byte_at(ink, 4 * at + i) }
+  block
+}
+
+pub spec fn stored_color(planes: [u8], index: Int, k: Int) -> Rgb {
+  start = block_bytes * index + k
+  [byte_at(planes, start), byte_at(planes, start + lanes), byte_at(planes, start + 2 * lanes)]
+}
+
+// The picture's pixel that's in the block's first lane, and how many lanes have one.
+pub spec fn first_pixel(index: Int, width: Width) -> Int {
+  opaque
+  index / width.ceil_div(lanes) * width + index % width.ceil_div(lanes) * lanes
+}
+
+pub spec fn lane_count(index: Int, width: Width) -> Int {
+  opaque
+  min(width - index % width.ceil_div(lanes) * lanes, lanes)
+}
+
+pub proof fn block_place(block: Int, y: Int, width: Width, rows: Int) {
+  require 0 <= block < width.ceil_div(lanes), 0 <= y < rows
+
+  spec index = y * width.ceil_div(lanes) + block
+  claim 0 <= index < rows * width.ceil_div(lanes)
+  claim first_pixel(index, width) == y * width + block * lanes
+  claim lane_count(index, width) == min(width - block * lanes, lanes)
+  claim 0 <= y * width + block * lanes <= lanes * index
+  claim y * width + width <= width * rows
+
+  index_splits(y, block, width.ceil_div(lanes))
+  mul_monotonic(width, lanes * width.ceil_div(lanes), y)
+  mul_monotonic(y + 1, rows, width)
+  mul_monotonic(y + 1, rows, width.ceil_div(lanes))
+}
+
+// The padding is as if it were under solid ink.
+pub spec fn ink_in_lane(ink: [u8], width: Width, index: Int, k: Int) -> Rgba {
+  if k < lane_count(index, width) {
+    rgba_at(ink, first_pixel(index, width) + k)
+  } else {
+    Rgba { color: [0, 0, 0], alpha: pixel.solid }
+  }
+}
+
+pub spec fn color_in_lane(colors: [u8], ink: [u8], width: Width, index: Int, k: Int) -> Rgb {
+  is_hidden = ink_in_lane(ink, width, index, k).alpha == pixel.solid
+  if is_hidden { [0, 0, 0] } else { rgb_at(colors, first_pixel(index, width) + k) }
+}
+
+pub spec fn has_block(planes: [u8], colors: [u8], ink: [u8], width: Width, index: Int) -> Bool {
+  every k in 0..lanes {
+    stored_color(planes, index, k) == color_in_lane(colors, ink, width, index, k)
+  }
+}
+
+// The blocks from `first` on are in place, and the bytes before them are still the picture's.
+spec fn is_done_from(
+  all: [u8],
+  colors: [u8],
+  ink: [u8],
+  width: Width,
+  count: Int,
+  first: Int,
+) -> Bool {
+  all.size == block_bytes * count
+    and (every index in first..count { has_block(all, colors, ink, width, index) })
+    and every at in 0..min(block_bytes * first, colors.size) { byte_at(all, at) == colors[at] }
+}
+
+pub spec fn differ_only_under_solid_ink(first: [u8], second: [u8], ink: [u8]) -> Bool {
+  every at in 0..ink.size / 4 {
+    rgba_at(ink, at).alpha == 255 or rgb_at(first, at) == rgb_at(second, at)
+  }
+}
+
+pub proof fn hidden_colors_leave_no_trace(
+  first: List<u8>,
+  second: List<u8>,
+  ink: [u8],
+  width: Width,
+  rows: u16,
+) {
+  require first.size == 3 * width * rows, second.size == first.size, ink.size == 4 * width * rows
+  require differ_only_under_solid_ink(first, second, ink)
+  claim planes(first, ink, width, rows) == planes(second, ink, width, rows)
+
+  (one, other) = (planes(first, ink, width, rows), planes(second, ink, width, rows))
+  across = width.ceil_div(lanes)
+  prove every at in 0..one.size { one[at] == other[at] } by {
+    (index, k) = (at / block_bytes, at % lanes)
+    quotient_bound(index, across, rows)
+    block_place(index % across, index / across, width, rows)
+    prove has_block(one, first, ink, width, index) and has_block(other, second, ink, width, index)
+    prove color_in_lane(first, ink, width, index, k) == color_in_lane(second, ink, width, index, k)
+    prove stored_color(one, index, k) == stored_color(other, index, k)
+    cases at % block_bytes / lanes
+  }
+}
