@@ -85,3 +85,29 @@ pub inline fn lanes_between(block: Int, left: Int, right: Int) -> u64 {
 }
 
 pub inline fn has_lane(mask: u64, x: Int) -> Bool { (mask >> lane_of(x)) & 1 == 1 }
+
+// How many of the mask's lanes come before lane `k`.
+pub spec fn rank(mask: u64, k: Int) -> Int {
+  claim 0 <= result <= max(k, 0)
+
+  if k <= 0 { 0 } else { rank(mask, k - 1) + Int(has_bit(mask, k - 1)) }
+}
+
+pub inline fn count_before(mask: u64, x: Int) -> Int {
+  claim result == rank(mask, lane_of(x))
+
+  proof rank_is_count(mask, lane_of(x))
+  (mask & ~lanes_from(x)).count_ones()
+}
+
+proof fn rank_is_count(mask: u64, k: Int) {
+  require 0 <= k < lanes
+  decreases k
+  claim rank(mask, k) == (mask & ~(all_lanes <<% k)).count_ones()
+
+  if k > 0 {
+    rank_is_count(mask, k - 1)
+    prove (mask & ~(all_lanes <<% k)).count_ones()
+      == (mask & ~(all_lanes <<% (k - 1))).count_ones() + Int(has_bit(mask, k - 1)) by bits
+  }
+}

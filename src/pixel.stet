@@ -65,6 +65,21 @@ pub inline fn Window.of(color: Rgb, ink: Rgba, tolerance: u8) -> Window {
   Window { low: [red.0, green.0, blue.0], high: [red.1, green.1, blue.1] }
 }
 
+// The window of a pixel that has no ink.
+pub inline fn Window.around(color: Rgb, tolerance: u8) -> Window {
+  claim every other: Rgb {
+    result.admits(other) == (distance(other, color) <= tolerance)
+  }
+
+  var window = Window { low: color, high: color }
+  for c in 0..3 {
+    window.low[c] = color[c].saturating_sub(tolerance)
+    window.high[c] = color[c].saturating_add(tolerance)
+  }
+
+  window
+}
+
 pub inline fn Window.admits(self, color: Rgb) -> Bool {
   (@low[0] <= color[0])
     & (color[0] <= @high[0])
