@@ -15,7 +15,7 @@ pub type Canvas {
   pub readonly top: u16 = 0,
   pub readonly bottom: u16 = 0,
 
-  rows: u16,
+  pub readonly rows: u16,
   brushes: List<Brush>,
   runs: List<Run>,
   next_run: Size = 0,
@@ -24,9 +24,12 @@ pub type Canvas {
   // a block of them after it.
   pixels: List<u8>,
 }
+  claim @top <= @bottom <= @rows and @bottom <= @top + band_rows
 
 // The runs have to cover the strip in reading order.
 pub fn Canvas.new(fills: [Fill], take runs: List<Run>, width: Width, rows: u16) -> Canvas {
+  claim result.width == width and result.rows == rows and result.bottom == 0
+
   pixels = List.filled((min(rows, band_rows) + 1) * stride(width), u8(0))
   Canvas { width, rows, brushes: fills.map(fill => Brush(fill)), runs, pixels }
 }
@@ -35,6 +38,9 @@ inline fn stride(width: Width) -> Size { 3 * (width + lanes + 2) }
 
 // Paints the next band, or returns false if there are no more.
 pub fn Canvas.advance(edit self) -> Bool {
+  claim result == (old @bottom < @rows) and @width == old @width and @rows == old @rows
+  claim if result { @top == old @bottom < @bottom }
+
   if @bottom == @rows { return false }
   size = stride(@width)
   if @bottom > 0 { @pixels.copy_items(band_rows * size, 0, size) }

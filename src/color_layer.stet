@@ -114,6 +114,10 @@ pub type Reader {
 }
 
 pub fn Reader.new(bytes: [u8], width: Width, rows: u16, tolerance: u8) -> Reader fails Damaged {
+  claim if succeeds {
+    result.band.width == width and result.band.rows == rows and result.band.bottom == 0
+  }
+
   var head = cursor.new(bytes)
   fills = parse_fills(edit head) catch _ { fail Damaged {} }
 
@@ -124,6 +128,10 @@ pub fn Reader.new(bytes: [u8], width: Width, rows: u16, tolerance: u8) -> Reader
 
 // Moves on to the next band, or returns false if the strip has ended where it should.
 pub fn Reader.advance(edit self) -> Bool fails Damaged {
+  claim @band.width == old @band.width and @band.rows == old @band.rows
+  claim if succeeds { result == (old @band.bottom < @band.rows) }
+  claim if succeeds and result { @band.top == old @band.bottom < @band.bottom }
+
   if not @band.advance() {
     @input.finish()
     return false

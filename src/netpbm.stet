@@ -118,6 +118,11 @@ pub fn make_rgb_alpha(edit bytes: List<u8>, layout: Layout) {
 }
 
 pub fn to_rgba(bytes: [u8], layout: Layout) -> List<Rgba> {
+  claim if layout is :rgb_alpha {
+    result.size == bytes.size / 4
+      and every at, paint in result { paint == pixel.rgba_at(bytes, at) }
+  }
+
   count = bytes.size / layout.channels
   match layout {
     :gray => bytes.map(level => Rgba { color: [level; 3], alpha: pixel.solid })
@@ -131,6 +136,10 @@ pub fn to_rgba(bytes: [u8], layout: Layout) -> List<Rgba> {
 
 // Wherever the picture is transparent, white paper shows through.
 pub fn to_rgb(bytes: [u8], layout: Layout) -> List<Rgb> {
+  claim if layout is :rgb {
+    result.size == bytes.size / 3 and every at, color in result { color == pixel.rgb_at(bytes, at) }
+  }
+
   if layout is :rgb {
     return List.filled_by(bytes.size / 3, i => rgb_at(bytes, 3 * i))
   }

@@ -1,11 +1,13 @@
 // One strip of an episode, with both of its layers. This is where the coder's promises are kept.
+part proofs/strip
+
 import cpu/simd512
 import ./blocks
 import ./color_layer
 import ./ink as ink_layer
 import ./netpbm { Width }
 import ./page
-import ./pixel { Rgb, Rgba }
+import ./pixel { Rgb, Rgba, rgb_at, rgba_at }
 import ./range_coder { Damaged }
 import ./targets { Targets }
 import ./visible
@@ -29,7 +31,7 @@ pub fn encode(edit colors: List<u8>, ink: [u8], format: Format) -> Coded {
     == encode_visible(Targets(old colors, ink, format.width, format.tolerance), ink, format)
 
   // With the ink on top, every pixel is within the tolerance.
-  tested claim looks_alike(
+  claim looks_alike(
     decode_colors(result.colors, format).pixels,
     netpbm.to_rgb(old colors, :rgb),
     netpbm.to_rgba(ink, :rgb_alpha),
@@ -38,6 +40,13 @@ pub fn encode(edit colors: List<u8>, ink: [u8], format: Format) -> Coded {
 
   targets = Targets(replace(edit colors, []), ink, format.width, format.tolerance)
   coded = encode_visible(targets, ink, format)
+  proof meeting_the_targets_looks_alike(
+    decode_colors(coded.colors, format).pixels,
+    targets,
+    old colors,
+    ink,
+    format,
+  )
   colors = targets.into_buffer()
   coded
 }
@@ -72,7 +81,9 @@ pub proof fn hidden_colors_change_nothing(
 // The search is too clever to trust with an artist's work, so its bytes are read back.
 fn encode_visible(targets: Targets, ink: [u8], format: Format) -> Coded {
   require ink.size == 4 * format.width * format.rows
+  proved require targets.width == format.width
   claim decode_ink(result.ink, format) == ink
+  claim meets(decode_colors(result.colors, format).pixels, targets, ink, format)
 
   ink_bytes = ink_layer.encode(ink, format.width)
   is_exact = ink_layer.decodes_to(ink_bytes, format.width, format.rows, ink) catch _ {
@@ -93,18 +104,82 @@ fn encode_visible(targets: Targets, ink: [u8], format: Format) -> Coded {
 // This uses the targets' colors, but not their windows.
 simd fn decodes_to_colors(bytes: [u8], targets: Targets, ink: [u8], format: Format) -> Bool
     fails Damaged {
+  proved require targets.width == format.width
+  claim if succeeds and result {
+    meets(decode_colors(bytes, format).pixels, targets, ink, format)
+  }
+
   simd512.enable()
+  (width, rows, tolerance) = (format.width, u16(format.rows), format.tolerance)
   var reader = color_reader(bytes, format)
+  spec var bands = 0
+  spec var seen: [u8] = []
   while reader.advance() {
+    invariant identical(
+      reader,
+      color_layer.decode.given(bytes, width, rows, tolerance).after(bands).reader,
+    )
+    invariant seen == color_layer.decode.given(bytes, width, rows, tolerance).after(bands).pixels
+    invariant reader.band.width == width and reader.band.rows == rows
+    invariant seen.size == 3 * (reader.band.bottom * width)
+      and starts_to_meet(seen, targets, ink, tolerance)
+
     for y in reader.band.top..reader.band.bottom {
-      (row, ink_row) = (reader.band.padded_row(y), ink.chunk(y, 4 * format.width))
-      for block in 0..targets.blocks_across {
-        seen = blocks.split(row.chunk(block, blocks.block_bytes))
-        over = ink_row.chunk_up_to(block, 4 * blocks.lanes)
-        if not page.looks_alike(seen, targets.block_colors(block, y), over, format.tolerance) {
-          return false
-        }
-      }
+      invariant seen
+        == color_layer.decode.given(bytes, width, rows, tolerance)
+          .after(bands, y - reader.band.top).pixels
+      invariant seen.size == 3 * (y * width) and starts_to_meet(seen, targets, ink, tolerance)
+
+      (row, ink_row) = (reader.band.padded_row(y), ink.chunk(y, 4 * width))
+      if not row_looks_alike(row, targets, y, ink_row, tolerance) { return false }
+      proof another_row_meets(seen, row, targets, y, ink, tolerance)
+      spec seen = seen + row[..3 * width]
+    }
+
+    spec bands += 1
+  }
+
+  prove seen.size == 3 * (rows * width)
+  prove color_layer.decode.given(bytes, width, rows, tolerance).loop(1).passes() == bands
+  prove if color_layer.decode(bytes, width, rows, tolerance) fails _ { false }
+  prove if color_layer.decode(bytes, width, rows, tolerance) returns decoded {
+    decoded.pixels.size == seen.size / 3
+      and every at, color in decoded.pixels { color == rgb_at(seen, at) }
+  }
+
+  true
+}
+
+inline fn row_looks_alike(row: [u8], targets: Targets, y: u16, ink: [u8], tolerance: u8) -> Bool {
+  proved require ink.size == 4 * targets.width
+  claim if result {
+    row.size >= 3 * targets.width and row_meets(row, targets, y, ink, tolerance, targets.width)
+  }
+
+  for block in 0..targets.blocks_across {
+    invariant row.size >= blocks.block_bytes * block
+    invariant row_meets(row, targets, y, ink, tolerance, min(blocks.lanes * block, targets.width))
+
+    stored = row.chunk(block, blocks.block_bytes)
+    (seen, wanted) = (blocks.split(stored), targets.block_colors(block, y))
+    over = ink.chunk_up_to(block, 4 * blocks.lanes)
+    if not page.looks_alike(seen, wanted, over, tolerance) { return false }
+    prove every x in blocks.lanes * block..min(blocks.lanes * (block + 1), targets.width) {
+      pixel.looks_alike(
+        rgb_at(row, x),
+        targets.color_at(x / blocks.lanes, y, x % blocks.lanes),
+        rgba_at(ink, x),
+        tolerance,
+      )
+    } by {
+      k = x - blocks.lanes * block
+      prove rgb_at(row, x) == rgb_at(stored, k) and rgba_at(ink, x) == rgba_at(over, k)
+      prove pixel.looks_alike(
+        blocks.color_in(seen, k),
+        blocks.color_in(wanted, k),
+        rgba_at(over, k),
+        tolerance,
+      )
     }
   }
 

@@ -1,0 +1,104 @@
+// The terms and lemmas that only the proofs in strip.stet use.
+part of strip
+
+// The color that the targets have for a pixel, in reading order.
+spec fn target_color(targets: Targets, at: Int) -> Rgb {
+  opaque
+  x = at % targets.width
+  targets.color_at(x / blocks.lanes, at / targets.width, x % blocks.lanes)
+}
+
+// With the ink on top, each pixel is within the tolerance of its target's color.
+spec fn meets(seen: [Rgb], targets: Targets, ink: [u8], format: Format) -> Bool {
+  seen.size == format.width * format.rows and every at, color in seen {
+    pixel.looks_alike(color, target_color(targets, at), rgba_at(ink, at), format.tolerance)
+  }
+}
+
+// The same, of the bytes that have been decoded so far.
+spec fn starts_to_meet(seen: [u8], targets: Targets, ink: [u8], tolerance: u8) -> Bool {
+  every at in 0..seen.size / 3 {
+    pixel.looks_alike(rgb_at(seen, at), target_color(targets, at), rgba_at(ink, at), tolerance)
+  }
+}
+
+// And of a row's first `count` pixels.
+spec fn row_meets(
+  row: [u8],
+  targets: Targets,
+  y: Int,
+  ink: [u8],
+  tolerance: u8,
+  count: Int,
+) -> Bool {
+  every x in 0..count {
+    pixel.looks_alike(
+      rgb_at(row, x),
+      targets.color_at(x / blocks.lanes, y, x % blocks.lanes),
+      rgba_at(ink, x),
+      tolerance,
+    )
+  }
+}
+
+proof fn another_row_meets(
+  seen: [u8],
+  row: [u8],
+  targets: Targets,
+  y: Int,
+  ink: [u8],
+  tolerance: u8,
+) {
+  spec width = targets.width
+
+  require y >= 0,
+    seen.size == 3 * (y * width),
+    row.size >= 3 * width,
+    ink.size >= 4 * (y * width + width)
+  require starts_to_meet(seen, targets, ink, tolerance)
+  require row_meets(
+    row,
+    targets,
+    y,
+    ink[4 * (y * width)..4 * (y * width + width)],
+    tolerance,
+    width,
+  )
+
+  claim starts_to_meet(seen + row[..3 * width], targets, ink, tolerance)
+
+  more = seen + row[..3 * width]
+  prove every at in 0..y * width { rgb_at(more, at) == rgb_at(seen, at) }
+  prove every at in y * width..y * width + width {
+    pixel.looks_alike(rgb_at(more, at), target_color(targets, at), rgba_at(ink, at), tolerance)
+  } by {
+    x = at - y * width
+    index_splits(y, x, width)
+    prove target_color(targets, at) == targets.color_at(x / blocks.lanes, y, x % blocks.lanes)
+    prove rgb_at(more, at) == rgb_at(row, x)
+    prove rgba_at(ink, at) == rgba_at(ink[4 * (y * width)..4 * (y * width + width)], x)
+  }
+}
+
+proof fn meeting_the_targets_looks_alike(
+  seen: [Rgb],
+  targets: Targets,
+  colors: [u8],
+  ink: [u8],
+  format: Format,
+) {
+  require targets.width == format.width, targets.rows == format.rows
+  require targets.stand_for(colors, ink, format.tolerance), meets(seen, targets, ink, format)
+  claim every at, color in seen {
+    pixel.looks_alike(color, rgb_at(colors, at), rgba_at(ink, at), format.tolerance)
+  }
+
+  prove every at in 0..seen.size {
+    rgba_at(ink, at).alpha == pixel.solid or target_color(targets, at) == rgb_at(colors, at)
+  } by {
+    (x, y) = (at % format.width, at / format.width)
+    quotient_bound(at, format.width, format.rows)
+    prove at == y * format.width + x
+    prove target_color(targets, at) == targets.color_at(x / blocks.lanes, y, x % blocks.lanes)
+  }
+}
