@@ -4,7 +4,7 @@ import ./files { BadInput, Episode }
 import ./netpbm
 import ./pipeline
 import ./report
-import ./strip { Coded, Format, View }
+import ./strip { Coded, Format, Rows, View }
 
 pub table Layer | layout: netpbm.Layout {
   page          | :rgb
@@ -52,12 +52,20 @@ pub fn write(take episode: Episode, layer: Layer, top: Int, bottom: Int, out: Pa
     pipeline.write(Desk, plan, out, head, (), (take strip_read, edit _, edit bytes) => {
       (number, coded) = strip_read
       format = header.format_of(number)
-      strip_top = number * header.strip_rows
-      view = View { top: max(top - strip_top, 0), bottom: min(bottom - strip_top, format.rows) }
+      view = view_of(number * header.strip_rows, format.rows, top, bottom)
       bytes.reserve(format.rows * row_size)
       draw(edit bytes, coded, format, layer, view) catch _ { fail files.damaged(name, number) }
     })
   }
+}
+
+// Which of a strip's rows are among the episode's from `top` up to `bottom`.
+fn view_of(strip_top: Int, rows: Rows, top: Int, bottom: Int) -> View {
+  claim every y: u16 {
+    (result.top <= y < result.bottom) == (y < rows and top <= strip_top + y < bottom)
+  }
+
+  View { top: u16(max(top - strip_top, 0)), bottom: u16(min(bottom - strip_top, rows)) }
 }
 
 fn draw(edit out: List<u8>, coded: Coded, format: Format, layer: Layer, view: View) {

@@ -55,8 +55,38 @@ pub fn encode(edit colors: List<u8>, ink: [u8], format: Format) -> Coded {
 pub fn encode_copy(colors: List<u8>, ink: [u8], format: Format) -> Coded {
   claim result == encode_visible(Targets(colors, ink, format.width, format.tolerance), ink, format)
 
+  claim decode_ink(result.ink, format) == ink
+  claim looks_alike(
+    decode_colors(result.colors, format).pixels,
+    netpbm.to_rgb(colors, :rgb),
+    netpbm.to_rgba(ink, :rgb_alpha),
+    format.tolerance,
+  )
+
   var buffer = copy colors
   encode(edit buffer, ink, format)
+}
+
+// The page that a reader draws from a strip is the artist's, to within the tolerance.
+pub fn round_trip(colors: List<u8>, ink: [u8], format: Format) -> List<u8> fails Damaged {
+  require colors.size == 3 * format.width * format.rows, ink.size == 4 * format.width * format.rows
+  claim succeeds and is_faithful(result, colors, ink, format.tolerance)
+
+  coded = encode_copy(colors, ink, format)
+  spec seen = decode_colors(coded.colors, format).pixels
+  prove seen.size == format.width * format.rows
+  prove every at in 0..seen.size {
+    pixel.looks_alike(seen[at], rgb_at(colors, at), rgba_at(ink, at), format.tolerance)
+  }
+
+  prove decode_ink(coded.ink, format) == ink
+  drawn = decode_page(coded, format)
+  prove drawn.size == colors.size
+  prove every at in 0..seen.size {
+    rgb_at(drawn, at) == pixel.composite(seen[at], rgba_at(ink, at))
+  }
+
+  drawn
 }
 
 // Colors that are wholly hidden by opaque ink make no difference to a strip's bytes.
@@ -186,6 +216,13 @@ inline fn row_looks_alike(row: [u8], targets: Targets, y: u16, ink: [u8], tolera
   true
 }
 
+spec fn is_faithful(drawn: [u8], colors: [u8], ink: [u8], tolerance: u8) -> Bool {
+  drawn.size == colors.size and every at in 0..colors.size / 3 {
+    meant = pixel.composite(rgb_at(colors, at), rgba_at(ink, at))
+    every c in 0..3 { (Int(rgb_at(drawn, at)[c]) - meant[c]).abs() <= tolerance }
+  }
+}
+
 spec fn looks_alike(seen: [Rgb], colors: [Rgb], ink: [Rgba], tolerance: u8) -> Bool {
   seen.size == colors.size
     and every at in 0..colors.size { pixel.looks_alike(seen[at], colors[at], ink[at], tolerance) }
@@ -205,45 +242,198 @@ pub fn decode_ink(bytes: [u8], format: Format) -> List<u8> fails Damaged {
 
 // The rows of a strip that are wanted, from `top` up to but not including `bottom`. The others are
 // still decoded, so that a strip is refused wherever it's damaged.
-pub data View { top: Int, bottom: Int }
+pub data View { top: u16, bottom: u16 } where top <= bottom
 
 fn View.has(self, y: Int) -> Bool { @top <= y < @bottom }
 
 // Adds the colors alone, with three bytes for each pixel.
 pub fn add_colors(edit out: List<u8>, bytes: [u8], format: Format, view: View) fails Damaged {
-  var colors = color_reader(bytes, format)
-  while colors.advance() {
-    for y in colors.band.top..colors.band.bottom {
-      if view.has(y) { out.extend(colors.band.row(y)) }
-    }
+  require view.bottom <= format.rows
+  spec first = view.top * format.width
+  spec end = view.bottom * format.width
+  claim succeeds == (decode_colors(bytes, format) succeeds)
+  claim if succeeds {
+    colors = decode_colors(bytes, format).pixels
+    added = out[(old out).size..]
+    (old out).is_prefix_of(out)
+      and added.size == 3 * (end - first)
+      and every at in first..end { rgb_at(added, at - first) == colors[at] }
   }
+
+  spec (width, rows, tolerance) = (format.width, u16(format.rows), format.tolerance)
+  var colors = color_reader(bytes, format)
+  spec var bands = 0
+  spec var seen: [u8] = []
+  while colors.advance() {
+    invariant identical(
+      colors,
+      color_layer.decode.given(bytes, width, rows, tolerance).after(bands).reader,
+    )
+    invariant seen == color_layer.decode.given(bytes, width, rows, tolerance).after(bands).pixels
+    invariant colors.band.width == width and colors.band.rows == rows
+    invariant seen.size == 3 * (colors.band.bottom * width)
+    invariant out == old out + part_of(seen, 3 * first, 3 * end)
+
+    for y in colors.band.top..colors.band.bottom {
+      invariant seen
+        == color_layer.decode.given(bytes, width, rows, tolerance)
+          .after(bands, y - colors.band.top).pixels
+      invariant seen.size == 3 * (y * width)
+      invariant out == old out + part_of(seen, 3 * first, 3 * end)
+
+      row = colors.band.row(y)
+      proof row_place(view, y, width)
+      if view.has(y) { out.extend(row) }
+      spec seen = seen + row
+    }
+
+    spec bands += 1
+  }
+
+  proof row_place(view, rows, width)
+  prove color_layer.decode.given(bytes, width, rows, tolerance).loop(1).passes() == bands
+  prove if color_layer.decode(bytes, width, rows, tolerance) fails _ { false }
+  prove if color_layer.decode(bytes, width, rows, tolerance) returns decoded {
+    decoded.pixels.size == seen.size / 3
+      and every at, color in decoded.pixels { color == rgb_at(seen, at) }
+  }
+
+  prove out[(old out).size..] == seen[3 * first..3 * end]
 }
 
 // Adds the ink alone, with four bytes for each pixel.
 pub fn add_ink(edit out: List<u8>, bytes: [u8], format: Format, view: View) fails Damaged {
-  var ink = ink_layer.Reader(bytes, format.width)
-  for y in 0..format.rows {
-    ink.advance()
-    if view.has(y) { out.extend(ink.row) }
+  require view.bottom <= format.rows
+  spec first = view.top * format.width
+  spec end = view.bottom * format.width
+  claim succeeds == (decode_ink(bytes, format) succeeds)
+  claim if succeeds {
+    out == old out + decode_ink(bytes, format)[4 * first..4 * end]
   }
 
+  var ink = ink_layer.Reader(bytes, format.width)
+  spec var over: [u8] = []
+  for y in 0..format.rows {
+    invariant identical(
+      ink,
+      ink_layer.decode.given(bytes, format.width, format.rows).after(y).reader,
+    )
+    invariant over == ink_layer.decode.given(bytes, format.width, format.rows).after(y).ink
+    invariant ink.row.size == 4 * format.width and over.size == 4 * (y * format.width)
+    invariant out == old out + part_of(over, 4 * first, 4 * end)
+
+    ink.advance()
+    proof row_place(view, y, format.width)
+    if view.has(y) { out.extend(ink.row) }
+    spec over = over + ink.row
+  }
+
+  proof row_place(view, format.rows, format.width)
   ink.finish()
 }
 
 // Adds the finished page, which is the ink over the colors, with three bytes for each pixel.
 pub fn add_page(edit out: List<u8>, coded: Coded, format: Format, view: View) fails Damaged {
-  var colors = color_reader(coded.colors, format), ink = ink_layer.Reader(coded.ink, format.width)
-  while colors.advance() {
-    for y in colors.band.top..colors.band.bottom {
-      ink.advance()
-      if not view.has(y) { continue }
-      start = out.size
-      out.extend(colors.band.row(y))
-      page.lay_ink(edit out[start..], ink.row)
-    }
+  require view.bottom <= format.rows
+  spec first = view.top * format.width
+  spec end = view.bottom * format.width
+  claim succeeds
+    == (decode_colors(coded.colors, format) succeeds and decode_ink(coded.ink, format) succeeds)
+  claim if succeeds {
+    (old out).is_prefix_of(out) and is_page(out[(old out).size..], coded, format, first, end)
   }
 
+  spec (width, rows, tolerance) = (format.width, u16(format.rows), format.tolerance)
+  var colors = color_reader(coded.colors, format), ink = ink_layer.Reader(coded.ink, format.width)
+  spec var bands = 0
+  spec var seen: [u8] = []
+  spec var over: [u8] = []
+  spec var added: [u8] = []
+  while colors.advance() {
+    invariant identical(
+      colors,
+      color_layer.decode.given(coded.colors, width, rows, tolerance).after(bands).reader,
+    )
+    invariant seen
+      == color_layer.decode.given(coded.colors, width, rows, tolerance).after(bands).pixels
+    invariant identical(
+      ink,
+      ink_layer.decode.given(coded.ink, width, format.rows).after(colors.band.bottom).reader,
+    )
+    invariant over
+      == ink_layer.decode.given(coded.ink, width, format.rows).after(colors.band.bottom).ink
+    invariant colors.band.width == width and colors.band.rows == rows and ink.row.size == 4 * width
+    invariant out == old out + added
+      and has_drawn(added, seen, over, first, end, colors.band.bottom * width)
+
+    for y in colors.band.top..colors.band.bottom {
+      invariant seen
+        == color_layer.decode.given(coded.colors, width, rows, tolerance)
+          .after(bands, y - colors.band.top).pixels
+      invariant identical(
+        ink,
+        ink_layer.decode.given(coded.ink, width, format.rows).after(y).reader,
+      )
+      invariant over == ink_layer.decode.given(coded.ink, width, format.rows).after(y).ink
+      invariant ink.row.size == 4 * width
+      invariant out == old out + added and has_drawn(added, seen, over, first, end, y * width)
+
+      ink.advance()
+      (row, start) = (colors.band.row(y), out.size)
+      if view.has(y) { add_inked(edit out, row, ink.row) }
+      proof row_place(view, y, width)
+      proof draws_another_row(
+        added,
+        seen,
+        over,
+        first,
+        end,
+        y * width,
+        out[start..],
+        row,
+        ink.row,
+        width,
+      )
+      spec added = added + out[start..]
+      spec seen = seen + row
+      spec over = over + ink.row
+    }
+
+    spec bands += 1
+  }
+
+  proof row_place(view, rows, width)
+  prove color_layer.decode.given(coded.colors, width, rows, tolerance).loop(1).passes() == bands
+  prove if color_layer.decode(coded.colors, width, rows, tolerance) fails _ { false }
+  prove if color_layer.decode(coded.colors, width, rows, tolerance) returns decoded {
+    decoded.pixels.size == seen.size / 3
+      and every at, color in decoded.pixels { color == rgb_at(seen, at) }
+  }
+
+  prove out[(old out).size..] == added
   ink.finish()
+  prove if ink_layer.decode(coded.ink, width, format.rows) fails _ { false }
+  prove if ink_layer.decode(coded.ink, width, format.rows) returns all { all == over }
+}
+
+inline fn add_inked(edit out: List<u8>, colors: [u8], ink: [u8]) {
+  claim (old out).is_prefix_of(out)
+    and page.is_inked(out[(old out).size..], colors, ink, ink.size / 4)
+
+  start = out.size
+  out.extend(colors)
+  prove out[start..] == colors
+  page.lay_ink(edit out[start..], ink)
+}
+
+// Whether `drawn` has the strip's pixels from `first` up to `end`, with its ink over its colors.
+spec fn is_page(drawn: [u8], coded: Coded, format: Format, first: Int, end: Int) -> Bool
+    fails Damaged {
+  (colors, ink) = (decode_colors(coded.colors, format).pixels, decode_ink(coded.ink, format))
+  drawn.size == 3 * (end - first) and every at in first..end {
+    colors.get(at) is some(color)
+      and rgb_at(drawn, at - first) == pixel.composite(color, rgba_at(ink, at))
+  }
 }
 
 // Decodes both layers without keeping their pixels. Returns the drawing and the number of patches.
@@ -255,7 +445,13 @@ pub fn inspect(coded: Coded, format: Format) -> (color_layer.Drawing, Int) fails
 }
 
 pub fn decode_page(coded: Coded, format: Format) -> List<u8> fails Damaged {
+  claim succeeds
+    == (decode_colors(coded.colors, format) succeeds and decode_ink(coded.ink, format) succeeds)
+  claim if succeeds {
+    is_page(result, coded, format, 0, format.width * format.rows)
+  }
+
   var pixels = List<u8>()
-  add_page(edit pixels, coded, format, View { top: 0, bottom: format.rows })
+  add_page(edit pixels, coded, format, View { top: 0, bottom: u16(format.rows) })
   pixels
 }

@@ -54,6 +54,11 @@ test "the check refuses a level too far, and missing pixels" {
   expect not ink_layer.decodes_to(coded.ink, 2, 1, [0, 0, 1, 0, 0, 0, 0, 255])
 }
 
+test "a page with no ink comes back as it was, at a tolerance of 0" {
+  colors: List<u8> = [1, 2, 3, 250, 0, 9]
+  expect round_trip(colors, [0; 8], Format { width: 1, rows: 2, tolerance: 0 }) == colors
+}
+
 // A scene is discs of paint, each with an outline, laid one over another.
 type Paint = flat | straight | glow | grain
 type Spread = Int where 0 <= it <= 40

@@ -102,3 +102,72 @@ proof fn meeting_the_targets_looks_alike(
     prove target_color(targets, at) == targets.color_at(x / blocks.lanes, y, x % blocks.lanes)
   }
 }
+
+// As much of `first..end` as there is so far.
+spec fn part_of(bytes: [u8], first: Int, end: Int) -> [u8] {
+  if 0 <= first <= min(end, bytes.size) { bytes[first..min(end, bytes.size)] } else { [] }
+}
+
+// A row's pixels are all above the view, all in it or all below it.
+proof fn row_place(view: View, y: Int, width: Width) {
+  claim 0 <= view.top * width <= view.bottom * width
+  claim if y < view.top {
+    y * width + width <= view.top * width
+  } else {
+    view.top * width <= y * width
+  }
+
+  claim if y < view.bottom {
+    y * width + width <= view.bottom * width
+  } else {
+    view.bottom * width <= y * width
+  }
+}
+
+// `count` pixels of both layers have been decoded, and `added` is the page's from `first` to `end`.
+spec fn has_drawn(added: [u8], colors: [u8], ink: [u8], first: Int, end: Int, count: Int) -> Bool {
+  colors.size == 3 * count
+    and ink.size == 4 * count
+    and added.size == 3 * max(min(end, count) - first, 0)
+    and every at in first..min(end, count) {
+      rgb_at(added, at - first) == pixel.composite(rgb_at(colors, at), rgba_at(ink, at))
+    }
+}
+
+proof fn draws_another_row(
+  added: [u8],
+  colors: [u8],
+  ink: [u8],
+  first: Int,
+  end: Int,
+  count: Int,
+  drawn: [u8],
+  row: [u8],
+  over: [u8],
+  width: Width,
+) {
+  require has_drawn(added, colors, ink, first, end, count), 0 <= first <= end
+  require row.size == 3 * width, over.size == 4 * width
+  require if first <= count and count + width <= end {
+    page.is_inked(drawn, row, over, width)
+  } else {
+    drawn.size == 0 and (count + width <= first or end <= count)
+  }
+
+  claim has_drawn(added + drawn, colors + row, ink + over, first, end, count + width)
+
+  prove every at in first..min(end, count + width) {
+    rgb_at(added + drawn, at - first)
+      == pixel.composite(rgb_at(colors + row, at), rgba_at(ink + over, at))
+  } by {
+    if at < count {
+      prove rgb_at(added + drawn, at - first) == rgb_at(added, at - first)
+      prove rgb_at(colors + row, at) == rgb_at(colors, at)
+        and rgba_at(ink + over, at) == rgba_at(ink, at)
+    } else {
+      prove rgb_at(added + drawn, at - first) == rgb_at(drawn, at - count)
+      prove rgb_at(colors + row, at) == rgb_at(row, at - count)
+        and rgba_at(ink + over, at) == rgba_at(over, at - count)
+    }
+  }
+}
