@@ -54,3 +54,13 @@ test "a brush paints the most extreme fills" {
   ramp = Ramp(each(-max_place, max_place), each(1, max_place), stops)
   expect_same_colors(:graded(shape, ramp), each(0, 0xffd0), each(0, 0xffff))
 }
+
+// A wrong guess is mended by the slower code, so no other test would notice it.
+test "the floats find a near glow's distances" (seed: u64) {
+  var rng = random.new(seed), roots = [u32(0); lanes]
+  for _ in 0..200 {
+    dx = rng.below(2 * 3967) - 3967
+    room = ((1 << 24) - 1 - (dx.abs() + 2 * lanes).pow(2)).isqrt()
+    expect narrow_distances(dx, [0, room, rng.below(room + 1)][rng.below(3)], edit roots)
+  }
+}

@@ -45,12 +45,24 @@ pub inline fn Shape.position(self, x: u16, y: u16) -> Int {
   match self {
     :down(lean) => Int(y) * unit + Int(x) * lean
     :across(lean) => Int(x) * unit + Int(y) * lean
-    :round(center_x, center_y) => {
-      // A double holds these exactly, and its square root rounds down to the whole one.
-      (dx, dy) = (2 * Int(x) - center_x, 2 * Int(y) - center_y)
-      F64((dx * dx + dy * dy) * 256).sqrt().to_int_clamped(0, 1 << 25) * (unit / 32)
-    }
+    :round(center_x, center_y) =>
+      distance(2 * Int(x) - center_x, 2 * Int(y) - center_y) * (unit / 32)
   }
+}
+
+// How far a pixel can be from a glow's center, across or down, in half pixels.
+pub type Offset = Int where -max_offset <= it <= max_offset
+const max_offset = max_place + (1 << 18)
+
+// In 32nds of a pixel, rounded down.
+pub inline fn distance(dx: Offset, dy: Offset) -> Int {
+  claim 0 <= result < 1 << 25 and is_root(result, 256 * (dx * dx + dy * dy))
+
+  (256 * (dx * dx + dy * dy)).isqrt()
+}
+
+pub spec fn is_root(root: Int, square: Int) -> Bool {
+  root >= 0 and root * root <= square < (root + 1) * (root + 1)
 }
 
 pub inline fn Ramp.color_at(self, position: Int) -> Rgb {
