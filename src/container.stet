@@ -32,6 +32,11 @@ pub fn Header.strip_count(self) -> Int { @height.ceil_div(@strip_rows) }
 pub fn Header.format_of(self, number: Int) -> Format {
   require 0 <= number < @strip_count()
 
+  // The strips cover the episode, with no row left out or repeated.
+  claim number * @strip_rows + result.rows
+    == if number + 1 < @strip_count() { (number + 1) * @strip_rows } else { @height }
+  claim result.width == @width and result.tolerance == @tolerance
+
   rows = min(@strip_rows, @height - number * @strip_rows)
   Format { width: @width, rows, tolerance: @tolerance }
 }
@@ -46,6 +51,8 @@ fn Header.fields(self) -> List<u8> {
 }
 
 pub fn Header.bytes(self) -> List<u8> {
+  claim parse_header(result) == self and result.size == header_size
+
   var out = @fields()
   out.put_le32(crc.crc32(0, out))
   out
@@ -66,6 +73,8 @@ pub fn parse_header(bytes: [u8]) -> Header fails Problem {
 }
 
 pub fn frame(header: Header, number: u32, coded: Coded) -> List<u8> {
+  claim parse_frame(header, number, result) == coded and frame_size(result) == result.size
+
   var sizes = List<u8>()
   sizes.put_le32(u32(coded.colors.size))
   sizes.put_le32(u32(coded.ink.size))
@@ -83,6 +92,13 @@ pub fn frame_size(head: [u8]) -> Int {
 // Returns none if the frame is damaged.
 pub fn parse_frame(header: Header, number: u32, bytes: [u8]) -> Coded? {
   claim never panics
+
+  // Nothing is accepted unless its checksum is right for this header and this place.
+  claim if result is some(coded) {
+    bytes.size >= frame_head_size
+      and bytes[frame_head_size..] == coded.colors + coded.ink
+      and bytes.load_le32(8) == checksum(header, number, bytes[..8], bytes[frame_head_size..])
+  }
 
   if bytes.size < frame_head_size or bytes.size != frame_size(bytes) { return none }
   body = bytes[frame_head_size..]

@@ -35,6 +35,7 @@ pub type Ramp {
   pub readonly stops: Stops,
   pub readonly scale: Scale,
 }
+  claim @scale == ((@stops.size - 1) << 24) / @length
 
 pub fn Ramp.new(start: Place, length: Length, take stops: Stops) -> Ramp {
   scale = u32(((stops.size - 1) << 24) / length)
@@ -88,45 +89,179 @@ pub inline fn Fill.color_at(self, x: u16, y: u16) -> Rgb {
 // A fill starts with a byte that's 0 if it's flat, and is then followed by its color. Otherwise
 // that byte is 4 times the count of stops, plus 1, 2 or 3 for the shape. Then come the shape's
 // numbers and the ramp's start and length, as zigzag LEB128, and the stops.
+pub spec fn Fill.spelling(self) -> [u8] {
+  claim if self is :graded(_, ramp) {
+    result.size >= least_bytes(ramp.stops.size)
+  } else {
+    result.size == 4
+  }
+
+  match self {
+    :flat(color) => [0] + color
+    :graded(shape, ramp) =>
+      [u8(4 * ramp.stops.size + shape.tag())] + shape.spelling() + ramp.spelling()
+  }
+}
+
+spec fn Shape.spelling(self) -> [u8] {
+  claim result.size >= 1
+
+  match self {
+    :down(lean) | :across(lean) => number_spelling(lean)
+    :round(x, y) => number_spelling(x) + number_spelling(y)
+  }
+}
+
+spec fn Ramp.spelling(self) -> [u8] {
+  claim result.size >= 2 + 3 * @stops.size
+
+  number_spelling(@start) + number_spelling(@length) + colors_spelling(@stops)
+}
+
+spec fn number_spelling(number: Place) -> [u8] {
+  claim result.size >= 1
+
+  leb128.encoding(leb128.zigzag(number))
+}
+
+spec fn colors_spelling(colors: [Rgb]) -> [u8] {
+  claim result.size == 3 * colors.size
+
+  last = colors.last() else return []
+  colors_spelling(colors[..colors.size - 1]) + last
+}
+
+fn Shape.tag(self) -> Int {
+  match self {
+    :down(_) => 1
+    :across(_) => 2
+    :round(_, _) => 3
+  }
+}
+
 pub fn Fill.bytes(self) -> List<u8> {
+  claim result == @spelling()
+
   (shape, ramp) = match self {
     :flat(color) => return concat([[0], color])
     :graded(shape, ramp) => (shape, ramp)
   }
 
-  (tag, numbers): (Int, List<Int>) = match shape {
-    :down(lean) => (1, [lean])
-    :across(lean) => (2, [lean])
-    :round(x, y) => (3, [x, y])
+  var out: List<u8> = [u8(4 * ramp.stops.size + shape.tag())]
+  match shape {
+    :down(lean) | :across(lean) => put_number(edit out, lean)
+    :round(x, y) => {
+      put_number(edit out, x)
+      put_number(edit out, y)
+    }
   }
 
-  var out: List<u8> = [u8(4 * ramp.stops.size + tag)]
-  for number in numbers + [ramp.start, ramp.length] { leb128.put_zigzag(edit out, number) }
-  for stop in ramp.stops { out.extend(stop) }
+  put_number(edit out, ramp.start)
+  put_number(edit out, ramp.length)
+  spec head = out
+  for index, stop in ramp.stops {
+    invariant out == head + colors_spelling(ramp.stops[..index])
+
+    out.extend(stop)
+  }
+
   out
+}
+
+fn put_number(edit out: List<u8>, number: Place) {
+  claim out == old out + number_spelling(number)
+
+  leb128.put_zigzag(edit out, number)
 }
 
 // No graded fill with this many stops takes fewer bytes.
 pub fn least_bytes(stop_count: Int) -> Int { 4 + 3 * stop_count }
 
 pub fn parse(edit input: Cursor) -> Fill fails Damaged | cursor.Error {
-  first = input.u8()
-  if first == 0 { return :flat(parse_color(edit input)) }
-
-  shape: Shape = match first % 4 {
-    1 => :down(Lean.of(input.zigzag_varint()) else fail Damaged {})
-    2 => :across(Lean.of(input.zigzag_varint()) else fail Damaged {})
-    3 => :round(parse_place(edit input), parse_place(edit input))
-    else => fail Damaged {}
+  // A fill reads back.
+  claim every fill: Fill {
+    if (old input.rest).starts_with(fill.spelling()) {
+      succeeds and result == fill and old input.rest == fill.spelling() + input.rest
+    }
   }
 
-  start = parse_place(edit input)
-  length = Length.of(input.zigzag_varint()) else fail Damaged {}
-  var colors = List<Rgb>()
-  for _ in 0..first / 4 { colors.push(parse_color(edit input)) }
-  :graded(shape, Ramp(start, length, Stops.of(colors) else fail Damaged {}))
+  first = input.u8()
+  if first == 0 { return :flat(parse_color(edit input)) }
+  shape = parse_shape(edit input, first % 4)
+  :graded(shape, parse_ramp(edit input, first / 4))
 }
 
-fn parse_place(edit input: Cursor) -> Place { Place.of(input.zigzag_varint()) else fail Damaged {} }
+fn parse_shape(edit input: Cursor, tag: u8) -> Shape fails Damaged | cursor.Error {
+  claim every shape: Shape {
+    if shape.tag() == tag and (old input.rest).starts_with(shape.spelling()) {
+      succeeds and result == shape and old input.rest == shape.spelling() + input.rest
+    }
+  }
+
+  match tag {
+    1 => :down(Lean.of(parse_number(edit input)) else fail Damaged {})
+    2 => :across(Lean.of(parse_number(edit input)) else fail Damaged {})
+    3 => :round(parse_number(edit input), parse_number(edit input))
+    else => fail Damaged {}
+  }
+}
+
+fn parse_ramp(edit input: Cursor, stop_count: u8) -> Ramp fails Damaged | cursor.Error {
+  claim every ramp: Ramp {
+    if ramp.stops.size == stop_count and (old input.rest).starts_with(ramp.spelling()) {
+      succeeds and result == ramp and old input.rest == ramp.spelling() + input.rest
+    }
+  }
+
+  start = parse_number(edit input)
+  length = Length.of(parse_number(edit input)) else fail Damaged {}
+  colors = parse_colors(edit input, stop_count)
+  Ramp(start, length, Stops.of(colors) else fail Damaged {})
+}
+
+fn parse_number(edit input: Cursor) -> Place fails Damaged | cursor.Error {
+  claim every number: Place {
+    if (old input.rest).starts_with(number_spelling(number)) {
+      succeeds and result == number and old input.rest == number_spelling(number) + input.rest
+    }
+  }
+
+  Place.of(input.zigzag_varint()) else fail Damaged {}
+}
+
+fn parse_colors(edit input: Cursor, count: u8) -> List<Rgb> fails cursor.Error {
+  claim succeeds == ((old input.rest).size >= 3 * count)
+  claim if succeeds { input.rest == (old input.rest)[3 * count..] }
+  claim every colors: List<Rgb> {
+    if colors.size == count and (old input.rest).starts_with(colors_spelling(colors)) {
+      succeeds and result == colors
+    }
+  }
+
+  var found = List<Rgb>()
+  for index in 0..Int(count) {
+    invariant (old input.rest).size >= 3 * index and input.rest == (old input.rest)[3 * index..]
+    invariant found.size == index
+      and every at, color in found { color == pixel.rgb_at(old input.rest, at) }
+
+    found.push(parse_color(edit input))
+  }
+
+  prove every colors: List<Rgb> {
+    if colors.size == count and (old input.rest).starts_with(colors_spelling(colors)) {
+      found == colors
+    }
+  } by {
+    colors_are_in_order(colors)
+  }
+
+  found
+}
+
+proof fn colors_are_in_order(colors: [Rgb]) {
+  claim every at, color in colors { pixel.rgb_at(colors_spelling(colors), at) == color }
+
+  if colors.size > 0 { colors_are_in_order(colors[..colors.size - 1]) }
+}
 
 fn parse_color(edit input: Cursor) -> Rgb { [input.u8(), input.u8(), input.u8()] }
