@@ -1,8 +1,11 @@
 // Gives a region its final fill: the cheapest that passes, of all those that are tested.
+part proofs/choice
+
+import masks
 import cpu/simd512
 import ./blocks { lanes, lanes_between }
 import ./borders { Span }
-import ./brush { Brush }
+import ./brush { Brush, a_brush_has_its_fills_colors }
 import ./fill { Fill }
 import ./fit { Fitter }
 import ./pixel { Rgb }
@@ -18,25 +21,61 @@ data Candidate { fill: Fill, cost: Int }
 // `grown` is the fill that the region was found with, and `stored` are some that the strip has
 // already, which are free to use again.
 pub fn choose(region: Region, grown: Fill, stored: [Fill]) -> Fill {
-  if stored.first_where(fill => test_fill(region, fill)) is some(free) { return free }
+  claim passes(region, result)
+
+  // No fill that's tested and passes is cheaper.
+  claim every other in stored + fresh_fills(region, grown) {
+    if passes(region, other) { cost(result, stored) <= cost(other, stored) }
+  }
+
+  // Whichever are tested, the choice is never worse than the fill that it replaces, or than any
+  // flat.
+  claim if passes(region, grown) { cost(result, stored) <= cost(grown, stored) }
+  claim every color: Rgb {
+    if passes(region, :flat(color)) { cost(result, stored) <= 4 }
+  }
+
+  for free in stored {
+    if test_fill(region, free) { return free }
+  }
 
   // With the cheapest first, none after one that passes has to be tested.
-  var candidates =
-    fresh_fills(region, grown).map(fill => Candidate { fill, cost: fill.bytes().size })
+  fresh = fresh_fills(region, grown)
+  var candidates = fresh.map(fill => Candidate { fill, cost: fill.bytes().size })
+  prove every index, fill in fresh {
+    candidates[index].fill == fill and candidates[index].cost == fill.spelling().size
+  }
+
+  spec unsorted = candidates
   candidates.sort_by(candidate => candidate.cost)
   best =
     cheapest_passing(region, candidates) else panic("a region passes the fill that it grew with")
+  prove every other in unsorted {
+    if passes(region, other.fill) { candidates[best].cost <= other.cost }
+  }
+
+  prove every other in fresh {
+    if passes(region, other) {
+      candidates[best].fill.spelling().size <= other.spelling().size
+    }
+  }
+
   candidates[best].fill
+}
+
+// The bytes that the fill would add to the file.
+pub spec fn cost(fill: Fill, stored: [Fill]) -> Int {
+  if stored.has(fill) { 0 } else { fill.spelling().size }
 }
 
 fn cheapest_passing(region: Region, candidates: [Candidate]) -> Int? {
   claim match result {
     some(best) => 0 <= best < candidates.size
-      and test_fill(region, candidates[best].fill)
+      and passes(region, candidates[best].fill)
       and every other in candidates {
-        if test_fill(region, other.fill) { candidates[best].cost <= other.cost }
+        if passes(region, other.fill) { candidates[best].cost <= other.cost }
       }
-    none => every other in candidates { not test_fill(region, other.fill) }
+    none => every other in candidates { not passes(region, other.fill) }
   }
 
   var best: Int? = none
@@ -48,39 +87,43 @@ fn cheapest_passing(region: Region, candidates: [Candidate]) -> Int? {
   best
 }
 
-spec fn passes(region: Region, fill: Fill) -> Bool {
-  every span in region.spans {
-    every x in span.left..span.right { region.targets.admits(fill.color_at(x, span.y), x, span.y) }
-  }
+// Whether each of the region's pixels admits the color that the fill gives it.
+pub spec fn passes(region: Region, fill: Fill) -> Bool {
+  every span in region.spans { passes_up_to(region.targets, fill, span, span.right) }
 }
 
-spec fn is_in_every_window(region: Region, color: Rgb) -> Bool {
-  every span in region.spans {
-    every x in span.left..span.right { region.targets.window(x, span.y).admits(color) }
+spec fn passes_up_to(targets: Targets, fill: Fill, span: Span, end: Int) -> Bool {
+  every x in Int(span.left)..min(end, span.right) {
+    targets.allows(fill.color_at(u16(x), span.y), x, span.y)
   }
 }
 
 simd fn test_fill(region: Region, fill: Fill) -> Bool {
-  tested claim result == passes(region, fill)
+  claim result == passes(region, fill)
 
   // Most fills fail at once, and aren't worth making a brush for.
   simd512.enable()
-  if region.spans.first() is some(Span { y, left, .. })
-      and not region.targets.admits(fill.color_at(left, y), left, y) {
+  if region.spans.first() is some(first)
+      and not region.targets.admits(fill.color_at(first.left, first.y), first.left, first.y) {
+    prove not passes_up_to(region.targets, fill, first, first.right)
     return false
   }
 
   brush = Brush(fill)
-  for span in region.spans {
+  for index, span in region.spans {
+    invariant every done in region.spans[..index] {
+      passes_up_to(region.targets, fill, done, done.right)
+    }
+
     var refusals: u64 = 0
-    for block in span.first_block()..=span.last_block() {
-      inside = lanes_between(block, span.left, span.right)
-      refusals |= region.targets.refusals(
-        block,
-        span.y,
-        inside,
-        brush.colors(block * lanes, span.y),
-      )
+    for block in span.first_block()..span.last_block() + 1 {
+      invariant (refusals == 0) == passes_up_to(region.targets, fill, span, block * lanes)
+
+      (inside, colors) =
+        (lanes_between(block, span.left, span.right), brush.colors(block * lanes, span.y))
+      refused = region.targets.refusals(block, span.y, inside, colors)
+      proof another_block(region.targets, brush, fill, span, block, refused)
+      refusals |= refused
     }
 
     if refusals != 0 { return false }
@@ -92,6 +135,9 @@ simd fn test_fill(region: Region, fill: Fill) -> Bool {
 // A flat fill if any will do, since nothing new is cheaper. Otherwise each shape with each count of
 // stops that could beat the fill that's known to pass, and last that one.
 fn fresh_fills(region: Region, grown: Fill) -> List<Fill> {
+  claim (result is [:flat(color)] and passes(region, :flat(color)))
+    or (result.has(grown) and every color: Rgb { not passes(region, :flat(color)) })
+
   var sampled = Samples(region.targets)
   sampled.spread_along(grown, region.spans)
   if flat_color(region, sampled.typical_color()) is some(color) { return [:flat(color)] }
@@ -119,15 +165,30 @@ fn fresh_fills(region: Region, grown: Fill) -> List<Fill> {
 
 // The flat color nearest to `typical` that passes. This tests every color at once.
 fn flat_color(region: Region, typical: Rgb) -> Rgb? {
-  tested claim match result {
-    some(color) => is_in_every_window(region, color)
-    none => every color: Rgb { not is_in_every_window(region, color) }
+  claim match result {
+    some(color) => passes(region, :flat(color))
+    none => every color: Rgb { not passes(region, :flat(color)) }
   }
 
-  var shared = pixel.any_color
-  for spans in region.spans.chunks(32) {
-    shared = shared.overlap(region.targets.shared_window(spans))
+  prove every color: Rgb {
+    passes(region, :flat(color)) == region.targets.all_allow(color, region.spans)
+  }
+
+  var shared = pixel.any_color, done: Size = 0
+  while done < region.spans.size {
+    invariant done <= region.spans.size
+    invariant every color: Rgb {
+      shared.admits(color) == region.targets.all_allow(color, region.spans[..done])
+    }
+
+    end = min(done + 32, region.spans.size)
+    shared = shared.overlap(region.targets.shared_window(region.spans[done..end]))
+    prove every color: Rgb {
+      shared.admits(color) == region.targets.all_allow(color, region.spans[..end])
+    }
+
     if shared.nearest(typical) is none { return none }
+    done = end
   }
 
   shared.nearest(typical)

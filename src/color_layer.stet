@@ -46,6 +46,8 @@ fn draw(targets: Targets) -> Drawing {
 
   var fills: List<Fill> = [paper], chosen = Map.of_pairs([(0, 0)])
   for edit border in lines {
+    invariant fills.first() == paper
+
     found = border.fill
     border.fill = chosen.get_or_insert_by(found, () => {
       region = choice.Region { spans: spans[found], targets }
@@ -82,6 +84,13 @@ fn owned_spans(survey: regions.Survey, runs: [Run]) -> List<List<Span>> {
 
 // Returns the index of the region's fill, which may be one that's there already.
 fn add_fill(edit fills: List<Fill>, region: choice.Region, grown: Fill) -> Int {
+  proved require fills.first() == paper
+  spec free = [paper] + old fills[max(old fills.size - max_reused, 0)..]
+
+  // The region gets the fill that was chosen, and one that was taken as free adds nothing.
+  claim 0 <= result < fills.size and fills[result] == choice.choose(region, grown, free)
+  claim fills == if free.has(fills[result]) { old fills } else { old fills + [fills[result]] }
+
   first_recent = max(fills.size - max_reused, 0)
   best = choice.choose(region, grown, [paper] + copy fills[first_recent..])
   if best == paper { return 0 }
