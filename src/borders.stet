@@ -1,7 +1,9 @@
 // Where each fill goes. A border is a line that runs down the strip in straight steps, with a fill
 // on its right. Each row starts as paper, and changes to a border's fill where it meets one.
 import ./blocks
+import ./netpbm { Width }
 import ./range_coder { Damaged, Decoder, Encoder, NumberOdds, Odds }
+import ./reading_order { Placed }
 
 pub data Step { across: Int, down: Int } where down >= 1
 
@@ -19,22 +21,99 @@ inline fn Step.across_after(self, rows: Int) -> Int {
   (2 * @across * rows + @down).floor_div(2 * @down)
 }
 
-// Visits each of the border's rows, with the column where it crosses.
-inline fn Border.each_crossing(self, visit: fn(Int, Int)) {
+// Whether all of the border is inside the strip.
+pub spec fn Border.is_inside(self, width: Int, rows: Int) -> Bool {
+  0 <= @top and stays_inside(@steps, @x, width, rows - 1 - @top)
+}
+
+// Whether steps from column `x` stay between the sides, and go down no more than `room` rows.
+spec fn stays_inside(steps: [Step], x: Int, width: Int, room: Int) -> Bool {
+  every count in 0..steps.size + 1 {
+    0 <= x + across_of(steps[..count]) < width and 0 <= down_of(steps[..count]) <= room
+  }
+}
+
+spec fn across_of(steps: [Step]) -> Int { steps.sum(step => step.across) }
+spec fn down_of(steps: [Step]) -> Int { steps.sum(step => step.down) }
+
+pub fn Border.fits(self, width: Width, rows: u16) -> Bool {
+  claim never panics
+  claim terminates
+  claim result == @is_inside(width, rows)
+
+  var x = @x, y = @top
+  prove across_of(@steps[..0]) == 0 and down_of(@steps[..0]) == 0
+  if not (0 <= x < width and 0 <= y < rows) { return false }
+  for index, step in @steps {
+    invariant x == @x + across_of(@steps[..index]) and y == @top + down_of(@steps[..index])
+    invariant 0 <= x < width and @top <= y < rows
+    invariant every count in 0..index + 1 {
+      0 <= @x + across_of(@steps[..count]) < width
+        and 0 <= down_of(@steps[..count]) <= rows - 1 - @top
+    }
+
+    prove across_of(@steps[..index + 1]) == across_of(@steps[..index]) + step.across
+    prove down_of(@steps[..index + 1]) == down_of(@steps[..index]) + step.down
+    if not (-x <= step.across < width - x and step.down < rows - y) { return false }
+    (x, y) = (x + step.across, y + step.down)
+  }
+
+  true
+}
+
+// Adds where the border crosses each of its rows.
+inline fn Border.add_crossings(
+  self,
+  edit found: List<Crossing>,
+  width: Width,
+  rows: u16,
+  fill_count: u32,
+) {
+  proved require @is_inside(width, rows) and 0 <= @fill < fill_count
+  proved require are_inside(found, width, rows, fill_count)
+  claim never panics
+  claim are_inside(found, width, rows, fill_count)
+
   var y = @top, x = @x
-  visit(y, x)
-  for step in @steps {
+  prove across_of(@steps[..0]) == 0 and down_of(@steps[..0]) == 0
+  found.push(Crossing { y: u16(y), x: u16(x), fill: u32(@fill) })
+  for index, step in @steps {
+    invariant x == @x + across_of(@steps[..index]) and y == @top + down_of(@steps[..index])
+    invariant 0 <= x < width and 0 <= y < rows and are_inside(found, width, rows, fill_count)
+
+    prove across_of(@steps[..index + 1]) == across_of(@steps[..index]) + step.across
+    prove down_of(@steps[..index + 1]) == down_of(@steps[..index]) + step.down
+    prove 0 <= x + step.across < width and y + step.down < rows
+    spec (start, top) = (x, y)
+
     // This keeps the quotient and the remainder of `across_after`, with one division for the step.
     (whole, part) = (step.across.floor_div(step.down), 2 * step.across.floor_mod(step.down))
     var remainder = step.down
-    for _ in 0..step.down {
+    for done in 0..step.down {
+      invariant y == top + done and 0 <= x < width and are_inside(found, width, rows, fill_count)
+      invariant 0 <= remainder < 2 * step.down
+      invariant 2 * step.down * (x - start) + remainder == step.down + 2 * step.across * done
+
       remainder += part
       carry = Int(remainder >= 2 * step.down)
       remainder -= carry * 2 * step.down
       (y, x) = (y + 1, x + whole + carry)
-      visit(y, x)
+      proof stays_between(step, done + 1, x - start, remainder)
+      found.push(Crossing { y: u16(y), x: u16(x), fill: u32(@fill) })
     }
+
+    proof stays_between(step, step.down, x - start, remainder)
   }
+}
+
+// Part of a step is between its ends, and all of it reaches the far one.
+proof fn stays_between(step: Step, done: Int, across: Int, remainder: Int) {
+  require 0 <= done <= step.down, 0 <= remainder < 2 * step.down
+  require 2 * step.down * across + remainder == step.down + 2 * step.across * done
+  claim min(step.across, 0) <= across <= max(step.across, 0)
+  claim if done == step.down { across == step.across }
+
+  cases step.across >= 0
 }
 
 // Draws a border through the corridor, with few steps.
@@ -110,53 +189,61 @@ pub inline fn Span.last_block(self) -> u16 { (@right - 1) / blocks.lanes }
 
 pub data Run { span: Span, fill: u32 }
 
-// Sorts by row, and then by column. Items that are in the same place stay in order.
-pub inline fn in_reading_order<T: Plain>(
-  items: [T],
-  rows: Int,
-  place: fn(T) -> (u16, u16),
-) -> List<T> {
-  // Each row's count becomes where it starts, and then where it ends.
-  var bounds = List.filled(rows + 1, 0), sorted = copy items
-  for item in items { bounds[place(item).0 + 1] += 1 }
-  for y in 1..rows { bounds[y] += bounds[y - 1] }
-  for item in items {
-    edit next = bounds[place(item).0]
-    sorted[next] = item
-    next += 1
-  }
-
-  var start = 0
-  for end in bounds[..rows] {
-    sorted[start..end].sort_by(item => place(item).1)
-    start = end
-  }
-
-  sorted
-}
-
 data Crossing { y: u16, x: u16, fill: u32 }
 
+Crossing is Placed {
+  fn row(self) -> u16 { @y }
+  fn column(self) -> u16 { @x }
+}
+
+pub Run is Placed {
+  fn row(self) -> u16 { @span.y }
+  fn column(self) -> u16 { @span.left }
+}
+
+spec fn are_inside(crossings: [Crossing], width: Int, rows: Int, fill_count: Int) -> Bool {
+  every crossing in crossings {
+    crossing.x <= width and crossing.y < rows and crossing.fill < fill_count
+  }
+}
+
+// Whether the runs can be painted from the top down, with nothing out of bounds.
+pub spec fn can_paint(all: [Run], width: Int, fill_count: Int) -> Bool {
+  (every run in all { run.span.right <= width and run.fill < fill_count })
+    and every index in 1..all.size { all[index - 1].span.y <= all[index].span.y }
+}
+
 // Cuts the whole strip into runs, in reading order.
-pub fn runs(borders: [Border], width: Int, rows: Int) -> List<Run> {
+pub fn runs(borders: [Border], width: Width, rows: u16, fill_count: u32) -> List<Run> {
+  require fill_count > 0,
+    borders.all(border => 0 <= border.fill < fill_count and border.fits(width, rows))
+  claim never panics
+  claim can_paint(result, width, fill_count) and every run in result { run.span.y < rows }
+
   var crossings = List<Crossing>()
-  crossings.reserve(rows + borders.sum(border => 1 + border.steps.sum(step => step.down)))
+  crossings.reserve(16 * Int(rows))
   for border in borders {
-    border.each_crossing((y, x) => crossings.push(Crossing {
-      y: u16(y),
-      x: u16(x),
-      fill: u32(border.fill),
-    }))
+    invariant are_inside(crossings, width, rows, fill_count)
+
+    border.add_crossings(edit crossings, width, rows, fill_count)
   }
 
   // Each row ends by changing back to paper.
   for y in 0..rows {
-    crossings.push(Crossing { y: u16(y), x: u16(width), fill: 0 })
+    invariant are_inside(crossings, width, rows, fill_count)
+
+    crossings.push(Crossing { y, x: u16(width), fill: 0 })
   }
 
   var all = List<Run>(), left: u16 = 0, fill: u32 = 0
   all.reserve(crossings.size)
-  for next in in_reading_order(crossings, rows, crossing => (crossing.y, crossing.x)) {
+  sorted = reading_order.sorted(crossings, rows)
+  prove are_inside(sorted, width, rows, fill_count)
+  for index, next in sorted {
+    invariant can_paint(all, width, fill_count) and fill < fill_count
+    invariant every run in all { run.span.y < rows }
+    invariant all.size == 0 or (index > 0 and all[all.size - 1].span.y <= sorted[index - 1].y)
+
     if next.x > left {
       all.push(Run { span: Span { y: next.y, left, right: next.x }, fill })
     }
@@ -178,6 +265,9 @@ type Model {
   down: [NumberOdds; 11] = [NumberOdds(); 11],  // by the last step's rows
   turn: [NumberOdds; 11] = [NumberOdds(); 11],  // by this step's rows
 }
+
+// The models have odds for no more rows than this.
+pub const max_rows = 1024
 
 fn magnitude(rows: Int) -> Int { u64(rows).bit_width() - 1 }
 
@@ -214,10 +304,23 @@ pub fn write(edit out: Encoder, borders: [Border], rows: Int) {
 }
 
 // Every border that this returns is inside the strip, and has one of its fills.
-pub fn read(edit input: Decoder, width: Int, rows: Int, fill_count: Int) -> List<Border>
+pub fn read(edit input: Decoder, width: Width, rows: u16, fill_count: Int) -> List<Border>
     fails Damaged {
+  require rows <= max_rows
+  claim never panics
+  claim if succeeds {
+    every border in result {
+      border.is_inside(width, rows) and 0 <= border.fill < fill_count
+    }
+  }
+
   var model = Model {}, borders = List<Border>(), top = 0, x = 0, crossings = 0
   for _ in 0..input.number(edit model.count) {
+    invariant 0 <= top <= rows and 0 <= x < width and 0 <= crossings <= width * rows
+    invariant every border in borders {
+      border.is_inside(width, rows) and 0 <= border.fill < fill_count
+    }
+
     drop = input.number(edit model.top)
     top += drop
     x += input.signed(edit model.x[Int(drop == 0)])
@@ -225,8 +328,8 @@ pub fn read(edit input: Decoder, width: Int, rows: Int, fill_count: Int) -> List
     if top >= rows or x < 0 or x >= width or fill >= fill_count { fail Damaged {} }
 
     // No two borders cross at the same pixel. That keeps a few bytes from asking for endless work.
-    steps = read_steps(edit input, edit model, x, width, rows - 1 - top)
-    crossings += 1 + steps.sum(step => step.down)
+    (steps, down) = read_steps(edit input, edit model, x, width, rows - 1 - top)
+    crossings += 1 + down
     if crossings > width * rows { fail Damaged {} }
     borders.push(Border { fill, top, x, steps })
   }
@@ -234,15 +337,26 @@ pub fn read(edit input: Decoder, width: Int, rows: Int, fill_count: Int) -> List
   borders
 }
 
+// Also returns how many rows they go down.
 fn read_steps(
   edit input: Decoder,
   edit model: Model,
   start: Int,
-  width: Int,
+  width: Width,
   room: Int,
-) -> List<Step> {
+) -> (List<Step>, Int) {
+  require 0 <= start < width, 0 <= room < max_rows
+  claim never panics
+  claim if succeeds {
+    stays_inside(result.0, start, width, room) and 0 <= result.1 <= room
+  }
+
   var steps = List<Step>(), x = start, rows_left = room, last = straight_down
   while rows_left > 0 and input.bit(edit model.goes_on[Int(steps.size > 0)]) {
+    invariant x == start + across_of(steps) and rows_left == room - down_of(steps)
+    invariant 0 <= x < width and 0 <= rows_left <= room and stays_inside(steps, start, width, room)
+    invariant -width < last.across < width and last.down < max_rows
+
     down = if input.bit(edit model.reaches_bottom[magnitude(rows_left)]) {
       rows_left
     } else {
@@ -255,8 +369,11 @@ fn read_steps(
     if x < 0 or x >= width { fail Damaged {} }
     rows_left -= down
     last = Step { across, down }
+    spec before = steps
     steps.push(last)
+    prove every count in 0..steps.size { steps[..count] == before[..count] }
+    prove steps[..steps.size] == before + [last]
   }
 
-  steps
+  (steps, room - rows_left)
 }

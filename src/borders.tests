@@ -12,21 +12,21 @@ fn wandering(top: Int, moves: [(Drift, Room)]) -> Corridor {
   Corridor { fill: 1, top, gaps }
 }
 
-fn write_and_read(borders: [Border], width: Int, rows: Int, fill_count: Int) -> List<Border> {
+fn write_and_read(borders: [Border], width: Width, rows: Int, fill_count: Int) -> List<Border> {
   var out = Encoder()
   write(edit out, borders, rows)
   bytes = out.finish()
   var input = Decoder(bytes)
-  found = read(edit input, width, rows, fill_count)
+  found = read(edit input, width, u16(rows), fill_count)
   input.finish()
   found
 }
 
 // The column where the border crosses each of its rows.
 fn Border.columns(self) -> List<Int> {
-  var columns = List<Int>()
-  @each_crossing((_, x) => columns.push(x))
-  columns
+  var crossings = List<Crossing>()
+  @add_crossings(edit crossings, 1000, max_rows, 2)
+  crossings.map(crossing => Int(crossing.x))
 }
 
 type Across = Int where -70 <= it <= 70
@@ -34,8 +34,8 @@ type Down = Int where 1 <= it <= 70
 
 test "a step crosses each row at the nearest pixel" (across: Across, down: Down) {
   step = Step { across, down }
-  expect Border { fill: 1, top: 0, x: 0, steps: [step] }.columns()
-    == List.filled_by(down + 1, rows => step.across_after(rows))
+  expect Border { fill: 1, top: 0, x: 100, steps: [step] }.columns()
+    == List.filled_by(down + 1, rows => 100 + step.across_after(rows))
 }
 
 test "a simplified border stays inside its corridor" (moves: List<(Drift, Room)>) {
@@ -59,7 +59,7 @@ test "borders read back" (first: List<(Drift, Room)>, second: List<(Drift, Room)
 test "runs start as paper, and change at each border" {
   slanted = Border { fill: 1, top: 0, x: 0, steps: [Step { across: 3, down: 2 }] }
   dot = Border { fill: 2, top: 1, x: 1, steps: [] }
-  expect runs([slanted, dot], 5, 4)
+  expect runs([slanted, dot], 5, 4, 3)
       .map(run => (Int(run.span.y), Int(run.span.right), Int(run.fill)))
     == [(0, 5, 1), (1, 1, 0), (1, 2, 2), (1, 5, 1), (2, 3, 0), (2, 5, 1), (3, 5, 0)]
 }

@@ -34,6 +34,7 @@ type Gap = Int where 0 <= it < max_gaps
 const max_spread = 32 * lanes / 2 + 2
 
 pub simd fn Brush.new(fill: Fill) -> Brush {
+  claim never panics
   claim result.paints(fill)
 
   (shape, ramp) = match fill {
@@ -115,6 +116,9 @@ pub inline fn Brush.colors(self, left: u16, y: u16) -> Planes {
 
 // Paints row `y` from `left` up to `right`, and may spill over less than a block beyond it.
 pub simd fn Brush.paint(self, edit row: [u8], left: u16, right: u16, y: u16) {
+  require row.size >= 3 * (Int(right) + lanes)
+  claim never panics
+
   simd512.enable()
   match self {
     :flat(color) => {

@@ -24,10 +24,17 @@ pub type Canvas {
   // a block of them after it.
   pixels: List<u8>,
 }
-  claim @top <= @bottom <= @rows and @bottom <= @top + band_rows
+  claim @top <= @bottom <= @rows <= borders.max_rows and @bottom <= @top + band_rows
+  claim @pixels.size == (min(@rows, band_rows) + 1) * stride(@width)
+  claim @bottom % band_rows == 0 or @bottom == @rows
+  claim borders.can_paint(@runs, @width, @brushes.size)
+  claim if @runs.get(@next_run) is some(next) { @bottom <= next.span.y }
 
 // The runs have to cover the strip in reading order.
 pub fn Canvas.new(fills: [Fill], take runs: List<Run>, width: Width, rows: u16) -> Canvas {
+  require rows <= borders.max_rows
+  proved require borders.can_paint(runs, width, fills.size)
+  claim never panics
   claim result.width == width and result.rows == rows and result.bottom == 0
 
   pixels = List.filled((min(rows, band_rows) + 1) * stride(width), u8(0))
@@ -38,6 +45,7 @@ inline fn stride(width: Width) -> Size { 3 * (width + lanes + 2) }
 
 // Paints the next band, or returns false if there are no more.
 pub fn Canvas.advance(edit self) -> Bool {
+  claim never panics
   claim result == (old @bottom < @rows) and @width == old @width and @rows == old @rows
   claim if result { @top == old @bottom < @bottom }
 
@@ -46,7 +54,11 @@ pub fn Canvas.advance(edit self) -> Bool {
   if @bottom > 0 { @pixels.copy_items(band_rows * size, 0, size) }
   (@top, @bottom) = (@bottom, min(@bottom + band_rows, @rows))
   while @runs.get(@next_run) is some(Run { span, fill }) and span.y < @bottom {
-    start = @start_of(span.y)
+    invariant @pixels.size == old @pixels.size
+    invariant if @runs.get(@next_run) is some(next) { @top <= next.span.y }
+
+    start = (Int(span.y) - @top + 1) * size + 3
+    proof mul_monotonic(span.y - @top + 2, min(@rows, band_rows) + 1, size)
     @brushes[fill].paint(edit @pixels[start..], span.left, span.right, span.y)
     @next_run += 1
   }
@@ -54,7 +66,14 @@ pub fn Canvas.advance(edit self) -> Bool {
   true
 }
 
-inline fn Canvas.start_of(self, y: u16) -> Size { (Int(y) - @top + 1) * stride(@width) + 3 }
+inline fn Canvas.start_of(self, y: u16) -> Size {
+  require @top <= y < @bottom
+  claim never panics
+  claim stride(@width) + 3 <= result <= @pixels.size - stride(@width) + 3
+
+  proof mul_monotonic(y - @top + 2, min(@rows, band_rows) + 1, stride(@width))
+  (Int(y) - @top + 1) * stride(@width) + 3
+}
 
 pub inline fn Canvas.row(self, y: u16) -> [u8] { @padded_row(y)[..3 * @width] }
 

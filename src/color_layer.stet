@@ -23,6 +23,13 @@ const max_reused = 64
 
 pub data Drawing { fills: List<Fill>, borders: List<Border> }
 
+// Whether each border is inside the strip, and has one of the fills.
+pub spec fn Drawing.is_inside(self, width: Width, rows: u16) -> Bool {
+  0 < @fills.size < 1 << 32 and every border in @borders {
+    border.is_inside(width, rows) and 0 <= border.fill < @fills.size
+  }
+}
+
 pub fn encode(targets: Targets, tolerance: u8) -> List<u8> {
   drawing = draw(targets)
 
@@ -42,7 +49,8 @@ fn draw(targets: Targets) -> Drawing {
   survey = regions.find(targets)
   corridors = tracing.corridors(targets, survey.owned, survey.fills)
   var lines = corridors.map(corridor => borders.simplify(corridor))
-  spans = owned_spans(survey, borders.runs(lines, targets.width, targets.rows))
+  spans =
+    owned_spans(survey, borders.runs(lines, targets.width, targets.rows, u32(survey.fills.size)))
 
   var fills: List<Fill> = [paper], chosen = Map.of_pairs([(0, 0)])
   for edit border in lines {
@@ -99,15 +107,27 @@ fn add_fill(edit fills: List<Fill>, region: choice.Region, grown: Fill) -> Int {
   fills.size - 1
 }
 
-fn Drawing.canvas(self, width: Width, rows: u16) -> Canvas {
-  Canvas(@fills, borders.runs(@borders, width, rows), width, rows)
+pub inline fn Drawing.runs(self, width: Width, rows: u16) -> List<Run> {
+  borders.runs(@borders, width, rows, u32(@fills.size))
+}
+
+inline fn Drawing.canvas(self, width: Width, rows: u16) -> Canvas {
+  Canvas(@fills, @runs(width, rows), width, rows)
 }
 
 // The fills alone, without their patches.
-pub fn Drawing.paint(self, width: Width, rows: u16) -> List<Rgb> {
+pub inline fn Drawing.paint(self, width: Width, rows: u16) -> List<Rgb> {
+  claim result.size == width * rows
+
   var band = @canvas(width, rows), bytes = List<u8>()
   while band.advance() {
-    for y in band.top..band.bottom { bytes.extend(band.row(y)) }
+    invariant band.width == width and band.rows == rows and bytes.size == 3 * (band.bottom * width)
+
+    for y in band.top..band.bottom {
+      invariant bytes.size == 3 * (y * width)
+
+      bytes.extend(band.row(y))
+    }
   }
 
   netpbm.to_rgb(bytes, :rgb)
@@ -121,8 +141,12 @@ pub type Reader {
   input: Decoder,
   patcher: Patcher,
 }
+  claim @drawing.is_inside(@band.width, @band.rows)
+  claim @patcher.width == @band.width and 0 <= @patch_count <= 0xffff * @band.bottom
 
 pub fn Reader.new(bytes: [u8], width: Width, rows: u16, tolerance: u8) -> Reader fails Damaged {
+  require rows <= borders.max_rows
+  claim never panics
   claim if succeeds {
     result.band.width == width and result.band.rows == rows and result.band.bottom == 0
   }
@@ -132,11 +156,15 @@ pub fn Reader.new(bytes: [u8], width: Width, rows: u16, tolerance: u8) -> Reader
 
   var input = Decoder(head.rest)
   drawing = Drawing { borders: borders.read(edit input, width, rows, fills.size), fills }
+  prove drawing.borders.all(
+    border => 0 <= border.fill < drawing.fills.size and border.fits(width, rows)
+  )
   Reader { band: drawing.canvas(width, rows), drawing, input, patcher: Patcher(width, tolerance) }
 }
 
 // Moves on to the next band, or returns false if the strip has ended where it should.
 pub fn Reader.advance(edit self) -> Bool fails Damaged {
+  claim never panics
   claim @band.width == old @band.width and @band.rows == old @band.rows
   claim if succeeds { result == (old @band.bottom < @band.rows) }
   claim if succeeds and result { @band.top == old @band.bottom < @band.bottom }
@@ -153,9 +181,24 @@ pub fn Reader.advance(edit self) -> Bool fails Damaged {
 pub data Decoded { pixels: List<Rgb>, drawing: Drawing, patch_count: Int }
 
 pub fn decode(bytes: [u8], width: Width, rows: u16, tolerance: u8) -> Decoded fails Damaged {
+  require rows <= borders.max_rows
+  claim never panics
+  claim terminates
+  claim if succeeds {
+    result.pixels.size == width * rows and result.drawing.is_inside(width, rows)
+  }
+
   var reader = Reader(bytes, width, rows, tolerance), pixels = List<u8>()
   while reader.advance() {
-    for y in reader.band.top..reader.band.bottom { pixels.extend(reader.band.row(y)) }
+    invariant reader.band.width == width and reader.band.rows == rows
+    invariant pixels.size == 3 * (reader.band.bottom * width)
+    decreases rows - reader.band.bottom
+
+    for y in reader.band.top..reader.band.bottom {
+      invariant pixels.size == 3 * (y * width)
+
+      pixels.extend(reader.band.row(y))
+    }
   }
 
   Decoded {
@@ -166,7 +209,11 @@ pub fn decode(bytes: [u8], width: Width, rows: u16, tolerance: u8) -> Decoded fa
 }
 
 fn parse_fills(edit input: cursor.Cursor) -> List<Fill> {
+  claim never panics
+  claim if succeeds { 0 < result.size < 1 << 32 }
+
   var fills: List<Fill> = [paper]
-  for _ in 0..input.varint_size() { fills.push(fill.parse(edit input)) }
+  count = u32.of(input.varint_size() + 1) else fail Damaged {}
+  for _ in 1..count { fills.push(fill.parse(edit input)) }
   fills
 }

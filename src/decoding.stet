@@ -69,12 +69,20 @@ fn view_of(strip_top: Int, rows: Rows, top: Int, bottom: Int) -> View {
 }
 
 fn draw(edit out: List<u8>, coded: Coded, format: Format, layer: Layer, view: View) {
+  require view.bottom <= format.rows
+
+  // No bytes can crash the decoder, or keep it busy forever.
+  claim never panics
+  claim terminates
+
   match layer {
     :page => strip.add_page(edit out, coded, format, view)
     :colors => strip.add_colors(edit out, coded.colors, format, view)
     :ink => strip.add_ink(edit out, coded.ink, format, view)
     :regions => {
       map = report.region_map(strip.decode_colors(coded.colors, format), format)
+      proof mul_monotonic(view.top, view.bottom, format.width)
+      proof mul_monotonic(view.bottom, format.rows, format.width)
       out.extend(netpbm.from_rgb(map[view.top * format.width..view.bottom * format.width]))
     }
   }

@@ -26,15 +26,13 @@ pub fn encode(ink: [u8], width: Width) -> List<u8> {
 simd fn write_row(take coder: Encoder, edit model: Model, above: [u8], row: [u8]) -> Encoder {
   require above.size == row.size
 
-  var out = coder, context = model.first_context(), column = 0
-  (width, columns) = (row.size / 4, model.repeated.size - 1)
+  var out = coder, context = model.first_context(), column: Size = 0
+  columns = model.repeated.size - 1
   while column < columns {
     if context == amid_repeats {
       first = column
-      column += out.ones(edit model.repeats[0b111], none, k => {
-        first + k < columns
-          and model.repeated[first + k + 1]
-          and is_same_chunk(row, above, first + k)
+      column += out.ones(edit model.repeats[0b111], none, columns - first, k => {
+        model.repeated[first + k + 1] and is_same_chunk(row, above, first + k)
       })
 
       if column == columns { break }
@@ -44,47 +42,60 @@ simd fn write_row(take coder: Encoder, edit model: Model, above: [u8], row: [u8]
     repeats = is_same_chunk(row, above, column)
     out.bit(edit model.repeats[context], repeats)
     context = model.note_chunk(context, column, repeats)
-    left = column * chunk_size
-    column += 1
-    if repeats { continue }
-
-    right = min(left + chunk_size, width)
-    var around = Neighbors(above, left, if left > 0 { row[4 * left - 1] } else { above[3] })
-    var x = left
-    bare = clear_above(above, left, around.up_left)
-    while x < right {
-      if model.is_amid_clear(around, bare >> (x - left)) {
-        (start, most) = (x, (~(bare >> (x - left))).trailing_zeros())
-        (last, settled) = (model.colors[0].last, model.colors[0].is_last[0])
-        x += out.ones(
-          edit model.is_clear[0],
-          settled,
-          k => k < most and row.load_le32(4 * (start + k)) == last,
-        )
-        if x == right { break }
-      }
-
-      (color, alpha) = (color_at(row, x), row[4 * x + 3])
-      around.look_ahead(above, x)
-      if alpha == 0 {
-        out.bit(edit model.is_clear[around.shape()], true)
-        model.colors[0].write(edit out, above, x, color)
-      } else {
-        out.bit(edit model.is_clear[around.shape()], false)
-        out.bit(edit model.is_solid[around.shape()], alpha == pixel.solid)
-        if alpha != pixel.solid {
-          out.signed(edit model.alpha_error[around.roughness()], alpha - around.guess())
-        }
-
-        model.colors[1].write(edit out, above, x, color)
-      }
-
-      around.advance(alpha)
-      x += 1
+    if not repeats {
+      model.pixels.write_chunk(edit out, above, row, column * chunk_size)
     }
+
+    column += 1
   }
 
   out
+}
+
+inline fn PixelModel.write_chunk(edit self, edit out: Encoder, above: [u8], row: [u8], left: Size) {
+  right = min(left + chunk_size, row.size / 4)
+  var around = Neighbors(above, left, if left > 0 { row[4 * left - 1] } else { above[3] }), x = left
+  bare = clear_above(above, left, around.up_left)
+  while x < right {
+    if @is_amid_clear(around, bare >> (x - left)) {
+      (start, last) = (x, @colors[0].last)
+      x += out.ones(
+        edit @is_clear[0],
+        @colors[0].is_last[0],
+        bare_run(bare, x - left),
+        k => row.load_le32(4 * (start + k)) == last,
+      )
+      if x == right { break }
+    }
+
+    alpha = row[4 * x + 3]
+    around.look_ahead(above, x)
+    @write_pixel(edit out, around, color_at(above, x), color_at(row, x), alpha)
+    around.advance(alpha)
+    x += 1
+  }
+}
+
+inline fn PixelModel.write_pixel(
+  edit self,
+  edit out: Encoder,
+  around: Neighbors,
+  above: u32,
+  color: u32,
+  alpha: u8,
+) {
+  if alpha == 0 {
+    out.bit(edit @is_clear[around.shape()], true)
+    @colors[0].write(edit out, above, color)
+  } else {
+    out.bit(edit @is_clear[around.shape()], false)
+    out.bit(edit @is_solid[around.shape()], alpha == pixel.solid)
+    if alpha != pixel.solid {
+      out.signed(edit @alpha_error[around.roughness()], alpha - around.guess())
+    }
+
+    @colors[1].write(edit out, above, color)
+  }
 }
 
 inline fn is_same_chunk(row: [u8], above: [u8], column: Int) -> Bool {
@@ -97,28 +108,46 @@ inline fn is_same_chunk(row: [u8], above: [u8], column: Int) -> Bool {
 
 // Decodes a row at a time. Each row starts as the one above, so a chunk that repeats needs no work.
 pub type Reader { input: Decoder, model: Model, pub readonly row: List<u8> }
+  claim fits(@model, @row)
+
+spec fn fits(model: Model, row: [u8]) -> Bool {
+  4 <= row.size <= 4 * 0xffff
+    and row.size % 4 == 0
+    and model.repeated.size == (row.size / 4).ceil_div(chunk_size) + 1
+}
 
 pub fn Reader.new(bytes: [u8], width: Width) -> Reader fails Damaged {
   Reader { input: Decoder(bytes), model: Model(width), row: List.filled(4 * width, u8(0)) }
 }
 
-pub fn Reader.advance(edit self) fails Damaged { @input = read_row(@input, edit @model, edit @row) }
+pub fn Reader.advance(edit self) fails Damaged {
+  claim never panics
+
+  @input = read_row(@input, edit @model, edit @row)
+}
 
 pub fn Reader.finish(self) fails Damaged { @input.finish() }
 
 simd fn read_row(coder: Decoder, edit model: Model, edit row: [u8]) -> Decoder fails Damaged {
-  var input = coder, context = model.first_context(), column = 0
-  (width, columns) = (row.size / 4, model.repeated.size - 1)
+  proved require fits(model, row)
+  claim never panics
+  claim fits(model, row)
+
+  var input = coder, context = model.first_context(), column: Size = 0
+  columns = model.repeated.size - 1
 
   // The alpha that was above the last pixel, if the last chunk has overwritten it.
   var up_left: u8? = none
   while column < columns {
+    invariant column <= columns and fits(model, row)
+
     if context == amid_repeats {
       first = column
       column += input.ones(
         edit model.repeats[0b111],
         none,
-        k => first + k < columns and model.repeated[first + k + 1],
+        columns - first,
+        k => model.repeated[first + k + 1],
       )
       if column == columns { break }
     }
@@ -126,55 +155,71 @@ simd fn read_row(coder: Decoder, edit model: Model, edit row: [u8]) -> Decoder f
     context = model.next_context(context, column)
     repeats = input.bit(edit model.repeats[context])
     context = model.note_chunk(context, column, repeats)
-    left = column * chunk_size
+    up_left = if repeats {
+      none
+    } else {
+      model.pixels.read_chunk(edit input, edit row, column * chunk_size, up_left)
+    }
+
     column += 1
-    if repeats {
-      up_left = none
-      continue
-    }
-
-    right = min(left + chunk_size, width)
-    var around = Neighbors(row, left, row[max(4 * left - 1, 3)]), x = left
-    if up_left is some(alpha) { around.up_left = alpha }
-    bare = clear_above(row, left, around.up_left)
-    while x < right {
-      if model.is_amid_clear(around, bare >> (x - left)) {
-        (start, most) = (x, (~(bare >> (x - left))).trailing_zeros())
-        (last, settled) = (model.colors[0].last, model.colors[0].is_last[0])
-        x += input.ones(edit model.is_clear[0], settled, k => {
-          if k < most { row.store_le32(4 * (start + k), last) }
-          k < most
-        })
-
-        if x == right { break }
-      }
-
-      around.look_ahead(row, x)
-      if input.bit(edit model.is_clear[around.shape()]) {
-        row.store_le32(4 * x, model.colors[0].read(edit input, row, x))
-        around.advance(0)
-        x += 1
-        continue
-      }
-
-      alpha = if input.bit(edit model.is_solid[around.shape()]) {
-        pixel.solid
-      } else {
-        error = input.signed(edit model.alpha_error[around.roughness()])
-        u8.of(around.guess() + error) else fail Damaged {}
-      }
-
-      // A damaged strip can reach an alpha of 0 this way too.
-      color = model.colors[Int(alpha > 0)].read(edit input, row, x)
-      row.store_le32(4 * x, color | (u32(alpha) << 24))
-      around.advance(alpha)
-      x += 1
-    }
-
-    up_left = around.up_left
   }
 
   input
+}
+
+// Returns the alpha that was above its last pixel.
+inline fn PixelModel.read_chunk(
+  edit self,
+  edit input: Decoder,
+  edit row: [u8],
+  left: Size,
+  up_left: u8?,
+) -> u8 fails Damaged {
+  require row.size % 4 == 0, 4 * left < row.size
+  claim never panics
+
+  right = min(left + chunk_size, row.size / 4)
+  var around = Neighbors(row, left, row[max(4 * left - 1, 3)]), x = left
+  if up_left is some(alpha) { around.up_left = alpha }
+  bare = clear_above(row, left, around.up_left)
+  while x < right {
+    invariant left <= x <= right
+
+    if @is_amid_clear(around, bare >> (x - left)) {
+      (start, most) = (x, bare_run(bare, x - left))
+      x += input.ones(edit @is_clear[0], @colors[0].is_last[0], most, _ => true)
+      for at in start..x { row.store_le32(4 * at, @colors[0].last) }
+      if x == right { break }
+    }
+
+    around.look_ahead(row, x)
+    (color, alpha) = @read_pixel(edit input, around, color_at(row, x))
+    row.store_le32(4 * x, color | (u32(alpha) << 24))
+    around.advance(alpha)
+    x += 1
+  }
+
+  around.up_left
+}
+
+inline fn PixelModel.read_pixel(
+  edit self,
+  edit input: Decoder,
+  around: Neighbors,
+  above: u32,
+) -> (u32, u8) fails Damaged {
+  claim never panics
+
+  if input.bit(edit @is_clear[around.shape()]) { return (@colors[0].read(edit input, above), 0) }
+  alpha = if input.bit(edit @is_solid[around.shape()]) {
+    pixel.solid
+  } else {
+    error = input.signed(edit @alpha_error[around.roughness()])
+    u8.of(around.guess() + error) else fail Damaged {}
+  }
+
+  // A damaged strip can reach an alpha of 0 this way too.
+  (@colors[Int(alpha > 0)].read(edit input, above), alpha)
 }
 
 pub fn decode(bytes: [u8], width: Width, rows: Int) -> List<u8> fails Damaged {
@@ -207,13 +252,23 @@ pub fn decodes_to(bytes: [u8], width: Width, rows: Size, ink: [u8]) -> Bool fail
 }
 
 // The pixels of a chunk whose three neighbors above are all clear, or none if the chunk is short.
-inline fn clear_above(above: [u8], left: Int, up_left: u8) -> u32 {
+inline fn clear_above(above: [u8], left: Size, up_left: u8) -> u32 {
+  claim result <= 0xffff and (result == 0 or 4 * (left + chunk_size) <= above.size)
+
   if 4 * (left + chunk_size) > above.size { return 0 }
   chunk = above[4 * left..4 * (left + chunk_size)]
   inked = u32(masks.bitmask_x16(k => chunk.load_le32(4 * k) >= 1 << 24))
   is_next_inked = (above.get(4 * (left + chunk_size) + 3) else 0) != 0
   beside = u32(Int(up_left != 0)) | (u32(Int(is_next_inked)) << (chunk_size - 1))
   ~(inked | (inked << 1) | (inked >> 1) | beside) & 0xffff
+}
+
+// How many of the mask's pixels there are in a row, from pixel `first` on.
+inline fn bare_run(bare: u32, first: masks.Lane16) -> Size {
+  claim if bare <= 0xffff { first + result <= chunk_size }
+  claim every k in first..first + result { has_bit(bare, k) }
+
+  (~(bare >> first)).trailing_zeros()
 }
 
 // Red is the lowest byte.
@@ -223,7 +278,7 @@ inline fn color_at(row: [u8], x: Int) -> u32 { row.load_le32(4 * x) & 0xff_ffff 
 // for by the one above.
 data Neighbors { left: u8, up_left: u8, up: u8, up_right: u8 = 0 }
 
-inline fn Neighbors.new(above: [u8], x: Int, left: u8) -> Neighbors {
+inline fn Neighbors.new(above: [u8], x: Size, left: u8) -> Neighbors {
   Neighbors { left, up_left: above[max(4 * x - 1, 3)], up: above[4 * x + 3] }
 }
 
@@ -261,6 +316,10 @@ inline fn Neighbors.roughness(self) -> Int {
 type Model {
   repeats: [Odds; 8] = [Odds(); 8],
   repeated: List<Bool>,  // the latest answer in each column of chunks, and a spare
+  pixels: PixelModel = PixelModel {},
+}
+
+type PixelModel {
   is_clear: [Odds; 256] = [Odds(); 256],
   is_solid: [Odds; 256] = [Odds(); 256],
   alpha_error: [NumberOdds; 11] = [NumberOdds(); 11],
@@ -281,7 +340,7 @@ fn Model.new(width: Width) -> Model {
 
 // Half of the pixels that are coded are clear, amid clear neighbors, and of the last color. Each of
 // those takes two 1s, so a run of them has a loop of its own. `bare` starts at this pixel.
-inline fn Model.is_amid_clear(self, around: Neighbors, bare: u32) -> Bool {
+inline fn PixelModel.is_amid_clear(self, around: Neighbors, bare: u32) -> Bool {
   (around.left == 0) & (bare & 1 == 1) & (not @colors[0].has_changed)
 }
 
@@ -302,12 +361,12 @@ inline fn Model.note_chunk(edit self, context: Context, column: Int, repeats: Bo
   2 * Int(repeats) + (context & 1)
 }
 
-inline fn ColorModel.write(edit self, edit out: Encoder, above: [u8], x: Int, color: u32) {
+inline fn ColorModel.write(edit self, edit out: Encoder, above: u32, color: u32) {
   if color == @last {
     out.bit(edit @is_last[Int(@has_changed)], true)
     @has_changed = false
   } else {
-    out = @write_change(replace(edit out, Encoder()), color_at(above, x), color)
+    out = @write_change(replace(edit out, Encoder()), above, color)
   }
 }
 
@@ -329,17 +388,19 @@ fn ColorModel.write_change(edit self, take coder: Encoder, above: u32, color: u3
   out
 }
 
-inline fn ColorModel.read(edit self, edit input: Decoder, above: [u8], x: Int) -> u32 {
+inline fn ColorModel.read(edit self, edit input: Decoder, above: u32) -> u32 {
   if input.bit(edit @is_last[Int(@has_changed)]) {
     @has_changed = false
   } else {
-    input = @read_change(input, color_at(above, x))
+    input = @read_change(input, above)
   }
 
   @last
 }
 
 fn ColorModel.read_change(edit self, coder: Decoder, above: u32) -> Decoder fails Damaged {
+  claim never panics
+
   var input = coder
   @has_changed = true
   if input.bit(edit @is_above) {

@@ -22,11 +22,15 @@ const edge_levels = 48
 const fill_edge_levels = 8
 
 // Writes or reads a strip's patches, a band of tiles at a time.
-pub type Patcher { step: Step, tiles: Tiles, model: Model = Model {} }
+pub type Patcher { pub readonly width: Width, step: Step, tiles: Tiles, model: Model = Model {} }
+  claim @tiles.fit(@width)
 
 pub fn Patcher.new(width: Width, tolerance: u8) -> Patcher {
+  claim result.width == width
+
   padded = width.round_up(lanes)
   Patcher {
+    width,
     step: step_size(tolerance),
     tiles: Tiles {
       count: width.ceil_div(tile_size),
@@ -107,30 +111,32 @@ simd fn Patcher.write_row(
 
 // Lays the patches over the canvas's band, and returns how many there were.
 pub fn Patcher.read(edit self, edit input: Decoder, edit band: Canvas) -> Int fails Damaged {
+  require band.width == @width
+  claim never panics
+  claim if succeeds { 0 <= result <= @width }
+
   count = @tiles.mark_band(edit @model, (edit odds, _) => input.bit(edit odds))
   if count == 0 { return 0 }
-  width = band.width
   for y in band.top..band.bottom {
-    band.edit_row(y, (above, edit row) => @read_row(edit input, above, edit row, width, y))
+    band.edit_row(y, (above, edit row) => @read_row(edit input, above, edit row, y))
   }
 
   count
 }
 
-simd fn Patcher.read_row(
-  edit self,
-  edit input: Decoder,
-  above: [u8],
-  edit row: [u8],
-  width: Width,
-  y: u16,
-) fails Damaged {
+simd fn Patcher.read_row(edit self, edit input: Decoder, above: [u8], edit row: [u8], y: u16)
+    fails Damaged {
+  require above.size == row.size,
+    row.size >= 3 * (@width + lanes + 2),
+    not @model.corrections.is_empty()
+  claim never panics
+
   simd512.enable()
   step = @step
   @tiles.visit_row(
     above,
     edit row,
-    width,
+    @width,
     y,
     (_, _) => 0,
     (_, _, shape, neighbors) => {
@@ -150,6 +156,15 @@ type Tiles {
   // Which pixels were replaced in the last row and in this one. These start with a spare too.
   replaced_above: List<Flag>,
   replaced: List<Flag>,
+}
+
+spec fn Tiles.fit(self, width: Width) -> Bool {
+  padded = width.ceil_div(lanes) * lanes
+  @count == width.ceil_div(tile_size)
+    and @patched.size == padded / tile_size + 1
+    and @replaced_above.size == padded + 2
+    and @replaced.size == padded + 2
+    and every flag in @patched { flag <= 1 }
 }
 
 // Starts a band, and returns how many patches it has. `code` writes or reads whether a tile has
@@ -287,6 +302,7 @@ type Model {
   is_replaced: [Odds; 64] = [Odds(); 64],
   corrections: List<NumberOdds> = [],  // until the strip's first patch
 }
+  claim @corrections.size is 0 | 150
 
 // The pixel to the left, and the three above.
 data Neighbors { left: [u8], above: [u8] }

@@ -70,18 +70,23 @@ pub inline fn Odds.is_settled(self) -> Bool {
 inline fn Odds.after_one(self, range: u32) -> u32 { range -% (range >> 16) * @of_zero() }
 
 // Codes a run of 1s with the odds in a register, and returns its length. Each is followed by
-// another with the `settled` odds, if there are any. The run goes on while `is_next` allows it, and
-// the range stays at least `least`.
+// another with the `settled` odds, if there are any. The run goes on for up to `most`, while
+// `is_next` allows it and the range stays at least `least`.
 inline fn run_of_ones(
   edit range: u32,
   least: u32,
   edit odds: Odds,
   settled: Odds?,
+  most: Size,
   is_next: fn(Int) -> Bool,
 ) -> Int {
+  claim 0 <= result <= most and range <= old range and (range == old range or range >= least)
+
   if not odds.is_mature() or (settled is some(second) and not second.is_settled()) { return 0 }
   var first = odds, left = range, count = 0
-  loop {
+  while count < most {
+    invariant 0 <= count <= most and left <= range and (left == range or left >= least)
+
     rest = if settled is some(second) {
       second.after_one(first.after_one(left))
     } else {
@@ -99,6 +104,13 @@ inline fn run_of_ones(
 }
 
 type Ones = Int where -1 <= it <= 0
+
+// Chooses without a branch.
+inline fn pick(ones: Ones, if_zero: u32, if_one: u32) -> u32 {
+  claim result == if ones == 0 { if_zero } else { if_one }
+
+  if_zero ^ ((if_zero ^ if_one) & u32.wrap(ones))
+}
 
 const max_width = 32
 
@@ -138,10 +150,11 @@ pub inline fn Encoder.ones(
   edit self,
   edit odds: Odds,
   settled: Odds?,
+  most: Size,
   is_next: fn(Int) -> Bool,
 ) -> Int {
   before = @range
-  count = run_of_ones(edit @range, min_range, edit odds, settled, is_next)
+  count = run_of_ones(edit @range, min_range, edit odds, settled, most, is_next)
   @low += before - @range
   count
 }
@@ -152,9 +165,8 @@ inline fn Encoder.code(edit self, edit odds: Odds, ones: Ones) {
 }
 
 inline fn Encoder.narrow(edit self, split: u32, ones: Ones) {
-  mask = u32.wrap(ones)
-  @low += split & mask
-  @range = split ^ ((split ^ (@range - split)) & mask)
+  @low += pick(ones, 0, split)
+  @range = pick(ones, split, @range - split)
   while @range < min_range {
     shift_out(edit @bytes, @low)
     @low = (@low & 0xff_ffff) << 8
@@ -205,6 +217,7 @@ pub fn Encoder.finish(take self) -> List<u8> {
 
 // It reads exactly the bytes that the encoder wrote, so it notices too few or too many.
 pub type Decoder { bytes: [u8], at: Size, offset: u32, range: u32 }
+  claim @offset < @range
 
 pub fn Decoder.new(bytes: [u8]) -> Decoder {
   offset = bytes.be32(0) else fail Damaged {}
@@ -229,18 +242,20 @@ pub inline fn Decoder.bit(edit self, edit odds: Odds) -> Bool {
   }
 }
 
-// Reads some or all of a run, as `run_of_ones` describes. `is_next` is asked only if the bits are
-// 1s.
+// Reads some or all of a run, as `run_of_ones` describes.
 pub inline fn Decoder.ones(
   edit self,
   edit odds: Odds,
   settled: Odds?,
+  most: Size,
   is_next: fn(Int) -> Bool,
 ) -> Int {
+  claim 0 <= result <= most
+
   // A 1 takes as much from the offset as from the range, so the bits are 1s while this much is
   // left.
   headroom = @range - @offset
-  count = run_of_ones(edit @range, max(headroom, min_range), edit odds, settled, is_next)
+  count = run_of_ones(edit @range, max(headroom, min_range), edit odds, settled, most, is_next)
   @offset = @range - headroom
   count
 }
@@ -252,16 +267,23 @@ inline fn Decoder.code(edit self, edit odds: Odds) -> Ones {
 }
 
 inline fn Decoder.narrow(edit self, split: u32) -> Ones {
+  proved require split <= @range
+  claim never panics
+
   ones = (Int(split) - 1 - @offset) >> 63
-  mask = u32.wrap(ones)
-  @offset -= split & mask
-  @range = split ^ ((split ^ (@range - split)) & mask)
+  prove ones == if @offset >= split { -1 } else { 0 }
+  @offset -= pick(ones, 0, split)
+  @range = pick(ones, split, @range - split)
   @refill()
   ones
 }
 
 inline fn Decoder.refill(edit self) {
+  claim never panics
+
   while @range < min_range {
+    invariant @offset < @range
+
     @offset = (@offset << 8) | u32(@bytes.get(@at) else fail Damaged {})
     @range <<= 8
     @at += 1
@@ -269,8 +291,13 @@ inline fn Decoder.refill(edit self) {
 }
 
 pub inline fn Decoder.number(edit self, edit odds: NumberOdds) -> Int {
+  claim never panics
+  claim if succeeds { 0 <= result < 2 << max_width }
+
   var width = 0
   while @bit(edit odds.wider[width]) {
+    invariant @offset < @range and 0 <= width <= max_width
+
     if width == max_width { fail Damaged {} }
     width += 1
   }
@@ -280,11 +307,19 @@ pub inline fn Decoder.number(edit self, edit odds: NumberOdds) -> Int {
   if width == 1 { return code - 1 }
 
   code = 2 * code - @code(edit odds.leading[width][code])
-  for _ in 2..width { code = 2 * code - @narrow(@range >> 1) }
+  for done in 2..width {
+    invariant @offset < @range and 1 <= code < 2 << done
+
+    code = 2 * code - @narrow(@range >> 1)
+  }
+
   code - 1
 }
 
 pub inline fn Decoder.signed(edit self, edit odds: NumberOdds) -> Int {
+  claim never panics
+  claim if succeeds { result.abs() < 2 << max_width }
+
   size = @number(edit odds)
   if size == 0 { return 0 }
   ones = @code(edit odds.sign)

@@ -7,6 +7,7 @@ import ./fill { Fill }
 import ./fit { Fitter }
 import ./flood { Flooder }
 import ./pixel
+import ./reading_order
 import ./samples { Samples }
 import ./targets { Targets }
 
@@ -54,8 +55,7 @@ pub fn find(targets: Targets) -> Survey {
     }
   }
 
-  survey.owned =
-    borders.in_reading_order(survey.owned, targets.rows, run => (run.span.y, run.span.left))
+  survey.owned = reading_order.sorted(survey.owned, targets.rows)
   survey
 }
 

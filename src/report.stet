@@ -49,9 +49,14 @@ pub fn summary(edit episode: Episode) -> Text {
 // Tints each region by its kind of fill, with neighbors in different shades, and marks the pixels
 // that patches changed. Paper stays white.
 pub fn region_map(decoded: Decoded, format: Format) -> List<Rgb> {
+  proved require decoded.drawing.is_inside(format.width, u16(format.rows))
+  proved require decoded.pixels.size == format.width * format.rows
+  claim never panics
+  claim result.size == decoded.pixels.size
+
   drawing = decoded.drawing
   var map = drawing.paint(format.width, u16(format.rows))
-  for Run { span, fill: index } in borders.runs(drawing.borders, format.width, format.rows) {
+  for Run { span, fill: index } in drawing.runs(format.width, u16(format.rows)) {
     shading = pixel.Rgba { color: [0, 0, 0], alpha: u8(Int(index) * 29 % 90) }
     tint = if index == 0 {
       pixel.paper
@@ -59,6 +64,7 @@ pub fn region_map(decoded: Decoded, format: Format) -> List<Rgb> {
       pixel.composite(kind_of(drawing.fills[index]).tint, shading)
     }
 
+    proof mul_monotonic(span.y + 1, format.rows, format.width)
     for at in span.start(format.width)..span.end(format.width) {
       map[at] = if map[at] == decoded.pixels[at] { tint } else { patch_tint }
     }

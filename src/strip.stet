@@ -3,6 +3,7 @@ part proofs/strip
 
 import cpu/simd512
 import ./blocks
+import ./borders
 import ./color_layer
 import ./ink as ink_layer
 import ./netpbm { Width }
@@ -13,7 +14,7 @@ import ./targets { Targets }
 import ./visible
 
 // The tallest and widest strip of noise still has a size that fits its 32-bit field in the file.
-pub type Rows = Int where 1 <= it <= 1024
+pub type Rows = Int where 1 <= it <= borders.max_rows
 
 pub data Format { width: Width, rows: Rows, tolerance: u8 }
 pub data Coded { colors: List<u8>, ink: List<u8> }
@@ -40,13 +41,10 @@ pub fn encode(edit colors: List<u8>, ink: [u8], format: Format) -> Coded {
 
   targets = Targets(replace(edit colors, []), ink, format.width, format.tolerance)
   coded = encode_visible(targets, ink, format)
-  proof meeting_the_targets_looks_alike(
-    decode_colors(coded.colors, format).pixels,
-    targets,
-    old colors,
-    ink,
-    format,
-  )
+  proof if decode_colors(coded.colors, format) returns decoded {
+    meeting_the_targets_looks_alike(decoded.pixels, targets, old colors, ink, format)
+  }
+
   colors = targets.into_buffer()
   coded
 }
@@ -68,25 +66,28 @@ pub fn encode_copy(colors: List<u8>, ink: [u8], format: Format) -> Coded {
 }
 
 // The page that a reader draws from a strip is the artist's, to within the tolerance.
-pub fn round_trip(colors: List<u8>, ink: [u8], format: Format) -> List<u8> fails Damaged {
+pub proof fn the_page_comes_back(colors: List<u8>, ink: [u8], format: Format) {
   require colors.size == 3 * format.width * format.rows, ink.size == 4 * format.width * format.rows
-  claim succeeds and is_faithful(result, colors, ink, format.tolerance)
-
-  coded = encode_copy(colors, ink, format)
-  spec seen = decode_colors(coded.colors, format).pixels
-  prove seen.size == format.width * format.rows
-  prove every at in 0..seen.size {
-    pixel.looks_alike(seen[at], rgb_at(colors, at), rgba_at(ink, at), format.tolerance)
+  claim if encode_copy(colors, ink, format) returns coded {
+    decode_colors(coded.colors, format) succeeds
+      and decode_ink(coded.ink, format) == ink
+      and is_faithful(decode_page(coded, format), colors, ink, format.tolerance)
   }
 
-  prove decode_ink(coded.ink, format) == ink
-  drawn = decode_page(coded, format)
-  prove drawn.size == colors.size
-  prove every at in 0..seen.size {
-    rgb_at(drawn, at) == pixel.composite(seen[at], rgba_at(ink, at))
-  }
+  if encode_copy(colors, ink, format) returns coded
+      and decode_colors(coded.colors, format) returns decoded
+      and decode_ink(coded.ink, format) returns over
+      and decode_page(coded, format) returns drawn {
+    prove over == ink
+      and decoded.pixels.size == format.width * format.rows
+      and drawn.size == colors.size
+    prove every at, seen in decoded.pixels {
+      rgb_at(drawn, at) == pixel.composite(seen, rgba_at(ink, at))
+        and pixel.looks_alike(seen, rgb_at(colors, at), rgba_at(ink, at), format.tolerance)
+    }
 
-  drawn
+    prove is_faithful(drawn, colors, ink, format.tolerance)
+  }
 }
 
 // Colors that are wholly hidden by opaque ink make no difference to a strip's bytes.
@@ -249,6 +250,7 @@ fn View.has(self, y: Int) -> Bool { @top <= y < @bottom }
 // Adds the colors alone, with three bytes for each pixel.
 pub fn add_colors(edit out: List<u8>, bytes: [u8], format: Format, view: View) fails Damaged {
   require view.bottom <= format.rows
+  claim never panics
   spec first = view.top * format.width
   spec end = view.bottom * format.width
   claim succeeds == (decode_colors(bytes, format) succeeds)
@@ -304,6 +306,7 @@ pub fn add_colors(edit out: List<u8>, bytes: [u8], format: Format, view: View) f
 // Adds the ink alone, with four bytes for each pixel.
 pub fn add_ink(edit out: List<u8>, bytes: [u8], format: Format, view: View) fails Damaged {
   require view.bottom <= format.rows
+  claim never panics
   spec first = view.top * format.width
   spec end = view.bottom * format.width
   claim succeeds == (decode_ink(bytes, format) succeeds)
@@ -335,6 +338,7 @@ pub fn add_ink(edit out: List<u8>, bytes: [u8], format: Format, view: View) fail
 // Adds the finished page, which is the ink over the colors, with three bytes for each pixel.
 pub fn add_page(edit out: List<u8>, coded: Coded, format: Format, view: View) fails Damaged {
   require view.bottom <= format.rows
+  claim never panics
   spec first = view.top * format.width
   spec end = view.bottom * format.width
   claim succeeds
@@ -438,6 +442,9 @@ spec fn is_page(drawn: [u8], coded: Coded, format: Format, first: Int, end: Int)
 
 // Decodes both layers without keeping their pixels. Returns the drawing and the number of patches.
 pub fn inspect(coded: Coded, format: Format) -> (color_layer.Drawing, Int) fails Damaged {
+  claim never panics
+  claim terminates
+
   var colors = color_reader(coded.colors, format), no_rows = List<u8>()
   while colors.advance() {}
   add_ink(edit no_rows, coded.ink, format, View { top: 0, bottom: 0 })

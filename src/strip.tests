@@ -1,5 +1,4 @@
 import random
-import ./borders
 
 type Narrow = Int where 1 <= it <= 12
 data Spot { color: Rgb, ink: Rgba }
@@ -52,11 +51,6 @@ test "the check refuses a level too far, and missing pixels" {
 
   expect ink_layer.decodes_to(coded.ink, 2, 1, ink)
   expect not ink_layer.decodes_to(coded.ink, 2, 1, [0, 0, 1, 0, 0, 0, 0, 255])
-}
-
-test "a page with no ink comes back as it was, at a tolerance of 0" {
-  colors: List<u8> = [1, 2, 3, 250, 0, 9]
-  expect round_trip(colors, [0; 8], Format { width: 1, rows: 2, tolerance: 0 }) == colors
 }
 
 // A scene is discs of paint, each with an outline, laid one over another.
@@ -112,7 +106,7 @@ test "no gradient is stored where a flat color would do" (discs: Discs, toleranc
   (colors, ink) = scene(discs, format)
   drawing = decode_colors(encode_pixels(colors, ink, format).colors, format).drawing
   painted = drawing.paint(format.width, u16(format.rows))
-  runs = borders.runs(drawing.borders, format.width, format.rows)
+  runs = drawing.runs(format.width, u16(format.rows))
   for index, fill in drawing.fills {
     if fill is :flat(_) { continue }
     var served = List<Int>()

@@ -63,7 +63,7 @@ test "the simplified borders give every pixel a fill that passes" (all: List<Pai
   paints = all[..all.size / width * width]
   wanted = targets_of(paints, width)
   simplified = trace_paints(paints, width).map(corridor => borders.simplify(corridor))
-  for run in borders.runs(simplified, width, paints.size / width) {
+  for run in borders.runs(simplified, width, u16(paints.size / width), u32(fills.size)) {
     for x in run.span.left..run.span.right {
       window = wanted.window(x, run.span.y)
       expect window.admits(fills[run.fill].color_at(0, 0))
