@@ -33,6 +33,9 @@ Options is cli.Cli { command as "COMMAND" }
 Encode is cli.Cli { out as "-o --out FILE", tolerance as "-t --tolerance" }
 Decode is cli.Cli { out as "-o --out FILE", layer as "--layer" }
 
+// The only way to change a file is to save it whole, so a run that fails leaves it as it was.
+claim never uses files except [files.read, io.save_or_print]
+
 // A command line that's well formed, but asks for something that can't be done.
 data BadRequest { reason: Text }
 

@@ -1,4 +1,5 @@
 // These tests run the real main on a simulated machine.
+import random
 import server/scenarios {
   CommandResult, check_all_or_nothing, check_concurrent, read_file_bytes, run_command, write_file,
 }
@@ -132,6 +133,36 @@ test "a file with any byte changed, missing or added is refused" with scenarios 
     expect run_command("decode bad -o out")
       == refusal(1, "bad: there's more data after the last strip")
     expect read_file_bytes("out") is none
+  })
+}
+
+// Someone who means harm can work out the checksums, and choose the header too.
+test "a made-up strip is drawn or refused, in every layer" (coded: strip.Coded, seed: u64)
+    with scenarios {
+  with_layers(() => {
+    var rng = random.new(seed)
+    header = container.Header {
+      width: 1 + rng.below(200),
+      height: 1 + rng.below(20),
+      strip_rows: 20,
+      tolerance: u8(rng.below(256)),
+    }
+
+    write_file("bad", header.bytes() + container.frame(header, 0, coded))
+    for command in Layer.all.map(layer => "decode bad -o out --layer {layer.name}") + ["info bad"] {
+      run = run_command(command)
+      expect run == refusal(1, "bad: strip 0 is damaged") or (run.exit_code, run.stderr) == (0, "")
+    }
+  })
+}
+
+test "a frame's size can't be trusted in a pipe either" with scenarios {
+  with_layers(() => {
+    expect run_command(encode_it) == CommandResult {}
+    var coded = contents("coded")
+    coded[container.header_size..][..8].fill(255)
+    expect run_command("decode - -o out", input: coded)
+      == refusal(1, "standard input: strip 0 is cut short")
   })
 }
 

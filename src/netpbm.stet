@@ -26,6 +26,9 @@ pub table Problem | message: Str {
 
 // Returns the header and its size in bytes. It fails with `cut_short` if more bytes are needed.
 pub fn parse_header(bytes: [u8]) -> (Header, Int) fails Problem {
+  claim never panics
+  claim if succeeds { 0 < result.1 <= bytes.size }
+
   var words = Words { bytes, at: 2 }
   header = match bytes.first_items(2) {
     ['P', '5'] => parse_short_header(edit words, :gray)
