@@ -116,13 +116,7 @@ fn encode_visible(targets: Targets, ink: [u8], format: Format) -> Coded {
   claim decode_ink(result.ink, format) == ink
   claim meets(decode_colors(result.colors, format).pixels, targets, ink, format)
 
-  ink_bytes = ink_layer.encode(ink, format.width)
-  is_exact = ink_layer.decodes_to(ink_bytes, format.width, format.rows, ink) catch _ {
-    panic("a strip's ink didn't decode")
-  }
-
-  if not is_exact { panic("a strip's ink was changed") }
-
+  ink_bytes = encode_ink(ink, format)
   color_bytes = color_layer.encode(targets, format.tolerance)
   is_close = decodes_to_colors(color_bytes, targets, ink, format) catch _ {
     panic("a strip's colors didn't decode")
@@ -130,6 +124,23 @@ fn encode_visible(targets: Targets, ink: [u8], format: Format) -> Coded {
 
   if not is_close { panic("a strip's colors were out of tolerance") }
   Coded { colors: color_bytes, ink: ink_bytes }
+}
+
+// Any ink can be stored. So reading it back only guards against a fault of the machine.
+fn encode_ink(ink: [u8], format: Format) -> List<u8> {
+  require ink.size == 4 * format.width * format.rows
+  claim never panics
+  claim terminates
+  claim decode_ink(result, format) == ink
+
+  proof division_is_unique(ink.size, 4 * format.width, format.rows, 0)
+  bytes = ink_layer.encode(ink, format.width)
+  is_exact = ink_layer.decodes_to(bytes, format.width, format.rows, ink) catch _ {
+    panic("a strip's ink didn't decode")
+  }
+
+  if not is_exact { panic("a strip's ink was changed") }
+  bytes
 }
 
 // This uses the targets' colors, but not their windows.
