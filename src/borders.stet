@@ -42,18 +42,14 @@ pub fn Border.fits(self, width: Width, rows: u16) -> Bool {
   claim result == @is_inside(width, rows)
 
   var x = @x, y = @top
-  prove across_of(@steps[..0]) == 0 and down_of(@steps[..0]) == 0
   if not (0 <= x < width and 0 <= y < rows) { return false }
   for index, step in @steps {
     invariant x == @x + across_of(@steps[..index]) and y == @top + down_of(@steps[..index])
-    invariant 0 <= x < width and @top <= y < rows
     invariant every count in 0..index + 1 {
       0 <= @x + across_of(@steps[..count]) < width
         and 0 <= down_of(@steps[..count]) <= rows - 1 - @top
     }
 
-    prove across_of(@steps[..index + 1]) == across_of(@steps[..index]) + step.across
-    prove down_of(@steps[..index + 1]) == down_of(@steps[..index]) + step.down
     if not (-x <= step.across < width - x and step.down < rows - y) { return false }
     (x, y) = (x + step.across, y + step.down)
   }
@@ -81,8 +77,6 @@ inline fn Border.add_crossings(
     invariant x == @x + across_of(@steps[..index]) and y == @top + down_of(@steps[..index])
     invariant 0 <= x < width and 0 <= y < rows and are_inside(found, width, rows, fill_count)
 
-    prove across_of(@steps[..index + 1]) == across_of(@steps[..index]) + step.across
-    prove down_of(@steps[..index + 1]) == down_of(@steps[..index]) + step.down
     prove 0 <= x + step.across < width and y + step.down < rows
     spec (start, top) = (x, y)
 
@@ -112,8 +106,6 @@ proof fn stays_between(step: Step, done: Int, across: Int, remainder: Int) {
   require 2 * step.down * across + remainder == step.down + 2 * step.across * done
   claim min(step.across, 0) <= across <= max(step.across, 0)
   claim if done == step.down { across == step.across }
-
-  cases step.across >= 0
 }
 
 // Draws a border through the corridor, with few steps.
@@ -223,8 +215,6 @@ pub fn runs(borders: [Border], width: Width, rows: u16, fill_count: u32) -> List
   var crossings = List<Crossing>()
   crossings.reserve(16 * Int(rows))
   for border in borders {
-    invariant are_inside(crossings, width, rows, fill_count)
-
     border.add_crossings(edit crossings, width, rows, fill_count)
   }
 
@@ -238,10 +228,8 @@ pub fn runs(borders: [Border], width: Width, rows: u16, fill_count: u32) -> List
   var all = List<Run>(), left: u16 = 0, fill: u32 = 0
   all.reserve(crossings.size)
   sorted = reading_order.sorted(crossings, rows)
-  prove are_inside(sorted, width, rows, fill_count)
   for index, next in sorted {
     invariant can_paint(all, width, fill_count) and fill < fill_count
-    invariant every run in all { run.span.y < rows }
     invariant all.size == 0 or (index > 0 and all[all.size - 1].span.y <= sorted[index - 1].y)
 
     if next.x > left {
@@ -317,9 +305,6 @@ pub fn read(edit input: Decoder, width: Width, rows: u16, fill_count: Int) -> Li
   var model = Model {}, borders = List<Border>(), top = 0, x = 0, crossings = 0
   for _ in 0..input.number(edit model.count) {
     invariant 0 <= top <= rows and 0 <= x < width and 0 <= crossings <= width * rows
-    invariant every border in borders {
-      border.is_inside(width, rows) and 0 <= border.fill < fill_count
-    }
 
     drop = input.number(edit model.top)
     top += drop
@@ -369,10 +354,7 @@ fn read_steps(
     if x < 0 or x >= width { fail Damaged {} }
     rows_left -= down
     last = Step { across, down }
-    spec before = steps
     steps.push(last)
-    prove every count in 0..steps.size { steps[..count] == before[..count] }
-    prove steps[..steps.size] == before + [last]
   }
 
   (steps, room - rows_left)

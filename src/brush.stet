@@ -55,10 +55,6 @@ pub simd fn Brush.new(fill: Fill) -> Brush {
   step = ramp.scale * slope_of(shape)
   var whole_steps = [i16(0); lanes], part_steps = [i32(0); lanes]
   for k in 0..lanes {
-    invariant every j in 0..k {
-      whole_steps[j] == i16.wrap((step * j) >> 22) and part_steps[j] == (step * j) & 0x3f_ffff
-    }
-
     whole_steps[k] = i16.wrap((step * k) >> 22)
     part_steps[k] = i32((step * k) & 0x3f_ffff)
   }
@@ -146,7 +142,6 @@ inline fn Gradient.colors(self, left: u16, y: u16) -> Planes {
     @straight_offsets(left, y, edit offsets)
   }
 
-  prove every k in 0..lanes { is_offset(offsets[k], @along(left + k, y) - anchor, @reach) }
   gap = (anchor >> 12).clamp(0, @last_gap)
   share = anchor - 4096 * gap
   if share.abs() + @reach > 0x7fff { return @wide_colors(left, y) }
@@ -171,7 +166,6 @@ inline fn Gradient.straight_offsets(self, left: u16, y: u16, edit offsets: [i16;
   prove every k in 0..lanes {
     is_offset(offsets[k], @along(left + k, y) - (fine >> 22), @reach)
   } by {
-    prove position(@shape, left + k, y) == @shape.position(left, y) + slope_of(@shape) * k
     prove @along(left + k, y) == (fine + step * k) >> 22
     steps_add_up(fine, step, k, @reach)
   }
@@ -334,18 +328,11 @@ simd fn Gradient.wide_colors(self, left: u16, y: u16) -> Planes {
     for k in 0..lanes { positions[k] = first + slope * i32(k) }
   }
 
-  prove every k in 0..lanes { positions[k] == position(@shape, left + k, y) }
   var gaps = [i32(0); lanes], shares = [i32(0); lanes]
   for k in 0..lanes {
     along = i32((((Int(positions[k]) - @start * unit) * @scale) >> 22).clamp(-max_along, max_along))
     gaps[k] = min(max(along >> 12, 0), i32(@last_gap))
     shares[k] = along - 4096 * gaps[k]
-  }
-
-  prove every k in 0..lanes {
-    along = @along(left + k, y)
-    gaps[k] == gap_of(along, @last_gap)
-      and shares[k] == along.clamp(-max_along, max_along) - 4096 * gaps[k]
   }
 
   planes = @mix_wide(gaps, shares)
@@ -415,6 +402,5 @@ inline fn is_distance(guess: u32, dx: Offset, dy: Offset) -> Bool {
 
   root = Int(guess & 0x1ff_ffff)
   excess = 256 * (dx * dx + dy * dy) - root * root
-  proof roots_are_unique(root, distance(dx, dy), 256 * (dx * dx + dy * dy))
   (root == guess) & (excess >= 0) & (excess <= 2 * root)
 }

@@ -54,11 +54,7 @@ pub fn Canvas.advance(edit self) -> Bool {
   if @bottom > 0 { @pixels.copy_items(band_rows * size, 0, size) }
   (@top, @bottom) = (@bottom, min(@bottom + band_rows, @rows))
   while @runs.get(@next_run) is some(Run { span, fill }) and span.y < @bottom {
-    invariant @pixels.size == old @pixels.size
-    invariant if @runs.get(@next_run) is some(next) { @top <= next.span.y }
-
     start = (Int(span.y) - @top + 1) * size + 3
-    proof mul_monotonic(span.y - @top + 2, min(@rows, band_rows) + 1, size)
     @brushes[fill].paint(edit @pixels[start..], span.left, span.right, span.y)
     @next_run += 1
   }
@@ -71,7 +67,6 @@ inline fn Canvas.start_of(self, y: u16) -> Size {
   claim never panics
   claim stride(@width) + 3 <= result <= @pixels.size - stride(@width) + 3
 
-  proof mul_monotonic(y - @top + 2, min(@rows, band_rows) + 1, stride(@width))
   (Int(y) - @top + 1) * stride(@width) + 3
 }
 

@@ -1,7 +1,6 @@
 // Gives a region its final fill: the cheapest that passes, of all those that are tested.
 part proofs/choice
 
-import masks
 import cpu/simd512
 import ./blocks { lanes, lanes_between }
 import ./borders { Span }
@@ -105,16 +104,11 @@ simd fn test_fill(region: Region, fill: Fill) -> Bool {
   simd512.enable()
   if region.spans.first() is some(first)
       and not region.targets.admits(fill.color_at(first.left, first.y), first.left, first.y) {
-    prove not passes_up_to(region.targets, fill, first, first.right)
     return false
   }
 
   brush = Brush(fill)
-  for index, span in region.spans {
-    invariant every done in region.spans[..index] {
-      passes_up_to(region.targets, fill, done, done.right)
-    }
-
+  for span in region.spans {
     var refusals: u64 = 0
     for block in span.first_block()..span.last_block() + 1 {
       invariant (refusals == 0) == passes_up_to(region.targets, fill, span, block * lanes)
@@ -170,10 +164,6 @@ fn flat_color(region: Region, typical: Rgb) -> Rgb? {
     none => every color: Rgb { not passes(region, :flat(color)) }
   }
 
-  prove every color: Rgb {
-    passes(region, :flat(color)) == region.targets.all_allow(color, region.spans)
-  }
-
   var shared = pixel.any_color, done: Size = 0
   while done < region.spans.size {
     invariant done <= region.spans.size
@@ -183,9 +173,6 @@ fn flat_color(region: Region, typical: Rgb) -> Rgb? {
 
     end = min(done + 32, region.spans.size)
     shared = shared.overlap(region.targets.shared_window(region.spans[done..end]))
-    prove every color: Rgb {
-      shared.admits(color) == region.targets.all_allow(color, region.spans[..end])
-    }
 
     if shared.nearest(typical) is none { return none }
     done = end

@@ -54,8 +54,6 @@ fn draw(targets: Targets) -> Drawing {
 
   var fills: List<Fill> = [paper], chosen = Map.of_pairs([(0, 0)])
   for edit border in lines {
-    invariant fills.first() == paper
-
     found = border.fill
     border.fill = chosen.get_or_insert_by(found, () => {
       region = choice.Region { spans: spans[found], targets }
@@ -156,9 +154,6 @@ pub fn Reader.new(bytes: [u8], width: Width, rows: u16, tolerance: u8) -> Reader
 
   var input = Decoder(head.rest)
   drawing = Drawing { borders: borders.read(edit input, width, rows, fills.size), fills }
-  prove drawing.borders.all(
-    border => 0 <= border.fill < drawing.fills.size and border.fits(width, rows)
-  )
   Reader { band: drawing.canvas(width, rows), drawing, input, patcher: Patcher(width, tolerance) }
 }
 
@@ -190,7 +185,6 @@ pub fn decode(bytes: [u8], width: Width, rows: u16, tolerance: u8) -> Decoded fa
 
   var reader = Reader(bytes, width, rows, tolerance), pixels = List<u8>()
   while reader.advance() {
-    invariant reader.band.width == width and reader.band.rows == rows
     invariant pixels.size == 3 * (reader.band.bottom * width)
     decreases rows - reader.band.bottom
 

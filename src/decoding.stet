@@ -81,8 +81,6 @@ fn draw(edit out: List<u8>, coded: Coded, format: Format, layer: Layer, view: Vi
     :ink => strip.add_ink(edit out, coded.ink, format, view)
     :regions => {
       map = report.region_map(strip.decode_colors(coded.colors, format), format)
-      proof mul_monotonic(view.top, view.bottom, format.width)
-      proof mul_monotonic(view.bottom, format.rows, format.width)
       out.extend(netpbm.from_rgb(map[view.top * format.width..view.bottom * format.width]))
     }
   }

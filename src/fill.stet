@@ -241,27 +241,11 @@ fn parse_colors(edit input: Cursor, count: u8) -> List<Rgb> fails cursor.Error {
   var found = List<Rgb>()
   for index in 0..Int(count) {
     invariant (old input.rest).size >= 3 * index and input.rest == (old input.rest)[3 * index..]
-    invariant found.size == index
-      and every at, color in found { color == pixel.rgb_at(old input.rest, at) }
 
     found.push(parse_color(edit input))
   }
 
-  prove every colors: List<Rgb> {
-    if colors.size == count and (old input.rest).starts_with(colors_spelling(colors)) {
-      found == colors
-    }
-  } by {
-    colors_are_in_order(colors)
-  }
-
   found
-}
-
-proof fn colors_are_in_order(colors: [Rgb]) {
-  claim every at, color in colors { pixel.rgb_at(colors_spelling(colors), at) == color }
-
-  if colors.size > 0 { colors_are_in_order(colors[..colors.size - 1]) }
 }
 
 fn parse_color(edit input: Cursor) -> Rgb { [input.u8(), input.u8(), input.u8()] }

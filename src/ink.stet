@@ -25,10 +25,8 @@ pub fn encode(ink: [u8], width: Width) -> List<u8> {
   for y in 0..ink.size / row_size {
     invariant y * row_size <= ink.size and (out.interval(), model) == put_rows(ink, width, y)
 
-    proof mul_monotonic(y + 1, ink.size / row_size, row_size)
     start = y * row_size
     above = if y == 0 { blank_row[..] } else { ink[start - row_size..start] }
-    prove above == row_of(ink, width, y - 1)
     out = write_row(out, edit model, above, ink[start..start + row_size])
   }
 
@@ -388,18 +386,7 @@ inline fn PixelModel.read_chunk(
     }
 
     (color, alpha) = @read_pixel(edit input, around, up)
-    spec unwritten = row
     store(edit row, x, color, alpha)
-    prove every written: [u8] {
-      if has_chunk(bytes, opening, old self, above, written, left)
-          and starts_chunk(old row, above, written, left, up_left) {
-        color == color_of(written, x)
-          and alpha == alpha_at(written, x)
-          and is_part_way(row, above, written, x + 1)
-      }
-    } by {
-      same_pixels_go_further(unwritten, row, above, written, x, x + 1)
-    }
 
     around.advance(alpha)
     x += 1
@@ -415,7 +402,6 @@ inline fn store(edit row: [u8], x: Size, color: Color, alpha: u8) {
     and differ_only_in(row, old row, x, x + 1)
 
   row.store_le32(4 * x, color | (u32(alpha) << 24))
-  proof word_parts(row, x)
 }
 
 inline fn store_clear(edit row: [u8], left: Size, right: Size, color: Color) {
@@ -423,16 +409,7 @@ inline fn store_clear(edit row: [u8], left: Size, right: Size, color: Color) {
   claim differ_only_in(row, old row, left, right)
     and every x in left..right { is_clear_with(row, x, color) }
 
-  for x in left..right {
-    invariant differ_only_in(row, old row, left, x)
-      and every at in left..x { is_clear_with(row, at, color) }
-
-    spec before = row
-    store(edit row, x, color, 0)
-    prove every at in left..x {
-      color_of(row, at) == color_of(before, at) and alpha_at(row, at) == alpha_at(before, at)
-    }
-  }
+  for x in left..right { store(edit row, x, color, 0) }
 }
 
 inline fn PixelModel.read_pixel(
@@ -529,20 +506,10 @@ inline fn clear_above(above: [u8], left: Size, up_left: u8) -> u32 {
   if 4 * (left + chunk_size) > above.size { return 0 }
   chunk = above[4 * left..4 * (left + chunk_size)]
   inked = u32(masks.bitmask_x16(k => chunk.load_le32(4 * k) >= 1 << 24))
-  prove every k in 0..chunk_size { has_bit(inked, k) == (alpha_at(above, left + k) != 0) } by {
-    word_parts(chunk, k)
-  }
 
   is_next_inked = (above.get(4 * (left + chunk_size) + 3) else 0) != 0
   beside = u32(Int(up_left != 0)) | (u32(Int(is_next_inked)) << (chunk_size - 1))
   bare = ~(inked | (inked << 1) | (inked >> 1) | beside) & 0xffff
-  prove every k in 0..chunk_size {
-    if has_bit(bare, k) {
-      not has_bit(inked, k)
-        and (if k == 0 { up_left == 0 } else { not has_bit(inked, k - 1) })
-        and (if k == 15 { not is_next_inked } else { not has_bit(inked, k + 1) })
-    }
-  }
 
   bare
 }
@@ -772,11 +739,6 @@ inline fn read_levels(edit input: Decoder, edit changes: [NumberOdds; 3], last: 
 
     change += input.signed(edit changes[channel])
     levels[channel] = u8.of(level_of(last, channel) + change) else fail Damaged {}
-  }
-
-  prove every color: Color {
-    color
-      == Int(level_of(color, 0)) + 256 * Int(level_of(color, 1)) + 65_536 * Int(level_of(color, 2))
   }
 
   u32(levels[0]) + 256 * u32(levels[1]) + 65_536 * u32(levels[2])

@@ -15,19 +15,10 @@ pub simd fn lay_ink(edit colors: [u8], ink: [u8]) {
   for block in 0..width / lanes {
     invariant is_inked(colors, old colors, ink, lanes * block)
 
-    spec before = colors
     lay_block(
       edit colors[3 * lanes * block..3 * lanes * (block + 1)],
       ink[4 * lanes * block..4 * lanes * (block + 1)],
     )
-    prove every x in lanes * block..lanes * (block + 1) {
-      rgb_at(colors, x) == pixel.composite(rgb_at(before, x), rgba_at(ink, x))
-    } by {
-      k = x - lanes * block
-      prove rgb_at(colors[3 * lanes * block..3 * lanes * (block + 1)], k) == rgb_at(colors, x)
-      prove rgb_at(before[3 * lanes * block..3 * lanes * (block + 1)], k) == rgb_at(before, x)
-      prove rgba_at(ink[4 * lanes * block..4 * lanes * (block + 1)], k) == rgba_at(ink, x)
-    }
   }
 
   for x in width / lanes * lanes..width {
@@ -89,9 +80,6 @@ pub inline fn looks_alike(seen: Planes, wanted: Planes, ink: [u8], tolerance: u8
   // Ink can only bring two colors closer together, and solid ink makes them the same.
   distances = blocks.distances(seen, wanted)
   far = masks.bitmask_x64(k => distances[k] > tolerance) & blocks.lanes_through(ink.size / 4 - 1)
-  prove every k in 0..blocks.lanes {
-    has_bit(far, k) == (k < ink.size / 4 and distances[k] > tolerance)
-  }
 
   prove every k in 0..ink.size / 4 {
     has_bit(far, k)
@@ -106,7 +94,6 @@ pub inline fn looks_alike(seen: Planes, wanted: Planes, ink: [u8], tolerance: u8
   is_short = ink.size < padded.size
   if is_short { padded[..ink.size].copy_from(ink) }
   over = if is_short { padded[..] } else { ink[..padded.size] }
-  prove every k in 0..ink.size / 4 { rgba_at(over, k) == rgba_at(ink, k) }
   if masks.bitmask_x64(k => over[4 * k + 3] != pixel.solid) & far == 0 { return true }
 
   errors = blocks.distances(inked(seen, over), inked(wanted, over))

@@ -145,14 +145,7 @@ pub proof fn near_colors_look_alike(first: Rgb, second: Rgb, ink: Rgba, toleranc
     (
       Int(blend(first[c], ink.color[c], ink.alpha)) - blend(second[c], ink.color[c], ink.alpha)
     ).abs() <= (Int(first[c]) - second[c]).abs()
-  } by {
-    blend_narrows(first[c], second[c], ink.color[c], ink.alpha)
   }
-}
-
-proof fn blend_narrows(first: u8, second: u8, over: u8, alpha: u8) {
-  claim (Int(blend(first, over, alpha)) - blend(second, over, alpha)).abs()
-    <= (Int(first) - second).abs()
 }
 
 // A pixel of a picture that has three bytes for each, or four.

@@ -61,7 +61,6 @@ inline fn Odds.learn_zero(edit self) {
 inline fn Odds.learn(edit self, ones: Ones) {
   claim self == (old self).learned(ones != 0)
 
-  proof { cases ones == 0 }
   lesson = @lesson()
   goal = 65_504 + ones * 65_472
   change = ((goal - @of_zero()) * lesson.rate - ones * 65_535) >> 16
@@ -184,7 +183,6 @@ pub inline fn Encoder.bit(edit self, edit odds: Odds, bit: Bool) {
   claim (@interval(), odds) == put_bit((old self).interval(), old odds, bit)
 
   split = (@range >> 16) * odds.of_zero()
-  proof bit_is_a_split(@interval(), odds, bit)
   if bit {
     @narrow(split, -1)
     odds.learn_one()
@@ -216,7 +214,6 @@ pub inline fn Encoder.ones(
 inline fn Encoder.code(edit self, edit odds: Odds, ones: Ones) {
   claim (@interval(), odds) == put_bit((old self).interval(), old odds, ones != 0)
 
-  proof bit_is_a_split(@interval(), odds, ones != 0)
   @narrow((@range >> 16) * odds.of_zero(), ones)
   odds.learn(ones)
 }
@@ -230,7 +227,6 @@ inline fn Encoder.narrow(edit self, split: u32, ones: Ones) {
   @range = pick(ones, split, @range - split)
   spec (low, range, size) = (whole_low(@bytes, @low), @range, @bytes.size + 4)
   while @range < min_range {
-    invariant @range >= least_part and can_carry(@bytes, @low, @range)
     invariant scaled(whole_low(@bytes, @low), @range, @bytes.size + 4) == scaled(low, range, size)
 
     shift_out(edit @bytes, @low)
@@ -246,9 +242,7 @@ inline fn shift_out(edit bytes: List<u8>, low: u64) {
   claim big_endian(bytes) == 256 * big_endian(old bytes) + low / (1 << 24)
 
   if low >> 32 != 0 { carry(edit bytes) }
-  spec carried = bytes
   bytes.push(u8.wrap(low >> 24))
-  prove bytes[..bytes.size - 1] == carried
 }
 
 fn carry(edit bytes: [u8]) {
@@ -257,9 +251,6 @@ fn carry(edit bytes: [u8]) {
   }
 
   for at in reverse 0..bytes.size {
-    invariant bytes[..at] == (old bytes)[..at]
-    invariant every later in at..bytes.size { bytes[later] == 0 and (old bytes)[later] == 255 }
-
     bytes[at] = bytes[at] +% 1
     if bytes[at] != 0 {
       proof carried_into(old bytes, bytes, at)
@@ -295,7 +286,6 @@ pub inline fn Encoder.number(edit self, edit odds: NumberOdds, number: Int) {
 
   proof bit_of(code, width - 2)
   @code(edit odds.leading[width][2 + ((code >> (width - 1)) & 1)], -((code >> (width - 2)) & 1))
-  prove (@interval(), odds) == put_digits(start, start_odds, u32(number), 2)
   for place in reverse 0..width - 2 {
     invariant (@interval(), odds) == put_digits(start, start_odds, u32(number), width - place)
 
@@ -317,10 +307,7 @@ pub fn Encoder.finish(take self) -> List<u8> {
   low = @low
   var bytes = take @bytes
   if low >> 32 != 0 { carry(edit bytes) }
-  spec carried = bytes
   bytes.put_be32(u32.wrap(low))
-  proof big_endian_join(carried, big_endian_bytes(u32.wrap(low), 4))
-  prove bytes[..bytes.size] == bytes
   bytes
 }
 
@@ -340,8 +327,6 @@ pub fn Decoder.new(bytes: [u8]) -> Decoder {
   claim if succeeds { result.interval() == opening() and result.bytes == bytes }
 
   offset = bytes.be32(0) else fail Damaged {}
-  proof loads_32(bytes, 0)
-  prove offset == big_endian(bytes[..4])
   if offset == 0xffff_ffff { fail Damaged {} }
   Decoder { bytes, at: 4, offset, range: 0xffff_ffff }
 }
@@ -356,7 +341,6 @@ pub inline fn Decoder.bit(edit self, edit odds: Odds) -> Bool {
 
   split = (@range >> 16) * odds.of_zero()
   proof {
-    bit_is_a_split(start, odds, true)
     bit_is_a_split(start, odds, false)
     offset_picks_the_side(self, split)
   }
@@ -409,11 +393,6 @@ inline fn Decoder.code(edit self, edit odds: Odds) -> Ones {
   claim if put_bit(start, old odds, false).0.holds(@bytes) { succeeds and result == 0 }
   claim if succeeds { (@interval(), odds) == put_bit(start, old odds, result != 0) }
 
-  proof {
-    bit_is_a_split(start, odds, true)
-    bit_is_a_split(start, odds, false)
-  }
-
   ones = @narrow((@range >> 16) * odds.of_zero())
   odds.learn(ones)
   ones
@@ -429,8 +408,6 @@ inline fn Decoder.narrow(edit self, split: u32) -> Ones {
   claim if succeeds { @interval() == start.side(split, result != 0) }
 
   ones = (Int(split) - 1 - @offset) >> 63
-  prove ones == if @offset >= split { -1 } else { 0 }
-  proof offset_picks_the_side(self, split)
   @refill(@offset - pick(ones, 0, split), pick(ones, split, @range - split))
   ones
 }
@@ -446,11 +423,9 @@ inline fn Decoder.refill(edit self, offset: u32, range: u32) {
 
   var at = @at, next_offset = offset, next_range = range
   while next_range < min_range {
-    invariant next_offset < next_range and next_range >= least_part and at <= @bytes.size
     invariant scaled(big_endian(@bytes[..at]) - next_offset, next_range, at) == goal
 
     next_offset = (next_offset << 8) | u32(@bytes.get(at) else fail Damaged {})
-    proof another_byte(@bytes, at)
     next_range <<= 8
     at += 1
   }
@@ -515,10 +490,6 @@ inline fn Decoder.digits(edit self, edit odds: NumberOdds, width: BitWidth) -> I
         and result == number
         and (@interval(), odds) == put_digits(start, old odds, number, width)
     }
-  }
-
-  prove every number: u32 {
-    top_digits(number, 0) == 1 and top_digits(number, width_of(number)) == number + 1
   }
 
   if width == 0 { return 0 }

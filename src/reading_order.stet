@@ -116,7 +116,5 @@ proof fn slot_is_free<T: Plain + Placed>(items: [T], index: Int, rows: Int) {
       or not (count_above(items, y) <= slot < count_above(items, y) + count_in(items[..index], y))
   } by {
     counts_grow(items, y, row)
-    counts_grow(items, row, y)
-    prove count_in(items[..index], y) <= count_in(items, y)
   }
 }

@@ -64,7 +64,6 @@ pub fn region_map(decoded: Decoded, format: Format) -> List<Rgb> {
       pixel.composite(kind_of(drawing.fills[index]).tint, shading)
     }
 
-    proof mul_monotonic(span.y + 1, format.rows, format.width)
     for at in span.start(format.width)..span.end(format.width) {
       map[at] = if map[at] == decoded.pixels[at] { tint } else { patch_tint }
     }

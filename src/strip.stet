@@ -52,7 +52,6 @@ pub fn encode(edit colors: List<u8>, ink: [u8], format: Format) -> Coded {
 // `encode` for a caller that keeps its colors, as a claim has to.
 pub fn encode_copy(colors: List<u8>, ink: [u8], format: Format) -> Coded {
   claim result == encode_visible(Targets(colors, ink, format.width, format.tolerance), ink, format)
-
   claim decode_ink(result.ink, format) == ink
   claim looks_alike(
     decode_colors(result.colors, format).pixels,
@@ -73,21 +72,6 @@ pub proof fn the_page_comes_back(colors: List<u8>, ink: [u8], format: Format) {
       and decode_ink(coded.ink, format) == ink
       and is_faithful(decode_page(coded, format), colors, ink, format.tolerance)
   }
-
-  if encode_copy(colors, ink, format) returns coded
-      and decode_colors(coded.colors, format) returns decoded
-      and decode_ink(coded.ink, format) returns over
-      and decode_page(coded, format) returns drawn {
-    prove over == ink
-      and decoded.pixels.size == format.width * format.rows
-      and drawn.size == colors.size
-    prove every at, seen in decoded.pixels {
-      rgb_at(drawn, at) == pixel.composite(seen, rgba_at(ink, at))
-        and pixel.looks_alike(seen, rgb_at(colors, at), rgba_at(ink, at), format.tolerance)
-    }
-
-    prove is_faithful(drawn, colors, ink, format.tolerance)
-  }
 }
 
 // Colors that are wholly hidden by opaque ink make no difference to a strip's bytes.
@@ -106,7 +90,6 @@ pub proof fn hidden_colors_change_nothing(
   }
 
   visible.hidden_colors_leave_no_trace(first, second, ink, format.width, u16(format.rows))
-  division_is_unique(ink.size, 4 * format.width, format.rows, 0)
 }
 
 // The search is too clever to trust with an artist's work, so its bytes are read back.
@@ -133,7 +116,6 @@ fn encode_ink(ink: [u8], format: Format) -> List<u8> {
   claim terminates
   claim decode_ink(result, format) == ink
 
-  proof division_is_unique(ink.size, 4 * format.width, format.rows, 0)
   bytes = ink_layer.encode(ink, format.width)
   is_exact = ink_layer.decodes_to(bytes, format.width, format.rows, ink) catch _ {
     panic("a strip's ink didn't decode")
@@ -216,12 +198,6 @@ inline fn row_looks_alike(row: [u8], targets: Targets, y: u16, ink: [u8], tolera
     } by {
       k = x - blocks.lanes * block
       prove rgb_at(row, x) == rgb_at(stored, k) and rgba_at(ink, x) == rgba_at(over, k)
-      prove pixel.looks_alike(
-        blocks.color_in(seen, k),
-        blocks.color_in(wanted, k),
-        rgba_at(over, k),
-        tolerance,
-      )
     }
   }
 
@@ -342,7 +318,6 @@ pub fn add_ink(edit out: List<u8>, bytes: [u8], format: Format, view: View) fail
     spec over = over + ink.row
   }
 
-  proof row_place(view, format.rows, format.width)
   ink.finish()
 }
 
@@ -437,7 +412,6 @@ inline fn add_inked(edit out: List<u8>, colors: [u8], ink: [u8]) {
 
   start = out.size
   out.extend(colors)
-  prove out[start..] == colors
   page.lay_ink(edit out[start..], ink)
 }
 

@@ -103,18 +103,6 @@ pub fn Targets.new(take colors: List<u8>, ink: [u8], width: Width, tolerance: u8
     }
   } by {
     visible.block_place(x / lanes, y, width, rows)
-    index = y * targets.blocks_across + x / lanes
-    prove visible.has_block(targets.planes, original, ink, width, index)
-    prove is_described(
-      targets.blocks[index],
-      targets.softs,
-      targets.planes,
-      ink,
-      width,
-      index,
-      tolerance,
-    )
-    prove ink_in_lane(ink, width, index, x % lanes) == rgba_at(ink, y * width + x)
   }
 
   targets
@@ -139,20 +127,11 @@ simd fn of_planes(
   var all = List<Block>(), softs = List<Soft>()
   all.reserve(rows * blocks_across)
   for y in 0..rows {
-    invariant all.size == y * blocks_across
-    invariant every index, known in all {
-      is_described(known, softs, planes, ink, width, index, tolerance)
-    }
-
     for block in 0..blocks_across {
       invariant all.size == y * blocks_across + block
-      invariant every index, known in all {
-        is_described(known, softs, planes, ink, width, index, tolerance)
-      }
 
       under = planes.chunk(all.size, block_bytes)
       over = visible.block_ink(ink, y * width + block * lanes)
-      spec before = softs
       next = describe(under, over, blocks.lanes_between(block, 0, width), tolerance, edit softs)
       proof visible.block_place(block, y, width, rows)
       prove every k in 0..lanes {
@@ -160,11 +139,6 @@ simd fn of_planes(
       }
 
       prove is_described(next, softs, planes, ink, width, all.size, tolerance)
-      prove every index in 0..all.size {
-        is_described(all[index], softs, planes, ink, width, index, tolerance)
-      } by {
-        stays_described(all[index], before, softs, planes, ink, width, index, tolerance)
-      }
 
       all.push(next)
     }
@@ -298,7 +272,6 @@ inline fn add_softs(
     if window == pixel.any_color {
       spec before = listed
       listed &= ~(u64(1) << k)
-      prove every j in 0..lanes { has_bit(listed, j) == (has_bit(before, j) and j != k) }
       prove every j in 0..k + 1 { rank(listed, j) == rank(before, j) }
     } else {
       softs.push(Soft { window, clarity: 255 - ink.alpha })
@@ -396,11 +369,6 @@ pub simd fn Targets.shared_window(self, spans: [Span]) -> Window {
   simd512.enable()
   var lightest = [[u8(0); lanes]; 3], darkest = [[u8(255); lanes]; 3], shared = pixel.any_color
   for index, span in spans {
-    invariant every color: Rgb {
-      (shared.admits(color) and suits(color, lightest, darkest, @tolerance))
-        == @all_allow(color, spans[..index])
-    }
-
     for block in span.first_block()..span.last_block() + 1 {
       invariant every color: Rgb {
         (shared.admits(color) and suits(color, lightest, darkest, @tolerance))
@@ -417,11 +385,6 @@ pub simd fn Targets.shared_window(self, spans: [Span]) -> Window {
       } by {
         row_grows(self, color, span, block, inside)
       }
-    }
-
-    prove every color: Rgb {
-      @all_allow(color, spans[..index + 1])
-        == (@all_allow(color, spans[..index]) and @row_allows(color, span.y, span.left, span.right))
     }
   }
 
@@ -466,7 +429,6 @@ inline fn Targets.take_in(
   var left = soft
   spec var from = 0
   while left != 0 {
-    invariant 0 <= from <= lanes
     invariant every j in 0..lanes { has_bit(left, j) == (j >= from and has_bit(soft, j)) }
     invariant every color: Rgb {
       shared.admits(color)
@@ -485,18 +447,6 @@ inline fn Targets.take_in(
 
   prove every color: Rgb {
     shared.admits(color) == ((old shared).admits(color) and @lanes_allow(color, block, y, soft))
-  }
-
-  prove every k in 0..lanes {
-    has_bit(inside, k)
-      == (has_bit(clear, k)
-        or has_bit(soft, k)
-        or (has_bit(inside, k) and not has_bit(known.choosy, k)))
-  }
-
-  prove every color: Rgb {
-    @lanes_allow(color, block, y, inside)
-      == (@lanes_allow(color, block, y, clear) and @lanes_allow(color, block, y, soft))
   }
 }
 
@@ -545,20 +495,14 @@ inline fn window_between(lightest: Planes, darkest: Planes, tolerance: u8) -> Wi
     if suits(color, lightest, darkest, tolerance) {
       prove every k in 0..lanes {
         lightest[0][k] - tolerance <= color[0] <= darkest[0][k] + tolerance
-      } by {
-        prove is_between(color, color_in(lightest, k), color_in(darkest, k), tolerance)
       }
 
       prove every k in 0..lanes {
         lightest[1][k] - tolerance <= color[1] <= darkest[1][k] + tolerance
-      } by {
-        prove is_between(color, color_in(lightest, k), color_in(darkest, k), tolerance)
       }
 
       prove every k in 0..lanes {
         lightest[2][k] - tolerance <= color[2] <= darkest[2][k] + tolerance
-      } by {
-        prove is_between(color, color_in(lightest, k), color_in(darkest, k), tolerance)
       }
     }
   }
@@ -574,11 +518,6 @@ inline fn levels_between(lightest: [u8; lanes], darkest: [u8; lanes], tolerance:
 
   var most: u8 = 0, least: u8 = 255
   for k in 0..lanes {
-    invariant every level: u8 {
-      (most - tolerance <= level <= least + tolerance)
-        == every j in 0..k { lightest[j] - tolerance <= level <= darkest[j] + tolerance }
-    }
-
     (most, least) = (max(most, lightest[k]), min(least, darkest[k]))
   }
 
@@ -606,7 +545,6 @@ pub inline fn Targets.admits(self, color: Rgb, x: u16, y: u16) -> Bool {
   claim result == @allows(color, x, y)
 
   own = @color(x, y)
-  proof near_colors_are_admitted(self, x / lanes, y)
   pixel.distance(color, own) <= @tolerance or @window(x, y).admits(color)
 }
 

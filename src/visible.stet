@@ -44,15 +44,8 @@ pub simd fn planes(take colors: List<u8>, ink: [u8], width: Width, rows: u16) ->
           == if has_bit(shown, k) { blocks.color_in(split, k) } else { [0, 0, 0] }
       }
 
-      spec before = all
       store(split, shown, edit all.chunk(index, block_bytes))
       prove has_block(all, original, ink, width, index)
-      prove every later in index + 1..count { has_block(all, original, ink, width, later) } by {
-        prove has_block(before, original, ink, width, later)
-        prove every k in 0..lanes {
-          stored_color(all, later, k) == stored_color(before, later, k)
-        }
-      }
     }
   }
 
@@ -85,7 +78,6 @@ pub inline fn block_ink(ink: [u8], at: Size) -> [u8; 4 * lanes] {
     block[..ink.size - 4 * at].copy_from(ink[4 * at..])
   }
 
-  prove every i in 0..4 * lanes { block[i] == byte_at(ink, 4 * at + i) }
   block
 }
 
@@ -115,11 +107,6 @@ pub proof fn hidden_colors_leave_no_trace(
   across = width.ceil_div(lanes)
   prove every at in 0..one.size { one[at] == other[at] } by {
     (index, k) = (at / block_bytes, at % lanes)
-    quotient_bound(index, across, rows)
     block_place(index % across, index / across, width, rows)
-    prove has_block(one, first, ink, width, index) and has_block(other, second, ink, width, index)
-    prove color_in_lane(first, ink, width, index, k) == color_in_lane(second, ink, width, index, k)
-    prove stored_color(one, index, k) == stored_color(other, index, k)
-    cases at % block_bytes / lanes
   }
 }

@@ -50,11 +50,7 @@ pub proof fn a_brush_has_its_fills_colors(brush: Brush, fill: Fill, x: u16, y: u
   require brush.paints(fill)
   claim brush.color_at(x, y) == fill.color_at(x, y)
 
-  unfold brush.color_at(x, y)
   if brush is :graded(gradient) and fill is :graded(shape, ramp) {
-    prove position(shape, x, y) == shape.position(x, y)
-    along = gradient.along(x, y)
-    prove along == ((shape.position(x, y) - ramp.start * unit) * ramp.scale) >> 22
     same_color_along(gradient, ramp, shape.position(x, y))
   }
 }
@@ -72,7 +68,7 @@ proof fn same_color_along(gradient: Gradient, ramp: Ramp, place: Int) {
       and gradient.rise[c][gap] / 8 == ramp.stops[gap + 1][c] - ramp.stops[gap][c]
   }
 
-  prove every c in 0..3 { gradient.level_along(c, along) == ramp.color_at(place)[c] } by { cases c }
+  prove every c in 0..3 { gradient.level_along(c, along) == ramp.color_at(place)[c] }
 }
 
 spec fn is_gap(from: Int, rise: Int) -> Bool {
@@ -131,8 +127,6 @@ proof fn steps_add_up(fine: Int, step: Int, k: Int, reach: Int) {
     ((fine + step * k) >> 22) - (fine >> 22),
     reach,
   )
-
-  prove (step * k).abs() <= step.abs() * lanes
 }
 
 proof fn wrapping_cancels(
@@ -153,8 +147,6 @@ proof fn wrapping_cancels(
   )
 
   change = (root - middle) * scale
-  prove change.abs() <= max_spread * scale
-  prove (root - 32 * start) * scale == fine + change
   prove i32.wrap(root) *% i32(scale) +% i32.wrap((fine & 0x1_ffff) - middle * scale)
     == (fine & 0x1_ffff) + change
 }
@@ -166,12 +158,11 @@ proof fn stays_near(dx: Offset, other: Offset, dy: Offset) {
 
   (root, limit) = (distance(dx, dy), distance(other, dy) + 1)
   (a, b) = (16 * dx.abs(), 16 * other.abs())
-  prove a * a == 256 * (dx * dx) and b * b == 256 * (other * other)
-  prove b * b < limit * limit
   squares_keep_order(limit, b)
+
+  // A step across adds at most its own length to the distance.
   squares_keep_order(a, b + 1024)
   prove root * root < (limit + 1024) * (limit + 1024)
-  squares_keep_order(limit + 1024, root)
 }
 
 proof fn squares_keep_order(low: Int, high: Int) {
@@ -180,9 +171,6 @@ proof fn squares_keep_order(low: Int, high: Int) {
 
 proof fn roots_are_unique(one: Int, other: Int, square: Int) {
   claim if is_root(one, square) and is_root(other, square) { one == other }
-
-  squares_keep_order(one + 1, other)
-  squares_keep_order(other + 1, one)
 }
 
 proof fn checked_root_is_exact(root: u32, dx: Near, dy: Offset, k: Int) {
@@ -197,14 +185,11 @@ proof fn checked_root_is_exact(root: u32, dx: Near, dy: Offset, k: Int) {
   x = dx + 2 * k
   square = 256 * (x * x + dy * dy)
   squares_keep_order(x.abs(), dx.abs() + 2 * lanes)
-  squares_keep_order(root, 0xffff)
-  squares_keep_order(4096, x.abs())
   prove x.abs() * x.abs() == x * x
   prove 0 <= square < 1 << 32 and x.abs() < 4096
   across = u32.wrap(16 * dx) +% u32(32 * k)
   prove across == if x >= 0 { 16 * x } else { (1 << 32) + 16 * x }
   prove across *% across == 256 * (x * x)
-  prove root *% root == root * root
   roots_are_unique(root, distance(x, dy), square)
 }
 
@@ -212,6 +197,4 @@ proof fn far_is_far_enough(from: Int, rise: Int, along: Int, gap: Int) {
   require is_gap(from, rise), 0 <= gap < max_gaps
   claim mixed(from, rise, min(max(along, -max_along), max_along) - 4096 * gap)
     == mixed(from, rise, along - 4096 * gap)
-
-  cases rise > 0, rise < 0, along > max_along, along < -max_along
 }

@@ -25,9 +25,4 @@ proof fn another_block(
   } by {
     a_brush_has_its_fills_colors(brush, fill, u16(x), span.y)
   }
-
-  if refused != 0 {
-    x = block * lanes + masks.first_set_bit(refused)
-    prove not targets.allows(fill.color_at(u16(x), span.y), x, span.y)
-  }
 }

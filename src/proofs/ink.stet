@@ -171,11 +171,7 @@ proof fn repeats_are_ones(
 
   claim context_at(start.1, first + count) == amid_repeats
 
-  if count > 0 {
-    repeats_are_ones(at, model, above, row, first, count - 1)
-    prove start.1.repeated[first + (count - 1) + 1]
-      and repeats_above(above, row, first + (count - 1))
-  }
+  if count > 0 { repeats_are_ones(at, model, above, row, first, count - 1) }
 }
 
 // And a run of 1s there can only be such chunks.
@@ -199,14 +195,10 @@ proof fn ones_are_repeats(
   claim every k in 0..count { repeats_above(above, row, first + k) }
 
   if count > 0 {
-    range_coder.ones_nest(start.0, start.1.repeats[0b111], none, count - 1, count, bytes)
     ones_are_repeats(bytes, at, model, above, row, first, count - 1)
     repeats_are_ones(at, model, above, row, first, count - 1)
     chunks_nest(bytes, at, model, above, row, first + count, model.repeated.size - 1)
     before = put_chunks(at, model, above, row, first + count - 1)
-    prove start.1.repeated[first + (count - 1) + 1]
-    prove put_bit(before.0, before.1.repeats[0b111], repeats_above(above, row, first + count - 1)).0
-      .holds(bytes)
     range_coder.bits_differ(before.0, before.1.repeats[0b111], bytes)
   }
 }
@@ -283,12 +275,6 @@ proof fn same_pixels_go_further(
   }
 
   claim is_part_way(row, above, written, right)
-
-  prove every at in 4 * left..min(4 * right, row.size) { row[at] == written[at] } by {
-    prove color_of(row, at / 4) == color_of(written, at / 4)
-      and alpha_at(row, at / 4) == alpha_at(written, at / 4)
-    cases at % 4
-  }
 }
 
 spec fn neighbors_of(above: [u8], row: [u8], x: Int) -> Neighbors {
@@ -392,7 +378,6 @@ proof fn clear_pixels_are_ones(
     clear_pixels_are_ones(at, model, above, row, left, first, end - 1)
     prove is_bare(above, end - 1) and is_clear_with(row, end - 1, start.1.colors[0].last)
     prove first == end - 1 or is_clear_with(row, end - 2, start.1.colors[0].last)
-    prove neighbors_of(above, row, end - 1) == all_clear
     before = put_pixels(at, model, above, row, left, end - 1)
     a_clear_pixel(before.0, before.1, color_of(above, end - 1))
   }
@@ -438,20 +423,11 @@ proof fn ones_are_clear_pixels(
   claim every x in first..end { is_clear_with(row, x, start.1.colors[0].last) }
 
   if first < end {
-    range_coder.ones_nest(
-      start.0,
-      start.1.is_clear[0],
-      settled,
-      end - 1 - first,
-      end - first,
-      bytes,
-    )
     ones_are_clear_pixels(bytes, at, model, above, row, left, first, end - 1)
     clear_pixels_are_ones(at, model, above, row, left, first, end - 1)
     pixels_nest(bytes, at, model, above, row, left, end, chunk_end(row, left))
     prove is_bare(above, end - 1)
     prove first == end - 1 or is_clear_with(row, end - 2, start.1.colors[0].last)
-    prove neighbors_of(above, row, end - 1) == all_clear
     before = put_pixels(at, model, above, row, left, end - 1)
     two_ones_are_a_clear_pixel(
       bytes,
@@ -482,9 +458,6 @@ proof fn two_ones_are_a_clear_pixel(
 
   range_coder.bits_differ(at, model.is_clear[0], bytes)
   range_coder.bits_differ(first, settled, bytes)
-  prove put_bit(at, model.is_clear[0], alpha == 0).0.holds(bytes)
-  prove alpha == 0
-  prove put_color(first, model.colors[0], above, color).0.holds(bytes)
 }
 
 spec fn put_alpha(

@@ -60,22 +60,11 @@ spec fn Interval.side(self, split: Int, bit: Bool) -> Interval {
   if bit { scaled(@low + split, @range - split, @size) } else { scaled(@low, split, @size) }
 }
 
-proof fn another_byte(bytes: [u8], at: Int) {
-  claim if 0 <= at < bytes.size {
-    big_endian(bytes[..at + 1]) == 256 * big_endian(bytes[..at]) + bytes[at]
-  }
-
-  if 0 <= at < bytes.size { prove bytes[..at + 1][..at] == bytes[..at] }
-}
-
 proof fn scaling_nests(low: Int, range: Int, size: Int, bytes: [u8]) {
   require least_part <= range < 1 << 32, size >= 0
   claim if scaled(low, range, size).holds(bytes) {
     scaled(low, range, size).size <= bytes.size and low <= big_endian(bytes[..size]) < low + range
   }
-
-  another_byte(bytes, size)
-  another_byte(bytes, size + 1)
 }
 
 spec fn rate_after(seen: Int) -> Int {
@@ -89,8 +78,6 @@ proof fn the_table_is_right(seen: Int) {
   require 0 <= seen <= memory
   claim lessons[seen].rate == rate_after(seen)
   claim lessons[seen].count == if seen < memory { 65_536 } else { 0 }
-
-  cases seen
 }
 
 pub spec fn Odds.learned(self, bit: Bool) -> Odds {
@@ -107,12 +94,7 @@ pub spec fn Odds.learned(self, bit: Bool) -> Odds {
 
 spec fn Odds.split(self, range: Int) -> Int { range / 65_536 * (@packed % 65_536) }
 
-proof fn odds_can_split(at: Interval, odds: Odds) {
-  claim at.can_split(odds.split(at.range))
-
-  mul_monotonic(32, odds.packed % 65_536, at.range / 65_536)
-  mul_monotonic(odds.packed % 65_536, 65_504, at.range / 65_536)
-}
+proof fn odds_can_split(at: Interval, odds: Odds) { claim at.can_split(odds.split(at.range)) }
 
 pub spec fn put_bit(at: Interval, odds: Odds, bit: Bool) -> (Interval, Odds) {
   opaque
@@ -127,17 +109,12 @@ pub spec fn put_bit(at: Interval, odds: Odds, bit: Bool) -> (Interval, Odds) {
 proof fn bit_is_a_split(at: Interval, odds: Odds, bit: Bool) {
   claim at.can_split(odds.split(at.range))
     and put_bit(at, odds, bit).0 == at.side(odds.split(at.range), bit)
-
-  odds_can_split(at, odds)
-  unfold put_bit(at, odds, bit)
 }
 
 // No bytes are in both sides.
 pub proof fn bits_differ(at: Interval, odds: Odds, bytes: [u8]) {
   claim not (put_bit(at, odds, true).0.holds(bytes) and put_bit(at, odds, false).0.holds(bytes))
 
-  bit_is_a_split(at, odds, true)
-  bit_is_a_split(at, odds, false)
   split = odds.split(at.range)
   scaling_nests(at.low + split, at.range - split, at.size, bytes)
   scaling_nests(at.low, split, at.size, bytes)
@@ -155,9 +132,6 @@ proof fn offset_picks_the_side(input: Decoder, split: Int) {
   claim if at.side(split, false).holds(input.bytes) {
     input.offset < split and at.side(split, false).size <= input.bytes.size
   }
-
-  scaling_nests(at.low + split, at.range - split, at.size, input.bytes)
-  scaling_nests(at.low, split, at.size, input.bytes)
 }
 
 // ## A run of 1s
@@ -194,8 +168,6 @@ spec fn Interval.top_part(self, range: Int) -> Interval {
 proof fn a_one_takes_the_top(start: Interval, left: Int, odds: Odds) {
   require left <= start.range, min_range <= left - odds.split(left) <= left
   claim put_bit(start.top_part(left), odds, true).0 == start.top_part(left - odds.split(left))
-
-  bit_is_a_split(start.top_part(left), odds, true)
 }
 
 // ## The encoder's carry
@@ -342,7 +314,6 @@ proof fn next_digit(bytes: [u8], at: Interval, odds: NumberOdds, width: BitWidth
     }
   } by {
     digits_nest(at, odds, number, done + 1, width, bytes)
-    bit_of(Int(number) + 1, width - done - 1)
   }
 }
 

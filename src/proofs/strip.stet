@@ -68,15 +68,11 @@ proof fn another_row_meets(
   claim starts_to_meet(seen + row[..3 * width], targets, ink, tolerance)
 
   more = seen + row[..3 * width]
-  prove every at in 0..y * width { rgb_at(more, at) == rgb_at(seen, at) }
   prove every at in y * width..y * width + width {
     pixel.looks_alike(rgb_at(more, at), target_color(targets, at), rgba_at(ink, at), tolerance)
   } by {
     x = at - y * width
-    index_splits(y, x, width)
-    prove target_color(targets, at) == targets.color_at(x / blocks.lanes, y, x % blocks.lanes)
     prove rgb_at(more, at) == rgb_at(row, x)
-    prove rgba_at(ink, at) == rgba_at(ink[4 * (y * width)..4 * (y * width + width)], x)
   }
 }
 
@@ -95,11 +91,6 @@ proof fn meeting_the_targets_looks_alike(
 
   prove every at in 0..seen.size {
     rgba_at(ink, at).alpha == pixel.solid or target_color(targets, at) == rgb_at(colors, at)
-  } by {
-    (x, y) = (at % format.width, at / format.width)
-    quotient_bound(at, format.width, format.rows)
-    prove at == y * format.width + x
-    prove target_color(targets, at) == targets.color_at(x / blocks.lanes, y, x % blocks.lanes)
   }
 }
 
@@ -160,14 +151,8 @@ proof fn draws_another_row(
     rgb_at(added + drawn, at - first)
       == pixel.composite(rgb_at(colors + row, at), rgba_at(ink + over, at))
   } by {
-    if at < count {
-      prove rgb_at(added + drawn, at - first) == rgb_at(added, at - first)
-      prove rgb_at(colors + row, at) == rgb_at(colors, at)
-        and rgba_at(ink + over, at) == rgba_at(ink, at)
-    } else {
+    if at >= count {
       prove rgb_at(added + drawn, at - first) == rgb_at(drawn, at - count)
-      prove rgb_at(colors + row, at) == rgb_at(row, at - count)
-        and rgba_at(ink + over, at) == rgba_at(over, at - count)
     }
   }
 }

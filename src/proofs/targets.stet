@@ -10,8 +10,6 @@ proof fn near_colors_are_admitted(targets: Targets, block: u16, y: u16) {
       }
     }
   }
-
-  unfold only_widens(targets.blocks, targets.softs, targets.planes, targets.tolerance)
 }
 
 // Each of the block's pixels has the window that its color and its ink call for.
@@ -28,27 +26,6 @@ spec fn is_described(
     color = stored_color(planes, index, k)
     window_in(block, softs, color, k, tolerance)
       == Window.of(color, ink_in_lane(ink, width, index, k), tolerance)
-  }
-}
-
-proof fn stays_described(
-  block: Block,
-  softs: [Soft],
-  more: [Soft],
-  planes: [u8],
-  ink: [u8],
-  width: Width,
-  index: Int,
-  tolerance: u8,
-) {
-  require is_described(block, softs, planes, ink, width, index, tolerance), softs.is_prefix_of(more)
-  claim is_described(block, more, planes, ink, width, index, tolerance)
-
-  prove every k in 0..lanes {
-    color = stored_color(planes, index, k)
-    window_in(block, softs, color, k, tolerance) is not none
-      and window_in(block, more, color, k, tolerance)
-        == window_in(block, softs, color, k, tolerance)
   }
 }
 
@@ -83,8 +60,6 @@ proof fn described_blocks_only_widen(
       tolerance,
     )
   }
-
-  unfold only_widens(all, softs, planes, tolerance)
 }
 
 spec fn wanted_window(under: [u8], over: [u8], k: Int, tolerance: u8) -> Window {
@@ -144,13 +119,5 @@ proof fn row_grows(targets: Targets, color: Rgb, span: Span, block: u16, inside:
   prove every k in 0..lanes {
     targets.allows(color, block * lanes + k, span.y)
       == targets.window_at(block, span.y, k).admits(color)
-  }
-
-  if targets.lanes_allow(color, block, span.y, inside) {
-    prove every x in max(block * lanes, span.left)..min((block + 1) * lanes, span.right) {
-      targets.allows(color, x, span.y)
-    } by {
-      prove has_bit(inside, x % lanes)
-    }
   }
 }

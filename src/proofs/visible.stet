@@ -21,11 +21,6 @@ pub proof fn block_place(block: Int, y: Int, width: Width, rows: Int) {
   claim lane_count(index, width) == min(width - block * lanes, lanes)
   claim 0 <= y * width + block * lanes <= lanes * index
   claim y * width + width <= width * rows
-
-  index_splits(y, block, width.ceil_div(lanes))
-  mul_monotonic(width, lanes * width.ceil_div(lanes), y)
-  mul_monotonic(y + 1, rows, width)
-  mul_monotonic(y + 1, rows, width.ceil_div(lanes))
 }
 
 // The padding is as if it were under solid ink.
