@@ -24,4 +24,6 @@
 - An area under 32 pixels, or one with the ragged outline of brushwork, isn't a region. Patches cover it.
 - Data after a picture's last row, or after an episode's last strip, is refused.
 - `decode` checks only the strips that it draws, and `info` checks them all.
+- A strip that has come down a pipe is drawn without waiting for the next.
+- In a pipe, a strip whose size is damaged is refused only once that many bytes have come or the pipe has ended, and those bytes are held meanwhile.
 - Output to `-` is written as it's made, so a run that fails may have printed the strips before the failure.
