@@ -12,3 +12,10 @@ cmp page.ppm expected.ppm
 "$PROGRAM" encode colors.ppm ink.pam -o episode.cmf
 "$PROGRAM" decode episode.cmf --layer ink -o back.pam
 cmp back.pam ink.pam
+
+# A layer that's redirected to standard input is still an input.
+cp colors.ppm kept.ppm
+status=0
+"$PROGRAM" encode - ink.pam -o colors.ppm < colors.ppm || status=$?
+cmp colors.ppm kept.ppm
+test $status = 2
