@@ -1,0 +1,68 @@
+#!/usr/bin/env python3
+"""No run of the built program, $PROGRAM, changes its own input, however the two files reach it."""
+import itertools
+import os
+import socket
+import subprocess
+
+# Each way to pass a file: the operand, and the shell's redirection.
+NAMES = [("{}", ""), ("./{}", ""), ("{}.link", ""), ("{}.twin", "")]
+WAYS_IN = NAMES + [("-", "< {}"), ("-", "< {}.twin"), ("-", "<> {}"), ("/dev/stdin", "< {}")]
+PRINTED = [("-", ">> {}"), ("-", "1<> {}"), ("-", ">> {}.twin")]
+WAYS_OUT = NAMES + PRINTED + [("/dev/stdout", ">> {}")]
+
+JOBS = [
+    ("encode {} ink -o {}", "colors", WAYS_OUT),
+    ("encode colors {} -o {}", "ink", WAYS_OUT),
+    ("decode {} -o {}", "coded", WAYS_OUT),
+    ("info {}", "coded", PRINTED),
+]
+
+
+def run(command, **streams):
+    return subprocess.run(f'"$PROGRAM" {command}', shell=True, stderr=subprocess.PIPE, **streams)
+
+
+def read(name):
+    with open(name, "rb") as file:
+        return file.read()
+
+
+def write(files):
+    """Gives each file a symbolic link and a hard one too."""
+    for name, contents in files.items():
+        for old in filter(os.path.lexists, [name, name + ".link", name + ".twin"]):
+            os.remove(old)
+        with open(name, "wb") as file:
+            file.write(contents)
+        os.symlink(name, name + ".link")
+        os.link(name, name + ".twin")
+
+
+inputs = {"colors": b"P6\n2 1\n255\nabcdef", "ink": b"P7 WIDTH 2 HEIGHT 1 DEPTH 2 MAXVAL 255 ENDHDR\nu\0v\0"}
+write(inputs)
+inputs["coded"] = run("encode colors ink -t 0 -o -", stdout=subprocess.PIPE).stdout
+
+wrong = []
+for job, source, ways_out in JOBS:
+    write(inputs)
+    expected = run(job.format(source, "-"), stdout=subprocess.PIPE).stdout
+    for (operand, feed), (out, drain), target in itertools.product(WAYS_IN, ways_out, [source, "other"]):
+        write({**inputs, "other": b""})
+        command = f"{job.format(operand.format(source), out.format(target))} {feed.format(source)} {drain.format(target)}"
+        result = run(command)
+        if target == source:
+            is_right = result.returncode == 2 and result.stderr.endswith(b" would overwrite an input\n")
+        else:
+            is_right = result.returncode == 0 and read(target if drain else out.format(target)) == expected
+        if not (is_right and all(read(name) == contents for name, contents in inputs.items())):
+            wrong.append(command)
+assert not wrong, f"{len(wrong)} runs went wrong, such as {wrong[0]} and {wrong[-1]}"
+
+# One socket may be both streams, since what's written to it isn't what's read.
+ours, theirs = socket.socketpair()
+ours.sendall(inputs["coded"])
+ours.shutdown(socket.SHUT_WR)
+assert run("decode - -o -", stdin=theirs, stdout=theirs).returncode == 0
+theirs.close()
+assert ours.makefile("rb").read() == inputs["colors"]
