@@ -27,3 +27,4 @@
 - A strip that has come down a pipe is drawn without waiting for the next.
 - In a pipe, a strip whose size is damaged is refused only once that many bytes have come or the pipe has ended, and those bytes are held meanwhile.
 - Output to `-` is written as it's made, so a run that fails may have printed the strips before the failure.
+- A run is refused if its output is one of its inputs, whether by name, by a link or by redirection. It can't see what feeds a pipe, as in `cat a | comicfill decode - -o a`, and a shell's `>` has emptied the file before the run starts.

@@ -44,8 +44,8 @@ fn encode(colors_file: cli.FileOrDash, ink_file: cli.FileOrDash, options: Encode
     fail BadRequest { reason: "only one layer can come from standard input" }
   }
 
-  refuse_overwrite(colors_file, options.out)
-  refuse_overwrite(ink_file, options.out)
+  refuse_overwrite(colors_file.path(), options.out.path())
+  refuse_overwrite(ink_file.path(), options.out.path())
   color_source = files.open_source(colors_file.path())
   colors = files.open_picture(color_source)
   ink_source = files.open_source(ink_file.path())
@@ -55,7 +55,7 @@ fn encode(colors_file: cli.FileOrDash, ink_file: cli.FileOrDash, options: Encode
 }
 
 fn decode(file: cli.FileOrDash, options: Decode) {
-  refuse_overwrite(file, options.out)
+  refuse_overwrite(file.path(), options.out.path())
   episode = files.open_episode(file.path())
   (top, height) = (Int(options.from), episode.header.height)
   if top >= height {
@@ -67,13 +67,20 @@ fn decode(file: cli.FileOrDash, options: Decode) {
 }
 
 fn info(file: cli.FileOrDash) {
+  refuse_overwrite(file.path(), none)
   var episode = files.open_episode(file.path())
   io.write_stdout(report.summary(edit episode))
 }
 
-fn refuse_overwrite(input: cli.FileOrDash, output: cli.FileOrDash) {
-  if input.path() is some(from) and output.path() is some(to) and io.is_same_file(from, to) {
-    fail BadRequest { reason: "--out would overwrite an input" }
+// None stands for a standard stream, which the shell may have redirected to a file.
+fn refuse_overwrite(input: Path?, output: Path?) {
+  from = io.stat(input else "/dev/stdin") else return
+  to = io.stat(output else "/dev/stdout") else return
+
+  // What's written to a socket or a terminal isn't what's read from it.
+  if from.is_same_file(to) and from.kind is not :socket | :char_device {
+    name = if output is none { "standard output" } else { "--out" }
+    fail BadRequest { reason: "{name} would overwrite an input" }
   }
 }
 
