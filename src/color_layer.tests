@@ -126,3 +126,8 @@ test "strands that are narrower than a cell are one region" {
   decoded = round_trip(40, 40, 2, (_, _) => red, (x, _) => if x % 4 == 0 { 255 } else { 0 })
   expect decoded.only_fill() == :flat(red)
 }
+
+test "a flat that's wholly under a dark screentone is one region" {
+  decoded = round_trip(40, 40, 2, (_, _) => red, (x, y) => if (x | y) % 2 == 0 { 0 } else { 255 })
+  expect decoded.patch_count == 0 and decoded.only_fill() == :flat(red)
+}
