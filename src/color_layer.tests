@@ -70,8 +70,9 @@ fn between(from: Rgb, to: Rgb, share: F64) -> Rgb {
 
 // The one fill that the whole strip is drawn with.
 fn Decoded.only_fill(self) -> Fill {
+  expect @patch_count == 0
   first = @drawing.borders[0].fill
-  expect @drawing.borders.all(border => border.fill == first) and @patch_count == 0
+  expect @drawing.borders.all(border => border.fill == first)
   @drawing.fills[first]
 }
 
@@ -129,5 +130,50 @@ test "strands that are narrower than a cell are one region" {
 
 test "a flat that's wholly under a dark screentone is one region" {
   decoded = round_trip(40, 40, 2, (_, _) => red, (x, y) => if (x | y) % 2 == 0 { 0 } else { 255 })
-  expect decoded.patch_count == 0 and decoded.only_fill() == :flat(red)
+  expect decoded.only_fill() == :flat(red)
+}
+
+// A screentone, or hatching if its holes touch. A flood can hop its thickest line.
+type Period = Int where 1 <= it <= 13
+data Tone { across: Period, down: Period, hole_width: Period, hole_height: Period }
+
+fn Tone.alpha(self, x: Int, y: Int) -> u8 {
+  if x % @across < @hole_width and y % @down < @hole_height { 0 } else { 255 }
+}
+
+// Each strip has at least 32 holes, which is the smallest region.
+test "a flat is one fill, however little of it shows and whatever the strip's shape" (tone: Tone) {
+  for (columns, rows) in [(1, 32), (2, 16), (6, 6), (16, 2), (32, 1)] {
+    decoded = round_trip(
+      columns * tone.across,
+      rows * tone.down,
+      2,
+      (_, _) => red,
+      (x, y) => tone.alpha(x, y),
+    )
+    expect decoded.only_fill() == :flat(red)
+  }
+}
+
+test "a gradient or a glow is one fill under a dark tone too" {
+  (period, hole) = each((2, 1), (3, 2), (4, 2), (5, 3))
+  tone = Tone { across: period, down: period, hole_width: hole, hole_height: hole }
+  straight = round_trip(
+    64,
+    48,
+    2,
+    (x, y) => { between(red, blue, F64(x + 2 * y) / 320.0) },
+    (x, y) => tone.alpha(x, y),
+  )
+
+  glow = round_trip(
+    64,
+    48,
+    2,
+    (x, y) => { between(red, blue, F64(x - 30).hypot(F64(y - 20)) / 120.0) },
+    (x, y) => tone.alpha(x, y),
+  )
+
+  expect straight.only_fill() is :graded(:down(_) | :across(_), _)
+  expect glow.only_fill() is :graded(:round(_, _), _)
 }
