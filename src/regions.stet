@@ -40,7 +40,7 @@ pub fn find(targets: Targets) -> Survey {
     bottom = min(top + cell_size, targets.rows)
     for block in 0..Int(targets.blocks_across) {
       var unvisited = blocks.all_lanes
-      while finder.next_cell(block, u16(top), u16(bottom), edit unvisited, edit cell) {
+      while finder.next_cell(targets, block, u16(top), u16(bottom), edit unvisited, edit cell) {
         region = finder.grow(cell, targets) else continue
 
         // Even a region that's left to the patches is closed, so that it's never flooded again.
@@ -59,23 +59,29 @@ pub fn find(targets: Targets) -> Survey {
   survey
 }
 
-// Finds the next of a block's cells that's at least half open, and puts its open pixels in `cell`.
+// Finds the next of a block's cells in which at least half of the choosy pixels are open, and puts
+// those in `cell`. The others don't count, or no region could start under a dark screentone.
 inline fn Finder.next_cell(
   self,
+  targets: Targets,
   block: Int,
   top: u16,
   bottom: u16,
   edit unvisited: u64,
   edit cell: List<Span>,
 ) -> Bool {
-  var open = [u64(0); cell_size]
-  for y in top..bottom { open[y - top] = @flooder.open_lanes(u16(block), y) }
+  var open = [u64(0); cell_size], choosy = [u64(0); cell_size]
+  for y in top..bottom {
+    open[y - top] = @flooder.open_lanes(u16(block), y)
+    choosy[y - top] = targets.choosy(u16(block), y)
+  }
+
   loop {
     candidates = (open[0] | open[1] | open[2] | open[3]) & unvisited
     if candidates == 0 { return false }
     columns = u64(0b1111) << (masks.first_set_bit(candidates) / cell_size * cell_size)
     unvisited &= ~columns
-    if 2 * open.sum(row => (row & columns).count_ones()) < cell_size * cell_size { continue }
+    if 2 * count_in(open, columns) < count_in(choosy, columns) { continue }
 
     cell.clear()
     for y in top..bottom {
@@ -95,6 +101,10 @@ inline fn Finder.next_cell(
 
     return true
   }
+}
+
+inline fn count_in(rows: [u64; cell_size], columns: u64) -> Int {
+  rows.sum(row => (row & columns).count_ones())
 }
 
 // In a painted effect, a fill passes for a ragged band that follows the brush's contours. Its rows

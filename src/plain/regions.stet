@@ -34,8 +34,14 @@ pub fn find(targets: [Target], width: Int) -> Survey {
   var fills: List<Fill> = [:flat(pixel.paper)], owners = List.filled(targets.size, tracing.nobody)
   for top in 0..rows by cell_size {
     for left in 0..width by cell_size {
-      cell = flooder.open_spans(left, top, min(left + cell_size, width), min(top + cell_size, rows))
-      if 2 * area_of(cell) < cell_size * cell_size { continue }
+      (right, bottom) = (min(left + cell_size, width), min(top + cell_size, rows))
+      var choosy = 0
+      for y in top..bottom {
+        choosy += targets[y * width..][left..right].count(each => each.window != pixel.any_color)
+      }
+
+      cell = flooder.open_spans(left, top, right, bottom)
+      if cell.is_empty() or 2 * area_of(cell) < choosy { continue }
       region = grow(edit flooder, cell, targets, width) else continue
 
       // Even a region that's left to the patches is closed, so that it's never flooded again.
