@@ -53,6 +53,52 @@ test "an episode comes back as its page and its ink" with scenarios {
   })
 }
 
+// A pixel of a picture with this many channels, from the definition of a PAM.
+fn levels_at(samples: [u8], channels: Int, at: Int) -> [u8; 4] {
+  match samples[channels * at..][..channels] {
+    [gray] => [gray, gray, gray, 255]
+    [gray, alpha] => [gray, gray, gray, alpha]
+    [red, green, blue] => [red, green, blue, 255]
+    [red, green, blue, alpha] => [red, green, blue, alpha]
+    else => panic("a picture has 1 to 4 channels")
+  }
+}
+
+fn laid_over(under: u8, over: u8, alpha: u8) -> u8 {
+  level = (F64(over) * F64(alpha) + F64(under) * (255.0 - F64(alpha))) / 255.0
+  u8(level.round().to_int() else panic("a level is finite"))
+}
+
+// Writes 2 by 5 pixels of noise, and returns their bytes.
+fn write_noise(path: Str, channels: Int, edit rng: random.Rng) -> List<u8> {
+  samples = List.filled_by(10 * channels, _ => u8(rng.below(256)))
+  write_file(path, concat(["P7 WIDTH 2 HEIGHT 5 DEPTH {channels} MAXVAL 255 ENDHDR\n", samples]))
+  samples
+}
+
+test "layers come back whatever channels they have" (seed: u64) with scenarios {
+  with_layers(() => {
+    var rng = random.new(seed), page = copy colors_header.bytes, lines = copy ink_header.bytes
+    (color_channels, ink_channels) = (each(1..5), each(2, 4))
+    colors = write_noise("colors", color_channels, edit rng)
+    ink = write_noise("ink", ink_channels, edit rng)
+    for at in 0..10 {
+      (under, over) = (levels_at(colors, color_channels, at), levels_at(ink, ink_channels, at))
+      for c in 0..3 {
+        page.push(laid_over(laid_over(255, under[c], under[3]), over[c], over[3]))
+      }
+
+      lines.extend(over)
+    }
+
+    expect run_command(encode_it) == CommandResult {}
+    expect run_command("decode coded -o page") == CommandResult {}
+    expect contents("page") == page
+    expect run_command("decode coded -o lines --layer ink") == CommandResult {}
+    expect contents("lines") == lines
+  })
+}
+
 test "layers that don't fit together are refused, and nothing is written" with scenarios {
   with_layers(() => {
     write_file("small", "P5 1 1 255 x")
@@ -126,12 +172,15 @@ test "a file with any byte changed, missing or added is refused" with scenarios 
       for bytes in [changed[..], coded[..at]] {
         write_file("bad", bytes)
         expect run_command("decode bad -o out").exit_code == 1
+        expect run_command("info bad").exit_code == 1
       }
     }
 
     write_file("bad", concat([coded, "x"]))
-    expect run_command("decode bad -o out")
-      == refusal(1, "bad: there's more data after the last strip")
+    for command in ["decode bad -o out", "info bad"] {
+      expect run_command(command) == refusal(1, "bad: there's more data after the last strip")
+    }
+
     expect read_file_bytes("out") is none
   })
 }
@@ -197,6 +246,24 @@ test "any rows can be drawn by themselves" with scenarios {
     expect run_command("decode coded -o view --from 5")
       == refusal(2, "--from is past the last row, which is 4")
     expect run_command("decode coded -o view --rows 0").exit_code == 2
+  })
+}
+
+test "some rows of any layer are those rows of the whole" with scenarios {
+  with_layers(() => {
+    layer = each(Layer.all)
+    draw_it = "decode coded --layer {layer.name}"
+    row_size = 2 * layer.layout.channels
+    expect run_command(encode_it) == CommandResult {}
+    expect run_command("{draw_it} -o all") == CommandResult {}
+    all = copy contents("all").last_items(5 * row_size)
+    for top in 0..5 {
+      for rows in 1..=5 - top {
+        expect run_command("{draw_it} -o view --from {top} --rows {rows}") == CommandResult {}
+        head = netpbm.Header { width: 2, height: rows, layout: layer.layout }.text()
+        expect contents("view") == concat([head, all[top * row_size..][..rows * row_size]])
+      }
+    }
   })
 }
 
