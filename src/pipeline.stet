@@ -12,8 +12,10 @@ const job_pixels = 100_000
 // A tiny strip takes more memory than its pixels do, so the strips are counted too.
 const max_job_strips = 256
 
-// `jobs_per_core` is how far the reading may get ahead of the writing.
-pub data Plan { header: Header, jobs_per_core: Int }
+// How far the reading may get ahead of the writing.
+pub type JobsPerCore = Int where 1 <= it <= 8
+
+pub data Plan { header: Header, jobs_per_core: JobsPerCore }
 
 // `bytes` is the buffer that an earlier job's results were written from.
 pub data Job<Strip> { place: Int, strips: List<Strip>, bytes: List<u8> }
@@ -147,6 +149,9 @@ fn next_strips<Source: Strips>(
   edit source: Source,
   header: Header,
 ) -> (List<Source.Strip>, Outcome?) {
+  // However tall the episode is, a job is one strip and under 100,000 more pixels.
+  claim result.0.size <= 256 and (result.0.size - 1) * (header.width * header.strip_rows) < 100_000
+
   var strips = List<Source.Strip>()
   count = min(job_pixels.ceil_div(header.width * header.strip_rows), max_job_strips)
   while strips.size < count and (strips.is_empty() or source.is_ready()) {
