@@ -4,6 +4,9 @@
 - **Does the file hold the ink too?** The spec says that the ink is "preserved exactly", and that the command writes a color layer. I store the ink without loss, beside each strip's colors, so that a reader needs one file. The colors decode without it.
 - **What is "within tolerance"?** I take it as the largest difference in red, green or blue, in levels from 0 to 255, at any one pixel of the finished page. It isn't an average.
 - **Which picture formats?** The spec names none. I read and write Netpbm, which can be streamed a row at a time, and which common tools convert to and from PNG.
+- **Will a reader be given files from people who mean harm?** I assume not, and accept any strip that the format allows. A made-up file of 100 KB, with good checksums, can then take 4 GB and 8 s for one strip. A limit on a strip's area would stop that, and would refuse real episodes with such strips too.
+- **Should a strip's size have a checksum of its own?** It has none, so a damaged size is noticed only once that many bytes have been read and held, which may be the rest of the episode. That's an exception to rule 5. A checksum would end it, in a new format.
+- **Should a strip be tied to its own episode?** Its checksum covers its place, the episode's size, the strip's height and the tolerance. So a file that's joined between strips from two versions of an episode is accepted, and shows part of each. That's an exception to rule 6. Chaining the checksums would end it, in a new format.
 
 ## Rules that must always hold
 1. My ink comes back exactly as I drew it.
@@ -25,6 +28,7 @@
 - Data after a picture's last row, or after an episode's last strip, is refused.
 - `decode` checks only the strips that it draws, and `info` checks them all.
 - A strip that has come down a pipe is drawn without waiting for the next.
-- In a pipe, a strip whose size is damaged is refused only once that many bytes have come or the pipe has ended, and those bytes are held meanwhile.
+- A strip whose size is damaged is refused once that many bytes have been read or the input has ended, so in a pipe it waits for them. The strips below it can't be found, and the message may name one of those.
 - Output to `-` is written as it's made, so a run that fails may have printed the strips before the failure.
+- A run that's interrupted or killed may leave a hidden, unfinished file beside its output. The next run with that output removes it.
 - A run is refused if its output is one of its inputs, whether by name, by a link or by redirection. It can't see what feeds a pipe, as in `cat a | comicfill decode - -o a`, and a shell's `>` has emptied the file before the run starts.
