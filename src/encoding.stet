@@ -1,29 +1,30 @@
 // Encodes a whole episode, a few strips at a time.
 import io
 import ./container { Header }
-import ./files { BadInput, Picture, Piece }
+import ./files { BadInput }
 import ./netpbm
 import ./pipeline
+import ./stack { Band, Stack }
 import ./strip { Rows }
 
-pub fn header_for(colors: Picture, ink: Picture, strip_rows: Rows, tolerance: u8) -> Header {
-  (width, height) = (colors.header.width, colors.header.height)
-  if ink.header.width != width or ink.header.height != height {
-    size = "{ink.header.width}x{ink.header.height}"
-    fail ink.refusal("the ink is {size}, but the colors are {width}x{height}")
+pub fn header_for(colors: Stack, ink: Stack, strip_rows: Rows, tolerance: u8) -> Header {
+  (width, height) = (colors.width, colors.height)
+  if ink.width != width or ink.height != height {
+    reason = "the ink is {ink.width}x{ink.height}, but the colors are {width}x{height}"
+    fail BadInput { file: ink.name, reason }
   }
 
-  if not ink.header.layout.has_alpha {
-    fail ink.refusal("the ink has no alpha channel, so it would hide every color")
+  if ink.first_opaque() is some(file) {
+    fail BadInput { file, reason: "the ink has no alpha channel, so it would hide every color" }
   }
 
   Header { width, height, strip_rows, tolerance }
 }
 
 // The two layers, which have been read as far as strip `number`.
-type Layers { header: Header, colors: Picture, ink: Picture, number: Int = 0 }
+type Layers { header: Header, colors: Stack, ink: Stack, number: Int = 0 }
 
-data RawStrip { number: Int, colors: Piece, ink: Piece }
+data RawStrip { number: Int, colors: List<Band>, ink: List<Band> }
 
 Layers is pipeline.Strips {
   fn next(edit self) -> RawStrip? fails BadInput | io.Error {
@@ -46,12 +47,12 @@ data Buffers { colors: List<u8> = [], ink: List<u8> = [] }
 
 locked port Desk = pipeline.Desk<Layers, RawStrip>
 
-// The files are those that the pictures were opened from.
+// The files are those that the layers were opened from.
 pub fn write(
   header: Header,
-  take colors: Picture,
+  take colors: Stack,
   color_file: io.File?,
-  take ink: Picture,
+  take ink: Stack,
   ink_file: io.File?,
   out: Path?,
 ) {
@@ -59,10 +60,9 @@ pub fn write(
   // little, unless the strips have to be held while they wait.
   plan = pipeline.Plan {
     header,
-    jobs_per_core: if colors.can_seek and ink.can_seek { 8 } else { 2 },
+    jobs_per_core: if colors.can_seek() and ink.can_seek() { 8 } else { 2 },
   }
 
-  (color_layout, ink_layout) = (colors.header.layout, ink.header.layout)
   with Desk = pipeline.Desk<Layers, RawStrip>.new(Layers { header, colors, ink }) {
     pipeline.write(
       Desk,
@@ -71,10 +71,8 @@ pub fn write(
       header.bytes(),
       Buffers {},
       (take raw, edit buffers, edit bytes) => {
-        (take raw.colors).load(color_file, edit buffers.colors)
-        (take raw.ink).load(ink_file, edit buffers.ink)
-        netpbm.make_rgb(edit buffers.colors, color_layout)
-        netpbm.make_rgb_alpha(edit buffers.ink, ink_layout)
+        stack.load(take raw.colors, color_file, edit buffers.colors, netpbm.make_rgb)
+        stack.load(take raw.ink, ink_file, edit buffers.ink, netpbm.make_rgb_alpha)
         coded = strip.encode(edit buffers.colors, buffers.ink, header.format_of(raw.number))
         bytes.extend(container.frame(header, u32(raw.number), coded))
       },

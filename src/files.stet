@@ -11,6 +11,7 @@ pub type Picture {
   reader: io.Reader,
   pub readonly header: netpbm.Header,
   pub readonly can_seek: Bool,
+  pub readonly rows_left: Int,
 }
 
 // A piece of a picture that's smaller than this isn't worth a read of its own.
@@ -37,7 +38,16 @@ pub fn open_source(path: Path?) -> io.File? { io.open(try path) }
 
 // Reads standard input if there's no file.
 pub fn open_picture(file: io.File?) -> Picture {
-  var reader = if file is some(source) { source.reader() } else { io.stdin() }, wanted = 16
+  reader = if file is some(source) { source.reader() } else { io.stdin() }
+  can_seek = file is not none and reader.size() is not none
+  read_header(reader, can_seek)
+}
+
+// A slice is closed before its rows are coded, so none of them can be left in it.
+pub fn open_slice(path: Path) -> Picture { read_header(io.reader(path), can_seek: false) }
+
+fn read_header(take reader: io.Reader, can_seek: Bool) -> Picture {
+  var wanted = 16
   loop {
     has_ended = reader.fill(wanted) < wanted
     (header, size) = netpbm.parse_header(reader.buffered()) catch problem {
@@ -47,13 +57,18 @@ pub fn open_picture(file: io.File?) -> Picture {
     }
 
     reader.skip(size)
-    return Picture { reader, header, can_seek: file is not none and reader.size() is not none }
+    return Picture { reader, header, can_seek, rows_left: header.height }
   }
 }
+
+pub fn Picture.name(self) -> Str { @reader.name }
 
 pub fn Picture.refusal(self, reason: Str) -> BadInput { bad_input(@reader, reason) }
 
 pub fn Picture.next_rows(edit self, rows: Int) -> Piece {
+  require 0 < rows <= @rows_left
+
+  @rows_left -= rows
   size = rows * @header.width * @header.layout.channels
   if @can_seek and size >= min_stored_size {
     at = @reader.position()

@@ -6,13 +6,14 @@ import ./encoding
 import ./files { BadInput }
 import ./netpbm { Height }
 import ./report
+import ./stack { Input }
 import ./strip { Rows }
 
 // Stores a comic's colors as flat and graded regions beneath its ink.
 data Options { command: Command }
 
 type Command =
-  | encode(colors: cli.FileOrDash, ink: cli.FileOrDash, Encode)  // code two Netpbm layers
+  | encode(colors: cli.FileOrDash, ink: cli.FileOrDash, Encode)  // code two pictures or folders
   | decode(file: cli.FileOrDash, Decode)  // draw an episode as Netpbm
   | info(file: cli.FileOrDash)  // check an episode, and count what's in it
 
@@ -44,12 +45,14 @@ fn encode(colors_file: cli.FileOrDash, ink_file: cli.FileOrDash, options: Encode
     fail BadRequest { reason: "only one layer can come from standard input" }
   }
 
-  refuse_overwrite(colors_file.path(), options.out.path())
-  refuse_overwrite(ink_file.path(), options.out.path())
-  color_source = files.open_source(colors_file.path())
-  colors = files.open_picture(color_source)
-  ink_source = files.open_source(ink_file.path())
-  ink = files.open_picture(ink_source)
+  color_input = Input.at(colors_file.path())
+  color_input.each_path(path => refuse_overwrite(path, options.out.path()))
+  ink_input = Input.at(ink_file.path())
+  ink_input.each_path(path => refuse_overwrite(path, options.out.path()))
+  color_source = color_input.open_source()
+  colors = color_input.open(color_source)
+  ink_source = ink_input.open_source()
+  ink = ink_input.open(ink_source)
   header = encoding.header_for(colors, ink, options.strip_rows, options.tolerance)
   encoding.write(header, colors, color_source, ink, ink_source, options.out.path())
 }

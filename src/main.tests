@@ -366,3 +366,111 @@ test "of several bad strips, the first is the one that's reported" with scenario
     expect read_file_bytes("out") is none
   })
 }
+
+fn pam(width: Int, channels: Int, samples: [u8]) -> List<u8> {
+  height = samples.size / (width * channels)
+  concat(["P7 WIDTH {width} HEIGHT {height} DEPTH {channels} MAXVAL 255 ENDHDR\n", samples])
+}
+
+// The ticket's first cases.
+fn write_ticket_slices() {
+  write_file("cut/ep3-9.ppm", "P6\n2 1\n255\nabcdef")
+  write_file("cut/ep3-10.PPM", "P6\n2 2\n255\nghijklmnopqr")
+  write_file("cut/ep3-011.pgm", "P5\n2 1\n255\nXY")
+  write_file("cut/._ep3-9.ppm", "not a picture\n")
+  write_file("cut/notes-12.txt", "not a picture\n")
+  write_file("lines/0.pam", pam(2, 4, "ABC\0DEF\0000@GHI\0JKL\0MNO\0"))
+  write_file("lines/1.pam", pam(2, 2, "P\00\u{7f}"))
+}
+
+test "a folder's slices are stacked, and all else in it is ignored" with scenarios {
+  with_layers(() => {
+    write_ticket_slices()
+    write_file("cut/12.png/13.ppm", "P6\n2 1\n255\nabcdef")
+    expect run_command("encode cut lines/ -t 0 --strip-rows 2 -o cut/a.cmf") == CommandResult {}
+    expect run_command("decode cut/a.cmf -o -")
+      == CommandResult { stdout: "P6\n2 4\n255\nabcdefYZ[jklmnopqrXXXEEE" }
+  })
+}
+
+// Cuts 2 by 9 pixels of noise into slices of any height and channels, and returns them as RGBA.
+fn write_slices(folder: Str, channel_counts: [Int], edit rng: random.Rng) -> List<u8> {
+  var whole = List<u8>(), number = rng.below(12)
+  while whole.size < 8 * 9 {
+    rows = 1 + rng.below(9 - whole.size / 8)
+    channels = channel_counts[rng.below(channel_counts.size)]
+    samples = List.filled_by(2 * rows * channels, _ => u8(rng.below(256)))
+    write_file("{folder}/{number}.pam", pam(2, channels, samples))
+    for at in 0..2 * rows { whole.extend(levels_at(samples, channels, at)) }
+    number += 1
+  }
+
+  whole
+}
+
+test "the same pixels give the same file, however they're sliced" (seed: u64) with scenarios {
+  with_layers(() => {
+    var rng = random.new(seed)
+    write_file("colors", pam(2, 4, write_slices("cut", [1, 2, 3, 4], edit rng)))
+    write_file("ink", pam(2, 4, write_slices("lines", [2, 4], edit rng)))
+    options = "--strip-rows {1 + rng.below(10)}"
+    expect run_command("encode colors ink {options} -o whole") == CommandResult {}
+    for layers in ["cut lines", "cut ink", "- lines"] {
+      expect run_command("encode {layers} {options} -o coded", input: contents("colors"))
+        == CommandResult {}
+      expect contents("coded") == contents("whole")
+    }
+  })
+}
+
+test "slices that don't make a layer are refused, and the output is left alone" with scenarios {
+  with_layers(() => {
+    (name, slice, message) = each(
+      ("cut/ep3-13.ppm", "P5 2 1 255 xy", "cut: slice number 12 is missing"),
+      ("cut/cover.ppm", "P5 2 1 255 xy", "cut: the slice cover.ppm has no number in its name"),
+      ("cut/09.ppm", "P5 2 1 255 xy", "cut: the slices 09.ppm and ep3-9.ppm have the same number"),
+      ("cut/12.ppm", "P5 1 1 255 x", "cut/12.ppm: its width is 1, but that of ep3-9.ppm is 2"),
+      ("cut/12.ppm", "P5 2 1 255 xy", "lines: the ink is 2x4, but the colors are 2x5"),
+      ("cut/12.ppm", "P5 2 4294967292 255 ", "cut: {netpbm.Problem.bad_size.message}"),
+      ("cut/12.ppm", "", "cut/12.ppm: {netpbm.Problem.not_netpbm.message}"),
+      ("cut/ep3-10.PPM", "P5 2 2 255 xyz", "cut/ep3-10.PPM: the picture is cut short"),
+      (
+        "cut/ep3-9.ppm",
+        "P5 2 1 255 xyz",
+        "cut/ep3-9.ppm: there's more data after the picture's last row",
+      ),
+      (
+        "cut/ep3-011.pgm",
+        "P5 2 1 255 xyz",
+        "cut/ep3-011.pgm: there's more data after the picture's last row",
+      ),
+      (
+        "lines/1.pam",
+        "P5 2 1 255 xy",
+        "lines/1.pam: the ink has no alpha channel, so it would hide every color",
+      ),
+    )
+
+    write_ticket_slices()
+    write_file(name, slice)
+    write_file("out", "old")
+    expect run_command("encode cut lines -o out") == refusal(1, message)
+    expect contents("out") == "old".bytes
+  })
+}
+
+test "a folder with no slices is refused" with scenarios {
+  with_layers(() => {
+    write_file("cut/1.jpg", "")
+    expect run_command("encode cut ink -o out")
+      == refusal(1, "cut: the folder has no slices, whose names end in .png, .ppm, .pgm or .pam")
+  })
+}
+
+test "a slice is never overwritten" with scenarios {
+  with_layers(() => {
+    write_ticket_slices()
+    out = each("cut/ep3-9.ppm", "./cut/ep3-011.pgm", "lines/1.pam", "cut")
+    expect run_command("encode cut lines -o {out}") == refusal(2, "--out would overwrite an input")
+  })
+}

@@ -59,6 +59,18 @@ for job, source, ways_out in JOBS:
             wrong.append(command)
 assert not wrong, f"{len(wrong)} runs went wrong, such as {wrong[0]} and {wrong[-1]}"
 
+# A slice is an input too, though only its folder is named.
+os.mkdir("cut")
+for layer, job in [("colors", "encode cut ink -o {} {}"), ("ink", "encode colors cut -o {} {}")]:
+    for out, drain in WAYS_OUT:
+        write({"slice": inputs[layer]})
+        os.link("slice", "cut/1.pam")
+        for target in ["slice"] + ["cut/1.pam"] * ("{}." not in out + drain):
+            result = run(job.format(out.format(target), drain.format(target)))
+            assert result.returncode == 2 and result.stderr.endswith(b" would overwrite an input\n"), result
+            assert read("cut/1.pam") == inputs[layer]
+        os.remove("cut/1.pam")
+
 # One socket may be both streams, since what's written to it isn't what's read.
 ours, theirs = socket.socketpair()
 ours.sendall(inputs["coded"])
