@@ -1,0 +1,49 @@
+// A PNG stores each byte of a row as its difference from a guess. The guess is made from the same
+// byte of the pixels to the left, above, and above left, which are 0 outside the picture.
+
+// A row begins with its filter's place in this list.
+pub type Filter = plain | left | up | average | paeth
+
+// How many bytes back the pixel to the left is.
+pub type Step = Int where 1 <= it <= 4
+
+inline fn Filter.guess(self, left: u8, up: u8, corner: u8) -> u8 {
+  match self {
+    :plain => 0
+    :left => left
+    :up => up
+    :average => u8((u16(left) + up) / 2)
+    :paeth => nearest_to_slope(left, up, corner)
+  }
+}
+
+// Whichever is nearest to `left + up - corner`, and the first of them in a tie.
+inline fn nearest_to_slope(left: u8, up: u8, corner: u8) -> u8 {
+  (down, across) = (i16(up) - corner, i16(left) - corner)
+  (from_left, from_up, from_corner) = (down.abs(), across.abs(), (down + across).abs())
+  other = if from_up <= from_corner { up } else { corner }
+  if from_left <= min(from_up, from_corner) { left } else { other }
+}
+
+// Turns a row's differences into its bytes.
+pub fn Filter.undo(self, edit row: [u8], above: [u8], step: Step) {
+  require step <= row.size == above.size
+
+  // Each filter gets a loop of its own, with no choice left inside it.
+  match self {
+    :plain => {}
+    :left => Filter.left.add_guesses(edit row, above, step)
+    :up => Filter.up.add_guesses(edit row, above, step)
+    :average => Filter.average.add_guesses(edit row, above, step)
+    :paeth => Filter.paeth.add_guesses(edit row, above, step)
+  }
+}
+
+inline fn Filter.add_guesses(self, edit row: [u8], above: [u8], step: Step) {
+  require step <= row.size == above.size
+
+  for at in 0..step { row[at] = row[at] +% @guess(0, above[at], 0) }
+  for at in step..row.size {
+    row[at] = row[at] +% @guess(row[at - step], above[at], above[at - step])
+  }
+}
