@@ -2,13 +2,17 @@
 import io
 import ./container
 import ./netpbm
+import ./png/problem { Problem }
+import ./png/reading as png
 import ./strip { Coded }
 
 // A file that can be read, but doesn't hold what it should.
 pub data BadInput { file: Text, reason: Text }
 
+// Netpbm's rows need no decoder.
 pub type Picture {
   reader: io.Reader,
+  decoder: png.Decoder? = none,
   pub readonly header: netpbm.Header,
   pub readonly can_seek: Bool,
   pub readonly rows_left: Int,
@@ -48,6 +52,13 @@ pub fn open_slice(path: Path) -> Picture { read_header(io.reader(path), can_seek
 
 fn read_header(take reader: io.Reader, can_seek: Bool) -> Picture {
   var wanted = 16
+  _ = reader.fill(wanted)
+  if png.is_png(reader.buffered()) {
+    decoder = png.open(edit reader) catch Problem(e) { fail bad_input(reader, e.message) }
+    header = decoder.header()
+    return Picture { reader, decoder, header, can_seek: false, rows_left: header.height }
+  }
+
   loop {
     has_ended = reader.fill(wanted) < wanted
     (header, size) = netpbm.parse_header(reader.buffered()) catch problem {
@@ -69,6 +80,12 @@ pub fn Picture.next_rows(edit self, rows: Int) -> Piece {
   require 0 < rows <= @rows_left
 
   @rows_left -= rows
+  if edit @decoder is some(decoder) {
+    return :held(decoder.read_rows(edit @reader, rows, is_last: @rows_left == 0) catch Problem(e) {
+      fail bad_input(@reader, e.message)
+    })
+  }
+
   size = rows * @header.width * @header.layout.channels
   if @can_seek and size >= min_stored_size {
     at = @reader.position()

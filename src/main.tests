@@ -4,6 +4,7 @@ import server/scenarios {
   CommandResult, check_all_or_nothing, check_concurrent, read_file_bytes, run_command, write_file,
 }
 import ./container
+import ./png/reading as png
 
 // A picture 2 wide and 5 tall, whose ink is clear, half and solid in turn.
 const colors_header = "P6\n2 5\n255\n"
@@ -393,14 +394,16 @@ test "a folder's slices are stacked, and all else in it is ignored" with scenari
   })
 }
 
-// Cuts 2 by 9 pixels of noise into slices of any height and channels, and returns them as RGBA.
+// Cuts 2 by 9 pixels of noise into slices of any kind and height, and returns them as RGBA.
 fn write_slices(folder: Str, channel_counts: [Int], edit rng: random.Rng) -> List<u8> {
   var whole = List<u8>(), number = rng.below(12)
   while whole.size < 8 * 9 {
     rows = 1 + rng.below(9 - whole.size / 8)
     channels = channel_counts[rng.below(channel_counts.size)]
     samples = List.filled_by(2 * rows * channels, _ => u8(rng.below(256)))
-    write_file("{folder}/{number}.pam", pam(2, channels, samples))
+    as_png = png.any_png(2, channels, samples, edit rng)
+    name = "{folder}/{number}.{["pam", "png"][rng.below(2)]}"
+    write_file(name, if rng.below(2) == 0 { pam(2, channels, samples) } else { as_png })
     for at in 0..2 * rows { whole.extend(levels_at(samples, channels, at)) }
     number += 1
   }
@@ -408,16 +411,20 @@ fn write_slices(folder: Str, channel_counts: [Int], edit rng: random.Rng) -> Lis
   whole
 }
 
-test "the same pixels give the same file, however they're sliced" (seed: u64) with scenarios {
+test "the same pixels give the same file, whatever their format or slicing" (seed: u64)
+    with scenarios {
   with_layers(() => {
     var rng = random.new(seed)
-    write_file("colors", pam(2, 4, write_slices("cut", [1, 2, 3, 4], edit rng)))
-    write_file("ink", pam(2, 4, write_slices("lines", [2, 4], edit rng)))
+    colors = write_slices("cut", [1, 2, 3, 4], edit rng)
+    ink = write_slices("lines", [2, 4], edit rng)
+    write_file("colors", pam(2, 4, colors))
+    write_file("ink", pam(2, 4, ink))
+    write_file("ink.png", png.any_png(2, 4, ink, edit rng))
+    input = png.any_png(2, 4, colors, edit rng)
     options = "--strip-rows {1 + rng.below(10)}"
     expect run_command("encode colors ink {options} -o whole") == CommandResult {}
-    for layers in ["cut lines", "cut ink", "- lines"] {
-      expect run_command("encode {layers} {options} -o coded", input: contents("colors"))
-        == CommandResult {}
+    for layers in ["cut lines", "cut ink", "colors ink.png", "- lines"] {
+      expect run_command("encode {layers} {options} -o coded", input) == CommandResult {}
       expect contents("coded") == contents("whole")
     }
   })
@@ -472,5 +479,33 @@ test "a slice is never overwritten" with scenarios {
     write_ticket_slices()
     out = each("cut/ep3-9.ppm", "./cut/ep3-011.pgm", "lines/1.pam", "cut")
     expect run_command("encode cut lines -o {out}") == refusal(2, "--out would overwrite an input")
+  })
+}
+
+test "a PNG that's damaged is refused by name, and the output is left alone" with scenarios {
+  with_layers(() => {
+    var rng = random.new(1)
+    whole = png.any_png(2, 3, color_pixels, edit rng)
+    (file, reason) = each(
+      (whole[..20] + [], "the picture is cut short"),
+      (whole[..whole.size - 1] + [], "the picture is cut short"),
+      (whole[..whole.size - 1] + [0], "the PNG is damaged: one of its checksums is wrong"),
+      (whole + [0], "there's more data after the PNG's end"),
+    )
+
+    write_file("cut/1.png", file)
+    write_file("out", "old")
+    expect run_command("encode cut ink -o out") == refusal(1, "cut/1.png: {reason}")
+    expect run_command("encode - ink -o out", input: file) == refusal(1, "standard input: {reason}")
+    expect contents("out") == "old".bytes
+  })
+}
+
+test "ink with no transparency is refused as a PNG too" with scenarios {
+  with_layers(() => {
+    var rng = random.new(1)
+    write_file("ink", png.any_png(2, 3, color_pixels, edit rng))
+    expect run_command("encode colors ink -o out")
+      == refusal(1, "ink: the ink has no alpha channel, so it would hide every color")
   })
 }

@@ -16,7 +16,7 @@ pub table Layout | channels: Int | has_alpha: Bool | tuple_type: Str {
 pub data Header { width: Width, height: Height, layout: Layout }
 
 pub table Problem | message: Str {
-  not_netpbm      | "it isn't a binary PGM, PPM or PAM picture"
+  not_netpbm      | "it isn't a binary PGM, PPM or PAM picture, or a PNG"
   cut_short       | "the picture is cut short"
   bad_header      | "the picture's header is malformed"
   bad_size        | "a picture has to be 1 to 65,535 pixels wide, and 1 to 4,294,967,295 tall"

@@ -14,4 +14,7 @@ pub table Problem  | message: Str {
   bad_palette      | "the PNG's palette is missing, or doesn't suit its kind of picture"
   bad_transparency | "the PNG's transparency chunk doesn't suit its kind of picture"
   not_in_palette   | "the PNG uses a color that its palette lacks"
+  bad_pixels       | "the PNG's compressed pixels are malformed"
+  too_few_pixels   | "the PNG has too few pixels for its size"
+  too_many_pixels  | "the PNG has too many pixels for its size"
 }
