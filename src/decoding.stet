@@ -2,6 +2,7 @@
 import io
 import ./files { BadInput, Episode }
 import ./netpbm
+import ./output { Output }
 import ./pipeline
 import ./report
 import ./strip { Coded, Format, Rows, View }
@@ -12,6 +13,8 @@ pub table Layer | layout: netpbm.Layout {
   ink           | :rgb_alpha
   regions       | :rgb
 }
+
+pub type PictureFormat = png | netpbm
 
 // The strips from `number` up to but not including `end` have yet to be read.
 type Scroll { episode: Episode, number: Int, end: Int, reaches_bottom: Bool }
@@ -34,11 +37,23 @@ locked port Desk = pipeline.Desk<Scroll, (Int, Coded)>
 
 // Writes the rows from `top` up to but not including `bottom`. The strips above them are skipped
 // without being decoded, and those below them needn't have arrived yet.
-pub fn write(take episode: Episode, layer: Layer, top: Int, bottom: Int, out: Path?) {
+pub fn write(
+  take episode: Episode,
+  layer: Layer,
+  top: Int,
+  bottom: Int,
+  picture_format: PictureFormat,
+  out: Path?,
+) {
   require 0 <= top < bottom <= episode.header.height
 
   (header, name) = (episode.header, copy episode.name())
-  head = netpbm.Header { width: header.width, height: bottom - top, layout: layer.layout }.text()
+  picture = netpbm.Header { width: header.width, height: bottom - top, layout: layer.layout }
+  output: Output = match picture_format {
+    :png => :png(picture)
+    :netpbm => :plain(picture.text().into_bytes())
+  }
+
   row_size = header.width * layer.layout.channels
   scroll = Scroll {
     episode,
@@ -49,7 +64,7 @@ pub fn write(take episode: Episode, layer: Layer, top: Int, bottom: Int, out: Pa
 
   plan = pipeline.Plan { header, jobs_per_core: 2 }
   with Desk = pipeline.Desk<Scroll, (Int, Coded)>.new(scroll) {
-    pipeline.write(Desk, plan, out, head, (), (take strip_read, edit _, edit bytes) => {
+    pipeline.write(Desk, plan, out, output, (), (take strip_read, edit _, edit bytes) => {
       (number, coded) = strip_read
       format = header.format_of(number)
       view = view_of(number * header.strip_rows, format.rows, top, bottom)

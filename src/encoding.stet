@@ -68,7 +68,7 @@ pub fn write(
       Desk,
       plan,
       out,
-      header.bytes(),
+      :plain(header.bytes()),
       Buffers {},
       (take raw, edit buffers, edit bytes) => {
         stack.load(take raw.colors, color_file, edit buffers.colors, netpbm.make_rgb)

@@ -1,10 +1,11 @@
 import cli
 import io
 import system
-import ./decoding { Layer }
+import ./decoding { Layer, PictureFormat }
 import ./encoding
 import ./files { BadInput }
 import ./netpbm { Height }
+import ./png/chunks
 import ./report
 import ./stack { Input }
 import ./strip { Rows }
@@ -14,7 +15,7 @@ data Options { command: Command }
 
 type Command =
   | encode(colors: cli.FileOrDash, ink: cli.FileOrDash, Encode)  // code two pictures or folders
-  | decode(file: cli.FileOrDash, Decode)  // draw an episode as Netpbm
+  | decode(file: cli.FileOrDash, Decode)  // draw an episode as PNG or Netpbm
   | info(file: cli.FileOrDash)  // check an episode, and count what's in it
 
 data Encode {
@@ -24,15 +25,19 @@ data Encode {
 }
 
 data Decode {
-  out: cli.FileOrDash,   // where to write the picture
-  layer: Layer = :page,  // what to draw
-  from: u32 = 0,         // the first row to draw, where the top one is 0
-  rows: Height?,         // how many rows to draw, or fewer if the episode ends first
+  out: cli.FileOrDash,     // where to write the picture
+  layer: Layer = :page,    // what to draw
+  from: u32 = 0,           // the first row to draw, where the top one is 0
+  rows: Height?,           // how many rows to draw, or fewer if the episode ends first
+  format: PictureFormat?,  // png by default if --out ends in .png, and otherwise netpbm
 }
 
 Options is cli.Cli { command as "COMMAND" }
 Encode is cli.Cli { out as "-o --out FILE", tolerance as "-t --tolerance" }
-Decode is cli.Cli { out as "-o --out FILE", layer as "--layer" }
+
+Decode is cli.Cli {
+  out as "-o --out FILE", layer as "--layer", format as "--format"
+}
 
 // The only way to change a file is to save it whole, so a run that fails leaves it as it was.
 claim never uses files except [files.read, io.save_or_print]
@@ -66,7 +71,16 @@ fn decode(file: cli.FileOrDash, options: Decode) {
   }
 
   bottom = min(top + (options.rows else height), height)
-  decoding.write(episode, options.layer, top, bottom, options.out.path())
+  format = options.format else format_for(options.out.text())
+  if format is :png and bottom - top > chunks.max_number {
+    fail BadRequest { reason: "a PNG can't have more than 2,147,483,647 rows, so use --rows" }
+  }
+
+  decoding.write(episode, options.layer, top, bottom, format, options.out.path())
+}
+
+fn format_for(name: Str) -> PictureFormat {
+  if name.bytes.ends_with_no_case_ascii(".png") { :png } else { :netpbm }
 }
 
 fn info(file: cli.FileOrDash) {

@@ -219,7 +219,7 @@ test "a frame's size can't be trusted in a pipe either" with scenarios {
 test "whatever fails, the output is the old file or the new one" with scenarios {
   with_layers(() => {
     expect run_command("encode colors ink -o coded -t 9") == CommandResult {}
-    check_all_or_nothing(each(encode_it, "decode coded -o page"))
+    check_all_or_nothing(each(encode_it, "decode coded -o page", "decode coded -o page.png"))
   })
 }
 
@@ -507,5 +507,80 @@ test "ink with no transparency is refused as a PNG too" with scenarios {
     write_file("ink", png.any_png(2, 3, color_pixels, edit rng))
     expect run_command("encode colors ink -o out")
       == refusal(1, "ink: the ink has no alpha channel, so it would hide every color")
+  })
+}
+
+test "a page and its ink that are drawn as PNG can be coded again" with scenarios {
+  with_layers(() => {
+    write_ticket_slices()
+    for command in [
+      "encode cut lines -t 0 --strip-rows 2 -o a.cmf",
+      "decode a.cmf -o page.PNG",
+      "decode a.cmf --layer ink --format png -o ink.out",
+      "encode page.PNG ink.out -t 0 -o b.cmf",
+    ] {
+      expect run_command(command) == CommandResult {}
+    }
+
+    expect run_command("decode b.cmf --format netpbm -o -")
+      == CommandResult { stdout: "P6\n2 4\n255\nabcdefOOPjklmnopqrXXX;;;" }
+    expect run_command("decode b.cmf --layer ink --from 1 -o -") == CommandResult {
+      stdout: ink_header.replace("HEIGHT 5", "HEIGHT 3") + "000@GHI\0JKL\0MNO\0PPP\0000\u{7f}",
+    }
+  })
+}
+
+test "the format is the one that's asked for, or else the one in the name" with scenarios {
+  with_layers(() => {
+    (name, option, is_png) = each(
+      ("a.png", "", true),
+      ("a.PnG", "", true),
+      ("a.ppm", "--format png", true),
+      ("a.png", "--format netpbm", false),
+      ("a.png.ppm", "", false),
+      ("png", "", false),
+    )
+
+    expect run_command(encode_it) == CommandResult {}
+    expect run_command("decode coded -o {name} {option}") == CommandResult {}
+    expect png.is_png(contents(name)) == is_png
+    expect run_command("decode coded -o {name} --format gif").exit_code == 2
+  })
+}
+
+fn expect_png_like_netpbm(options: Str) {
+  expect run_command("decode coded {options} -o view.png") == CommandResult {}
+  expect run_command("decode coded {options} -o view.pam") == CommandResult {}
+  (header, pixels) = png.pixels_in(contents("view.png"))
+  expect concat([header.text(), pixels]) == contents("view.pam")
+}
+
+test "a PNG of any rows of any layer has the pixels that Netpbm does" with scenarios {
+  with_layers(() => {
+    layer = each(Layer.all)
+    expect run_command(encode_it) == CommandResult {}
+    for top in 0..5 {
+      for rows in 1..=5 - top {
+        expect_png_like_netpbm("--layer {layer.name} --from {top} --rows {rows}")
+      }
+    }
+  })
+}
+
+test "bands of a PNG that are compressed at the same time come out in order" with scenarios {
+  with_layers(() => {
+    encode_tall()
+    expect_png_like_netpbm(each("", "--from 76", "--from 300 --rows 513"))
+  })
+}
+
+test "more rows than a PNG can have are refused" with scenarios {
+  with_layers(() => {
+    header = container.Header { width: 1, height: 1 << 31, strip_rows: 1, tolerance: 0 }
+    write_file("coded", header.bytes())
+    expect run_command("decode coded -o page.png")
+      == refusal(2, "a PNG can't have more than 2,147,483,647 rows, so use --rows")
+    expect run_command("decode coded --rows {chunks.max_number} -o page.png")
+      == refusal(1, "coded: strip 0 is cut short")
   })
 }

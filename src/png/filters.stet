@@ -47,3 +47,25 @@ inline fn Filter.add_guesses(self, edit row: [u8], above: [u8], step: Step) {
     row[at] = row[at] +% @guess(row[at - step], above[at], above[at - step])
   }
 }
+
+// Puts a row's differences in `out`.
+pub simd fn Filter.apply(self, row: [u8], above: [u8], step: Step, edit out: [u8]) {
+  require step <= row.size == above.size and out.size == row.size
+
+  match self {
+    :plain => out.copy_from(row)
+    :left => Filter.left.subtract_guesses(row, above, step, edit out)
+    :up => Filter.up.subtract_guesses(row, above, step, edit out)
+    :average => Filter.average.subtract_guesses(row, above, step, edit out)
+    :paeth => Filter.paeth.subtract_guesses(row, above, step, edit out)
+  }
+}
+
+inline fn Filter.subtract_guesses(self, row: [u8], above: [u8], step: Step, edit out: [u8]) {
+  require step <= row.size == above.size and out.size == row.size
+
+  for at in 0..step { out[at] = row[at] -% @guess(0, above[at], 0) }
+  for at in step..row.size {
+    out[at] = row[at] -% @guess(row[at - step], above[at], above[at - step])
+  }
+}

@@ -7,10 +7,15 @@ pub fn plainly_filtered(filter: Int, row: [u8], above: [u8], step: Int) -> List<
   })
 }
 
-test "each filter is undone as the standard defines it" (pairs: List<(u8, u8)>, step: Step) {
+test "each filter is applied and undone as the standard defines it" (
+  pairs: List<(u8, u8)>,
+  step: Step,
+) {
   (row, above) = (pairs.map(pair => pair.0) + [9; 4], pairs.map(pair => pair.1) + [200; 4])
   for filter in Filter.all {
-    var bytes = plainly_filtered(Int(filter), row, above, step)
+    var bytes = List.filled(row.size, u8(0))
+    filter.apply(row, above, step, edit bytes)
+    expect bytes == plainly_filtered(Int(filter), row, above, step)
     filter.undo(edit bytes, above, step)
     expect bytes == row
   }

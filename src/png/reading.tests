@@ -2,8 +2,6 @@ import random
 import system { FakeDisk }
 import ../zlib/adler
 
-with Fs, Disk, FileInfo, FileControl = FakeDisk.new()
-
 // A zlib stream that isn't compressed.
 fn stored(bytes: [u8]) -> List<u8> {
   size = u16(bytes.size)
@@ -37,8 +35,13 @@ pub fn any_png(width: Int, channels: Int, samples: [u8], edit rng: random.Rng) -
 
 // Reads a row at a time.
 pub fn pixels_in(file: [u8]) -> (Header, List<u8>) {
-  Fs.files["picture"] = copy file
-  var input = io.reader("picture"), decoder = open(edit input), pixels = List<u8>()
+  var disk = FakeDisk.new()
+  disk.files["picture"] = copy file
+  with Fs, Disk, FileInfo, FileControl = take disk { pixels_from(io.reader("picture")) }
+}
+
+fn pixels_from(take input: io.Reader) -> (Header, List<u8>) {
+  var decoder = open(edit input), pixels = List<u8>()
   header = decoder.header()
   for y in 0..header.height {
     pixels.extend(decoder.read_rows(edit input, 1, is_last: y + 1 == header.height))

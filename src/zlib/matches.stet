@@ -11,7 +11,7 @@ const min_match = 4
 const hash_bits = 15
 
 // How many earlier places are tried for each match. More make the file smaller, but slowly.
-const max_tries = 32
+const max_tries = 128
 
 // A shorter match than this is put off if the next byte begins a longer one.
 const good_match = 32
