@@ -10,6 +10,9 @@ import subprocess
 import sys
 import time
 
+sys.dont_write_bytecode = True
+from plain_png import unfiltered
+
 PROGRAM = os.environ["PROGRAM"]
 WIDTH, PAGE_ROWS, SHORT, TALL = 800, 256, 8_192, 65_536
 
@@ -31,6 +34,15 @@ def write_layers(rows):
     with open("ink.pam", "wb") as file:
         file.write(b"P7 WIDTH %d HEIGHT %d DEPTH 4 MAXVAL 255 ENDHDR\n" % (WIDTH, rows))
         file.truncate(file.tell() + 4 * WIDTH * rows)
+
+    # Each PNG has all its pixels in one chunk.
+    page = grain + b"\x80" * (7 * len(grain))
+    os.makedirs("slices", exist_ok=True)
+    slices = {f"slices/{number}.png": unfiltered(WIDTH, PAGE_ROWS, 2, page) for number in range(rows // PAGE_ROWS)}
+    for name, contents in {**slices, "colors.png": unfiltered(WIDTH, rows, 2, page * len(slices)),
+                           "ink.png": unfiltered(WIDTH, rows, 6, bytes(4 * WIDTH * rows))}.items():
+        with open(name, "wb") as file:
+            file.write(contents)
 
 
 def cpu_ticks(process):
@@ -66,6 +78,10 @@ JOBS = [
     ("decode episode.cmf -o -", None),
     ("decode - -o -", "episode.cmf"),
     ("decode - --layer ink -o -", "episode.cmf"),
+    ("encode colors.png ink.png -o -", None),
+    ("encode - ink.png -o -", "colors.png"),
+    ("encode slices ink.png -o -", None),
+    ("decode episode.cmf --format png -o -", None),
     ("info -", "episode.cmf"),
 ]
 

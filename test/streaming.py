@@ -4,9 +4,10 @@ import os
 import select
 import struct
 import subprocess
+import zlib
 
 PROGRAM = os.environ["PROGRAM"]
-HEADER_SIZE, FRAME_HEAD_SIZE, STRIPS = 17, 12, 4
+HEADER_SIZE, FRAME_HEAD_SIZE, PNG_HEAD_SIZE, STRIPS = 17, 12, 33, 4
 
 # This only ends a test that has failed. One that passes never waits for it.
 PATIENCE = 30
@@ -32,14 +33,18 @@ def encode(width, strip_rows):
     return coded[:HEADER_SIZE], frames, head, strips
 
 
-def expect_output(pipe, expected, what):
+def receive(pipe, size, what):
     seen = b""
-    while len(seen) < len(expected):
-        assert select.select([pipe], [], [], PATIENCE)[0], f"{what}: got {len(seen)} of {len(expected)} bytes"
-        piece = pipe.read(len(expected) - len(seen))
+    while len(seen) < size:
+        assert select.select([pipe], [], [], PATIENCE)[0], f"{what}: got {len(seen)} of {size} bytes"
+        piece = pipe.read(size - len(seen))
         assert piece, f"{what}: the output ended"
         seen += piece
-    assert seen == expected, what
+    return seen
+
+
+def expect_output(pipe, expected, what):
+    assert receive(pipe, len(expected), what) == expected, what
 
 
 # A large strip is a job by itself. Small ones share a job, and are smaller than any buffer.
@@ -62,3 +67,20 @@ for width, strip_rows in [(800, 256), (800, 30), (3, 2)]:
             decoder.stdin.close()
             assert decoder.stdout.read() == b""
         assert decoder.returncode == 0
+
+    # In a PNG too, a strip's rows can be inflated before the next strip is sent.
+    with subprocess.Popen([PROGRAM, *"decode - --format png -o -".split()], bufsize=0,
+                          stdin=subprocess.PIPE, stdout=subprocess.PIPE) as decoder:
+        decoder.stdin.write(header)
+        inflater = zlib.decompressobj()
+        for number, frame in enumerate(frames):
+            decoder.stdin.write(frame)
+            rows, what = b"", f"strip {number} of a {width}x{strip_rows} PNG"
+            if number == 0:
+                receive(decoder.stdout, PNG_HEAD_SIZE, what)
+            while len(rows) < strip_rows + len(strips[number]):
+                size, = struct.unpack(">I4x", receive(decoder.stdout, 8, what))
+                rows += inflater.decompress(receive(decoder.stdout, size + 4, what)[:size])
+        decoder.stdin.close()
+        assert b"IEND" in decoder.stdout.read()
+    assert decoder.returncode == 0
