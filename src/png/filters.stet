@@ -1,5 +1,6 @@
 // A PNG stores each byte of a row as its difference from a guess. The guess is made from the same
 // byte of the pixels to the left, above, and above left, which are 0 outside the picture.
+import ../pixel { byte_at }
 
 // A row begins with its filter's place in this list.
 pub type Filter = plain | left | up | average | paeth
@@ -25,9 +26,21 @@ inline fn nearest_to_slope(left: u8, up: u8, corner: u8) -> u8 {
   if from_left <= min(from_up, from_corner) { left } else { other }
 }
 
+// Whether these are the differences of this row.
+spec fn Filter.relates(self, row: [u8], differences: [u8], above: [u8], step: Step) -> Bool {
+  differences.size == row.size == above.size and every at in 0..row.size {
+    row[at] == differences[at] +% @guess_at(row, above, step, at)
+  }
+}
+
+spec fn Filter.guess_at(self, row: [u8], above: [u8], step: Step, at: Int) -> u8 {
+  @guess(byte_at(row, at - step), byte_at(above, at), byte_at(above, at - step))
+}
+
 // Turns a row's differences into its bytes.
 pub fn Filter.undo(self, edit row: [u8], above: [u8], step: Step) {
   require step <= row.size == above.size
+  claim @relates(row, old row, above, step)
 
   // Each filter gets a loop of its own, with no choice left inside it.
   match self {
@@ -44,6 +57,11 @@ inline fn Filter.add_guesses(self, edit row: [u8], above: [u8], step: Step) {
 
   for at in 0..step { row[at] = row[at] +% @guess(0, above[at], 0) }
   for at in step..row.size {
+    invariant row[at..] == (old row)[at..]
+    invariant every done in 0..at {
+      row[done] == (old row)[done] +% @guess_at(row, above, step, done)
+    }
+
     row[at] = row[at] +% @guess(row[at - step], above[at], above[at - step])
   }
 }
@@ -51,6 +69,7 @@ inline fn Filter.add_guesses(self, edit row: [u8], above: [u8], step: Step) {
 // Puts a row's differences in `out`.
 pub simd fn Filter.apply(self, row: [u8], above: [u8], step: Step, edit out: [u8]) {
   require step <= row.size == above.size and out.size == row.size
+  claim @relates(row, out, above, step)
 
   match self {
     :plain => out.copy_from(row)

@@ -26,6 +26,7 @@ pub type Format {
   depth: Depth,
   meaning: Meaning,
 }
+  claim @step == 1 or @depth == 8
 
 // Takes the contents of the three chunks.
 pub fn Format.of(fields: [u8], palette: [u8]?, transparency: [u8]?) -> Format fails Problem {

@@ -1,4 +1,5 @@
-// Reads a PNG a few rows at a time, from a file or a pipe.
+// Reads a PNG a few rows at a time, from a file or a pipe. The claims say that no bytes can crash
+// any step of that, or keep it busy forever.
 import io
 import ../netpbm { Header }
 import ../zlib/inflate { Inflater }
@@ -48,6 +49,10 @@ type Preamble {
 }
 
 fn Preamble.read(edit self, bytes: [u8]) -> Int fails Problem {
+  claim never panics
+  claim terminates
+  claim if succeeds { 0 < result <= bytes.size }
+
   (event, count) = @splitter.read(bytes)
   match take event {
     :ended(:header, fields) => @fields = fields
@@ -61,6 +66,9 @@ fn Preamble.read(edit self, bytes: [u8]) -> Int fails Problem {
 }
 
 fn Preamble.decoder(take self) -> Decoder fails Problem {
+  claim never panics
+  claim terminates
+
   format = Format.of(@fields, @palette, @transparency)
   blank = List.filled(format.row_size(), u8(0))
   Decoder { format, splitter: take @splitter, inflater: Inflater.new(), row: blank, above: blank }
@@ -73,10 +81,15 @@ pub type Decoder {
   row: List<u8>,
   above: List<u8>,
 }
+  claim @row.size == @format.row_size() and @above.size == @row.size
 
 pub fn Decoder.header(self) -> Header { @format.header }
 
 fn Decoder.read(edit self, bytes: [u8]) -> Int fails Problem {
+  claim never panics
+  claim terminates
+  claim if succeeds { 0 < result <= bytes.size }
+
   (event, count) = @splitter.read(bytes)
   if event is :pixels { @inflater.push(bytes[..count]) }
   if event is :began(kind) and kind is not :pixels { @inflater.end_input() }
@@ -85,6 +98,9 @@ fn Decoder.read(edit self, bytes: [u8]) -> Int fails Problem {
 
 // Returns false if more has to be read first.
 fn Decoder.add_row(edit self, edit pixels: List<u8>) -> Bool fails Problem {
+  claim never panics
+  claim terminates
+
   size = 1 + @row.size
   fill(edit @inflater, size)
   bytes = @inflater.buffered()
@@ -104,6 +120,9 @@ fn Decoder.add_row(edit self, edit pixels: List<u8>) -> Bool fails Problem {
 
 // For after the last row. Returns false if more has to be read.
 fn Decoder.has_ended(edit self) -> Bool fails Problem {
+  claim never panics
+  claim terminates
+
   fill(edit @inflater, 1)
   if not @inflater.buffered().is_empty() { fail :too_many_pixels }
   @inflater.has_ended() and @splitter.has_ended()

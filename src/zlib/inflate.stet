@@ -23,13 +23,14 @@ pub type Inflater {
   sum: adler.Sum = adler.Sum.new(),
   output: List<u8> = [],
   taken: Size = 0,
-} where taken <= output.size
+} where taken <= output.size and bits_read <= 8 * input.size
 
 pub fn Inflater.new() -> Inflater { Inflater {} }
 
 pub fn Inflater.push(edit self, bytes: [u8]) {
-  @input.remove_range(0, @bits_read / 8)
+  dropped = @bits_read / 8
   @bits_read %= 8
+  @input.remove_range(0, dropped)
   @input.extend(bytes)
 }
 
@@ -61,6 +62,9 @@ pub fn Inflater.fill(edit self, wanted: Size) fails Problem {
   {
     bits.skip(@bits_read)
     while @output.size < goal and bits.remaining() >= margin and not @has_ended() {
+      // Every step reads a bit, except the one that leaves a stored block.
+      decreases (bits.remaining(), Int(@stream.next is :stored(_)))
+
       @stream.step(edit bits, @input, edit @output, goal, margin)
     }
   } catch cursor.Error(_) {
@@ -203,6 +207,8 @@ fn Codes.decode(
   goal: Int,
   margin: Int,
 ) -> Bool {
+  claim if succeeds { bits.remaining() < (old bits).remaining() }
+
   loop {
     symbol = read_symbol(edit bits, @literals)
     if symbol == alphabet.end_of_block { return true }
