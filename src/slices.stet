@@ -29,13 +29,31 @@ data Numbered { name: Text, number: Nat }
 
 // Returns the names from the top down.
 pub fn stacked(names: [Text]) -> List<Text> fails Problem {
+  // No slice is lost or used twice, and each one's number is one more than that of the one above.
+  claim if succeeds { is_permutation(result, names) }
+  claim if succeeds {
+    every at in 1..result.size {
+      number_in(result[at - 1]) is some(above)
+        and number_in(result[at]) == above.add(Nat.from_u64(1))
+    }
+  }
+
   if names.is_empty() { fail :no_slices }
   var slices = names.map(name => {
     Numbered { name, number: number_in(name) else fail Problem.no_number(name) }
   })
 
+  spec listed = slices
+  prove listed.map(slice => slice.name) == names
+  prove every slice in listed { number_in(slice.name) == slice.number }
   slices.sort_with((first, second) => first.number.compare(second.number) < 0)
+  proof permutation_map(slices, listed, slice => slice.name)
+  prove every slice in slices { number_in(slice.name) == slice.number }
   for at in 1..slices.size {
+    invariant every done in 1..at {
+      slices[done].number == slices[done - 1].number.add(Nat.from_u64(1))
+    }
+
     (above, below) = (slices[at - 1], slices[at])
     if below.number == above.number { fail :same_number(above.name, below.name) }
     next = above.number.add(Nat.from_u64(1))

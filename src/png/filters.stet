@@ -88,3 +88,23 @@ inline fn Filter.subtract_guesses(self, row: [u8], above: [u8], step: Step, edit
     out[at] = row[at] -% @guess(row[at - step], above[at], above[at - step])
   }
 }
+
+// So undoing a filter gives back the very row that it was applied to, up to any `end`.
+pub proof fn differences_fix_the_row(
+  filter: Filter,
+  first: [u8],
+  second: [u8],
+  differences: [u8],
+  above: [u8],
+  step: Step,
+  end: Size,
+) {
+  require filter.relates(first, differences, above, step)
+  require filter.relates(second, differences, above, step)
+  require end <= first.size
+  claim every at in 0..end { first[at] == second[at] }
+
+  if end > 0 {
+    differences_fix_the_row(filter, first, second, differences, above, step, end - 1)
+  }
+}
