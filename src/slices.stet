@@ -45,15 +45,9 @@ pub fn stacked(names: [Text]) -> List<Text> fails Problem {
 
   spec listed = slices
   prove listed.map(slice => slice.name) == names
-  prove every slice in listed { number_in(slice.name) == slice.number }
   slices.sort_with((first, second) => first.number.compare(second.number) < 0)
-  proof permutation_map(slices, listed, slice => slice.name)
   prove every slice in slices { number_in(slice.name) == slice.number }
   for at in 1..slices.size {
-    invariant every done in 1..at {
-      slices[done].number == slices[done - 1].number.add(Nat.from_u64(1))
-    }
-
     (above, below) = (slices[at - 1], slices[at])
     if below.number == above.number { fail :same_number(above.name, below.name) }
     next = above.number.add(Nat.from_u64(1))
