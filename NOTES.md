@@ -1,7 +1,7 @@
 # Notes
 
 ## Open questions about the spec
-- **May a slice be a link to a file outside its folder?** The ticket doesn't say. The program may read only what its command line names, so such a run exits with 3 and names the link. Following it would take leave to read any file. A link to a file inside the folder is a slice like any other.
+- **Is it enough that a run which is killed while it swaps the slices leaves only some of them?** Many files can't be replaced in one step. The new slices are all drawn first, so only a kill, a power cut or a disk that keeps failing during the renames at the end can do it. The folder then has part of the old set or part of the new, never a mix, and lacks that set's first slice. The next run that succeeds puts it right.
 
 ## Rules that must always hold
 1. My ink comes back exactly as I drew it.
@@ -10,10 +10,12 @@
 4. Each region gets the cheapest fill that was tried and that passes.
 5. A reader can show any part of the episode from just the strips that it's in, and a taller episode needs no more memory, beyond its list of slices. README.md gives the one exception, a strip whose size is damaged.
 6. A damaged file is refused. It never shows wrong colors or crashes the reader. README.md gives the one exception, a file that's joined from two versions.
-7. A run that fails leaves my files as they were, and no run overwrites its own input, be it a picture or a slice.
+7. A run that fails leaves my files as they were, and no run overwrites or removes its own input, be it a picture, a slice or a coded file. The open question gives the one exception.
 8. The same pixels give the same coded file, byte for byte, whatever their format or slicing.
 9. A PNG that's drawn holds exactly the pixels that Netpbm would.
 10. A damaged PNG is refused, and no PNG crashes or hangs the program.
+11. Stacked in order, the slices that are drawn hold exactly the pixels that one picture would, with no row lost or repeated.
+12. After a run that draws slices succeeds, the folder has no slice left from an earlier run, and everything else in it is left alone.
 
 ## Other rules
 - Ink is laid over color by straight alpha on the stored levels, with no gamma, and rounded to the nearest level. The tolerance holds for a reader that does the same.
@@ -37,5 +39,12 @@
 - A folder, a pipe or a broken link isn't a slice, whatever its name. A slice's number may have any number of digits, and a lone slice needs one too.
 - Of several gaps in the slices' numbers, the lowest missing number is the one that's reported.
 - A slice whose size or channels change while the episode is being read ends the run with 3.
-- A PNG can't be taller than 2,147,483,647 rows, so drawing more as one exits with 2.
+- A PNG can't be taller than 2,147,483,647 rows, so drawing more as one picture or one slice exits with 2.
 - A PNG that's drawn from a pipe may be compressed to other bytes than from a file, since what has arrived is written at once.
+- A link to a file is an old slice if it has the name of one, and so is any such link that leads out of the folder. The link is removed, and what it leads to isn't touched.
+- If something that isn't an old slice, such as a folder, has a new slice's name, the run exits with 3.
+- `--slice-rows` is refused with 2 if the coded file is one of the old slices.
+- A new slice keeps the permissions of the file that had its name.
+- The old slices stay until all the new ones are drawn, so the disk needs room for both. A run that fails removes the folder if it made it.
+- While slices are drawn, the folder has two hidden ones, .comicfill-new and .comicfill-old. A run that's killed may leave them, as may one that can't remove them once the new slices are in place, which says so and exits with 0. The next run that succeeds removes them.
+- Runs that draw slices into the same folder take turns.
