@@ -64,7 +64,7 @@ pub fn write(
 
   plan = pipeline.Plan { header, jobs_per_core: 2 }
   with Desk = pipeline.Desk<Scroll, (Int, Coded)>.new(scroll) {
-    pipeline.write(Desk, plan, out, output, (), (take strip_read, edit _, edit bytes) => {
+    pipeline.write(Desk, plan, :file(out, output), (), (take strip_read, edit _, edit bytes) => {
       (number, coded) = strip_read
       format = header.format_of(number)
       view = view_of(number * header.strip_rows, format.rows, top, bottom)

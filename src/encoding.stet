@@ -67,8 +67,7 @@ pub fn write(
     pipeline.write(
       Desk,
       plan,
-      out,
-      :plain(header.bytes()),
+      :file(out, :plain(header.bytes())),
       Buffers {},
       (take raw, edit buffers, edit bytes) => {
         stack.load(take raw.colors, color_file, edit buffers.colors, netpbm.make_rgb)

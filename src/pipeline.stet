@@ -5,8 +5,7 @@ import io
 import queue { Queue, Request, Response }
 import ./container { Header }
 import ./files { BadInput }
-import ./output { Output, Packed }
-import ./zlib/adler
+import ./output { Packed, Target }
 
 // A job has strips of about this many pixels in all, so that handing it out costs little.
 const job_pixels = 100_000
@@ -22,7 +21,7 @@ pub data Plan { header: Header, jobs_per_core: JobsPerCore }
 // `bytes` is the buffer that an earlier job's results were written from.
 pub data Job<Strip> { place: Int, strips: List<Strip>, bytes: List<u8> }
 
-pub type Outcome = done(Packed) | refused(BadInput) | unreadable(io.Error)
+pub type Outcome = done(List<Packed>) | refused(BadInput) | unreadable(io.Error)
 
 // What the threads share. A thread can't edit what it captures, so the source starts here too.
 pub port type Desk<Source: Owned, Strip: Owned> {
@@ -64,24 +63,23 @@ pub trait Strips {
 
 locked port Crew = cores.Crew<Bool>
 
-// Saves or prints a file of the bytes that `work` adds for each of the source's strips. If several
+// Writes to the target the bytes that `work` adds for each of the source's strips. If several
 // strips fail, it fails as the first of them did. Each thread has its own copy of `scratch`.
 pub inline fn write<Source: Strips + Owned, Scratch: Copy + Owned>(
   desk: port Desk<Source, Source.Strip>,
   plan: Plan,
-  out: Path?,
-  output: Output,
+  target: Target,
   scratch: Scratch,
   work: concurrent fn(take Source.Strip, edit Scratch, edit List<u8>) fails BadInput | io.Error,
 ) {
   with Crew = cores.Crew<Bool>.new() {
     cores.with_threads(
       Crew,
-      () => io.save_or_print(out, add => lead(desk, plan, output, scratch, work, add)),
+      () => target.write(add => lead(desk, plan, target, scratch, work, add)),
       _ => {
         var own = copy scratch
         while queue.pop<Job<Source.Strip>>(request => desk.job(request)) is :ok(job) {
-          result = (job.place, run(job, output, edit own, work))
+          result = (job.place, run(job, target, edit own, work))
           _ = queue.put(request => desk.result(request), result)
         }
       },
@@ -92,16 +90,15 @@ pub inline fn write<Source: Strips + Owned, Scratch: Copy + Owned>(
 inline fn lead<Source: Strips + Owned, Scratch: Copy + Owned>(
   desk: port Desk<Source, Source.Strip>,
   plan: Plan,
-  output: Output,
+  target: Target,
   take scratch: Scratch,
   work: fn(take Source.Strip, edit Scratch, edit List<u8>) fails BadInput | io.Error,
-  add: fn([u8]) fails io.Error,
+  add: fn(Packed) fails io.Error,
 ) {
   var source = desk.take_source() else panic("there's one lead")
-  var finished = Map<Int, Outcome>(), spares = List<List<u8>>(), sum = adler.Sum.new()
+  var finished = Map<Int, Outcome>(), spares = List<List<u8>>()
   var started = 0, written = 0, workers = 0, has_ended = false, own = scratch
   core_count = cores.count()
-  add(output.head())
   while not has_ended or written < started {
     // However tall the episode is, only this many jobs are held. The source's ending counts as one.
     invariant started - written <= max(plan.jobs_per_core * core_count, 1) + Int(has_ended)
@@ -114,7 +111,7 @@ inline fn lead<Source: Strips + Owned, Scratch: Copy + Owned>(
       // A lone job isn't worth a thread, and the system may refuse one.
       if ending is none and workers < core_count and Crew.start(true) { workers += 1 }
       if workers == 0 {
-        finished.put(started, run(job, output, edit own, work))
+        finished.put(started, run(job, target, edit own, work))
       } else {
         _ = queue.put(request => desk.job(request), job)
       }
@@ -126,15 +123,14 @@ inline fn lead<Source: Strips + Owned, Scratch: Copy + Owned>(
         (started, has_ended) = (started + 1, true)
       }
     } else if finished.swap_remove(written) is some(outcome) {
-      packed = match take outcome {
+      var pieces = match take outcome {
         :done(packed) => packed
         :refused(bad) => fail bad
         :unreadable(e) => fail e
       }
 
-      add(packed.bytes)
-      sum = sum.then(packed.sum)
-      spares.push(take packed.bytes)
+      for piece in pieces { add(piece) }
+      if pieces.pop() is some(last) { spares.push(take last.bytes) }
       written += 1
     } else {
       :ok((place, outcome)) = queue.pop<(Int, Outcome)>(request => desk.result(request))
@@ -142,8 +138,6 @@ inline fn lead<Source: Strips + Owned, Scratch: Copy + Owned>(
       finished.put(place, outcome)
     }
   }
-
-  add(output.tail(sum))
 }
 
 // Returns a job's strips, and how the source ended if it did.
@@ -164,7 +158,7 @@ fn next_strips<Source: Strips>(
       }
     }
 
-    strips.push(take next else return (strips, :done(Packed {})))
+    strips.push(take next else return (strips, :done([])))
   }
 
   (strips, none)
@@ -172,7 +166,7 @@ fn next_strips<Source: Strips>(
 
 inline fn run<Strip: Owned, Scratch: Owned>(
   take job: Job<Strip>,
-  output: Output,
+  target: Target,
   edit scratch: Scratch,
   work: fn(take Strip, edit Scratch, edit List<u8>) fails BadInput | io.Error,
 ) -> Outcome {
@@ -187,5 +181,5 @@ inline fn run<Strip: Owned, Scratch: Owned>(
     }
   }
 
-  :done(output.pack(bytes))
+  :done(target.pack(bytes))
 }
