@@ -1,7 +1,7 @@
 # Notes
 
 ## Open questions about the spec
-- **Is it enough that a run which is killed while it swaps the slices leaves only some of them?** Many files can't be replaced in one step. The new slices are all drawn first, so only a kill, a power cut or a disk that keeps failing during the renames at the end can do it. The folder then has part of the old set or part of the new, never a mix, and lacks that set's first slice. The next run that succeeds puts it right.
+- **Is it enough that a run which is killed while it swaps the slices leaves only some of them?** Many files can't be replaced in one step. The new slices are all drawn first, so only a kill, a power cut or a disk that keeps failing during the renames at the end can do it. The folder then has part of the old set or part of the new, never a mix. After a kill, that part lacks its first slice, so it doesn't look whole. The next run that succeeds puts it right.
 
 ## Rules that must always hold
 1. My ink comes back exactly as I drew it.
@@ -47,4 +47,4 @@
 - A new slice keeps the permissions of the file that had its name.
 - The old slices stay until all the new ones are drawn, so the disk needs room for both. A run that fails removes the folder if it made it.
 - While slices are drawn, the folder has two hidden ones, .comicfill-new and .comicfill-old. A run that's killed may leave them, as may one that can't remove them once the new slices are in place, which says so and exits with 0. The next run that succeeds removes them.
-- Runs that draw slices into the same folder take turns.
+- Runs that draw slices into the same folder take turns, by locking it. A disk that has no locks counts as one that can't be written.

@@ -1,0 +1,123 @@
+// Replaces the slices in a folder. The new ones are all drawn in a hidden folder first, and the old
+// ones are only put aside until the new are in place, so a run that fails can leave it as it was.
+import file_details
+import io
+import ./slicing
+
+const drafts_name = ".comicfill-new"
+const put_aside_name = ".comicfill-old"
+
+// Where the new slices wait, and the folder that they're for.
+pub type Drafts { waiting: io.Folder, folder: read io.Folder }
+
+pub fn Drafts.create(self, name: Str) -> io.File {
+  replacing = if @folder.stat(name)?.kind == :file { name } else { none }
+  @waiting.create_new(name, replacing, replacing_in: @folder)
+}
+
+// `draw` creates the new slices, and closes them.
+pub fn replace<E>(path: Path, draw: fn(Drafts) fails E | io.Error) {
+  is_new = make_if_missing(path)
+  replace_in(path, draw) catch failure {
+    if is_new {
+      _ = io.remove_folder_if_empty(path) catch _ {}
+    }
+
+    fail failure
+  }
+}
+
+fn make_if_missing(path: Path) -> Bool {
+  if io.stat(path) is not none { return false }
+  file_details.make_folder(path, 0o777, durable: false) catch io.Error { reason: :exists, .. } {
+    return false
+  }
+
+  true
+}
+
+fn replace_in<E>(path: Path, draw: fn(Drafts) fails E | io.Error) {
+  folder = io.Folder.open_to_edit(path)
+  _lock = folder.lock()
+  {
+    // Whoever made the folder may have been killed, and may have left drafts.
+    io.sync_parent(path)
+    folder.remove_tree(drafts_name, durable: false)
+    drafts = Drafts { waiting: make_subfolder(folder, drafts_name), folder }
+    draw(drafts)
+    drafts.waiting.sync_tree()
+    swap_in(drafts, old_slices(path).map(slice => slice.name))
+  } catch failure {
+    // Any old slices that couldn't be put back are kept.
+    folder.remove_tree(drafts_name, durable: false) catch _ {}
+    _ = folder.remove_folder_if_empty(put_aside_name) catch _ {}
+    fail failure
+  }
+
+  // It's too late to leave the folder as it was, so this can't fail the run.
+  for name in [drafts_name, put_aside_name] {
+    folder.remove_tree(name) catch e {
+      io.print_error("comicfill: the slices are drawn, but couldn't tidy up {e.unquoted()}")
+    }
+  }
+}
+
+fn make_subfolder(folder: io.Folder, name: Str) -> io.Folder {
+  folder.make_folders(name, durable: false)
+  folder.subfolder(name)
+}
+
+// All the old slices leave before a new one arrives, so not even a kill can mix two revisions. The
+// top slice is the first to leave and the last to arrive, so part of a set doesn't look whole.
+fn swap_in(drafts: Drafts, old_names: [Text]) {
+  (folder, new_names) = (drafts.folder, drafts.waiting.list_names())
+  put_aside = make_subfolder(folder, put_aside_name)
+  {
+    for name in old_names { folder.rename(name, name, durable: false, into: put_aside) }
+    folder.sync()
+    for name in reverse new_names {
+      drafts.waiting.rename_new(name, name, durable: false, into: folder)
+    }
+
+    folder.sync()
+  } catch failure {
+    // A rename that fails may still have happened, so this looks at where each slice is.
+    for name in new_names {
+      if not drafts.waiting.exists(name) { folder.remove(name, durable: false) }
+    }
+
+    folder.sync() catch _ {}
+    for name in reverse old_names {
+      if not folder.exists(name) {
+        put_aside.rename_new(name, name, durable: false, into: folder)
+      }
+    }
+
+    folder.sync()
+    fail failure
+  }
+}
+
+// For a link, `file` is what it leads to, if that's in the folder.
+data OldSlice { name: Text, file: io.Stat }
+
+fn old_slices(path: Path) -> List<OldSlice> {
+  io.list_names(path).filter_map(name => {
+    if not slicing.is_drawn_name(name) { return none }
+    file = try (io.stat("{path}/{name}") catch io.Error { reason: :denied, .. } {
+      io.Folder.open_to_read(path).stat(name)
+    })
+
+    if file.kind is :file | :link { OldSlice { name, file } } else { none }
+  })
+}
+
+// Whether replacing the folder's slices would remove this file.
+pub fn would_remove(path: Path, file: io.Stat) -> Bool {
+  if io.stat(path)?.kind != :folder { return false }
+  old_slices(path).any(slice => slice.file.is_same_file(file))
+    or [drafts_name, put_aside_name].any(name => {
+      left = io.walk("{path}/{name}", _ => true) catch io.Error { reason: :missing, .. } { [] }
+      left.any(entry => entry.stat.is_same_file(file))
+    })
+}
