@@ -1,8 +1,8 @@
-// Decodes an episode into a picture, a few strips at a time.
+// Decodes an episode into a picture or its slices, a few strips at a time.
 import io
 import ./files { BadInput, Episode }
+import ./output { Target }
 import ./netpbm
-import ./output { Output }
 import ./pipeline
 import ./report
 import ./strip { Coded, Format, Rows, View }
@@ -14,10 +14,9 @@ pub table Layer | layout: netpbm.Layout {
   regions       | :rgb
 }
 
-pub type PictureFormat = png | netpbm
-
-// The strips from `number` up to but not including `end` have yet to be read.
-type Scroll { episode: Episode, number: Int, end: Int, reaches_bottom: Bool }
+// The strips from `number` up to but not including `end` have yet to be read. `top` is the first
+// row that's drawn.
+type Scroll { episode: Episode, top: Int, number: Int, end: Int, reaches_bottom: Bool }
 
 Scroll is pipeline.Strips {
   fn next(edit self) -> (Int, Coded)? fails BadInput | io.Error {
@@ -30,6 +29,8 @@ Scroll is pipeline.Strips {
     (@number - 1, @episode.read_strip(@number - 1))
   }
 
+  fn next_row(self) -> Int { max(@number * @episode.header.strip_rows - @top, 0) }
+
   fn is_ready(self) -> Bool { @episode.is_ready() }
 }
 
@@ -37,26 +38,14 @@ locked port Desk = pipeline.Desk<Scroll, (Int, Coded)>
 
 // Writes the rows from `top` up to but not including `bottom`. The strips above them are skipped
 // without being decoded, and those below them needn't have arrived yet.
-pub fn write(
-  take episode: Episode,
-  layer: Layer,
-  top: Int,
-  bottom: Int,
-  picture_format: PictureFormat,
-  out: Path?,
-) {
+pub fn write(take episode: Episode, layer: Layer, top: Int, bottom: Int, target: Target) {
   require 0 <= top < bottom <= episode.header.height
 
   (header, name) = (episode.header, copy episode.name())
-  picture = netpbm.Header { width: header.width, height: bottom - top, layout: layer.layout }
-  output: Output = match picture_format {
-    :png => :png(picture)
-    :netpbm => :plain(picture.text().into_bytes())
-  }
-
   row_size = header.width * layer.layout.channels
   scroll = Scroll {
     episode,
+    top,
     number: top / header.strip_rows,
     end: bottom.ceil_div(header.strip_rows),
     reaches_bottom: bottom == header.height,
@@ -64,7 +53,7 @@ pub fn write(
 
   plan = pipeline.Plan { header, jobs_per_core: 2 }
   with Desk = pipeline.Desk<Scroll, (Int, Coded)>.new(scroll) {
-    pipeline.write(Desk, plan, :file(out, output), (), (take strip_read, edit _, edit bytes) => {
+    pipeline.write(Desk, plan, target, (), (take strip_read, edit _, edit bytes) => {
       (number, coded) = strip_read
       format = header.format_of(number)
       view = view_of(number * header.strip_rows, format.rows, top, bottom)

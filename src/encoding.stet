@@ -39,6 +39,8 @@ Layers is pipeline.Strips {
     RawStrip { number, colors: @colors.next_rows(rows), ink: @ink.next_rows(rows) }
   }
 
+  fn next_row(self) -> Int { @number * @header.strip_rows }
+
   fn is_ready(self) -> Bool { true }
 }
 

@@ -1,12 +1,15 @@
 import cli
 import io
 import system
-import ./decoding { Layer, PictureFormat }
+import ./decoding { Layer }
 import ./encoding
 import ./files { BadInput }
 import ./netpbm { Height }
+import ./output { Output, PictureFormat, Target }
 import ./png/chunks
 import ./report
+import ./slice_folder
+import ./slicing { Slicing }
 import ./stack { Input }
 import ./strip { Rows }
 
@@ -25,11 +28,12 @@ data Encode {
 }
 
 data Decode {
-  out: cli.FileOrDash,     // where to write the picture
+  out: cli.FileOrDash,     // where to write the picture, or the folder for its slices
   layer: Layer = :page,    // what to draw
   from: u32 = 0,           // the first row to draw, where the top one is 0
   rows: Height?,           // how many rows to draw, or fewer if the episode ends first
-  format: PictureFormat?,  // png by default if --out ends in .png, and otherwise netpbm
+  slice_rows: Height?,     // draw slices of this many rows, in place of the folder's old ones
+  format: PictureFormat?,  // png by default for slices or if --out ends in .png, otherwise netpbm
 }
 
 Options is cli.Cli { command as "COMMAND" }
@@ -39,8 +43,15 @@ Decode is cli.Cli {
   out as "-o --out FILE", layer as "--layer", format as "--format"
 }
 
-// The only way to change a file is to save it whole, so a run that fails leaves it as it was.
-claim never uses files except [files.read, io.save_or_print]
+// The only ways to change files are to save one whole and to replace a folder's slices, so a run
+// that fails leaves them as they were. Only a slice's draft is ever opened to be added to.
+claim never uses files except [
+  files.read,
+  io.save_or_print,
+  slice_folder.replace,
+  slice_folder.Drafts.create,
+  io.File.add,
+]
 
 // A command line that's well formed, but asks for something that can't be done.
 data BadRequest { reason: Text }
@@ -63,6 +74,7 @@ fn encode(colors_file: cli.FileOrDash, ink_file: cli.FileOrDash, options: Encode
 }
 
 fn decode(file: cli.FileOrDash, options: Decode) {
+  if options.slice_rows is not none { refuse_removal(file.path(), folder_in(options)) }
   refuse_overwrite(file.path(), options.out.path())
   episode = files.open_episode(file.path())
   (top, height) = (Int(options.from), episode.header.height)
@@ -71,12 +83,31 @@ fn decode(file: cli.FileOrDash, options: Decode) {
   }
 
   bottom = min(top + (options.rows else height), height)
-  format = options.format else format_for(options.out.text())
-  if format is :png and bottom - top > chunks.max_number {
-    fail BadRequest { reason: "a PNG can't have more than 2,147,483,647 rows, so use --rows" }
+  (width, layout) = (episode.header.width, options.layer.layout)
+  target = target_for(netpbm.Header { width, height: bottom - top, layout }, options)
+  decoding.write(episode, options.layer, top, bottom, target)
+}
+
+fn target_for(whole: netpbm.Header, options: Decode) -> Target {
+  if options.slice_rows is some(slice_rows) {
+    (slicing, format) = (Slicing { whole, slice_rows }, options.format else :png)
+    refuse_too_tall(slicing.header_of(0), format, "fewer --slice-rows")
+    return :folder(folder_in(options), slicing, format)
   }
 
-  decoding.write(episode, options.layer, top, bottom, format, options.out.path())
+  format = options.format else format_for(options.out.text())
+  refuse_too_tall(whole, format, "--rows")
+  :file(options.out.path(), Output.of(whole, format))
+}
+
+fn folder_in(options: Decode) -> Path {
+  options.out.path() else fail BadRequest { reason: "--slice-rows needs a folder for --out, not -" }
+}
+
+fn refuse_too_tall(picture: netpbm.Header, format: PictureFormat, remedy: Str) {
+  if format is :png and picture.height > chunks.max_number {
+    fail BadRequest { reason: "a PNG can't have more than 2,147,483,647 rows, so use {remedy}" }
+  }
 }
 
 fn format_for(name: Str) -> PictureFormat {
@@ -98,6 +129,13 @@ fn refuse_overwrite(input: Path?, output: Path?) {
   if from.is_same_file(to) and from.kind is not :socket | :char_device {
     name = if output is none { "standard output" } else { "--out" }
     fail BadRequest { reason: "{name} would overwrite an input" }
+  }
+}
+
+fn refuse_removal(input: Path?, folder: Path) {
+  from = io.stat(input else "/dev/stdin") else return
+  if slice_folder.would_remove(folder, from) {
+    fail BadRequest { reason: "the slices in --out would overwrite an input" }
   }
 }
 

@@ -18,8 +18,9 @@ pub type JobsPerCore = Int where 1 <= it <= 8
 
 pub data Plan { header: Header, jobs_per_core: JobsPerCore }
 
-// `bytes` is the buffer that an earlier job's results were written from.
-pub data Job<Strip> { place: Int, strips: List<Strip>, bytes: List<u8> }
+// `top` is the output's row that the job begins at. `bytes` is the buffer that an earlier job's
+// results were written from.
+pub data Job<Strip> { place: Int, top: Int, strips: List<Strip>, bytes: List<u8> }
 
 pub type Outcome = done(List<Packed>) | refused(BadInput) | unreadable(io.Error)
 
@@ -56,6 +57,9 @@ pub trait Strips {
 
   // Returns none after the last strip.
   next(edit self) -> Self.Strip? fails BadInput | io.Error
+
+  // The output's row that the next strip begins at.
+  next_row(self) -> Int
 
   // False if what has been read should be written before waiting for more.
   is_ready(self) -> Bool
@@ -105,8 +109,9 @@ inline fn lead<Source: Strips + Owned, Scratch: Copy + Owned>(
 
     has_room = started - written < plan.jobs_per_core * core_count
     if not has_ended and (started == written or (has_room and source.is_ready())) {
+      top = source.next_row()
       (strips, ending) = next_strips(edit source, plan.header)
-      job = Job { place: started, strips, bytes: spares.pop() else [] }
+      job = Job { place: started, top, strips, bytes: spares.pop() else [] }
 
       // A lone job isn't worth a thread, and the system may refuse one.
       if ending is none and workers < core_count and Crew.start(true) { workers += 1 }
@@ -181,5 +186,5 @@ inline fn run<Strip: Owned, Scratch: Owned>(
     }
   }
 
-  :done(target.pack(bytes))
+  :done(target.pack(job.top, bytes))
 }
