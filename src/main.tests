@@ -708,3 +708,81 @@ test "a slice may have as many rows as --rows may, if its format can hold them" 
     }
   })
 }
+
+// A revision that's shorter and has another layer, so no slice of it is like one of the old.
+const draw_old = "decode coded --slice-rows 2 --layer ink -o up"
+const draw_new = "decode coded --slice-rows 3 -o up"
+
+fn slices_in(folder: Str) -> Map<Text, List<u8>> {
+  var slices = files_in(folder)
+  slices.retain((name, _) => not name.starts_with(".comicfill-"))
+  slices
+}
+
+fn is_part_of(part: Map<Text, List<u8>>, whole: Map<Text, List<u8>>) -> Bool {
+  part.all((name, bytes) => whole.get(name) is some(same) and same == bytes)
+}
+
+test "whatever fails, two revisions' slices aren't mixed, and the next run finishes the job"
+    with scenarios {
+  with_layers(() => {
+    expect run_command(encode_it) == CommandResult {}
+    write_file("up/notes.txt", "mine")
+    expect run_command(draw_new) == CommandResult {}
+    new = files_in("up")
+    expect run_command(draw_old) == CommandResult {}
+    before = files_in("up")
+
+    var run = CommandResult {}
+    simulate(() => { run = run_command(draw_new) })
+    left = slices_in("up")
+    expect left.has("notes.txt") and (is_part_of(left, before) or is_part_of(left, new))
+    if run.exit_code == 0 { expect left == new }
+    if scenarios.current_failure() is some(:kill) and left.has("001.png") {
+      expect left == before or left == new
+    }
+
+    // If the disk won't let them be put back, the old slices are still kept.
+    if run.exit_code == 3 {
+      all = files_in("up").values()
+      expect before.all((_, bytes) => all.has(bytes))
+    }
+
+    expect run_command(draw_new) == CommandResult {}
+    scenarios.power_loss()
+    expect files_in("up") == new
+  })
+}
+
+test "slices in a new folder survive a power cut once a run has succeeded" with scenarios {
+  with_layers(() => {
+    expect run_command(encode_it) == CommandResult {}
+    expect run_command("decode coded --slice-rows 3 -o whole") == CommandResult {}
+    simulate(() => { _ = run_command(draw_new) })
+    expect run_command(draw_new) == CommandResult {}
+    scenarios.power_loss()
+    expect files_in("up") == files_in("whole")
+  })
+}
+
+test "two runs that draw into one folder take turns" with scenarios {
+  with_layers(() => {
+    expect run_command(encode_it) == CommandResult {}
+    if each(true, false) { write_file("up/004.png", "old") }
+    check_concurrent(draw_old, draw_new)
+  })
+}
+
+test "a folder that can't be written is left as it was" with scenarios {
+  with_layers(() => {
+    expect run_command(encode_it) == CommandResult {}
+    expect run_command(draw_old) == CommandResult {}
+    before = files_in("up")
+    scenarios.main_host().edit_disk(disk => {
+      if each(true, false) { disk.denied = ["up"] } else { disk.free_bytes = 100 }
+    })
+
+    expect run_command(draw_new).exit_code == 3
+    expect files_in("up") == before
+  })
+}

@@ -74,6 +74,7 @@ fn swap_in(drafts: Drafts, old_names: [Text]) {
   put_aside = make_subfolder(folder, put_aside_name)
   {
     for name in old_names { folder.rename(name, name, durable: false, into: put_aside) }
+    put_aside.sync()  // Without this, a power cut can bring an old slice back.
     folder.sync()
     for name in reverse new_names {
       drafts.waiting.rename_new(name, name, durable: false, into: folder)
