@@ -103,14 +103,23 @@ fn swap_in(drafts: Drafts, old_names: [Text]) {
 data OldSlice { name: Text, file: io.Stat }
 
 fn old_slices(path: Path) -> List<OldSlice> {
-  io.list_names(path).filter_map(name => {
-    if not slicing.is_drawn_name(name) { return none }
-    file = try (io.stat("{path}/{name}") catch io.Error { reason: :denied, .. } {
-      io.Folder.open_to_read(path).stat(name)
-    })
-
+  io.list_names(path).filter(name => slicing.is_drawn_name(name)).filter_map(name => {
+    file = try followed(path, name)
     if file.kind is :file | :link { OldSlice { name, file } } else { none }
   })
+}
+
+// Returns none for a link that's broken or leads back to itself. One that leads out of the folder
+// can't be followed, but would be uploaded with the rest, so it stands for itself.
+fn followed(folder: Path, name: Str) -> io.Stat? {
+  io.stat("{folder}/{name}") catch e {
+    entry = try io.Folder.open_to_read(folder).stat(name)
+    match (entry.kind, e.reason) {
+      (:link, :denied) => entry
+      (:link, :invalid) => none
+      else => fail e
+    }
+  }
 }
 
 // Whether replacing the folder's slices would remove this file.

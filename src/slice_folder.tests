@@ -89,11 +89,25 @@ test "a link that's an old slice is removed, and not what it leads to" {
   io.save("outside", "mine")
   file_details.make_symlink("cover.png", "up/002.png")
   file_details.make_symlink("../outside", "up/5.png")
-  file_details.make_symlink("9.png", "up/6.png")
   replace("up", draw_new)
   expect io.read_text("up/002.png") == "new"
-  expect not io.exists("up/5.png") and io.exists("up/6.png")
+  expect not io.exists("up/5.png")
   expect io.read_text("up/cover.png") == "mine" and io.read_text("outside") == "mine"
+}
+
+test "a link that's broken, or leads to a folder, is left alone" {
+  fill_folder()
+  target: Path = match each(0..5) {
+    0 => "9.png"
+    1 => "."
+    2 => "nowhere"
+    3 => "cover.png/below"
+    else => "6.png"
+  }
+
+  file_details.make_symlink(target, "up/6.png")
+  replace("up", draw_new)
+  expect io.exists("up/6.png")
 }
 
 test "just the files that are said to be removed are" {
