@@ -57,8 +57,9 @@ def peak_so_far(process):
 
 
 def peak_mb(command, piped):
-    """Runs the command with a slow reader. `piped` is a file to send it down a pipe."""
-    with subprocess.Popen(["cat", piped or os.devnull], stdout=subprocess.PIPE) as feeder:
+    """Runs the command with a slow reader. `piped` is a file to send it down a pipe, which is kept
+    open until the command is still, so that one that prints nothing can't end before it's measured."""
+    with subprocess.Popen(["cat", piped or os.devnull, "-"], stdin=subprocess.PIPE, stdout=subprocess.PIPE) as feeder:
         with subprocess.Popen([PROGRAM, *command.split()], stdin=feeder.stdout, stdout=subprocess.PIPE,
                               env={**os.environ, "STET_CORES": "2"}) as process:
             peak, ticks, still = 0, None, 0
@@ -66,6 +67,7 @@ def peak_mb(command, piped):
                 time.sleep(0.02)
                 peak, before, ticks = max(peak, peak_so_far(process)), ticks, cpu_ticks(process)
                 still = still + 1 if ticks == before else 0
+            feeder.stdin.close()
             while process.stdout.read(1 << 16):
                 peak = max(peak, peak_so_far(process))
     assert process.returncode == 0 and peak > 0, command
@@ -82,6 +84,8 @@ JOBS = [
     ("encode - ink.png -o -", "colors.png"),
     ("encode slices ink.png -o -", None),
     ("decode episode.cmf --format png -o -", None),
+    ("decode - --slice-rows 100 -o up", "episode.cmf"),
+    ("decode - --slice-rows 65536 --format netpbm -o up", "episode.cmf"),
     ("info -", "episode.cmf"),
 ]
 

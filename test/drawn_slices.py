@@ -1,0 +1,122 @@
+#!/usr/bin/env python3
+"""The built program, $PROGRAM, draws slices into real folders: the sample page in up to thousands of
+them, and with links, a kill and other runs in the way.
+"""
+import os
+import resource
+import subprocess
+import sys
+import time
+
+sys.dont_write_bytecode = True
+from plain_png import as_netpbm
+
+PROGRAM = os.environ["PROGRAM"]
+DRAW = os.path.join(os.path.dirname(os.path.abspath(__file__)), "..", "demo", "draw.py")
+WIDTH = 800
+PPM = b"P6\n%d %d\n255\n"
+PAM = b"P7\nWIDTH %d\nHEIGHT %d\nDEPTH 4\nMAXVAL 255\nTUPLTYPE RGB_ALPHA\nENDHDR\n"
+
+# This only ends a test that has failed. One that passes never waits for it.
+PATIENCE = 30
+
+# There are far more slices than it may have open.
+resource.setrlimit(resource.RLIMIT_NOFILE, (64, 64))
+
+
+def run(command, exit_code=0):
+    result = subprocess.run(command.replace("comicfill", '"$PROGRAM"'), shell=True, stdout=subprocess.PIPE)
+    assert result.returncode == exit_code, command
+    return result.stdout
+
+
+def read(path):
+    with open(path, "rb") as file:
+        return file.read()
+
+
+def files_in(folder):
+    return {name: read(f"{folder}/{name}") for name in os.listdir(folder)}
+
+
+def cut_by_hand(view, slice_rows, ending):
+    """Returns the slices of the one picture that `view` draws, by name and as Netpbm."""
+    whole = run(f"comicfill decode page.cmf {view} -o -")
+    head, row_size = (PAM, 4 * WIDTH) if "ink" in view else (PPM, 3 * WIDTH)
+    pixels = whole[len(whole) % row_size:]
+    pieces = [pixels[at:at + slice_rows * row_size] for at in range(0, len(pixels), slice_rows * row_size)]
+    digits = max(3, len(str(len(pieces))))
+    return {f"{number:0{digits}}.{ending}": head % (WIDTH, len(piece) // row_size) + piece
+            for number, piece in enumerate(pieces, 1)}
+
+
+subprocess.run([sys.executable, DRAW, "colors.ppm", "ink.pam"], check=True)
+run("comicfill encode colors.ppm ink.pam -o page.cmf")
+
+# Each run replaces the slices of the one before.
+for view, slice_rows, ending in [
+    ("", 1, "ppm"),
+    ("--layer ink --from 255", 2, "pam"),
+    ("--layer regions --from 1", 777, "ppm"),
+    ("--layer colors --from 256", 256, "ppm"),
+    ("--layer ink --from 250 --rows 300", 140, "png"),
+    ("--from 500 --rows 270", 1, "png"),
+]:
+    options = f"{view} --slice-rows {slice_rows} {'' if ending == 'png' else '--format netpbm'} -o up/"
+    expected = cut_by_hand(view, slice_rows, ending)
+    for command in [f"comicfill decode page.cmf {options}", f"cat page.cmf | comicfill decode - {options}"]:
+        run(command)
+        drawn = {name: as_netpbm(file) if ending == "png" else file for name, file in files_in("up").items()}
+        assert drawn == expected, command
+
+# Runs that overlap take turns, so the folder has just one's slices.
+netpbm = "--format netpbm --slice-rows"
+runs = [subprocess.Popen([PROGRAM, *f"decode page.cmf {netpbm} {rows} -o up".split()]) for rows in [10, 30, 900]]
+assert [process.wait() for process in runs] == [0, 0, 0]
+assert files_in("up") in [cut_by_hand("", rows, "ppm") for rows in [10, 30, 900]]
+
+# A run that's killed while it draws leaves the old slices, and the next one clears away its drafts.
+before = files_in("up")
+with subprocess.Popen([PROGRAM, *"decode - --slice-rows 100 -o up".split()], bufsize=0,
+                      stdin=subprocess.PIPE) as decoder:
+    decoder.stdin.write(read("page.cmf")[:-1])
+    deadline = time.monotonic() + PATIENCE
+    while not os.path.exists("up/.comicfill-new/002.png"):
+        assert time.monotonic() < deadline
+        time.sleep(0.01)
+    decoder.kill()
+assert {name: read(f"up/{name}") for name in os.listdir("up") if name != ".comicfill-new"} == before
+run(f"cd up && comicfill decode ../page.cmf {netpbm} 900 -o .")
+before = files_in("up")
+assert before == cut_by_hand("", 900, "ppm")
+
+# An old slice that's the coded file isn't removed, however it's reached.
+os.link("page.cmf", "up/7.png")
+for source in ["up/7.png", "page.cmf", "- < up/7.png"]:
+    run(f"comicfill decode {source} --slice-rows 100 -o up", exit_code=2)
+    assert files_in("up") == {**before, "7.png": read("page.cmf")}
+os.rename("up/7.png", "up/coded")
+for target in ["coded", os.path.abspath("up/coded")]:
+    os.symlink(target, "up/7.png")
+    run("comicfill decode up/7.png --slice-rows 100 -o up", exit_code=2)
+    os.remove("up/7.png")
+os.remove("up/coded")
+
+# Nothing is written through a slice that's a link, though the folder itself may be one.
+colors = read("colors.ppm")
+os.remove("up/001.ppm")
+for name in ["up/001.ppm", "up/9.ppm"]:
+    os.symlink("../colors.ppm", name)
+os.symlink("up", "link")
+run(f"comicfill decode page.cmf {netpbm} 900 -o link")
+assert files_in("up") == before and read("colors.ppm") == colors and os.path.islink("link")
+
+# `encode` still won't follow a link out of a folder.
+os.rename("up/002.ppm", "outside.ppm")
+os.symlink("../outside.ppm", "up/002.ppm")
+run("comicfill encode up ink.pam -o again.cmf", exit_code=3)
+
+# A run that fails leaves no folder behind.
+run("head -c 30000 page.cmf | comicfill decode - --slice-rows 100 -o new", exit_code=1)
+run("comicfill decode page.cmf --slice-rows 100 -o new/deeper", exit_code=3)
+assert not os.path.exists("new")
