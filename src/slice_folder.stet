@@ -37,6 +37,13 @@ fn make_if_missing(path: Path) -> Bool {
 }
 
 fn replace_in<E>(path: Path, draw: fn(Drafts) fails E | io.Error) {
+  // No old slice is touched until all the new are on the disk, or deleted until they're in place.
+  claim before swap_in(_, _) { fill returned _ }
+  claim before swap_in(_, old_names) { old_names.all(name => slicing.is_drawn_name(name)) }
+  claim before io.Folder.remove_tree(_, name, _) {
+    name == drafts_name or (name == put_aside_name and swap_in returned _)
+  }
+
   folder = io.Folder.open_to_edit(path)
   _lock = folder.lock()
   {
@@ -44,8 +51,7 @@ fn replace_in<E>(path: Path, draw: fn(Drafts) fails E | io.Error) {
     io.sync_parent(path)
     folder.remove_tree(drafts_name, durable: false)
     drafts = Drafts { waiting: make_subfolder(folder, drafts_name), folder }
-    draw(drafts)
-    drafts.waiting.sync_tree()
+    fill(drafts, draw)
     swap_in(drafts, old_slices(path).map(slice => slice.name))
   } catch failure {
     // Any old slices that couldn't be put back are kept.
@@ -60,6 +66,13 @@ fn replace_in<E>(path: Path, draw: fn(Drafts) fails E | io.Error) {
       io.print_error("comicfill: the slices are drawn, but couldn't tidy up {e.unquoted()}")
     }
   }
+}
+
+fn fill<E>(drafts: Drafts, draw: fn(Drafts) fails E | io.Error) {
+  claim if succeeds { io.Folder.sync_tree returned _ }
+
+  draw(drafts)
+  drafts.waiting.sync_tree()
 }
 
 fn make_subfolder(folder: io.Folder, name: Str) -> io.Folder {
@@ -103,6 +116,8 @@ fn swap_in(drafts: Drafts, old_names: [Text]) {
 data OldSlice { name: Text, file: io.Stat }
 
 fn old_slices(path: Path) -> List<OldSlice> {
+  claim if succeeds { every slice in result { slicing.is_drawn_name(slice.name) } }
+
   io.list_names(path).filter(name => slicing.is_drawn_name(name)).filter_map(name => {
     file = try followed(path, name)
     if file.kind is :file | :link { OldSlice { name, file } } else { none }
