@@ -116,7 +116,9 @@ fn swap_in(drafts: Drafts, old_names: [Text]) {
 data OldSlice { name: Text, file: io.Stat }
 
 fn old_slices(path: Path) -> List<OldSlice> {
-  claim if succeeds { every slice in result { slicing.is_drawn_name(slice.name) } }
+  claim if succeeds {
+    every slice in result { slicing.is_drawn_name(slice.name) }
+  }
 
   io.list_names(path).filter(name => slicing.is_drawn_name(name)).filter_map(name => {
     file = try followed(path, name)

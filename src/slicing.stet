@@ -10,10 +10,11 @@ pub fn Slicing.count(self) -> Int { @whole.height.ceil_div(@slice_rows) }
 pub fn Slicing.header_of(self, slice: Int) -> Header {
   require 0 <= slice < @count()
 
-  // The slices cover the picture, with no row left out or repeated. No Header is empty.
+  // The slices cover the picture, with no row left out or repeated, and none is empty.
+  claim never panics
   claim slice * @slice_rows + result.height
     == if slice + 1 < @count() { (slice + 1) * @slice_rows } else { @whole.height }
-  claim result.height <= @slice_rows
+  claim 1 <= result.height <= @slice_rows
   claim result.width == @whole.width and result.layout == @whole.layout
 
   Header { ..@whole, height: min(@slice_rows, @whole.height - slice * @slice_rows) }
@@ -59,12 +60,19 @@ pub fn Slicing.name_of(self, slice: Int, ending: Ending) -> Text {
   "{(slice + 1).zero_pad(digits)}.{ending.name}"
 }
 
+// No slice takes another's name.
+proof fn names_differ(slicing: Slicing, first: Int, second: Int, ending: Ending) {
+  require 0 <= first < second < slicing.count()
+  claim slicing.name_of(first, ending) != slicing.name_of(second, ending)
+}
+
 // Whether a file with this name is taken for a slice that an earlier run drew. `encode` takes many
 // more names for slices, but those are the artist's own.
 pub fn is_drawn_name(name: Str) -> Bool {
-  claim result == (name.size > 4
-    and name.bytes[..name.size - 4].all(c => c.is_digit())
-    and (name.ends_with(".png") or name.ends_with(".ppm") or name.ends_with(".pam")))
+  claim result
+    == (name.size > 4
+      and name.bytes[..name.size - 4].all(c => c.is_digit())
+      and (name.ends_with(".png") or name.ends_with(".ppm") or name.ends_with(".pam")))
 
   (number, some(ending)) = name.cut('.') else return false
   not number.is_empty() and number.bytes.all(c => c.is_digit()) and ending is "png" | "ppm" | "pam"
