@@ -61,7 +61,7 @@ pub fn Slicing.name_of(self, slice: Int, ending: Ending) -> Text {
 }
 
 // No slice takes another's name.
-proof fn names_differ(slicing: Slicing, first: Int, second: Int, ending: Ending) {
+pub proof fn names_differ(slicing: Slicing, first: Int, second: Int, ending: Ending) {
   require 0 <= first < second < slicing.count()
   claim slicing.name_of(first, ending) != slicing.name_of(second, ending)
 }
