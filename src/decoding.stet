@@ -1,8 +1,8 @@
 // Decodes an episode into a picture or its slices, a few strips at a time.
 import io
 import ./files { BadInput, Episode }
-import ./output { Target }
 import ./netpbm
+import ./output { Target }
 import ./pipeline
 import ./report
 import ./strip { Coded, Format, Rows, View }
