@@ -23,7 +23,8 @@ new ones, and it exits with 0.**
 - What it did: exited with 0, without a word. ep1 has the new 001.png and 002.png, and then the old
   003.png to 005.png, so it looks whole and has the old ending.
 - It needs no link. With old .ppm slices in up, `mv up sent; mkdir up` during a run into up exits
-  with 0, and leaves up empty and both sets in sent. So does `mv up sent` and a second run into up.
+  with 0, and leaves up empty and both sets in sent. If a second run draws into up in place of the
+  `mkdir`, sent is mixed too.
 - It can also delete what isn't a slice. When ep1/003.png was a folder with a file in it, and ep2
   had just a slice 003.png, that folder and its file were deleted, and the run exited with 0.
 
