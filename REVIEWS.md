@@ -93,3 +93,93 @@ damaged size is still refused. I didn't try a made-up strip again.
 
 I read the PNG reader but gave it no damaged files. I tried no power cut, no user without
 permissions, and no artist's pages.
+
+## 2027-01-09, second review, of 582d219
+
+The code is as it was for the review above, so its four bugs stand. This one looked where that one
+didn't. It found three small bugs, and none of them loses data or gives a wrong pixel.
+
+### Bugs, worst first
+
+**5. Straight, flat stripes of two close colors are stored as patches, in up to 150 times the
+bytes.** They could be a striped shirt or wallpaper with no outline.
+
+    python3 -c 'import sys; sys.stdout.buffer.write(b"P5 800 256 255\n"
+      + bytes(200 + x // 8 % 2 * 16 for x in range(800)) * 256)' > stripes.pgm
+    python3 -c 'import sys; sys.stdout.buffer.write(
+      b"P7 WIDTH 800 HEIGHT 256 DEPTH 2 MAXVAL 255 ENDHDR\n" + bytes(409600))' > clear.pam
+    comicfill encode stripes.pgm clear.pam -o - | comicfill info -
+
+- Right answer: two flat fills and no patches. SPEC.md keeps patches for painted effects. NOTES.md
+  adds areas of under 32 pixels, ragged ones, and bands under 7 pixels wide. These stripes are
+  straight, 8 wide and 2,048 pixels each. With 17 in place of the 16, the colors take 49 bytes.
+- What it did: 1,600 patches and 7,229 bytes, which is twice the size of the page drawn as a PNG.
+- It's so for upright stripes from 7 to 12 pixels wide, whose colors are 6 or 16 levels apart. At 13
+  wide, or lying across the page, they take under 40 bytes. Checks of 8×8 take 23,087 bytes when
+  they're 16 levels apart, and 924 at 17. Checks of 12×12 and 14×14 are patched too.
+
+**6. A strip that has come down a pipe is held back if `-o` names a pipe.**
+
+    (head -c 10000 page.cmf; sleep 2; tail -c +10001 page.cmf) |
+      comicfill decode - --format png -o >(cat > seen.png) &
+    sleep 1; wc -c seen.png
+
+- Right answer: the first strip's 20,319 bytes, as with `-o - | cat > seen.png`. NOTES.md says that
+  such a strip is drawn without waiting for the next, and README.md says that it's drawn at once.
+- What it did: seen.png was empty until more strips came. With a pipe from `mkfifo`, and the strips
+  sent one at a time, nothing came out until the third. The finished picture has its full size.
+
+**7. If two runs with one output are interrupted, a hidden file stays beside it for good.**
+
+    for run in 1 2; do
+      (head -c 30000 page.cmf; sleep 1) | timeout -s INT 0.5 comicfill decode - -o a.ppm &
+    done; wait
+    comicfill decode page.cmf -o a.ppm; ls -lA
+
+- Right answer: no hidden file. NOTES.md says that the next run with that output removes it.
+- What it did: .a.ppm.….saving~ was removed, but .a.ppm.…-2.saving~, of 3.6 MB, was still there
+  after three good runs. Of three runs that were killed, two left theirs.
+
+### For the owner to decide
+
+I saw each of these. They keep to what's written, but could hurt a user.
+
+- **Ink that's exported on its white background loses every color, with exit 0,** if the picture
+  has an alpha channel. The sample page's ink, made solid all over, gave a file with no fills or
+  patches, which replaced the good one. The same ink with no alpha channel is refused, because "it
+  would hide every color".
+- **Making the artist's slices read-only doesn't save them from a wrong `-o`.** `--slice-rows`
+  replaced or removed four read-only slices, and exited with 0. A single read-only output is refused
+  with 3.
+- **An episode is cut short, with exit 0, if each layer's last slice is a broken link.** The sample
+  page in three slices was coded as 1,400 rows of its 2,000.
+- **A Netpbm layer that's exported again in place, while `encode` reads it, gives a mix of two
+  revisions,** as slices do. It exits with 0. One that's only cut short is noticed.
+- **`encode -o -` prints a whole, valid coded file for a Netpbm layer that runs on,** and then exits
+  with 1. If the header's lines end in CR LF, that file's colors are all shifted by a byte, and the
+  next command in the pipe takes it as good. A damaged PNG never gets that far.
+
+README.md's limit on a strip's area is as it says. A made-up file of 100 KB took 3 GB and 5 s.
+
+### Tried, with no bug found
+
+- 40,000 small PNGs of every kind, two thirds of them damaged or malformed, as a file, a slice or a
+  pipe. It agreed with a strict reader of my own on which to refuse, and on the pixels of the rest.
+- 4,952 PNGs from other programs, with PngSuite's among them. It refused 17 that are 16-bit,
+  interlaced or damaged. The others had the pixels that Go's reader gives, kept to the tolerance as
+  colors, and came back exactly as ink, in a PNG that Go read.
+- 14,000 more drawn pages, in 25 million strips, with parts of those PNGs as color and ink, and with
+  colors at the edge of the tolerance. None crashed the encoder or was out of tolerance.
+- 1,200 pages of one known gradient or glow. From a tolerance of 1 to 8, each that spanned the page
+  became one fill. A wobbly border under solid ink became one straight step.
+- 6,000 made-up strips with good checksums, through `info` and every layer. None crashed.
+- Layers of 4.8 and 6.4 GB, an episode of 2,147,483,700 rows, and `encode` of 50,000 slices. None
+  took over 50 MB.
+- The sample page gives the same bytes on one to four cores, and without AVX-512. bench/'s episode
+  has the bytes and the speed that it had before `--slice-rows`.
+- Files and folders that can't be read or written, as root without its power to ignore their modes.
+  Closed and full outputs, inputs that are named pipes or partly read, odd file names, two runs with
+  one output, and odd Netpbm headers. Two that the standard allows are refused as malformed, which
+  loses nothing. One had a vertical tab and a form feed, and one a comment right after the 255.
+
+I tried no power cut, no disk that's shared over a network, and no artist's pages.
