@@ -42,6 +42,7 @@
 - A PNG can't be taller than 2,147,483,647 rows, so drawing more as one picture or one slice exits with 2.
 - A PNG that's drawn from a pipe may be compressed to other bytes than from a file, since what has arrived is written at once.
 - A link to a file is an old slice if it has the name of one, and so is any such link that leads out of the folder. The link is removed, and what it leads to isn't touched.
+- Nothing outside a folder is looked at to follow a link that's in it. So a link leads out if it only comes back by way of another link, or if its absolute path doesn't begin with the folder's real path or the one on the command line. A slice's link also leads out if it climbs out with `..` and comes back.
 - If something that isn't an old slice, such as a folder, has a new slice's name, the run exits with 3.
 - `--slice-rows` is refused with 2 if the coded file is one of the old slices.
 - A new slice keeps the permissions of the file that had its name.

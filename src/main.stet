@@ -4,6 +4,7 @@ import system
 import ./decoding { Layer }
 import ./encoding
 import ./files { BadInput }
+import ./links { Home, LinksOut }
 import ./netpbm { Height }
 import ./output { Output, PictureFormat, Target }
 import ./png/chunks
@@ -61,6 +62,8 @@ fn encode(colors_file: cli.FileOrDash, ink_file: cli.FileOrDash, options: Encode
     fail BadRequest { reason: "only one layer can come from standard input" }
   }
 
+  refuse_link_out(colors_file.path(), options.out.path())
+  refuse_link_out(ink_file.path(), options.out.path())
   color_input = Input.at(colors_file.path())
   color_input.each_path(path => refuse_overwrite(path, options.out.path()))
   ink_input = Input.at(ink_file.path())
@@ -74,6 +77,7 @@ fn encode(colors_file: cli.FileOrDash, ink_file: cli.FileOrDash, options: Encode
 }
 
 fn decode(file: cli.FileOrDash, options: Decode) {
+  refuse_link_out(file.path(), options.out.path())
   if options.slice_rows is not none { refuse_removal(file.path(), folder_in(options)) }
   refuse_overwrite(file.path(), options.out.path())
   episode = files.open_episode(file.path())
@@ -120,6 +124,15 @@ fn info(file: cli.FileOrDash) {
   io.write_stdout(report.summary(edit episode))
 }
 
+// The program may write in the output folder, so it isn't allowed to trust a link that's there.
+fn refuse_link_out(input: Path?, output: Path?) {
+  (some(file), some(folder)) = (input, output) else return
+  if io.stat(folder)?.kind != :folder { return }
+  if Home(io.Folder.open_to_read(folder), folder).sends_out(file) {
+    fail LinksOut { file: file.display(), folder: "the output folder" }
+  }
+}
+
 // None stands for a standard stream, which the shell may have redirected to a file.
 fn refuse_overwrite(input: Path?, output: Path?) {
   from = io.stat(input else "/dev/stdin") else return
@@ -157,6 +170,7 @@ fn main() -> u8 {
     return match failure {
       BadInput(bad) => complain(1, "{bad.file}: {bad.reason}")
       BadRequest(bad) => complain(2, bad.reason)
+      LinksOut(link) => complain(3, "{link.file}: it links out of {link.folder}")
       io.Error(e) => complain(3, e.unquoted())
     }
   }

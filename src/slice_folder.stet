@@ -2,6 +2,7 @@
 // ones are only put aside until the new are in place, so a run that fails can leave it as it was.
 import file_details
 import io
+import ./links { End, Home }
 import ./slicing
 
 const drafts_name = ".comicfill-new"
@@ -120,22 +121,30 @@ fn old_slices(path: Path) -> List<OldSlice> {
     every slice in result { slicing.is_drawn_name(slice.name) }
   }
 
-  io.list_names(path).filter(name => slicing.is_drawn_name(name)).filter_map(name => {
-    file = try followed(path, name)
+  home = Home(io.Folder.open_to_read(path), path)
+  home.folder.list_names().filter(name => slicing.is_drawn_name(name)).filter_map(name => {
+    file = try followed(home, name)
     if file.kind is :file | :link { OldSlice { name, file } } else { none }
   })
 }
 
 // Returns none for a link that's broken or leads back to itself. One that leads out of the folder
 // can't be followed, but would be uploaded with the rest, so it stands for itself.
-fn followed(folder: Path, name: Str) -> io.Stat? {
-  io.stat("{folder}/{name}") catch e {
-    entry = try io.Folder.open_to_read(folder).stat(name)
-    match (entry.kind, e.reason) {
-      (:link, :denied) => entry
-      (:link, :invalid) => none
+fn followed(home: Home, name: Str) -> io.Stat? {
+  entry = try home.folder.stat(name)
+  if entry.kind is not :link { return entry }
+  end = home.follow(name) catch e {
+    match e.reason {
+      :denied => End.outside
+      :invalid => End.nowhere
       else => fail e
     }
+  }
+
+  match end {
+    :inside(file) => file
+    :nowhere => none
+    :outside => entry
   }
 }
 

@@ -2,6 +2,7 @@
 // time, since there may be thousands.
 import io
 import ./files { BadInput, Picture, Piece }
+import ./links { Home, LinksOut }
 import ./netpbm { Height, Layout, Width }
 import ./slices
 
@@ -10,12 +11,23 @@ pub type Input = picture(Path?) | folder(Path, slice_names: List<Text>)
 
 pub fn Input.at(path: Path?) -> Input {
   if path is some(folder) and io.stat(folder)?.kind == :folder {
-    return :folder(folder, io.list_names(folder).filter(name => {
-      slices.is_slice_name(name) and io.stat("{folder}/{name}")?.kind == :file
-    }))
+    return :folder(folder, slices_in(folder))
   }
 
   :picture(path)
+}
+
+fn slices_in(folder: Path) -> List<Text> {
+  home = Home(io.Folder.open_to_read(folder), folder)
+  home.folder.list_names().filter(name => slices.is_slice_name(name) and is_file(home, name))
+}
+
+fn is_file(home: Home, name: Str) -> Bool {
+  match home.follow(name) {
+    :inside(entry) => entry.kind is :file
+    :nowhere => false
+    :outside => fail LinksOut { file: home.folder.name_of(name), folder: "its folder" }
+  }
 }
 
 // Everything that's read, and so mustn't be overwritten.

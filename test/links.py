@@ -87,7 +87,8 @@ for (folder, cwd), end, way in itertools.product(
     has_left = link_to(end, "1.ppm", way) or (end, way) == ("up", "by a folder's link")
     encode = f"encode {folder} {HERE}/ink -o {HERE}/coded"
     if has_left:
-        check(encode, cwd, 3, f"{folder.rstrip('/')}/1.ppm: it links out of its folder")
+        name = "1.ppm" if folder == "." else os.path.join(folder, "1.ppm")
+        check(encode, cwd, 3, f"{name}: it links out of its folder")
     elif end.endswith("picture"):
         check(encode, cwd, 0, "")
 
