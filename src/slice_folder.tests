@@ -122,3 +122,31 @@ test "just the files that are said to be removed are" {
   replace("up", _ => {})
   expect Set.of(kept) == Set.of(Fs.files.keys()) and kept.size == others.size
 }
+
+test "if a link to the folder is moved during a run, the folder gets just the new slices" {
+  fill_folder()
+  io.make_folders("other")
+  for name in ["001.png", "003.png", "9.png"] { io.save("other/{name}", "old") }
+  file_details.make_symlink("up", "latest")
+  replace("latest", drafts => {
+    draw_new(drafts)
+    io.remove("latest")
+    file_details.make_symlink("other", "latest")
+  })
+
+  expect io.list_names("up").filter(name => slicing.is_drawn_name(name)) == new_names + ["9.png"]
+  expect io.read_text("up/9.png/1.png") == "mine" and io.read_text("other/9.png") == "old"
+}
+
+test "a folder that's renamed during a run gets just the new slices" {
+  fill_folder()
+  replace("up", drafts => {
+    drafts.create("001.ppm").add("new")
+    io.rename("up", "sent")
+    io.make_folders("up")
+  })
+
+  expect io.list_names("sent").filter(name => slicing.is_drawn_name(name)).join(" ")
+    == "001.ppm 9.png"
+  expect io.list_names("up").is_empty()
+}
