@@ -1,8 +1,10 @@
 // These tests run the real main on a simulated machine.
+import file_details
 import random
 import server/scenarios {
   CommandResult, check_all_or_nothing, check_concurrent, read_file_bytes, run_command, write_file,
 }
+import sim
 import ./container
 import ./png/reading as png
 
@@ -784,5 +786,92 @@ test "a folder that can't be written is left as it was" with scenarios {
 
     expect run_command(draw_new).exit_code == 3
     expect files_in("up") == before
+  })
+}
+
+fn rename(from: Path, to: Path) {
+  scenarios.main_host().edit_disk(disk => {
+    with Fs = edit disk { expect Fs.rename(:path(from), :path(to)) is :done }
+  })
+}
+
+fn make_link(target: Path, at: Path) {
+  scenarios.main_host().edit_disk(disk => {
+    with Fs, Disk, FileInfo, FileControl = edit disk {
+      file_details.make_symlink(target, at) catch e { panic("{e}") }
+    }
+  })
+}
+
+type Move = link_moved | renamed | renamed_and_remade | swapped
+
+// Returns where ep1 and ep2 are afterwards.
+fn Move.make(self) -> (Text, Text) {
+  if self is :link_moved {
+    rename("next", "latest")
+    return ("ep1", "ep2")
+  }
+
+  rename("ep1", "sent")
+  if self is :renamed_and_remade { rename("blank", "ep1") }
+  if self is :swapped { rename("ep2", "ep1") }
+  ("sent", if self is :swapped { "ep1" } else { "ep2" })
+}
+
+// No run that draws these few slices takes more.
+const max_operations = 100
+
+test "whenever the folder moves, one folder gets just the new slices, or nothing changes"
+    with scenarios {
+  set_time_limit(120s)
+  with_layers(() => {
+    (move, out, input) = each(
+      (Move.link_moved, "latest", "coded"),
+      (Move.link_moved, "latest", "ep2/7.png"),
+      (Move.renamed, "ep1", "coded"),
+      (Move.renamed_and_remade, "ep1", "coded"),
+      (Move.swapped, "ep1", "coded"),
+    )
+
+    expect run_command(encode_it) == CommandResult {}
+    expect run_command(draw_new) == CommandResult {}
+
+    // Each episode has a folder where the other has a slice.
+    for name in ["001.png", "003.png/mine", "004.png", "005.png"] { write_file("ep1/{name}", "a") }
+    for name in ["001.png", "003.png", "004.png/mine"] { write_file("ep2/{name}", "b") }
+    write_file("ep2/7.png", contents("coded"))
+    make_link("ep1", "latest")
+    make_link("ep2", "next")
+    scenarios.main_host().edit_disk(disk => { disk.folders["blank"] = true })
+    before = [files_in("ep1"), files_in("ep2"), Map()]
+
+    operation = each(1..=max_operations)
+    (run, places) = sim.pause_at_file_operation(
+      operation,
+      1m,
+      () => run_command("decode {input} --slice-rows 3 -o {out}"),
+      _ => move.make(),
+    )
+
+    if operation == max_operations { expect places is none }
+    (first, second) = places else ("ep1", "ep2")
+    third = if first == "ep1" or second == "ep1" { "blank" } else { "ep1" }
+    after = [files_in(first), files_in(second), files_in(third)]
+    changed = [0, 1, 2].filter(at => after[at] != before[at])
+    if run.exit_code != 0 {
+      expect changed.is_empty()
+      expect run.exit_code == 3 or (run.exit_code, input) == (2, "ep2/7.png")
+      expect places is not none
+      return
+    }
+
+    expect changed.size == 1
+    var expected = files_in("up")
+    for name, bytes in before[changed[0]] {
+      if name.ends_with("/mine") { expected[name] = bytes }
+    }
+
+    expect after[changed[0]] == expected
+    expect read_file_bytes(input) is not none
   })
 }

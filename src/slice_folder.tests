@@ -150,3 +150,13 @@ test "a folder that's renamed during a run gets just the new slices" {
     == "001.ppm 9.png"
   expect io.list_names("up").is_empty()
 }
+
+test "a run that fails removes the folder that it made, and no other of that name" {
+  expect replace("up", _ => {
+    io.rename("up", "sent")
+    io.make_folders("up")
+    fail Damaged {}
+  }) fails Damaged {}
+
+  expect io.exists("up")
+}
