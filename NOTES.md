@@ -15,7 +15,7 @@
 9. A PNG that's drawn holds exactly the pixels that Netpbm would.
 10. A damaged PNG is refused, and no PNG crashes or hangs the program.
 11. Stacked in order, the slices that are drawn hold exactly the pixels that one picture would, with no row lost or repeated.
-12. After a run that draws slices succeeds, the folder has no slice left from an earlier run, and everything else in it is left alone.
+12. After a run that draws slices succeeds, the folder has no slice left from an earlier run. No run deletes anything of mine but old slices.
 
 ## Other rules
 - Ink is laid over color by straight alpha on the stored levels, with no gamma, and rounded to the nearest level. The tolerance holds for a reader that does the same.
@@ -48,4 +48,5 @@
 - A new slice keeps the permissions of the file that had its name.
 - The old slices stay until all the new ones are drawn, so the disk needs room for both. A run that fails removes the folder if it made it.
 - While slices are drawn, the folder has two hidden ones, .comicfill-new and .comicfill-old. A run that's killed may leave them, as may one that can't remove them once the new slices are in place, which says so and exits with 0. The next run that succeeds removes them.
+- If the folder is renamed during a run, or a link to it is moved, the slices go to the folder that the run opened. If that happens just as it's opened, the run may exit with 3 and change nothing. A folder that a failing run made is left if it has been renamed.
 - Runs that draw slices into the same folder take turns, by locking it. A disk that has no locks counts as one that can't be written.

@@ -14,9 +14,18 @@ pub data LinksOut { file: Text, folder: Text }
 // An open folder, and the paths that a link may know it by. Each is a list of names.
 pub type Home { pub readonly folder: io.Folder, real: List<Text>, given: List<Text> }
 
-// `folder` has just been opened from `path`.
+// `folder` has just been opened from `path`. Fails if that has been moved since.
 pub fn Home.new(take folder: io.Folder, path: Path) -> Home {
-  Home { folder, real: names_in(io.real_path(path)), given: names_in(path.display()) }
+  real = names_in(io.real_path(path))
+  (some(named), some(opened)) = (io.stat(path), folder.stat()) else fail io.error(path, :missing)
+  if not named.is_same_file(opened) { fail io.error(path, :changed) }
+  Home { folder, real, given: names_in(path.display()) }
+}
+
+// Opens a folder to read. Returns none if the path doesn't name one.
+pub fn Home.at(path: Path) -> Home? {
+  if io.stat(path)?.kind != :folder { return none }
+  Home(io.Folder.open_to_read(path), path)
 }
 
 // An absolute path's first name is "/".

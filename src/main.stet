@@ -88,15 +88,15 @@ fn decode(file: cli.FileOrDash, options: Decode) {
 
   bottom = min(top + (options.rows else height), height)
   (width, layout) = (episode.header.width, options.layer.layout)
-  target = target_for(netpbm.Header { width, height: bottom - top, layout }, options)
+  target = target_for(netpbm.Header { width, height: bottom - top, layout }, file.path(), options)
   decoding.write(episode, options.layer, top, bottom, target)
 }
 
-fn target_for(whole: netpbm.Header, options: Decode) -> Target {
+fn target_for(whole: netpbm.Header, input: Path?, options: Decode) -> Target {
   if options.slice_rows is some(slice_rows) {
     (slicing, format) = (Slicing { whole, slice_rows }, options.format else :png)
     refuse_too_tall(slicing.header_of(0), format, "fewer --slice-rows")
-    return :folder(folder_in(options), slicing, format)
+    return :folder(folder_in(options), stat_of(input), slicing, format)
   }
 
   format = options.format else format_for(options.out.text())
@@ -127,15 +127,16 @@ fn info(file: cli.FileOrDash) {
 // The program may write in the output folder, so it isn't allowed to trust a link that's there.
 fn refuse_link_out(input: Path?, output: Path?) {
   (some(file), some(folder)) = (input, output) else return
-  if io.stat(folder)?.kind != :folder { return }
-  if Home(io.Folder.open_to_read(folder), folder).sends_out(file) {
+  if Home.at(folder) is some(home) and home.sends_out(file) {
     fail LinksOut { file: file.display(), folder: "the output folder" }
   }
 }
 
+fn stat_of(input: Path?) -> io.Stat? { io.stat(input else "/dev/stdin") }
+
 // None stands for a standard stream, which the shell may have redirected to a file.
 fn refuse_overwrite(input: Path?, output: Path?) {
-  from = io.stat(input else "/dev/stdin") else return
+  from = stat_of(input) else return
   to = io.stat(output else "/dev/stdout") else return
 
   // What's written to a socket or a terminal isn't what's read from it.
@@ -146,8 +147,8 @@ fn refuse_overwrite(input: Path?, output: Path?) {
 }
 
 fn refuse_removal(input: Path?, folder: Path) {
-  from = io.stat(input else "/dev/stdin") else return
-  if slice_folder.would_remove(folder, from) {
+  from = stat_of(input) else return
+  if Home.at(folder) is some(home) and slice_folder.would_remove(home, from) {
     fail BadRequest { reason: "the slices in --out would overwrite an input" }
   }
 }

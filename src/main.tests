@@ -819,7 +819,7 @@ fn Move.make(self) -> (Text, Text) {
 }
 
 // No run that draws these few slices takes more.
-const max_operations = 100
+const max_operations = 130
 
 test "whenever the folder moves, one folder gets just the new slices, or nothing changes"
     with scenarios {

@@ -16,28 +16,38 @@ pub fn Drafts.create(self, name: Str) -> io.File {
   @waiting.create_new(name, replacing, replacing_in: @folder)
 }
 
-// `draw` creates the new slices, and closes them.
-pub fn replace<E>(path: Path, draw: fn(Drafts) fails E | io.Error) {
-  is_new = make_if_missing(path)
-  replace_in(path, draw) catch failure {
-    if is_new {
-      _ = io.remove_folder_if_empty(path) catch _ {}
+// `draw` creates the new slices, and closes them. `input` is the file that it reads.
+pub fn replace<E>(path: Path, input: io.Stat? = none, draw: fn(Drafts) fails E | io.Error) {
+  made = make_if_missing(path)
+  {
+    home = Home(io.Folder.open_to_edit(path), path)
+    io.sync_parent(path)  // Whoever made the folder may have been killed.
+    replace_in(home, input, draw)
+  } catch failure {
+    if made is some(folder) {
+      remove_if_same(path, folder) catch _ {}
     }
 
     fail failure
   }
 }
 
-fn make_if_missing(path: Path) -> Bool {
-  if io.stat(path) is not none { return false }
+// Returns the folder if it made it.
+fn make_if_missing(path: Path) -> io.Stat? {
+  if io.stat(path) is not none { return none }
   file_details.make_folder(path, 0o777, durable: false) catch io.Error { reason: :exists, .. } {
-    return false
+    return none
   }
 
-  true
+  io.stat(path)
 }
 
-fn replace_in<E>(path: Path, draw: fn(Drafts) fails E | io.Error) {
+fn remove_if_same(path: Path, folder: io.Stat) {
+  if io.stat(path) is some(now) and now.is_same_file(folder) { _ = io.remove_folder_if_empty(path) }
+}
+
+// This is given no path, since a path may lead to another folder by the time that it's used.
+fn replace_in<E>(home: Home, input: io.Stat?, draw: fn(Drafts) fails E | io.Error) {
   // No old slice is touched until all the new are on the disk, or deleted until they're in place.
   claim before swap_in(_, _) { fill returned _ }
   claim before swap_in(_, old_names) { old_names.all(name => slicing.is_drawn_name(name)) }
@@ -45,15 +55,16 @@ fn replace_in<E>(path: Path, draw: fn(Drafts) fails E | io.Error) {
     name == drafts_name or (name == put_aside_name and swap_in returned _)
   }
 
-  folder = io.Folder.open_to_edit(path)
+  folder = home.folder
   _lock = folder.lock()
+
+  // The command line was checked for this, but its path may have led to another folder then.
+  if input is some(file) and would_remove(home, file) { fail folder.error("", :changed) }
   {
-    // Whoever made the folder may have been killed, and may have left drafts.
-    io.sync_parent(path)
-    folder.remove_tree(drafts_name, durable: false)
+    folder.remove_tree(drafts_name, durable: false)  // A run that was killed may have left some.
     drafts = Drafts { waiting: make_subfolder(folder, drafts_name), folder }
     fill(drafts, draw)
-    swap_in(drafts, old_slices(path).map(slice => slice.name))
+    swap_in(drafts, old_slices(home).map(slice => slice.name))
   } catch failure {
     // Any old slices that couldn't be put back are kept.
     folder.remove_tree(drafts_name, durable: false) catch _ {}
@@ -116,12 +127,11 @@ fn swap_in(drafts: Drafts, old_names: [Text]) {
 // For a link, `file` is what it leads to, if that's in the folder.
 data OldSlice { name: Text, file: io.Stat }
 
-fn old_slices(path: Path) -> List<OldSlice> {
+fn old_slices(home: Home) -> List<OldSlice> {
   claim if succeeds {
     every slice in result { slicing.is_drawn_name(slice.name) }
   }
 
-  home = Home(io.Folder.open_to_read(path), path)
   home.folder.list_names().filter(name => slicing.is_drawn_name(name)).filter_map(name => {
     file = try followed(home, name)
     if file.kind is :file | :link { OldSlice { name, file } } else { none }
@@ -149,11 +159,10 @@ fn followed(home: Home, name: Str) -> io.Stat? {
 }
 
 // Whether replacing the folder's slices would remove this file.
-pub fn would_remove(path: Path, file: io.Stat) -> Bool {
-  if io.stat(path)?.kind != :folder { return false }
-  old_slices(path).any(slice => slice.file.is_same_file(file))
+pub fn would_remove(home: Home, file: io.Stat) -> Bool {
+  old_slices(home).any(slice => slice.file.is_same_file(file))
     or [drafts_name, put_aside_name].any(name => {
-      left = io.walk("{path}/{name}", _ => true) catch io.Error { reason: :missing, .. } { [] }
+      left = home.folder.walk(name, _ => true) catch io.Error { reason: :missing, .. } { [] }
       left.any(entry => entry.stat.is_same_file(file))
     })
 }

@@ -17,6 +17,8 @@ fn fill_folder() {
   for name in others { io.Folder.open_to_edit("up").save(name, "mine") }
 }
 
+fn up() -> Home { Home(io.Folder.open_to_read("up"), "up") }
+
 // Every file and folder, with what's in each file.
 fn everything() -> Map<Text, List<u8>> {
   Map.of(io.walk(".", _ => true), entry => (entry.name, Fs.files.get(entry.name) else []))
@@ -71,7 +73,7 @@ test "whichever change the disk fails, a run that fails leaves everything as it 
     return
   }
 
-  expect old_slices("up").map(slice => slice.name) == new_names
+  expect old_slices(up()).map(slice => slice.name) == new_names
   expect new_names.all(name => io.read_text("up/{name}") == "new")
   expect Fs.changes_tried - start <= 50  // So every change has had its turn to fail.
 }
@@ -118,7 +120,7 @@ test "just the files that are said to be removed are" {
   }
 
   files = io.walk(".", _ => true).filter(entry => entry.stat.kind is :file)
-  kept = files.filter(entry => not would_remove("up", entry.stat)).map(entry => entry.name)
+  kept = files.filter(entry => not would_remove(up(), entry.stat)).map(entry => entry.name)
   replace("up", _ => {})
   expect Set.of(kept) == Set.of(Fs.files.keys()) and kept.size == others.size
 }

@@ -10,16 +10,12 @@ import ./slices
 pub type Input = picture(Path?) | folder(Path, slice_names: List<Text>)
 
 pub fn Input.at(path: Path?) -> Input {
-  if path is some(folder) and io.stat(folder)?.kind == :folder {
-    return :folder(folder, slices_in(folder))
+  if path is some(folder) and Home.at(folder) is some(home) {
+    return :folder(folder, home.folder.list_names()
+      .filter(name => { slices.is_slice_name(name) and is_file(home, name) }))
   }
 
   :picture(path)
-}
-
-fn slices_in(folder: Path) -> List<Text> {
-  home = Home(io.Folder.open_to_read(folder), folder)
-  home.folder.list_names().filter(name => slices.is_slice_name(name) and is_file(home, name))
 }
 
 fn is_file(home: Home, name: Str) -> Bool {
