@@ -1,9 +1,10 @@
 #!/usr/bin/env python3
 """The built program, $PROGRAM, draws slices into real folders: the sample page in up to thousands of
-them, and with links, a kill and other runs in the way.
+them, and with links, signals and other runs in the way.
 """
 import os
 import resource
+import signal
 import subprocess
 import sys
 import time
@@ -14,6 +15,7 @@ from plain_png import as_netpbm
 PROGRAM = os.environ["PROGRAM"]
 DRAW = os.path.join(os.path.dirname(os.path.abspath(__file__)), "..", "demo", "draw.py")
 WIDTH = 800
+STOPS = [signal.SIGINT, signal.SIGTERM, signal.SIGHUP]
 PPM = b"P6\n%d %d\n255\n"
 PAM = b"P7\nWIDTH %d\nHEIGHT %d\nDEPTH 4\nMAXVAL 255\nTUPLTYPE RGB_ALPHA\nENDHDR\n"
 
@@ -75,15 +77,52 @@ runs = [subprocess.Popen([PROGRAM, *f"decode page.cmf {netpbm} {rows} -o up".spl
 assert [process.wait() for process in runs] == [0, 0, 0]
 assert files_in("up") in [cut_by_hand("", rows, "ppm") for rows in [10, 30, 900]]
 
+
+def start(options):
+    """Starts a run that hasn't inherited an order to ignore any signal."""
+    return subprocess.Popen([PROGRAM, "decode", *options.split()], bufsize=0, stdin=subprocess.PIPE,
+                            preexec_fn=lambda: [signal.signal(stop, signal.SIG_DFL) for stop in STOPS])
+
+
+def wait_until(condition):
+    deadline = time.monotonic() + PATIENCE
+    while not condition():
+        assert time.monotonic() < deadline
+
+
+def slices_in(folder):
+    return {name: read(f"{folder}/{name}") for name in os.listdir(folder) if not name.startswith(".")}
+
+
+# A signal that comes just as the first old slice vanishes leaves a whole set.
+old_set, new_set = cut_by_hand("", 1, "ppm"), cut_by_hand("--layer ink", 2, "pam")
+for stop in STOPS:
+    run(f"comicfill decode page.cmf {netpbm} 1 -o many")
+    with start(f"page.cmf --layer ink {netpbm} 2 -o many") as decoder:
+        wait_until(lambda: not os.path.exists("many/0001.ppm"))
+        decoder.send_signal(stop)
+    left = slices_in("many")
+    assert left == old_set or left == new_set, f"{stop.name} left {len(left)} slices"
+
+# One that comes while a run draws, or waits for its turn, stops it at once.
+for stop in STOPS:
+    run(f"comicfill decode page.cmf {netpbm} 900 -o few")
+    with start("- --slice-rows 100 -o few") as drawing:
+        drawing.stdin.write(read("page.cmf")[:-1])
+        wait_until(lambda: os.path.exists("few/.comicfill-new/002.png"))
+        with start("page.cmf --slice-rows 100 -o few") as waiting:
+            time.sleep(0.2)
+            for decoder in [waiting, drawing]:
+                decoder.send_signal(stop)
+                assert decoder.wait(PATIENCE) == -stop
+    assert slices_in("few") == cut_by_hand("", 900, "ppm")
+
 # A run that's killed while it draws leaves the old slices, and the next one clears away its drafts.
 before = files_in("up")
 with subprocess.Popen([PROGRAM, *"decode - --slice-rows 100 -o up".split()], bufsize=0,
                       stdin=subprocess.PIPE) as decoder:
     decoder.stdin.write(read("page.cmf")[:-1])
-    deadline = time.monotonic() + PATIENCE
-    while not os.path.exists("up/.comicfill-new/002.png"):
-        assert time.monotonic() < deadline
-        time.sleep(0.01)
+    wait_until(lambda: os.path.exists("up/.comicfill-new/002.png"))
     decoder.kill()
 assert {name: read(f"up/{name}") for name in os.listdir("up") if name != ".comicfill-new"} == before
 run(f"cd up && comicfill decode ../page.cmf {netpbm} 900 -o .")
