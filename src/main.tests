@@ -2,9 +2,11 @@
 import file_details
 import random
 import server/scenarios {
-  CommandResult, check_all_or_nothing, check_concurrent, read_file_bytes, run_command, write_file,
+  CommandResult, check_all_or_nothing, check_concurrent, read_file_bytes, run_command,
+  start_command, write_file,
 }
 import sim
+import unix { SignalKind }
 import ./container
 import ./png/reading as png
 
@@ -873,5 +875,42 @@ test "whenever the folder moves, one folder gets just the new slices, or nothing
 
     expect after[changed[0]] == expected
     expect read_file_bytes(input) is not none
+  })
+}
+
+test "whenever a run is asked to stop, it stops with the old slices or succeeds with the new"
+    with scenarios {
+  set_time_limit(120s)
+  with_layers(() => {
+    stop = each(SignalKind.int, :term, :hup, :quit)
+    expect run_command(encode_it) == CommandResult {}
+    expect run_command(draw_new) == CommandResult {}
+    new = files_in("up")
+    expect run_command(draw_old) == CommandResult {}
+    before = files_in("up")
+
+    (operation, process) = (each(1..=max_operations), start_command(draw_new))
+    (exit_code, was_drawing) = sim.pause_at_file_operation(
+      operation,
+      1m,
+      () => process.wait_for_exit(2m),
+      _ => {
+        is_drawing = slices_in("up") == before and files_in("up/.comicfill-new") != new
+
+        // Someone who sees no answer asks again.
+        process.signal(stop)
+        scenarios.wait(1s)
+        process.signal(stop)
+        is_drawing
+      },
+    )
+
+    if operation == max_operations { expect was_drawing is none }
+    if was_drawing == true or exit_code != 0 {
+      expect exit_code == Int(stop.exit_code())
+      expect slices_in("up") == before
+    } else {
+      expect files_in("up") == new
+    }
   })
 }
