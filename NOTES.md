@@ -1,7 +1,7 @@
 # Notes
 
 ## Open questions about the spec
-- **Is it enough that a run which is killed while it swaps the slices leaves only some of them?** Many files can't be replaced in one step. The new slices are all drawn first, so only a kill, a power cut or a disk that keeps failing during the renames at the end can do it. The folder then has part of the old set or part of the new, never a mix. After a kill, that part lacks its first slice, so it doesn't look whole. The next run that succeeds puts it right.
+None.
 
 ## Rules that must always hold
 1. My ink comes back exactly as I drew it.
@@ -10,12 +10,13 @@
 4. Each region gets the cheapest fill that was tried and that passes.
 5. A reader can show any part of the episode from just the strips that it's in, and a taller episode needs no more memory, beyond its list of slices. README.md gives the one exception, a strip whose size is damaged.
 6. A damaged file is refused. It never shows wrong colors or crashes the reader. README.md gives the one exception, a file that's joined from two versions.
-7. A run that fails leaves my files as they were, and no run overwrites or removes its own input, be it a picture, a slice or a coded file. The open question gives the one exception.
+7. A run that fails leaves my files as they were, and no run overwrites or removes its own input, be it a picture, a slice or a coded file. README.md gives the one exception, a forced kill, a power cut or a failing disk while slices are swapped.
 8. The same pixels give the same coded file, byte for byte, whatever their format or slicing.
 9. A PNG that's drawn holds exactly the pixels that Netpbm would.
 10. A damaged PNG is refused, and no PNG crashes or hangs the program.
 11. Stacked in order, the slices that are drawn hold exactly the pixels that one picture would, with no row lost or repeated.
 12. After a run that draws slices succeeds, the folder has no slice left from an earlier run. No run deletes anything of mine but old slices.
+13. Ctrl-C never leaves part of a set of slices, and nor does a plain `kill` or a hangup.
 
 ## Other rules
 - Ink is laid over color by straight alpha on the stored levels, with no gamma, and rounded to the nearest level. The tolerance holds for a reader that does the same.
@@ -47,6 +48,7 @@
 - `--slice-rows` is refused with 2 if the coded file is one of the old slices.
 - A new slice keeps the permissions of the file that had its name.
 - The old slices stay until all the new ones are drawn, so the disk needs room for both. A run that fails removes the folder if it made it.
-- While slices are drawn, the folder has two hidden ones, .comicfill-new and .comicfill-old. A run that's killed may leave them, as may one that can't remove them once the new slices are in place, which says so and exits with 0. The next run that succeeds removes them.
+- While slices are drawn, the folder has two hidden ones, .comicfill-new and .comicfill-old. A run that's interrupted or killed may leave them, and a folder that it made, as may one that can't remove them once the new slices are in place, which says so and exits with 0. The next run that succeeds removes the hidden ones.
+- Ctrl-\ and a limit on CPU time are ignored while slices are swapped, as Ctrl-C is. After a forced kill there, the folder never has a mix of two sets, and part of a set lacks its first slice.
 - If the folder is renamed during a run, or a link to it is moved, the slices go to the folder that the run opened. If that happens just as it's opened, the run may exit with 3 and change nothing. A folder that a failing run made is left if it has been renamed.
 - Runs that draw slices into the same folder take turns, by locking it. A disk that has no locks counts as one that can't be written.

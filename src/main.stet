@@ -6,7 +6,7 @@ import ./encoding
 import ./files { BadInput }
 import ./links { Home, LinksOut }
 import ./netpbm { Height }
-import ./output { Output, PictureFormat, Target }
+import ./output { Output, PictureFormat }
 import ./png/chunks
 import ./report
 import ./slice_folder
@@ -87,21 +87,21 @@ fn decode(file: cli.FileOrDash, options: Decode) {
   }
 
   bottom = min(top + (options.rows else height), height)
-  (width, layout) = (episode.header.width, options.layer.layout)
-  target = target_for(netpbm.Header { width, height: bottom - top, layout }, file.path(), options)
-  decoding.write(episode, options.layer, top, bottom, target)
-}
-
-fn target_for(whole: netpbm.Header, input: Path?, options: Decode) -> Target {
+  (width, layer) = (episode.header.width, options.layer)
+  whole = netpbm.Header { width, height: bottom - top, layout: layer.layout }
   if options.slice_rows is some(slice_rows) {
     (slicing, format) = (Slicing { whole, slice_rows }, options.format else :png)
     refuse_too_tall(slicing.header_of(0), format, "fewer --slice-rows")
-    return :folder(folder_in(options), stat_of(input), slicing, format)
+    var unread = some(episode)
+    slice_folder.replace(folder_in(options), stat_of(file.path()), drafts => {
+      source = unread.take() else panic("the slices are drawn once")
+      decoding.write(source, layer, top, bottom, :slices(drafts, slicing, format))
+    })
+  } else {
+    format = options.format else format_for(options.out.text())
+    refuse_too_tall(whole, format, "--rows")
+    decoding.write(episode, layer, top, bottom, :file(options.out.path(), Output.of(whole, format)))
   }
-
-  format = options.format else format_for(options.out.text())
-  refuse_too_tall(whole, format, "--rows")
-  :file(options.out.path(), Output.of(whole, format))
 }
 
 fn folder_in(options: Decode) -> Path {

@@ -46,14 +46,14 @@ fn Output.tail(self, sum: adler.Sum) -> List<u8> {
 }
 
 // Where the jobs' bytes go. A file with no path is standard output.
-pub type Target = file(Path?, Output) | folder(Path, input: io.Stat?, Slicing, PictureFormat)
+pub type Target = file(Path?, Output) | slices(read Drafts, Slicing, PictureFormat)
 
 // This is the part of the writing that each core does for its own jobs. `top` is the row of the
 // whole output that the bytes begin at.
 pub fn Target.pack(self, top: Int, take bytes: List<u8>) -> List<Packed> {
   match self {
     :file(_, output) => [output.pack(bytes, 0)]
-    :folder(_, _, slicing, format) => {
+    :slices(_, slicing, format) => {
       if bytes.is_empty() { return [] }
       row_size = slicing.whole.width * slicing.whole.layout.channels
       slicing.parts(top, top + bytes.size / row_size).map(part => {
@@ -77,7 +77,7 @@ pub fn Target.write<E>(self, fill: fn(fn(Packed) fails io.Error) fails E | io.Er
 
       add(output.tail(sum))
     })
-    :folder(path, input, slicing, format) => slice_folder.replace(path, input, drafts => {
+    :slices(drafts, slicing, format) => {
       var draft = Draft.begin(drafts, slicing, format, 0)
       fill(packed => {
         if packed.slice != draft.slice {
@@ -89,7 +89,7 @@ pub fn Target.write<E>(self, fill: fn(fn(Packed) fails io.Error) fails E | io.Er
       })
 
       draft.finish()
-    })
+    }
   }
 }
 

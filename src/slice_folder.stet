@@ -2,6 +2,7 @@
 // ones are only put aside until the new are in place, so a run that fails can leave it as it was.
 import file_details
 import io
+import sockets
 import ./links { End, Home }
 import ./slicing
 
@@ -16,7 +17,8 @@ pub fn Drafts.create(self, name: Str) -> io.File {
   @waiting.create_new(name, replacing, replacing_in: @folder)
 }
 
-// `draw` creates the new slices, and closes them. `input` is the file that it reads.
+// `draw` creates the new slices, and closes them. `input` is the file that it reads. Only main's
+// own task may call this, since no other can hold off a signal.
 pub fn replace<E>(path: Path, input: io.Stat? = none, draw: fn(Drafts) fails E | io.Error) {
   made = make_if_missing(path)
   {
@@ -64,15 +66,23 @@ fn replace_in<E>(home: Home, input: io.Stat?, draw: fn(Drafts) fails E | io.Erro
     folder.remove_tree(drafts_name, durable: false)  // A run that was killed may have left some.
     drafts = Drafts { waiting: make_subfolder(folder, drafts_name), folder }
     fill(drafts, draw)
-    swap_in(drafts, old_slices(home).map(slice => slice.name))
+    old_names = old_slices(home).map(slice => slice.name)
+
+    // Stopping now would leave part of a set, so the run finishes even if it's asked to stop.
+    sockets.ignore_signals([:int, :term, :hup, :quit, :xcpu], () => {
+      swap_in(drafts, old_names)
+      tidy_up(folder)
+    })
   } catch failure {
     // Any old slices that couldn't be put back are kept.
     folder.remove_tree(drafts_name, durable: false) catch _ {}
     _ = folder.remove_folder_if_empty(put_aside_name) catch _ {}
     fail failure
   }
+}
 
-  // It's too late to leave the folder as it was, so this can't fail the run.
+// It's too late to leave the folder as it was, so this can't fail the run.
+fn tidy_up(folder: io.Folder) {
   for name in [drafts_name, put_aside_name] {
     folder.remove_tree(name) catch e {
       io.print_error("comicfill: the slices are drawn, but couldn't tidy up {e.unquoted()}")
