@@ -914,3 +914,15 @@ test "whenever a run is asked to stop, it stops with the old slices or succeeds 
     }
   })
 }
+
+const hides_all = "the ink is solid everywhere, so it would hide every color"
+
+test "ink that's solid everywhere is refused, though it has an alpha channel" with scenarios {
+  with_layers(() => {
+    expect run_command(encode_it) == CommandResult {}
+    good = contents("coded")
+    write_file("ink", concat([ink_header, List.filled(40, u8(255))]))
+    expect run_command(encode_it) == refusal(1, "ink: {hides_all}")
+    expect contents("coded") == good
+  })
+}
