@@ -1,7 +1,7 @@
 # Notes
 
 ## Open questions about the spec
-None.
+- **May a black panel's ink slice have no alpha channel, if other slices let colors show?** One pixel below 255 is enough to accept ink, but each slice was already required to have transparency of its own. That still holds, so such a slice is refused by name, and has to be exported with an alpha channel.
 
 ## Rules that must always hold
 1. My ink comes back exactly as I drew it.
@@ -17,6 +17,7 @@ None.
 11. Stacked in order, the slices that are drawn hold exactly the pixels that one picture would, with no row lost or repeated.
 12. After a run that draws slices succeeds, the folder has no slice left from an earlier run. No run deletes anything of mine but old slices.
 13. Ctrl-C never leaves part of a set of slices, and nor does a plain `kill` or a hangup.
+14. Ink that would hide every color is refused, whatever its format or slicing.
 
 ## Other rules
 - Ink is laid over color by straight alpha on the stored levels, with no gamma, and rounded to the nearest level. The tolerance holds for a reader that does the same.

@@ -22,7 +22,13 @@ pub fn header_for(colors: Stack, ink: Stack, strip_rows: Rows, tolerance: u8) ->
 }
 
 // The two layers, which have been read as far as strip `number`.
-type Layers { header: Header, colors: Stack, ink: Stack, number: Int = 0 }
+type Layers {
+  header: Header,
+  colors: Stack,
+  ink: Stack,
+  number: Int = 0,
+  is_solid_so_far: Bool = true,
+}
 
 data RawStrip { number: Int, colors: List<Band>, ink: List<Band> }
 
@@ -36,7 +42,16 @@ Layers is pipeline.Strips {
 
     (number, rows) = (@number, @header.format_of(@number).rows)
     @number += 1
-    RawStrip { number, colors: @colors.next_rows(rows), ink: @ink.next_rows(rows) }
+    (colors, ink) = (@colors.next_rows(rows), @ink.next_rows(rows))
+
+    // This comes before the last strip is coded, so that a whole file is never printed.
+    @is_solid_so_far = @is_solid_so_far and @ink.is_solid(ink)
+    if @is_solid_so_far and @number == @header.strip_count() {
+      reason = "the ink is solid everywhere, so it would hide every color"
+      fail BadInput { file: @ink.name, reason }
+    }
+
+    RawStrip { number, colors, ink }
   }
 
   fn next_row(self) -> Int { @number * @header.strip_rows }

@@ -93,6 +93,18 @@ pub fn Picture.next_rows(edit self, rows: Int) -> Piece {
     return :stored(at, size)
   }
 
+  :held(@read_bytes(size))
+}
+
+// Goes back to read the piece that has just been left in the file.
+pub fn Picture.read_stored(edit self, at: Int, size: Int) -> List<u8> {
+  require at + size == @reader.position()
+
+  if not @reader.seek(at) { fail @refusal(netpbm.Problem.cut_short.message) }
+  @read_bytes(size)
+}
+
+fn Picture.read_bytes(edit self, size: Int) -> List<u8> {
   var bytes = List<u8>()
   bytes.reserve(size)
   while bytes.size < size {
@@ -102,7 +114,7 @@ pub fn Picture.next_rows(edit self, rows: Int) -> Piece {
     @reader.skip(count)
   }
 
-  :held(bytes)
+  bytes
 }
 
 // Rows that the header doesn't count would otherwise be lost without a word.

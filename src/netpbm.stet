@@ -112,6 +112,16 @@ pub fn Header.text(self) -> Text {
     + "TUPLTYPE {@layout.tuple_type}\nENDHDR\n"
 }
 
+// Whether every pixel hides what's beneath it.
+pub fn is_solid(bytes: [u8], layout: Layout) -> Bool {
+  if not layout.has_alpha { return true }
+  for at in layout.channels - 1..bytes.size by layout.channels {
+    if bytes[at] != pixel.solid { return false }
+  }
+
+  true
+}
+
 pub fn make_rgb(edit bytes: List<u8>, layout: Layout) {
   if layout is not :rgb { bytes = from_rgb(to_rgb(bytes, layout)) }
 }

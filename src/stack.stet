@@ -108,6 +108,20 @@ pub fn Stack.next_rows(edit self, rows: Int) -> List<Band> {
   bands
 }
 
+// Whether the rows that `next_rows` has just returned hide all that's beneath them.
+pub fn Stack.is_solid(edit self, bands: [Band]) -> Bool {
+  for band in bands {
+    is_solid = match band.piece {
+      :held(bytes) => netpbm.is_solid(bytes, band.layout)
+      :stored(at, size) => netpbm.is_solid(@picture.read_stored(at, size), band.layout)
+    }
+
+    if not is_solid { return false }
+  }
+
+  true
+}
+
 fn Stack.open_next(edit self) {
   @picture.finish()
   slice = @below.pop() else panic("no rows are asked for below the last slice")

@@ -60,6 +60,8 @@ for seed in range(SEEDS):
     rng = random.Random(seed)
     width, height = rng.choice([1, 2, 15, 17, 63, 64, 65, 129, 200]), rng.choice([1, 2, 7, 9, 33, 70])
     colors, ink = any_layer(rng, width, height, 3), any_layer(rng, width, height, 4)
+    if set(ink[3::4]) == {255}:
+        ink = ink[:-1] + b"\xfe"  # Ink that would hide every color is refused.
     tolerance = rng.choice([0, 1, 2, 2, 5, 20, 127, 128, 255])
     try:
         page = check(width, height, colors, ink, tolerance, rng.choice([1, 5, 8, 256]))

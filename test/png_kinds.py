@@ -87,18 +87,25 @@ def check(rng, color_type, depth):
     width, height = rng.choice([1, 2, 7, 9, 33, 150]), rng.choice([1, 2, 5, 70])
     is_keyed = color_type < 4 and rng.random() < 0.5
     rows, extra, levels = any_picture(rng, width, height, color_type, depth, is_keyed)
-    with open("same.pam", "wb") as file:
-        file.write(b"P7 WIDTH %d HEIGHT %d DEPTH 4 MAXVAL 255 ENDHDR\n" % (width, height) + levels)
+    for name, pixels in [("same.pam", levels), ("clear.pam", bytes(len(levels)))]:
+        with open(name, "wb") as file:
+            file.write(b"P7 WIDTH %d HEIGHT %d DEPTH 4 MAXVAL 255 ENDHDR\n" % (width, height) + pixels)
+
+    # The picture is its own ink, unless it would hide every color.
+    is_solid = set(levels[3::4]) == {255}
+    ink = "clear.pam" if is_solid else "same.pam"
     stream, chunk_size = any_stream(rng, rows), rng.choice([1, 100, 8192])
     around = lambda stream: wrap(width, height, color_type, stream, depth, extra, chunk_size)
 
     options = f"-t 0 --strip-rows {rng.choice([1, 3, 256])} -o -"
-    coded = output(f"encode same.pam same.pam {options}")
-    assert output(f"encode - same.pam {options}", around(stream)) == coded
-    if is_keyed or color_type >= 4:
-        assert output(f"encode same.pam - {options}", around(stream)) == coded
-    else:
+    coded = output(f"encode same.pam {ink} {options}")
+    assert output(f"encode - {ink} {options}", around(stream)) == coded
+    if not is_keyed and color_type < 4:
         expect_refusal(f"encode same.pam - {options}", around(stream), b"no alpha")
+    elif is_solid:
+        expect_refusal(f"encode same.pam - {options}", around(stream), b"solid everywhere")
+    else:
+        assert output(f"encode same.pam - {options}", around(stream)) == coded
 
     draw = f"decode - --layer {rng.choice(['page', 'colors', 'ink', 'regions'])} -o -"
     assert as_netpbm(output(draw + " --format png", coded)) == output(draw, coded)
@@ -108,9 +115,9 @@ def check(rng, color_type, depth):
         damaged = bytearray(stream)
         damaged[rng.randrange(reach)] ^= 1 << rng.randrange(8)
         if inflated(damaged) == rows:
-            assert output(f"encode - same.pam {options}", around(damaged)) == coded
+            assert output(f"encode - {ink} {options}", around(damaged)) == coded
         elif inflated(damaged) is None:
-            expect_refusal(f"encode - same.pam {options}", around(damaged))
+            expect_refusal(f"encode - {ink} {options}", around(damaged))
 
 
 for seed in range(SEEDS):

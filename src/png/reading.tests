@@ -4,9 +4,14 @@ import ../zlib/adler
 
 // A zlib stream that isn't compressed.
 fn stored(bytes: [u8]) -> List<u8> {
-  size = u16(bytes.size)
-  checksum = adler.Sum.of(bytes).checksum()
-  concat([[0x78, 1, 1], size.le_bytes(), (~size).le_bytes(), bytes, checksum.be_bytes()])
+  var stream: List<u8> = [0x78, 1]
+  for at in 0..max(bytes.size, 1) by 0xffff {
+    block = bytes[at..].first_items(0xffff)
+    (size, is_last) = (u16(block.size), at + block.size == bytes.size)
+    stream.extend(concat([[u8(Int(is_last))], size.le_bytes(), (~size).le_bytes(), block]))
+  }
+
+  concat([stream, adler.Sum.of(bytes).checksum().be_bytes()])
 }
 
 fn png_of(fields: [u8], stream: [u8], chunk_size: Int = 1 << 20) -> List<u8> {
