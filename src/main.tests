@@ -974,3 +974,49 @@ test "ink is refused just if no pixel shows a color, whatever its format or slic
     }
   })
 }
+
+// What `info` says of an 800x256 page in two grays, with clear ink.
+fn info_on_pattern(is_checked: Bool, other_gray: u8) -> Text {
+  write_file("colors", pam(800, 1, List.filled_by(800 * 256, at => {
+    band = at % 800 / 8 + if is_checked { at / 800 / 8 } else { 0 }
+    if band % 2 == 0 { 200 } else { other_gray }
+  })))
+
+  write_file("ink", pam(800, 2, List.filled(2 * 800 * 256, u8(0))))
+  expect run_command("encode colors ink -o coded") == CommandResult {}
+  run_command("info coded").stdout
+}
+
+test "stripes and checks of close colors are flat fills" with scenarios {
+  with_layers(() => {
+    is_checked = each(false, true)
+    summary = info_on_pattern(is_checked, 216)
+    expect summary == info_on_pattern(is_checked, 217)
+    expect summary.contains("patches: 0\ncolor bytes: {if is_checked { 924 } else { 49 }}\n")
+  })
+}
+
+test "a small page of stripes has no patches, and comes back under a veil of ink" with scenarios {
+  with_layers(() => {
+    write_file("stripes.pgm", "P5\n32 16\n255\n" + "AAAAAAAAQQQQQQQQ".repeat(32))
+    write_file("clear.pam", pam(32, 2, "\0\0".repeat(512)))
+    write_file("veil.pam", pam(32, 2, "0\u{7f}".repeat(512)))
+    write_file("004.ppm", "P6\n1 1\n255\nold")
+    write_file("003.ppm/keep.pgm", "P5\n1 1\n255\nk")
+    write_file("dot.pam", pam(1, 2, "\0\0"))
+    expect run_command("encode stripes.pgm clear.pam -o a.cmf") == CommandResult {}
+    expect run_command("encode stripes.pgm stripes.pgm -o a.cmf")
+      == refusal(1, "stripes.pgm: the ink has no alpha channel, so it would hide every color")
+    expect run_command("info a.cmf").stdout
+      == "size: 32x16\ntolerance: 2\nstrips: 1\nflat fills: 2\nstraight gradients: 0\n"
+        + "round glows: 0\nborders: 4\nborder steps: 4\npatches: 0\ncolor bytes: 18\nink bytes: 4\n"
+
+    expect run_command("encode stripes.pgm veil.pam -t 0 -o b.cmf") == CommandResult {}
+    expect run_command("decode b.cmf --from 15 -o -")
+      == CommandResult { stdout: "P6\n32 1\n255\n" + ("9".repeat(24) + "A".repeat(24)).repeat(2) }
+    expect run_command("decode b.cmf --slice-rows 8 --format netpbm -o .") == CommandResult {}
+    expect run_command("encode 003.ppm/keep.pgm dot.pam -o c.cmf") == CommandResult {}
+    expect run_command("encode 004.ppm dot.pam -o c.cmf")
+      == refusal(3, "004.ppm: no such file or folder")
+  })
+}
