@@ -143,3 +143,51 @@ test "damaged bytes are decoded or refused, and never crash" (discs: Discs, seed
       == 3 * colors.size
   }
 }
+
+// Two flat colors in a pattern. It fills the strip, or a shirt that's square or round, which may
+// have an outline.
+type Weave = upright | level | slanted | checked
+type Band = Int where 7 <= it <= 12
+type Outline = Int where 0 <= it <= 3
+data Cloth { weave: Weave, band: Band, is_round: Bool, outline: Outline, seed: u64 }
+
+// Returns the strip's drawing and its count of patches, when the colors are this many levels apart.
+fn Cloth.stored(self, gap: Int) -> (color_layer.Drawing, Int) {
+  var rng = random.new(@seed)
+  format = Format { width: 70, rows: 50, tolerance: 2 }
+  (left, top, radius) = (rng.below(@band), rng.below(@band), 15 + rng.below(40))
+  var first: Rgb = [0; 3], second: Rgb = [0; 3]
+  widest = rng.below(3)
+  for c in 0..3 {
+    first[c] = u8(60 + rng.below(140))
+    second[c] =
+      u8(first[c] + gap * if c == widest { 2 * rng.below(2) - 1 } else { rng.below(3) - 1 })
+  }
+
+  var colors = List<Rgb>(), ink = List<Rgba>()
+  for y in 0..Int(format.rows) {
+    for x in 0..Int(format.width) {
+      (dx, dy) = (x - 35, y - 25)
+      distance = if @is_round { (dx * dx + dy * dy).isqrt() } else { max(dx.abs(), dy.abs()) }
+      band = match @weave {
+        :upright => (left + x) / @band
+        :level => (top + y) / @band
+        :slanted => (left + x + y) / @band
+        :checked => (left + x) / @band + (top + y) / @band
+      }
+
+      colors.push(if distance >= radius { [250, 10, 10] } else { [first, second][band % 2] })
+      is_inked = radius <= distance + 1 < radius + @outline
+      ink.push(Rgba { color: [0, 0, 0], alpha: if is_inked { 255 } else { 0 } })
+    }
+  }
+
+  inspect(expect_faithful(colors, ink, format), format)
+}
+
+test "a pattern of two flat colors is stored the same way, however close they are" (cloth: Cloth) {
+  (close, close_patches) = cloth.stored(each(6, 7, 11, 16))
+  (far, far_patches) = cloth.stored(17)
+  expect close.borders == far.borders and close_patches == far_patches
+  expect close.fills.map(fill => fill is :flat(_)) == far.fills.map(fill => fill is :flat(_))
+}
