@@ -27,6 +27,7 @@
 - A fill's cost is the bytes that it adds to the file. White paper and the strip's last 64 fills are tried for each region too, and are free.
 - A gradient or a glow has 2, 3, 5, 9 or 17 evenly spaced stops. No region crosses from one strip to the next.
 - An area with under 32 visible pixels, or with the ragged outline of brushwork, isn't a region. Patches cover it. They may also cover a band of color that's under 7 pixels wide, since a region starts from a cell of 4×4 that one fill passes for. Pixels under solid ink don't count against a cell.
+- Neighbors in a row that differ by over 16 levels have an edge between them, and so do those that differ by over 4 if the color on either side is flat. An outline that follows edges isn't ragged. No gradient starts from a cell of just two colors that are over 4 levels apart.
 - Data after a picture's last row, or after an episode's last strip, is refused.
 - `decode` checks only the strips that it draws, and `info` checks them all.
 - A strip that has come down a pipe is drawn without waiting for the next.

@@ -6,7 +6,7 @@ import ./borders { Run, Span }
 import ./fill { Fill }
 import ./fit { Fitter }
 import ./flood { Flooder }
-import ./pixel
+import ./pixel { Rgb }
 import ./reading_order
 import ./samples { Samples }
 import ./targets { Targets }
@@ -23,6 +23,10 @@ const max_speck = 3
 
 // Neighbors that differ by more than this many levels have an edge between them.
 const edge_levels = 16
+
+// Beside a flat color, it only takes more than this. No color passes for both sides of such an edge
+// at the usual tolerance, and brushwork that's so steep is seldom flat.
+const flat_edge_levels = 4
 
 const max_rounds = 16
 
@@ -135,8 +139,20 @@ fn is_speck_between(first: Span, second: Span) -> Bool {
 }
 
 fn is_smooth(targets: Targets, inside: u16, outside: u16, y: u16) -> Bool {
-  targets.is_choosy(outside, y)
-    and pixel.distance(targets.color(inside, y), targets.color(outside, y)) <= edge_levels
+  if not targets.is_choosy(outside, y) { return false }
+  step = pixel.distance(targets.color(inside, y), targets.color(outside, y))
+  if step <= flat_edge_levels { return true }
+  step <= edge_levels
+    and goes_on_changing(targets, inside, outside, y)
+    and goes_on_changing(targets, outside, inside, y)
+}
+
+// Whether the pixel that's next after `from` and `to` is seen to have another color than `to`.
+fn goes_on_changing(targets: Targets, from: u16, to: u16, y: u16) -> Bool {
+  next = u16.of(2 * Int(to) - from) else return false
+  next < targets.width
+    and targets.is_choosy(next, y)
+    and targets.color(next, y) != targets.color(to, y)
 }
 
 // A fill that's fitted to part of a gradient passes a little way beyond that part. So fitting and
@@ -187,9 +203,16 @@ simd fn is_bent(cell: [Span], targets: Targets) -> Bool {
 fn Finder.first_fill(edit self, cell: [Span]) -> Fill? {
   @sampled.spread(cell)
   if @sampled.flat() is some(color) { return :flat(color) }
-  if not @fitter.load(@sampled) { return none }
+  if is_two_flats(@sampled.colors[..@sampled.count]) or not @fitter.load(@sampled) { return none }
   fill = try @fitter.graded(try @fitter.straight(), 2)
   if @sampled.admit(fill) { fill } else { none }
+}
+
+// A gradient may pass for a cell that has a low edge in it, but would join two flat regions.
+fn is_two_flats(colors: [Rgb]) -> Bool {
+  other = colors.first_where(color => color != colors[0]) else return false
+  pixel.distance(colors[0], other) > flat_edge_levels
+    and colors.all(color => color == colors[0] or color == other)
 }
 
 // Tries the closest guess first, and the others if that one gets nowhere.

@@ -67,6 +67,17 @@ test "noise is coded the same, at any tolerance" (
   _ = expect_same(wandering(size, 3, noise, edit rng), wandering(size, 4, noise, edit rng), format)
 }
 
+test "checks are coded the same, however close their colors" (width: Narrow, seed: u64) {
+  var rng = random.new(seed)
+  (size, gap, left, top) = (1 + rng.below(12), rng.below(20), rng.below(12), rng.below(12))
+  colors = List.filled_by(3 * width * 20, at => {
+    u8(100 + ((left + at / 3 % width) / size + (top + at / 3 / width) / size) % 2 * gap)
+  })
+
+  format = Format { width, rows: 20, tolerance: u8(rng.below(4)) }
+  _ = expect_same(colors, List.filled(4 * width * 20, u8(0)), format)
+}
+
 test "damaged strips are drawn or refused the same" (seed: u64) {
   format = Format { width: 70, rows: 20, tolerance: 2 }
   coded = expect_same_panel(format.width, format.rows, format.tolerance, seed)

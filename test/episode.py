@@ -47,8 +47,8 @@ for at, alpha in enumerate(ink[3::4]):
         if alpha == 255:
             scribbled[3 * at + channel] = rng.randrange(256)
 
-# The limits on size are a tenth or so above what the page takes, to catch a fit that gets worse.
-for tolerance, max_color_bytes in [(0, 200_000), (8, 4_700), (2, 13_500)]:
+# The limits on size are about 1% above what the page takes, to catch a fit that gets worse.
+for tolerance, max_color_bytes in [(0, 178_383), (1, 18_883), (4, 7_118), (8, 4_263), (2, 12_477)]:
     run(f"encode colors.ppm ink.pam -t {tolerance} -o page.cmf")
     assert worst_error(run("decode page.cmf -o -"), page, 0, HEIGHT) <= tolerance
     assert run("decode page.cmf --layer ink -o -") == ink_header + ink

@@ -21,6 +21,10 @@ const max_speck = 3
 // Neighbors that differ by more than this many levels have an edge between them.
 const edge_levels = 16
 
+// Beside a flat color, it only takes more than this. No color passes for both sides of such an edge
+// at the usual tolerance, and brushwork that's so steep is seldom flat.
+const flat_edge_levels = 4
+
 const max_rounds = 16
 
 // `owners` has an index into `fills` for each pixel, or `tracing.nobody`. The first fill is paper.
@@ -64,14 +68,14 @@ fn is_worth_keeping(region: Region, targets: [Target], width: Int) -> Bool {
   var spans = copy region.spans, loose_ends = 0
   spans.sort_by_int(span => span.start(width))
   for index, span in spans {
-    (start, end) = (span.start(width), span.end(width))
+    row = targets[span.y * width..][..width]
     if span.left > 0 and not (index > 0 and is_speck_between(spans[index - 1], span)) {
-      loose_ends += Int(is_smooth(targets[start], targets[start - 1]))
+      loose_ends += Int(is_smooth(row, span.left))
     }
 
     if span.right < width
         and not (spans.get(index + 1) is some(next) and is_speck_between(span, next)) {
-      loose_ends += Int(is_smooth(targets[end - 1], targets[end]))
+      loose_ends += Int(is_smooth(row, span.right))
     }
   }
 
@@ -83,14 +87,26 @@ fn is_speck_between(first: Span, second: Span) -> Bool {
   first.y == second.y and second.left - first.right <= max_speck
 }
 
-fn is_smooth(inside: Target, outside: Target) -> Bool {
-  outside.window != pixel.any_color and pixel.distance(inside.color, outside.color) <= edge_levels
+// Whether there's neither ink nor an edge between the pixel at `x` and the one before it.
+fn is_smooth(row: [Target], x: Int) -> Bool {
+  step = step_before(row, x) else return false
+  has_flat_side = [x - 1, x + 1].any(side => (step_before(row, side) else 0) == 0)
+  step <= if has_flat_side { flat_edge_levels } else { edge_levels }
+}
+
+// Returns none unless both pixels are in the row and their colors matter.
+fn step_before(row: [Target], x: Int) -> Int? {
+  (before, after) = (try row.get(x - 1), try row.get(x))
+  if before.window == pixel.any_color or after.window == pixel.any_color { return none }
+  pixel.distance(before.color, after.color)
 }
 
 // A fill that's fitted to part of a gradient passes a little way beyond that part. So fitting and
 // flooding take turns, until the region stops growing.
 fn grow(edit flooder: Flooder, cell: [Span], targets: [Target], width: Int) -> Region? {
-  var region = flooded(edit flooder, try first_fill(fit.samples(cell, targets, width)), cell)
+  first = try first_fill(fit.samples(cell, targets, width))
+  if first is not :flat(_) and is_two_flats(cell, targets, width) { return none }
+  var region = flooded(edit flooder, first, cell)
   for _ in 0..max_rounds {
     samples = fit.samples_along(region.fill, region.spans, targets, width)
     region = larger(edit flooder, region, samples) else break
@@ -103,6 +119,14 @@ fn first_fill(samples: [Sample]) -> Fill? {
   if fit.flat(samples) is some(color) { return :flat(color) }
   (fill, _) = try fit.graded(samples, try (try fit.shading(samples)).straight(), 2)
   if samples.all(sample => sample.admits(fill)) { fill } else { none }
+}
+
+// A gradient may pass for a cell that has a low edge in it, but would join two flat regions.
+fn is_two_flats(cell: [Span], targets: [Target], width: Int) -> Bool {
+  colors =
+    cell.flat_map(span => targets[span.start(width)..span.end(width)].map(each => each.color))
+  [first, second] = Set.of(colors).keys() else return false
+  pixel.distance(first, second) > flat_edge_levels
 }
 
 // Tries the closest guess first, and the others if that one gets nowhere.
