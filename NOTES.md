@@ -49,8 +49,8 @@
 - If something that isn't an old slice, such as a folder, has a new slice's name, the run exits with 3.
 - `--slice-rows` is refused with 2 if the coded file is one of the old slices.
 - A new slice keeps the permissions of the file that had its name.
-- The old slices stay until all the new ones are drawn, so the disk needs room for both. A run that fails removes the folder if it made it.
-- While slices are drawn, the folder has two hidden ones, .comicfill-new and .comicfill-old. A run that's interrupted or killed may leave them, and a folder that it made, as may one that can't remove them once the new slices are in place, which says so and exits with 0. The next run that succeeds removes the hidden ones.
+- The old slices stay until all the new ones are drawn, so the disk needs room for both. A run that fails removes the folder if it made it, but one that's interrupted doesn't.
+- While slices are drawn, the folder has two hidden ones, .comicfill-new and .comicfill-old. A run that's interrupted or killed may leave them, as may one that can't remove them once the new slices are in place, which says so and exits with 0. The next run that succeeds removes them.
 - Ctrl-\ and a limit on CPU time are ignored while slices are swapped, as Ctrl-C is. After a forced kill there, the folder never has a mix of two sets, and part of a set lacks its first slice.
 - If the folder is renamed during a run, or a link to it is moved, the slices go to the folder that the run opened. If that happens just as it's opened, the run may exit with 3 and change nothing. A folder that a failing run made is left if it has been renamed.
 - Runs that draw slices into the same folder take turns, by locking it. A disk that has no locks counts as one that can't be written.
