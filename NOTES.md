@@ -44,7 +44,7 @@
 - If something that isn't an old slice, such as a folder, has a new slice's name, the run exits with 3.
 - A new slice keeps the permissions of the file that had its name.
 - The new slices are drawn in the hidden folder .comicfill-new, and the old ones are then put aside in .comicfill-old, so the disk needs room for both. A run that's stopped may leave those two, as may one that can't remove them once the new slices are in place, which says so and exits with 0. The next run that succeeds removes them.
-- Once the swap has begun, Ctrl-C, Ctrl-\, a plain `kill`, a hangup and a limit on CPU time are ignored, and the run finishes. After a forced kill there, the folder never has a mix of two sets, and part of a set lacks its first slice.
+- Once the swap has begun, Ctrl-C, Ctrl-\, a plain `kill`, a hangup and a limit on CPU time are ignored, and the run finishes with 0. After a forced kill there, the folder never has a mix of two sets, and part of a set lacks its first slice.
 - A run that fails removes the folder if it made it, unless that has been renamed.
 - If the folder is renamed during a run, or a link to it is moved, the slices go to the folder that the run opened. If that happens just as it's opened, the run may exit with 3 and change nothing.
 - Runs that draw slices into the same folder take turns, by locking it. A disk that has no locks counts as one that can't be written.
