@@ -1,8 +1,8 @@
 // Where each fill goes. A border is a line that runs down the strip in straight steps, with a fill
 // on its right. Each row starts as paper, and changes to a border's fill where it meets one.
 import ./blocks
-import ./netpbm { Width }
 import ./range_coder { Damaged, Decoder, Encoder, NumberOdds, Odds }
+import ./raster { Width }
 import ./reading_order { Placed }
 
 pub data Step { across: Int, down: Int } where down >= 1

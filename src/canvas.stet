@@ -4,7 +4,7 @@ import ./blocks { lanes }
 import ./borders { Run }
 import ./brush { Brush }
 import ./fill { Fill }
-import ./netpbm { Width }
+import ./raster { Width }
 
 pub const band_rows = 8
 

@@ -8,10 +8,10 @@ import ./borders { Border, Run, Span }
 import ./canvas { Canvas }
 import ./choice
 import ./fill { Fill }
-import ./netpbm { Width }
 import ./patches { Patcher }
 import ./pixel { Rgb }
 import ./range_coder { Damaged, Decoder, Encoder }
+import ./raster { Width }
 import ./regions
 import ./targets { Targets }
 import ./tracing
@@ -128,7 +128,7 @@ pub inline fn Drawing.paint(self, width: Width, rows: u16) -> List<Rgb> {
     }
   }
 
-  netpbm.to_rgb(bytes, :rgb)
+  raster.to_rgb(bytes, :rgb)
 }
 
 // Decodes a band of rows at a time.
@@ -196,7 +196,7 @@ pub fn decode(bytes: [u8], width: Width, rows: u16, tolerance: u8) -> Decoded fa
   }
 
   Decoded {
-    pixels: netpbm.to_rgb(pixels, :rgb),
+    pixels: raster.to_rgb(pixels, :rgb),
     drawing: reader.drawing,
     patch_count: reader.patch_count,
   }

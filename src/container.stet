@@ -11,7 +11,7 @@
 // A frame's checksum is the CRC-32 of the header's fields, the strip's number in 4 bytes, the two
 // sizes, the colors and the ink. So a frame that turns up in the wrong place is refused too.
 import crc
-import ./netpbm { Height, Width }
+import ./raster { Height, Width }
 import ./strip { Coded, Format, Rows }
 
 const magic = "CMF1"

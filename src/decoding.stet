@@ -1,13 +1,13 @@
 // Decodes an episode into a picture or its slices, a few strips at a time.
 import io
 import ./files { BadInput, Episode }
-import ./netpbm
 import ./output { Target }
 import ./pipeline
+import ./raster
 import ./report
 import ./strip { Coded, Format, Rows, View }
 
-pub table Layer | layout: netpbm.Layout {
+pub table Layer | layout: raster.Layout {
   page          | :rgb
   colors        | :rgb
   ink           | :rgb_alpha
@@ -85,7 +85,7 @@ fn draw(edit out: List<u8>, coded: Coded, format: Format, layer: Layer, view: Vi
     :ink => strip.add_ink(edit out, coded.ink, format, view)
     :regions => {
       map = report.region_map(strip.decode_colors(coded.colors, format), format)
-      out.extend(netpbm.from_rgb(map[view.top * format.width..view.bottom * format.width]))
+      out.extend(raster.from_rgb(map[view.top * format.width..view.bottom * format.width]))
     }
   }
 }

@@ -2,8 +2,8 @@
 import io
 import ./container { Header }
 import ./files { BadInput }
-import ./netpbm
 import ./pipeline
+import ./raster
 import ./stack { Band, Stack }
 import ./strip { Rows }
 
@@ -87,8 +87,8 @@ pub fn write(
       :file(out, :plain(header.bytes())),
       Buffers {},
       (take raw, edit buffers, edit bytes) => {
-        stack.load(take raw.colors, color_file, edit buffers.colors, netpbm.make_rgb)
-        stack.load(take raw.ink, ink_file, edit buffers.ink, netpbm.make_rgb_alpha)
+        stack.load(take raw.colors, color_file, edit buffers.colors, raster.make_rgb)
+        stack.load(take raw.ink, ink_file, edit buffers.ink, raster.make_rgb_alpha)
         coded = strip.encode(edit buffers.colors, buffers.ink, header.format_of(raw.number))
         bytes.extend(container.frame(header, u32(raw.number), coded))
       },

@@ -4,6 +4,7 @@ import ./container
 import ./netpbm
 import ./png/problem { Problem }
 import ./png/reading as png
+import ./raster
 import ./strip { Coded }
 
 // A file that can be read, but doesn't hold what it should.
@@ -13,7 +14,7 @@ pub data BadInput { file: Text, reason: Text }
 pub type Picture {
   reader: io.Reader,
   decoder: png.Decoder? = none,
-  pub readonly header: netpbm.Header,
+  pub readonly header: raster.Header,
   pub readonly can_seek: Bool,
   pub readonly rows_left: Int,
 }

@@ -6,11 +6,11 @@
 part proofs/ink
 
 import masks
-import ./netpbm { Width }
 import ./pixel { byte_at }
 import ./range_coder {
   Damaged, Decoder, Encoder, Interval, NumberOdds, Odds, put_bit, put_ones, put_signed,
 }
+import ./raster { Width }
 
 const chunk_size = 16
 

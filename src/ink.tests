@@ -7,7 +7,7 @@ type Narrow = Int where 1 <= it <= 40
 const clear = Rgba { color: [0, 0, 0], alpha: 0 }
 
 fn expect_exact(ink: [Rgba], width: Narrow) {
-  bytes = netpbm.from_rgba(ink)
+  bytes = raster.from_rgba(ink)
   coded = encode(bytes, width)
   expect decode(coded, width, ink.size / width) == bytes
   expect coded == plain.encode(ink, width)
@@ -31,11 +31,11 @@ test "an empty strip and a ruled one take a few bytes" {
   expect encode(List.filled(4 * 800 * 64, u8(0)), 800).size < 10
   ruled =
     List.filled_by(800 * 64, at => Rgba { ..clear, alpha: if at % 800 < 3 { 255 } else { 0 } })
-  expect encode(netpbm.from_rgba(ruled), 800).size < 20
+  expect encode(raster.from_rgba(ruled), 800).size < 20
 }
 
 test "any bytes are decoded or refused" (bytes: List<u8>, width: Narrow) {
   expect (decode(bytes, width, 3).size catch Damaged {} { 12 * width }) == 12 * width
   expect (decode(bytes, width, 3) catch _ { [] })
-    == (netpbm.from_rgba(plain.decode(bytes, width, 3)) catch _ { [] })
+    == (raster.from_rgba(plain.decode(bytes, width, 3)) catch _ { [] })
 }

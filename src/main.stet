@@ -5,9 +5,9 @@ import ./decoding { Layer }
 import ./encoding
 import ./files { BadInput }
 import ./links { Home, LinksOut }
-import ./netpbm { Height }
 import ./output { Output, PictureFormat }
 import ./png/chunks
+import ./raster { Height }
 import ./report
 import ./slice_folder
 import ./slicing { Slicing }
@@ -88,7 +88,7 @@ fn decode(file: cli.FileOrDash, options: Decode) {
 
   bottom = min(top + (options.rows else height), height)
   (width, layer) = (episode.header.width, options.layer)
-  whole = netpbm.Header { width, height: bottom - top, layout: layer.layout }
+  whole = raster.Header { width, height: bottom - top, layout: layer.layout }
   if options.slice_rows is some(slice_rows) {
     (slicing, format) = (Slicing { whole, slice_rows }, options.format else :png)
     refuse_too_tall(slicing.header_of(0), format, "fewer --slice-rows")
@@ -108,7 +108,7 @@ fn folder_in(options: Decode) -> Path {
   options.out.path() else fail BadRequest { reason: "--slice-rows needs a folder for --out, not -" }
 }
 
-fn refuse_too_tall(picture: netpbm.Header, format: PictureFormat, remedy: Str) {
+fn refuse_too_tall(picture: raster.Header, format: PictureFormat, remedy: Str) {
   if format is :png and picture.height > chunks.max_number {
     fail BadRequest { reason: "a PNG can't have more than 2,147,483,647 rows, so use {remedy}" }
   }

@@ -8,6 +8,7 @@ import server/scenarios {
 import sim
 import unix { SignalKind }
 import ./container
+import ./netpbm
 import ./png/reading as png
 
 // A picture 2 wide and 5 tall, whose ink is clear, half and solid in turn.
@@ -265,7 +266,7 @@ test "some rows of any layer are those rows of the whole" with scenarios {
     for top in 0..5 {
       for rows in 1..=5 - top {
         expect run_command("{draw_it} -o view --from {top} --rows {rows}") == CommandResult {}
-        head = netpbm.Header { width: 2, height: rows, layout: layer.layout }.text()
+        head = netpbm.head(raster.Header { width: 2, height: rows, layout: layer.layout })
         expect contents("view") == concat([head, all[top * row_size..][..rows * row_size]])
       }
     }
@@ -324,7 +325,7 @@ test "info and the region map show each kind of fill" with scenarios {
     expect sizes.sum() == contents("coded").size - container.header_size - container.frame_head_size
 
     expect run_command("decode coded -o map --layer regions") == CommandResult {}
-    map = netpbm.to_rgb(contents("map").last_items(3 * 32 * 64), :rgb)
+    map = raster.to_rgb(contents("map").last_items(3 * 32 * 64), :rgb)
     expect [0, 16, 32, 48, 60].map(y => map[32 * y + 3])
       == [[182, 182, 182], [85, 124, 182], [165, 135, 59], [255, 255, 255], [220, 30, 90]]
   })
@@ -556,7 +557,7 @@ fn expect_png_like_netpbm(options: Str) {
   expect run_command("decode coded {options} -o view.png") == CommandResult {}
   expect run_command("decode coded {options} -o view.pam") == CommandResult {}
   (header, pixels) = png.pixels_in(contents("view.png"))
-  expect concat([header.text(), pixels]) == contents("view.pam")
+  expect concat([netpbm.head(header), pixels]) == contents("view.pam")
 }
 
 test "a PNG of any rows of any layer has the pixels that Netpbm does" with scenarios {
@@ -634,7 +635,7 @@ fn expect_slices(options: Str, slice_rows: Int) {
   var as_netpbm = Map<Text, List<u8>>(), as_png = Map<Text, List<u8>>()
   for rows in contents("view")[header_size..].chunks(slice_rows * row_size) {
     number = (as_png.size + 1).zero_pad(3)
-    slice = concat([netpbm.Header { ..whole, height: rows.size / row_size }.text(), rows])
+    slice = concat([netpbm.head(raster.Header { ..whole, height: rows.size / row_size }), rows])
     as_netpbm["{number}.{if options.contains("ink") { "pam" } else { "ppm" }}"] = slice
     as_png["{number}.png"] = slice
   }
@@ -645,7 +646,7 @@ fn expect_slices(options: Str, slice_rows: Int) {
   expect run_command("decode coded {cut}") == CommandResult {}
   expect as_png == Map.of(files_in("up.ppm").entry_list(), file => {
     (header, pixels) = png.pixels_in(file.value)
-    (file.key, concat([header.text(), pixels]))
+    (file.key, concat([netpbm.head(header), pixels]))
   })
 }
 

@@ -1,25 +1,19 @@
 // Netpbm pictures with 8 bits a channel: PGM (P5), PPM (P6) and PAM (P7). After a short text
 // header, they're just rows of pixels, so they can be read and written a strip at a time.
-import ./pixel { Rgb, Rgba }
+import ./raster { Header, Height, Layout, Width }
 
-// These are the sizes that a coded file's header has room for.
-pub type Width = Int where 1 <= it <= 0xffff
-pub type Height = Int where 1 <= it <= 0xffff_ffff
-
-pub table Layout | channels: Int | has_alpha: Bool | tuple_type: Str {
-  gray           | 1             | false           | "GRAYSCALE"
-  gray_alpha     | 2             | true            | "GRAYSCALE_ALPHA"
-  rgb            | 3             | false           | "RGB"
-  rgb_alpha      | 4             | true            | "RGB_ALPHA"
+table tuple_type(layout: Layout) -> Str {
+  :gray       => "GRAYSCALE"
+  :gray_alpha => "GRAYSCALE_ALPHA"
+  :rgb        => "RGB"
+  :rgb_alpha  => "RGB_ALPHA"
 }
-
-pub data Header { width: Width, height: Height, layout: Layout }
 
 pub table Problem | message: Str {
   not_netpbm      | "it isn't a binary PGM, PPM or PAM picture, or a PNG"
   cut_short       | "the picture is cut short"
   bad_header      | "the picture's header is malformed"
-  bad_size        | "a picture has to be 1 to 65,535 pixels wide, and 1 to 4,294,967,295 tall"
+  bad_size        | raster.size_rule
   not_8_bits      | "only pictures with 8 bits a channel (MAXVAL 255) can be read"
   bad_layout      | "only gray and RGB pictures, with or without alpha, can be read"
 }
@@ -71,7 +65,7 @@ fn parse_pam_header(edit words: Words) -> Header fails Problem {
 }
 
 fn layout_named(name: [u8]) -> Layout fails Problem {
-  Layout.all.first_where(layout => layout.tuple_type.bytes == name) else fail :bad_layout
+  Layout.all.first_where(layout => tuple_type(layout).bytes == name) else fail :bad_layout
 }
 
 fn checked_header(width: Int, height: Int, max_level: Int, layout: Layout) -> Header fails Problem {
@@ -106,74 +100,9 @@ fn Words.peek(self) -> u8 fails Problem { @bytes.get(@at) else fail :cut_short }
 fn Words.number(edit self) -> Int fails Problem { @next().to_int() else fail :bad_header }
 
 // A picture that every viewer opens is preferred, so RGB is written as a PPM.
-pub fn Header.text(self) -> Text {
-  if @layout is :rgb { return "P6\n{@width} {@height}\n255\n" }
-  "P7\nWIDTH {@width}\nHEIGHT {@height}\nDEPTH {@layout.channels}\nMAXVAL 255\n"
-    + "TUPLTYPE {@layout.tuple_type}\nENDHDR\n"
-}
-
-// Whether every pixel hides what's beneath it.
-pub fn is_solid(bytes: [u8], layout: Layout) -> Bool {
-  if not layout.has_alpha { return true }
-  for at in layout.channels - 1..bytes.size by layout.channels {
-    if bytes[at] != pixel.solid { return false }
-  }
-
-  true
-}
-
-pub fn make_rgb(edit bytes: List<u8>, layout: Layout) {
-  if layout is not :rgb { bytes = from_rgb(to_rgb(bytes, layout)) }
-}
-
-pub fn make_rgb_alpha(edit bytes: List<u8>, layout: Layout) {
-  if layout is not :rgb_alpha { bytes = from_rgba(to_rgba(bytes, layout)) }
-}
-
-pub fn to_rgba(bytes: [u8], layout: Layout) -> List<Rgba> {
-  claim if layout is :rgb_alpha {
-    result.size == bytes.size / 4
-      and every at, paint in result { paint == pixel.rgba_at(bytes, at) }
-  }
-
-  count = bytes.size / layout.channels
-  match layout {
-    :gray => bytes.map(level => Rgba { color: [level; 3], alpha: pixel.solid })
-    :gray_alpha =>
-      List.filled_by(count, i => Rgba { color: [bytes[2 * i]; 3], alpha: bytes[2 * i + 1] })
-    :rgb => List.filled_by(count, i => Rgba { color: rgb_at(bytes, 3 * i), alpha: pixel.solid })
-    :rgb_alpha =>
-      List.filled_by(count, i => Rgba { color: rgb_at(bytes, 4 * i), alpha: bytes[4 * i + 3] })
-  }
-}
-
-// Wherever the picture is transparent, white paper shows through.
-pub fn to_rgb(bytes: [u8], layout: Layout) -> List<Rgb> {
-  claim if layout is :rgb {
-    result.size == bytes.size / 3 and every at, color in result { color == pixel.rgb_at(bytes, at) }
-  }
-
-  if layout is :rgb {
-    return List.filled_by(bytes.size / 3, i => rgb_at(bytes, 3 * i))
-  }
-
-  to_rgba(bytes, layout).map(paint => pixel.composite(pixel.paper, paint))
-}
-
-inline fn rgb_at(bytes: [u8], at: Int) -> Rgb { [bytes[at], bytes[at + 1], bytes[at + 2]] }
-
-pub fn from_rgb(pixels: [Rgb]) -> List<u8> {
-  var bytes = List.filled(3 * pixels.size, u8(0))
-  for i, color in pixels { bytes[3 * i..3 * i + 3].copy_from(color) }
-  bytes
-}
-
-pub fn from_rgba(pixels: [Rgba]) -> List<u8> {
-  var bytes = List.filled(4 * pixels.size, u8(0))
-  for i, paint in pixels {
-    bytes[4 * i..4 * i + 3].copy_from(paint.color)
-    bytes[4 * i + 3] = paint.alpha
-  }
-
-  bytes
+pub fn head(header: Header) -> Text {
+  Header { width, height, layout } = header
+  if layout is :rgb { return "P6\n{width} {height}\n255\n" }
+  "P7\nWIDTH {width}\nHEIGHT {height}\nDEPTH {layout.channels}\nMAXVAL 255\n"
+    + "TUPLTYPE {tuple_type(layout)}\nENDHDR\n"
 }

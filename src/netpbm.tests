@@ -11,7 +11,7 @@ test "a first pixel that looks like a blank or a comment isn't skipped" {
 }
 
 test "a header that's written reads back" (header: Header) {
-  expect parse_header(header.text()) == (header, header.text().size)
+  expect parse_header(head(header)) == (header, head(header).size)
 }
 
 test "a header that's cut short asks for more" {
@@ -28,15 +28,4 @@ test "pictures that can't be read exactly are refused" {
   expect parse_header(pam.replace("RGB_ALPHA", "CMYK")) fails :bad_layout
   expect parse_header(pam.replace("DEPTH 4", "DEPTH 3")) fails :bad_header
   expect parse_header(pam.replace("HEIGHT 2", "")) fails :bad_header
-}
-
-test "gray is spread over the channels, and transparent color shows paper" {
-  expect to_rgba([7, 9], :gray_alpha) == [Rgba { color: [7, 7, 7], alpha: 9 }]
-  expect to_rgb([7], :gray) == [[7, 7, 7]]
-  expect to_rgb([1, 2, 3, 255, 1, 2, 3, 0], :rgb_alpha) == [[1, 2, 3], [255, 255, 255]]
-}
-
-test "pixels that are written read back" (colors: List<Rgb>, ink: List<Rgba>) {
-  expect to_rgb(from_rgb(colors), :rgb) == colors
-  expect to_rgba(from_rgba(ink), :rgb_alpha) == ink
 }

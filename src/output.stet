@@ -1,7 +1,8 @@
 // How the bytes of the pipeline's jobs make up a file, or a folder of slices.
 import io
-import ./netpbm { Header }
+import ./netpbm
 import ./png/writing as png
+import ./raster { Header }
 import ./slice_folder { Drafts }
 import ./slicing { Ending, Slicing }
 import ./zlib/adler
@@ -14,7 +15,7 @@ pub type Output = plain(head: List<u8>) | png(Header)
 pub fn Output.of(picture: Header, format: PictureFormat) -> Output {
   match format {
     :png => :png(picture)
-    :netpbm => :plain(picture.text().into_bytes())
+    :netpbm => :plain(netpbm.head(picture).into_bytes())
   }
 }
 

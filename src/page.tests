@@ -1,5 +1,5 @@
 import random
-import ./netpbm
+import ./raster
 
 test "a row is inked as each of its pixels would be" (width: u8, inked_in_256: u8, seed: u32) {
   var rng = random.new(seed)
@@ -8,9 +8,9 @@ test "a row is inked as each of its pixels would be" (width: u8, inked_in_256: u
   })
 
   var colors = List.filled_by(3 * Int(width), _ => u8(rng.below(256)))
-  (under, over) = (netpbm.to_rgb(colors, :rgb), netpbm.to_rgba(ink, :rgb_alpha))
+  (under, over) = (raster.to_rgb(colors, :rgb), raster.to_rgba(ink, :rgb_alpha))
   lay_ink(edit colors, ink)
-  expect netpbm.to_rgb(colors, :rgb)
+  expect raster.to_rgb(colors, :rgb)
     == List.filled_by(width, x => pixel.composite(under[x], over[x]))
 }
 
@@ -31,8 +31,8 @@ test "blocks look alike only if each of their pixels does" (
     }
   }
 
-  (one, other) = (netpbm.to_rgb(first, :rgb), netpbm.to_rgb(second, :rgb))
-  over = netpbm.to_rgba(ink, :rgb_alpha)
+  (one, other) = (raster.to_rgb(first, :rgb), raster.to_rgb(second, :rgb))
+  over = raster.to_rgba(ink, :rgb_alpha)
   alike = List.filled_by(width, x => pixel.looks_alike(one[x], other[x], over[x], tolerance))
   expect looks_alike(blocks.split(first), blocks.split(second), ink, tolerance)
     == not alike.has(false)

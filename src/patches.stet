@@ -7,9 +7,9 @@ import masks
 import cpu/simd512
 import ./blocks { block_bytes, lanes }
 import ./canvas { Canvas }
-import ./netpbm { Width }
 import ./pixel { Rgb }
 import ./range_coder { Damaged, Decoder, Encoder, NumberOdds, Odds }
+import ./raster { Width }
 import ./targets { Targets }
 
 const tile_size = canvas.band_rows

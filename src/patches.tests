@@ -19,7 +19,7 @@ fn canvas_of(fills: [Rgb], width: Width) -> Canvas {
 }
 
 fn add_band(edit pixels: List<Rgb>, band: Canvas) {
-  for y in band.top..band.bottom { pixels.extend(netpbm.to_rgb(band.row(y), :rgb)) }
+  for y in band.top..band.bottom { pixels.extend(raster.to_rgb(band.row(y), :rgb)) }
 }
 
 // Returns what a reader sees, and the number of patches.

@@ -1,12 +1,12 @@
 // Holds the coder to the bytes and the pixels of the plain one in src/plain.
 import random
 import /bench/panels
-import ./netpbm
 import ./plain/strip as plain
+import ./raster
 import ./strip { Coded, Format }
 
 fn expect_same(colors: [u8], ink: [u8], format: Format) -> Coded {
-  (color_pixels, ink_pixels) = (netpbm.to_rgb(colors, :rgb), netpbm.to_rgba(ink, :rgb_alpha))
+  (color_pixels, ink_pixels) = (raster.to_rgb(colors, :rgb), raster.to_rgba(ink, :rgb_alpha))
   coded = strip.encode_copy(copy colors, ink, format)
   expect coded == plain.encode(color_pixels, ink_pixels, format)
   expect_same_page(coded, format)
@@ -16,7 +16,7 @@ fn expect_same(colors: [u8], ink: [u8], format: Format) -> Coded {
 // Both draw the same page, or both refuse it.
 fn expect_same_page(coded: Coded, format: Format) {
   page = strip.decode_page(coded, format) catch _ { [] }
-  expect page == (netpbm.from_rgb(plain.decode_page(coded, format)) catch _ { [] })
+  expect page == (raster.from_rgb(plain.decode_page(coded, format)) catch _ { [] })
 }
 
 // Some rows from the middle of a panel.

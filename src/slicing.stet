@@ -1,5 +1,5 @@
 // How a picture is cut into slices for uploading, and what they're called.
-import ./netpbm { Header, Height }
+import ./raster { Header, Height }
 
 // Slices are counted from 0 here, and from 1 in their names.
 pub data Slicing { whole: Header, slice_rows: Height }

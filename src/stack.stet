@@ -3,7 +3,7 @@
 import io
 import ./files { BadInput, Picture, Piece }
 import ./links { Home, LinksOut }
-import ./netpbm { Height, Layout, Width }
+import ./raster { Height, Layout, Width }
 import ./slices
 
 // What the command line names as a layer. A picture with no path is standard input.
@@ -43,7 +43,7 @@ pub fn Input.open_source(self) -> io.File? {
   files.open_source(path)
 }
 
-data Slice { path: Path, name: Text, header: netpbm.Header }
+data Slice { path: Path, name: Text, header: raster.Header }
 
 // `picture` is the one that's being read, and `below` has the rest, with the next one last.
 pub type Stack {
@@ -77,7 +77,7 @@ fn open_folder(folder: Path, names: [Text]) -> Stack {
     }
 
     height = Height.of(height + slice.header.height)
-      else fail BadInput { file: name, reason: netpbm.Problem.bad_size.message }
+      else fail BadInput { file: name, reason: raster.size_rule }
     below.push(Slice { path, name: slice.name(), header: slice.header })
   }
 
@@ -112,8 +112,8 @@ pub fn Stack.next_rows(edit self, rows: Int) -> List<Band> {
 pub fn Stack.is_solid(edit self, bands: [Band]) -> Bool {
   for band in bands {
     is_solid = match band.piece {
-      :held(bytes) => netpbm.is_solid(bytes, band.layout)
-      :stored(at, size) => netpbm.is_solid(@picture.read_stored(at, size), band.layout)
+      :held(bytes) => raster.is_solid(bytes, band.layout)
+      :stored(at, size) => raster.is_solid(@picture.read_stored(at, size), band.layout)
     }
 
     if not is_solid { return false }

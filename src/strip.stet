@@ -6,10 +6,10 @@ import ./blocks
 import ./borders
 import ./color_layer
 import ./ink as ink_layer
-import ./netpbm { Width }
 import ./page
 import ./pixel { Rgb, Rgba, rgb_at, rgba_at }
 import ./range_coder { Damaged }
+import ./raster { Width }
 import ./targets { Targets }
 import ./visible
 
@@ -34,8 +34,8 @@ pub fn encode(edit colors: List<u8>, ink: [u8], format: Format) -> Coded {
   // With the ink on top, every pixel is within the tolerance.
   claim looks_alike(
     decode_colors(result.colors, format).pixels,
-    netpbm.to_rgb(old colors, :rgb),
-    netpbm.to_rgba(ink, :rgb_alpha),
+    raster.to_rgb(old colors, :rgb),
+    raster.to_rgba(ink, :rgb_alpha),
     format.tolerance,
   )
 
@@ -55,8 +55,8 @@ pub fn encode_copy(colors: List<u8>, ink: [u8], format: Format) -> Coded {
   claim decode_ink(result.ink, format) == ink
   claim looks_alike(
     decode_colors(result.colors, format).pixels,
-    netpbm.to_rgb(colors, :rgb),
-    netpbm.to_rgba(ink, :rgb_alpha),
+    raster.to_rgb(colors, :rgb),
+    raster.to_rgba(ink, :rgb_alpha),
     format.tolerance,
   )
 

@@ -10,13 +10,13 @@ fn plain_level(under: u8, ink: Rgba, channel: Int) -> F64 {
 }
 
 fn encode_pixels(colors: [Rgb], ink: [Rgba], format: Format) -> Coded {
-  encode_copy(netpbm.from_rgb(colors), netpbm.from_rgba(ink), format)
+  encode_copy(raster.from_rgb(colors), raster.from_rgba(ink), format)
 }
 
 fn expect_faithful(colors: [Rgb], ink: [Rgba], format: Format) -> Coded {
   coded = encode_pixels(colors, ink, format)
-  expect decode_ink(coded.ink, format) == netpbm.from_rgba(ink)
-  shown = netpbm.to_rgb(decode_page(coded, format), :rgb)
+  expect decode_ink(coded.ink, format) == raster.from_rgba(ink)
+  shown = raster.to_rgb(decode_page(coded, format), :rgb)
   expect shown.size == colors.size
 
   var worst = 0.0
@@ -41,7 +41,7 @@ test "any pixels come back within tolerance" (all: List<Spot>, width: Narrow, to
 test "the check refuses a level too far, and missing pixels" {
   format = Format { width: 2, rows: 1, tolerance: 2 }
   ink: [u8; 8] = [0, 0, 0, 0, 0, 0, 0, 255]
-  coded = encode_pixels([[10; 3]; 2], netpbm.to_rgba(ink, :rgb_alpha), format)
+  coded = encode_pixels([[10; 3]; 2], raster.to_rgba(ink, :rgb_alpha), format)
   [red, green, blue] = decode_colors(coded.colors, format).pixels[0]
   near = Targets([red + 2, green - 2, blue, 99, 99, 99], ink, 2, 2)
   far = Targets([red, green, blue + 3, 10, 10, 10], ink, 2, 2)

@@ -7,8 +7,8 @@ import cpu/simd512
 import ./blocks { Planes, block_bytes, color_in, has_lane, lane_of, lanes, rank }
 import ./borders { Span }
 import ./brush { Brush }
-import ./netpbm { Width }
 import ./pixel { Rgb, Rgba, Window, rgb_at, rgba_at }
+import ./raster { Width }
 import ./visible { ink_in_lane, stored_color }
 
 // Most windows are just the tolerance on each side of the color. The exceptions are the pixels that
@@ -558,5 +558,5 @@ pub inline fn Targets.is_choosy(self, x: u16, y: u16) -> Bool { has_lane(@choosy
 
 // For a picture that's given a pixel at a time.
 pub fn of_pixels(colors: [Rgb], ink: [Rgba], width: Width, tolerance: u8) -> Targets {
-  Targets(netpbm.from_rgb(colors), netpbm.from_rgba(ink), width, tolerance)
+  Targets(raster.from_rgb(colors), raster.from_rgba(ink), width, tolerance)
 }

@@ -5,8 +5,8 @@ part proofs/visible
 import masks
 import cpu/simd512
 import ./blocks { block_bytes, lanes }
-import ./netpbm { Width }
 import ./pixel { Rgb, Rgba, byte_at, rgb_at, rgba_at }
+import ./raster { Width }
 
 // Each row is padded to whole blocks, and each block has its red, green and blue in turn. `colors`
 // has three bytes for each pixel, and `ink` has four. The colors are rearranged in the list that

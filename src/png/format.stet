@@ -1,6 +1,6 @@
 // What a PNG's header, palette and transparency chunk say about its pixels.
-import ../netpbm { Header, Height, Layout, Width }
 import ../pixel { Rgb, Rgba }
+import ../raster { Header, Height, Layout, Width }
 import ./chunks
 import ./filters { Step }
 import ./problem { Problem }
@@ -70,7 +70,7 @@ fn meaning_of(color_type: ColorType, depth: Depth, palette: [u8]?, transparency:
     (:rgb, some([_, red, _, green, _, blue])) => :all_solid_but([red, green, blue])
     (:rgb | :gray_alpha | :rgb_alpha, none) => :as_stored
     (:indexed, _) => {
-      var colors = netpbm.to_rgba(palette else fail :bad_palette, :rgb)
+      var colors = raster.to_rgba(palette else fail :bad_palette, :rgb)
       if transparency is some(alphas) {
         if alphas.size > colors.size { fail :bad_transparency }
         for index, alpha in alphas { colors[index].alpha = alpha }

@@ -1,7 +1,7 @@
 // Reads a PNG a few rows at a time, from a file or a pipe. The claims say that no bytes can crash
 // any step of that, or keep it busy forever.
 import io
-import ../netpbm { Header }
+import ../raster { Header }
 import ../zlib/inflate { Inflater }
 import ./chunks { Splitter }
 import ./filters { Filter }

@@ -58,7 +58,7 @@ fn pixels_from(take input: io.Reader) -> (Header, List<u8>) {
 test "a picture is read whatever its filters and chunks" (seed: u64) {
   var rng = random.new(seed)
   (width, height, layout) =
-    (1 + rng.below(40), 1 + rng.below(20), each(netpbm.Layout.gray_alpha, :rgb, :rgb_alpha))
+    (1 + rng.below(40), 1 + rng.below(20), each(raster.Layout.gray_alpha, :rgb, :rgb_alpha))
   samples = List.filled_by(width * height * layout.channels, _ => u8(rng.below(256)))
   expect pixels_in(any_png(width, layout.channels, samples, edit rng))
     == (Header { width, height, layout }, samples)

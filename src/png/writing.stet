@@ -1,6 +1,6 @@
 // Writes a PNG in bands of rows that don't depend on each other, so that each can be compressed on
 // its own core, and sent as soon as it's drawn. A file is `head`, the bands, and `tail`.
-import ../netpbm { Header }
+import ../raster { Header }
 import ../zlib/adler
 import ../zlib/deflate
 import ./chunks
