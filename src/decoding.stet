@@ -1,6 +1,7 @@
 // Decodes an episode into a picture or its slices, a few strips at a time.
 import io
-import ./files { BadInput, Episode }
+import ./coded_file { Episode }
+import ./failures { BadInput }
 import ./output { Target }
 import ./pipeline
 import ./raster
@@ -58,7 +59,7 @@ pub fn write(take episode: Episode, layer: Layer, top: Int, bottom: Int, target:
       format = header.format_of(number)
       view = view_of(number * header.strip_rows, format.rows, top, bottom)
       bytes.reserve(format.rows * row_size)
-      draw(edit bytes, coded, format, layer, view) catch _ { fail files.damaged(name, number) }
+      draw(edit bytes, coded, format, layer, view) catch _ { fail coded_file.damaged(name, number) }
     })
   }
 }

@@ -1,7 +1,7 @@
 // Encodes a whole episode, a few strips at a time.
 import io
 import ./container { Header }
-import ./files { BadInput }
+import ./failures { BadInput }
 import ./pipeline
 import ./raster
 import ./stack { Band, Stack }

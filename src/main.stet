@@ -1,9 +1,10 @@
 import cli
 import io
 import system
+import ./coded_file
 import ./decoding { Layer }
 import ./encoding
-import ./files { BadInput }
+import ./failures { BadInput, BadRequest }
 import ./links { Home, LinksOut }
 import ./output { Output, PictureFormat }
 import ./png/chunks
@@ -54,9 +55,6 @@ claim never uses files except [
   io.File.add,
 ]
 
-// A command line that's well formed, but asks for something that can't be done.
-data BadRequest { reason: Text }
-
 fn encode(colors_file: cli.FileOrDash, ink_file: cli.FileOrDash, options: Encode) {
   if colors_file.path() is none and ink_file.path() is none {
     fail BadRequest { reason: "only one layer can come from standard input" }
@@ -80,7 +78,7 @@ fn decode(file: cli.FileOrDash, options: Decode) {
   refuse_link_out(file.path(), options.out.path())
   if options.slice_rows is not none { refuse_removal(file.path(), folder_in(options)) }
   refuse_overwrite(file.path(), options.out.path())
-  episode = files.open_episode(file.path())
+  episode = coded_file.open(file.path())
   (top, height) = (Int(options.from), episode.header.height)
   if top >= height {
     fail BadRequest { reason: "--from is past the last row, which is {height - 1}" }
@@ -120,7 +118,7 @@ fn format_for(name: Str) -> PictureFormat {
 
 fn info(file: cli.FileOrDash) {
   refuse_overwrite(file.path(), none)
-  var episode = files.open_episode(file.path())
+  var episode = coded_file.open(file.path())
   io.write_stdout(report.summary(edit episode))
 }
 

@@ -4,7 +4,7 @@ import cores
 import io
 import queue { Queue, Request, Response }
 import ./container { Header }
-import ./files { BadInput }
+import ./failures { BadInput }
 import ./output { Packed, Target }
 
 // A job has strips of about this many pixels in all, so that handing it out costs little.

@@ -1,7 +1,7 @@
 // Tells an artist where an episode's bytes went.
 import ./borders { Run }
+import ./coded_file { Episode }
 import ./color_layer { Decoded }
-import ./files { Episode }
 import ./fill { Fill }
 import ./pixel { Rgb }
 import ./strip { Format }

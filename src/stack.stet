@@ -1,8 +1,9 @@
 // A layer as a stack of pictures: a single one, or a folder's slices. Only one of them is open at a
 // time, since there may be thousands.
 import io
-import ./files { BadInput, Picture, Piece }
+import ./failures { BadInput }
 import ./links { Home, LinksOut }
+import ./picture_file { Picture, Piece }
 import ./raster { Height, Layout, Width }
 import ./slices
 
@@ -40,7 +41,7 @@ pub fn Input.each_path<E>(self, visit: fn(Path?) fails E) {
 // The file that the cores may read for themselves, if the layer is a single file.
 pub fn Input.open_source(self) -> io.File? {
   :picture(path) = self else return none
-  files.open_source(path)
+  picture_file.open_source(path)
 }
 
 data Slice { path: Path, name: Text, header: raster.Header }
@@ -57,7 +58,7 @@ pub type Stack {
 // `source` is what the input's `open_source` returned.
 pub fn Input.open(self, source: io.File?) -> Stack {
   if self is :folder(folder, names) { return open_folder(folder, names) }
-  picture = files.open_picture(source)
+  picture = picture_file.open_picture(source)
   (width, height) = (picture.header.width, picture.header.height)
   Stack { name: picture.name(), width, height, picture }
 }
@@ -66,12 +67,12 @@ pub fn Input.open(self, source: io.File?) -> Stack {
 fn open_folder(folder: Path, names: [Text]) -> Stack {
   name = folder.display()
   in_order = slices.stacked(names) catch e { fail BadInput { file: name, reason: e.message() } }
-  picture = files.open_slice("{folder}/{in_order[0]}")
+  picture = picture_file.open_slice("{folder}/{in_order[0]}")
   width = picture.header.width
   var below = List<Slice>(), height: Height = picture.header.height
   for slice_name in in_order[1..] {
     path: Path = "{folder}/{slice_name}"
-    slice = files.open_slice(path)
+    slice = picture_file.open_slice(path)
     if slice.header.width != width {
       fail slice.refusal("its width is {slice.header.width}, but that of {in_order[0]} is {width}")
     }
@@ -125,7 +126,7 @@ pub fn Stack.is_solid(edit self, bands: [Band]) -> Bool {
 fn Stack.open_next(edit self) {
   @picture.finish()
   slice = @below.pop() else panic("no rows are asked for below the last slice")
-  @picture = files.open_slice(slice.path)
+  @picture = picture_file.open_slice(slice.path)
   if @picture.header != slice.header { fail io.error(slice.path, :changed) }
 }
 
