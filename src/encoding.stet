@@ -3,11 +3,10 @@ import io
 import ./container { Header }
 import ./failures { BadInput }
 import ./pipeline
-import ./raster
-import ./stack { Band, Stack }
+import ./stack { Band, OpenLayer, Stack }
 import ./strip { Rows }
 
-pub fn header_for(colors: Stack, ink: Stack, strip_rows: Rows, tolerance: u8) -> Header {
+fn header_for(colors: Stack, ink: Stack, strip_rows: Rows, tolerance: u8) -> Header {
   (width, height) = (colors.width, colors.height)
   if ink.width != width or ink.height != height {
     reason = "the ink is {ink.width}x{ink.height}, but the colors are {width}x{height}"
@@ -22,13 +21,7 @@ pub fn header_for(colors: Stack, ink: Stack, strip_rows: Rows, tolerance: u8) ->
 }
 
 // The two layers, which have been read as far as strip `number`.
-type Layers {
-  header: Header,
-  colors: Stack,
-  ink: Stack,
-  number: Int = 0,
-  is_solid_so_far: Bool = true,
-}
+type Layers { header: Header, colors: Stack, ink: Stack, number: Int = 0 }
 
 data RawStrip { number: Int, colors: List<Band>, ink: List<Band> }
 
@@ -45,8 +38,7 @@ Layers is pipeline.Strips {
     (colors, ink) = (@colors.next_rows(rows), @ink.next_rows(rows))
 
     // This comes before the last strip is coded, so that a whole file is never printed.
-    @is_solid_so_far = @is_solid_so_far and @ink.is_solid(ink)
-    if @is_solid_so_far and @number == @header.strip_count() {
+    if @ink.is_solid_ink and @number == @header.strip_count() {
       reason = "the ink is solid everywhere, so it would hide every color"
       fail BadInput { file: @ink.name, reason }
     }
@@ -64,31 +56,32 @@ data Buffers { colors: List<u8> = [], ink: List<u8> = [] }
 
 locked port Desk = pipeline.Desk<Layers, RawStrip>
 
-// The files are those that the layers were opened from.
 pub fn write(
-  header: Header,
-  take colors: Stack,
-  color_file: io.File?,
-  take ink: Stack,
-  ink_file: io.File?,
+  take colors: OpenLayer,
+  take ink: OpenLayer,
+  strip_rows: Rows,
+  tolerance: u8,
   out: Path?,
 ) {
+  header = header_for(colors.stack, ink.stack, strip_rows, tolerance)
+
   // Some strips take ten times as long as others, so the cores need room to get ahead. That costs
   // little, unless the strips have to be held while they wait.
   plan = pipeline.Plan {
     header,
-    jobs_per_core: if colors.can_seek() and ink.can_seek() { 8 } else { 2 },
+    jobs_per_core: if colors.stack.can_seek() and ink.stack.can_seek() { 8 } else { 2 },
   }
 
-  with Desk = pipeline.Desk<Layers, RawStrip>.new(Layers { header, colors, ink }) {
+  layers = Layers { header, colors: take colors.stack, ink: take ink.stack }
+  with Desk = pipeline.Desk<Layers, RawStrip>.new(layers) {
     pipeline.write(
       Desk,
       plan,
       :file(out, :plain(header.bytes())),
       Buffers {},
       (take raw, edit buffers, edit bytes) => {
-        stack.load(take raw.colors, color_file, edit buffers.colors, raster.make_rgb)
-        stack.load(take raw.ink, ink_file, edit buffers.ink, raster.make_rgb_alpha)
+        colors.loader.load(take raw.colors, edit buffers.colors)
+        ink.loader.load(take raw.ink, edit buffers.ink)
         coded = strip.encode(edit buffers.colors, buffers.ink, header.format_of(raw.number))
         bytes.extend(container.frame(header, u32(raw.number), coded))
       },

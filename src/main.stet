@@ -66,12 +66,8 @@ fn encode(colors_file: cli.FileOrDash, ink_file: cli.FileOrDash, options: Encode
   color_input.each_path(path => refuse_overwrite(path, options.out.path()))
   ink_input = Input.at(ink_file.path())
   ink_input.each_path(path => refuse_overwrite(path, options.out.path()))
-  color_source = color_input.open_source()
-  colors = color_input.open(color_source)
-  ink_source = ink_input.open_source()
-  ink = ink_input.open(ink_source)
-  header = encoding.header_for(colors, ink, options.strip_rows, options.tolerance)
-  encoding.write(header, colors, color_source, ink, ink_source, options.out.path())
+  (colors, ink) = (color_input.open(:colors), ink_input.open(:ink))
+  encoding.write(colors, ink, options.strip_rows, options.tolerance, options.out.path())
 }
 
 fn decode(file: cli.FileOrDash, options: Decode) {

@@ -34,11 +34,8 @@ pub fn Piece.load(take self, file: io.File?, edit buffer: List<u8>) {
   }
 }
 
-// Returns none for standard input.
-pub fn open_source(path: Path?) -> io.File? { io.open(try path) }
-
 // Reads standard input if there's no file.
-pub fn open_picture(file: io.File?) -> Picture {
+pub fn open(file: io.File?) -> Picture {
   reader = if file is some(source) { source.reader() } else { io.stdin() }
   can_seek = file is not none and reader.size() is not none
   read_header(reader, can_seek)
@@ -73,32 +70,31 @@ pub fn Picture.name(self) -> Str { @reader.name }
 
 pub fn Picture.refusal(self, reason: Str) -> BadInput { bad_input(@reader, reason) }
 
-pub fn Picture.next_rows(edit self, rows: Int) -> Piece {
+// Clears `is_solid` unless the rows hide all that's beneath them. If it's clear already, rows that
+// are left in the file aren't even read.
+pub fn Picture.next_rows(edit self, rows: Int, edit is_solid: Bool) -> Piece {
   require 0 < rows <= @rows_left
 
   @rows_left -= rows
-  if edit @decoder is some(decoder) {
-    return :held(decoder.read_rows(edit @reader, rows, is_last: @rows_left == 0) catch Problem(e) {
-      fail bad_input(@reader, e.message)
-    })
-  }
-
-  size = rows * @header.width * @header.layout.channels
-  if @can_seek and size >= min_stored_size {
-    at = @reader.position()
+  (at, size) = (@reader.position(), rows * @header.width * @header.layout.channels)
+  is_stored = @can_seek and size >= min_stored_size
+  if is_stored and not is_solid {
     if not @reader.seek(at + size) { fail @refusal(netpbm.Problem.cut_short.message) }
     return :stored(at, size)
   }
 
-  :held(@read_bytes(size))
-}
+  bytes = if edit @decoder is some(decoder) {
+    decoder.read_rows(edit @reader, rows, is_last: @rows_left == 0) catch Problem(e) {
+      fail bad_input(@reader, e.message)
+    }
+  } else {
+    @read_bytes(size)
+  }
 
-// Goes back to read the piece that has just been left in the file.
-pub fn Picture.read_stored(edit self, at: Int, size: Int) -> List<u8> {
-  require at + size == @reader.position()
+  is_solid = is_solid and raster.is_solid(bytes, @header.layout)
 
-  if not @reader.seek(at) { fail @refusal(netpbm.Problem.cut_short.message) }
-  @read_bytes(size)
+  // Many stored strips may be waiting for a core, so one isn't held just because it has been read.
+  if is_stored { :stored(at, size) } else { :held(bytes) }
 }
 
 fn Picture.read_bytes(edit self, size: Int) -> List<u8> {

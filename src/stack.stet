@@ -38,10 +38,20 @@ pub fn Input.each_path<E>(self, visit: fn(Path?) fails E) {
   }
 }
 
-// The file that the cores may read for themselves, if the layer is a single file.
-pub fn Input.open_source(self) -> io.File? {
-  :picture(path) = self else return none
-  picture_file.open_source(path)
+pub type Role = colors | ink
+
+// A layer is read in two stages. One thread takes bands off the stack in order, and then any core
+// gets their pixels from the loader. Only `Input.open` makes either, and it makes them together.
+pub data OpenLayer { stack: Stack, loader: Loader }
+
+pub fn Input.open(self, role: Role) -> OpenLayer {
+  file = if self is :picture(some(path)) { some(io.open(path)) } else { none }
+  stack = match self {
+    :picture(_) => stack_of_one(picture_file.open(file), role)
+    :folder(folder, names) => stack_of_slices(folder, names, role)
+  }
+
+  OpenLayer { stack, loader: Loader { file, role } }
 }
 
 data Slice { path: Path, name: Text, header: raster.Header }
@@ -51,20 +61,18 @@ pub type Stack {
   pub readonly name: Text,
   pub readonly width: Width,
   pub readonly height: Height,
+  pub readonly is_solid_ink: Bool,  // as far as it has been read
   picture: Picture,
   below: List<Slice> = [],
 }
 
-// `source` is what the input's `open_source` returned.
-pub fn Input.open(self, source: io.File?) -> Stack {
-  if self is :folder(folder, names) { return open_folder(folder, names) }
-  picture = picture_file.open_picture(source)
+fn stack_of_one(take picture: Picture, role: Role) -> Stack {
   (width, height) = (picture.header.width, picture.header.height)
-  Stack { name: picture.name(), width, height, picture }
+  Stack { name: picture.name(), width, height, is_solid_ink: role is :ink, picture }
 }
 
 // The coded file begins with the episode's size, so every slice's header is read first.
-fn open_folder(folder: Path, names: [Text]) -> Stack {
+fn stack_of_slices(folder: Path, names: [Text], role: Role) -> Stack {
   name = folder.display()
   in_order = slices.stacked(names) catch e { fail BadInput { file: name, reason: e.message() } }
   picture = picture_file.open_slice("{folder}/{in_order[0]}")
@@ -83,7 +91,7 @@ fn open_folder(folder: Path, names: [Text]) -> Stack {
   }
 
   below.reverse()
-  Stack { name, width, height, picture, below }
+  Stack { name, width, height, is_solid_ink: role is :ink, picture, below }
 }
 
 pub fn Stack.can_seek(self) -> Bool { @picture.can_seek }
@@ -102,25 +110,12 @@ pub fn Stack.next_rows(edit self, rows: Int) -> List<Band> {
   while left > 0 {
     if @picture.rows_left == 0 { @open_next() }
     count = min(left, @picture.rows_left)
-    bands.push(Band { layout: @picture.header.layout, piece: @picture.next_rows(count) })
+    piece = @picture.next_rows(count, edit @is_solid_ink)
+    bands.push(Band { layout: @picture.header.layout, piece })
     left -= count
   }
 
   bands
-}
-
-// Whether the rows that `next_rows` has just returned hide all that's beneath them.
-pub fn Stack.is_solid(edit self, bands: [Band]) -> Bool {
-  for band in bands {
-    is_solid = match band.piece {
-      :held(bytes) => raster.is_solid(bytes, band.layout)
-      :stored(at, size) => raster.is_solid(@picture.read_stored(at, size), band.layout)
-    }
-
-    if not is_solid { return false }
-  }
-
-  true
 }
 
 fn Stack.open_next(edit self) {
@@ -132,18 +127,20 @@ fn Stack.open_next(edit self) {
 
 pub fn Stack.finish(edit self) { @picture.finish() }
 
-// Puts the bands' pixels in `buffer`, each after `convert` has given it the layout that's wanted.
-pub fn load(
-  take bands: List<Band>,
-  source: io.File?,
-  edit buffer: List<u8>,
-  convert: fn(edit List<u8>, Layout),
-) {
+// `file` is the one that bands may be left in, if the layer is a single file.
+pub type Loader { file: io.File?, role: Role }
+
+// Puts the bands' pixels in `buffer`, as RGB for the colors and with alpha for the ink.
+pub fn Loader.load(self, take bands: List<Band>, edit buffer: List<u8>) {
   for at, band in take bands {
     var more = List<u8>()
     edit pixels = if at == 0 { buffer } else { more }
-    (take band.piece).load(source, edit pixels)
-    convert(edit pixels, band.layout)
+    (take band.piece).load(@file, edit pixels)
+    match @role {
+      :colors => raster.make_rgb(edit pixels, band.layout)
+      :ink => raster.make_rgb_alpha(edit pixels, band.layout)
+    }
+
     buffer.append(more)
   }
 }
