@@ -4,3 +4,5 @@ stet 55 sha384:26ddffcae810c9e652173bd82c143449b901fbec22662ef3d37be99e9c436ea6b
 limits src/main.stet
   may read args, /dev/stdin, /dev/stdout
   may edit $--out
+  only src/inputs may use src/stack.Input.open, src/coded_file.open
+  only src/stack may use src/picture_file.open, src/picture_file.open_slice

@@ -1,18 +1,17 @@
 import cli
 import io
 import system
-import ./coded_file
 import ./decoding { Layer }
 import ./encoding
 import ./failures { BadInput, BadRequest }
-import ./links { Home, LinksOut }
+import ./inputs
+import ./links { LinksOut }
 import ./output { Output, PictureFormat }
 import ./png/chunks
 import ./raster { Height }
 import ./report
 import ./slice_folder
 import ./slicing { Slicing }
-import ./stack { Input }
 import ./strip { Rows }
 
 // Stores a comic's colors as flat and graded regions beneath its ink.
@@ -56,25 +55,20 @@ claim never uses files except [
 ]
 
 fn encode(colors_file: cli.FileOrDash, ink_file: cli.FileOrDash, options: Encode) {
-  if colors_file.path() is none and ink_file.path() is none {
-    fail BadRequest { reason: "only one layer can come from standard input" }
-  }
-
-  refuse_link_out(colors_file.path(), options.out.path())
-  refuse_link_out(ink_file.path(), options.out.path())
-  color_input = Input.at(colors_file.path())
-  color_input.each_path(path => refuse_overwrite(path, options.out.path()))
-  ink_input = Input.at(ink_file.path())
-  ink_input.each_path(path => refuse_overwrite(path, options.out.path()))
-  (colors, ink) = (color_input.open(:colors), ink_input.open(:ink))
+  (colors, ink) = inputs.open_layers(colors_file.path(), ink_file.path(), options.out.path())
   encoding.write(colors, ink, options.strip_rows, options.tolerance, options.out.path())
 }
 
 fn decode(file: cli.FileOrDash, options: Decode) {
-  refuse_link_out(file.path(), options.out.path())
-  if options.slice_rows is not none { refuse_removal(file.path(), folder_in(options)) }
-  refuse_overwrite(file.path(), options.out.path())
-  episode = coded_file.open(file.path())
+  episode = inputs.open_episode(
+    file.path(),
+    if options.slice_rows is none {
+      :file(options.out.path())
+    } else {
+      :slices(folder_in(options))
+    },
+  )
+
   (top, height) = (Int(options.from), episode.header.height)
   if top >= height {
     fail BadRequest { reason: "--from is past the last row, which is {height - 1}" }
@@ -87,7 +81,7 @@ fn decode(file: cli.FileOrDash, options: Decode) {
     (slicing, format) = (Slicing { whole, slice_rows }, options.format else :png)
     refuse_too_tall(slicing.header_of(0), format, "fewer --slice-rows")
     var unread = some(episode)
-    slice_folder.replace(folder_in(options), stat_of(file.path()), drafts => {
+    slice_folder.replace(folder_in(options), inputs.stat_of(file.path()), drafts => {
       source = unread.take() else panic("the slices are drawn once")
       decoding.write(source, layer, top, bottom, :slices(drafts, slicing, format))
     })
@@ -113,38 +107,8 @@ fn format_for(name: Str) -> PictureFormat {
 }
 
 fn info(file: cli.FileOrDash) {
-  refuse_overwrite(file.path(), none)
-  var episode = coded_file.open(file.path())
+  var episode = inputs.open_episode(file.path(), :file(none))
   io.write_stdout(report.summary(edit episode))
-}
-
-// The program may write in the output folder, so it isn't allowed to trust a link that's there.
-fn refuse_link_out(input: Path?, output: Path?) {
-  (some(file), some(folder)) = (input, output) else return
-  if Home.at(folder) is some(home) and home.sends_out(file) {
-    fail LinksOut { file: file.display(), folder: "the output folder" }
-  }
-}
-
-fn stat_of(input: Path?) -> io.Stat? { io.stat(input else "/dev/stdin") }
-
-// None stands for a standard stream, which the shell may have redirected to a file.
-fn refuse_overwrite(input: Path?, output: Path?) {
-  from = stat_of(input) else return
-  to = io.stat(output else "/dev/stdout") else return
-
-  // What's written to a socket or a terminal isn't what's read from it.
-  if from.is_same_file(to) and from.kind is not :socket | :char_device {
-    name = if output is none { "standard output" } else { "--out" }
-    fail BadRequest { reason: "{name} would overwrite an input" }
-  }
-}
-
-fn refuse_removal(input: Path?, folder: Path) {
-  from = stat_of(input) else return
-  if Home.at(folder) is some(home) and slice_folder.would_remove(home, from) {
-    fail BadRequest { reason: "the slices in --out would overwrite an input" }
-  }
 }
 
 fn run(command: Command) {

@@ -17,9 +17,9 @@ pub fn Drafts.create(self, name: Str) -> io.File {
   @waiting.create_new(name, replacing, replacing_in: @folder)
 }
 
-// `draw` creates the new slices, and closes them. `input` is the file that it reads. Only main's
-// own task may call this, since no other can hold off a signal.
-pub fn replace<E>(path: Path, input: io.Stat? = none, draw: fn(Drafts) fails E | io.Error) {
+// `draw` creates the new slices, and closes them. `input` is the file that it reads, which is
+// never removed. Only main's own task may call this, since no other can hold off a signal.
+pub fn replace<E>(path: Path, input: io.Stat?, draw: fn(Drafts) fails E | io.Error) {
   made = make_if_missing(path)
   {
     home = Home(io.Folder.open_to_edit(path), path)

@@ -7,6 +7,9 @@ data Damaged {}
 const new_names: List<Text> = ["001.png", "002.png", "003.png"]
 const others = ["001.PNG", "002.pgm", "cover.png", "9.png/1.png", ".1.png"]
 
+// These slices are drawn from no file.
+const no_input: io.Stat? = none
+
 fn draw_new(drafts: Drafts) {
   for name in new_names { drafts.create(name).add("new") }
 }
@@ -29,21 +32,21 @@ test "the new slices replace the old, and all else is left alone" {
   var expected = everything()
   expected.retain((_, contents) => contents != "old".bytes)
   for name in new_names { expected["up/{name}"] = copy "new".bytes }
-  replace("up", draw_new)
+  replace("up", no_input, draw_new)
   expect everything() == expected
 }
 
 test "a missing folder is made, but not its parent" {
-  expect replace("no/up", draw_new) fails io.Error { reason: :missing, .. }
+  expect replace("no/up", no_input, draw_new) fails io.Error { reason: :missing, .. }
   expect everything().is_empty()
-  replace("up", draw_new)
+  replace("up", no_input, draw_new)
   expect io.list_names("up") == new_names
 }
 
 test "nothing changes if the drawing fails" {
   if each(true, false) { fill_folder() }
   before = everything()
-  expect replace("up", drafts => {
+  expect replace("up", no_input, drafts => {
     draw_new(drafts)
     fail Damaged {}
   }) fails Damaged {}
@@ -60,7 +63,7 @@ test "the old slices are put back if something else has a new one's name" {
   }
 
   before = everything()
-  expect replace("up", draw_new) fails io.Error { reason: :exists, .. }
+  expect replace("up", no_input, draw_new) fails io.Error { reason: :exists, .. }
   expect everything() == before
 }
 
@@ -68,7 +71,7 @@ test "whichever change the disk fails, a run that fails leaves everything as it 
   if each(true, false) { fill_folder() }
   (before, start, failing) = (everything(), Fs.changes_tried, each(0..50))
   Fs.failing_changes = [failing]
-  replace("up", draw_new) catch _ {
+  replace("up", no_input, draw_new) catch _ {
     expect everything() == before
     return
   }
@@ -78,10 +81,17 @@ test "whichever change the disk fails, a run that fails leaves everything as it 
   expect Fs.changes_tried - start <= 50  // So every change has had its turn to fail.
 }
 
+test "nothing changes if the file that's drawn from is an old slice" {
+  fill_folder()
+  before = everything()
+  expect replace("up", io.stat("up/004.png"), draw_new) fails io.Error { reason: :changed, .. }
+  expect everything() == before
+}
+
 test "a new slice keeps the permissions of the one that it replaces" {
   fill_folder()
   file_details.chmod("up/003.png", 0o600)
-  replace("up", draw_new)
+  replace("up", no_input, draw_new)
   expect new_names.map(name => file_details.metadata("up/{name}", false)?.mode else 0)
     == [0o644, 0o644, 0o600]
 }
@@ -91,7 +101,7 @@ test "a link that's an old slice is removed, and not what it leads to" {
   io.save("outside", "mine")
   file_details.make_symlink("cover.png", "up/002.png")
   file_details.make_symlink("../outside", "up/5.png")
-  replace("up", draw_new)
+  replace("up", no_input, draw_new)
   expect io.read_text("up/002.png") == "new"
   expect not io.exists("up/5.png")
   expect io.read_text("up/cover.png") == "mine" and io.read_text("outside") == "mine"
@@ -108,7 +118,7 @@ test "a link that's broken, or leads to a folder, is left alone" {
   }
 
   file_details.make_symlink(target, "up/6.png")
-  replace("up", draw_new)
+  replace("up", no_input, draw_new)
   expect io.exists("up/6.png")
 }
 
@@ -121,7 +131,7 @@ test "just the files that are said to be removed are" {
 
   files = io.walk(".", _ => true).filter(entry => entry.stat.kind is :file)
   kept = files.filter(entry => not would_remove(up(), entry.stat)).map(entry => entry.name)
-  replace("up", _ => {})
+  replace("up", no_input, _ => {})
   expect Set.of(kept) == Set.of(Fs.files.keys()) and kept.size == others.size
 }
 
@@ -130,7 +140,7 @@ test "if a link to the folder is moved during a run, the folder gets just the ne
   io.make_folders("other")
   for name in ["001.png", "003.png", "9.png"] { io.save("other/{name}", "old") }
   file_details.make_symlink("up", "latest")
-  replace("latest", drafts => {
+  replace("latest", no_input, drafts => {
     draw_new(drafts)
     io.remove("latest")
     file_details.make_symlink("other", "latest")
@@ -142,7 +152,7 @@ test "if a link to the folder is moved during a run, the folder gets just the ne
 
 test "a folder that's renamed during a run gets just the new slices" {
   fill_folder()
-  replace("up", drafts => {
+  replace("up", no_input, drafts => {
     drafts.create("001.ppm").add("new")
     io.rename("up", "sent")
     io.make_folders("up")
@@ -154,7 +164,7 @@ test "a folder that's renamed during a run gets just the new slices" {
 }
 
 test "a run that fails removes the folder that it made, and no other of that name" {
-  expect replace("up", _ => {
+  expect replace("up", no_input, _ => {
     io.rename("up", "sent")
     io.make_folders("up")
     fail Damaged {}
