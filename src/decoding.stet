@@ -15,6 +15,13 @@ pub table Layer | layout: raster.Layout {
   regions       | :rgb
 }
 
+// What's drawn of an episode: a layer's rows from `top` up to but not including `bottom`.
+pub data Excerpt { layer: Layer, top: Int, bottom: Int }
+
+pub fn Excerpt.picture(self, episode: Episode) -> raster.Header {
+  raster.Header { width: episode.header.width, height: @bottom - @top, layout: @layer.layout }
+}
+
 // The strips from `number` up to but not including `end` have yet to be read. `top` is the first
 // row that's drawn.
 type Scroll { episode: Episode, top: Int, number: Int, end: Int, reaches_bottom: Bool }
@@ -37,11 +44,12 @@ Scroll is pipeline.Strips {
 
 locked port Desk = pipeline.Desk<Scroll, (Int, Coded)>
 
-// Writes the rows from `top` up to but not including `bottom`. The strips above them are skipped
-// without being decoded, and those below them needn't have arrived yet.
-pub fn write(take episode: Episode, layer: Layer, top: Int, bottom: Int, target: Target) {
-  require 0 <= top < bottom <= episode.header.height
+// The strips above the excerpt are skipped without being decoded, and those below it needn't have
+// arrived yet.
+pub fn write(take episode: Episode, excerpt: Excerpt, target: Target) {
+  require 0 <= excerpt.top < excerpt.bottom <= episode.header.height
 
+  Excerpt { layer, top, bottom } = excerpt
   (header, name) = (episode.header, copy episode.name())
   row_size = header.width * layer.layout.channels
   scroll = Scroll {

@@ -1,7 +1,8 @@
 import cli
 import io
 import system
-import ./decoding { Layer }
+import ./coded_file { Episode }
+import ./decoding { Excerpt, Layer }
 import ./encoding
 import ./failures { BadInput, BadRequest }
 import ./inputs
@@ -54,46 +55,45 @@ claim never uses files except [
   io.File.add,
 ]
 
-fn encode(colors_file: cli.FileOrDash, ink_file: cli.FileOrDash, options: Encode) {
-  (colors, ink) = inputs.open_layers(colors_file.path(), ink_file.path(), options.out.path())
+fn encode(colors_file: Path?, ink_file: Path?, options: Encode) {
+  (colors, ink) = inputs.open_layers(colors_file, ink_file, options.out.path())
   encoding.write(colors, ink, options.strip_rows, options.tolerance, options.out.path())
 }
 
-fn decode(file: cli.FileOrDash, options: Decode) {
-  episode = inputs.open_episode(
-    file.path(),
-    if options.slice_rows is none {
-      :file(options.out.path())
-    } else {
-      :slices(folder_in(options))
-    },
-  )
+fn draw_picture(file: Path?, options: Decode) {
+  out = options.out.path()
+  episode = inputs.open_episode(file, :file(out))
+  excerpt = excerpt_of(episode, options)
+  (picture, format) = (excerpt.picture(episode), options.format else format_for(options.out.text()))
+  refuse_too_tall(picture, format, "--rows")
+  decoding.write(episode, excerpt, :file(out, Output.of(picture, format)))
+}
 
+fn draw_slices(file: Path?, slice_rows: Height, options: Decode) {
+  folder = options.out.path()
+    else fail BadRequest { reason: "--slice-rows needs a folder for --out, not -" }
+  episode = inputs.open_episode(file, :slices(folder))
+  excerpt = excerpt_of(episode, options)
+  slicing = Slicing { whole: excerpt.picture(episode), slice_rows }
+  format = options.format else :png
+  refuse_too_tall(slicing.header_of(0), format, "fewer --slice-rows")
+
+  // Drawing uses up the episode. A closure can't give away what it captures, since it might be
+  // called again, so this one takes the episode out of an optional.
+  var unread = some(episode)
+  slice_folder.replace(folder, inputs.stat_of(file), drafts => {
+    source = unread.take() else panic("the slices are drawn once")
+    decoding.write(source, excerpt, :slices(drafts, slicing, format))
+  })
+}
+
+fn excerpt_of(episode: Episode, options: Decode) -> Excerpt {
   (top, height) = (Int(options.from), episode.header.height)
   if top >= height {
     fail BadRequest { reason: "--from is past the last row, which is {height - 1}" }
   }
 
-  bottom = min(top + (options.rows else height), height)
-  (width, layer) = (episode.header.width, options.layer)
-  whole = raster.Header { width, height: bottom - top, layout: layer.layout }
-  if options.slice_rows is some(slice_rows) {
-    (slicing, format) = (Slicing { whole, slice_rows }, options.format else :png)
-    refuse_too_tall(slicing.header_of(0), format, "fewer --slice-rows")
-    var unread = some(episode)
-    slice_folder.replace(folder_in(options), inputs.stat_of(file.path()), drafts => {
-      source = unread.take() else panic("the slices are drawn once")
-      decoding.write(source, layer, top, bottom, :slices(drafts, slicing, format))
-    })
-  } else {
-    format = options.format else format_for(options.out.text())
-    refuse_too_tall(whole, format, "--rows")
-    decoding.write(episode, layer, top, bottom, :file(options.out.path(), Output.of(whole, format)))
-  }
-}
-
-fn folder_in(options: Decode) -> Path {
-  options.out.path() else fail BadRequest { reason: "--slice-rows needs a folder for --out, not -" }
+  Excerpt { layer: options.layer, top, bottom: min(top + (options.rows else height), height) }
 }
 
 fn refuse_too_tall(picture: raster.Header, format: PictureFormat, remedy: Str) {
@@ -106,16 +106,19 @@ fn format_for(name: Str) -> PictureFormat {
   if name.bytes.ends_with_no_case_ascii(".png") { :png } else { :netpbm }
 }
 
-fn info(file: cli.FileOrDash) {
-  var episode = inputs.open_episode(file.path(), :file(none))
+fn info(file: Path?) {
+  var episode = inputs.open_episode(file, :file(none))
   io.write_stdout(report.summary(edit episode))
 }
 
 fn run(command: Command) {
   match command {
-    :encode(colors, ink, options) => encode(colors, ink, options)
-    :decode(file, options) => decode(file, options)
-    :info(file) => info(file)
+    :encode(colors, ink, options) => encode(colors.path(), ink.path(), options)
+    :decode(file, options) => match options.slice_rows {
+      none => draw_picture(file.path(), options)
+      some(slice_rows) => draw_slices(file.path(), slice_rows, options)
+    }
+    :info(file) => info(file.path())
   }
 }
 
