@@ -4,7 +4,7 @@ import io
 import ./coded_file { Episode }
 import ./failures { BadRequest }
 import ./links { Home, LinksOut }
-import ./slice_folder
+import ./output_folder
 import ./stack { Input, OpenLayer }
 
 // What a run is going to write. Here and below, no path means a standard stream, which the shell
@@ -59,7 +59,7 @@ fn refuse_loss(input: Path?, destination: Destination) {
   from = stat_of(input) else return
   if destination is :slices(folder)
       and Home.at(folder) is some(home)
-      and slice_folder.would_remove(home, from) {
+      and output_folder.would_remove(home, from) {
     fail BadRequest { reason: "the slices in --out would overwrite an input" }
   }
 

@@ -8,11 +8,11 @@ import ./failures { BadInput, BadRequest }
 import ./inputs
 import ./links { LinksOut }
 import ./output { Output, PictureFormat }
+import ./output_folder
+import ./output_slices { Slicing }
 import ./png/chunks
 import ./raster { Height }
 import ./report
-import ./slice_folder
-import ./slicing { Slicing }
 import ./strip { Rows }
 
 // Stores a comic's colors as flat and graded regions beneath its ink.
@@ -50,8 +50,8 @@ Decode is cli.Cli {
 claim never uses files except [
   files.read,
   io.save_or_print,
-  slice_folder.replace,
-  slice_folder.Drafts.create,
+  output_folder.replace,
+  output_folder.Drafts.create,
   io.File.add,
 ]
 
@@ -81,7 +81,7 @@ fn draw_slices(file: Path?, slice_rows: Height, options: Decode) {
   // Drawing uses up the episode. A closure can't give away what it captures, since it might be
   // called again, so this one takes the episode out of an optional.
   var unread = some(episode)
-  slice_folder.replace(folder, inputs.stat_of(file), drafts => {
+  output_folder.replace(folder, inputs.stat_of(file), drafts => {
     source = unread.take() else panic("the slices are drawn once")
     decoding.write(source, excerpt, :slices(drafts, slicing, format))
   })

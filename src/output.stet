@@ -1,10 +1,10 @@
 // How the bytes of the pipeline's jobs make up a file, or a folder of slices.
 import io
 import ./netpbm
+import ./output_folder { Drafts }
+import ./output_slices { Ending, Slicing }
 import ./png/writing as png
 import ./raster { Header }
-import ./slice_folder { Drafts }
-import ./slicing { Ending, Slicing }
 import ./zlib/adler
 
 pub type PictureFormat = png | netpbm

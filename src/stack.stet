@@ -2,10 +2,10 @@
 // time, since there may be thousands.
 import io
 import ./failures { BadInput }
+import ./input_slices
 import ./links { Home, LinksOut }
 import ./picture_file { Picture, Piece }
 import ./raster { Height, Layout, Width }
-import ./slices
 
 // What the command line names as a layer. A picture with no path is standard input.
 pub type Input = picture(Path?) | folder(Path, slice_names: List<Text>)
@@ -13,7 +13,7 @@ pub type Input = picture(Path?) | folder(Path, slice_names: List<Text>)
 pub fn Input.at(path: Path?) -> Input {
   if path is some(folder) and Home.at(folder) is some(home) {
     return :folder(folder, home.folder.list_names()
-      .filter(name => { slices.is_slice_name(name) and is_file(home, name) }))
+      .filter(name => { input_slices.is_slice_name(name) and is_file(home, name) }))
   }
 
   :picture(path)
@@ -74,7 +74,10 @@ fn stack_of_one(take picture: Picture, role: Role) -> Stack {
 // The coded file begins with the episode's size, so every slice's header is read first.
 fn stack_of_slices(folder: Path, names: [Text], role: Role) -> Stack {
   name = folder.display()
-  in_order = slices.stacked(names) catch e { fail BadInput { file: name, reason: e.message() } }
+  in_order = input_slices.stacked(names) catch e {
+    fail BadInput { file: name, reason: e.message() }
+  }
+
   picture = picture_file.open_slice("{folder}/{in_order[0]}")
   width = picture.header.width
   var below = List<Slice>(), height: Height = picture.header.height

@@ -1,4 +1,4 @@
-// Which of a folder's names are slices, and how they're stacked.
+// The artist's slices that `encode` reads: which of a folder's names they are, and their order.
 import big { Nat }
 
 const endings = [".png", ".ppm", ".pgm", ".pam"]

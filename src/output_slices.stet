@@ -1,4 +1,4 @@
-// How a picture is cut into slices for uploading, and what they're called.
+// The slices that `decode` draws for uploading: where a picture is cut, and what they're called.
 import ./raster { Header, Height }
 
 // Slices are counted from 0 here, and from 1 in their names.

@@ -146,7 +146,8 @@ test "if a link to the folder is moved during a run, the folder gets just the ne
     file_details.make_symlink("other", "latest")
   })
 
-  expect io.list_names("up").filter(name => slicing.is_drawn_name(name)) == new_names + ["9.png"]
+  expect io.list_names("up").filter(name => output_slices.is_drawn_name(name))
+    == new_names + ["9.png"]
   expect io.read_text("up/9.png/1.png") == "mine" and io.read_text("other/9.png") == "old"
 }
 
@@ -158,7 +159,7 @@ test "a folder that's renamed during a run gets just the new slices" {
     io.make_folders("up")
   })
 
-  expect io.list_names("sent").filter(name => slicing.is_drawn_name(name)).join(" ")
+  expect io.list_names("sent").filter(name => output_slices.is_drawn_name(name)).join(" ")
     == "001.ppm 9.png"
   expect io.list_names("up").is_empty()
 }

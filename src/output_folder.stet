@@ -4,7 +4,7 @@ import file_details
 import io
 import sockets
 import ./links { End, Home }
-import ./slicing
+import ./output_slices
 
 const drafts_name = ".comicfill-new"
 const put_aside_name = ".comicfill-old"
@@ -52,7 +52,7 @@ fn remove_if_same(path: Path, folder: io.Stat) {
 fn replace_in<E>(home: Home, input: io.Stat?, draw: fn(Drafts) fails E | io.Error) {
   // No old slice is touched until all the new are on the disk, or deleted until they're in place.
   claim before swap_in(_, _) { fill returned _ }
-  claim before swap_in(_, old_names) { old_names.all(name => slicing.is_drawn_name(name)) }
+  claim before swap_in(_, old_names) { old_names.all(name => output_slices.is_drawn_name(name)) }
   claim before io.Folder.remove_tree(_, name, _) {
     name == drafts_name or (name == put_aside_name and swap_in returned _)
   }
@@ -139,10 +139,10 @@ data OldSlice { name: Text, file: io.Stat }
 
 fn old_slices(home: Home) -> List<OldSlice> {
   claim if succeeds {
-    every slice in result { slicing.is_drawn_name(slice.name) }
+    every slice in result { output_slices.is_drawn_name(slice.name) }
   }
 
-  home.folder.list_names().filter(name => slicing.is_drawn_name(name)).filter_map(name => {
+  home.folder.list_names().filter(name => output_slices.is_drawn_name(name)).filter_map(name => {
     file = try followed(home, name)
     if file.kind is :file | :link { OldSlice { name, file } } else { none }
   })
