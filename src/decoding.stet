@@ -2,7 +2,7 @@
 import io
 import ./coded_file { Episode }
 import ./failures { BadInput }
-import ./output { Target }
+import ./output { Output }
 import ./pipeline
 import ./raster
 import ./report
@@ -46,7 +46,7 @@ locked port Desk = pipeline.Desk<Scroll, (Int, Coded)>
 
 // The strips above the excerpt are skipped without being decoded, and those below it needn't have
 // arrived yet.
-pub fn write(take episode: Episode, excerpt: Excerpt, target: Target) {
+pub fn write(take episode: Episode, excerpt: Excerpt, output: Output) {
   require 0 <= excerpt.top < excerpt.bottom <= episode.header.height
 
   Excerpt { layer, top, bottom } = excerpt
@@ -62,7 +62,7 @@ pub fn write(take episode: Episode, excerpt: Excerpt, target: Target) {
 
   plan = pipeline.Plan { header, jobs_per_core: 2 }
   with Desk = pipeline.Desk<Scroll, (Int, Coded)>.new(scroll) {
-    pipeline.write(Desk, plan, target, (), (take strip_read, edit _, edit bytes) => {
+    pipeline.write(Desk, plan, output, (), (take strip_read, edit _, edit bytes) => {
       (number, coded) = strip_read
       format = header.format_of(number)
       view = view_of(number * header.strip_rows, format.rows, top, bottom)

@@ -5,9 +5,9 @@ import ./coded_file { Episode }
 import ./decoding { Excerpt, Layer }
 import ./encoding
 import ./failures { BadInput, BadRequest }
+import ./framing { Framing, PictureFormat }
 import ./inputs
 import ./links { LinksOut }
-import ./output { Output, PictureFormat }
 import ./output_folder
 import ./output_slices { Slicing }
 import ./png/chunks
@@ -66,7 +66,7 @@ fn draw_picture(file: Path?, options: Decode) {
   excerpt = excerpt_of(episode, options)
   (picture, format) = (excerpt.picture(episode), options.format else format_for(options.out.text()))
   refuse_too_tall(picture, format, "--rows")
-  decoding.write(episode, excerpt, :file(out, Output.of(picture, format)))
+  decoding.write(episode, excerpt, :file(out, Framing.of(picture, format)))
 }
 
 fn draw_slices(file: Path?, slice_rows: Height, options: Decode) {

@@ -6,6 +6,8 @@ pub data Slicing { whole: Header, slice_rows: Height }
 
 pub fn Slicing.count(self) -> Int { @whole.height.ceil_div(@slice_rows) }
 
+pub fn Slicing.slice_at(self, row: Int) -> Int { row / @slice_rows }
+
 // The last slice has whatever rows are left.
 pub fn Slicing.header_of(self, slice: Int) -> Header {
   require 0 <= slice < @count()
@@ -35,11 +37,11 @@ pub fn Slicing.parts(self, top: Int, bottom: Int) -> List<Part> {
   // No row is lost or repeated, and each goes to the slice that has room for it.
   claim result.size > 0 and result[0].top == top and result[result.size - 1].bottom == bottom
   claim every at in 1..result.size { result[at].top == result[at - 1].bottom }
-  claim every part in result { @holds(part) }
+  claim every part in result { @holds(part) and part.slice == @slice_at(part.top) }
 
   var parts = List<Part>(), row = top
   while row < bottom {
-    slice = row / @slice_rows
+    slice = @slice_at(row)
     end = min((slice + 1) * @slice_rows, bottom)
     parts.push(Part { slice, top: row, bottom: end })
     row = end

@@ -5,7 +5,8 @@ import io
 import queue { Queue, Request, Response }
 import ./container { Header }
 import ./failures { BadInput }
-import ./output { Packed, Target }
+import ./framing { Packed }
+import ./output { Output }
 
 // A job has strips of about this many pixels in all, so that handing it out costs little.
 const job_pixels = 100_000
@@ -67,23 +68,23 @@ pub trait Strips {
 
 locked port Crew = cores.Crew<Bool>
 
-// Writes to the target the bytes that `work` adds for each of the source's strips. If several
+// Writes to the output the bytes that `work` adds for each of the source's strips. If several
 // strips fail, it fails as the first of them did. Each thread has its own copy of `scratch`.
 pub inline fn write<Source: Strips + Owned, Scratch: Copy + Owned>(
   desk: port Desk<Source, Source.Strip>,
   plan: Plan,
-  target: Target,
+  output: Output,
   scratch: Scratch,
   work: concurrent fn(take Source.Strip, edit Scratch, edit List<u8>) fails BadInput | io.Error,
 ) {
   with Crew = cores.Crew<Bool>.new() {
     cores.with_threads(
       Crew,
-      () => target.write(add => lead(desk, plan, target, scratch, work, add)),
+      () => output.write(add => lead(desk, plan, output, scratch, work, add)),
       _ => {
         var own = copy scratch
         while queue.pop<Job<Source.Strip>>(request => desk.job(request)) is :ok(job) {
-          result = (job.place, run(job, target, edit own, work))
+          result = (job.place, run(job, output, edit own, work))
           _ = queue.put(request => desk.result(request), result)
         }
       },
@@ -94,7 +95,7 @@ pub inline fn write<Source: Strips + Owned, Scratch: Copy + Owned>(
 inline fn lead<Source: Strips + Owned, Scratch: Copy + Owned>(
   desk: port Desk<Source, Source.Strip>,
   plan: Plan,
-  target: Target,
+  output: Output,
   take scratch: Scratch,
   work: fn(take Source.Strip, edit Scratch, edit List<u8>) fails BadInput | io.Error,
   add: fn(Packed) fails io.Error,
@@ -116,7 +117,7 @@ inline fn lead<Source: Strips + Owned, Scratch: Copy + Owned>(
       // A lone job isn't worth a thread, and the system may refuse one.
       if ending is none and workers < core_count and Crew.start(true) { workers += 1 }
       if workers == 0 {
-        finished.put(started, run(job, target, edit own, work))
+        finished.put(started, run(job, output, edit own, work))
       } else {
         _ = queue.put(request => desk.job(request), job)
       }
@@ -171,7 +172,7 @@ fn next_strips<Source: Strips>(
 
 inline fn run<Strip: Owned, Scratch: Owned>(
   take job: Job<Strip>,
-  target: Target,
+  output: Output,
   edit scratch: Scratch,
   work: fn(take Strip, edit Scratch, edit List<u8>) fails BadInput | io.Error,
 ) -> Outcome {
@@ -186,5 +187,5 @@ inline fn run<Strip: Owned, Scratch: Owned>(
     }
   }
 
-  :done(target.pack(job.top, bytes))
+  :done(output.pack(job.top, bytes))
 }
