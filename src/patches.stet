@@ -186,14 +186,25 @@ inline fn Tiles.mark_band<E>(
   if count == 0 {
     @replaced.fill(0)
   } else if model.corrections.is_empty() {
-    model.corrections = List.filled(10 * 3 * 5, NumberOdds())
+    model.corrections = List.filled(roughness_count, [[NumberOdds(); lead_count]; 3])
   }
 
   count
 }
 
-// Which of four known neighbors were replaced, and whether the fills have an edge at a pixel.
-type Shape = Int where 0 <= it < 64
+const shape_count = 64
+
+// Whether the fills have an edge at a pixel, and which of four known neighbors were replaced.
+type Shape = u8 where it < shape_count
+
+// `to_next` and `to_above` are the distances to the colors on the right and above. `above` has the
+// flags of the three pixels above, from left to right.
+inline fn shape_of(to_next: u8, to_above: u8, left: Flag, above: [Flag; 3]) -> Shape {
+  // A soft edge between two fills usually needs patching.
+  edges = (if to_next > fill_edge_levels { u8(32) } else { 0 })
+    + (if to_above > fill_edge_levels { u8(16) } else { 0 })
+  edges + 8 * left + 4 * above[1] + 2 * above[0] + above[2]
+}
 
 // Visits a row's pixels that are in a patch, and replaces those that `visit` returns a color for.
 // `mark` makes a mask from each block's colors, and `visit` gets the pixel's bit of that.
@@ -227,19 +238,21 @@ inline fn Tiles.visit_row<E>(
     up = above[3 * left..3 * left + block_bytes + 6]
     painted = blocks.split(here[3..block_bytes + 3])
     marks = mark(u16(block), painted)
-    shapes = shapes_of(painted, here, up, @replaced_above[left..left + lanes + 2])
+    to_next = blocks.distances(painted, blocks.split(here[6..]))
+    to_above = blocks.distances(painted, blocks.split(up[3..block_bytes + 3]))
+    shapes = shapes_of(to_next, to_above, @replaced_above[left..left + lanes + 2])
     while patched != 0 {
       first = masks.first_set_bit(patched)
       patched = masks.clear_first_set_bit(patched)
       for k in first..min(min(first + tile_size, lanes), width - left) {
-        var shape = Int(shapes[k]) + 8 * Int(replaced[k])
+        var shape = shapes[replaced[k]][k]
         var neighbors = Neighbors { left: here[3 * k..3 * k + 3], above: up[3 * k..3 * k + 9] }
         var stand_ins = [u8(0); 9]
         if y == 0 {
           for i in 0..9 { stand_ins[i] = here[3 * k + i % 3] }
           neighbors.above = stand_ins
-          is_after_edge = pixel.distance(rgb(here, k), rgb(here, k + 1)) > fill_edge_levels
-          shape = (shape & 32) + 16 * Int(is_after_edge) + 15 * Int(replaced[k])
+          to_left = u8(pixel.distance(rgb(here, k), rgb(here, k + 1)))
+          shape = shape_of(to_next[k], to_left, replaced[k], [replaced[k]; 3])
         }
 
         color = visit(u16(left + k), blocks.has_lane(marks, k), shape, neighbors) else continue
@@ -252,20 +265,20 @@ inline fn Tiles.visit_row<E>(
 
 inline fn rgb(bytes: [u8], x: Int) -> Rgb { [bytes[3 * x], bytes[3 * x + 1], bytes[3 * x + 2]] }
 
-// All of each pixel's shape but whether the one to its left was replaced, which isn't known yet.
-inline fn shapes_of(painted: blocks.Planes, here: [u8], up: [u8], replaced: [Flag]) -> [u8; lanes] {
-  require here.size == block_bytes + 6, up.size == here.size, replaced.size == lanes + 2
+// Whether the pixel to the left is replaced isn't known yet, so each has a shape for both answers.
+inline fn shapes_of(
+  to_next: [u8; lanes],
+  to_above: [u8; lanes],
+  above: [Flag],
+) -> [[Shape; lanes]; 2] {
+  require above.size == lanes + 2
 
-  // A soft edge between two fills usually needs patching.
-  to_next = blocks.distances(painted, blocks.split(here[6..]))
-  to_above = blocks.distances(painted, blocks.split(up[3..block_bytes + 3]))
-  var shapes = [u8(0); lanes]
-  for k in 0..lanes {
-    shapes[k] = (if to_next[k] > fill_edge_levels { u8(32) } else { 0 })
-      + (if to_above[k] > fill_edge_levels { u8(16) } else { 0 })
-      + 4 * replaced[k + 1]
-      + 2 * replaced[k]
-      + replaced[k + 2]
+  var shapes: [[Shape; lanes]; 2] = [[0; lanes]; 2]
+  for left in 0..2 {
+    for k in 0..lanes {
+      shapes[left][k] =
+        shape_of(to_next[k], to_above[k], u8(left), [above[k], above[k + 1], above[k + 2]])
+    }
   }
 
   shapes
@@ -296,21 +309,30 @@ inline fn steps_into(low: u8, high: u8, guess: u8, step: Int) -> Int {
   }
 }
 
+// Roughness is the number of bits in a sum of two distances, which is at most 510.
+const roughness_count = 10
+
+// A channel's lead is the steps that the one before it took, counting no more than this either way.
+const max_lead = 2
+const lead_count = 2 * max_lead + 1
+
+inline fn lead_of(steps: Int) -> Int { steps.clamp(-max_lead, max_lead) + max_lead }
+
+// The odds of a correction's steps at one roughness, by channel and then by lead.
+type CorrectionOdds = [[NumberOdds; lead_count]; 3]
+
 // All that the encoder and the decoder have both learned so far.
 type Model {
   has_patch: [Odds; 8] = [Odds(); 8],
-  is_replaced: [Odds; 64] = [Odds(); 64],
-  corrections: List<NumberOdds> = [],  // until the strip's first patch
+  is_replaced: [Odds; shape_count] = [Odds(); shape_count],
+  corrections: List<CorrectionOdds> = [],  // by roughness, but empty until the strip's first patch
 }
-  claim @corrections.size is 0 | 150
+  claim @corrections.is_empty() or @corrections.size == roughness_count
 
 // The pixel to the left, and the three above.
 data Neighbors { left: [u8], above: [u8] }
 
-data Guess {
-  color: Rgb,
-  roughness: Int,  // from 0 to 9
-}
+data Guess { color: Rgb, roughness: Int }
 
 inline fn Neighbors.guess(self) -> Guess {
   (left, up_left, up, up_right) = (rgb(@left, 0), rgb(@above, 0), rgb(@above, 1), rgb(@above, 2))
@@ -356,10 +378,10 @@ inline fn Model.correct<E>(
   step: Step,
   code: fn(edit NumberOdds, Int, u8) -> Int fails E,
 ) -> Rgb {
-  edit odds = @corrections[15 * guess.roughness..][..15]
-  green = code(edit odds[5 + 2], 1, guess.color[1])
-  red = code(edit odds[green.clamp(-2, 2) + 2], 0, guess.color[0])
-  blue = code(edit odds[10 + red.clamp(-2, 2) + 2], 2, guess.color[2])
+  edit odds = @corrections[guess.roughness]
+  green = code(edit odds[1][lead_of(0)], 1, guess.color[1])
+  red = code(edit odds[0][lead_of(green)], 0, guess.color[0])
+  blue = code(edit odds[2][lead_of(red)], 2, guess.color[2])
   [
     stepped(guess.color[0], red, step),
     stepped(guess.color[1], green, step),
