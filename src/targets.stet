@@ -555,8 +555,3 @@ pub inline fn Targets.clarity(self, x: u16, y: u16) -> u8 {
 }
 
 pub inline fn Targets.is_choosy(self, x: u16, y: u16) -> Bool { has_lane(@choosy(x / lanes, y), x) }
-
-// For a picture that's given a pixel at a time.
-pub fn of_pixels(colors: [Rgb], ink: [Rgba], width: Width, tolerance: u8) -> Targets {
-  Targets(raster.from_rgb(colors), raster.from_rgba(ink), width, tolerance)
-}

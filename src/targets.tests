@@ -3,6 +3,11 @@ import ./plain/target as plain
 
 type Narrow = Int where 1 <= it <= 140
 
+// For a picture that's given a pixel at a time.
+pub fn of_pixels(colors: [Rgb], ink: [Rgba], width: Width, tolerance: u8) -> Targets {
+  Targets(raster.from_rgb(colors), raster.from_rgba(ink), width, tolerance)
+}
+
 fn any_color(edit rng: random.Rng) -> Rgb {
   [u8(rng.below(256)), u8(rng.below(256)), u8(rng.below(256))]
 }

@@ -144,21 +144,6 @@ pub spec fn put_ones(at: Interval, odds: Odds, settled: Odds?, count: Int) -> (I
   if settled is some(second) { (put_bit(next.0, second, true).0, next.1) } else { next }
 }
 
-pub proof fn ones_nest(
-  at: Interval,
-  odds: Odds,
-  settled: Odds?,
-  fewer: Int,
-  count: Int,
-  bytes: [u8],
-) {
-  require 0 <= fewer <= count, put_ones(at, odds, settled, count).0.holds(bytes)
-  decreases count
-  claim put_ones(at, odds, settled, fewer).0.holds(bytes)
-
-  if fewer < count { ones_nest(at, odds, settled, fewer, count - 1, bytes) }
-}
-
 spec fn Interval.top_part(self, range: Int) -> Interval {
   require min_range <= range <= @range
 
