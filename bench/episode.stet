@@ -1,4 +1,6 @@
-// Draws the episode that TICKET.md describes, as the two layers that comicfill takes.
+// Draws the episode that time.py times, as the two layers that comicfill takes. Its panels have a
+// few dozen shapes in flat colors under soft-edged ink, against gradients and glows. About one in
+// five has airbrush, grain or halftone dots.
 import cli
 import io
 import ./panels

@@ -1,8 +1,9 @@
-"""Times builds of comicfill on the load in TICKET.md, and checks that they write the same bytes.
+"""Times builds of comicfill on a tall episode, and checks that they write the same bytes.
 
     stet build bench/episode.stet -o tmp/episode && tmp/episode tmp/colors.ppm tmp/ink.pam
     python3 bench/time.py tmp/colors.ppm tmp/ink.pam tmp/old tmp/main
 
+It encodes the episode, decodes all of it, and decodes screens of rows from all down its length.
 Each time is the best of three runs. What's written goes beside the colors, and is then removed.
 """
 import os

@@ -154,6 +154,7 @@ pub simd fn Points.step(self, edit values: [Values; capacity]) -> (F64, F64) {
   for row in 0..@corners { profile[row] = [sums[row]; 4] }
   equations.solve(@corners, edit profile)
   for gap in 0..@corners - 1 {
+    // Adding 0.0 turns -0.0 into 0.0, so that the slope has the same bits as the plain coder's.
     slope = 0.0 + (1.0 / @spacing) * (profile[gap + 1][0] - profile[gap][0])
     factors[gap] = [1.0, slope, slope, 0.0]
   }

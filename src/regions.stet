@@ -19,6 +19,8 @@ const min_area = 32
 // And it needs this many more pixels for each loose end.
 const loose_end_area = 6
 
+// A gap in a region's row that's no wider than this is taken for a speck of grain, so the ends on
+// either side of it aren't loose.
 const max_speck = 3
 
 // Neighbors that differ by more than this many levels have an edge between them.
@@ -28,6 +30,8 @@ const edge_levels = 16
 // at the usual tolerance, and brushwork that's so steep is seldom flat.
 const flat_edge_levels = 4
 
+// A region is refitted and flooded again at most this many times. Each round floods all of it, so
+// one that kept gaining a few pixels would otherwise take very long.
 const max_rounds = 16
 
 // `owned` has the pixels that are in a region, in reading order. The first fill is paper.

@@ -36,7 +36,7 @@ test "small panels are coded the same" (width: Width, tolerance: Tolerance, seed
   _ = expect_same_panel(width, 35, tolerance, seed)
 }
 
-test "full strips of the ticket's episode are coded the same" {
+test "full strips of the benchmark's episode are coded the same" {
   set_time_limit(120s)
   _ = expect_same_panel(800, 256, 2, each(0, 1))
 }
