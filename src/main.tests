@@ -11,9 +11,27 @@ import ./container
 import ./netpbm
 import ./png/reading as png
 
+// These four make a Netpbm file without the program's help. It's as tall as its samples make it.
+fn pgm(width: Int, samples: [u8]) -> List<u8> {
+  concat(["P5\n{width} {samples.size / width}\n255\n", samples])
+}
+
+fn ppm(width: Int, samples: [u8]) -> List<u8> {
+  concat(["P6\n{width} {samples.size / (3 * width)}\n255\n", samples])
+}
+
+fn pam(width: Int, channels: Int, samples: [u8]) -> List<u8> {
+  height = samples.size / (width * channels)
+  concat(["P7 WIDTH {width} HEIGHT {height} DEPTH {channels} MAXVAL 255 ENDHDR\n", samples])
+}
+
+// This has the full header that ink is drawn with.
+fn ink_pam(width: Int, samples: [u8]) -> List<u8> {
+  size = "WIDTH {width}\nHEIGHT {samples.size / (4 * width)}"
+  concat(["P7\n{size}\nDEPTH 4\nMAXVAL 255\nTUPLTYPE RGB_ALPHA\nENDHDR\n", samples])
+}
+
 // A picture 2 wide and 5 tall, whose ink is clear, half and solid in turn.
-const colors_header = "P6\n2 5\n255\n"
-const ink_header = "P7\nWIDTH 2\nHEIGHT 5\nDEPTH 4\nMAXVAL 255\nTUPLTYPE RGB_ALPHA\nENDHDR\n"
 const color_pixels: List<u8> = List.filled_by(30, i => u8(8 * i))
 
 const ink_pixels: List<u8> =
@@ -31,8 +49,7 @@ fn page_pixels() -> List<u8> {
 }
 
 fn with_layers(scene: fn()) {
-  colors = concat([colors_header, color_pixels])
-  ink = concat([ink_header, ink_pixels])
+  (colors, ink) = (ppm(2, color_pixels), ink_pam(2, ink_pixels))
   scenarios.run(main, autostart: false, files: [("colors", colors[..]), ("ink", ink[..])], scene)
 }
 
@@ -42,11 +59,15 @@ fn refusal(exit_code: Int, message: Str) -> CommandResult {
   CommandResult { exit_code, stderr: "comicfill: {message}\n" }
 }
 
+fn printed(picture: [u8]) -> CommandResult {
+  CommandResult { stdout: picture.utf8() else panic("a printed picture's levels are ASCII") }
+}
+
 test "an episode comes back as its page and its ink" with scenarios {
   with_layers(() => {
     expect run_command(encode_it) == CommandResult {}
     expect run_command("decode coded -o page") == CommandResult {}
-    expect contents("page") == concat([colors_header, page_pixels()])
+    expect contents("page") == ppm(2, page_pixels())
     expect run_command("decode - -o lines --layer ink", input: contents("coded"))
       == CommandResult {}
     expect contents("lines") == contents("ink")
@@ -78,13 +99,13 @@ fn laid_over(under: u8, over: u8, alpha: u8) -> u8 {
 // Writes 2 by 5 pixels of noise, and returns their bytes.
 fn write_noise(path: Str, channels: Int, edit rng: random.Rng) -> List<u8> {
   samples = List.filled_by(10 * channels, _ => u8(rng.below(256)))
-  write_file(path, concat(["P7 WIDTH 2 HEIGHT 5 DEPTH {channels} MAXVAL 255 ENDHDR\n", samples]))
+  write_file(path, pam(2, channels, samples))
   samples
 }
 
 test "layers come back whatever channels they have" (seed: u64) with scenarios {
   with_layers(() => {
-    var rng = random.new(seed), page = copy colors_header.bytes, lines = copy ink_header.bytes
+    var rng = random.new(seed), page = List<u8>(), lines = List<u8>()
     (color_channels, ink_channels) = (each(1..5), each(2, 4))
     colors = write_noise("colors", color_channels, edit rng)
     ink = write_noise("ink", ink_channels, edit rng)
@@ -99,17 +120,18 @@ test "layers come back whatever channels they have" (seed: u64) with scenarios {
 
     expect run_command(encode_it) == CommandResult {}
     expect run_command("decode coded -o page") == CommandResult {}
-    expect contents("page") == page
+    expect contents("page") == ppm(2, page)
     expect run_command("decode coded -o lines --layer ink") == CommandResult {}
-    expect contents("lines") == lines
+    expect contents("lines") == ink_pam(2, lines)
   })
 }
 
 test "layers that don't fit together are refused, and nothing is written" with scenarios {
   with_layers(() => {
-    write_file("small", "P5 1 1 255 x")
-    write_file("short", concat([colors_header, color_pixels[1..]]))
-    write_file("long", concat([colors_header, color_pixels, "x"]))
+    colors = contents("colors")
+    write_file("small", pgm(1, "x"))
+    write_file("short", colors[..colors.size - 1])
+    write_file("long", concat([colors, "x"]))
     expect run_command("encode small ink -o out")
       == refusal(1, "ink: the ink is 2x5, but the colors are 1x1")
     expect run_command("encode colors colors -o out")
@@ -128,11 +150,8 @@ test "layers that don't fit together are refused, and nothing is written" with s
 }
 
 // Each of its two strips is large enough to be left in the file, in both layers.
-const large_colors: List<u8> = concat(["P6\n128 180\n255\n", List.filled(3 * 128 * 180, u8(200))])
-
-const large_ink: List<u8> =
-  concat(["P7 WIDTH 128 HEIGHT 180 DEPTH 4 MAXVAL 255 ENDHDR\n", List.filled(4 * 128 * 180, u8(0))])
-
+const large_colors: List<u8> = ppm(128, List.filled(3 * 128 * 180, u8(200)))
+const large_ink: List<u8> = pam(128, 4, List.filled(4 * 128 * 180, u8(0)))
 const encode_large = "encode colors ink -o coded --strip-rows 90"
 
 test "a large picture is refused if it's cut short or runs on" with scenarios {
@@ -238,8 +257,7 @@ test "a reader sees the old episode or the new one while it's being replaced" wi
 fn expect_rows(file: Str, top: Int, rows: Int) {
   expect run_command("decode {file} -o view --from {top} --rows {rows}") == CommandResult {}
   bottom = min(top + rows, 5)
-  expect contents("view")
-    == concat(["P6\n2 {bottom - top}\n255\n", page_pixels()[6 * top..6 * bottom]])
+  expect contents("view") == ppm(2, page_pixels()[6 * top..6 * bottom])
 }
 
 test "any rows can be drawn by themselves" with scenarios {
@@ -300,14 +318,8 @@ fn banded_level(x: Int, y: Int) -> u8 {
 
 test "info and the region map show each kind of fill" with scenarios {
   with_layers(() => {
-    write_file("colors", concat([
-      "P5 32 64 255\n",
-      List.filled_by(32 * 64, i => banded_level(i % 32, i / 32)),
-    ]))
-    write_file("ink", concat([
-      "P7 WIDTH 32 HEIGHT 64 DEPTH 2 MAXVAL 255 ENDHDR\n",
-      List.filled(2 * 32 * 64, u8(0)),
-    ]))
+    write_file("colors", pgm(32, List.filled_by(32 * 64, i => banded_level(i % 32, i / 32))))
+    write_file("ink", pam(32, 2, List.filled(2 * 32 * 64, u8(0))))
     expect run_command("encode colors ink -o coded") == CommandResult {}
     lines = run_command("info coded").stdout
     expect lines.starts_with("""
@@ -336,11 +348,8 @@ const tall_rows = 1100
 const tall_colors: List<u8> = List.filled_by(3 * tall_rows, i => u8(i % 251))
 
 fn encode_tall() {
-  write_file("colors", concat(["P6\n1 {tall_rows}\n255\n", tall_colors]))
-  write_file("ink", concat([
-    "P7 WIDTH 1 HEIGHT {tall_rows} DEPTH 2 MAXVAL 255 ENDHDR\n",
-    List.filled(2 * tall_rows, u8(0)),
-  ]))
+  write_file("colors", ppm(1, tall_colors))
+  write_file("ink", pam(1, 2, List.filled(2 * tall_rows, u8(0))))
   expect run_command("encode colors ink -o coded -t 0 --strip-rows 1") == CommandResult {}
 }
 
@@ -373,16 +382,11 @@ test "of several bad strips, the first is the one that's reported" with scenario
   })
 }
 
-fn pam(width: Int, channels: Int, samples: [u8]) -> List<u8> {
-  height = samples.size / (width * channels)
-  concat(["P7 WIDTH {width} HEIGHT {height} DEPTH {channels} MAXVAL 255 ENDHDR\n", samples])
-}
-
-// The ticket's first cases.
-fn write_ticket_slices() {
-  write_file("cut/ep3-9.ppm", "P6\n2 1\n255\nabcdef")
-  write_file("cut/ep3-10.PPM", "P6\n2 2\n255\nghijklmnopqr")
-  write_file("cut/ep3-011.pgm", "P5\n2 1\n255\nXY")
+// Two layers of 2 by 4 pixels, in slices of several formats and heights, with other files beside.
+fn write_mixed_slices() {
+  write_file("cut/ep3-9.ppm", ppm(2, "abcdef"))
+  write_file("cut/ep3-10.PPM", ppm(2, "ghijklmnopqr"))
+  write_file("cut/ep3-011.pgm", pgm(2, "XY"))
   write_file("cut/._ep3-9.ppm", "not a picture\n")
   write_file("cut/notes-12.txt", "not a picture\n")
   write_file("lines/0.pam", pam(2, 4, "ABC\0DEF\0000@GHI\0JKL\0MNO\0"))
@@ -391,11 +395,10 @@ fn write_ticket_slices() {
 
 test "a folder's slices are stacked, and all else in it is ignored" with scenarios {
   with_layers(() => {
-    write_ticket_slices()
-    write_file("cut/12.png/13.ppm", "P6\n2 1\n255\nabcdef")
+    write_mixed_slices()
+    write_file("cut/12.png/13.ppm", ppm(2, "abcdef"))
     expect run_command("encode cut lines/ -t 0 --strip-rows 2 -o cut/a.cmf") == CommandResult {}
-    expect run_command("decode cut/a.cmf -o -")
-      == CommandResult { stdout: "P6\n2 4\n255\nabcdefYZ[jklmnopqrXXXEEE" }
+    expect run_command("decode cut/a.cmf -o -") == printed(ppm(2, "abcdefYZ[jklmnopqrXXXEEE"))
   })
 }
 
@@ -463,7 +466,7 @@ test "slices that don't make a layer are refused, and the output is left alone" 
       ),
     )
 
-    write_ticket_slices()
+    write_mixed_slices()
     write_file(name, slice)
     write_file("out", "old")
     expect run_command("encode cut lines -o out") == refusal(1, message)
@@ -481,7 +484,7 @@ test "a folder with no slices is refused" with scenarios {
 
 test "a slice is never overwritten" with scenarios {
   with_layers(() => {
-    write_ticket_slices()
+    write_mixed_slices()
     out = each("cut/ep3-9.ppm", "./cut/ep3-011.pgm", "lines/1.pam", "cut")
     expect run_command("encode cut lines -o {out}") == refusal(2, "--out would overwrite an input")
   })
@@ -517,7 +520,7 @@ test "ink with no transparency is refused as a PNG too" with scenarios {
 
 test "a page and its ink that are drawn as PNG can be coded again" with scenarios {
   with_layers(() => {
-    write_ticket_slices()
+    write_mixed_slices()
     for command in [
       "encode cut lines -t 0 --strip-rows 2 -o a.cmf",
       "decode a.cmf -o page.PNG",
@@ -528,10 +531,9 @@ test "a page and its ink that are drawn as PNG can be coded again" with scenario
     }
 
     expect run_command("decode b.cmf --format netpbm -o -")
-      == CommandResult { stdout: "P6\n2 4\n255\nabcdefOOPjklmnopqrXXX;;;" }
-    expect run_command("decode b.cmf --layer ink --from 1 -o -") == CommandResult {
-      stdout: ink_header.replace("HEIGHT 5", "HEIGHT 3") + "000@GHI\0JKL\0MNO\0PPP\0000\u{7f}",
-    }
+      == printed(ppm(2, "abcdefOOPjklmnopqrXXX;;;"))
+    expect run_command("decode b.cmf --layer ink --from 1 -o -")
+      == printed(ink_pam(2, "000@GHI\0JKL\0MNO\0PPP\0000\u{7f}"))
   })
 }
 
@@ -604,11 +606,11 @@ fn files_in(folder: Str) -> Map<Text, List<u8>> {
 
 test "an episode's slices replace the old ones, and can be coded again" with scenarios {
   with_layers(() => {
-    write_file("c.ppm", "P6\n2 5\n255\nabcdefghijklmnopqrstuvwxyz0123")
-    write_file("i.pam", ink_header + "ABC\0DEF\0000@GHI\0JKL\0MNO\0PQR\0STU\0VWX\0000\u{7f}")
-    write_file("row.ppm", "P6\n2 1\n255\nabcdef")
+    write_file("c.ppm", ppm(2, "abcdefghijklmnopqrstuvwxyz0123"))
+    write_file("i.pam", ink_pam(2, "ABC\0DEF\0000@GHI\0JKL\0MNO\0PQR\0STU\0VWX\0000\u{7f}"))
+    write_file("row.ppm", ppm(2, "abcdef"))
     for name in ["001.png", "003.png", "0002.ppm"] { write_file("up/{name}", "an old slice\n") }
-    write_file("up/5.clear", ink_header + "\0".repeat(40))
+    write_file("up/5.clear", ink_pam(2, "\0".repeat(40)))
     for command in [
       "encode c.ppm i.pam -t 0 --strip-rows 2 -o a.cmf",
       "decode a.cmf --slice-rows 3 -o up",
@@ -620,10 +622,8 @@ test "an episode's slices replace the old ones, and can be coded again" with sce
     }
 
     expect files_in("up").keys().sorted().join(" ") == "001.png 002.png 5.clear"
-    expect run_command("decode b.cmf -o -")
-      == CommandResult { stdout: "P6\n2 5\n255\nabcdefYZ[jklmnopqrstuvwxyz0112" }
-    expect run_command("decode c.cmf --layer ink -o -")
-      == CommandResult { stdout: ink_header.replace("HEIGHT 5", "HEIGHT 1") + "VWX\0000\u{7f}" }
+    expect run_command("decode b.cmf -o -") == printed(ppm(2, "abcdefYZ[jklmnopqrstuvwxyz0112"))
+    expect run_command("decode c.cmf --layer ink -o -") == printed(ink_pam(2, "VWX\0000\u{7f}"))
   })
 }
 
@@ -922,7 +922,7 @@ test "ink that's solid everywhere is refused, though it has an alpha channel" wi
   with_layers(() => {
     expect run_command(encode_it) == CommandResult {}
     good = contents("coded")
-    write_file("ink", concat([ink_header, List.filled(40, u8(255))]))
+    write_file("ink", ink_pam(2, List.filled(40, u8(255))))
     expect run_command(encode_it) == refusal(1, "ink: {hides_all}")
     expect contents("coded") == good
   })
@@ -997,25 +997,51 @@ test "stripes and checks of close colors are flat fills" with scenarios {
   })
 }
 
-test "a small page of stripes has no patches, and comes back under a veil of ink" with scenarios {
+// A page of 32 by 16 pixels, with upright stripes in two close grays.
+fn write_stripes() {
+  write_file("stripes.pgm", pgm(32, "AAAAAAAAQQQQQQQQ".repeat(32)))
+  write_file("clear.pam", pam(32, 2, "\0\0".repeat(512)))
+}
+
+test "a small page of stripes has no patches" with scenarios {
   with_layers(() => {
-    write_file("stripes.pgm", "P5\n32 16\n255\n" + "AAAAAAAAQQQQQQQQ".repeat(32))
-    write_file("clear.pam", pam(32, 2, "\0\0".repeat(512)))
-    write_file("veil.pam", pam(32, 2, "0\u{7f}".repeat(512)))
-    write_file("004.ppm", "P6\n1 1\n255\nold")
-    write_file("003.ppm/keep.pgm", "P5\n1 1\n255\nk")
-    write_file("dot.pam", pam(1, 2, "\0\0"))
+    write_stripes()
     expect run_command("encode stripes.pgm clear.pam -o a.cmf") == CommandResult {}
-    expect run_command("encode stripes.pgm stripes.pgm -o a.cmf")
-      == refusal(1, "stripes.pgm: the ink has no alpha channel, so it would hide every color")
     expect run_command("info a.cmf").stdout
       == "size: 32x16\ntolerance: 2\nstrips: 1\nflat fills: 2\nstraight gradients: 0\n"
         + "round glows: 0\nborders: 4\nborder steps: 4\npatches: 0\ncolor bytes: 18\nink bytes: 4\n"
+  })
+}
 
+test "stripes come back under a veil of ink" with scenarios {
+  with_layers(() => {
+    write_stripes()
+    write_file("veil.pam", pam(32, 2, "0\u{7f}".repeat(512)))
     expect run_command("encode stripes.pgm veil.pam -t 0 -o b.cmf") == CommandResult {}
     expect run_command("decode b.cmf --from 15 -o -")
-      == CommandResult { stdout: "P6\n32 1\n255\n" + ("9".repeat(24) + "A".repeat(24)).repeat(2) }
-    expect run_command("decode b.cmf --slice-rows 8 --format netpbm -o .") == CommandResult {}
+      == printed(ppm(32, ("9".repeat(24) + "A".repeat(24)).repeat(2)))
+  })
+}
+
+test "gray ink with no transparency is refused, and the coded file is left alone" with scenarios {
+  with_layers(() => {
+    expect run_command(encode_it) == CommandResult {}
+    good = contents("coded")
+    write_file("gray.pgm", pgm(2, "abcdefghij"))
+    expect run_command("encode gray.pgm gray.pgm -o coded")
+      == refusal(1, "gray.pgm: the ink has no alpha channel, so it would hide every color")
+    expect contents("coded") == good
+  })
+}
+
+test "in the working folder too, an old slice is removed and a folder with such a name is kept"
+    with scenarios {
+  with_layers(() => {
+    write_file("004.ppm", ppm(1, "old"))
+    write_file("003.ppm/keep.pgm", pgm(1, "k"))
+    write_file("dot.pam", pam(1, 2, "\0\0"))
+    expect run_command(encode_it) == CommandResult {}
+    expect run_command("decode coded --slice-rows 3 --format netpbm -o .") == CommandResult {}
     expect run_command("encode 003.ppm/keep.pgm dot.pam -o c.cmf") == CommandResult {}
     expect run_command("encode 004.ppm dot.pam -o c.cmf")
       == refusal(3, "004.ppm: no such file or folder")
