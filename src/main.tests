@@ -1,46 +1,46 @@
-// These tests run the real main on a simulated machine.
+// The tests in end_to_end/ run the real main on a simulated machine. This is what they share.
 import file_details
 import random
+import sim
+import unix { SignalKind }
 import server/scenarios {
   CommandResult, check_all_or_nothing, check_concurrent, read_file_bytes, run_command,
   start_command, write_file,
 }
-import sim
-import unix { SignalKind }
 import ./container
 import ./netpbm
 import ./png/reading as png
 
 // These four make a Netpbm file without the program's help. It's as tall as its samples make it.
-fn pgm(width: Int, samples: [u8]) -> List<u8> {
+pub fn pgm(width: Int, samples: [u8]) -> List<u8> {
   concat(["P5\n{width} {samples.size / width}\n255\n", samples])
 }
 
-fn ppm(width: Int, samples: [u8]) -> List<u8> {
+pub fn ppm(width: Int, samples: [u8]) -> List<u8> {
   concat(["P6\n{width} {samples.size / (3 * width)}\n255\n", samples])
 }
 
-fn pam(width: Int, channels: Int, samples: [u8]) -> List<u8> {
+pub fn pam(width: Int, channels: Int, samples: [u8]) -> List<u8> {
   height = samples.size / (width * channels)
   concat(["P7 WIDTH {width} HEIGHT {height} DEPTH {channels} MAXVAL 255 ENDHDR\n", samples])
 }
 
 // This has the full header that ink is drawn with.
-fn ink_pam(width: Int, samples: [u8]) -> List<u8> {
+pub fn ink_pam(width: Int, samples: [u8]) -> List<u8> {
   size = "WIDTH {width}\nHEIGHT {samples.size / (4 * width)}"
   concat(["P7\n{size}\nDEPTH 4\nMAXVAL 255\nTUPLTYPE RGB_ALPHA\nENDHDR\n", samples])
 }
 
 // A picture 2 wide and 5 tall, whose ink is clear, half and solid in turn.
-const color_pixels: List<u8> = List.filled_by(30, i => u8(8 * i))
+pub const color_pixels: List<u8> = List.filled_by(30, i => u8(8 * i))
 
 const ink_pixels: List<u8> =
   List.filled_by(40, i => if i % 4 == 3 { alphas[i / 4 % 3] } else { u8(i) })
 
 const alphas: [u8; 3] = [0, 128, 255]
-const encode_it = "encode colors ink -o coded -t 0 --strip-rows 2"
+pub const encode_it = "encode colors ink -o coded -t 0 --strip-rows 2"
 
-fn page_pixels() -> List<u8> {
+pub fn page_pixels() -> List<u8> {
   List.filled_by(30, i => {
     cover = F64(alphas[i / 3 % 3]) / 255.0
     level = F64(ink_pixels[i / 3 * 4 + i % 3]) * cover + F64(color_pixels[i]) * (1.0 - cover)
@@ -48,40 +48,23 @@ fn page_pixels() -> List<u8> {
   })
 }
 
-fn with_layers(scene: fn()) {
+pub fn with_layers(scene: fn()) {
   (colors, ink) = (ppm(2, color_pixels), ink_pam(2, ink_pixels))
   scenarios.run(main, autostart: false, files: [("colors", colors[..]), ("ink", ink[..])], scene)
 }
 
-fn contents(path: Str) -> List<u8> { read_file_bytes(path) else panic("the file is missing") }
+pub fn contents(path: Str) -> List<u8> { read_file_bytes(path) else panic("the file is missing") }
 
-fn refusal(exit_code: Int, message: Str) -> CommandResult {
+pub fn refusal(exit_code: Int, message: Str) -> CommandResult {
   CommandResult { exit_code, stderr: "comicfill: {message}\n" }
 }
 
-fn printed(picture: [u8]) -> CommandResult {
+pub fn printed(picture: [u8]) -> CommandResult {
   CommandResult { stdout: picture.utf8() else panic("a printed picture's levels are ASCII") }
 }
 
-test "an episode comes back as its page and its ink" with scenarios {
-  with_layers(() => {
-    expect run_command(encode_it) == CommandResult {}
-    expect run_command("decode coded -o page") == CommandResult {}
-    expect contents("page") == ppm(2, page_pixels())
-    expect run_command("decode - -o lines --layer ink", input: contents("coded"))
-      == CommandResult {}
-    expect contents("lines") == contents("ink")
-
-    // The colors alone are good enough to make the same page again.
-    expect run_command("decode coded -o flats --layer colors") == CommandResult {}
-    expect run_command("encode flats ink -o again -t 0") == CommandResult {}
-    expect run_command("decode again -o second") == CommandResult {}
-    expect contents("second") == contents("page")
-  })
-}
-
 // A pixel of a picture with this many channels, from the definition of a PAM.
-fn levels_at(samples: [u8], channels: Int, at: Int) -> [u8; 4] {
+pub fn levels_at(samples: [u8], channels: Int, at: Int) -> [u8; 4] {
   match samples[channels * at..][..channels] {
     [gray] => [gray, gray, gray, 255]
     [gray, alpha] => [gray, gray, gray, alpha]
@@ -89,93 +72,6 @@ fn levels_at(samples: [u8], channels: Int, at: Int) -> [u8; 4] {
     [red, green, blue, alpha] => [red, green, blue, alpha]
     else => panic("a picture has 1 to 4 channels")
   }
-}
-
-fn laid_over(under: u8, over: u8, alpha: u8) -> u8 {
-  level = (F64(over) * F64(alpha) + F64(under) * (255.0 - F64(alpha))) / 255.0
-  u8(level.round().to_int() else panic("a level is finite"))
-}
-
-// Writes 2 by 5 pixels of noise, and returns their bytes.
-fn write_noise(path: Str, channels: Int, edit rng: random.Rng) -> List<u8> {
-  samples = List.filled_by(10 * channels, _ => u8(rng.below(256)))
-  write_file(path, pam(2, channels, samples))
-  samples
-}
-
-test "layers come back whatever channels they have" (seed: u64) with scenarios {
-  with_layers(() => {
-    var rng = random.new(seed), page = List<u8>(), lines = List<u8>()
-    (color_channels, ink_channels) = (each(1..5), each(2, 4))
-    colors = write_noise("colors", color_channels, edit rng)
-    ink = write_noise("ink", ink_channels, edit rng)
-    for at in 0..10 {
-      (under, over) = (levels_at(colors, color_channels, at), levels_at(ink, ink_channels, at))
-      for c in 0..3 {
-        page.push(laid_over(laid_over(255, under[c], under[3]), over[c], over[3]))
-      }
-
-      lines.extend(over)
-    }
-
-    expect run_command(encode_it) == CommandResult {}
-    expect run_command("decode coded -o page") == CommandResult {}
-    expect contents("page") == ppm(2, page)
-    expect run_command("decode coded -o lines --layer ink") == CommandResult {}
-    expect contents("lines") == ink_pam(2, lines)
-  })
-}
-
-test "layers that don't fit together are refused, and nothing is written" with scenarios {
-  with_layers(() => {
-    colors = contents("colors")
-    write_file("small", pgm(1, "x"))
-    write_file("short", colors[..colors.size - 1])
-    write_file("long", concat([colors, "x"]))
-    expect run_command("encode small ink -o out")
-      == refusal(1, "ink: the ink is 2x5, but the colors are 1x1")
-    expect run_command("encode colors colors -o out")
-      == refusal(1, "colors: the ink has no alpha channel, so it would hide every color")
-    expect run_command("encode short ink -o out") == refusal(1, "short: the picture is cut short")
-    expect run_command("encode long ink -o out")
-      == refusal(1, "long: there's more data after the picture's last row")
-    expect run_command("encode none ink -o out") == refusal(3, "none: no such file or folder")
-    expect run_command("encode - - -o out")
-      == refusal(2, "only one layer can come from standard input")
-    expect run_command("encode colors ink -o out -t 256").exit_code == 2
-    expect run_command("decode ink -o out")
-      == refusal(1, "ink: it isn't a file that comicfill wrote")
-    expect read_file_bytes("out") is none
-  })
-}
-
-// Each of its two strips is large enough to be left in the file, in both layers.
-const large_colors: List<u8> = ppm(128, List.filled(3 * 128 * 180, u8(200)))
-const large_ink: List<u8> = pam(128, 4, List.filled(4 * 128 * 180, u8(0)))
-const encode_large = "encode colors ink -o coded --strip-rows 90"
-
-test "a large picture is refused if it's cut short or runs on" with scenarios {
-  with_layers(() => {
-    write_file("colors", large_colors)
-    write_file("ink", large_ink)
-    for layer in ["colors", "ink"] {
-      whole = contents(layer)
-      for missing in [1, 5000, whole.size / 2 + 5000] {
-        write_file(layer, whole[..whole.size - missing])
-        expect run_command(encode_large) == refusal(1, "{layer}: the picture is cut short")
-      }
-
-      write_file(layer, concat([whole, "x"]))
-      expect run_command(encode_large)
-        == refusal(1, "{layer}: there's more data after the picture's last row")
-      write_file(layer, whole)
-    }
-
-    expect read_file_bytes("coded") is none
-    expect run_command(encode_large) == CommandResult {}
-    expect run_command("decode coded -o page") == CommandResult {}
-    expect contents("page") == large_colors
-  })
 }
 
 test "an input is never overwritten" with scenarios {
@@ -347,20 +243,10 @@ test "info and the region map show each kind of fill" with scenarios {
 const tall_rows = 1100
 const tall_colors: List<u8> = List.filled_by(3 * tall_rows, i => u8(i % 251))
 
-fn encode_tall() {
+pub fn encode_tall() {
   write_file("colors", ppm(1, tall_colors))
   write_file("ink", pam(1, 2, List.filled(2 * tall_rows, u8(0))))
   expect run_command("encode colors ink -o coded -t 0 --strip-rows 1") == CommandResult {}
-}
-
-test "strips that are coded at the same time come out in order" with scenarios {
-  with_layers(() => {
-    encode_tall()
-    expect run_command("decode coded -o page") == CommandResult {}
-    expect contents("page") == contents("colors")
-    expect run_command("decode - -o piped", input: contents("coded")) == CommandResult {}
-    expect contents("piped") == contents("colors")
-  })
 }
 
 test "of several bad strips, the first is the one that's reported" with scenarios {
@@ -383,7 +269,7 @@ test "of several bad strips, the first is the one that's reported" with scenario
 }
 
 // Two layers of 2 by 4 pixels, in slices of several formats and heights, with other files beside.
-fn write_mixed_slices() {
+pub fn write_mixed_slices() {
   write_file("cut/ep3-9.ppm", ppm(2, "abcdef"))
   write_file("cut/ep3-10.PPM", ppm(2, "ghijklmnopqr"))
   write_file("cut/ep3-011.pgm", pgm(2, "XY"))
@@ -393,147 +279,11 @@ fn write_mixed_slices() {
   write_file("lines/1.pam", pam(2, 2, "P\00\u{7f}"))
 }
 
-test "a folder's slices are stacked, and all else in it is ignored" with scenarios {
-  with_layers(() => {
-    write_mixed_slices()
-    write_file("cut/12.png/13.ppm", ppm(2, "abcdef"))
-    expect run_command("encode cut lines/ -t 0 --strip-rows 2 -o cut/a.cmf") == CommandResult {}
-    expect run_command("decode cut/a.cmf -o -") == printed(ppm(2, "abcdefYZ[jklmnopqrXXXEEE"))
-  })
-}
-
-// Cuts 2 by 9 pixels of noise into slices of any kind and height, and returns them as RGBA.
-fn write_slices(folder: Str, channel_counts: [Int], edit rng: random.Rng) -> List<u8> {
-  var whole = List<u8>(), number = rng.below(12)
-  while whole.size < 8 * 9 {
-    rows = 1 + rng.below(9 - whole.size / 8)
-    channels = channel_counts[rng.below(channel_counts.size)]
-    samples = List.filled_by(2 * rows * channels, _ => u8(rng.below(256)))
-    as_png = png.any_png(2, channels, samples, edit rng)
-    name = "{folder}/{number}.{["pam", "png"][rng.below(2)]}"
-    write_file(name, if rng.below(2) == 0 { pam(2, channels, samples) } else { as_png })
-    for at in 0..2 * rows { whole.extend(levels_at(samples, channels, at)) }
-    number += 1
-  }
-
-  whole
-}
-
-test "the same pixels give the same file, whatever their format or slicing" (seed: u64)
-    with scenarios {
-  with_layers(() => {
-    var rng = random.new(seed)
-    colors = write_slices("cut", [1, 2, 3, 4], edit rng)
-    ink = write_slices("lines", [2, 4], edit rng)
-    write_file("colors", pam(2, 4, colors))
-    write_file("ink", pam(2, 4, ink))
-    write_file("ink.png", png.any_png(2, 4, ink, edit rng))
-    input = png.any_png(2, 4, colors, edit rng)
-    options = "--strip-rows {1 + rng.below(10)}"
-    expect run_command("encode colors ink {options} -o whole") == CommandResult {}
-    for layers in ["cut lines", "cut ink", "colors ink.png", "- lines"] {
-      expect run_command("encode {layers} {options} -o coded", input) == CommandResult {}
-      expect contents("coded") == contents("whole")
-    }
-  })
-}
-
-test "slices that don't make a layer are refused, and the output is left alone" with scenarios {
-  with_layers(() => {
-    (name, slice, message) = each(
-      ("cut/ep3-13.ppm", "P5 2 1 255 xy", "cut: slice number 12 is missing"),
-      ("cut/cover.ppm", "P5 2 1 255 xy", "cut: the slice cover.ppm has no number in its name"),
-      ("cut/09.ppm", "P5 2 1 255 xy", "cut: the slices 09.ppm and ep3-9.ppm have the same number"),
-      ("cut/12.ppm", "P5 1 1 255 x", "cut/12.ppm: its width is 1, but that of ep3-9.ppm is 2"),
-      ("cut/12.ppm", "P5 2 1 255 xy", "lines: the ink is 2x4, but the colors are 2x5"),
-      ("cut/12.ppm", "P5 2 4294967292 255 ", "cut: {netpbm.Problem.bad_size.message}"),
-      ("cut/12.ppm", "", "cut/12.ppm: {netpbm.Problem.not_netpbm.message}"),
-      ("cut/ep3-10.PPM", "P5 2 2 255 xyz", "cut/ep3-10.PPM: the picture is cut short"),
-      (
-        "cut/ep3-9.ppm",
-        "P5 2 1 255 xyz",
-        "cut/ep3-9.ppm: there's more data after the picture's last row",
-      ),
-      (
-        "cut/ep3-011.pgm",
-        "P5 2 1 255 xyz",
-        "cut/ep3-011.pgm: there's more data after the picture's last row",
-      ),
-      (
-        "lines/1.pam",
-        "P5 2 1 255 xy",
-        "lines/1.pam: the ink has no alpha channel, so it would hide every color",
-      ),
-    )
-
-    write_mixed_slices()
-    write_file(name, slice)
-    write_file("out", "old")
-    expect run_command("encode cut lines -o out") == refusal(1, message)
-    expect contents("out") == "old".bytes
-  })
-}
-
-test "a folder with no slices is refused" with scenarios {
-  with_layers(() => {
-    write_file("cut/1.jpg", "")
-    expect run_command("encode cut ink -o out")
-      == refusal(1, "cut: the folder has no slices, whose names end in .png, .ppm, .pgm or .pam")
-  })
-}
-
 test "a slice is never overwritten" with scenarios {
   with_layers(() => {
     write_mixed_slices()
     out = each("cut/ep3-9.ppm", "./cut/ep3-011.pgm", "lines/1.pam", "cut")
     expect run_command("encode cut lines -o {out}") == refusal(2, "--out would overwrite an input")
-  })
-}
-
-test "a PNG that's damaged is refused by name, and the output is left alone" with scenarios {
-  with_layers(() => {
-    var rng = random.new(1)
-    whole = png.any_png(2, 3, color_pixels, edit rng)
-    (file, reason) = each(
-      (whole[..20] + [], "the picture is cut short"),
-      (whole[..whole.size - 1] + [], "the picture is cut short"),
-      (whole[..whole.size - 1] + [0], "the PNG is damaged: one of its checksums is wrong"),
-      (whole + [0], "there's more data after the PNG's end"),
-    )
-
-    write_file("cut/1.png", file)
-    write_file("out", "old")
-    expect run_command("encode cut ink -o out") == refusal(1, "cut/1.png: {reason}")
-    expect run_command("encode - ink -o out", input: file) == refusal(1, "standard input: {reason}")
-    expect contents("out") == "old".bytes
-  })
-}
-
-test "ink with no transparency is refused as a PNG too" with scenarios {
-  with_layers(() => {
-    var rng = random.new(1)
-    write_file("ink", png.any_png(2, 3, color_pixels, edit rng))
-    expect run_command("encode colors ink -o out")
-      == refusal(1, "ink: the ink has no alpha channel, so it would hide every color")
-  })
-}
-
-test "a page and its ink that are drawn as PNG can be coded again" with scenarios {
-  with_layers(() => {
-    write_mixed_slices()
-    for command in [
-      "encode cut lines -t 0 --strip-rows 2 -o a.cmf",
-      "decode a.cmf -o page.PNG",
-      "decode a.cmf --layer ink --format png -o ink.out",
-      "encode page.PNG ink.out -t 0 -o b.cmf",
-    ] {
-      expect run_command(command) == CommandResult {}
-    }
-
-    expect run_command("decode b.cmf --format netpbm -o -")
-      == printed(ppm(2, "abcdefOOPjklmnopqrXXX;;;"))
-    expect run_command("decode b.cmf --layer ink --from 1 -o -")
-      == printed(ink_pam(2, "000@GHI\0JKL\0MNO\0PPP\0000\u{7f}"))
   })
 }
 
@@ -916,66 +666,6 @@ test "whenever a run is asked to stop, it stops with the old slices or succeeds 
   })
 }
 
-const hides_all = "the ink is solid everywhere, so it would hide every color"
-
-test "ink that's solid everywhere is refused, though it has an alpha channel" with scenarios {
-  with_layers(() => {
-    expect run_command(encode_it) == CommandResult {}
-    good = contents("coded")
-    write_file("ink", ink_pam(2, List.filled(40, u8(255))))
-    expect run_command(encode_it) == refusal(1, "ink: {hides_all}")
-    expect contents("coded") == good
-  })
-}
-
-// A PAM or a PNG, in gray or in color, whose pixels have these alphas.
-fn any_ink(width: Int, cover: [u8], is_png: Bool, edit rng: random.Rng) -> List<u8> {
-  channels = [2, 4][rng.below(2)]
-  samples = List.filled_by(channels * cover.size, at => {
-    if at % channels == channels - 1 { cover[at / channels] } else { u8(at / 999 % 6 * 51) }
-  })
-
-  if is_png {
-    png.any_png(width, channels, samples, edit rng)
-  } else {
-    pam(width, channels, samples)
-  }
-}
-
-// The wider pictures have strips that are large enough to be left in the file.
-test "ink is refused just if no pixel shows a color, whatever its format or slicing" (seed: u64)
-    with scenarios {
-  with_layers(() => {
-    var rng = random.new(seed)
-    (width, height) = ([1, 2, 3, 3000][rng.below(4)], 1 + rng.below(12))
-    var cover = List.filled(width * height, u8(255))
-    shows_color = each(true, false)
-    if shows_color {
-      at = [0, width * height - 1, rng.below(width * height)][rng.below(3)]
-      cover[at] = [u8(0), 254][rng.below(2)]
-    }
-
-    write_file("colors", pam(width, 1, List.filled(width * height, u8(9))))
-    write_file("ink", any_ink(width, cover, is_png: false, edit rng))
-    write_file("ink.png", any_ink(width, cover, is_png: true, edit rng))
-    var number = 0
-    for rows in cover.chunks(width * (1 + rng.below(height))) {
-      number += 1
-      write_file("lines/{number}.png", any_ink(width, rows, rng.below(2) == 0, edit rng))
-    }
-
-    for layer in ["ink", "ink.png", "lines", "-"] {
-      name = if layer == "-" { "standard input" } else { layer }
-      command = "encode colors {layer} --strip-rows {1 + rng.below(height)} -o -"
-      process = start_command(command, piped_input: contents("ink"))
-      process.close_input()
-      expect (process.wait_for_exit(1m) else -1, process.stderr())
-        == if shows_color { (0, "") } else { (1, "comicfill: {name}: {hides_all}\n") }
-      expect (run_command("info -", input: process.stdout_bytes()).exit_code == 0) == shows_color
-    }
-  })
-}
-
 // What `info` says of an 800x256 page in two grays, with clear ink.
 fn info_on_pattern(is_checked: Bool, other_gray: u8) -> Text {
   write_file("colors", pam(800, 1, List.filled_by(800 * 256, at => {
@@ -1020,17 +710,6 @@ test "stripes come back under a veil of ink" with scenarios {
     expect run_command("encode stripes.pgm veil.pam -t 0 -o b.cmf") == CommandResult {}
     expect run_command("decode b.cmf --from 15 -o -")
       == printed(ppm(32, ("9".repeat(24) + "A".repeat(24)).repeat(2)))
-  })
-}
-
-test "gray ink with no transparency is refused, and the coded file is left alone" with scenarios {
-  with_layers(() => {
-    expect run_command(encode_it) == CommandResult {}
-    good = contents("coded")
-    write_file("gray.pgm", pgm(2, "abcdefghij"))
-    expect run_command("encode gray.pgm gray.pgm -o coded")
-      == refusal(1, "gray.pgm: the ink has no alpha channel, so it would hide every color")
-    expect contents("coded") == good
   })
 }
 
