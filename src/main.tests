@@ -1,6 +1,5 @@
 // The tests in end_to_end/ run the real main on a simulated machine. This is what they share.
 import file_details
-import random
 import sim
 import unix { SignalKind }
 import server/scenarios {
@@ -83,59 +82,6 @@ test "an input is never overwritten" with scenarios {
   })
 }
 
-test "a file with any byte changed, missing or added is refused" with scenarios {
-  with_layers(() => {
-    expect run_command(encode_it) == CommandResult {}
-    coded = contents("coded")
-    for at in 0..coded.size {
-      var changed = copy coded
-      changed[at] ^= u8(1) << (at % 8)
-      for bytes in [changed[..], coded[..at]] {
-        write_file("bad", bytes)
-        expect run_command("decode bad -o out").exit_code == 1
-        expect run_command("info bad").exit_code == 1
-      }
-    }
-
-    write_file("bad", concat([coded, "x"]))
-    for command in ["decode bad -o out", "info bad"] {
-      expect run_command(command) == refusal(1, "bad: there's more data after the last strip")
-    }
-
-    expect read_file_bytes("out") is none
-  })
-}
-
-// Someone who means harm can work out the checksums, and choose the header too.
-test "a made-up strip is drawn or refused, in every layer" (coded: strip.Coded, seed: u64)
-    with scenarios {
-  with_layers(() => {
-    var rng = random.new(seed)
-    header = container.Header {
-      width: 1 + rng.below(200),
-      height: 1 + rng.below(20),
-      strip_rows: 20,
-      tolerance: u8(rng.below(256)),
-    }
-
-    write_file("bad", header.bytes() + container.frame(header, 0, coded))
-    for command in Layer.all.map(layer => "decode bad -o out --layer {layer.name}") + ["info bad"] {
-      run = run_command(command)
-      expect run == refusal(1, "bad: strip 0 is damaged") or (run.exit_code, run.stderr) == (0, "")
-    }
-  })
-}
-
-test "a frame's size can't be trusted in a pipe either" with scenarios {
-  with_layers(() => {
-    expect run_command(encode_it) == CommandResult {}
-    var coded = contents("coded")
-    coded[container.header_size..][..8].fill(255)
-    expect run_command("decode - -o out", input: coded)
-      == refusal(1, "standard input: strip 0 is cut short")
-  })
-}
-
 test "whatever fails, the output is the old file or the new one" with scenarios {
   with_layers(() => {
     expect run_command("encode colors ink -o coded -t 9") == CommandResult {}
@@ -150,122 +96,14 @@ test "a reader sees the old episode or the new one while it's being replaced" wi
   })
 }
 
-fn expect_rows(file: Str, top: Int, rows: Int) {
-  expect run_command("decode {file} -o view --from {top} --rows {rows}") == CommandResult {}
-  bottom = min(top + rows, 5)
-  expect contents("view") == ppm(2, page_pixels()[6 * top..6 * bottom])
-}
-
-test "any rows can be drawn by themselves" with scenarios {
-  with_layers(() => {
-    expect run_command(encode_it) == CommandResult {}
-    for top in 0..5 {
-      for rows in 1..=6 { expect_rows("coded", top, rows) }
-    }
-
-    expect run_command("decode coded -o view --from 5")
-      == refusal(2, "--from is past the last row, which is 4")
-    expect run_command("decode coded -o view --rows 0").exit_code == 2
-  })
-}
-
-test "some rows of any layer are those rows of the whole" with scenarios {
-  with_layers(() => {
-    layer = each(Layer.all)
-    draw_it = "decode coded --layer {layer.name}"
-    row_size = 2 * layer.layout.channels
-    expect run_command(encode_it) == CommandResult {}
-    expect run_command("{draw_it} -o all") == CommandResult {}
-    all = copy contents("all").last_items(5 * row_size)
-    for top in 0..5 {
-      for rows in 1..=5 - top {
-        expect run_command("{draw_it} -o view --from {top} --rows {rows}") == CommandResult {}
-        head = netpbm.head(raster.Header { width: 2, height: rows, layout: layer.layout })
-        expect contents("view") == concat([head, all[top * row_size..][..rows * row_size]])
-      }
-    }
-  })
-}
-
-test "a strip can be drawn when the one above is damaged, and the one below hasn't arrived"
-    with scenarios {
-  with_layers(() => {
-    expect run_command(encode_it) == CommandResult {}
-    var coded = contents("coded")
-    coded[container.header_size + container.frame_head_size] ^= 1
-    write_file("partial", coded[..coded.size - 1])
-    expect_rows("partial", 2, 2)
-    expect run_command("decode partial -o view --from 1 --rows 2")
-      == refusal(1, "partial: strip 0 is damaged")
-    expect run_command("decode partial -o view --from 3 --rows 2")
-      == refusal(1, "partial: strip 2 is cut short")
-  })
-}
-
-// Four bands of 16 rows, with no ink: a flat, a gradient, a glow, and paper with one black dot.
-fn banded_level(x: Int, y: Int) -> u8 {
-  match y / 16 {
-    0 => 10
-    1 => u8(60 + 2 * x)
-    2 => u8(140 + (9 * ((x - 16) * (x - 16) + (y - 40) * (y - 40))).isqrt())
-    else => if (x, y) == (3, 60) { 0 } else { 255 }
-  }
-}
-
-test "info and the region map show each kind of fill" with scenarios {
-  with_layers(() => {
-    write_file("colors", pgm(32, List.filled_by(32 * 64, i => banded_level(i % 32, i / 32))))
-    write_file("ink", pam(32, 2, List.filled(2 * 32 * 64, u8(0))))
-    expect run_command("encode colors ink -o coded") == CommandResult {}
-    lines = run_command("info coded").stdout
-    expect lines.starts_with("""
-      size: 32x64
-      tolerance: 2
-      strips: 1
-      flat fills: 1
-      straight gradients: 1
-      round glows: 1
-      borders: 3
-      border steps: 3
-      patches: 1
-      """)
-    sizes = lines.lines()[9..].filter_map(line => (try line.cut_last(' ').1).to_int())
-    expect sizes.sum() == contents("coded").size - container.header_size - container.frame_head_size
-
-    expect run_command("decode coded -o map --layer regions") == CommandResult {}
-    map = raster.to_rgb(contents("map").last_items(3 * 32 * 64), :rgb)
-    expect [0, 16, 32, 48, 60].map(y => map[32 * y + 3])
-      == [[182, 182, 182], [85, 124, 182], [165, 135, 59], [255, 255, 255], [220, 30, 90]]
-  })
-}
-
 // With a row to a strip, this is enough for several jobs, which different threads work on.
-const tall_rows = 1100
+pub const tall_rows = 1100
 const tall_colors: List<u8> = List.filled_by(3 * tall_rows, i => u8(i % 251))
 
 pub fn encode_tall() {
   write_file("colors", ppm(1, tall_colors))
   write_file("ink", pam(1, 2, List.filled(2 * tall_rows, u8(0))))
   expect run_command("encode colors ink -o coded -t 0 --strip-rows 1") == CommandResult {}
-}
-
-test "of several bad strips, the first is the one that's reported" with scenarios {
-  with_layers(() => {
-    encode_tall()
-    coded = contents("coded")
-    header = container.parse_header(coded)
-    var at = container.header_size, bad = copy coded[..at]
-    for number in 0..tall_rows - 1 {
-      frame = coded[at..at + container.frame_size(coded[at..])]
-      empty = container.frame(header, u32(number), strip.Coded { colors: [], ink: [] })
-      bad.extend(if number is 300 | 900 { empty[..] } else { frame })
-      at += frame.size
-    }
-
-    write_file("bad", bad)
-    expect run_command("decode bad -o out") == refusal(1, "bad: strip 300 is damaged")
-    expect read_file_bytes("out") is none
-  })
 }
 
 // Two layers of 2 by 4 pixels, in slices of several formats and heights, with other files beside.
@@ -284,61 +122,6 @@ test "a slice is never overwritten" with scenarios {
     write_mixed_slices()
     out = each("cut/ep3-9.ppm", "./cut/ep3-011.pgm", "lines/1.pam", "cut")
     expect run_command("encode cut lines -o {out}") == refusal(2, "--out would overwrite an input")
-  })
-}
-
-test "the format is the one that's asked for, or else the one in the name" with scenarios {
-  with_layers(() => {
-    (name, option, is_png) = each(
-      ("a.png", "", true),
-      ("a.PnG", "", true),
-      ("a.ppm", "--format png", true),
-      ("a.png", "--format netpbm", false),
-      ("a.png.ppm", "", false),
-      ("png", "", false),
-    )
-
-    expect run_command(encode_it) == CommandResult {}
-    expect run_command("decode coded -o {name} {option}") == CommandResult {}
-    expect png.is_png(contents(name)) == is_png
-    expect run_command("decode coded -o {name} --format gif").exit_code == 2
-  })
-}
-
-fn expect_png_like_netpbm(options: Str) {
-  expect run_command("decode coded {options} -o view.png") == CommandResult {}
-  expect run_command("decode coded {options} -o view.pam") == CommandResult {}
-  (header, pixels) = png.pixels_in(contents("view.png"))
-  expect concat([netpbm.head(header), pixels]) == contents("view.pam")
-}
-
-test "a PNG of any rows of any layer has the pixels that Netpbm does" with scenarios {
-  with_layers(() => {
-    layer = each(Layer.all)
-    expect run_command(encode_it) == CommandResult {}
-    for top in 0..5 {
-      for rows in 1..=5 - top {
-        expect_png_like_netpbm("--layer {layer.name} --from {top} --rows {rows}")
-      }
-    }
-  })
-}
-
-test "bands of a PNG that are compressed at the same time come out in order" with scenarios {
-  with_layers(() => {
-    encode_tall()
-    expect_png_like_netpbm(each("", "--from 76", "--from 300 --rows 513"))
-  })
-}
-
-test "more rows than a PNG can have are refused" with scenarios {
-  with_layers(() => {
-    header = container.Header { width: 1, height: 1 << 31, strip_rows: 1, tolerance: 0 }
-    write_file("coded", header.bytes())
-    expect run_command("decode coded -o page.png")
-      == refusal(2, "a PNG can't have more than 2,147,483,647 rows, so use --rows")
-    expect run_command("decode coded --rows {chunks.max_number} -o page.png")
-      == refusal(1, "coded: strip 0 is cut short")
   })
 }
 
@@ -663,53 +446,6 @@ test "whenever a run is asked to stop, it stops with the old slices or succeeds 
     } else {
       expect files_in("up") == new
     }
-  })
-}
-
-// What `info` says of an 800x256 page in two grays, with clear ink.
-fn info_on_pattern(is_checked: Bool, other_gray: u8) -> Text {
-  write_file("colors", pam(800, 1, List.filled_by(800 * 256, at => {
-    band = at % 800 / 8 + if is_checked { at / 800 / 8 } else { 0 }
-    if band % 2 == 0 { 200 } else { other_gray }
-  })))
-
-  write_file("ink", pam(800, 2, List.filled(2 * 800 * 256, u8(0))))
-  expect run_command("encode colors ink -o coded") == CommandResult {}
-  run_command("info coded").stdout
-}
-
-test "stripes and checks of close colors are flat fills" with scenarios {
-  with_layers(() => {
-    is_checked = each(false, true)
-    summary = info_on_pattern(is_checked, 216)
-    expect summary == info_on_pattern(is_checked, 217)
-    expect summary.contains("patches: 0\ncolor bytes: {if is_checked { 924 } else { 49 }}\n")
-  })
-}
-
-// A page of 32 by 16 pixels, with upright stripes in two close grays.
-fn write_stripes() {
-  write_file("stripes.pgm", pgm(32, "AAAAAAAAQQQQQQQQ".repeat(32)))
-  write_file("clear.pam", pam(32, 2, "\0\0".repeat(512)))
-}
-
-test "a small page of stripes has no patches" with scenarios {
-  with_layers(() => {
-    write_stripes()
-    expect run_command("encode stripes.pgm clear.pam -o a.cmf") == CommandResult {}
-    expect run_command("info a.cmf").stdout
-      == "size: 32x16\ntolerance: 2\nstrips: 1\nflat fills: 2\nstraight gradients: 0\n"
-        + "round glows: 0\nborders: 4\nborder steps: 4\npatches: 0\ncolor bytes: 18\nink bytes: 4\n"
-  })
-}
-
-test "stripes come back under a veil of ink" with scenarios {
-  with_layers(() => {
-    write_stripes()
-    write_file("veil.pam", pam(32, 2, "0\u{7f}".repeat(512)))
-    expect run_command("encode stripes.pgm veil.pam -t 0 -o b.cmf") == CommandResult {}
-    expect run_command("decode b.cmf --from 15 -o -")
-      == printed(ppm(32, ("9".repeat(24) + "A".repeat(24)).repeat(2)))
   })
 }
 
