@@ -85,6 +85,19 @@ pub fn write_mixed_slices() {
   write_file("lines/1.pam", pam(2, 2, "P\00\u{7f}"))
 }
 
+// Its header has a comment, has its fields in another order, and doesn't name its tuple type.
+pub const see_through_colors =
+  "P7\n# a color layer with transparency\nHEIGHT 3\nWIDTH 2\nDEPTH 2\nMAXVAL 255\nENDHDR\n"
+    + "0\u{7f}z@A@~\u{7f}\0\u{7f}a "
+
+// Codes those 2 by 3 pixels from standard input, under gray ink. The file has a slice's name.
+pub fn encode_see_through() {
+  header = "P7\nWIDTH 2\nHEIGHT 3\nDEPTH 2\nMAXVAL 255\nTUPLTYPE GRAYSCALE_ALPHA\nENDHDR\n"
+  write_file("ink.pam", concat([header, [0, 127, 1, 127, 2, 127, 16, 127, 32, 96, 0, 127]]))
+  expect run_command("encode - ink.pam -t 0 --strip-rows 2 -o 7.pam", input: see_through_colors)
+    == CommandResult {}
+}
+
 // The files in a folder and below it, with what's in each.
 pub fn files_in(folder: Str) -> Map<Text, List<u8>> {
   var found = Map<Text, List<u8>>()

@@ -2,7 +2,9 @@
 import server/scenarios { CommandResult, run_command, write_file }
 import ../container
 import ../decoding { Layer }
-import ../main { contents, encode_it, encode_tall, page_pixels, ppm, refusal, with_layers }
+import ../main {
+  contents, encode_it, encode_see_through, encode_tall, page_pixels, ppm, refusal, with_layers,
+}
 import ../netpbm
 import ../png/chunks
 import ../png/reading as png
@@ -24,6 +26,14 @@ test "any rows can be drawn by themselves" with scenarios {
     expect run_command("decode coded -o view --from 5")
       == refusal(2, "--from is past the last row, which is 4")
     expect run_command("decode coded -o view --rows 0").exit_code == 2
+  })
+}
+
+test "nothing is printed if the first row is past the last" with scenarios {
+  with_layers(() => {
+    encode_see_through()
+    expect run_command("decode 7.pam --from 3 -o -")
+      == refusal(2, "--from is past the last row, which is 2")
   })
 }
 

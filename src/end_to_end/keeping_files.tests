@@ -1,6 +1,6 @@
 // No run overwrites its input, or leaves part of an output file.
 import server/scenarios { CommandResult, check_all_or_nothing, check_concurrent, run_command }
-import ../main { encode_it, refusal, with_layers, write_mixed_slices }
+import ../main { encode_it, encode_see_through, refusal, with_layers, write_mixed_slices }
 
 test "an input is never overwritten" with scenarios {
   with_layers(() => {
@@ -16,6 +16,27 @@ test "a slice is never overwritten" with scenarios {
     write_mixed_slices()
     out = each("cut/ep3-9.ppm", "./cut/ep3-011.pgm", "lines/1.pam", "cut")
     expect run_command("encode cut lines -o {out}") == refusal(2, "--out would overwrite an input")
+  })
+}
+
+// Every file with its bytes, and every folder.
+fn whole_disk() -> (Map<Text, List<u8>>, List<Text>) {
+  var files = Map<Text, List<u8>>(), folders = List<Text>()
+  scenarios.main_host()
+    .edit_disk(disk => { (files, folders) = (copy disk.files, disk.folders.keys()) })
+
+  (files, folders)
+}
+
+test "a coded file in the working folder isn't removed as an old slice, and nothing changes"
+    with scenarios {
+  with_layers(() => {
+    encode_see_through()
+    before = whole_disk()
+    expect before.0.has("7.pam")
+    expect run_command("decode 7.pam --slice-rows 1 -o .")
+      == refusal(2, "the slices in --out would overwrite an input")
+    expect whole_disk() == before
   })
 }
 

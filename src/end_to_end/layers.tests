@@ -2,8 +2,8 @@
 import random
 import server/scenarios { CommandResult, read_file_bytes, run_command, write_file }
 import ../main {
-  color_pixels, contents, levels_at, pam, pgm, ppm, printed, refusal, with_layers,
-  write_mixed_slices,
+  color_pixels, contents, encode_see_through, levels_at, pam, pgm, ppm, printed, refusal,
+  see_through_colors, with_layers, write_mixed_slices,
 }
 import ../netpbm
 import ../png/reading as png
@@ -28,6 +28,25 @@ test "layers that don't fit together are refused, and nothing is written" with s
     expect run_command("decode ink -o out")
       == refusal(1, "ink: it isn't a file that comicfill wrote")
     expect read_file_bytes("out") is none
+  })
+}
+
+test "a good coded file isn't replaced from layers that are refused" with scenarios {
+  with_layers(() => {
+    (layers, exit_code, message) = each(
+      ("short.pgm ink.pam", 1, "ink.pam: the ink is 2x3, but the colors are 2x2"),
+      ("twins ink.pam", 1, "twins: the slices 01.pgm and 1.pgm have the same number"),
+      ("- -", 2, "only one layer can come from standard input"),
+    )
+
+    encode_see_through()
+    good = contents("7.pam")
+    write_file("short.pgm", pgm(2, "abcd"))
+    write_file("twins/1.pgm", pgm(2, "ab"))
+    write_file("twins/01.pgm", pgm(2, "cdef"))
+    expect run_command("encode {layers} -o 7.pam", input: see_through_colors)
+      == refusal(exit_code, message)
+    expect contents("7.pam") == good
   })
 }
 

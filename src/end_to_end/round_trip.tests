@@ -2,8 +2,8 @@
 import random
 import server/scenarios { CommandResult, run_command, write_file }
 import ../main {
-  contents, encode_it, encode_tall, ink_pam, levels_at, page_pixels, pam, ppm, printed, with_layers,
-  write_mixed_slices,
+  contents, encode_it, encode_see_through, encode_tall, ink_pam, levels_at, page_pixels, pam, ppm,
+  printed, with_layers, write_mixed_slices,
 }
 
 test "an episode comes back as its page and its ink" with scenarios {
@@ -55,6 +55,15 @@ test "layers come back whatever channels they have" (seed: u64) with scenarios {
     expect contents("page") == ppm(2, page)
     expect run_command("decode coded -o lines --layer ink") == CommandResult {}
     expect contents("lines") == ink_pam(2, lines)
+  })
+}
+
+test "colors with transparency come back on white paper, and gray ink as RGB" with scenarios {
+  with_layers(() => {
+    encode_see_through()
+    expect run_command("decode 7.pam --from 1 --rows 9 -o -") == printed(ppm(2, `iiihhh\\\vvv`))
+    expect run_command("decode 7.pam --layer ink --rows 1 -o -")
+      == printed(ink_pam(2, [0, 0, 0, 127, 1, 1, 1, 127]))
   })
 }
 
