@@ -10,31 +10,14 @@ import sys
 import time
 
 sys.dont_write_bytecode = True
+from common import PATIENCE, draw_sample_page, output, pam_header, ppm_header, read, start
 from plain_png import as_netpbm
 
-PROGRAM = os.environ["PROGRAM"]
-DRAW = os.path.join(os.path.dirname(os.path.abspath(__file__)), "..", "demo", "draw.py")
 WIDTH = 800
 STOPS = [signal.SIGINT, signal.SIGTERM, signal.SIGHUP]
-PPM = b"P6\n%d %d\n255\n"
-PAM = b"P7\nWIDTH %d\nHEIGHT %d\nDEPTH 4\nMAXVAL 255\nTUPLTYPE RGB_ALPHA\nENDHDR\n"
-
-# This only ends a test that has failed. One that passes never waits for it.
-PATIENCE = 30
 
 # There are far more slices than it may have open.
 resource.setrlimit(resource.RLIMIT_NOFILE, (64, 64))
-
-
-def run(command, exit_code=0):
-    result = subprocess.run(command.replace("comicfill", '"$PROGRAM"'), shell=True, stdout=subprocess.PIPE)
-    assert result.returncode == exit_code, command
-    return result.stdout
-
-
-def read(path):
-    with open(path, "rb") as file:
-        return file.read()
 
 
 def files_in(folder):
@@ -43,17 +26,17 @@ def files_in(folder):
 
 def cut_by_hand(view, slice_rows, ending):
     """Returns the slices of the one picture that `view` draws, by name and as Netpbm."""
-    whole = run(f"comicfill decode page.cmf {view} -o -")
-    head, row_size = (PAM, 4 * WIDTH) if "ink" in view else (PPM, 3 * WIDTH)
+    whole = output(f"decode page.cmf {view} -o -")
+    head, row_size = (pam_header, 4 * WIDTH) if "ink" in view else (ppm_header, 3 * WIDTH)
     pixels = whole[len(whole) % row_size:]
     pieces = [pixels[at:at + slice_rows * row_size] for at in range(0, len(pixels), slice_rows * row_size)]
     digits = max(3, len(str(len(pieces))))
-    return {f"{number:0{digits}}.{ending}": head % (WIDTH, len(piece) // row_size) + piece
+    return {f"{number:0{digits}}.{ending}": head(WIDTH, len(piece) // row_size) + piece
             for number, piece in enumerate(pieces, 1)}
 
 
-subprocess.run([sys.executable, DRAW, "colors.ppm", "ink.pam"], check=True)
-run("comicfill encode colors.ppm ink.pam -o page.cmf")
+draw_sample_page()
+output("encode colors.ppm ink.pam -o page.cmf")
 
 # Each run replaces the slices of the one before.
 for view, slice_rows, ending in [
@@ -66,22 +49,22 @@ for view, slice_rows, ending in [
 ]:
     options = f"{view} --slice-rows {slice_rows} {'' if ending == 'png' else '--format netpbm'} -o up/"
     expected = cut_by_hand(view, slice_rows, ending)
-    for command in [f"comicfill decode page.cmf {options}", f"cat page.cmf | comicfill decode - {options}"]:
-        run(command)
+    for command, piped in [(f"decode page.cmf {options}", b""), (f"decode - {options}", read("page.cmf"))]:
+        output(command, piped)
         drawn = {name: as_netpbm(file) if ending == "png" else file for name, file in files_in("up").items()}
         assert drawn == expected, command
 
 # Runs that overlap take turns, so the folder has just one's slices.
 netpbm = "--format netpbm --slice-rows"
-runs = [subprocess.Popen([PROGRAM, *f"decode page.cmf {netpbm} {rows} -o up".split()]) for rows in [10, 30, 900]]
+runs = [start(f"decode page.cmf {netpbm} {rows} -o up") for rows in [10, 30, 900]]
 assert [process.wait() for process in runs] == [0, 0, 0]
 assert files_in("up") in [cut_by_hand("", rows, "ppm") for rows in [10, 30, 900]]
 
 
-def start(options):
+def start_decoding(options):
     """Starts a run that hasn't inherited an order to ignore any signal."""
-    return subprocess.Popen([PROGRAM, "decode", *options.split()], bufsize=0, stdin=subprocess.PIPE,
-                            preexec_fn=lambda: [signal.signal(stop, signal.SIG_DFL) for stop in STOPS])
+    return start(f"decode {options}", bufsize=0, stdin=subprocess.PIPE,
+                 preexec_fn=lambda: [signal.signal(stop, signal.SIG_DFL) for stop in STOPS])
 
 
 def wait_until(condition):
@@ -97,8 +80,8 @@ def slices_in(folder):
 # A signal that comes just as the first old slice vanishes leaves a whole set.
 old_set, new_set = cut_by_hand("", 1, "ppm"), cut_by_hand("--layer ink", 2, "pam")
 for stop in STOPS:
-    run(f"comicfill decode page.cmf {netpbm} 1 -o many")
-    with start(f"page.cmf --layer ink {netpbm} 2 -o many") as decoder:
+    output(f"decode page.cmf {netpbm} 1 -o many")
+    with start_decoding(f"page.cmf --layer ink {netpbm} 2 -o many") as decoder:
         wait_until(lambda: not os.path.exists("many/0001.ppm"))
         decoder.send_signal(stop)
     left = slices_in("many")
@@ -106,11 +89,11 @@ for stop in STOPS:
 
 # One that comes while a run draws, or waits for its turn, stops it at once.
 for stop in STOPS:
-    run(f"comicfill decode page.cmf {netpbm} 900 -o few")
-    with start("- --slice-rows 100 -o few") as drawing:
+    output(f"decode page.cmf {netpbm} 900 -o few")
+    with start_decoding("- --slice-rows 100 -o few") as drawing:
         drawing.stdin.write(read("page.cmf")[:-1])
         wait_until(lambda: os.path.exists("few/.comicfill-new/002.png"))
-        with start("page.cmf --slice-rows 100 -o few") as waiting:
+        with start_decoding("page.cmf --slice-rows 100 -o few") as waiting:
             time.sleep(0.2)
             for decoder in [waiting, drawing]:
                 decoder.send_signal(stop)
@@ -119,25 +102,24 @@ for stop in STOPS:
 
 # A run that's killed while it draws leaves the old slices, and the next one clears away its drafts.
 before = files_in("up")
-with subprocess.Popen([PROGRAM, *"decode - --slice-rows 100 -o up".split()], bufsize=0,
-                      stdin=subprocess.PIPE) as decoder:
+with start_decoding("- --slice-rows 100 -o up") as decoder:
     decoder.stdin.write(read("page.cmf")[:-1])
     wait_until(lambda: os.path.exists("up/.comicfill-new/002.png"))
     decoder.kill()
 assert {name: read(f"up/{name}") for name in os.listdir("up") if name != ".comicfill-new"} == before
-run(f"cd up && comicfill decode ../page.cmf {netpbm} 900 -o .")
+output(f"decode ../page.cmf {netpbm} 900 -o .", cwd="up")
 before = files_in("up")
 assert before == cut_by_hand("", 900, "ppm")
 
 # An old slice that's the coded file isn't removed, however it's reached.
 os.link("page.cmf", "up/7.png")
 for source in ["up/7.png", "page.cmf", "- < up/7.png"]:
-    run(f"comicfill decode {source} --slice-rows 100 -o up", exit_code=2)
+    output(f"decode {source} --slice-rows 100 -o up", exit_code=2)
     assert files_in("up") == {**before, "7.png": read("page.cmf")}
 os.rename("up/7.png", "up/coded")
 for target in ["coded", os.path.abspath("up/coded")]:
     os.symlink(target, "up/7.png")
-    run("comicfill decode up/7.png --slice-rows 100 -o up", exit_code=2)
+    output("decode up/7.png --slice-rows 100 -o up", exit_code=2)
     os.remove("up/7.png")
 os.remove("up/coded")
 
@@ -147,15 +129,15 @@ os.remove("up/001.ppm")
 for name in ["up/001.ppm", "up/9.ppm"]:
     os.symlink("../colors.ppm", name)
 os.symlink("up", "link")
-run(f"comicfill decode page.cmf {netpbm} 900 -o link")
+output(f"decode page.cmf {netpbm} 900 -o link")
 assert files_in("up") == before and read("colors.ppm") == colors and os.path.islink("link")
 
 # `encode` still won't follow a link out of a folder.
 os.rename("up/002.ppm", "outside.ppm")
 os.symlink("../outside.ppm", "up/002.ppm")
-run("comicfill encode up ink.pam -o again.cmf", exit_code=3)
+output("encode up ink.pam -o again.cmf", exit_code=3)
 
 # A run that fails leaves no folder behind.
-run("head -c 30000 page.cmf | comicfill decode - --slice-rows 100 -o new", exit_code=1)
-run("comicfill decode page.cmf --slice-rows 100 -o new/deeper", exit_code=3)
+output("decode - --slice-rows 100 -o new", read("page.cmf")[:30_000], exit_code=1)
+output("decode page.cmf --slice-rows 100 -o new/deeper", exit_code=3)
 assert not os.path.exists("new")

@@ -3,40 +3,32 @@
 import itertools
 import os
 import shutil
-import subprocess
+import sys
 
-PROGRAM = os.environ["PROGRAM"]
-PICTURE = b"P6\n2 1\n255\nabcdef"
+sys.dont_write_bytecode = True
+from common import clear_ink, ppm_header, read, run, write
+
+PICTURE = ppm_header(2, 1) + b"abcdef"
 SLICES = "--slice-rows 1 --format netpbm"
 
 
-def run(command, cwd="."):
+def answer_to(command, cwd="."):
     """Returns the exit code, and all that was printed."""
-    result = subprocess.run([PROGRAM, *command.split()], cwd=cwd, stdout=subprocess.PIPE, stderr=subprocess.STDOUT)
-    return result.returncode, result.stdout.decode()
-
-
-def read(path):
-    with open(path, "rb") as file:
-        return file.read()
-
-
-def write(path, contents):
-    with open(path, "wb") as file:
-        file.write(contents)
+    result = run(command, cwd=cwd)
+    return result.returncode, (result.stdout + result.stderr).decode()
 
 
 for folder in ["masters", "ep"]:
     os.mkdir(folder)
 write("masters/picture", PICTURE)
-write("ink", b"P7 WIDTH 2 HEIGHT 1 DEPTH 2 MAXVAL 255 ENDHDR\n" + bytes(4))
-assert run("encode masters/picture ink -t 0 -o masters/page.cmf") == (0, "")
+write("ink", clear_ink(2, 1))
+assert answer_to("encode masters/picture ink -t 0 -o masters/page.cmf") == (0, "")
 
 os.symlink("../masters/page.cmf", "ep/page.cmf")
 os.symlink("../masters/picture", "ep/001.ppm")
-assert [run(f"decode page.cmf {SLICES} -o .", "ep"),
-        run("encode ep ink -o coded"),
-        run(f"decode masters/page.cmf {SLICES} -o ep")] == [
+assert [answer_to(f"decode page.cmf {SLICES} -o .", "ep"),
+        answer_to("encode ep ink -o coded"),
+        answer_to(f"decode masters/page.cmf {SLICES} -o ep")] == [
     (3, "comicfill: page.cmf: it links out of the output folder\n"),
     (3, "comicfill: ep/001.ppm: it links out of its folder\n"),
     (0, "")]
@@ -76,7 +68,7 @@ wrong = []
 
 
 def check(command, cwd, exit_code, message):
-    said = run(command, cwd)
+    said = answer_to(command, cwd)
     if said != (exit_code, message and f"comicfill: {message}\n"):
         wrong.append((command, cwd, end, way, said))
 

@@ -11,9 +11,9 @@ import sys
 import time
 
 sys.dont_write_bytecode = True
+from common import output, pam_header, ppm_header, start, write
 from plain_png import unfiltered
 
-PROGRAM = os.environ["PROGRAM"]
 WIDTH, PAGE_ROWS, SHORT, TALL = 800, 256, 8_192, 65_536
 
 # Holding the tall episode's extra rows would take 138 MB as a page, and 14 MB even when coded.
@@ -28,21 +28,17 @@ if not os.path.exists("/proc/self/status"):
 def write_layers(rows):
     """The top eighth of each page is grain, so that the coded file is large too."""
     grain = random.Random(1).randbytes(3 * WIDTH * PAGE_ROWS // 8)
-    with open("colors.ppm", "wb") as file:
-        file.write(b"P6\n%d %d\n255\n" % (WIDTH, rows))
-        file.writelines([grain + b"\x80" * (7 * len(grain))] * (rows // PAGE_ROWS))
-    with open("ink.pam", "wb") as file:
-        file.write(b"P7 WIDTH %d HEIGHT %d DEPTH 4 MAXVAL 255 ENDHDR\n" % (WIDTH, rows))
-        file.truncate(file.tell() + 4 * WIDTH * rows)
+    page = grain + b"\x80" * (7 * len(grain))
+    write("colors.ppm", ppm_header(WIDTH, rows), *[page] * (rows // PAGE_ROWS))
+    write("ink.pam", pam_header(WIDTH, rows))
+    os.truncate("ink.pam", os.path.getsize("ink.pam") + 4 * WIDTH * rows)
 
     # Each PNG has all its pixels in one chunk.
-    page = grain + b"\x80" * (7 * len(grain))
     os.makedirs("slices", exist_ok=True)
     slices = {f"slices/{number}.png": unfiltered(WIDTH, PAGE_ROWS, 2, page) for number in range(rows // PAGE_ROWS)}
     for name, contents in {**slices, "colors.png": unfiltered(WIDTH, rows, 2, page * len(slices)),
                            "ink.png": unfiltered(WIDTH, rows, 6, bytes(4 * WIDTH * rows))}.items():
-        with open(name, "wb") as file:
-            file.write(contents)
+        write(name, contents)
 
 
 def cpu_ticks(process):
@@ -60,8 +56,8 @@ def peak_mb(command, piped):
     """Runs the command with a slow reader. `piped` is a file to send it down a pipe, which is kept
     open until the command is still, so that one that prints nothing can't end before it's measured."""
     with subprocess.Popen(["cat", piped or os.devnull, "-"], stdin=subprocess.PIPE, stdout=subprocess.PIPE) as feeder:
-        with subprocess.Popen([PROGRAM, *command.split()], stdin=feeder.stdout, stdout=subprocess.PIPE,
-                              env={**os.environ, "STET_CORES": "2"}) as process:
+        with start(command, stdin=feeder.stdout, stdout=subprocess.PIPE,
+                   env={**os.environ, "STET_CORES": "2"}) as process:
             peak, ticks, still = 0, None, 0
             while still < 10:
                 time.sleep(0.02)
@@ -92,7 +88,7 @@ JOBS = [
 peaks = {}
 for rows in [SHORT, TALL]:
     write_layers(rows)
-    subprocess.run([PROGRAM, *"encode colors.ppm ink.pam -o episode.cmf".split()], check=True)
+    output("encode colors.ppm ink.pam -o episode.cmf")
     peaks[rows] = [peak_mb(*job) for job in JOBS]
 
 for (command, _), short, tall in zip(JOBS, peaks[SHORT], peaks[TALL]):

@@ -4,28 +4,22 @@
 No proof says that the search for a strip's colors succeeds, so this looks for a page that stops it.
 A number of seeds may be given, for a longer search.
 """
-import os
 import random
-import subprocess
 import sys
 
-PROGRAM = os.environ["PROGRAM"]
+sys.dont_write_bytecode = True
+from common import output, pam_header, ppm_header, write
+
 SEEDS = int(sys.argv[1]) if len(sys.argv) > 1 else 150
-
-
-def run(command, data):
-    return subprocess.run([PROGRAM, *command.split()], input=data, stdout=subprocess.PIPE, check=True).stdout
 
 
 def check(width, height, colors, ink, tolerance, strip_rows):
     """Returns the page, once the ink has come back exactly."""
-    head = b"P7\nWIDTH %d\nHEIGHT %d\nDEPTH 4\nMAXVAL 255\nTUPLTYPE RGB_ALPHA\nENDHDR\n" % (width, height)
-    with open("odd.pam", "wb") as file:
-        file.writelines([head, ink])
-    coded = run(f"encode - odd.pam -t {tolerance} --strip-rows {strip_rows} -o -",
-                b"P6 %d %d 255\n" % (width, height) + colors)
-    assert run("decode - --layer ink -o -", coded) == head + ink
-    return run("decode - -o -", coded)[-len(colors):]
+    write("odd.pam", pam_header(width, height), ink)
+    coded = output(f"encode - odd.pam -t {tolerance} --strip-rows {strip_rows} -o -",
+                   ppm_header(width, height) + colors)
+    assert output("decode - --layer ink -o -", coded) == pam_header(width, height) + ink
+    return output("decode - -o -", coded)[-len(colors):]
 
 
 def any_paint(rng):

@@ -3,7 +3,10 @@
 import itertools
 import os
 import socket
-import subprocess
+import sys
+
+sys.dont_write_bytecode = True
+from common import output, pam_header, ppm_header, read, run, write
 
 # Each way to pass a file: the operand, and the shell's redirection.
 NAMES = [("{}", ""), ("./{}", ""), ("{}.link", ""), ("{}.twin", "")]
@@ -19,36 +22,26 @@ JOBS = [
 ]
 
 
-def run(command, **streams):
-    return subprocess.run(f'"$PROGRAM" {command}', shell=True, stderr=subprocess.PIPE, **streams)
-
-
-def read(name):
-    with open(name, "rb") as file:
-        return file.read()
-
-
-def write(files):
+def write_with_links(files):
     """Gives each file a symbolic link and a hard one too."""
     for name, contents in files.items():
         for old in filter(os.path.lexists, [name, name + ".link", name + ".twin"]):
             os.remove(old)
-        with open(name, "wb") as file:
-            file.write(contents)
+        write(name, contents)
         os.symlink(name, name + ".link")
         os.link(name, name + ".twin")
 
 
-inputs = {"colors": b"P6\n2 1\n255\nabcdef", "ink": b"P7 WIDTH 2 HEIGHT 1 DEPTH 2 MAXVAL 255 ENDHDR\nu\0v\0"}
-write(inputs)
-inputs["coded"] = run("encode colors ink -t 0 -o -", stdout=subprocess.PIPE).stdout
+inputs = {"colors": ppm_header(2, 1) + b"abcdef", "ink": pam_header(2, 1, 2) + b"u\0v\0"}
+write_with_links(inputs)
+inputs["coded"] = output("encode colors ink -t 0 -o -")
 
 wrong = []
 for job, source, ways_out in JOBS:
-    write(inputs)
-    expected = run(job.format(source, "-"), stdout=subprocess.PIPE).stdout
+    write_with_links(inputs)
+    expected = output(job.format(source, "-"))
     for (operand, feed), (out, drain), target in itertools.product(WAYS_IN, ways_out, [source, "other"]):
-        write({**inputs, "other": b""})
+        write_with_links({**inputs, "other": b""})
         command = f"{job.format(operand.format(source), out.format(target))} {feed.format(source)} {drain.format(target)}"
         result = run(command)
         if target == source:
@@ -63,7 +56,7 @@ assert not wrong, f"{len(wrong)} runs went wrong, such as {wrong[0]} and {wrong[
 os.mkdir("cut")
 for layer, job in [("colors", "encode cut ink -o {} {}"), ("ink", "encode colors cut -o {} {}")]:
     for out, drain in WAYS_OUT:
-        write({"slice": inputs[layer]})
+        write_with_links({"slice": inputs[layer]})
         os.link("slice", "cut/1.pam")
         for target in ["slice"] + ["cut/1.pam"] * ("{}." not in out + drain):
             result = run(job.format(out.format(target), drain.format(target)))
@@ -75,6 +68,6 @@ for layer, job in [("colors", "encode cut ink -o {} {}"), ("ink", "encode colors
 ours, theirs = socket.socketpair()
 ours.sendall(inputs["coded"])
 ours.shutdown(socket.SHUT_WR)
-assert run("decode - -o -", stdin=theirs, stdout=theirs).returncode == 0
+assert run("decode - -o -", data=None, stdin=theirs, stdout=theirs).returncode == 0
 theirs.close()
 assert ours.makefile("rb").read() == inputs["colors"]

@@ -2,6 +2,8 @@
 import struct
 import zlib
 
+from common import pam_header, ppm_header
+
 SIGNATURE = b"\x89PNG\r\n\x1a\n"
 SAMPLES = {0: 1, 2: 3, 3: 1, 4: 2, 6: 4}
 
@@ -57,5 +59,4 @@ def as_netpbm(file):
         for at in range(len(row) if data[start] else 0):
             row[at] = (row[at] + guess(data[start], row, rows[-1], at, step)) % 256
         rows.append(row)
-    pam = b"P7\nWIDTH %d\nHEIGHT %d\nDEPTH 4\nMAXVAL 255\nTUPLTYPE RGB_ALPHA\nENDHDR\n"
-    return (pam if step == 4 else b"P6\n%d %d\n255\n") % (width, height) + b"".join(rows[1:])
+    return (pam_header if step == 4 else ppm_header)(width, height) + b"".join(rows[1:])

@@ -2,29 +2,21 @@
 """The built program, $PROGRAM, reads every kind of PNG that zlib compresses, and agrees with zlib on
 which damaged streams to refuse. A number of seeds may be given, for a longer search.
 """
-import os
 import random
 import struct
-import subprocess
 import sys
 import zlib
+from functools import partial
 
 sys.dont_write_bytecode = True
+from common import clear_ink, output, pam_header, run, write
 from plain_png import SAMPLES, as_netpbm, chunk, filtered, wrap
 
-PROGRAM = os.environ["PROGRAM"]
 SEEDS = int(sys.argv[1]) if len(sys.argv) > 1 else 300
 KINDS = [(0, 1), (0, 2), (0, 4), (0, 8), (2, 8), (3, 1), (3, 2), (3, 4), (3, 8), (4, 8), (6, 8)]
 
-
-def run(command, data=b""):
-    return subprocess.run([PROGRAM, *command.split()], input=data, capture_output=True, timeout=60)
-
-
-def output(command, data=b""):
-    result = run(command, data)
-    assert result.returncode == 0, result.stderr
-    return result.stdout
+# No PNG may keep a run busy for long.
+run, output = partial(run, timeout=60), partial(output, timeout=60)
 
 
 def expect_refusal(command, data, words=b""):
@@ -87,9 +79,8 @@ def check(rng, color_type, depth):
     width, height = rng.choice([1, 2, 7, 9, 33, 150]), rng.choice([1, 2, 5, 70])
     is_keyed = color_type < 4 and rng.random() < 0.5
     rows, extra, levels = any_picture(rng, width, height, color_type, depth, is_keyed)
-    for name, pixels in [("same.pam", levels), ("clear.pam", bytes(len(levels)))]:
-        with open(name, "wb") as file:
-            file.write(b"P7 WIDTH %d HEIGHT %d DEPTH 4 MAXVAL 255 ENDHDR\n" % (width, height) + pixels)
+    write("same.pam", pam_header(width, height), levels)
+    write("clear.pam", pam_header(width, height), bytes(len(levels)))
 
     # The picture is its own ink, unless it would hide every color.
     is_solid = set(levels[3::4]) == {255}
@@ -127,8 +118,7 @@ for seed in range(SEEDS):
         print(f"seed {seed} failed")
         raise
 
-with open("dot.pam", "wb") as file:
-    file.write(b"P7 WIDTH 1 HEIGHT 1 DEPTH 2 MAXVAL 255 ENDHDR\n\0\0")
+write("dot.pam", clear_ink(1, 1))
 DOT = "encode - dot.pam -o -"
 expect_refusal(DOT, wrap(1, 1, 0, zlib.compress(bytes(3)), depth=16), b"export it with 8 bits")
 expect_refusal(DOT, wrap(1, 1, 0, zlib.compress(bytes(2)), interlace=1), b"export it with interlacing turned off")

@@ -1,29 +1,24 @@
 #!/usr/bin/env python3
 """A strip that has come down a pipe is drawn at once, by the built program, $PROGRAM."""
-import os
 import select
 import struct
 import subprocess
+import sys
 import zlib
 
-PROGRAM = os.environ["PROGRAM"]
-HEADER_SIZE, FRAME_HEAD_SIZE, PNG_HEAD_SIZE, STRIPS = 17, 12, 33, 4
+sys.dont_write_bytecode = True
+from common import PATIENCE, clear_ink, output, ppm_header, start, write
 
-# This only ends a test that has failed. One that passes never waits for it.
-PATIENCE = 30
+HEADER_SIZE, FRAME_HEAD_SIZE, PNG_HEAD_SIZE, STRIPS = 17, 12, 33, 4
 
 
 def encode(width, strip_rows):
     """Returns the file's header and frames, and the picture's header and strips."""
     height = STRIPS * strip_rows
-    head = b"P6\n%d %d\n255\n" % (width, height)
+    head = ppm_header(width, height)
     strips = [bytes([number, 100, 200]) * (width * strip_rows) for number in range(STRIPS)]
-    with open("ink.pam", "wb") as file:
-        file.write(b"P7 WIDTH %d HEIGHT %d DEPTH 2 MAXVAL 255 ENDHDR\n" % (width, height))
-        file.write(bytes(2 * width * height))
-    coded = subprocess.run(
-        [PROGRAM, *f"encode - ink.pam -t 0 --strip-rows {strip_rows} -o -".split()],
-        input=head + b"".join(strips), stdout=subprocess.PIPE, check=True).stdout
+    write("ink.pam", clear_ink(width, height))
+    coded = output(f"encode - ink.pam -t 0 --strip-rows {strip_rows} -o -", head + b"".join(strips))
 
     at, frames = HEADER_SIZE, []
     while at < len(coded):
@@ -54,8 +49,7 @@ for width, strip_rows in [(800, 256), (800, 30), (3, 2)]:
     # With each strip comes none of the next, or part of its head, or all of it but a byte.
     for ahead in [0, 5, -1]:
         coded, sent = header + b"".join(frames), 0
-        with subprocess.Popen([PROGRAM, "decode", "-", "-o", "-"], bufsize=0,
-                              stdin=subprocess.PIPE, stdout=subprocess.PIPE) as decoder:
+        with start("decode - -o -", bufsize=0, stdin=subprocess.PIPE, stdout=subprocess.PIPE) as decoder:
             for number in range(STRIPS):
                 end = len(header + b"".join(frames[:number + 1]))
                 if number + 1 < STRIPS:
@@ -69,8 +63,7 @@ for width, strip_rows in [(800, 256), (800, 30), (3, 2)]:
         assert decoder.returncode == 0
 
     # In a PNG too, a strip's rows can be inflated before the next strip is sent.
-    with subprocess.Popen([PROGRAM, *"decode - --format png -o -".split()], bufsize=0,
-                          stdin=subprocess.PIPE, stdout=subprocess.PIPE) as decoder:
+    with start("decode - --format png -o -", bufsize=0, stdin=subprocess.PIPE, stdout=subprocess.PIPE) as decoder:
         decoder.stdin.write(header)
         inflater = zlib.decompressobj()
         for number, frame in enumerate(frames):
