@@ -18,8 +18,16 @@ pub data Header { width: Width, height: Height, layout: Layout }
 
 // Whether every pixel hides what's beneath it.
 pub fn is_solid(bytes: [u8], layout: Layout) -> Bool {
-  if not layout.has_alpha { return true }
-  for at in layout.channels - 1..bytes.size by layout.channels {
+  match layout {
+    :gray | :rgb => true
+    :gray_alpha => alphas_are_solid(bytes, channels: 2)
+    :rgb_alpha => alphas_are_solid(bytes, channels: 4)
+  }
+}
+
+// This may go through a whole layer, and is faster for a number of channels that's a constant.
+inline fn alphas_are_solid(bytes: [u8], channels: Int) -> Bool {
+  for at in channels - 1..bytes.size by channels {
     if bytes[at] != pixel.solid { return false }
   }
 

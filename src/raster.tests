@@ -8,3 +8,12 @@ test "pixels that are written read back" (colors: List<Rgb>, ink: List<Rgba>) {
   expect to_rgb(from_rgb(colors), :rgb) == colors
   expect to_rgba(from_rgba(ink), :rgb_alpha) == ink
 }
+
+test "pixels are solid just if all their alphas are" (colors: List<Rgb>, layout: Layout, at: u8) {
+  var bytes = colors.flat_map(color => (color[..] + [pixel.solid]).last_items(layout.channels) + [])
+  expect is_solid(bytes, layout)
+  if bytes.is_empty() { return }
+  bytes[at % bytes.size] = 254
+  is_alpha = layout.has_alpha and (at % bytes.size + 1) % layout.channels == 0
+  expect is_solid(bytes, layout) == not is_alpha
+}
